@@ -1,0 +1,190 @@
+// All the food in one season's pond, and all the bodies that it turns into. Other modules decide
+// who tries what, and these methods decide what's allowed, so the rules hold whatever they try.
+import ./body { Body, Scent, min_leg_mass, shrimp_mass, yolk_mass }
+
+// Algae lie `settled` on the bottom, and have to be stirred `afloat` before they can be eaten.
+pub data Patch { settled: Size = 0, afloat: Size = 0 }
+
+pub type Bite = missed | spared | swallowed
+
+// A body keeps its place in `bodies` after it has died or left, so that place is its name.
+// `supplied` is all the food that has entered the pond, and `spoiled` is what dried up uneaten.
+pub type FoodWeb {
+  pub readonly bodies: List<Body> = [],
+  pub readonly patches: List<Patch>,
+  pub readonly shrimp: Size = 0,
+  pub readonly supplied: Size = 0,
+  pub readonly spoiled: Size = 0,
+}
+  // Every unit that was supplied is still food, has spoiled, or is accounted for by a body.
+  claim @supplied
+    == @patches.sum(algae_in) + @shrimp * shrimp_mass + @spoiled + @bodies.sum(held_by)
+
+  // Only three methods bring in food, and none makes spoiled food good again.
+  claim every method except [lay_egg, grow_algae, add_shrimp] { @supplied == old @supplied }
+  claim every method { @spoiled >= old @spoiled }
+
+  claim every method {
+    @bodies.size >= old @bodies.size
+      and every id in 0..(old @bodies.size) { can_become((old @bodies)[id], @bodies[id]) }
+  }
+
+  // A bite is the only way to be eaten.
+  claim every method except [bite] {
+    every id in 0..(old @bodies.size) {
+      (@bodies[id].fate == :eaten) == ((old @bodies)[id].fate == :eaten)
+    }
+  }
+
+spec fn algae_in(patch: Patch) -> Int { patch.settled + patch.afloat }
+
+// The mass of a body that was eaten has passed to its hunter.
+spec fn held_by(body: Body) -> Int {
+  (if body.stage == :egg { yolk_mass } else { 0 })
+    + (if body.fate == :eaten { 0 } else { body.mass })
+    + body.burned
+}
+
+// Legs and jaws are for life, growth stops when legs begin, and nothing returns to the pond.
+spec fn can_become(was: Body, now: Body) -> Bool {
+  (if was.stage == :legs { now.stage == :legs and now.mass == was.mass })
+    and (if was.is_hunter { now.is_hunter })
+    and (if was.fate != :in_pond { now == was })
+    and now.family == was.family
+    and now.scent == was.scent
+}
+
+pub fn FoodWeb.new(patch_count: Size) -> FoodWeb {
+  FoodWeb { patches: List.filled(patch_count, Patch {}) }
+}
+
+// ## Food that comes and goes
+
+pub fn FoodWeb.lay_egg(edit self, family: Size, scent: Scent) {
+  claim @bodies == old @bodies + [Body.new(family, scent)]
+  claim @supplied == old @supplied + yolk_mass
+
+  @bodies.push(Body.new(family, scent))
+  @supplied += yolk_mass
+}
+
+pub fn FoodWeb.grow_algae(edit self, patch: Size) {
+  claim @bodies == old @bodies
+
+  @patches[patch].settled += 1
+  @supplied += 1
+}
+
+pub fn FoodWeb.add_shrimp(edit self) {
+  claim @bodies == old @bodies
+
+  @shrimp += 1
+  @supplied += shrimp_mass
+}
+
+pub fn FoodWeb.stir(edit self, patch: Size) {
+  if @patches[patch].settled == 0 { return }
+  @patches[patch].settled -= 1
+  @patches[patch].afloat += 1
+}
+
+pub fn FoodWeb.settle(edit self, patch: Size) {
+  if @patches[patch].afloat == 0 { return }
+  @patches[patch].afloat -= 1
+  @patches[patch].settled += 1
+}
+
+pub fn FoodWeb.wither(edit self, patch: Size) {
+  @settle(patch)
+  if @patches[patch].settled == 0 { return }
+  @patches[patch].settled -= 1
+  @spoiled += 1
+}
+
+pub fn FoodWeb.lose_shrimp(edit self) {
+  require @shrimp > 0
+
+  @shrimp -= 1
+  @spoiled += shrimp_mass
+}
+
+// ## Meals
+
+// A hunter's jaws are no good for algae.
+pub fn FoodWeb.graze(edit self, id: Size, patch: Size) {
+  spec can_graze = old @bodies[id].is_growing()
+    and not old @bodies[id].is_hunter
+    and old @patches[patch].afloat > 0
+  claim @bodies[id].mass == old @bodies[id].mass + (if can_graze { 1 } else { 0 })
+
+  if not @bodies[id].is_growing() or @bodies[id].is_hunter or @patches[patch].afloat == 0 { return }
+  @patches[patch].afloat -= 1
+  @bodies[id].eat(1)
+}
+
+pub fn FoodWeb.catch_shrimp(edit self, id: Size) -> Bool {
+  claim result == (old @bodies[id].is_growing() and old @shrimp > 0)
+  claim @bodies[id].mass == old @bodies[id].mass + (if result { shrimp_mass } else { 0 })
+  claim @bodies[id].shrimp_caught == old @bodies[id].shrimp_caught + (if result { 1 } else { 0 })
+
+  if not @bodies[id].is_growing() or @shrimp == 0 { return false }
+  @shrimp -= 1
+  @bodies[id].eat_shrimp()
+  true
+}
+
+// A hunter tastes what it has caught, and lets go of a relative unless it's starving.
+pub fn FoodWeb.bite(edit self, hunter: Size, prey: Size) -> Bite {
+  require hunter < @bodies.size and prey < @bodies.size
+
+  spec biter = old @bodies[hunter]
+  spec bitten = old @bodies[prey]
+  spec is_known_kin = biter.family == bitten.family and -6 <= biter.scent - bitten.scent <= 6
+  spec fits = biter.is_hunter
+    and biter.is_growing()
+    and bitten.is_swimming()
+    and bitten.mass * 3 <= biter.mass * 2
+
+  claim (result == :missed) == (hunter == prey or not fits)
+  claim if result != :missed { (result == :spared) == (is_known_kin and biter.hunger < 12) }
+  claim if result != :swallowed { identical(self, old self) }
+  claim if result == :swallowed {
+    @bodies[prey].fate == :eaten and @bodies[hunter].mass == biter.mass + bitten.mass
+  }
+
+  // These are the harms: a bystander is hurt, or a hunter that has just fed eats its very double.
+  claim every id in 0..@bodies.size { id == prey or @bodies[id].fate == (old @bodies)[id].fate }
+  claim if biter.hunger == 0 and biter.family == bitten.family and biter.scent == bitten.scent {
+    @bodies[prey] == bitten
+  }
+
+  if hunter == prey or not @bodies[hunter].can_swallow(@bodies[prey]) { return :missed }
+  if @bodies[hunter].recognizes(@bodies[prey]) and not @bodies[hunter].is_starving() {
+    return :spared
+  }
+
+  meal = @bodies[prey].mass
+  @bodies[prey].be_eaten()
+  @bodies[hunter].eat(meal)
+  :swallowed
+}
+
+// ## Growing up
+
+pub fn FoodWeb.hatch(edit self, id: Size) { @bodies[id].hatch() }
+
+pub fn FoodWeb.grow_jaws(edit self, id: Size) { @bodies[id].grow_jaws() }
+
+pub fn FoodWeb.start_legs(edit self, id: Size) {
+  claim if old @bodies[id].is_growing() {
+    (@bodies[id].stage == :legs) == (old @bodies[id].mass >= min_leg_mass)
+  }
+
+  @bodies[id].start_legs()
+}
+
+pub fn FoodWeb.pass_second(edit self, id: Size) { @bodies[id].pass_second() }
+
+pub fn FoodWeb.leave(edit self, id: Size) { @bodies[id].leave() }
+
+pub fn FoodWeb.strand(edit self, id: Size) { @bodies[id].strand() }

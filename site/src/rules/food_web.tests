@@ -1,0 +1,69 @@
+// Hatches a tadpole, feeds it shrimp, and has it grow jaws if that was enough of them.
+fn add_tadpole(edit web: FoodWeb, family: Size, scent: Scent, shrimp: Int = 0) -> Size {
+  id = web.bodies.size
+  web.lay_egg(family, scent)
+  web.hatch(id)
+  for _ in 0..shrimp {
+    web.add_shrimp()
+    expect web.catch_shrimp(id)
+  }
+
+  web.grow_jaws(id)
+  id
+}
+
+test "algae can't be eaten until they've been stirred up" {
+  var web = FoodWeb.new(1)
+  grazer = add_tadpole(edit web, 0, 0)
+  web.grow_algae(0)
+  web.graze(grazer, 0)
+  expect web.bodies[grazer].mass == 6
+  web.stir(0)
+  web.graze(grazer, 0)
+  web.graze(grazer, 0)
+  expect web.bodies[grazer].mass == 7 and web.patches[0] == Patch {}
+}
+
+test "a hunter swallows a stranger, and gains its mass" {
+  var web = FoodWeb.new(1)
+  hunter = add_tadpole(edit web, 0, 0, shrimp: 5)
+  stranger = add_tadpole(edit web, 1, 0, shrimp: 1)
+  expect web.bite(hunter, stranger) == :swallowed
+  expect web.bodies[hunter].mass == 24 and web.bodies[stranger].fate == :eaten
+  expect web.bite(hunter, stranger) == :missed
+}
+
+test "a hunter spares its sister until it's starving" {
+  var web = FoodWeb.new(1)
+  hunter = add_tadpole(edit web, 0, 3, shrimp: 5)
+  sister = add_tadpole(edit web, 0, 5)
+  for _ in 0..12 {
+    expect web.bite(hunter, sister) == :spared
+    web.pass_second(hunter)
+  }
+
+  expect web.bite(hunter, sister) == :swallowed
+}
+
+test "a hunter eats a relative that it doesn't recognize" {
+  var web = FoodWeb.new(1)
+  hunter = add_tadpole(edit web, 0, 0, shrimp: 5)
+  expect web.bite(hunter, add_tadpole(edit web, 0, 9)) == :swallowed
+}
+
+test "a grazer can't bite, and a hunter can't swallow what's too big" {
+  var web = FoodWeb.new(1)
+  hunter = add_tadpole(edit web, 0, 0, shrimp: 5)
+  grazer = add_tadpole(edit web, 1, 0, shrimp: 4)
+  expect web.bite(grazer, add_tadpole(edit web, 2, 0)) == :missed
+  expect web.bite(hunter, grazer) == :missed
+}
+
+test "a tadpole with legs has stopped eating" {
+  var web = FoodWeb.new(1)
+  id = add_tadpole(edit web, 0, 0, shrimp: 12)
+  web.start_legs(id)
+  web.add_shrimp()
+  expect not web.catch_shrimp(id)
+  expect web.bodies[id].mass == 30 and web.shrimp == 1
+}
