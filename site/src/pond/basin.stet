@@ -1,0 +1,125 @@
+// The ground and the water on it, which runs downhill, soaks into sand and dries in the sun.
+import shading { Vec2, vec2 }
+import ../rules/water { Water }
+import ./grid { Cell, cell_at, cell_count }
+import ./terrain
+
+// Heights and depths are kept in micrometers, and given out in millimeters.
+const millimeter = 1000
+
+// What the sun and open sand each take from a cell in a tick.
+const evaporation = 62
+const soaking = 900
+
+// Water any shallower than this many millimeters is only wet mud.
+pub const swimming_depth: F32 = 6
+
+const seconds_for_mud_to_dry: F32 = 34
+
+// `clay` and `dampness` run from 0.0 to 1.0. `flow_right` and `flow_down` are how much water went
+// to the next cell in the last tick, and are negative if it came from there.
+pub data Ground {
+  height: Int,
+  clay: F32,
+  dampness: F32 = 0,
+  flow_right: Int = 0,
+  flow_down: Int = 0,
+}
+
+pub type Basin { pub readonly ground: List<Ground>, pub readonly water: Water }
+
+pub fn Basin.new() -> Basin {
+  ground = List.filled_by(cell_count, cell => {
+    at = grid.center_of(cell)
+    Ground { height: micrometers(terrain.height_at(at)), clay: terrain.clay_at(at) }
+  })
+
+  Basin { ground, water: Water.new(cell_count) }
+}
+
+fn micrometers(millimeters: F32) -> Int { (millimeters * F32(millimeter)).to_int_clamped() }
+
+fn millimeters(micrometers: Int) -> F32 { F32(micrometers) / F32(millimeter) }
+
+pub fn Basin.depth(self, cell: Cell) -> F32 { millimeters(@water.depths[cell]) }
+
+pub fn Basin.height(self, cell: Cell) -> F32 { millimeters(@ground[cell].height) }
+
+pub fn Basin.depth_at(self, at: Vec2) -> F32 { @depth(cell_at(at)) }
+
+pub fn Basin.is_wet(self, at: Vec2) -> Bool { @depth_at(at) >= swimming_depth }
+
+// The way in which the ground falls, in millimeters for each cell.
+pub fn Basin.downhill(self, at: Vec2) -> Vec2 {
+  (right, down) = (vec2(1, 0), vec2(0, 1))
+  vec2(
+    @height(cell_at(at - right)) - @height(cell_at(at + right)),
+    @height(cell_at(at - down)) - @height(cell_at(at + down)),
+  ) / 2
+}
+
+// How fast the water is moving, in cells a second.
+pub fn Basin.current(self, at: Vec2) -> Vec2 {
+  cell = cell_at(at)
+  flow = vec2(millimeters(@ground[cell].flow_right), millimeters(@ground[cell].flow_down))
+  flow * (F32(grid.ticks_per_second) / max(@depth(cell), 40))
+}
+
+pub fn Basin.rain_on(edit self, cell: Cell, millimeters: F32) {
+  @water.rain_on(cell, micrometers(millimeters))
+  @ground[cell].dampness = min(@ground[cell].dampness + millimeters * 0.04, 1)
+}
+
+pub fn Basin.step(edit self) {
+  @press()
+  @flow()
+  @dry()
+}
+
+// Every flow is worked out before any water moves, so that no direction is favored.
+fn Basin.press(edit self) {
+  for row in 0..grid.height - 1 {
+    for cell in row * grid.width..(row + 1) * grid.width - 1 {
+      @ground[cell].flow_right = @next_flow(cell, cell + 1, @ground[cell].flow_right)
+      @ground[cell].flow_down = @next_flow(cell, cell + grid.width, @ground[cell].flow_down)
+    }
+  }
+}
+
+// Water speeds up toward the lower surface, and friction slows it. A cell has four neighbors, so it
+// gives no more than a quarter of its water to each.
+fn Basin.next_flow(self, from: Cell, to: Cell, flow: Int) -> Int {
+  (here, there) = (@water.depths[from], @water.depths[to])
+  if here == 0 and there == 0 { return 0 }
+
+  drop = (@ground[from].height + here) - (@ground[to].height + there)
+  (flow * 24 / 25 + drop / 5).clamp(-(there / 4), here / 4)
+}
+
+fn Basin.flow(edit self) {
+  for cell in 0..cell_count {
+    @move_water(cell, cell + 1, @ground[cell].flow_right)
+    @move_water(cell, cell + grid.width, @ground[cell].flow_down)
+  }
+}
+
+fn Basin.move_water(edit self, from: Size, to: Size, amount: Int) {
+  if amount > 0 { _ = @water.pour(from, to, amount) }
+  if amount < 0 { _ = @water.pour(to, from, -amount) }
+}
+
+fn Basin.dry(edit self) {
+  for cell in 0..cell_count {
+    edit ground = @ground[cell]
+    if @water.depths[cell] > millimeter {
+      ground.dampness = 1
+    } else {
+      speed = (3 - 2 * ground.clay) / seconds_for_mud_to_dry
+      ground.dampness = max(ground.dampness - speed * grid.tick_seconds, 0)
+    }
+
+    if @water.depths[cell] > 0 {
+      @water.dry(cell, evaporation + (F32(soaking) * (1 - ground.clay)).to_int_clamped(0, soaking))
+    }
+  }
+}
