@@ -1,5 +1,5 @@
 // The lie of the land before anyone digs in it. Heights are in millimeters.
-import shading { Vec2, noise, saturate, smoothstep, vec2 }
+import shading { Vec2, noise, saturate, sin, smoothstep, vec2 }
 
 data Hollow { center: Vec2, radii: Vec2, depth: F32 }
 
@@ -14,12 +14,12 @@ const pond = [
 
 // This pool lies on a rise, so a channel can lead its water down to the pond.
 pub const high_pool_center = vec2(108, 38)
-const high_pool = Hollow { center: high_pool_center, radii: vec2(12, 13), depth: 300 }
+const high_pool = Hollow { center: high_pool_center, radii: vec2(13, 15), depth: 300 }
 
 // How far the hollow sinks below the plain at this place.
 fn Hollow.depth_at(self, at: Vec2) -> F32 {
-  wobble = vec2(noise(at * 0.09), noise(at * 0.09 + 31)) - 0.5
-  @depth * smoothstep(1.1, -0.15, ((at + wobble * 9 - @center) / @radii).length())
+  wobble = vec2(sin(at.y * 0.21 + at.x * 0.07 + 1), sin(at.x * 0.17 - at.y * 0.05)) * 1.8
+  @depth * smoothstep(1.1, -0.15, ((at + wobble - @center) / @radii).length())
 }
 
 fn sunken(at: Vec2) -> F32 {
@@ -32,7 +32,7 @@ fn sunken(at: Vec2) -> F32 {
 
 pub fn height_at(at: Vec2) -> F32 {
   rise = 230 * smoothstep(24, 12, (at - high_pool_center).length()) * smoothstep(86, 100, at.x)
-  bumps = (noise(at * 0.13 + 7) - 0.5) * 34 + (noise(at * 0.37) - 0.5) * 9
+  bumps = (noise(at.rotate(vec2(0.11, 0.07))) - 0.5) * 34 + (noise(at * 0.37) - 0.5) * 12
   rise + bumps - sunken(at)
 }
 

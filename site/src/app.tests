@@ -1,0 +1,20 @@
+import shading { vec2 }
+import test_tabs { open_tab, wait }
+import ./pond/terrain { high_pool_center, pond_center }
+import ./viewer { color_at, is_earth, is_water, look, open_pond }
+
+with test_tabs
+
+test "a browser that has no GPU is told so" {
+  tab = open_tab("/")
+  expect tab.is_visible("This page needs WebGPU.")
+}
+
+test "the storm fills both pools, and leaves the desert dry" {
+  set_time_limit(2m)
+  tab = open_pond()
+  wait(15s)
+  look(tab)
+  expect is_water(color_at(tab, pond_center)) and is_water(color_at(tab, high_pool_center))
+  expect is_earth(color_at(tab, vec2(40, 12)))
+}

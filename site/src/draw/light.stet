@@ -1,0 +1,51 @@
+// The light of one moment. Everything is drawn as it would look at noon, and then tinted by this.
+import shading { Rgb, Vec2, mix, noise, rgb, saturate, smoothstep, vec2, white }
+import ../pond/weather { Weather }
+
+// `shadow` is where the top of something one cell high casts its shadow, and `sunshine` is how
+// strong shadows are, from 0.0 to 1.0. `pixel` is the width of one of the picture's pixels, in
+// cells.
+pub data Light {
+  time: F32,
+  tint: Rgb,
+  sky: Rgb,
+  shadow: Vec2,
+  sunshine: F32,
+  flash: F32,
+  pixel: F32,
+}
+
+const dawn = rgb(0.95, 0.76, 0.7)
+const sunset = rgb(1, 0.6, 0.42)
+const storm = rgb(0.4, 0.47, 0.7)
+
+pub fn Light.new(weather: Weather, time: F32, pixel: F32) -> Light {
+  (hour, overcast) = (weather.hour, weather.overcast)
+  (early, late) = (smoothstep(0.26, 0.04, hour), smoothstep(0.62, 1, hour))
+  sky = rgb(0.35, 0.66, 0.9).mix(rgb(0.95, 0.62, 0.6), max(early * 0.6, late))
+  Light {
+    time,
+    tint: white.mix(dawn, early).mix(sunset, late).mix(storm, overcast),
+    sky: sky.mix(rgb(0.4, 0.52, 0.66), overcast),
+    shadow: vec2(mix(-1, 1, hour) * (0.9 + early * 0.5 + late * 0.7), 0.55),
+    sunshine: max(1 - overcast * 0.75, weather.flash()),
+    flash: weather.flash(),
+    pixel,
+  }
+}
+
+// How much of a pixel a shape covers, given the distance to its outline, which is negative inside.
+// `unit` is how many cells long a distance of 1.0 is.
+pub fn Light.coverage(self, distance: F32, unit: F32 = 1) -> F32 {
+  saturate(0.5 - distance * unit / (@pixel * 1.2))
+}
+
+// From -1.0 to 1.0, how far a slope that faces this way is turned toward the sun.
+pub fn Light.facing(self, outward: Vec2) -> F32 { -outward.dot(@shadow.normalize_or_zero()) }
+
+// What to multiply the finished picture by, at a place on the ground and in the window.
+pub fn Light.grade(self, at: Vec2, uv: Vec2) -> Rgb {
+  cloud = smoothstep(0.6, 0.85, noise(at * 0.018 + vec2(@time * 0.03, 4)))
+  vignette = 1 - (uv - 0.5).length_squared() * 0.55
+  (@tint * white.mix(rgb(0.8, 0.78, 0.86), cloud)).mix(rgb(0.95, 0.95, 1), @flash * 0.7) * vignette
+}

@@ -1,0 +1,32 @@
+// Patterns and outlines that the shaders share.
+import shading { Vec2, floor, fract, mix, saturate, vec2 }
+
+// Two numbers from 0.0 to 1.0 that look random, for a place whose coordinates are whole numbers.
+pub fn scatter(at: Vec2) -> Vec2 {
+  (a, b, c) = (fract(at.x * 0.1031), fract(at.y * 0.103), fract(at.x * 0.0973))
+  spread = a * (b + 33.33) + b * (c + 33.33) + c * (a + 33.33)
+  vec2(fract((a + b + 2 * spread) * (c + spread)), fract((a + c + 2 * spread) * (b + spread)))
+}
+
+// One of the plates that the plane breaks into. `to_edge` is the distance to its nearest edge,
+// `outward` points at that edge, and `shade` is a random number of the plate's own.
+pub data Plate { to_edge: F32, outward: Vec2, shade: F32 }
+
+// Each plate is the ground that's nearest to one of a scattering of points, about 1.0 apart.
+pub fn plate_at(at: Vec2) -> Plate {
+  corner = at.map(floor)
+  var nearest = vec2(9, 9), second = vec2(9, 8), shade: F32 = 0
+  for k in 0..9 {
+    square = corner + vec2(F32(k % 3) - 1, F32(k / 3) - 1)
+    random = scatter(square)
+    offset = square + random * 0.8 + 0.1 - at
+    if offset.length_squared() < nearest.length_squared() {
+      (second, nearest, shade) = (nearest, offset, fract(random.x * 17))
+    } else if offset.length_squared() < second.length_squared() {
+      second = offset
+    }
+  }
+
+  outward = (second - nearest).normalize_or_zero()
+  Plate { to_edge: ((nearest + second) / 2).dot(outward), outward, shade }
+}

@@ -1,0 +1,33 @@
+// Helpers for the page's tests, which look at it as a viewer would.
+import shading { Vec2 }
+import test_tabs { BrowserTab, TestColor, css, open_blank_tab, wait }
+
+// The window has the grid's own shape, with this many pixels to a cell.
+const pixels_per_cell = 8
+
+// The GPU is drawn in software, so it only draws when a test is about to look.
+pub fn open_pond() -> BrowserTab {
+  tab = open_blank_tab()
+  tab.add_gpu()
+  tab.resize(128 * pixels_per_cell, 80 * pixels_per_cell)
+  tab.set_frame_rate(5)
+  tab.set_gpu_drawing(false)
+  tab.visit("/")
+  wait(400ms)
+  tab
+}
+
+pub fn look(tab: BrowserTab) {
+  tab.set_gpu_drawing(true)
+  wait(200ms)
+  tab.set_gpu_drawing(false)
+}
+
+pub fn color_at(tab: BrowserTab, at: Vec2) -> TestColor {
+  pixel = (at * F32(pixels_per_cell)).to_f64()
+  tab.color_at(css("canvas"), pixel.x, pixel.y)
+}
+
+pub fn is_water(color: TestColor) -> Bool { color.b > color.r + 15 and color.g > color.r + 15 }
+
+pub fn is_earth(color: TestColor) -> Bool { color.r > color.g + 8 and color.g > color.b + 8 }
