@@ -3,7 +3,7 @@ import browser
 import gpu
 import graphics
 import shading { Camera2d, vec2 }
-import ./draw/scene
+import ./draw/scene { Scene }
 import ./pond/grid { tick_seconds }
 import ./pond/world { World }
 
@@ -26,6 +26,7 @@ task find_gpu {
 task play {
   run while @has_gpu == true and @screen is some(canvas)
 
+  scene = Scene.new()
   var world = World.new()
   world.run_for(4)
   var last_frame = await Window.next_frame(), lead: F32 = 0

@@ -1,7 +1,8 @@
 import shading { vec2 }
 import test_tabs { open_tab, wait }
+import ./draw/garden
 import ./pond/terrain { high_pool_center, pond_center }
-import ./viewer { color_at, is_earth, is_water, look, open_pond }
+import ./viewer { color_at, is_earth, is_green, is_water, look, open_pond }
 
 with test_tabs
 
@@ -17,4 +18,13 @@ test "the storm fills both pools, and leaves the desert dry" {
   look(tab)
   expect is_water(color_at(tab, pond_center)) and is_water(color_at(tab, high_pool_center))
   expect is_earth(color_at(tab, vec2(40, 12)))
+}
+
+test "cacti stand on the sand" {
+  set_time_limit(2m)
+  tab = open_pond()
+  look(tab)
+  pads = garden.plants()
+    .filter(plant => plant.kind == :cactus_pad and 5 < plant.at.x < 120 and 5 < plant.at.y < 75)
+  expect pads.count(pad => is_green(color_at(tab, pad.at))) > pads.size * 3 / 4 > 0
 }

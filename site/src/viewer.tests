@@ -31,3 +31,5 @@ pub fn color_at(tab: BrowserTab, at: Vec2) -> TestColor {
 pub fn is_water(color: TestColor) -> Bool { color.b > color.r + 15 and color.g > color.r + 15 }
 
 pub fn is_earth(color: TestColor) -> Bool { color.r > color.g + 8 and color.g > color.b + 8 }
+
+pub fn is_green(color: TestColor) -> Bool { color.g > color.r + 10 and color.g > color.b + 10 }

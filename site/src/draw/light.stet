@@ -1,5 +1,5 @@
 // The light of one moment. Everything is drawn as it would look at noon, and then tinted by this.
-import shading { Rgb, Vec2, mix, noise, rgb, saturate, smoothstep, vec2, white }
+import shading { Rgb, Rgba, Vec2, mix, noise, rgb, saturate, smoothstep, vec2, white }
 import ../pond/weather { Weather }
 
 // `shadow` is where the top of something one cell high casts its shadow, and `sunshine` is how
@@ -48,4 +48,9 @@ pub fn Light.grade(self, at: Vec2, uv: Vec2) -> Rgb {
   cloud = smoothstep(0.6, 0.85, noise(at * 0.018 + vec2(@time * 0.03, 4)))
   vignette = 1 - (uv - 0.5).length_squared() * 0.55
   (@tint * white.mix(rgb(0.8, 0.78, 0.86), cloud)).mix(rgb(0.95, 0.95, 1), @flash * 0.7) * vignette
+}
+
+// The shadow of something that covers this much of a pixel.
+pub fn Light.shade(self, coverage: F32) -> Rgba {
+  rgb(0.07, 0.035, 0.06).with_alpha(coverage * @sunshine * 0.62)
 }

@@ -1,5 +1,5 @@
 // Patterns and outlines that the shaders share.
-import shading { Vec2, floor, fract, mix, saturate, vec2 }
+import shading { Rgba, Vec2, floor, fract, mix, saturate, vec2 }
 
 // Two numbers from 0.0 to 1.0 that look random, for a place whose coordinates are whole numbers.
 pub fn scatter(at: Vec2) -> Vec2 {
@@ -29,4 +29,10 @@ pub fn plate_at(at: Vec2) -> Plate {
 
   outward = (second - nearest).normalize_or_zero()
   Plate { to_edge: ((nearest + second) / 2).dot(outward), outward, shade }
+}
+
+// One color laid on another, either of which may be partly clear.
+pub fn over(top: Rgba, bottom: Rgba) -> Rgba {
+  alpha = top.a + bottom.a * (1 - top.a)
+  bottom.rgb().mix(top.rgb(), top.a / max(alpha, 0.0001)).with_alpha(alpha)
 }
