@@ -27,7 +27,7 @@ task play {
   run while @has_gpu == true and @screen is some(canvas)
 
   scene = Scene.new()
-  var world = World.new()
+  var world = World.new(Random.below(1_000_000))
   world.run_for(4)
   var last_frame = await Window.next_frame(), lead: F32 = 0
   loop {

@@ -2,7 +2,7 @@ import shading { vec2 }
 import test_tabs { open_tab, wait }
 import ./draw/garden
 import ./pond/terrain { high_pool_center, pond_center }
-import ./viewer { color_at, is_earth, is_green, is_water, look, open_pond }
+import ./viewer { color_at, colors_across, is_earth, is_green, is_water, look, open_pond }
 
 with test_tabs
 
@@ -27,4 +27,15 @@ test "cacti stand on the sand" {
   pads = garden.plants()
     .filter(plant => plant.kind == :cactus_pad and 5 < plant.at.x < 120 and 5 < plant.at.y < 75)
   expect pads.count(pad => is_green(color_at(tab, pad.at))) > pads.size * 3 / 4 > 0
+}
+
+test "raindrops ring the pond in the storm, and it lies calm afterward" {
+  set_time_limit(2m)
+  tab = open_pond()
+  wait(4s)
+  look(tab)
+  stormy = colors_across(tab, pond_center, 8).count(color => color.b > 180)
+  wait(6s)
+  look(tab)
+  expect stormy > colors_across(tab, pond_center, 8).count(color => color.b > 180) + 2
 }

@@ -1,5 +1,5 @@
 // Helpers for the page's tests, which look at it as a viewer would.
-import shading { Vec2 }
+import shading { Vec2, vec2 }
 import test_tabs { BrowserTab, TestColor, css, open_blank_tab, wait }
 
 // The window has the grid's own shape, with this many pixels to a cell.
@@ -33,3 +33,16 @@ pub fn is_water(color: TestColor) -> Bool { color.b > color.r + 15 and color.g >
 pub fn is_earth(color: TestColor) -> Bool { color.r > color.g + 8 and color.g > color.b + 8 }
 
 pub fn is_green(color: TestColor) -> Bool { color.g > color.r + 10 and color.g > color.b + 10 }
+
+// The colors at `count` by `count` places, which are spread over a square.
+pub fn colors_across(
+  tab: BrowserTab,
+  center: Vec2,
+  radius: F32,
+  count: Int = 16,
+) -> List<TestColor> {
+  List.filled_by(count * count, k => {
+    across = vec2(F32(k % count), F32(k / count)) / F32(count - 1)
+    color_at(tab, center + (across * 2 - 1) * radius)
+  })
+}

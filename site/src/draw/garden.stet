@@ -15,7 +15,7 @@ const size = vec2(160, 160)
 
 // They're in order from the lowest to the tallest, which is the order to draw them in.
 pub fn plants() -> List<Plant> {
-  var rng = random.new(11), plants = List<Plant>()
+  var rng = random.new(5), plants = List<Plant>()
   for _ in 0..2600 { scatter_small(edit plants, edit rng) }
   var taken = List<Vec2>()
   for _ in 0..420 {

@@ -1,18 +1,23 @@
 // The desert floor: rippled sand, clay that cracks as it dries, and the bottom of the pond.
+import graphics { RenderPass }
 import shading { Rgb, Vec2, cos, exp, mix, noise, rgb, saturate, sin, smoothstep, srgb, vec2 }
-import ./field { Spot }
+import ./field { Field, Spot }
 import ./light { Light }
 import ./shapes
 
 const red_sand = srgb(0xd08b58)
 const pale_sand = srgb(0xe9bb84)
 const dry_clay = srgb(0xe6cfab)
-const wet_clay = srgb(0x9c7350)
+const wet_clay = srgb(0xa67e59)
 const crack_color = srgb(0x6e4a32)
 const shallows = srgb(0xcdb478)
 const deeps = srgb(0x2aa3a6)
 
-pub fn color_at(at: Vec2, spot: Spot, light: Light) -> Rgb {
+pub fn draw(edit pass: RenderPass, field: Field, light: Light) {
+  pass.fill(pixel => color_at(pixel.position_2d(), field.at(pixel.position_2d()), light))
+}
+
+fn color_at(at: Vec2, spot: Spot, light: Light) -> Rgb {
   mottle = noise(at * 0.45)
   clay = smoothstep(0.15, 0.75, spot.clay + (mottle - 0.5) * 0.5 * saturate(spot.clay * 8))
   var color = sand(at, spot, light)
@@ -29,7 +34,7 @@ fn sand(at: Vec2, spot: Spot, light: Light) -> Rgb {
   wave = at.x * 1.5 + at.y * 2.3 + noise(at * 0.2) * 9 + drift * 14
   ripples = sin(wave + cos(wave) * 0.5) * smoothstep(0.25, 0.7, drift) * light.sunshine
   dry = red_sand.mix(pale_sand, drift) * (1 + ripples * 0.08)
-  dry.mix(dry * rgb(0.62, 0.55, 0.5), spot.dampness)
+  dry.mix(dry * rgb(0.76, 0.7, 0.66), spot.dampness)
 }
 
 fn mud(at: Vec2, spot: Spot, mottle: F32, light: Light) -> Rgb {

@@ -17,7 +17,7 @@ pub data Light {
 
 const dawn = rgb(0.95, 0.76, 0.7)
 const sunset = rgb(1, 0.6, 0.42)
-const storm = rgb(0.4, 0.47, 0.7)
+const storm = rgb(0.56, 0.66, 0.95)
 
 pub fn Light.new(weather: Weather, time: F32, pixel: F32) -> Light {
   (hour, overcast) = (weather.hour, weather.overcast)
@@ -28,7 +28,7 @@ pub fn Light.new(weather: Weather, time: F32, pixel: F32) -> Light {
     tint: white.mix(dawn, early).mix(sunset, late).mix(storm, overcast),
     sky: sky.mix(rgb(0.4, 0.52, 0.66), overcast),
     shadow: vec2(mix(-1, 1, hour) * (0.9 + early * 0.5 + late * 0.7), 0.55),
-    sunshine: max(1 - overcast * 0.75, weather.flash()),
+    sunshine: max(1 - overcast * 0.55, weather.flash()),
     flash: weather.flash(),
     pixel,
   }

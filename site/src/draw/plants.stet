@@ -1,5 +1,7 @@
 // How the plants and stones look from above. Each is cut out of a square that runs from -1.0 to
 // 1.0.
+import gpu
+import graphics { RenderPass }
 import math { tau }
 import shading {
   Quad, Rgb, Rgba, Vec2, abs, cos, direction, floor, fract, noise, saturate, sin, smoothstep, sqrt,
@@ -20,14 +22,24 @@ const poppy_gold = srgb(0xffc21f)
 const verbena = srgb(0xc65fc0)
 const fruit = srgb(0xc42a62)
 
-pub fn quad(plant: Plant) -> Quad { Quad.square(plant.at, plant.radius) }
-
-pub fn shadow_quad(plant: Plant, light: Light) -> Quad {
-  Quad.square(plant.at + light.shadow * plant.radius * 0.26, plant.radius)
+pub fn draw(edit pass: RenderPass, plants: gpu.Buffer<Plant>, hour: F32, light: Light) {
+  // The flowers open on the morning after the rain, and close at sunset.
+  bloom = smoothstep(0.05, 0.3, hour) * smoothstep(1, 0.85, hour)
+  pass.draw_quads(
+    plants,
+    :alpha,
+    plant => Quad.square(plant.at + light.shadow * plant.radius * 0.26, plant.radius),
+    (pixel, plant) => light.shade(color_at(plant, pixel.uv, bloom, light).a),
+  )
+  pass.draw_quads(
+    plants,
+    :alpha,
+    plant => Quad.square(plant.at, plant.radius),
+    (pixel, plant) => color_at(plant, pixel.uv, bloom, light),
+  )
 }
 
-// `bloom` runs from 0.0 to 1.0 as the flowers open after the rain.
-pub fn color_at(plant: Plant, uv: Vec2, bloom: F32, light: Light) -> Rgba {
+fn color_at(plant: Plant, uv: Vec2, bloom: F32, light: Light) -> Rgba {
   at = uv * 2 - 1
   match plant.kind {
     :stone => stone(plant, at, light)

@@ -2,58 +2,64 @@
 import browser
 import gpu
 import graphics { Frame, RenderPass }
-import shading { Camera2d, black, smoothstep, transparent }
+import shading { Camera2d, black, transparent }
 import ../pond/grid
+import ../pond/splashes { Splash }
 import ../pond/world { World }
 import ./field { Field }
 import ./garden { Plant }
 import ./ground
 import ./light { Light }
 import ./plants
-import ./surface
+import ./rain
+import ./surface { Surface }
 
 // The parts of the picture that stay on the GPU from frame to frame.
 pub type Scene { plants: gpu.Buffer<Plant> }
 
 pub fn Scene.new() -> Scene { Scene { plants: gpu.Buffer.of(garden.plants()) } }
 
+// What the layers of one frame have in common.
+type Shot { world: read World, field: Field, light: Light, splashes: List<Splash>, lead: F32 }
+
 // `lead` is the seconds that have passed since the world's last tick. Drawing things that far ahead
 // keeps them smooth on a screen that's quicker than the ticks.
 pub fn Scene.draw(self, canvas: HTMLCanvasElement, world: World, view: Camera2d, lead: F32) {
   var frame = Frame.new(canvas)
   time = F32(world.tick) * grid.tick_seconds + lead
-  light = Light.new(world.weather, time, view.size.y / F32(frame.height))
-  field = Field.new(edit frame, world)
+  shot = Shot {
+    world,
+    field: Field.new(edit frame, world),
+    light: Light.new(world.weather, time, view.size.y / F32(frame.height)),
+    splashes: world.splashes.all.map(splash => Splash { ..splash, age: splash.age + lead }),
+    lead,
+  }
 
   below = frame.render_to_texture(frame.width, frame.height, transparent, (edit pass) => {
     pass.camera = view
-    pass.fill(pixel => ground.color_at(pixel.position_2d(), field.at(pixel.position_2d()), light))
+    shot.draw_below_surface(edit pass)
+  })
+
+  rings = frame.render_to_texture(frame.width, frame.height, transparent, (edit pass) => {
+    pass.camera = view
+    rain.draw_rings(edit pass, shot.splashes)
   })
 
   frame.render_to_screen(black, (edit pass) => {
     pass.camera = view
-    pass.fill(pixel => {
-      at = pixel.position_2d()
-      surface.color_at(at, field.depth_at(at), below, view, light)
-    })
-
-    @draw_plants(edit pass, world, light)
-    pass.fill_with_alpha(:multiply, pixel => light.grade(pixel.position_2d(), pixel.uv).opaque())
+    surface.draw(edit pass, Surface { below, rings, view }, shot.field, shot.light)
+    shot.draw_above_surface(edit pass, @plants)
   })
 }
 
-fn Scene.draw_plants(self, edit pass: RenderPass, world: World, light: Light) {
-  bloom = smoothstep(0.05, 0.3, world.weather.hour) * smoothstep(1, 0.85, world.weather.hour)
-  pass.draw_quads(
-    @plants,
-    :alpha,
-    plant => plants.shadow_quad(plant, light),
-    (pixel, plant) => light.shade(plants.color_at(plant, pixel.uv, bloom, light).a),
-  )
-  pass.draw_quads(
-    @plants,
-    :alpha,
-    plant => plants.quad(plant),
-    (pixel, plant) => plants.color_at(plant, pixel.uv, bloom, light),
-  )
+fn Shot.draw_below_surface(self, edit pass: RenderPass) {
+  ground.draw(edit pass, @field, @light)
+  rain.draw_spots(edit pass, @splashes, @field, @light)
+}
+
+fn Shot.draw_above_surface(self, edit pass: RenderPass, garden_plants: gpu.Buffer<Plant>) {
+  light = @light
+  plants.draw(edit pass, garden_plants, @world.weather.hour, light)
+  rain.draw_streaks(edit pass, @splashes, light)
+  pass.fill_with_alpha(:multiply, pixel => light.grade(pixel.position_2d(), pixel.uv).opaque())
 }

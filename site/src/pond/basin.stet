@@ -8,7 +8,7 @@ import ./terrain
 const millimeter = 1000
 
 // What the sun and open sand each take from a cell in a tick.
-const evaporation = 62
+const evaporation = 66
 const soaking = 900
 
 // Water any shallower than this many millimeters is only wet mud.

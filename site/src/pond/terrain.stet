@@ -13,8 +13,8 @@ const pond = [
 ]
 
 // This pool lies on a rise, so a channel can lead its water down to the pond.
-pub const high_pool_center = vec2(108, 38)
-const high_pool = Hollow { center: high_pool_center, radii: vec2(13, 15), depth: 300 }
+pub const high_pool_center = vec2(111, 38)
+const high_pool = Hollow { center: high_pool_center, radii: vec2(12, 15), depth: 310 }
 
 // How far the hollow sinks below the plain at this place.
 fn Hollow.depth_at(self, at: Vec2) -> F32 {
@@ -31,7 +31,7 @@ fn sunken(at: Vec2) -> F32 {
 }
 
 pub fn height_at(at: Vec2) -> F32 {
-  rise = 230 * smoothstep(24, 12, (at - high_pool_center).length()) * smoothstep(86, 100, at.x)
+  rise = 230 * smoothstep(29, 16, (at - high_pool_center).length()) * smoothstep(87, 99, at.x)
   bumps = (noise(at.rotate(vec2(0.11, 0.07))) - 0.5) * 34 + (noise(at * 0.37) - 0.5) * 12
   rise + bumps - sunken(at)
 }

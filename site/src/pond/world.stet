@@ -1,24 +1,37 @@
 // The whole world, which moves on a tick at a time. It knows nothing of the page or the GPU.
+import random { Rng }
 import ./basin { Basin }
+import ./chance
 import ./grid
+import ./splashes { Splashes }
 import ./weather { Weather }
 
 pub type World {
   pub readonly basin: Basin,
   pub readonly weather: Weather,
+  pub readonly splashes: Splashes = Splashes(),
   pub readonly tick: Size = 0,
+  rng: Rng,
 }
 
-pub fn World.new() -> World { World { basin: Basin.new(), weather: Weather.new(125) } }
+pub fn World.new(seed: Int) -> World {
+  World { basin: Basin.new(), weather: Weather.new(150), rng: random.new(seed) }
+}
 
 pub fn World.step(edit self) {
   @tick += 1
   @weather.step()
-  if @weather.is_storming() {
-    for cell in 0..grid.cell_count { @basin.rain_on(cell, @weather.rain()) }
-  }
-
+  if @weather.is_storming() { @storm() }
   @basin.step()
+  @splashes.step()
+}
+
+fn World.storm(edit self) {
+  rain = @weather.rain()
+  for cell in 0..grid.cell_count { @basin.rain_on(cell, rain) }
+  for _ in 0..min((weather.storm_seconds - @weather.age) * 18, 55).to_int_clamped() {
+    @splashes.add(:raindrop, chance.near(edit @rng, grid.size / 2, 80), 2.2)
+  }
 }
 
 pub fn World.run_for(edit self, seconds: Int) {
