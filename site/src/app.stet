@@ -28,7 +28,7 @@ task play {
 
   scene = Scene.new()
   var world = World.new(Random.below(1_000_000))
-  world.run_for(4)
+  world.run_for(3)
   var last_frame = await Window.next_frame(), lead: F32 = 0
   loop {
     now = await Window.next_frame()

@@ -1,8 +1,11 @@
 import shading { vec2 }
 import test_tabs { open_tab, wait }
 import ./draw/garden
+import ./pond/family { Family }
 import ./pond/terrain { high_pool_center, pond_center }
-import ./viewer { color_at, colors_across, is_earth, is_green, is_water, look, open_pond }
+import ./viewer {
+  color_at, colors_across, is_earth, is_green, is_olive, is_black, is_water, look, open_pond,
+}
 
 with test_tabs
 
@@ -17,7 +20,7 @@ test "the storm fills both pools, and leaves the desert dry" {
   wait(15s)
   look(tab)
   expect is_water(color_at(tab, pond_center)) and is_water(color_at(tab, high_pool_center))
-  expect is_earth(color_at(tab, vec2(40, 12)))
+  expect is_earth(color_at(tab, vec2(30, 8)))
 }
 
 test "cacti stand on the sand" {
@@ -29,13 +32,40 @@ test "cacti stand on the sand" {
   expect pads.count(pad => is_green(color_at(tab, pad.at))) > pads.size * 3 / 4 > 0
 }
 
-test "raindrops ring the pond in the storm, and it lies calm afterward" {
+test "raindrops ring the high pool in the storm, and it lies calm afterward" {
   set_time_limit(2m)
   tab = open_pond()
-  wait(4s)
+  wait(5s)
   look(tab)
-  stormy = colors_across(tab, pond_center, 8).count(color => color.b > 180)
+  stormy = colors_across(tab, high_pool_center, 5, count: 20).count(color => color.b > 180)
   wait(6s)
   look(tab)
-  expect stormy > colors_across(tab, pond_center, 8).count(color => color.b > 180) + 2
+  expect stormy
+    > colors_across(tab, high_pool_center, 5, count: 20).count(color => color.b > 180) + 2
+}
+
+test "a toad sits at each nest, and leaves eggs there" {
+  set_time_limit(2m)
+  tab = open_pond()
+  wait(5s)
+  look(tab)
+  for family in Family.all {
+    expect colors_across(tab, family.nest(), 2, count: 5).count(is_olive) >= 6
+  }
+
+  wait(5s)
+  look(tab)
+  for family in Family.all {
+    clutch = colors_across(tab, family.nest(), 2.5, count: 8)
+    expect clutch.count(is_black) >= 3 and clutch.count(is_olive) < 6
+  }
+}
+
+test "soon the pond is black with tadpoles, and the high pool has none" {
+  set_time_limit(2m)
+  tab = open_pond()
+  wait(40s)
+  look(tab)
+  expect colors_across(tab, pond_center, 14).count(is_black) > 15
+  expect colors_across(tab, high_pool_center, 4, count: 8).count(is_black) == 0
 }

@@ -46,3 +46,7 @@ pub fn colors_across(
     color_at(tab, center + (across * 2 - 1) * radius)
   })
 }
+
+pub fn is_olive(color: TestColor) -> Bool { color.g >= color.r and color.g > color.b + 20 }
+
+pub fn is_black(color: TestColor) -> Bool { max(color.r, max(color.g, color.b)) < 70 }

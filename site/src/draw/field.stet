@@ -5,11 +5,20 @@ import shading { Rgba, Vec2, rgba, vec2 }
 import ../pond/grid
 import ../pond/world { World }
 
-data Cell { height: F32, depth: F32, dampness: F32, clay: F32 }
+data Cell { height: F32, depth: F32, dampness: F32, clay: F32, settled: F32, afloat: F32 }
 
 // The ground at one place. Outside the water, `depth` goes on below zero, so that the shore is a
-// smooth line between cells. `downhill` is in millimeters for each cell.
-pub data Spot { depth: F32, dampness: F32, downhill: Vec2, clay: F32, height: F32 }
+// smooth line between cells. `downhill` is in millimeters for each cell. `settled` and `afloat` are
+// units of algae.
+pub data Spot {
+  depth: F32,
+  dampness: F32,
+  downhill: Vec2,
+  clay: F32,
+  height: F32,
+  settled: F32,
+  afloat: F32,
+}
 
 pub type Field { water: Texture, land: Texture }
 
@@ -28,7 +37,7 @@ pub fn Field.new(edit frame: Frame, world: World) -> Field {
       depth = if here.is_flooded() { here.depth } else { (nearby - here.height).clamp(-25, -0.5) }
       downhill = vec2(left.height - right.height, above.height - below.height) / 2
       Output {
-        color: rgba(depth, here.dampness, 0, 0),
+        color: rgba(depth, here.dampness, here.settled, here.afloat),
         second: rgba(downhill.x, downhill.y, here.clay, here.height),
       }
     }),
@@ -38,12 +47,14 @@ pub fn Field.new(edit frame: Frame, world: World) -> Field {
 }
 
 fn cell_of(world: World, cell: grid.Cell) -> Cell {
-  ground = world.basin.ground[cell]
+  (ground, patch) = (world.basin.ground[cell], world.brood.web.patches[cell])
   Cell {
     height: world.basin.height(cell),
     depth: world.basin.depth(cell),
     dampness: ground.dampness,
     clay: ground.clay,
+    settled: F32(patch.settled),
+    afloat: F32(patch.afloat),
   }
 }
 
@@ -60,7 +71,15 @@ fn Cell.surface(self) -> F32 {
 
 pub fn Field.at(self, at: Vec2) -> Spot {
   (water, land) = (blurred(@water, at), blurred(@land, at))
-  Spot { depth: water.r, dampness: water.g, downhill: land.rg(), clay: land.b, height: land.a }
+  Spot {
+    depth: water.r,
+    dampness: water.g,
+    downhill: land.rg(),
+    clay: land.b,
+    height: land.a,
+    settled: water.b,
+    afloat: water.a,
+  }
 }
 
 pub fn Field.depth_at(self, at: Vec2) -> F32 { blurred(@water, at).r }

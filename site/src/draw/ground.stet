@@ -11,6 +11,8 @@ const dry_clay = srgb(0xe6cfab)
 const wet_clay = srgb(0xa67e59)
 const crack_color = srgb(0x6e4a32)
 const shallows = srgb(0xcdb478)
+const algae = srgb(0x3c9a5c)
+const plume = srgb(0xe4e08a)
 const deeps = srgb(0x2aa3a6)
 
 pub fn draw(edit pass: RenderPass, field: Field, light: Light) {
@@ -56,9 +58,20 @@ fn mud(at: Vec2, spot: Spot, mottle: F32, light: Light) -> Rgb {
 
 fn under_water(bottom: Rgb, at: Vec2, spot: Spot, light: Light) -> Rgb {
   lit = bottom.mix(shallows, smoothstep(0, 22, spot.depth))
-  tinted = lit.mix(deeps, 1 - exp(spot.depth * -0.008))
+  film =
+    smoothstep(0.5, 9, spot.settled * (0.6 + noise(at * 1.7) * 0.8)) * smoothstep(0, 14, spot.depth)
+  tinted = lit
+    .mix(deeps, 1 - exp(spot.depth * -0.008))
+    .mix(algae, film * 0.5)
+    .mix(plume, stirred(at, spot, light.time))
   shimmer = caustics(at, light.time) * smoothstep(0, 40, spot.depth) * light.sunshine
   tinted + rgb(0.17, 0.18, 0.1) * (shimmer * mix(1, 0.4, saturate(spot.depth / 300)))
+}
+
+// Algae that have been stirred up hang in the water as a cloud of bright specks.
+fn stirred(at: Vec2, spot: Spot, time: F32) -> F32 {
+  specks = smoothstep(0.72, 0.9, noise(at * 4.5 + vec2(sin(time + at.y), cos(time + at.x)) * 1.5))
+  smoothstep(0, 2.4, spot.afloat) * (0.5 + specks * 0.5) * smoothstep(0, 14, spot.depth)
 }
 
 // The net of bright lines that ripples focus the sun into.

@@ -6,6 +6,7 @@ import shading { Camera2d, black, transparent }
 import ../pond/grid
 import ../pond/splashes { Splash }
 import ../pond/world { World }
+import ./eggs
 import ./field { Field }
 import ./garden { Plant }
 import ./ground
@@ -13,6 +14,8 @@ import ./light { Light }
 import ./plants
 import ./rain
 import ./surface { Surface }
+import ./tadpoles
+import ./toads
 
 // The parts of the picture that stay on the GPU from frame to frame.
 pub type Scene { plants: gpu.Buffer<Plant> }
@@ -55,10 +58,13 @@ pub fn Scene.draw(self, canvas: HTMLCanvasElement, world: World, view: Camera2d,
 fn Shot.draw_below_surface(self, edit pass: RenderPass) {
   ground.draw(edit pass, @field, @light)
   rain.draw_spots(edit pass, @splashes, @field, @light)
+  eggs.draw(edit pass, @world.brood, @light)
+  tadpoles.draw(edit pass, @world, @lead, @light)
 }
 
 fn Shot.draw_above_surface(self, edit pass: RenderPass, garden_plants: gpu.Buffer<Plant>) {
   light = @light
+  toads.draw(edit pass, @world, @lead, light)
   plants.draw(edit pass, garden_plants, @world.weather.hour, light)
   rain.draw_streaks(edit pass, @splashes, light)
   pass.fill_with_alpha(:multiply, pixel => light.grade(pixel.position_2d(), pixel.uv).opaque())

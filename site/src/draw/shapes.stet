@@ -36,3 +36,18 @@ pub fn over(top: Rgba, bottom: Rgba) -> Rgba {
   alpha = top.a + bottom.a * (1 - top.a)
   bottom.rgb().mix(top.rgb(), top.a / max(alpha, 0.0001)).with_alpha(alpha)
 }
+
+// Each shape below gives the distance to its outline, which is negative inside it.
+
+pub fn ellipse(at: Vec2, radii: Vec2) -> F32 { ((at / radii).length() - 1) * min(radii.x, radii.y) }
+
+// A line with round ends, which tapers from one radius to the other.
+pub fn limb(at: Vec2, from: Vec2, to: Vec2, from_radius: F32, to_radius: F32) -> F32 {
+  along = saturate((at - from).dot(to - from) / max((to - from).length_squared(), 0.00001))
+  (at - from.mix(to, along)).length() - mix(from_radius, to_radius, along)
+}
+
+// Joins two shapes, and fills in the corner between them over a width of `softness`.
+pub fn blend(one: F32, other: F32, softness: F32) -> F32 {
+  min(one, other) - saturate(1 - (one - other).abs() / softness).powi(2) * softness / 4
+}

@@ -19,7 +19,7 @@ fn Surface.color_at(self, at: Vec2, depth: F32, light: Light) -> Rgb {
   tilt = (breeze(at, light.time) + @rings.sample(@uv_of(at)).rg()) * smoothstep(0, 30, depth)
   seen = @below.sample(@uv_of(at + tilt * 0.3)).rgb()
   cloud = smoothstep(0.5, 0.9, noise((at + tilt * 7) * vec2(0.035, 0.06) + light.time * 0.02))
-  mirrored = light.sky.mix(white, cloud) * (0.025 + cloud * 0.06)
+  mirrored = light.sky.mix(white, cloud) * (0.006 + cloud * 0.04)
   glint = (saturate(light.facing(tilt) - 0.2) * 0.5 + saturate(tilt.length() - 0.3) * 0.25)
     * saturate(depth / 3)
 

@@ -49,6 +49,11 @@ pub fn Basin.depth_at(self, at: Vec2) -> F32 { @depth(cell_at(at)) }
 
 pub fn Basin.is_wet(self, at: Vec2) -> Bool { @depth_at(at) >= swimming_depth }
 
+// Whether there seems to be water all the way from one place to another.
+pub fn Basin.is_open_water(self, from: Vec2, to: Vec2) -> Bool {
+  @is_wet(from.mix(to, 0.35)) and @is_wet(from.mix(to, 0.65))
+}
+
 // The way in which the ground falls, in millimeters for each cell.
 pub fn Basin.downhill(self, at: Vec2) -> Vec2 {
   (right, down) = (vec2(1, 0), vec2(0, 1))

@@ -16,9 +16,9 @@ fn after_rain(millimeters: F32) -> Basin {
 fn surface(basin: Basin, at: Vec2) -> F32 { basin.height(cell_at(at)) + basin.depth_at(at) }
 
 test "rain gathers in the hollows, lies level there, and soaks into the sand" {
-  basin = after_rain(130)
+  basin = after_rain(160)
   expect basin.depth_at(terrain.pond_center) > 250
-  expect surface(basin, terrain.pond_center).is_near(surface(basin, vec2(29, 50)), 3)
+  expect surface(basin, terrain.pond_center).is_near(surface(basin, vec2(24, 48)), 3)
   expect surface(basin, terrain.high_pool_center) > surface(basin, terrain.pond_center) + 100
   expect basin.depth_at(vec2(10, 10)) == 0
 }

@@ -4,22 +4,25 @@ import shading { Vec2, noise, saturate, sin, smoothstep, vec2 }
 data Hollow { center: Vec2, radii: Vec2, depth: F32 }
 
 // The pond is three hollows that overlap, so it breaks into pools as it dries.
-pub const pond_center = vec2(62, 42)
+pub const pond_center = vec2(60, 40)
 
 const pond = [
-  Hollow { center: pond_center, radii: vec2(33, 27), depth: 330 },
-  Hollow { center: vec2(29, 50), radii: vec2(21, 18), depth: 235 },
-  Hollow { center: vec2(86, 57), radii: vec2(20, 15), depth: 215 },
+  Hollow { center: pond_center, radii: vec2(35, 29), depth: 330 },
+  Hollow { center: vec2(24, 48), radii: vec2(19, 21), depth: 255 },
+  Hollow { center: vec2(89, 58), radii: vec2(19, 15), depth: 235 },
 ]
 
 // This pool lies on a rise, so a channel can lead its water down to the pond.
-pub const high_pool_center = vec2(111, 38)
+pub const high_pool_center = vec2(112, 33)
 const high_pool = Hollow { center: high_pool_center, radii: vec2(12, 15), depth: 310 }
 
 // How far the hollow sinks below the plain at this place.
 fn Hollow.depth_at(self, at: Vec2) -> F32 {
   wobble = vec2(sin(at.y * 0.21 + at.x * 0.07 + 1), sin(at.x * 0.17 - at.y * 0.05)) * 1.8
-  @depth * smoothstep(1.1, -0.15, ((at + wobble - @center) / @radii).length())
+  out = ((at + wobble - @center) / @radii).length()
+
+  // It's a bowl with a rounded lip.
+  @depth * saturate(1 - out * out * 0.75) * smoothstep(1.1, 0.6, out)
 }
 
 fn sunken(at: Vec2) -> F32 {

@@ -1,21 +1,28 @@
 // The whole world, which moves on a tick at a time. It knows nothing of the page or the GPU.
 import random { Rng }
 import ./basin { Basin }
+import ./brood { Brood }
 import ./chance
+import ./family { Family }
 import ./grid
+import ./parents { Parent }
 import ./splashes { Splashes }
 import ./weather { Weather }
 
 pub type World {
   pub readonly basin: Basin,
   pub readonly weather: Weather,
+  pub readonly parents: List<Parent>,
+  pub readonly brood: Brood = Brood {},
   pub readonly splashes: Splashes = Splashes(),
   pub readonly tick: Size = 0,
   rng: Rng,
 }
 
 pub fn World.new(seed: Int) -> World {
-  World { basin: Basin.new(), weather: Weather.new(150), rng: random.new(seed) }
+  var rng = random.new(seed), sleepers = List<Parent>()
+  for family in Family.all { sleepers.append(parents.pair_of(family, 160, edit rng)) }
+  World { basin: Basin.new(), weather: Weather.new(160), parents: sleepers, rng }
 }
 
 pub fn World.step(edit self) {
@@ -23,6 +30,12 @@ pub fn World.step(edit self) {
   @weather.step()
   if @weather.is_storming() { @storm() }
   @basin.step()
+  for edit parent in @parents {
+    parent.step(@weather.age, edit @brood, edit @splashes, edit @rng)
+  }
+
+  @parents.retain(parent => not parent.is_gone())
+  @brood.step(@tick, @basin, edit @rng)
   @splashes.step()
 }
 

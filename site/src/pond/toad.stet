@@ -1,0 +1,59 @@
+// How a toad gets about, whether it's a parent or a toadlet.
+import random { Rng }
+import shading { Vec2, direction, saturate }
+import ./chance
+import ./family { Family }
+import ./grid { tick_seconds }
+import ./terrain
+
+// A toad is in the air for this share of each hop, and sits for the rest.
+pub const airborne_share: F32 = 0.45
+
+// `hop` runs from 0.0 to 1.0 through each hop, which carries it `stride` cells. `buried` runs from
+// 0.0 on top of the ground to 1.0 out of sight.
+pub data Toad {
+  family: Family,
+  length: F32,
+  at: Vec2,
+  heading: F32,
+  hop_seconds: F32,
+  hop: F32 = airborne_share,
+  stride: F32 = 0,
+  buried: F32 = 0,
+}
+
+pub fn Toad.is_airborne(self) -> Bool { @hop < airborne_share }
+
+pub fn Toad.velocity(self) -> Vec2 {
+  direction(@heading) * (if @is_airborne() { @stride / (airborne_share * @hop_seconds) } else { 0 })
+}
+
+pub fn Toad.has_reached(self, goal: Vec2) -> Bool {
+  not @is_airborne() and (goal - @at).length() < 1
+}
+
+// Moves on by one tick, and returns whether it has just landed.
+pub fn Toad.hop_toward(edit self, goal: Vec2, edit rng: Rng) -> Bool {
+  was_airborne = @is_airborne()
+  @at += @velocity() * tick_seconds
+  @hop += tick_seconds / @hop_seconds
+  if @hop >= 1 {
+    way = goal - @at
+    @hop = 0
+    @heading = way.y.atan2(way.x) + chance.between(edit rng, -0.35, 0.35)
+    @stride = min(way.length(), @length * chance.between(edit rng, 0.95, 1.25))
+  }
+
+  was_airborne and not @is_airborne()
+}
+
+// It digs down with the spades on its heels, or climbs out if `speed` is negative.
+pub fn Toad.dig(edit self, speed: F32) { @buried = saturate(@buried + speed * tick_seconds) }
+
+// A toad can only burrow in sand. This is the first that it finds, at least `beyond` cells from
+// clay.
+pub fn burrow_from(start: Vec2, way: Vec2, beyond: F32) -> Vec2 {
+  var at = start
+  while terrain.clay_at(at) > 0.1 or terrain.clay_at(at - way * beyond) > 0.1 { at += way }
+  at
+}
