@@ -4,10 +4,14 @@ import ./draw/garden
 import ./pond/family { Family }
 import ./pond/terrain { high_pool_center, pond_center }
 import ./viewer {
-  color_at, colors_across, is_earth, is_green, is_olive, is_black, is_water, look, open_pond,
+  color_at, colors_across, is_earth, is_green, is_olive, is_black, is_bronze, is_pink, is_track,
+  is_water, look, open_pond,
 }
 
 with test_tabs
+
+// The water has left this mud within a minute of the storm.
+const north_shore = vec2(52, 13)
 
 test "a browser that has no GPU is told so" {
   tab = open_tab("/")
@@ -61,11 +65,30 @@ test "a toad sits at each nest, and leaves eggs there" {
   }
 }
 
-test "soon the pond is black with tadpoles, and the high pool has none" {
+test "soon the pond has black tadpoles and bronze hunters, and the high pool only shrimp" {
   set_time_limit(2m)
   tab = open_pond()
-  wait(40s)
+  wait(65s)
   look(tab)
-  expect colors_across(tab, pond_center, 14).count(is_black) > 15
-  expect colors_across(tab, high_pool_center, 4, count: 8).count(is_black) == 0
+  pond = colors_across(tab, pond_center, 14, count: 22)
+  expect pond.count(is_black) > 40 and pond.count(is_bronze) >= 2
+  high_pool = colors_across(tab, high_pool_center, 5, count: 12)
+  expect high_pool.count(is_black) == 0 and high_pool.count(is_pink) >= 2
+}
+
+test "toadlets hop away over the mud, which keeps their tracks once the pond has gone" {
+  set_time_limit(3m)
+  tab = open_pond()
+  wait(65s)
+  look(tab)
+  expect colors_across(tab, north_shore, 2, count: 8).count(is_track) <= 4
+
+  wait(60s)
+  look(tab)
+  expect colors_across(tab, vec2(60, 60), 6).count(is_olive) >= 2
+
+  wait(45s)
+  look(tab)
+  expect colors_across(tab, pond_center, 6, count: 4).all(color => not is_water(color))
+  expect colors_across(tab, north_shore, 2, count: 8).count(is_track) > 10
 }

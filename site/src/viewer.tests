@@ -50,3 +50,12 @@ pub fn colors_across(
 pub fn is_olive(color: TestColor) -> Bool { color.g >= color.r and color.g > color.b + 20 }
 
 pub fn is_black(color: TestColor) -> Bool { max(color.r, max(color.g, color.b)) < 70 }
+
+pub fn is_pink(color: TestColor) -> Bool {
+  color.r > 190 and color.r > color.g + 10 and color.b > 90
+}
+
+pub fn is_bronze(color: TestColor) -> Bool { color.r > color.g + 35 and color.g > color.b + 45 }
+
+// Bare clay is pale, even in the evening.
+pub fn is_track(color: TestColor) -> Bool { color.g < 135 and not is_water(color) }

@@ -13,9 +13,12 @@ import ./ground
 import ./light { Light }
 import ./plants
 import ./rain
+import ./shrimp
+import ./signs
 import ./surface { Surface }
 import ./tadpoles
 import ./toads
+import ./tracks
 
 // The parts of the picture that stay on the GPU from frame to frame.
 pub type Scene { plants: gpu.Buffer<Plant> }
@@ -57,13 +60,16 @@ pub fn Scene.draw(self, canvas: HTMLCanvasElement, world: World, view: Camera2d,
 
 fn Shot.draw_below_surface(self, edit pass: RenderPass) {
   ground.draw(edit pass, @field, @light)
+  tracks.draw(edit pass, @world.brood.toadlets.prints, @field, @light)
   rain.draw_spots(edit pass, @splashes, @field, @light)
   eggs.draw(edit pass, @world.brood, @light)
+  shrimp.draw(edit pass, @world.brood.shoal, @lead, @light)
   tadpoles.draw(edit pass, @world, @lead, @light)
 }
 
 fn Shot.draw_above_surface(self, edit pass: RenderPass, garden_plants: gpu.Buffer<Plant>) {
   light = @light
+  signs.draw(edit pass, @splashes, light)
   toads.draw(edit pass, @world, @lead, light)
   plants.draw(edit pass, garden_plants, @world.weather.hour, light)
   rain.draw_streaks(edit pass, @splashes, light)

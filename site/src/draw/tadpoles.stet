@@ -3,16 +3,20 @@ import gpu
 import graphics { RenderPass }
 import shading {
   Quad, Rgb, Rgba, Vec2, abs, direction, mix, noise, rgb, saturate, sin, smoothstep, sqrt, srgb,
-  vec2, white,
+  transparent, vec2, white,
 }
 import ../pond/tadpole { Tadpole, length_of }
 import ../pond/world { World }
-import ../rules/body { Body }
+import ../rules/body { Body, leg_seconds }
 import ./light { Light }
 import ./palette
 import ./shapes { blend, ellipse, limb, over }
 
 const ink = srgb(0x17130f)
+const bronze = srgb(0xd98a26)
+const beak = srgb(0xfff6e0)
+const olive = srgb(0x97a23e)
+const iris = srgb(0xe0c070)
 const dried = srgb(0x6b5136)
 
 // `depth` is that of the water under it, in millimeters.
@@ -23,6 +27,8 @@ data Sprite {
   stroke: F32,
   depth: F32,
   color: Rgb,
+  jaws: F32,
+  legs: F32,
   is_dead: Bool,
 }
 
@@ -61,7 +67,9 @@ fn sprite_of(tadpole: Tadpole, body: Body, depth: F32, lead: F32) -> Sprite {
   Sprite {
     at: tadpole.at + tadpole.velocity * ahead,
     heading: tadpole.heading,
-    length: length_of(body),
+    length: length_of(body) * (1 + tadpole.jaws * 0.12),
+    jaws: tadpole.jaws,
+    legs: F32(body.leg_age) / F32(leg_seconds),
     stroke: tadpole.stroke + tadpole.stroke_speed() * ahead,
     depth: if is_dead { 0 } else { depth },
     color: palette.of_family(tadpole.family),
@@ -82,31 +90,59 @@ fn Sprite.quad(self, offset: Vec2) -> Quad {
 
 fn Sprite.color_at(self, uv: Vec2, light: Light) -> Rgba {
   at = (uv - 0.5) * extent + middle
-  color = over(@head_at(at, light), @tail_at(at, light))
-  if @is_dead { dried.with_alpha(color.a * 0.7) } else { color }
+  color = over(@head_at(at, light), over(@legs_at(at, light), @tail_at(at, light)))
+  if @is_dead { dried.with_alpha(color.a * 0.6) } else { color }
 }
 
 // A wave runs down the tail, whose clear fin shows the family's color.
 fn Sprite.tail_at(self, at: Vec2, light: Light) -> Rgba {
-  along = saturate((-0.08 - at.x) / 0.78)
+  along = saturate((-0.08 - at.x) / mix(0.78, 0.3, @legs * @legs))
   aside = abs(at.y - sin(along * 5.5 - @stroke) * along * 0.13)
   ends = smoothstep(0, 0.02, along) * smoothstep(1, 0.92, along)
   muscle = light.coverage(aside - 0.055 * (1 - along * 1.3), @length) * smoothstep(0.85, 0.5, along)
   fin = light.coverage(aside - 0.085 * sqrt(1 - along * along), @length)
     * smoothstep(0.05, 0.45, along)
-  over(ink.with_alpha(muscle * ends), (@color * mix(0.15, 1, along)).with_alpha(fin * ends * 0.92))
+  over(
+    ink.mix(bronze * 0.2, @jaws).with_alpha(muscle * ends),
+    (@color * mix(0.15, 1, along)).with_alpha(fin * ends * 0.92),
+  )
 }
 
-fn Sprite.head_at(self, at: Vec2, light: Light) -> Rgba {
-  outline = ellipse(at, vec2(0.22, 0.165 + at.x * 0.08))
-  shine = smoothstep(
-    0.1,
-    0,
-    (at.rotate(direction(@heading)) + light.shadow.normalize_or_zero() * 0.07).length(),
-  )
-  flecks = smoothstep(0.68, 0.9, noise(at * 42)) * 0.1
-  eye = (vec2(at.x, abs(at.y)) - vec2(0.11, 0.08)).length()
-  iris = light.coverage(abs(eye - 0.022) - 0.007, @length) * 0.3
-  (ink + @color * (flecks + 0.008) + white * shine * 0.05).mix(srgb(0xe0c070), iris)
+// The hind legs come first, and kick in time with the tail. The arms break out near the end.
+fn Sprite.legs_at(self, local: Vec2, light: Light) -> Rgba {
+  if @legs == 0 { return transparent }
+
+  at = vec2(local.x, abs(local.y))
+  (hip, grown) = (vec2(-0.15, 0.08), 0.3 + @legs * 0.7)
+  knee = hip + vec2(0, 0.19) * grown
+  foot = knee + vec2(-0.2, 0.03 + sin(@stroke) * 0.05) * grown
+  hand = vec2(0.05, 0.12) + vec2(0.1, 0.14) * smoothstep(0.6, 0.85, @legs)
+  hind = min(limb(at, hip, knee, 0.05 * grown, 0.035), limb(at, knee, foot, 0.035, 0.02))
+  outline = min(hind, limb(at, vec2(0.03, 0.1), hand, 0.03, 0.02))
+  (olive * 0.4).with_alpha(light.coverage(outline, @length))
+}
+
+// A hunter is bronze, and its jaw muscles bulge on each side of a notched beak.
+fn Sprite.head_at(self, local: Vec2, light: Light) -> Rgba {
+  at = vec2(local.x, abs(local.y))
+  cheek = (at - vec2(0.12, 0.115 * @jaws)).length() - 0.115 * @jaws
+  gape = 0.045 + sin(@stroke) * 0.018
+  mouth = (at - vec2(0.26, 0)).length() - gape * 1.5 * @jaws
+  outline = max(blend(ellipse(at, vec2(0.22, 0.165 + at.x * 0.08)), cheek, 0.04), -mouth)
+
+  sunward = local.rotate(direction(@heading)) + light.shadow.normalize_or_zero() * 0.07
+  shine = smoothstep(0.1, 0, sunward.length())
+  flecks = smoothstep(0.68, 0.9, noise(local * 42))
+  grazer = ink + @color * (flecks * 0.1 + 0.008) + white * shine * 0.05
+  muscle = smoothstep(0.02, -0.08, cheek) * 0.6 + shine * 0.4 - flecks * 0.3
+  hunter = ink.mix(bronze * (0.55 + muscle), smoothstep(0, -0.045, outline))
+
+  eye = (at - vec2(0.1, 0.075)).length()
+  grazer
+    .mix(hunter, @jaws)
+    .mix(olive * smoothstep(0.02, -0.1, outline), smoothstep(0.3, 1, @legs) * 0.6)
+    .mix(beak, light.coverage(mouth - 0.03, @length) * @jaws)
+    .mix(iris, light.coverage(eye - 0.03, @length) * 0.3)
+    .mix(ink, light.coverage(eye - 0.02 - @jaws * 0.008, @length))
     .with_alpha(light.coverage(outline, @length))
 }

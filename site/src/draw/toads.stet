@@ -22,7 +22,7 @@ const pupil = srgb(0x100c08)
 data Sprite { at: Vec2, heading: F32, length: F32, leap: F32, throat: F32, buried: F32, color: Rgb }
 
 pub fn draw(edit pass: RenderPass, world: World, lead: F32, light: Light) {
-  sprites = gpu.Buffer.of(world.parents.map(parent => {
+  var list = world.parents.map(parent => {
     call = if parent.is_calling() {
       saturate(sin(light.time * 6 + parent.burrow.x) + 0.6)
     } else {
@@ -30,7 +30,13 @@ pub fn draw(edit pass: RenderPass, world: World, lead: F32, light: Light) {
     }
 
     Sprite { ..sprite_of(parent.toad, lead), throat: call }
-  }))
+  })
+
+  for toadlet in world.brood.toadlets.all {
+    if not toadlet.is_underground() { list.push(sprite_of(toadlet.toad, lead)) }
+  }
+
+  sprites = gpu.Buffer.of(list)
 
   pass.draw_quads(
     sprites,

@@ -7,11 +7,17 @@ import ./basin { Basin }
 import ./chance
 import ./crowd { Crowd }
 import ./family { Family }
-import ./grid { tick_seconds, ticks_per_second }
+import ./gauge { Gauge }
+import ./genes { Genes }
+import ./grid { cell_at, tick_seconds, ticks_per_second }
+import ./hunting { KinTally }
 import ./mind
+import ./shrimp { Shoal }
+import ./splashes { Splashes }
 import ./swimming
 import ./swirls { Swirls, ticks_between_steps }
-import ./tadpole { Tadpole }
+import ./tadpole { Tadpole, toadlet_length }
+import ./toadlets { Toadlets }
 
 // `crowd` has the ones that are swimming.
 pub data Brood {
@@ -19,6 +25,9 @@ pub data Brood {
   tadpoles: List<Tadpole> = [],
   swirls: Swirls = Swirls(),
   crowd: Crowd = Crowd(),
+  shoal: Shoal = Shoal(),
+  kin: KinTally = KinTally {},
+  toadlets: Toadlets = Toadlets(),
 }
 
 // A tadpole that's out of water for this long dies there.
@@ -28,22 +37,37 @@ const seconds_to_strand: F32 = 4
 const golden_angle: F32 = 2.4
 
 // `number` counts the eggs of one clutch.
-pub fn Brood.lay_egg(edit self, family: Family, number: Size, edit rng: Rng) {
+pub fn Brood.lay_egg(edit self, family: Family, genes: Genes, number: Size, edit rng: Rng) {
   place = family.nest() + direction(F32(number) * golden_angle) * sqrt(F32(number)) * 0.36
   @web.lay_egg(Int(family), rng.below(10))
   @tadpoles.push(Tadpole {
     family,
     at: chance.near(edit rng, place, 0.25),
+    genes: genes.varied(edit rng),
     quirk: chance.between(edit rng, 0, 1),
     heading: chance.angle(edit rng),
     stroke: chance.angle(edit rng),
-    wait: chance.between(edit rng, 5, 7.5),
+    wait: chance.between(edit rng, 6, 8),
   })
 }
 
-pub fn Brood.step(edit self, tick: Size, basin: Basin, edit rng: Rng) {
+// `time` is the seconds since the storm broke.
+pub fn Brood.step(
+  edit self,
+  tick: Size,
+  time: F32,
+  basin: Basin,
+  edit splashes: Splashes,
+  edit rng: Rng,
+) {
   algae.step(edit @web, basin, edit rng)
   if tick % ticks_between_steps == 0 { @swirls.step(basin, @web) }
+
+  @shoal.hatch(time, edit @web, basin, edit rng)
+  @shoal.step(edit @web, basin, edit rng)
+
+  @toadlets.step(basin, edit splashes, edit rng)
+  if tick % 10 == 0 { @toadlets.wash_prints(basin) }
 
   @crowd.clear()
   for id, tadpole in @tadpoles {
@@ -51,20 +75,53 @@ pub fn Brood.step(edit self, tick: Size, basin: Basin, edit rng: Rng) {
   }
 
   for id in 0..@tadpoles.size {
-    if @web.bodies[id].fate == :in_pond { @live(id, tick + id, basin, edit rng) }
+    if @web.bodies[id].fate == :in_pond { @live(id, tick + id, basin, edit splashes, edit rng) }
   }
 }
 
 // Each tadpole has its own `clock`, so that they don't all think in the same tick.
-fn Brood.live(edit self, id: Size, clock: Size, basin: Basin, edit rng: Rng) {
+fn Brood.live(
+  edit self,
+  id: Size,
+  clock: Size,
+  basin: Basin,
+  edit splashes: Splashes,
+  edit rng: Rng,
+) {
   @tadpoles[id].wait = max(@tadpoles[id].wait - tick_seconds, 0)
   if @web.bodies[id].stage == :egg {
-    if @tadpoles[id].wait == 0 { @web.hatch(id) }
+    if @tadpoles[id].wait == 0 { @hatch(id, basin) }
     return
   }
 
-  if clock % ticks_between_steps == 0 { mind.think(edit self, id, basin, edit rng) }
+  if clock % ticks_between_steps == 0 { mind.think(edit self, id, basin, edit splashes, edit rng) }
+  if @web.bodies[id].is_hunter {
+    @tadpoles[id].jaws = min(@tadpoles[id].jaws + tick_seconds / 2, 1)
+  }
+
   swimming.swim(edit @tadpoles[id], @web.bodies[id], @crowd, basin)
-  if clock % ticks_per_second == 0 { @web.pass_second(id) }
-  if @tadpoles[id].exposure > seconds_to_strand { @web.strand(id) }
+  if clock % ticks_per_second == 0 { @pass_second(id, basin) }
+  if @tadpoles[id].exposure > 0 { @meet_the_air(id, edit rng) }
+}
+
+fn Brood.hatch(edit self, id: Size, basin: Basin) {
+  cell = cell_at(@tadpoles[id].at)
+  @web.hatch(id)
+  @tadpoles[id].gauge = Gauge.new(basin.height(cell), basin.depth(cell))
+}
+
+fn Brood.pass_second(edit self, id: Size, basin: Basin) {
+  cell = cell_at(@tadpoles[id].at)
+  @web.pass_second(id)
+  @tadpoles[id].gauge.feel(basin.height(cell), basin.depth(cell))
+}
+
+// Out of water, it hops away if its legs are ready, and otherwise hasn't long to live.
+fn Brood.meet_the_air(edit self, id: Size, edit rng: Rng) {
+  @web.leave(id)
+  if @web.bodies[id].fate == :left {
+    @toadlets.add(id, @tadpoles[id], toadlet_length(@web.bodies[id]), edit rng)
+  } else if @tadpoles[id].exposure > seconds_to_strand {
+    @web.strand(id)
+  }
 }

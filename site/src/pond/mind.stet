@@ -1,27 +1,109 @@
 // What each tadpole decides to do. It thinks five times a second, and the food web has the last
 // word.
 import random { Rng }
+import shading { direction }
+import ../rules/body { Body }
 import ./algae
 import ./basin { Basin }
 import ./brood { Brood }
 import ./grid { cell_at }
+import ./hunting
+import ./legs
+import ./splashes { Splashes }
 import ./swirls
+import ./tadpole { Tadpole }
 
-pub fn think(edit brood: Brood, id: Size, basin: Basin, edit rng: Rng) {
-  graze(edit brood, id, basin, edit rng)
+// A tadpole leaves its swirl for shrimp at one strength of craving, and grows jaws at the other.
+const craving_to_chase: F32 = 0.7
+const craving_to_hunt: F32 = 0.85
+
+pub fn think(edit brood: Brood, id: Size, basin: Basin, edit splashes: Splashes, edit rng: Rng) {
+  consider_jaws(edit brood, id, edit splashes)
+  if brood.web.bodies[id].mass
+      >= legs.mass_to_settle_for(brood.tadpoles[id], brood.web.bodies[id]) {
+    brood.web.start_legs(id)
+  }
+
+  // It's still busy with what it last decided.
+  if brood.tadpoles[id].wait > 0 { return }
+  if brood.web.bodies[id].stage == :legs {
+    wait_for_legs(edit brood.tadpoles[id], brood.web.bodies[id], basin, edit rng)
+    return
+  }
+
+  if chase_shrimp(edit brood, id, edit rng) { return }
+
+  if brood.web.bodies[id].is_hunter {
+    hunting.hunt(edit brood, id, basin, edit splashes, edit rng)
+  } else {
+    graze(edit brood, id, basin, edit rng)
+  }
+}
+
+// It's born with some taste for meat, which grows with each shrimp and with hunger.
+fn craving(tadpole: Tadpole, body: Body) -> F32 {
+  tadpole.genes.appetite + F32(body.shrimp_caught) * 0.04 + F32(min(body.hunger, 12)) * 0.008
+}
+
+fn consider_jaws(edit brood: Brood, id: Size, edit splashes: Splashes) {
+  if brood.web.bodies[id].is_hunter
+      or craving(brood.tadpoles[id], brood.web.bodies[id]) < craving_to_hunt {
+    return
+  }
+
+  brood.web.grow_jaws(id)
+  if brood.web.bodies[id].is_hunter { splashes.add(:new_hunter, brood.tadpoles[id].at, 4.5) }
+}
+
+// How far off it notices a shrimp, and its chance of catching one that's at its mouth.
+table Style | sight: F32 | skill: F64 {
+  careless  | 0.8        | 0.04
+  keen      | 7          | 0.2
+  hunter    | 3          | 0.6
+}
+
+// Any tadpole snaps at a shrimp that blunders into it. Returns whether this one is going after one.
+fn chase_shrimp(edit brood: Brood, id: Size, edit rng: Rng) -> Bool {
+  is_hunter = brood.web.bodies[id].is_hunter
+  is_keen = is_hunter or craving(brood.tadpoles[id], brood.web.bodies[id]) >= craving_to_chase
+  at = brood.tadpoles[id].at
+  style = if is_hunter { Style.hunter } else if is_keen { :keen } else { :careless }
+  index = brood.shoal.nearest(at, style.sight) else return false
+
+  shrimp_at = brood.shoal.all[index].at
+  if is_keen {
+    brood.tadpoles[id].head_for(
+      :chasing_shrimp,
+      shrimp_at + brood.shoal.all[index].velocity() * 0.2,
+    )
+  }
+
+  if (shrimp_at - at).length() < 0.9 and rng.chance(style.skill) {
+    brood.shoal.feed_to(index, id, edit brood.web)
+  }
+
+  is_keen
 }
 
 fn graze(edit brood: Brood, id: Size, basin: Basin, edit rng: Rng) {
   edit tadpole = brood.tadpoles[id]
   swirl = brood.swirls.join(tadpole.family, tadpole.at, basin)
   is_within = (swirl.center - tadpole.at).length() < swirls.radius_for(swirl.members) * 1.5
-  (tadpole.goal, tadpole.company) = (swirl.center, swirl.members)
-  tadpole.intent = if swirl.members > 1 { :swirling } else { :grazing }
+  tadpole.company = swirl.members
+  tadpole.head_for(if swirl.members > 1 { :swirling } else { :grazing }, swirl.center)
 
   cell = cell_at(tadpole.at)
-  if rng.chance(algae.stirring_chance(if is_within { swirl.members } else { 0 })) {
-    brood.web.stir(cell)
-  }
+  company = if is_within { swirl.members } else { 0 }
+  if rng.chance(algae.stirring_chance(company)) { brood.web.stir(cell) }
+  if rng.chance(0.1 + F64(tadpole.quirk) * 0.1) { brood.web.graze(id, cell) }
+}
 
-  if rng.chance(0.17) { brood.web.graze(id, cell) }
+// It has stopped eating, and drifts about until it's ready. Then it swims straight for the shore.
+fn wait_for_legs(edit tadpole: Tadpole, body: Body, basin: Basin, edit rng: Rng) {
+  if not body.has_finished_legs() {
+    tadpole.wander(:growing_legs, basin, edit rng)
+  } else if tadpole.intent != :leaving {
+    uphill = (direction(tadpole.heading) * 2 - basin.downhill(tadpole.at)).normalize_or_zero()
+    tadpole.head_for(:leaving, tadpole.at + uphill * 200)
+  }
 }

@@ -6,15 +6,18 @@ import shading { Vec2, direction, vec2 }
 import ./brood { Brood }
 import ./chance
 import ./family { Family }
+import ./genes { Genes }
 import ./splashes { Splashes }
 import ./terrain
 import ./toad { Toad }
 
 // The mothers begin to lay at this second of the storm, when the pond is nearly full.
-const laying_time: F32 = 9
+const laying_time: F32 = 8
 const eggs_a_tick = 2
 
 pub type Errand = waking | going_to_water | breeding | going_home | burrowing
+
+pub data Clutch { family: Family, genes: Genes, eggs: Size }
 
 // A father has no eggs, and calls until his mate has laid hers.
 pub data Parent {
@@ -22,16 +25,18 @@ pub data Parent {
   is_mother: Bool,
   burrow: Vec2,
   wakes_at: F32,
-  eggs: Size,
+  clutch: Clutch,
   laid: Size = 0,
   errand: Errand = :waking,
 }
 
-pub fn pair_of(family: Family, eggs: Size, edit rng: Rng) -> List<Parent> {
-  [Parent.new(family, true, eggs, edit rng), Parent.new(family, false, eggs, edit rng)]
+pub fn pair_of(clutch: Clutch, edit rng: Rng) -> List<Parent> {
+  [Parent.new(clutch, true, edit rng), Parent.new(clutch, false, edit rng)]
 }
 
-fn Parent.new(family: Family, is_mother: Bool, eggs: Size, edit rng: Rng) -> Parent {
+fn Parent.new(clutch: Clutch, is_mother: Bool, edit rng: Rng) -> Parent {
+  family = clutch.family
+
   // The two of a pair sleep apart, on the shore that's nearer to their nest.
   shoreward: F32 = if family.nest().y < terrain.pond_center.y { -pi / 2 } else { pi / 2 }
   angle = shoreward + chance.between(edit rng, 0.15, 0.8) * (if is_mother { 1 } else { -1 })
@@ -45,7 +50,7 @@ fn Parent.new(family: Family, is_mother: Bool, eggs: Size, edit rng: Rng) -> Par
     buried: 1,
   }
 
-  Parent { toad: sleeper, is_mother, burrow, wakes_at: chance.between(edit rng, 0.6, 2.2), eggs }
+  Parent { toad: sleeper, is_mother, burrow, wakes_at: chance.between(edit rng, 0.6, 2.2), clutch }
 }
 
 pub fn Parent.is_calling(self) -> Bool { not @is_mother and @errand == :breeding }
@@ -84,10 +89,13 @@ fn Parent.breed(edit self, time: F32, edit brood: Brood, edit splashes: Splashes
   if @is_calling() and rng.chance(0.06) { splashes.add(:ripple, @toad.at, 7) }
   if time < laying_time { return }
 
-  for _ in 0..min(eggs_a_tick, @eggs - @laid) {
-    if @is_mother { brood.lay_egg(@toad.family, @laid, edit rng) }
+  for _ in 0..min(eggs_a_tick, @clutch.eggs - @laid) {
+    if @is_mother {
+      brood.lay_egg(@clutch.family, @clutch.genes, @laid, edit rng)
+    }
+
     @laid += 1
   }
 
-  if @laid == @eggs { @errand = :going_home }
+  if @laid == @clutch.eggs { @errand = :going_home }
 }

@@ -2,7 +2,7 @@
 import shading { Vec2 }
 import ./grid { tick_seconds }
 
-pub type Kind = raindrop | ripple
+pub type Kind = raindrop | ripple | new_hunter | spared | swallowed
 
 // `radius` is how far it spreads, in cells, and `seconds` how long it lasts.
 pub data Splash { kind: Kind, at: Vec2, radius: F32, seconds: F32, age: F32 = 0 }

@@ -10,27 +10,33 @@ import ./tadpole { Tadpole, length_of }
 
 pub fn swim(edit tadpole: Tadpole, body: Body, crowd: Crowd, basin: Basin) {
   length = length_of(body)
-  wish = wanted_velocity(tadpole) * (0.55 + length * 0.22)
-    + elbow_room(tadpole.at, length, crowd)
-    + away_from_shore(tadpole, basin)
+  room = if tadpole.intent is :hunting | :desperate {
+    Vec2.zero()
+  } else {
+    elbow_room(tadpole.at, length, crowd)
+  }
+
+  wish = wanted_velocity(tadpole) * (0.55 + length * 0.22) + room + away_from_shore(tadpole, basin)
 
   // Out of water, it can only flop downhill.
   is_wet = basin.is_wet(tadpole.at)
-  possible = if is_wet { wish } else { basin.downhill(tadpole.at).normalize_or_zero() * 0.8 }
+  possible = if is_wet {
+    wish
+  } else {
+    basin.downhill(tadpole.at).normalize_or_zero() * 0.5 + room * 0.5
+  }
+
   tadpole.exposure = if is_wet { 0 } else { tadpole.exposure + tick_seconds }
   tadpole.velocity = tadpole.velocity.mix(possible, tick_seconds * 4)
 
   next = tadpole.at + (tadpole.velocity + basin.current(tadpole.at)) * tick_seconds
-  if basin.is_wet(next) or not is_wet { tadpole.at = next }
+  if basin.is_wet(next) or not is_wet or tadpole.intent == :leaving { tadpole.at = next }
   turn_with_velocity(edit tadpole)
 }
 
-// This is for a tadpole of middling size, in cells a second.
 fn wanted_velocity(tadpole: Tadpole) -> Vec2 {
-  match tadpole.intent {
-    :swirling => circling(tadpole)
-    :grazing => (tadpole.goal - tadpole.at).normalize_or_zero() * 2
-  }
+  if tadpole.intent == :swirling { return circling(tadpole) }
+  (tadpole.goal - tadpole.at).normalize_or_zero() * tadpole.intent.speed
 }
 
 // Half of the families circle one way, and half the other.
@@ -38,7 +44,8 @@ fn circling(tadpole: Tadpole) -> Vec2 {
   offset = tadpole.goal - tadpole.at
   (inward, out) = (offset.normalize_or_zero(), offset.length() / swirls.radius_for(tadpole.company))
   spin: F32 = if Int(tadpole.family) % 2 == 0 { 1 } else { -1 }
-  around = spin * (1 + tadpole.quirk + saturate(out) * 2) * smoothstep(3, 1, out)
+  around = spin * tadpole.intent.speed * (0.33 + tadpole.quirk * 0.33 + saturate(out) * 0.67)
+    * smoothstep(3, 1, out)
 
   // Each has a lane of its own, which bends as the swirl drifts over the ground.
   lane = tadpole.quirk * 0.75 + noise(tadpole.at * 0.22 + tadpole.quirk * 2) * 0.7 - 0.3
@@ -59,7 +66,7 @@ fn elbow_room(at: Vec2, length: F32, crowd: Crowd) -> Vec2 {
 fn away_from_shore(tadpole: Tadpole, basin: Basin) -> Vec2 {
   depth =
     min(basin.depth_at(tadpole.at), basin.depth_at(tadpole.at + direction(tadpole.heading) * 1.5))
-  if depth > 24 { return Vec2.zero() }
+  if depth > 24 or tadpole.intent == :leaving { return Vec2.zero() }
   basin.downhill(tadpole.at).normalize_or_zero() * smoothstep(24, 4, depth) * 4
 }
 

@@ -10,7 +10,7 @@ import ./terrain
 pub const airborne_share: F32 = 0.45
 
 // `hop` runs from 0.0 to 1.0 through each hop, which carries it `stride` cells. `buried` runs from
-// 0.0 on top of the ground to 1.0 out of sight.
+// 0.0 on top of the ground to 1.0 out of sight. `veer` is the angle by which it is straying.
 pub data Toad {
   family: Family,
   length: F32,
@@ -19,6 +19,7 @@ pub data Toad {
   hop_seconds: F32,
   hop: F32 = airborne_share,
   stride: F32 = 0,
+  veer: F32 = 0,
   buried: F32 = 0,
 }
 
@@ -40,7 +41,8 @@ pub fn Toad.hop_toward(edit self, goal: Vec2, edit rng: Rng) -> Bool {
   if @hop >= 1 {
     way = goal - @at
     @hop = 0
-    @heading = way.y.atan2(way.x) + chance.between(edit rng, -0.35, 0.35)
+    @veer = (@veer + chance.between(edit rng, -0.16, 0.16)).clamp(-0.6, 0.6)
+    @heading = way.y.atan2(way.x) + @veer + chance.between(edit rng, -0.08, 0.08)
     @stride = min(way.length(), @length * chance.between(edit rng, 0.95, 1.25))
   }
 

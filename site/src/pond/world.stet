@@ -4,8 +4,9 @@ import ./basin { Basin }
 import ./brood { Brood }
 import ./chance
 import ./family { Family }
+import ./genes
 import ./grid
-import ./parents { Parent }
+import ./parents { Clutch, Parent }
 import ./splashes { Splashes }
 import ./weather { Weather }
 
@@ -21,7 +22,12 @@ pub type World {
 
 pub fn World.new(seed: Int) -> World {
   var rng = random.new(seed), sleepers = List<Parent>()
-  for family in Family.all { sleepers.append(parents.pair_of(family, 160, edit rng)) }
+  for family in Family.all {
+    sleepers.append(
+      parents.pair_of(Clutch { family, genes: genes.wild(edit rng), eggs: 160 }, edit rng)
+    )
+  }
+
   World { basin: Basin.new(), weather: Weather.new(160), parents: sleepers, rng }
 }
 
@@ -35,7 +41,7 @@ pub fn World.step(edit self) {
   }
 
   @parents.retain(parent => not parent.is_gone())
-  @brood.step(@tick, @basin, edit @rng)
+  @brood.step(@tick, @weather.age, @basin, edit @splashes, edit @rng)
   @splashes.step()
 }
 

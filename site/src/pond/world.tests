@@ -1,3 +1,5 @@
+import ./tadpole { Tadpole }
+
 test "thunder brings the toads out, and they lay in the water and go back underground" {
   var world = World.new(1)
   expect world.parents.size == 12 and world.parents.all(parent => parent.toad.buried == 1)
@@ -17,7 +19,12 @@ test "tadpoles swirl with their own relatives, and grow on what they stir up" {
   var world = World.new(1)
   world.run_for(45)
   brood = world.brood
-  swirling = brood.tadpoles.filter(tadpole => tadpole.intent == :swirling and tadpole.company > 20)
+  var living = List<Tadpole>()
+  for id, tadpole in brood.tadpoles {
+    if brood.web.bodies[id].is_swimming() { living.push(tadpole) }
+  }
+
+  swirling = living.filter(tadpole => tadpole.intent == :swirling and tadpole.company > 20)
   expect swirling.size > 500
   expect swirling.all(
     tadpole => brood.swirls.all.any(
@@ -25,4 +32,31 @@ test "tadpoles swirl with their own relatives, and grow on what they stir up" {
     )
   )
   expect brood.web.bodies.count(body => body.mass > 12) > 500
+}
+
+test "a few catch enough shrimp to become hunters, and outgrow the rest" {
+  var world = World.new(1)
+  world.run_for(70)
+  alive = world.brood.web.bodies.filter(body => body.fate == :in_pond)
+  (hunters, grazers) =
+    (alive.filter(body => body.is_hunter), alive.filter(body => not body.is_hunter))
+  expect 10 < hunters.size < grazers.size / 8
+  expect hunters.sum(body => body.mass) / hunters.size
+    > 2 * grazers.sum(body => body.mass) / grazers.size
+}
+
+test "as the pond dries, toadlets of many sizes leave it, and the mud keeps the tracks of each" {
+  var world = World.new(1)
+  world.run_for(200)
+  (bodies, toadlets) = (world.brood.web.bodies, world.brood.toadlets)
+  expect bodies.all(body => body.fate != :in_pond)
+  expect bodies.count(body => body.fate == :stranded) > 10
+
+  expect toadlets.all.size == bodies.count(body => body.fate == :left) > 300
+  masses = toadlets.all.map(toadlet => bodies[toadlet.id].mass)
+  expect masses.min() == 30 and masses.any(mass => mass > 150)
+  for toadlet in toadlets.all {
+    expect toadlet.is_underground() and world.basin.ground[grid.cell_at(toadlet.toad.at)].clay < 0.6
+    expect toadlets.prints.count(print => print.id == toadlet.id) >= 3
+  }
 }

@@ -1,0 +1,53 @@
+// The toadlets' tracks. Each landing presses hands and feet into the mud, and the stub of a tail
+// draws a line from one landing to the next.
+import gpu
+import graphics { RenderPass }
+import shading { Quad, Rgb, Rgba, Vec2, abs, direction, mix, srgb, vec2 }
+import ../pond/toadlets { Print }
+import ./field { Field }
+import ./light { Light }
+import ./palette
+import ./shapes { limb, over }
+
+const hollow = srgb(0x4f3220)
+
+data Sprite { from: Vec2, at: Vec2, heading: F32, length: F32, color: Rgb }
+
+pub fn draw(edit pass: RenderPass, prints: [Print], field: Field, light: Light) {
+  sprites = prints.map(print => Sprite {
+    from: print.from,
+    at: print.at,
+    heading: print.heading,
+    length: print.length,
+    color: hollow.mix(palette.of_family(print.family), 0.2),
+  })
+
+  pass.draw_quads(
+    gpu.Buffer.of(sprites),
+    :alpha,
+    sprite => Quad.stroke(
+      sprite.from - direction(sprite.heading) * 0.01,
+      sprite.at,
+      sprite.length * 0.3,
+    ),
+    (pixel, sprite) => {
+      // Loose sand takes a fainter print than clay does.
+      strength = mix(0.25, 0.8, field.at(pixel.position_2d()).clay)
+      sprite.color.with_alpha(sprite.coverage(pixel.position_2d(), light) * strength)
+    },
+  )
+}
+
+fn Sprite.coverage(self, at: Vec2, light: Light) -> F32 {
+  line = limb(at, @from, @at, @length * 0.012, @length * 0.03)
+  local = (at - @at).rotate(direction(-@heading)) / @length
+  max(light.coverage(line) * 0.8, light.coverage(feet(local), @length))
+}
+
+fn feet(local: Vec2) -> F32 {
+  at = vec2(local.x, abs(local.y))
+  min(
+    limb(at, vec2(-0.16, 0.08), vec2(-0.02, 0.17), 0.04, 0.015),
+    (at - vec2(0.1, 0.09)).length() - 0.025,
+  )
+}

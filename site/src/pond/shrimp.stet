@@ -1,0 +1,81 @@
+// Fairy shrimp, whose eggs wait in the mud for rain. The food web counts them, and this places
+// them.
+import random { Rng }
+import shading { Vec2, direction }
+import ../rules/food_web { FoodWeb }
+import ./basin { Basin }
+import ./chance
+import ./crowd { Crowd }
+import ./grid { tick_seconds }
+
+pub const most_shrimp = 900
+const speed: F32 = 1.5
+
+// `turning` is in radians a second.
+pub data Shrimp { at: Vec2, heading: F32, turning: F32 = 0, age: F32 = 0, is_gone: Bool = false }
+
+pub fn Shrimp.velocity(self) -> Vec2 { direction(@heading) * speed }
+
+pub type Shoal { pub readonly all: List<Shrimp> = [], crowd: Crowd = Crowd() }
+
+pub fn Shoal.new() -> Shoal { Shoal {} }
+
+// This does nothing on dry land, or if the pond has all the shrimp that it can hold.
+pub fn Shoal.add(edit self, at: Vec2, edit web: FoodWeb, basin: Basin, edit rng: Rng) {
+  if not basin.is_wet(at) or web.shrimp >= most_shrimp { return }
+  web.add_shrimp()
+  @all.push(Shrimp { at, heading: chance.angle(edit rng) })
+}
+
+// Most hatch soon after the storm, which broke `time` seconds ago.
+pub fn Shoal.hatch(edit self, time: F32, edit web: FoodWeb, basin: Basin, edit rng: Rng) {
+  eagerness = if time < 11 { 0.0 } else if time < 26 { 1.0 } else if time < 60 { 0.2 } else { 0.05 }
+  for _ in 0..3 {
+    if not rng.chance(eagerness) { continue }
+    @add(grid.center_of(rng.below(grid.cell_count)), edit web, basin, edit rng)
+  }
+}
+
+pub fn Shoal.step(edit self, edit web: FoodWeb, basin: Basin, edit rng: Rng) {
+  for edit shrimp in @all {
+    if shrimp.is_gone { continue }
+    shrimp.swim(basin, edit rng)
+    if basin.depth_at(shrimp.at) == 0 {
+      shrimp.is_gone = true
+      web.lose_shrimp()
+    }
+  }
+
+  @all.retain(shrimp => not shrimp.is_gone)
+  @crowd.clear()
+  for index, shrimp in @all { @crowd.add(index, shrimp.at) }
+}
+
+fn Shrimp.swim(edit self, basin: Basin, edit rng: Rng) {
+  @age += tick_seconds
+  if rng.chance(0.04) { @turning = chance.between(edit rng, -1.6, 1.6) }
+  @heading += @turning * tick_seconds
+  if basin.depth_at(@at + @velocity()) < 14 {
+    downhill = basin.downhill(@at).normalize_or_zero()
+    @heading += direction(@heading).cross(downhill) * 7 * tick_seconds
+  }
+
+  next = @at + (@velocity() + basin.current(@at)) * tick_seconds
+  if basin.is_wet(next) { @at = next }
+}
+
+// The place in `all` of the nearest shrimp within `radius`.
+pub fn Shoal.nearest(self, at: Vec2, radius: F32) -> Size? {
+  var found: Size? = none, least = radius
+  @crowd.each_near(at, radius, (index, place) => {
+    if not @all[index].is_gone and (place - at).length() < least {
+      (found, least) = (index, (place - at).length())
+    }
+  })
+
+  found
+}
+
+pub fn Shoal.feed_to(edit self, index: Size, tadpole: Size, edit web: FoodWeb) {
+  if not @all[index].is_gone and web.catch_shrimp(tadpole) { @all[index].is_gone = true }
+}

@@ -1,0 +1,74 @@
+// The toadlets that have left the water, and the tracks that they leave on their way to the sand.
+import random { Rng }
+import shading { Vec2, direction }
+import ./basin { Basin }
+import ./chance
+import ./family { Family }
+import ./splashes { Splashes }
+import ./tadpole { Tadpole }
+import ./toad { Toad }
+
+// `id` is the one that it had as a tadpole.
+pub data Toadlet { id: Size, toad: Toad, burrow: Vec2, took_off: Vec2 }
+
+// The mark of one landing, and the line that the stub of its tail drew `from` the last.
+pub data Print { id: Size, family: Family, from: Vec2, at: Vec2, heading: F32, length: F32 }
+
+// A toadlet stays in `all` once it has burrowed.
+pub type Toadlets { pub readonly all: List<Toadlet> = [], pub readonly prints: List<Print> = [] }
+
+pub fn Toadlets.new() -> Toadlets { Toadlets {} }
+
+// It sets off the way that it was swimming, and marks the mud where it climbs out.
+pub fn Toadlets.add(edit self, id: Size, tadpole: Tadpole, length: F32, edit rng: Rng) {
+  way = direction(tadpole.heading + chance.between(edit rng, -0.3, 0.3))
+  toadlet = Toadlet {
+    id,
+    toad: Toad {
+      family: tadpole.family,
+      length,
+      at: tadpole.at,
+      heading: tadpole.heading,
+      hop_seconds: chance.between(edit rng, 0.5, 0.75),
+    },
+    burrow: toad.burrow_from(tadpole.at, way, chance.between(edit rng, 1, 7)),
+    took_off: tadpole.at,
+  }
+
+  @prints.push(toadlet.print())
+  @all.push(toadlet)
+}
+
+fn Toadlet.print(self) -> Print {
+  Print {
+    id: @id,
+    family: @toad.family,
+    from: @took_off,
+    at: @toad.at,
+    heading: @toad.heading,
+    length: @toad.length,
+  }
+}
+
+pub fn Toadlet.is_underground(self) -> Bool { @toad.buried == 1 }
+
+pub fn Toadlets.step(edit self, basin: Basin, edit splashes: Splashes, edit rng: Rng) {
+  for edit toadlet in @all {
+    if toadlet.toad.has_reached(toadlet.burrow) {
+      toadlet.toad.dig(0.35)
+    } else if toadlet.toad.hop_toward(toadlet.burrow, edit rng) {
+      if basin.is_wet(toadlet.toad.at) {
+        splashes.add(:ripple, toadlet.toad.at, 2)
+      } else {
+        @prints.push(toadlet.print())
+      }
+
+      toadlet.took_off = toadlet.toad.at
+    }
+  }
+}
+
+// Only water wipes out a track.
+pub fn Toadlets.wash_prints(edit self, basin: Basin) {
+  @prints.retain(print => basin.depth_at(print.at) < 20)
+}
