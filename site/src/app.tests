@@ -71,7 +71,7 @@ test "soon the pond has black tadpoles and bronze hunters, and the high pool onl
   wait(65s)
   look(tab)
   pond = colors_across(tab, pond_center, 14, count: 22)
-  expect pond.count(is_black) > 40 and pond.count(is_bronze) >= 2
+  expect pond.count(is_black) > 24 and pond.count(is_bronze) >= 2
   high_pool = colors_across(tab, high_pool_center, 5, count: 12)
   expect high_pool.count(is_black) == 0 and high_pool.count(is_pink) >= 2
 }

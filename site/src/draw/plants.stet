@@ -24,7 +24,7 @@ const fruit = srgb(0xc42a62)
 
 pub fn draw(edit pass: RenderPass, plants: gpu.Buffer<Plant>, hour: F32, light: Light) {
   // The flowers open on the morning after the rain, and close at sunset.
-  bloom = smoothstep(0.05, 0.3, hour) * smoothstep(1, 0.85, hour)
+  bloom = smoothstep(0.05, 0.3, hour) * smoothstep(0.99, 0.9, hour)
   pass.draw_quads(
     plants,
     :alpha,

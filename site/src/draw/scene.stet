@@ -60,7 +60,7 @@ pub fn Scene.draw(self, canvas: HTMLCanvasElement, world: World, view: Camera2d,
 
 fn Shot.draw_below_surface(self, edit pass: RenderPass) {
   ground.draw(edit pass, @field, @light)
-  tracks.draw(edit pass, @world.brood.toadlets.prints, @field, @light)
+  tracks.draw(edit pass, @world.brood.toadlets.prints, @world.weather.gathering(), @field, @light)
   rain.draw_spots(edit pass, @splashes, @field, @light)
   eggs.draw(edit pass, @world.brood, @light)
   shrimp.draw(edit pass, @world.brood.shoal, @lead, @light)

@@ -43,21 +43,24 @@ pub fn draw(edit pass: RenderPass, world: World, lead: F32, light: Light) {
 
   // The dead lie under the living, and the large swim over the small.
   list.sort_by(sprite => if sprite.is_dead { 0 } else { (sprite.length * 8).to_int_clamped() })
-  sprites = gpu.Buffer.of(list)
+  (sprites, washed) = (gpu.Buffer.of(list), world.weather.gathering())
   pass.draw_quads(
     sprites,
     :alpha,
     sprite => sprite.quad(light.shadow * (0.05 + sprite.depth * 0.004)),
-    (pixel, sprite) => light.shade(
-      sprite.color_at(pixel.uv, Light { ..light, pixel: light.pixel + sprite.depth * 0.001 }).a
-        * 0.35
-    ),
+    (pixel, sprite) => {
+      blurred = Light { ..light, pixel: light.pixel + sprite.depth * 0.001 }
+      light.shade(sprite.color_at(pixel.uv, blurred).a * (if sprite.is_dead { 0 } else { 0.35 }))
+    },
   )
   pass.draw_quads(
     sprites,
     :alpha,
     sprite => sprite.quad(Vec2.zero()),
-    (pixel, sprite) => sprite.color_at(pixel.uv, light),
+    (pixel, sprite) => {
+      color = sprite.color_at(pixel.uv, light)
+      if sprite.is_dead { dried.with_alpha(color.a * 0.6 * (1 - washed)) } else { color }
+    },
   )
 }
 
@@ -90,8 +93,7 @@ fn Sprite.quad(self, offset: Vec2) -> Quad {
 
 fn Sprite.color_at(self, uv: Vec2, light: Light) -> Rgba {
   at = (uv - 0.5) * extent + middle
-  color = over(@head_at(at, light), over(@legs_at(at, light), @tail_at(at, light)))
-  if @is_dead { dried.with_alpha(color.a * 0.6) } else { color }
+  over(@head_at(at, light), over(@legs_at(at, light), @tail_at(at, light)))
 }
 
 // A wave runs down the tail, whose clear fin shows the family's color.

@@ -13,7 +13,8 @@ const hollow = srgb(0x4f3220)
 
 data Sprite { from: Vec2, at: Vec2, heading: F32, length: F32, color: Rgb }
 
-pub fn draw(edit pass: RenderPass, prints: [Print], field: Field, light: Light) {
+// `washed` rises from 0.0 to 1.0 as the next storm wipes them out.
+pub fn draw(edit pass: RenderPass, prints: [Print], washed: F32, field: Field, light: Light) {
   sprites = prints.map(print => Sprite {
     from: print.from,
     at: print.at,
@@ -32,7 +33,7 @@ pub fn draw(edit pass: RenderPass, prints: [Print], field: Field, light: Light) 
     ),
     (pixel, sprite) => {
       // Loose sand takes a fainter print than clay does.
-      strength = mix(0.25, 0.8, field.at(pixel.position_2d()).clay)
+      strength = mix(0.25, 0.8, field.at(pixel.position_2d()).clay) * (1 - washed)
       sprite.color.with_alpha(sprite.coverage(pixel.position_2d(), light) * strength)
     },
   )

@@ -18,3 +18,7 @@ pub fn Genes.varied(self, edit rng: Rng) -> Genes {
     daring: saturate(@daring + F32(rng.normal()) * 0.17),
   }
 }
+
+pub fn Genes.blended_with(self, other: Genes) -> Genes {
+  Genes { appetite: (@appetite + other.appetite) / 2, daring: (@daring + other.daring) / 2 }
+}

@@ -3,38 +3,41 @@ import random { Rng }
 import ./basin { Basin }
 import ./brood { Brood }
 import ./chance
-import ./family { Family }
-import ./genes
 import ./grid
+import ./heredity
 import ./parents { Clutch, Parent }
 import ./splashes { Splashes }
 import ./weather { Weather }
 
+// A storm brings this many millimeters. The first is middling.
+const least_rainfall: F32 = 115
+const first_rainfall: F32 = 145
+const most_rainfall: F32 = 175
+
 pub type World {
-  pub readonly basin: Basin,
-  pub readonly weather: Weather,
-  pub readonly parents: List<Parent>,
+  pub readonly basin: Basin = Basin(),
+  pub readonly weather: Weather = Weather.new(first_rainfall),
+  pub readonly parents: List<Parent> = [],
   pub readonly brood: Brood = Brood {},
   pub readonly splashes: Splashes = Splashes(),
+  pub readonly season: Size = 1,
   pub readonly tick: Size = 0,
+  clutches: List<Clutch>,
   rng: Rng,
 }
 
 pub fn World.new(seed: Int) -> World {
-  var rng = random.new(seed), sleepers = List<Parent>()
-  for family in Family.all {
-    sleepers.append(
-      parents.pair_of(Clutch { family, genes: genes.wild(edit rng), eggs: 160 }, edit rng)
-    )
-  }
-
-  World { basin: Basin.new(), weather: Weather.new(160), parents: sleepers, rng }
+  var rng = random.new(seed)
+  clutches = heredity.first_clutches(edit rng)
+  var world = World { clutches, rng }
+  world.wake_parents()
+  world
 }
 
 pub fn World.step(edit self) {
   @tick += 1
-  @weather.step()
-  if @weather.is_storming() { @storm() }
+  @weather.step(@is_season_over())
+  @rain()
   @basin.step()
   for edit parent in @parents {
     parent.step(@weather.age, edit @brood, edit @splashes, edit @rng)
@@ -43,16 +46,39 @@ pub fn World.step(edit self) {
   @parents.retain(parent => not parent.is_gone())
   @brood.step(@tick, @weather.age, @basin, edit @splashes, edit @rng)
   @splashes.step()
-}
-
-fn World.storm(edit self) {
-  rain = @weather.rain()
-  for cell in 0..grid.cell_count { @basin.rain_on(cell, rain) }
-  for _ in 0..min((weather.storm_seconds - @weather.age) * 18, 55).to_int_clamped() {
-    @splashes.add(:raindrop, chance.near(edit @rng, grid.size / 2, 80), 2.2)
-  }
+  if @weather.is_next_storm_due() { @begin_season() }
 }
 
 pub fn World.run_for(edit self, seconds: Int) {
   for _ in 0..seconds * grid.ticks_per_second { @step() }
+}
+
+// Everyone has died, or is safely underground.
+pub fn World.is_season_over(self) -> Bool {
+  @parents.is_empty()
+    and @brood.web.bodies.all(body => body.fate != :in_pond)
+    and @brood.toadlets.all.all(toadlet => toadlet.is_underground())
+}
+
+fn World.rain(edit self) {
+  if @weather.is_storming() {
+    millimeters = @weather.rain()
+    for cell in 0..grid.cell_count { @basin.rain_on(cell, millimeters) }
+  }
+
+  for _ in 0..(@weather.downpour() * 55).to_int_clamped() {
+    @splashes.add(:raindrop, chance.near(edit @rng, grid.size / 2, 80), 2.2)
+  }
+}
+
+fn World.begin_season(edit self) {
+  for edit clutch in @clutches { clutch = heredity.next_clutch(clutch, @brood, edit @rng) }
+  @season += 1
+  @brood = Brood {}
+  @weather = Weather.new(chance.between(edit @rng, least_rainfall, most_rainfall))
+  @wake_parents()
+}
+
+fn World.wake_parents(edit self) {
+  for clutch in @clutches { @parents.append(parents.pair_of(clutch, edit @rng)) }
 }

@@ -1,5 +1,12 @@
 import ./tadpole { Tadpole }
 
+fn run_to_evening(edit world: World) {
+  while not world.is_season_over() {
+    world.run_for(1)
+    expect world.weather.age < 240
+  }
+}
+
 test "thunder brings the toads out, and they lay in the water and go back underground" {
   var world = World.new(1)
   expect world.parents.size == 12 and world.parents.all(parent => parent.toad.buried == 1)
@@ -47,7 +54,7 @@ test "a few catch enough shrimp to become hunters, and outgrow the rest" {
 
 test "as the pond dries, toadlets of many sizes leave it, and the mud keeps the tracks of each" {
   var world = World.new(1)
-  world.run_for(200)
+  run_to_evening(edit world)
   (bodies, toadlets) = (world.brood.web.bodies, world.brood.toadlets)
   expect bodies.all(body => body.fate != :in_pond)
   expect bodies.count(body => body.fate == :stranded) > 10
@@ -59,4 +66,30 @@ test "as the pond dries, toadlets of many sizes leave it, and the mud keeps the 
     expect toadlet.is_underground() and world.basin.ground[grid.cell_at(toadlet.toad.at)].clay < 0.6
     expect toadlets.prints.count(print => print.id == toadlet.id) >= 3
   }
+}
+
+test "the next storm wakes a new generation" {
+  var world = World.new(2)
+  run_to_evening(edit world)
+  before = copy world.clutches
+  world.run_for(15)
+  expect world.season == 1 and world.brood.toadlets.prints.size > 1000
+
+  world.run_for(25)
+  expect world.season == 2 and world.brood.toadlets.prints.is_empty()
+  expect world.brood.tadpoles.size == world.clutches.sum(clutch => clutch.eggs)
+  for k in 0..6 { expect world.clutches[k].genes != before[k].genes }
+}
+
+test "a dry year sends out fewer and smaller toadlets than a wet one" {
+  var dry = World.new(3), wet = World.new(3)
+  (dry.weather, wet.weather) = (Weather.new(least_rainfall), Weather.new(most_rainfall))
+  run_to_evening(edit dry)
+  run_to_evening(edit wet)
+  (few, many) = (toadlet_masses(dry), toadlet_masses(wet))
+  expect 100 < few.size < many.size and few[few.size / 2] < many[many.size / 2]
+}
+
+fn toadlet_masses(world: World) -> List<Size> {
+  world.brood.web.bodies.filter(body => body.fate == :left).map(body => body.mass).sorted()
 }
