@@ -1,11 +1,17 @@
-// The page: it steps the world, and draws it on each frame.
+// The page: it passes the viewer's gestures to the world, steps it, and draws it on each frame.
 import browser
 import gpu
 import graphics
 import shading { Camera2d, vec2 }
+import widgets/tooltips
 import ./draw/scene { Scene }
+import ./page/controls
+import ./page/toolbar { Toolbar }
 import ./pond/grid { tick_seconds }
 import ./pond/world { World }
+
+// The page opens this many seconds into the first storm, as the toads are coming out.
+const opening_seconds = 3
 
 var screen: HTMLCanvasElement? = none
 var has_gpu: Bool? = none
@@ -23,19 +29,30 @@ task find_gpu {
   }
 }
 
+// The world isn't on the GPU, so it outlasts one that's lost.
 task play {
-  run while @has_gpu == true and @screen is some(canvas)
+  run while @screen is some(canvas)
 
-  scene = Scene.new()
   var world = World.new(Random.below(1_000_000))
-  world.run_for(3)
+  world.run_for(opening_seconds)
+  loop {
+    _ = await Window.next_frame()
+    if @has_gpu == true { await show(edit world, canvas) }
+  }
+}
+
+fn show(edit world: World, canvas: HTMLCanvasElement) {
+  scene = Scene.new()
   var last_frame = await Window.next_frame(), lead: F32 = 0
   loop {
     now = await Window.next_frame()
+    if @has_gpu != true { return }
 
     // A hidden tab gets no frames, so the gap is limited.
-    lead += min(F32(now - last_frame) / 1000, 0.25)
+    seconds = min(F32(now - last_frame) / 1000, 0.25)
     last_frame = now
+    for gesture in controls.take_gestures() { world.follow(gesture) }
+    lead += min(seconds * controls.speed, 0.25)
     while lead >= tick_seconds {
       world.step()
       lead -= tick_seconds
@@ -47,8 +64,21 @@ task play {
 }
 
 view Page() {
-  <main>
-    <canvas role="img" aria-label="A desert pond" on.mount={@screen = element}></canvas>
-    if @has_gpu == false { <p>"This page needs WebGPU."</p> }
+  <main class="dark">
+    <canvas
+      role="img"
+      aria-label="A desert pond, seen from above, where spadefoot tadpoles grow as the water dries"
+      on.mount={@screen = element}
+      on.pointerdown={controls.press(event)}
+      on.pointermove={controls.move(event)}
+      on.pointerup={controls.lift()}
+      on.pointercancel={controls.lift()}
+    ></canvas>
+    if @has_gpu == false {
+      <p class="notice panel">"This page needs WebGPU."</p>
+    } else {
+      <Toolbar/>
+    }
+    <tooltips.Tooltips/>
   </main>
 }

@@ -4,8 +4,8 @@ import ./draw/garden
 import ./pond/family { Family }
 import ./pond/terrain { high_pool_center, pond_center }
 import ./viewer {
-  color_at, colors_across, is_earth, is_green, is_olive, is_black, is_bronze, is_pink, is_track,
-  is_water, look, open_pond,
+  color_at, colors_across, hold, point_at, is_earth, is_green, is_olive, is_black, is_bronze,
+  is_pink, is_track, is_water, look, open_pond,
 }
 
 with test_tabs
@@ -91,4 +91,53 @@ test "toadlets hop away over the mud, which keeps their tracks once the pond has
   look(tab)
   expect colors_across(tab, pond_center, 6, count: 4).all(color => not is_water(color))
   expect colors_across(tab, north_shore, 2, count: 8).count(is_track) > 10
+}
+
+test "the spade digs a channel that fills, and shrimp land where they're scattered" {
+  set_time_limit(2m)
+  tab = open_pond()
+  wait(30s)
+  look(tab)
+  expect is_earth(color_at(tab, vec2(60, 7)))
+
+  tab.click("Dig")
+  point_at(tab, pond_center)
+  tab.pointer_down()
+  point_at(tab, vec2(60, 5))
+  tab.pointer_up()
+  wait(4s)
+  look(tab)
+  expect colors_across(tab, vec2(60, 7), 0.6, count: 3).count(is_water) >= 4
+
+  before = colors_across(tab, high_pool_center, 2.5, count: 8).count(is_pink)
+  tab.click("Shrimp")
+  hold(tab, high_pool_center, 2s)
+  look(tab)
+  expect colors_across(tab, high_pool_center, 2.5, count: 8).count(is_pink) > before + 8
+}
+
+test "rain darkens the sand under the pointer, and nowhere else" {
+  set_time_limit(2m)
+  tab = open_pond()
+  wait(30s)
+  look(tab)
+  (near, far) = (vec2(80, 6), vec2(115, 66))
+  before = (color_at(tab, near), color_at(tab, far))
+  hold(tab, near, 1s)
+  look(tab)
+  expect color_at(tab, near).r < before.0.r - 30 and (color_at(tab, far).r - before.1.r).abs() < 10
+}
+
+test "the pond is still there after the GPU has been lost and found" {
+  set_time_limit(2m)
+  tab = open_pond()
+  wait(15s)
+  tab.lose_gpu()
+  wait(3s)
+  expect tab.is_visible("This page needs WebGPU.")
+  wait(4s)
+  look(tab)
+  expect not tab.is_visible("This page needs WebGPU.") and is_earth(color_at(tab, vec2(30, 8)))
+  expect colors_across(tab, pond_center, 14, count: 10).count(is_black) > 0
+  expect colors_across(tab, vec2(24, 47), 2, count: 5).count(is_olive) < 6
 }

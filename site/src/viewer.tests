@@ -59,3 +59,15 @@ pub fn is_bronze(color: TestColor) -> Bool { color.r > color.g + 35 and color.g 
 
 // Bare clay is pale, even in the evening.
 pub fn is_track(color: TestColor) -> Bool { color.g < 135 and not is_water(color) }
+
+pub fn point_at(tab: BrowserTab, at: Vec2) {
+  pixel = (at * F32(pixels_per_cell)).to_f64()
+  tab.point_at(css("canvas"), pixel.x, pixel.y)
+}
+
+pub fn hold(tab: BrowserTab, at: Vec2, time: Duration) {
+  point_at(tab, at)
+  tab.pointer_down()
+  wait(time)
+  tab.pointer_up()
+}

@@ -1,5 +1,6 @@
 // The light of one moment. Everything is drawn as it would look at noon, and then tinted by this.
 import shading { Rgb, Rgba, Vec2, mix, noise, rgb, saturate, smoothstep, vec2, white }
+import ../pond/hand { Hand, shower_radius }
 import ../pond/weather { Weather }
 
 // `shadow` is where the top of something one cell high casts its shadow, and `sunshine` is how
@@ -13,13 +14,15 @@ pub data Light {
   sunshine: F32,
   flash: F32,
   pixel: F32,
+  shower_at: Vec2,
+  shower: F32,
 }
 
 const dawn = rgb(0.95, 0.76, 0.7)
 const sunset = rgb(1, 0.6, 0.42)
 const storm = rgb(0.56, 0.66, 0.95)
 
-pub fn Light.new(weather: Weather, time: F32, pixel: F32) -> Light {
+pub fn Light.new(weather: Weather, hand: Hand, time: F32, pixel: F32) -> Light {
   (hour, overcast) = (weather.hour, weather.overcast)
   (early, late) = (smoothstep(0.26, 0.04, hour), smoothstep(0.62, 1, hour))
   sky = rgb(0.35, 0.66, 0.9).mix(rgb(0.95, 0.62, 0.6), max(early * 0.6, late))
@@ -31,6 +34,8 @@ pub fn Light.new(weather: Weather, time: F32, pixel: F32) -> Light {
     sunshine: max(1 - overcast * 0.55, weather.flash()),
     flash: weather.flash(),
     pixel,
+    shower_at: hand.shower_at,
+    shower: hand.shower,
   }
 }
 
@@ -46,8 +51,12 @@ pub fn Light.facing(self, outward: Vec2) -> F32 { -outward.dot(@shadow.normalize
 // What to multiply the finished picture by, at a place on the ground and in the window.
 pub fn Light.grade(self, at: Vec2, uv: Vec2) -> Rgb {
   cloud = smoothstep(0.6, 0.85, noise(at * 0.018 + vec2(@time * 0.03, 4)))
+  rain_cloud = smoothstep(2, 0.6, (at - @shower_at).length() / shower_radius) * @shower
   vignette = 1 - (uv - 0.5).length_squared() * 0.55
-  (@tint * white.mix(rgb(0.8, 0.78, 0.86), cloud)).mix(rgb(0.95, 0.95, 1), @flash * 0.7) * vignette
+  (@tint.mix(storm * 0.8, rain_cloud) * white.mix(rgb(0.8, 0.78, 0.86), cloud)).mix(
+    rgb(0.95, 0.95, 1),
+    @flash * 0.7,
+  ) * vignette
 }
 
 // The shadow of something that covers this much of a pixel.

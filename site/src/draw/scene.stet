@@ -36,7 +36,7 @@ pub fn Scene.draw(self, canvas: HTMLCanvasElement, world: World, view: Camera2d,
   shot = Shot {
     world,
     field: Field.new(edit frame, world),
-    light: Light.new(world.weather, time, view.size.y / F32(frame.height)),
+    light: Light.new(world.weather, world.hand, time, view.size.y / F32(frame.height)),
     splashes: world.splashes.all.map(splash => Splash { ..splash, age: splash.age + lead }),
     lead,
   }

@@ -1,5 +1,5 @@
 // The ground and the water on it, which runs downhill, soaks into sand and dries in the sun.
-import shading { Vec2, vec2 }
+import shading { Vec2, mix, smoothstep, vec2 }
 import ../rules/water { Water }
 import ./grid { Cell, cell_at, cell_count }
 import ./terrain
@@ -26,7 +26,8 @@ pub data Ground {
   flow_down: Int = 0,
 }
 
-pub type Basin { pub readonly ground: List<Ground>, pub readonly water: Water }
+// `undug` is the ground as it was at first.
+pub type Basin { pub readonly ground: List<Ground>, pub readonly water: Water, undug: List<Ground> }
 
 pub fn Basin.new() -> Basin {
   ground = List.filled_by(cell_count, cell => {
@@ -34,7 +35,7 @@ pub fn Basin.new() -> Basin {
     Ground { height: micrometers(terrain.height_at(at)), clay: terrain.clay_at(at) }
   })
 
-  Basin { ground, water: Water.new(cell_count) }
+  Basin { ground, undug: ground, water: Water.new(cell_count) }
 }
 
 fn micrometers(millimeters: F32) -> Int { (millimeters * F32(millimeter)).to_int_clamped() }
@@ -73,6 +74,28 @@ pub fn Basin.current(self, at: Vec2) -> Vec2 {
 pub fn Basin.rain_on(edit self, cell: Cell, millimeters: F32) {
   @water.rain_on(cell, micrometers(millimeters))
   @ground[cell].dampness = min(@ground[cell].dampness + millimeters * 0.04, 1)
+}
+
+// Cuts down to the height `bed`, with sloping banks. The spade reaches clay, so a channel holds
+// water.
+pub fn Basin.dig(edit self, at: Vec2, bed: F32) {
+  for cell in grid.cells_near(at, 3) {
+    bank = smoothstep(1, 3, (grid.center_of(cell) - at).length())
+    edit ground = @ground[cell]
+    ground.height =
+      min(ground.height, micrometers(mix(bed, millimeters(@undug[cell].height), bank)))
+    ground.clay = max(ground.clay, smoothstep(1, 0.7, bank))
+    ground.dampness = max(ground.dampness, 1 - bank)
+  }
+}
+
+// A storm calls this in each of its ticks, and so fills in about half of whatever has been dug.
+pub fn Basin.silt_up(edit self) {
+  for cell, undug in @undug {
+    edit ground = @ground[cell]
+    ground.height += (undug.height - ground.height) / 500
+    ground.clay = mix(ground.clay, undug.clay, 0.002)
+  }
 }
 
 pub fn Basin.step(edit self) {

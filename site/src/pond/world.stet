@@ -4,6 +4,7 @@ import ./basin { Basin }
 import ./brood { Brood }
 import ./chance
 import ./grid
+import ./hand { Gesture, Hand }
 import ./heredity
 import ./parents { Clutch, Parent }
 import ./splashes { Splashes }
@@ -20,6 +21,7 @@ pub type World {
   pub readonly parents: List<Parent> = [],
   pub readonly brood: Brood = Brood {},
   pub readonly splashes: Splashes = Splashes(),
+  pub readonly hand: Hand = Hand(),
   pub readonly season: Size = 1,
   pub readonly tick: Size = 0,
   clutches: List<Clutch>,
@@ -38,6 +40,7 @@ pub fn World.step(edit self) {
   @tick += 1
   @weather.step(@is_season_over())
   @rain()
+  @hand.step(edit @basin, edit @brood, edit @splashes, edit @rng)
   @basin.step()
   for edit parent in @parents {
     parent.step(@weather.age, edit @brood, edit @splashes, edit @rng)
@@ -47,6 +50,10 @@ pub fn World.step(edit self) {
   @brood.step(@tick, @weather.age, @basin, edit @splashes, edit @rng)
   @splashes.step()
   if @weather.is_next_storm_due() { @begin_season() }
+}
+
+pub fn World.follow(edit self, gesture: Gesture) {
+  @hand.follow(gesture, edit @basin, edit @brood, edit @rng)
 }
 
 pub fn World.run_for(edit self, seconds: Int) {
@@ -64,6 +71,7 @@ fn World.rain(edit self) {
   if @weather.is_storming() {
     millimeters = @weather.rain()
     for cell in 0..grid.cell_count { @basin.rain_on(cell, millimeters) }
+    @basin.silt_up()
   }
 
   for _ in 0..(@weather.downpour() * 55).to_int_clamped() {

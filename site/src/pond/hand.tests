@@ -1,0 +1,95 @@
+import ../rules/body { Body }
+import ./terrain { high_pool_center, pond_center }
+import ./world { World }
+
+fn after(seconds: Int) -> World {
+  var world = World.new(1)
+  world.run_for(seconds)
+  world
+}
+
+fn hold(edit world: World, tool: Tool, at: Vec2, seconds: Int) {
+  world.follow(:press(tool, at))
+  world.run_for(seconds)
+  world.follow(:release)
+}
+
+fn count(world: World, is_counted: fn(Body) -> Bool) -> Int {
+  world.brood.web.bodies.count(is_counted)
+}
+
+test "rain raises the pond, and tadpoles put off their legs, but none takes them back" {
+  var left_alone = after(95), rained_on = copy left_alone
+  legs_before = count(left_alone, body => body.stage == :legs)
+  left_alone.run_for(15)
+  hold(edit rained_on, :rain, pond_center, 15)
+  expect rained_on.basin.depth_at(pond_center) > left_alone.basin.depth_at(pond_center) + 60
+  new_legs = count(rained_on, body => body.stage == :legs) - legs_before
+  expect legs_before > 0
+  expect 0 <= new_legs < (count(left_alone, body => body.stage == :legs) - legs_before) / 2
+}
+
+test "shrimp make more hunters" {
+  var left_alone = after(20), fed = copy left_alone
+  left_alone.run_for(30)
+  hold(edit fed, :shrimp, pond_center, 30)
+  expect count(fed, body => body.is_hunter) > count(left_alone, body => body.is_hunter) * 3 / 2
+}
+
+test "shrimp can't be put on dry land" {
+  var world = World.new(1)
+  hold(edit world, :shrimp, vec2(10, 10), 1)
+  expect world.brood.web.shrimp == 0
+}
+
+test "a channel drains the high pool into the pond, and the next storms silt it up" {
+  var left_alone = after(70), dug = copy left_alone
+  dug.follow(:press(:spade, high_pool_center))
+  dug.follow(:move(vec2(80, 40)))
+  dug.follow(:release)
+  left_alone.run_for(25)
+  dug.run_for(25)
+  expect dug.basin.depth_at(high_pool_center + vec2(0, 5))
+    == 0
+    < left_alone.basin.depth_at(high_pool_center + vec2(0, 5))
+  expect dug.basin.depth_at(pond_center) > left_alone.basin.depth_at(pond_center) + 5
+
+  cut = grid.cell_at(vec2(98, 36))
+  depth_of_cut = left_alone.basin.height(cut) - dug.basin.height(cut)
+  dug.run_for(140)
+  expect 0 < left_alone.basin.height(cut) - dug.basin.height(cut) < depth_of_cut * 0.6
+}
+
+test "rain that floods the tracks wipes them out, and leaves the rest" {
+  var world = after(185)
+  before = world.brood.toadlets.prints.size
+  hold(edit world, :rain, pond_center, 4)
+  prints = world.brood.toadlets.prints
+  expect before / 2 < prints.size < before
+    and prints.all(print => (print.at - pond_center).length() > 5)
+}
+
+// A place may be well outside the grid, as it is when a drag leaves the window.
+fn any_gesture(edit rng: Rng) -> Gesture {
+  at = chance.near(edit rng, pond_center, if rng.chance(0.2) { 150 } else { 45 })
+  match rng.below(4) {
+    0 => :press(Tool.all[rng.below(3)], at)
+    1 => :move(at)
+    else => :release
+  }
+}
+
+test "whatever the viewer does, the animals on show are the ones that the rules count" {
+  set_time_limit(3m)
+  seed = each(1, 2, 3)
+  var world = World.new(seed), rng = random.new(seed)
+  for _ in 0..240 {
+    world.follow(any_gesture(edit rng))
+    world.run_for(1)
+    brood = world.brood
+    expect brood.shoal.all.count(shrimp => not shrimp.is_gone) == brood.web.shrimp
+    expect brood.toadlets.all.size == count(world, body => body.fate == :left)
+    expect brood.tadpoles.size == brood.web.bodies.size
+    expect brood.tadpoles.all(tadpole => 0 < tadpole.at.x < 128 and 0 < tadpole.at.y < 80)
+  }
+}
