@@ -39,3 +39,48 @@ canvas { position: fixed; inset: 0; width: 100%; height: 100%; touch-action: non
 .toolbar button { color: var(--cream); }
 .toolbar button[aria-pressed="true"] { color: #2c1b14; background: var(--gold); }
 .toolbar .divider { width: 1px; height: 22px; margin: 0 5px; background: rgb(255 255 255 / 0.2); }
+
+/* The panels. The pointer passes through them, so that a drag can go anywhere. */
+
+.story, .counts, .fates { position: fixed; margin: 0; pointer-events: none; }
+.panel dt, .panel small, .panel figcaption { color: var(--faint); font-weight: 400; }
+.panel dd { margin: 0; color: inherit; font-variant-numeric: tabular-nums; }
+
+.story { inset: var(--edge) auto auto var(--edge); width: 330px; }
+.story h1 { margin: 0 0 2px; font-size: 21px; font-weight: 600; letter-spacing: 0; color: var(--gold); }
+.story [role="status"] { margin: 0; min-height: 2.7em; line-height: 1.35; }
+
+.gauge { display: flex; align-items: center; gap: 10px; margin: 6px 0 0; font-size: 12px; color: var(--faint); }
+.gauge meter { flex: 1; min-width: 0; height: 6px; }
+.gauge meter::-webkit-meter-optimum-value { background: #58c4c0; }
+.gauge meter::-moz-meter-bar { background: #58c4c0; }
+.gauge span { white-space: nowrap; font-variant-numeric: tabular-nums; }
+
+.counts { inset: var(--edge) var(--edge) auto auto; display: flex; gap: 4px; padding: 7px 10px; }
+.counts div { display: flex; flex-direction: column-reverse; align-items: center; min-width: 62px; }
+.counts dd { font: 600 21px/1.2 var(--font-heading); }
+.counts dt { font-size: 12px; }
+
+.fates { inset: auto var(--edge) var(--edge) auto; width: 204px; font-size: 12px; }
+.fates dl { display: block; margin: 0; }
+.fates dl div { display: flex; justify-content: space-between; line-height: 1.45; }
+
+.sizes { margin: 8px 0 0; text-align: center; }
+.sizes ol { display: flex; align-items: end; gap: 3px; height: 76px; margin: 0; padding: 0; list-style: none; }
+.sizes li { flex: 1; display: flex; flex-direction: column; margin: 0; min-width: 0; font-size: 10px; }
+.sizes b { font-weight: 400; }
+.sizes span { min-height: 1px; border-radius: 3px 3px 0 0; background: #b5c24e; }
+.sizes small { font-size: 9px; }
+.sizes figcaption { margin: 0; font-size: 11px; }
+
+@media (max-width: 760px), (max-height: 480px) {
+  :root { --edge: 8px; }
+  .fates { display: none; }
+  .story h1 { font-size: 18px; }
+  .toolbar .tool span { position: absolute; clip-path: inset(50%); }
+}
+
+@media (max-width: 720px) {
+  .story { right: var(--edge); width: auto; }
+  .counts { inset: auto var(--edge) 62px; justify-content: space-around; }
+}

@@ -6,15 +6,19 @@ import shading { Camera2d, vec2 }
 import widgets/tooltips
 import ./draw/scene { Scene }
 import ./page/controls
+import ./page/panels { Counts, Fates, Story }
+import ./page/report { Report }
 import ./page/toolbar { Toolbar }
 import ./pond/grid { tick_seconds }
 import ./pond/world { World }
 
 // The page opens this many seconds into the first storm, as the toads are coming out.
 const opening_seconds = 3
+const milliseconds_between_reports = 150.0
 
 var screen: HTMLCanvasElement? = none
 var has_gpu: Bool? = none
+var report: Report? = none
 
 // A browser may take its GPU away, as after a long sleep, and then have none for a while.
 task find_gpu {
@@ -43,7 +47,7 @@ task play {
 
 fn show(edit world: World, canvas: HTMLCanvasElement) {
   scene = Scene.new()
-  var last_frame = await Window.next_frame(), lead: F32 = 0
+  var last_frame = await Window.next_frame(), lead: F32 = 0, last_report = 0.0
   loop {
     now = await Window.next_frame()
     if @has_gpu != true { return }
@@ -56,6 +60,10 @@ fn show(edit world: World, canvas: HTMLCanvasElement) {
     while lead >= tick_seconds {
       world.step()
       lead -= tick_seconds
+    }
+
+    if now - last_report >= milliseconds_between_reports {
+      (@report, last_report) = (Report(world), now)
     }
 
     graphics.resize_to_display(canvas, most_pixels: 2_600_000)
@@ -76,7 +84,10 @@ view Page() {
     ></canvas>
     if @has_gpu == false {
       <p class="notice panel">"This page needs WebGPU."</p>
-    } else {
+    } else if @report is some(report) {
+      <Story report={report}/>
+      if report.census.total() > 0 { <Counts report={report}/> }
+      if report.census.total() > 0 and report.census.eggs == 0 { <Fates report={report}/> }
       <Toolbar/>
     }
     <tooltips.Tooltips/>

@@ -1,11 +1,11 @@
 import shading { vec2 }
-import test_tabs { open_tab, wait }
+import test_tabs { BrowserTab, becomes_true, css, open_tab, wait }
 import ./draw/garden
 import ./pond/family { Family }
 import ./pond/terrain { high_pool_center, pond_center }
 import ./viewer {
-  color_at, colors_across, hold, point_at, is_earth, is_green, is_olive, is_black, is_bronze,
-  is_pink, is_track, is_water, look, open_pond,
+  color_at, colors_across, figure, story, hold, point_at, is_earth, is_green, is_olive, is_black,
+  is_bronze, is_pink, is_track, is_water, look, open_pond,
 }
 
 with test_tabs
@@ -140,4 +140,49 @@ test "the pond is still there after the GPU has been lost and found" {
   expect not tab.is_visible("This page needs WebGPU.") and is_earth(color_at(tab, vec2(30, 8)))
   expect colors_across(tab, pond_center, 14, count: 10).count(is_black) > 0
   expect colors_across(tab, vec2(24, 47), 2, count: 5).count(is_olive) < 6
+}
+
+test "the panels tell a whole season's story, and account for every egg" {
+  set_time_limit(3m)
+  tab = open_pond()
+  expect story(tab).starts_with("Thunder.")
+  wait(9s)
+  expect story(tab).starts_with("Six families") and figure(tab, "Eggs") == 960
+  wait(11s)
+  expect story(tab).starts_with("Tadpoles swirl") and figure(tab, "Grazers") > 900
+  wait(30s)
+  expect story(tab).starts_with("Shrimp have made") and 10 < figure(tab, "Hunters") < 100
+  expect figure(tab, "Kin let go") > figure(tab, "… kin, unrecognized")
+  expect becomes_true(60s, () => story(tab).starts_with("The water is falling"))
+  expect figure(tab, "With legs") > figure(tab, "Toadlets")
+  expect becomes_true(60s, () => story(tab).starts_with("Toadlets are leaving"))
+  expect becomes_true(80s, () => story(tab).contains("made it out"))
+
+  toadlets = figure(tab, "Toadlets")
+  expect story(tab).starts_with("{toadlets} of 960")
+  expect toadlets + figure(tab, "Eaten") + figure(tab, "Stranded") + figure(tab, "Starved") == 960
+  expect tab.texts(css(".sizes b")).sum(text => text.to_int() else -1) == toadlets
+  expect becomes_true(10s, () => tab.texts(css(".gauge span")) == ["Season 1", "0 mm deep"])
+  expect becomes_true(80s, () => tab.is_visible("Season 2"))
+}
+
+fn depth_shown(tab: BrowserTab) -> Int {
+  tab.texts(css(".gauge span"))[1].cut(' ').0.to_int() else panic("the gauge shows no number")
+}
+
+test "the water falls by 2 mm a second, three times as fast on Fast, and not at all on Pause" {
+  set_time_limit(2m)
+  tab = open_pond()
+  wait(30s)
+  before = depth_shown(tab)
+  tab.click("Pause")
+  wait(5s)
+  expect depth_shown(tab) == before
+  tab.click("Pause")
+  wait(5s)
+  expect 9 <= before - depth_shown(tab) <= 11
+  tab.set_frame_rate(20)
+  tab.click("Fast")
+  wait(5s)
+  expect 36 <= before - depth_shown(tab) <= 41
 }

@@ -71,3 +71,11 @@ pub fn hold(tab: BrowserTab, at: Vec2, time: Duration) {
   wait(time)
   tab.pointer_up()
 }
+
+// The number that the panels show under this label.
+pub fn figure(tab: BrowserTab, label: Str) -> Int {
+  index = tab.texts(css("dt")).find_where(text => text == label) else panic("the page has no {label}")
+  tab.texts(css("dd"))[index].to_int() else panic("{label} isn't a number")
+}
+
+pub fn story(tab: BrowserTab) -> Text { tab.texts(css(".story [role=status]")).join("") }

@@ -48,6 +48,8 @@ pub fn Basin.height(self, cell: Cell) -> F32 { millimeters(@ground[cell].height)
 
 pub fn Basin.depth_at(self, at: Vec2) -> F32 { @depth(cell_at(at)) }
 
+pub fn Basin.deepest(self) -> F32 { millimeters(@water.depths.max() else 0) }
+
 pub fn Basin.is_wet(self, at: Vec2) -> Bool { @depth_at(at) >= swimming_depth }
 
 // Whether there seems to be water all the way from one place to another.

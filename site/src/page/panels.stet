@@ -1,0 +1,61 @@
+// The panels in the window's corners, which tell the season's story and count its young.
+import ./report { Report }
+
+pub view Story(report: Report) {
+  <header class="story panel">
+    <h1>"Before the Puddle Dries"</h1>
+    <p role="status">{report.story}</p>
+    <p class="gauge">
+      <span>"Season {report.season}"</span>
+      <meter aria-label="Deepest water" min="0" max="350" value="{report.deepest}"></meter>
+      <span>"{report.deepest} mm deep"</span>
+    </p>
+  </header>
+}
+
+pub view Counts(report: Report) {
+  <dl class="counts panel">
+    if report.census.eggs > 0 {
+      <Count label="Eggs" count={report.census.eggs}/>
+    }
+    <Count label="Grazers" count={report.census.grazers}/>
+    <Count label="Hunters" count={report.census.hunters}/>
+    <Count label="With legs" count={report.census.with_legs}/>
+    <Count label="Toadlets" count={report.census.toadlets}/>
+  </dl>
+}
+
+view Count(label: Str, count: Int) {
+  <div><dt>{label}</dt><dd>"{count}"</dd></div>
+}
+
+pub view Fates(report: Report) {
+  <aside class="fates panel" aria-label="Fates">
+    <dl>
+      <Count label="Eaten" count={report.census.eaten}/>
+      <Count label="… kin, unrecognized" count={report.kin.mistaken}/>
+      <Count label="… kin, in hunger" count={report.kin.eaten_in_hunger}/>
+      <Count label="Kin let go" count={report.kin.spared}/>
+      <Count label="Stranded" count={report.census.stranded}/>
+      <Count label="Starved" count={report.census.starved}/>
+    </dl>
+    if report.census.toadlets > 0 { <Sizes report={report}/> }
+  </aside>
+}
+
+view Sizes(report: Report) {
+  live tallest = max(report.sizes.map(bar => bar.count).max() else 0, 20)
+
+  <figure class="sizes">
+    <ol>
+      for bar in report.sizes {
+        <li>
+          <b>"{bar.count}"</b>
+          <span style.height="{bar.count * 44 / @tallest}px"></span>
+          <small>"{bar.from}+"</small>
+        </li>
+      }
+    </ol>
+    <figcaption>"Toadlets, by mass on leaving"</figcaption>
+  </figure>
+}

@@ -1,0 +1,55 @@
+// The figures that the page shows, counted from the food web's bodies.
+import ../rules/body { Body }
+
+// Each of the young is counted under exactly one of these.
+pub type Census {
+  pub readonly eggs: Size = 0,
+  pub readonly grazers: Size = 0,
+  pub readonly hunters: Size = 0,
+  pub readonly with_legs: Size = 0,
+  pub readonly toadlets: Size = 0,
+  pub readonly eaten: Size = 0,
+  pub readonly stranded: Size = 0,
+  pub readonly starved: Size = 0,
+}
+
+pub fn Census.new(bodies: [Body]) -> Census {
+  claim result.total() == bodies.size
+  claim result.toadlets == bodies.count(body => body.fate == :left)
+
+  var census = Census {}
+  for body in bodies {
+    match (body.fate, body.stage) {
+      (:in_pond, :egg) => census.eggs += 1
+      (:in_pond, :tadpole) if body.is_hunter => census.hunters += 1
+      (:in_pond, :tadpole) => census.grazers += 1
+      (:in_pond, :legs) => census.with_legs += 1
+      (:left, _) => census.toadlets += 1
+      (:eaten, _) => census.eaten += 1
+      (:stranded, _) => census.stranded += 1
+      (:starved, _) => census.starved += 1
+    }
+  }
+
+  census
+}
+
+pub fn Census.total(self) -> Int {
+  @eggs + @grazers + @hunters + @with_legs + @toadlets + @eaten + @stranded + @starved
+}
+
+// The toadlets whose mass is at least `from`, and less than the next bar's.
+pub data Bar { key from: Int, count: Size }
+
+const bar_starts = [30, 40, 50, 60, 70, 100, 150]
+
+pub fn leaving_sizes(bodies: [Body]) -> List<Bar> {
+  var bars = bar_starts.map(from => Bar { from, count: 0 })
+  for body in bodies {
+    if body.fate == :left and bars.find_last_where(bar => bar.from <= body.mass) is some(index) {
+      bars[index].count += 1
+    }
+  }
+
+  bars
+}
