@@ -14,6 +14,8 @@
 html, body { height: 100%; overflow: hidden; background: #8f6247; }
 canvas { position: fixed; inset: 0; width: 100%; height: 100%; touch-action: none; cursor: crosshair; }
 
+canvas.looking { cursor: grab; }
+
 .panel {
   color: var(--cream);
   background: rgb(44 27 20 / 0.86);

@@ -2,7 +2,7 @@
 import browser
 import gpu
 import graphics
-import shading { Camera2d, vec2 }
+
 import widgets/tooltips
 import ./draw/scene { Scene }
 import ./page/controls
@@ -67,7 +67,8 @@ fn show(edit world: World, canvas: HTMLCanvasElement) {
     }
 
     graphics.resize_to_display(canvas, most_pixels: 2_600_000)
-    scene.draw(canvas, world, Camera2d { top_left: vec2(0, 0), size: grid.size }, lead)
+    aspect = F32(max(canvas.width, 1)) / F32(max(canvas.height, 1))
+    scene.draw(canvas, world, controls.camera.view(aspect), lead)
   }
 }
 
@@ -79,8 +80,11 @@ view Page() {
       on.mount={@screen = element}
       on.pointerdown={controls.press(event)}
       on.pointermove={controls.move(event)}
-      on.pointerup={controls.lift()}
-      on.pointercancel={controls.lift()}
+      on.pointerup={controls.lift(event)}
+      on.pointercancel={controls.cancel(event)}
+      on.wheel={controls.turn_wheel(event)}
+      on.contextmenu={event.prevent_default()}
+      class.looking={controls.tool is none}
     ></canvas>
     if @has_gpu == false {
       <p class="notice panel">"This page needs WebGPU."</p>

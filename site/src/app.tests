@@ -1,4 +1,4 @@
-import shading { vec2 }
+import shading { Vec2, vec2 }
 import test_tabs { BrowserTab, becomes_true, css, open_tab, wait }
 import ./draw/garden
 import ./pond/family { Family }
@@ -185,4 +185,38 @@ test "the water falls by 2 mm a second, three times as fast on Fast, and not at 
   tab.click("Fast")
   wait(5s)
   expect 36 <= before - depth_shown(tab) <= 41
+}
+
+fn is_mostly_water(tab: BrowserTab, at: Vec2) -> Bool {
+  colors_across(tab, at, 3, count: 3).count(is_water) >= 5
+}
+
+// The places here are those of the window, as they would be with no zoom.
+test "a pinch zooms in, a drag with Watch moves the picture, and the wheel zooms back out" {
+  set_time_limit(2m)
+  tab = open_pond()
+  wait(20s)
+  for finger in 1..=2 {
+    tab.finger_down(css("canvas"), 896.0, 204.0 + 40.0 * F64(finger), finger: finger)
+  }
+
+  for finger in 1..=2 {
+    tab.finger_move(css("canvas"), 896.0, -96.0 + 240.0 * F64(finger), finger: finger)
+  }
+
+  for finger in 1..=2 { tab.finger_up(finger: finger) }
+  look(tab)
+  expect is_mostly_water(tab, vec2(96, 33)) and not is_mostly_water(tab, vec2(30, 33))
+
+  tab.click("Watch")
+  point_at(tab, high_pool_center)
+  tab.pointer_down()
+  point_at(tab, vec2(50, 33))
+  tab.pointer_up()
+  look(tab)
+  expect is_mostly_water(tab, vec2(30, 33))
+
+  for _ in 0..20 { tab.scroll_by(css("canvas"), 0.0, 300.0) }
+  look(tab)
+  expect is_mostly_water(tab, high_pool_center) and is_earth(color_at(tab, vec2(96, 33)))
 }

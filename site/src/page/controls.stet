@@ -1,30 +1,79 @@
 // What the viewer has chosen, and the gestures that are waiting for the world's next frame.
+import extra/gestures { Motion }
 import shading { Vec2, vec2 }
-import ../pond/grid
 import ../pond/hand { Gesture, Tool }
+import ./camera { Camera }
 
-pub var tool = Tool.rain
+// With no tool, the viewer is only looking, and a drag moves the picture.
+pub var tool: Tool? = Tool.rain
 pub var is_paused = false
 pub var is_fast = false
-var gestures: List<Gesture> = []
+pub var camera = Camera()
+var pointers = gestures.Pointers.new()
+var is_using_tool = false
+var waiting: List<Gesture> = []
 
 // How many of the world's seconds pass in one of the viewer's.
 pub live speed: F32 = if @is_paused { 0 } else if @is_fast { 3 } else { 1 }
 
-pub fn choose(chosen: Tool) { @tool = chosen }
+pub fn choose(chosen: Tool?) { @tool = chosen }
 
 pub fn toggle_pause() { @is_paused = not @is_paused }
 
 pub fn toggle_fast() { (@is_fast, @is_paused) = (not @is_fast, false) }
 
-fn place_of(event: PointerEvent) -> Vec2 {
-  vec2(F32(event.x / max(event.width, 1.0)), F32(event.y / max(event.height, 1.0))) * grid.size
+pub fn take_gestures() -> List<Gesture> { replace(edit @waiting, []) }
+
+// ## The pointer
+
+// A second finger, or any mouse button but the main one, moves the picture whatever the tool is.
+pub fn press(event: PointerEvent) {
+  @pointers.press(event)
+  put_down_tool()
+  if @tool is some(tool) and event.button == 0 and @pointers.count() == 1 {
+    @is_using_tool = true
+    @waiting.push(:press(tool, place_of(event)))
+  }
 }
 
-pub fn press(event: PointerEvent) { @gestures.push(:press(@tool, place_of(event))) }
+pub fn move(event: PointerEvent) {
+  motion = @pointers.move(event)
+  if @is_using_tool {
+    @waiting.push(:move(place_of(event)))
+  } else if motion is some(drag) {
+    move_camera(drag, event)
+  }
+}
 
-pub fn move(event: PointerEvent) { @gestures.push(:move(place_of(event))) }
+pub fn lift(event: PointerEvent) {
+  @pointers.lift(event)
+  put_down_tool()
+}
 
-pub fn lift() { @gestures.push(:release) }
+pub fn cancel(event: PointerEvent) {
+  @pointers.cancel(event)
+  put_down_tool()
+}
 
-pub fn take_gestures() -> List<Gesture> { replace(edit @gestures, []) }
+pub fn turn_wheel(event: PointerEvent) {
+  event.prevent_default()
+  move_camera(gestures.wheel(event, always_zooms: true), event)
+}
+
+fn put_down_tool() {
+  if replace(edit @is_using_tool, false) { @waiting.push(:release) }
+}
+
+fn move_camera(motion: Motion, event: PointerEvent) {
+  size = size_of(event)
+  to = vec2(F32(motion.x), F32(motion.y))
+  from = to - vec2(F32(motion.dx), F32(motion.dy))
+  @camera.drag(from / size, to / size, F32(motion.scale), size.x / size.y)
+}
+
+fn size_of(event: PointerEvent) -> Vec2 { vec2(F32(max(event.width, 1.0)), F32(max(event.height, 1.0))) }
+
+fn place_of(event: PointerEvent) -> Vec2 {
+  size = size_of(event)
+  @camera.place_at(vec2(F32(event.x), F32(event.y)) / size, size.x / size.y)
+}

@@ -23,6 +23,7 @@ pub view Toolbar() {
       icon={icons.shovel}
       tip="Drag to dig a channel between pools"
     />
+    <ToolButton tool={none} label="Watch" icon={icons.eye} tip="Drag to look around, and scroll or pinch to zoom"/>
     <span class="divider"></span>
     <button
       class="ghost icon"
@@ -45,7 +46,7 @@ pub view Toolbar() {
   </nav>
 }
 
-view ToolButton(tool: Tool, label: Str, icon: icons.Drawing, tip: Str) {
+view ToolButton(tool: Tool?, label: Str, icon: icons.Drawing, tip: Str) {
   <button
     class="ghost tool"
     data-tip={tip}

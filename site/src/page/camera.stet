@@ -1,0 +1,38 @@
+// Which part of the world the window shows. `aspect` is the window's width over its height, and a
+// `uv` runs from (0, 0) to (1, 1) across it.
+import shading { Camera2d, Vec2, mix, vec2 }
+import ../pond/grid
+
+pub const closest_zoom: F32 = 6
+
+// The scenery ends a little beyond this.
+const largest_view = vec2(156, 150)
+
+pub type Camera { pub readonly center: Vec2 = grid.size / 2, pub readonly zoom: F32 = 1 }
+
+pub fn Camera.new() -> Camera { Camera {} }
+
+// At a zoom of 1.0 it shows the whole grid, unless the window is very wide or very tall.
+fn widest(aspect: F32) -> Vec2 {
+  height = min(max(grid.size.y, grid.size.x / aspect), min(largest_view.y, largest_view.x / aspect))
+  vec2(height * aspect, height)
+}
+
+pub fn Camera.view(self, aspect: F32) -> Camera2d {
+  size = widest(aspect) / @zoom
+  slack = (widest(aspect).max(grid.size) - size) / 2
+  center = @center.max(grid.size / 2 - slack).min(grid.size / 2 + slack)
+  Camera2d { top_left: center - size / 2, size }
+}
+
+pub fn Camera.place_at(self, uv: Vec2, aspect: F32) -> Vec2 {
+  view = @view(aspect)
+  view.top_left + uv * view.size
+}
+
+// Zooms by `scale`, and brings what was under `from` to `to`.
+pub fn Camera.drag(edit self, from: Vec2, to: Vec2, scale: F32, aspect: F32) {
+  held = @place_at(from, aspect)
+  @zoom = (@zoom * scale).clamp(1, closest_zoom)
+  @center = held - (to - 0.5) * widest(aspect) / @zoom
+}

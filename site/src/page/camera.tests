@@ -1,0 +1,29 @@
+fn is_near(one: Vec2, other: Vec2) -> Bool { (one - other).length() < 0.01 }
+
+test "a window of the grid's own shape shows just the grid" {
+  expect Camera().view(1.6) == Camera2d { top_left: vec2(0, 0), size: vec2(128, 80) }
+}
+
+test "what's under the pointer stays there through a zoom and a drag" {
+  var camera = Camera()
+  camera.drag(vec2(0.25, 0.75), vec2(0.25, 0.75), 4, 1.6)
+  expect is_near(camera.place_at(vec2(0.25, 0.75), 1.6), vec2(32, 60))
+  camera.drag(vec2(0.25, 0.75), vec2(0.5, 0.5), 1, 1.6)
+  expect is_near(camera.place_at(vec2(0.5, 0.5), 1.6), vec2(32, 60))
+}
+
+test "no drag or window stretches the picture, or shows where the scenery ends" (
+  drags: List<(i8, i8, u8)>,
+  shape: u8,
+) {
+  aspect = 0.2 + F32(shape) / 50
+  var camera = Camera()
+  for (x, y, scale) in drags {
+    camera.drag(vec2(0.5, 0.5), vec2(F32(x), F32(y)) / 50, F32(scale) / 100, aspect)
+  }
+
+  view = camera.view(aspect)
+  expect (view.size.x / view.size.y).is_near(aspect, 0.001)
+  expect view.top_left.x > -16 and view.top_left.x + view.size.x < 144
+  expect view.top_left.y > -40 and view.top_left.y + view.size.y < 120
+}
