@@ -44,11 +44,13 @@ canvas.looking { cursor: grab; }
 
 /* The panels. The pointer passes through them, so that a drag can go anywhere. */
 
-.story, .counts, .fates { position: fixed; margin: 0; pointer-events: none; }
+.corner, .counts, .fates { position: fixed; margin: 0; pointer-events: none; }
 .panel dt, .panel small, .panel figcaption { color: var(--faint); font-weight: 400; }
 .panel dd { margin: 0; color: inherit; font-variant-numeric: tabular-nums; }
 
-.story { inset: var(--edge) auto auto var(--edge); width: 330px; }
+.corner { inset: var(--edge) auto auto var(--edge); width: 330px; display: grid; gap: 8px; }
+.panel button { pointer-events: auto; }
+
 .story h1 { margin: 0 0 2px; font-size: 21px; font-weight: 600; letter-spacing: 0; color: var(--gold); }
 .story [role="status"] { margin: 0; min-height: 2.7em; line-height: 1.35; }
 
@@ -58,10 +60,18 @@ canvas.looking { cursor: grab; }
 .gauge meter::-moz-meter-bar { background: #58c4c0; }
 .gauge span { white-space: nowrap; font-variant-numeric: tabular-nums; }
 
-.counts { inset: var(--edge) var(--edge) auto auto; display: flex; gap: 4px; padding: 7px 10px; }
-.counts div { display: flex; flex-direction: column-reverse; align-items: center; min-width: 62px; }
-.counts dd { font: 600 21px/1.2 var(--font-heading); }
-.counts dt { font-size: 12px; }
+.counts { inset: var(--edge) var(--edge) auto auto; display: flex; gap: 4px; padding: 5px; }
+.count { display: flex; flex-direction: column; align-items: center; gap: 0; min-width: 64px; padding: 2px 0; border-radius: 8px; color: inherit; }
+button.count:enabled:hover { background: rgb(255 255 255 / 0.12); }
+.count b { font: 600 21px/1.2 var(--font-heading); }
+.count small { font-size: 12px; }
+
+.portrait header { display: flex; align-items: center; justify-content: space-between; margin: -4px -8px 0 0; }
+.portrait h2 { margin: 0; font-size: 17px; color: var(--gold); }
+.portrait p { margin: 0; line-height: 1.35; }
+.portrait .plan { min-height: 2.7em; color: var(--faint); }
+.portrait dl { display: flex; justify-content: space-between; margin: 6px 0 0; }
+.portrait dt { font-size: 11px; }
 
 .fates { inset: auto var(--edge) var(--edge) auto; width: 204px; font-size: 12px; }
 .fates dl { display: block; margin: 0; }
@@ -83,6 +93,6 @@ canvas.looking { cursor: grab; }
 }
 
 @media (max-width: 720px) {
-  .story { right: var(--edge); width: auto; }
+  .corner { right: var(--edge); width: auto; }
   .counts { inset: auto var(--edge) 62px; justify-content: space-around; }
 }

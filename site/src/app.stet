@@ -9,6 +9,7 @@ import ./page/controls
 import ./page/panels { Counts, Fates, Story }
 import ./page/report { Report }
 import ./page/toolbar { Toolbar }
+import ./page/watching
 import ./pond/grid { tick_seconds }
 import ./pond/world { World }
 
@@ -66,9 +67,10 @@ fn show(edit world: World, canvas: HTMLCanvasElement) {
       (@report, last_report) = (Report(world), now)
     }
 
+    watching.update(world, seconds, lead)
     graphics.resize_to_display(canvas, most_pixels: 2_600_000)
     aspect = F32(max(canvas.width, 1)) / F32(max(canvas.height, 1))
-    scene.draw(canvas, world, controls.camera.view(aspect), lead)
+    scene.draw(canvas, world, controls.camera.view(aspect), watching.id, lead)
   }
 }
 
@@ -89,7 +91,7 @@ view Page() {
     if @has_gpu == false {
       <p class="notice panel">"This page needs WebGPU."</p>
     } else if @report is some(report) {
-      <Story report={report}/>
+      <div class="corner"><Story report={report}/><watching.Card/></div>
       if report.census.total() > 0 { <Counts report={report}/> }
       if report.census.total() > 0 and report.census.eggs == 0 { <Fates report={report}/> }
       <Toolbar/>

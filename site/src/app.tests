@@ -1,5 +1,5 @@
 import shading { Vec2, vec2 }
-import test_tabs { BrowserTab, becomes_true, css, open_tab, wait }
+import test_tabs { BrowserTab, TestColor, becomes_true, css, open_tab, wait }
 import ./draw/garden
 import ./pond/family { Family }
 import ./pond/terrain { high_pool_center, pond_center }
@@ -219,4 +219,44 @@ test "a pinch zooms in, a drag with Watch moves the picture, and the wheel zooms
   for _ in 0..20 { tab.scroll_by(css("canvas"), 0.0, 300.0) }
   look(tab)
   expect is_mostly_water(tab, high_pool_center) and is_earth(color_at(tab, vec2(96, 33)))
+}
+
+// The camera closes in on it, and the world then stops so that it's exactly in the middle.
+fn follow(tab: BrowserTab, label: Str) -> List<TestColor> {
+  tab.click("Pause")
+  tab.click(css(".count small", text: label))
+  wait(3s)
+  look(tab)
+  tab.click("Pause")
+  colors_across(tab, vec2(64, 40), 0.6, count: 4)
+}
+
+fn card(tab: BrowserTab) -> Text { tab.texts(css(".portrait h2, .portrait p")).join(" | ") }
+
+test "the camera follows a grazer, a hunter and a toadlet, and the card describes each" {
+  set_time_limit(3m)
+  tab = open_pond()
+  wait(50s)
+  expect follow(tab, "Grazers").count(is_black) >= 10
+  expect card(tab).contains(" grazer | ") and card(tab).contains("more water. It would settle for")
+
+  expect follow(tab, "Hunters").count(is_bronze) >= 10
+  expect card(tab).contains(" hunter | ") and figure(tab, "Shrimp caught") >= 5
+
+  wait(65s)
+  expect follow(tab, "Toadlets").count(is_olive) >= 4
+  expect card(tab).contains(" toadlet | Hopping") and figure(tab, "Mass") >= 30
+
+  tab.click("Stop watching")
+  expect card(tab) == ""
+}
+
+test "a tap with Watch picks out the egg under the pointer" {
+  set_time_limit(2m)
+  tab = open_pond()
+  wait(10s)
+  tab.click("Watch")
+  hold(tab, Family.violet.nest(), 0s)
+  wait(400ms)
+  expect card(tab) == "Violet egg | About to hatch." and figure(tab, "Mass") == 0
 }

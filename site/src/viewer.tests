@@ -74,8 +74,8 @@ pub fn hold(tab: BrowserTab, at: Vec2, time: Duration) {
 
 // The number that the panels show under this label.
 pub fn figure(tab: BrowserTab, label: Str) -> Int {
-  index = tab.texts(css("dt")).find_where(text => text == label) else panic("the page has no {label}")
-  tab.texts(css("dd"))[index].to_int() else panic("{label} isn't a number")
+  index = tab.texts(css("dt, .count small")).find_where(text => text == label) else panic("the page has no {label}")
+  tab.texts(css("dd, .count b"))[index].to_int() else panic("{label} isn't a number")
 }
 
 pub fn story(tab: BrowserTab) -> Text { tab.texts(css(".story [role=status]")).join("") }

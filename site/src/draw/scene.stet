@@ -26,11 +26,11 @@ pub type Scene { plants: gpu.Buffer<Plant> }
 pub fn Scene.new() -> Scene { Scene { plants: gpu.Buffer.of(garden.plants()) } }
 
 // What the layers of one frame have in common.
-type Shot { world: read World, field: Field, light: Light, splashes: List<Splash>, lead: F32 }
+type Shot { world: read World, field: Field, light: Light, splashes: List<Splash>, watched: Size?, lead: F32 }
 
 // `lead` is the seconds that have passed since the world's last tick. Drawing things that far ahead
 // keeps them smooth on a screen that's quicker than the ticks.
-pub fn Scene.draw(self, canvas: HTMLCanvasElement, world: World, view: Camera2d, lead: F32) {
+pub fn Scene.draw(self, canvas: HTMLCanvasElement, world: World, view: Camera2d, watched: Size?, lead: F32) {
   var frame = Frame.new(canvas)
   time = F32(world.tick) * grid.tick_seconds + lead
   shot = Shot {
@@ -38,6 +38,7 @@ pub fn Scene.draw(self, canvas: HTMLCanvasElement, world: World, view: Camera2d,
     field: Field.new(edit frame, world),
     light: Light.new(world.weather, world.hand, time, view.size.y / F32(frame.height)),
     splashes: world.splashes.all.map(splash => Splash { ..splash, age: splash.age + lead }),
+    watched,
     lead,
   }
 
@@ -60,7 +61,7 @@ pub fn Scene.draw(self, canvas: HTMLCanvasElement, world: World, view: Camera2d,
 
 fn Shot.draw_below_surface(self, edit pass: RenderPass) {
   ground.draw(edit pass, @field, @light)
-  tracks.draw(edit pass, @world.brood.toadlets.prints, @world.weather.gathering(), @field, @light)
+  tracks.draw(edit pass, @world.brood.toadlets.prints, @watched, @world.weather.gathering(), @field, @light)
   rain.draw_spots(edit pass, @splashes, @field, @light)
   eggs.draw(edit pass, @world.brood, @light)
   shrimp.draw(edit pass, @world.brood.shoal, @lead, @light)
@@ -72,6 +73,7 @@ fn Shot.draw_above_surface(self, edit pass: RenderPass, garden_plants: gpu.Buffe
   signs.draw(edit pass, @splashes, light)
   toads.draw(edit pass, @world, @lead, light)
   plants.draw(edit pass, garden_plants, @world.weather.hour, light)
+  if @watched is some(id) { signs.draw_marker(edit pass, @world.brood, id, @lead, light) }
   rain.draw_streaks(edit pass, @splashes, light)
   pass.fill_with_alpha(:multiply, pixel => light.grade(pixel.position_2d(), pixel.uv).opaque())
 }

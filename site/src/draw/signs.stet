@@ -1,8 +1,10 @@
 // Signs that point out a tadpole's big moments, which would otherwise be lost in the crowd.
 import gpu
 import graphics { RenderPass }
-import shading { Quad, Rgba, Vec2, abs, noise, saturate, smoothstep, sqrt, srgb, transparent, vec2 }
+import shading { Quad, Rgba, Vec2, abs, noise, saturate, sin, smoothstep, sqrt, srgb, transparent, vec2 }
+import ../pond/brood { Brood }
 import ../pond/splashes { Splash }
+import ../pond/tadpole { length_of }
 import ./light { Light }
 
 const gold = srgb(0xffb300)
@@ -15,6 +17,21 @@ pub fn draw(edit pass: RenderPass, splashes: [Splash], light: Light) {
     :alpha,
     splash => Quad.square(splash.at, splash.radius),
     (pixel, splash) => color_at(splash, pixel.position_2d() - splash.at, light),
+  )
+}
+
+// A ring of dashes turns around the one that the viewer is watching.
+pub fn draw_marker(edit pass: RenderPass, brood: Brood, id: Size, lead: F32, light: Light) {
+  radius = 0.5 + length_of(brood.web.bodies[id]) * 0.75
+  pass.draw_quads(
+    gpu.Buffer.of([brood.place_of(id, lead: lead)]),
+    :alpha,
+    center => Quad.square(center, radius + 1),
+    (pixel, center) => {
+      at = pixel.position_2d() - center
+      dashes = smoothstep(-0.6, -0.3, sin(at.y.atan2(at.x + 0.0001) * 8 - light.time * 3))
+      pale.with_alpha(light.coverage(abs(at.length() - radius) - light.pixel * 1.3) * dashes)
+    },
   )
 }
 

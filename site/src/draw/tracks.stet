@@ -11,17 +11,16 @@ import ./shapes { limb, over }
 
 const hollow = srgb(0x4f3220)
 
-data Sprite { from: Vec2, at: Vec2, heading: F32, length: F32, color: Rgb }
+data Sprite { from: Vec2, at: Vec2, heading: F32, length: F32, color: Rgb, weight: F32 }
 
 // `washed` rises from 0.0 to 1.0 as the next storm wipes them out.
-pub fn draw(edit pass: RenderPass, prints: [Print], washed: F32, field: Field, light: Light) {
-  sprites = prints.map(print => Sprite {
-    from: print.from,
-    at: print.at,
-    heading: print.heading,
-    length: print.length,
-    color: hollow.mix(palette.of_family(print.family), 0.2),
-  })
+pub fn draw(edit pass: RenderPass, prints: [Print], watched: Size?, washed: F32, field: Field, light: Light) {
+  var sprites = prints.map(sprite_of)
+
+  // The track of the one that's being watched is drawn again, boldly and on top of the rest.
+  for print in prints {
+    if print.id == watched { sprites.push(Sprite { ..sprite_of(print), color: hollow * 0.2, weight: 2 }) }
+  }
 
   pass.draw_quads(
     gpu.Buffer.of(sprites),
@@ -33,14 +32,19 @@ pub fn draw(edit pass: RenderPass, prints: [Print], washed: F32, field: Field, l
     ),
     (pixel, sprite) => {
       // Loose sand takes a fainter print than clay does.
-      strength = mix(0.25, 0.8, field.at(pixel.position_2d()).clay) * (1 - washed)
-      sprite.color.with_alpha(sprite.coverage(pixel.position_2d(), light) * strength)
+      strength = mix(0.25, 0.8, field.at(pixel.position_2d()).clay) * sprite.weight * (1 - washed)
+      sprite.color.with_alpha(sprite.coverage(pixel.position_2d(), light) * min(strength, 1))
     },
   )
 }
 
+fn sprite_of(print: Print) -> Sprite {
+  color = hollow.mix(palette.of_family(print.family), 0.2)
+  Sprite { from: print.from, at: print.at, heading: print.heading, length: print.length, color, weight: 1 }
+}
+
 fn Sprite.coverage(self, at: Vec2, light: Light) -> F32 {
-  line = limb(at, @from, @at, @length * 0.012, @length * 0.03)
+  line = limb(at, @from, @at, @length * 0.012 * @weight, @length * 0.03 * @weight)
   local = (at - @at).rotate(direction(-@heading)) / @length
   max(light.coverage(line) * 0.8, light.coverage(feet(local), @length))
 }

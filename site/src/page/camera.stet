@@ -1,6 +1,6 @@
 // Which part of the world the window shows. `aspect` is the window's width over its height, and a
 // `uv` runs from (0, 0) to (1, 1) across it.
-import shading { Camera2d, Vec2, mix, vec2 }
+import shading { Camera2d, Vec2, exp, mix, vec2 }
 import ../pond/grid
 
 pub const closest_zoom: F32 = 6
@@ -8,7 +8,8 @@ pub const closest_zoom: F32 = 6
 // The scenery ends a little beyond this.
 const largest_view = vec2(156, 150)
 
-pub type Camera { pub readonly center: Vec2 = grid.size / 2, pub readonly zoom: F32 = 1 }
+// `zoom` eases toward `wanted_zoom`.
+pub type Camera { pub readonly center: Vec2 = grid.size / 2, pub readonly zoom: F32 = 1, wanted_zoom: F32 = 1 }
 
 pub fn Camera.new() -> Camera { Camera {} }
 
@@ -34,5 +35,14 @@ pub fn Camera.place_at(self, uv: Vec2, aspect: F32) -> Vec2 {
 pub fn Camera.drag(edit self, from: Vec2, to: Vec2, scale: F32, aspect: F32) {
   held = @place_at(from, aspect)
   @zoom = (@zoom * scale).clamp(1, closest_zoom)
+  @wanted_zoom = @zoom
   @center = held - (to - 0.5) * widest(aspect) / @zoom
+}
+
+pub fn Camera.zoom_to(edit self, zoom: F32) { @wanted_zoom = zoom.clamp(1, closest_zoom) }
+
+// Eases toward the wanted zoom, and toward a place if there's one to follow.
+pub fn Camera.glide(edit self, followed: Vec2?, seconds: F32) {
+  @zoom = mix(@wanted_zoom, @zoom, exp(seconds * -3))
+  if followed is some(at) { @center = at.mix(@center, exp(seconds * -4)) }
 }

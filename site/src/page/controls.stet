@@ -3,6 +3,7 @@ import extra/gestures { Motion }
 import shading { Vec2, vec2 }
 import ../pond/hand { Gesture, Tool }
 import ./camera { Camera }
+import ./watching
 
 // With no tool, the viewer is only looking, and a drag moves the picture.
 pub var tool: Tool? = Tool.rain
@@ -11,6 +12,7 @@ pub var is_fast = false
 pub var camera = Camera()
 var pointers = gestures.Pointers.new()
 var is_using_tool = false
+var has_looked_away = false
 var waiting: List<Gesture> = []
 
 // How many of the world's seconds pass in one of the viewer's.
@@ -23,6 +25,16 @@ pub fn toggle_pause() { @is_paused = not @is_paused }
 pub fn toggle_fast() { (@is_fast, @is_paused) = (not @is_fast, false) }
 
 pub fn take_gestures() -> List<Gesture> { replace(edit @waiting, []) }
+
+pub fn zoom_to(zoom: F32) {
+  @camera.zoom_to(zoom)
+  @has_looked_away = false
+}
+
+// The camera stops following once the viewer drags it away, and holds still under a tool.
+pub fn glide(followed: Vec2?, seconds: F32) {
+  @camera.glide(if @has_looked_away or @is_using_tool { none } else { followed }, seconds)
+}
 
 // ## The pointer
 
@@ -42,11 +54,12 @@ pub fn move(event: PointerEvent) {
     @waiting.push(:move(place_of(event)))
   } else if motion is some(drag) {
     move_camera(drag, event)
+    @has_looked_away = true
   }
 }
 
 pub fn lift(event: PointerEvent) {
-  @pointers.lift(event)
+  if @pointers.lift(event) and @tool is none { watching.look_for(:near(place_of(event))) }
   put_down_tool()
 }
 

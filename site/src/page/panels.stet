@@ -1,5 +1,7 @@
 // The panels in the window's corners, which tell the season's story and count its young.
+import ./portrait { Wanted }
 import ./report { Report }
+import ./watching
 
 pub view Story(report: Report) {
   <header class="story panel">
@@ -14,15 +16,21 @@ pub view Story(report: Report) {
 }
 
 pub view Counts(report: Report) {
-  <dl class="counts panel">
+  <div class="counts panel">
     if report.census.eggs > 0 {
-      <Count label="Eggs" count={report.census.eggs}/>
+      <div class="count"><b>"{report.census.eggs}"</b><small>"Eggs"</small></div>
     }
-    <Count label="Grazers" count={report.census.grazers}/>
-    <Count label="Hunters" count={report.census.hunters}/>
-    <Count label="With legs" count={report.census.with_legs}/>
-    <Count label="Toadlets" count={report.census.toadlets}/>
-  </dl>
+    <Finder wanted={:grazer} label="Grazers" count={report.census.grazers}/>
+    <Finder wanted={:hunter} label="Hunters" count={report.census.hunters}/>
+    <Finder wanted={:with_legs} label="With legs" count={report.census.with_legs}/>
+    <Finder wanted={:toadlet} label="Toadlets" count={report.census.toadlets}/>
+  </div>
+}
+
+view Finder(wanted: Wanted, label: Str, count: Int) {
+  <button class="count plain" data-tip="Follow one" data-tip-side="bottom" disabled={count == 0} on.click={watching.look_for(wanted)}>
+    <b>"{count}"</b><small>{label}</small>
+  </button>
 }
 
 view Count(label: Str, count: Int) {

@@ -23,7 +23,7 @@ pub view Toolbar() {
       icon={icons.shovel}
       tip="Drag to dig a channel between pools"
     />
-    <ToolButton tool={none} label="Watch" icon={icons.eye} tip="Drag to look around, and scroll or pinch to zoom"/>
+    <ToolButton tool={none} label="Watch" icon={icons.eye} tip="Tap a tadpole or a track to follow it. Drag, scroll or pinch to look around"/>
     <span class="divider"></span>
     <button
       class="ghost icon"

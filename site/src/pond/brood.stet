@@ -1,6 +1,6 @@
 // One season's young. A tadpole's id is its place in `tadpoles`, and its body's place in `web`.
 import random { Rng }
-import shading { direction, sqrt }
+import shading { Vec2, direction, sqrt }
 import ../rules/food_web { FoodWeb }
 import ./algae
 import ./basin { Basin }
@@ -49,6 +49,14 @@ pub fn Brood.lay_egg(edit self, family: Family, genes: Genes, number: Size, edit
     stroke: chance.angle(edit rng),
     wait: chance.between(edit rng, 6, 8),
   })
+}
+
+// Where it is, in the water or on land, or where it will be in `lead` seconds.
+pub fn Brood.place_of(self, id: Size, lead: F32 = 0) -> Vec2 {
+  tadpole = @tadpoles[id]
+  if @web.bodies[id].fate == :in_pond { return tadpole.at + tadpole.velocity * lead }
+  toadlet = @toadlets.find(id) else return tadpole.at
+  toadlet.toad.at + toadlet.toad.velocity() * lead
 }
 
 // `time` is the seconds since the storm broke.

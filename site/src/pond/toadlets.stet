@@ -50,6 +50,8 @@ fn Toadlet.print(self) -> Print {
   }
 }
 
+pub fn Toadlets.find(self, id: Size) -> Toadlet? { @all.first_where(toadlet => toadlet.id == id) }
+
 pub fn Toadlet.is_underground(self) -> Bool { @toad.buried == 1 }
 
 pub fn Toadlets.step(edit self, basin: Basin, edit splashes: Splashes, edit rng: Rng) {

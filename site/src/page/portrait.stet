@@ -1,0 +1,122 @@
+// Picks out one of the young, and puts into words what it's doing and thinking.
+import shading { Vec2 }
+import ../pond/brood { Brood }
+
+import ../pond/gauge { longest_forecast }
+import ../pond/legs
+import ../pond/tadpole { Intent, Tadpole }
+import ../rules/body { Body, leg_seconds }
+
+pub type Wanted = near(Vec2) | grazer | hunter | with_legs | toadlet
+
+// A tap finds whatever is within this many cells.
+const reach: F32 = 4
+
+pub fn find(wanted: Wanted, brood: Brood) -> Size? {
+  match wanted {
+    :near(at) => nearest(at, brood)
+    :grazer => biggest(brood, body => body.is_growing() and not body.is_hunter)
+    :hunter => biggest(brood, body => body.is_growing() and body.is_hunter)
+    :with_legs => biggest(brood, body => body.is_swimming() and body.stage == :legs)
+    :toadlet => brood.toadlets.all.last()?.id
+  }
+}
+
+fn biggest(brood: Brood, is_wanted: fn(Body) -> Bool) -> Size? {
+  var found: Size? = none, most = -1
+  for id, body in brood.web.bodies {
+    if is_wanted(body) and body.mass > most { (found, most) = (id, body.mass) }
+  }
+
+  found
+}
+
+// If nobody is there, a track leads to the toadlet that made it.
+fn nearest(at: Vec2, brood: Brood) -> Size? {
+  var found: Size? = none, least = reach
+  for id, body in brood.web.bodies {
+    distance = (brood.place_of(id) - at).length()
+    if body.fate != :eaten and distance < least { (found, least) = (id, distance) }
+  }
+
+  if found is not none { return found }
+  print = try brood.toadlets.prints.min_by(print => (print.at - at).length().bits())
+  if (print.at - at).length() < reach { print.id } else { none }
+}
+
+// `plan` is empty once it has nothing left to decide.
+pub data Portrait {
+  name: Text,
+  doing: Text,
+  plan: Text,
+  mass: Size,
+  shrimp_caught: Size,
+  daring: F32,
+  appetite: F32,
+}
+
+pub fn Portrait.new(id: Size, brood: Brood) -> Portrait {
+  (tadpole, body) = (brood.tadpoles[id], brood.web.bodies[id])
+  Portrait {
+    name: "{tadpole.family.label} {kind_of(body)}",
+    doing: doing(id, brood),
+    plan: plan_of(tadpole, body),
+    mass: body.mass,
+    shrimp_caught: body.shrimp_caught,
+    daring: tadpole.genes.daring,
+    appetite: tadpole.genes.appetite,
+  }
+}
+
+fn kind_of(body: Body) -> Text {
+  if body.stage == :egg { return "egg" }
+  if body.fate == :left { return "toadlet" }
+  if body.is_hunter { "hunter" } else { "grazer" }
+}
+
+fn doing(id: Size, brood: Brood) -> Text {
+  (tadpole, body) = (brood.tadpoles[id], brood.web.bodies[id])
+  match body.fate {
+    :eaten => "It was swallowed by a hunter."
+    :stranded => "The water left before its legs were ready."
+    :starved => "It starved."
+    :left if brood.toadlets.find(id)?.is_underground() == true =>
+      "Asleep in the sand until the next thunder."
+    :left => "Hopping off to dig itself in."
+    :in_pond if body.stage == :egg => "About to hatch."
+    :in_pond if tadpole.exposure > 0 => "Out of water, and flapping."
+    :in_pond if tadpole.intent == :swirling =>
+      "Swirling with {(tadpole.company - 1).with_noun("relative", "relatives")}."
+    :in_pond => describe(tadpole.intent)
+  }
+}
+
+table describe(intent: Intent) -> Str {
+  :grazing or :swirling => "Grazing alone."
+  :chasing_shrimp       => "Chasing a shrimp."
+  :fleeing              => "Fleeing from a hunter."
+  :roaming              => "Looking for something to eat."
+  :hunting              => "Hunting."
+  :desperate            => "Starving. It would eat its own kin."
+  :letting_go           => "That was a relative. It let go."
+  :digesting            => "Digesting a tadpole."
+  :growing_legs         => "It has stopped eating."
+  :leaving              => "Swimming for the shore."
+}
+
+fn plan_of(tadpole: Tadpole, body: Body) -> Text {
+  if not body.is_swimming() or body.has_finished_legs() { return "" }
+
+  seconds = tadpole.gauge.seconds_left()
+  forecast = if seconds == longest_forecast {
+    "It feels no danger yet."
+  } else {
+    "It expects {seconds.to_fixed(0)} s more water."
+  }
+
+  if body.stage == :legs {
+    return "{forecast} Its legs need {leg_seconds - body.leg_age} s."
+  }
+
+  "{forecast} It would settle for a mass of {legs.mass_to_settle_for(tadpole, body)}."
+}

@@ -1,0 +1,34 @@
+import shading { vec2 }
+import ../pond/world { World }
+
+fn brood_after(seconds: Int) -> Brood {
+  var world = World.new(1)
+  world.run_for(seconds)
+  world.brood
+}
+
+test "nobody can be found before there are eggs" {
+  expect find(each(:near(vec2(60, 40)), :grazer, :hunter, :with_legs, :toadlet), Brood {}) is none
+}
+
+test "each kind can be found, and is described as what it is" {
+  brood = brood_after(100)
+  portrait_of = [Wanted.grazer, :hunter, :with_legs, :toadlet].map(
+    wanted => Portrait(find(wanted, brood) else panic("none found"), brood)
+  )
+  expect portrait_of[0].name.ends_with(" grazer")
+    and portrait_of[0].plan.contains("would settle for")
+  expect portrait_of[1].name.ends_with(" hunter") and portrait_of[1].shrimp_caught >= 5
+  expect portrait_of[2].mass >= 30 and not portrait_of[2].plan.contains("would settle for")
+  expect portrait_of[3].doing == "Hopping off to dig itself in." and portrait_of[3].plan == ""
+}
+
+test "a tap on a track finds the toadlet that made it, and a tap on bare sand finds nobody" {
+  brood = brood_after(100)
+  print = brood.toadlets.prints.first_where(
+    print => brood.tadpoles.all(tadpole => (tadpole.at - print.at).length() > 4)
+      and brood.toadlets.all.all(toadlet => (toadlet.toad.at - print.at).length() > 4)
+  ) else panic("no lone track")
+  expect find(:near(print.at), brood) == print.id
+  expect find(:near(vec2(-10, -10)), brood) is none
+}

@@ -1,0 +1,55 @@
+// The one of the young that the viewer is following, and the card that describes it.
+import icons { Icon }
+import ../pond/world { World }
+import ./controls
+import ./portrait { Portrait, Wanted }
+
+const close_up: F32 = 3.5
+
+// An id only means anything in its own season.
+data Watched { id: Size, season: Size }
+
+var wanted: Wanted? = none
+var watched: Watched? = none
+var shown: Portrait? = none
+
+pub live id: Size? = @watched?.id
+
+// The world isn't at hand until the next frame, so the search waits for that.
+pub fn look_for(one: Wanted) { @wanted = one }
+
+pub fn stop() {
+  (@watched, @shown) = (none, none)
+  controls.zoom_to(1)
+}
+
+// `seconds` have passed since the last frame, and `lead` since the world's last tick.
+pub fn update(world: World, seconds: F32, lead: F32) {
+  if @wanted.take() is some(one) and portrait.find(one, world.brood) is some(found) {
+    @watched = Watched { id: found, season: world.season }
+    controls.zoom_to(close_up)
+  }
+
+  if @watched is some(one) and one.season != world.season { stop() }
+  @shown = @id.map(id => Portrait(id, world.brood))
+  controls.glide(@id.map(id => world.brood.place_of(id, lead: lead)), seconds)
+}
+
+pub view Card() {
+  one = @shown else return
+
+  <section class="portrait panel" aria-label="The one you’re watching">
+    <header>
+      <h2>{one.name}</h2>
+      <button class="ghost icon small" aria-label="Stop watching" on.click={stop()}><Icon name={icons.x}/></button>
+    </header>
+    <p>{one.doing}</p>
+    if not one.plan.is_empty() { <p class="plan">{one.plan}</p> }
+    <dl>
+      <div><dt>"Mass"</dt><dd>"{one.mass}"</dd></div>
+      <div><dt>"Shrimp caught"</dt><dd>"{one.shrimp_caught}"</dd></div>
+      <div><dt>"Daring"</dt><dd>"{(one.daring * 100).to_fixed(0)}%"</dd></div>
+      <div><dt>"Taste for meat"</dt><dd>"{(one.appetite * 100).to_fixed(0)}%"</dd></div>
+    </dl>
+  </section>
+}
