@@ -85,6 +85,16 @@ button.count:enabled:hover { background: rgb(255 255 255 / 0.12); }
 .sizes small { font-size: 9px; }
 .sizes figcaption { margin: 0; font-size: 11px; }
 
+/* The notebook */
+
+dialog.notebook { width: min(820px, 100vw - 16px); max-width: none; }
+.notebook h2 { color: var(--gold); }
+.notebook dl.shortcuts { display: grid; grid-template-columns: repeat(auto-fit, minmax(165px, 1fr)); gap: 4px 24px; }
+.seasons { max-height: 260px; }
+.guide { display: grid; grid-template-columns: repeat(auto-fit, minmax(280px, 1fr)); gap: 10px 24px; padding: 0; list-style: none; }
+.guide li { margin: 0; }
+.guide b { color: var(--gold); }
+
 @media (max-width: 760px), (max-height: 480px) {
   :root { --edge: 8px; }
   .fates { display: none; }

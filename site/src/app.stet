@@ -6,6 +6,8 @@ import graphics
 import widgets/tooltips
 import ./draw/scene { Scene }
 import ./page/controls
+import ./page/keys
+import ./page/notebook { Notebook }
 import ./page/panels { Counts, Fates, Story }
 import ./page/report { Report }
 import ./page/toolbar { Toolbar }
@@ -75,7 +77,7 @@ fn show(edit world: World, canvas: HTMLCanvasElement) {
 }
 
 view Page() {
-  <main class="dark">
+  <main class="dark" on.keydown={keys.press(event)}>
     <canvas
       role="img"
       aria-label="A desert pond, seen from above, where spadefoot tadpoles grow as the water dries"
@@ -95,6 +97,9 @@ view Page() {
       if report.census.total() > 0 { <Counts report={report}/> }
       if report.census.total() > 0 and report.census.eggs == 0 { <Fates report={report}/> }
       <Toolbar/>
+      if controls.is_reading {
+        <Notebook entries={report.journal} on.close={controls.set_reading(false)}/>
+      }
     }
     <tooltips.Tooltips/>
   </main>

@@ -164,6 +164,11 @@ test "the panels tell a whole season's story, and account for every egg" {
   expect tab.texts(css(".sizes b")).sum(text => text.to_int() else -1) == toadlets
   expect becomes_true(10s, () => tab.texts(css(".gauge span")) == ["Season 1", "0 mm deep"])
   expect becomes_true(80s, () => tab.is_visible("Season 2"))
+
+  tab.click("Field notebook")
+  cells = tab.texts(css("tbody td"))
+  expect cells.size == 16 and cells[..3] == ["1", "145", "960"] and cells[4] == "{toadlets}"
+  expect 35 <= (cells[5].to_int() else 0) <= 60 and cells[8] == "2"
 }
 
 fn depth_shown(tab: BrowserTab) -> Int {
@@ -259,4 +264,16 @@ test "a tap with Watch picks out the egg under the pointer" {
   hold(tab, Family.violet.nest(), 0s)
   wait(400ms)
   expect card(tab) == "Violet egg | About to hatch." and figure(tab, "Mass") == 0
+}
+
+test "keys choose tools and open the notebook, and the world waits while it's open" {
+  set_time_limit(2m)
+  tab = open_pond()
+  tab.press("3")
+  expect tab.texts(css("[aria-pressed=true]")) == ["Dig"]
+  tab.press("n")
+  expect tab.has_text(css(".guide"), "Legs need a mass of 30, take 16 seconds")
+  wait(20s)
+  tab.click("Back to the pond")
+  expect story(tab).starts_with("Thunder.")
 }

@@ -9,6 +9,7 @@ import ./watching
 pub var tool: Tool? = Tool.rain
 pub var is_paused = false
 pub var is_fast = false
+pub var is_reading = false
 pub var camera = Camera()
 var pointers = gestures.Pointers.new()
 var is_using_tool = false
@@ -16,13 +17,16 @@ var has_looked_away = false
 var waiting: List<Gesture> = []
 
 // How many of the world's seconds pass in one of the viewer's.
-pub live speed: F32 = if @is_paused { 0 } else if @is_fast { 3 } else { 1 }
+pub live speed: F32 = if @is_paused or @is_reading { 0 } else if @is_fast { 3 } else { 1 }
 
 pub fn choose(chosen: Tool?) { @tool = chosen }
 
 pub fn toggle_pause() { @is_paused = not @is_paused }
 
 pub fn toggle_fast() { (@is_fast, @is_paused) = (not @is_fast, false) }
+
+// The world waits while the notebook is open.
+pub fn set_reading(is_open: Bool) { @is_reading = is_open }
 
 pub fn take_gestures() -> List<Gesture> { replace(edit @waiting, []) }
 

@@ -1,6 +1,7 @@
 // What the page says about the world. It's worked out a few times a second, and not on each frame.
 import ../pond/census { Bar, Census }
 import ../pond/hunting { KinTally }
+import ../pond/journal { Entry }
 import ../pond/world { World }
 
 // `deepest` is in millimeters.
@@ -11,6 +12,7 @@ pub data Report {
   census: Census,
   kin: KinTally,
   sizes: List<Bar>,
+  journal: List<Entry>,
 }
 
 pub fn Report.new(world: World) -> Report {
@@ -22,6 +24,7 @@ pub fn Report.new(world: World) -> Report {
     census: counts,
     kin: world.brood.kin,
     sizes: census.leaving_sizes(world.brood.web.bodies),
+    journal: world.journal(),
   }
 }
 
@@ -38,7 +41,7 @@ fn story_of(world: World, counts: Census) -> Text {
   }
 
   if world.weather.age > 32 and world.brood.web.bodies.any(body => body.is_hunter) {
-    return "Shrimp have made some into bronze hunters. They spare kin they recognize, unless they’re starving."
+    return "Shrimp have made some into hunters, which spare the kin they know unless starving."
   }
 
   "Tadpoles swirl with their relatives, to stir up the algae that they eat."

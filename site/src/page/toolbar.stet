@@ -23,7 +23,12 @@ pub view Toolbar() {
       icon={icons.shovel}
       tip="Drag to dig a channel between pools"
     />
-    <ToolButton tool={none} label="Watch" icon={icons.eye} tip="Tap a tadpole or a track to follow it. Drag, scroll or pinch to look around"/>
+    <ToolButton
+      tool={none}
+      label="Watch"
+      icon={icons.eye}
+      tip="Tap a tadpole or a track to follow it. Drag, scroll or pinch to look around"
+    />
     <span class="divider"></span>
     <button
       class="ghost icon"
@@ -42,6 +47,14 @@ pub view Toolbar() {
       on.click={controls.toggle_fast()}
     >
       <Icon name={icons.fast_forward}/>
+    </button>
+    <button
+      class="ghost icon"
+      aria-label="Field notebook"
+      data-tip="Field notebook"
+      on.click={controls.set_reading(true)}
+    >
+      <Icon name={icons.book_open}/>
     </button>
   </nav>
 }

@@ -6,6 +6,7 @@ import ./chance
 import ./grid
 import ./hand { Gesture, Hand }
 import ./heredity
+import ./journal { Entry }
 import ./parents { Clutch, Parent }
 import ./splashes { Splashes }
 import ./weather { Weather }
@@ -23,6 +24,7 @@ pub type World {
   pub readonly splashes: Splashes = Splashes(),
   pub readonly hand: Hand = Hand(),
   pub readonly season: Size = 1,
+  past: List<Entry> = [],
   pub readonly tick: Size = 0,
   clutches: List<Clutch>,
   rng: Rng,
@@ -67,6 +69,9 @@ pub fn World.is_season_over(self) -> Bool {
     and @brood.toadlets.all.all(toadlet => toadlet.is_underground())
 }
 
+// The last entry is this season's, so far.
+pub fn World.journal(self) -> List<Entry> { @past + [Entry(@season, @weather.rainfall, @brood)] }
+
 fn World.rain(edit self) {
   if @weather.is_storming() {
     millimeters = @weather.rain()
@@ -80,6 +85,7 @@ fn World.rain(edit self) {
 }
 
 fn World.begin_season(edit self) {
+  @past = @journal()
   for edit clutch in @clutches { clutch = heredity.next_clutch(clutch, @brood, edit @rng) }
   @season += 1
   @brood = Brood {}

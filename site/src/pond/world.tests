@@ -71,7 +71,7 @@ test "as the pond dries, toadlets of many sizes leave it, and the mud keeps the 
 test "the next storm wakes a new generation" {
   var world = World.new(2)
   run_to_evening(edit world)
-  before = copy world.clutches
+  (before, toadlets) = (copy world.clutches, toadlet_masses(world).size)
   world.run_for(15)
   expect world.season == 1 and world.brood.toadlets.prints.size > 1000
 
@@ -79,6 +79,7 @@ test "the next storm wakes a new generation" {
   expect world.season == 2 and world.brood.toadlets.prints.is_empty()
   expect world.brood.tadpoles.size == world.clutches.sum(clutch => clutch.eggs)
   for k in 0..6 { expect world.clutches[k].genes != before[k].genes }
+  expect world.journal().map(entry => (entry.season, entry.toadlets)) == [(1, toadlets), (2, 0)]
 }
 
 test "a dry year sends out fewer and smaller toadlets than a wet one" {
