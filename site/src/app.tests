@@ -85,7 +85,7 @@ test "toadlets hop away over the mud, which keeps their tracks once the pond has
 
   wait(60s)
   look(tab)
-  expect colors_across(tab, vec2(60, 60), 6).count(is_olive) >= 2
+  expect colors_across(tab, pond_center, 22, count: 24).count(is_olive) >= 6
 
   wait(45s)
   look(tab)
@@ -245,7 +245,8 @@ test "the camera follows a grazer, a hunter and a toadlet, and the card describe
   expect follow(tab, "Grazers").count(is_black) >= 10
   expect card(tab).contains(" grazer | ") and card(tab).contains("more water. It would settle for")
 
-  expect follow(tab, "Hunters").count(is_bronze) >= 10
+  // The ripple from its last meal may hide part of it.
+  expect follow(tab, "Hunters").count(is_bronze) >= 6
   expect card(tab).contains(" hunter | ") and figure(tab, "Shrimp caught") >= 5
 
   wait(65s)

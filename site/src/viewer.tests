@@ -47,7 +47,7 @@ pub fn colors_across(
   })
 }
 
-pub fn is_olive(color: TestColor) -> Bool { color.g >= color.r and color.g > color.b + 20 }
+pub fn is_olive(color: TestColor) -> Bool { color.g >= color.r and color.g > color.b + 20 and color.b < 85 }
 
 pub fn is_black(color: TestColor) -> Bool { max(color.r, max(color.g, color.b)) < 70 }
 
@@ -74,7 +74,8 @@ pub fn hold(tab: BrowserTab, at: Vec2, time: Duration) {
 
 // The number that the panels show under this label.
 pub fn figure(tab: BrowserTab, label: Str) -> Int {
-  index = tab.texts(css("dt, .count small")).find_where(text => text == label) else panic("the page has no {label}")
+  index = tab.texts(css("dt, .count small")).find_where(text => text == label)
+    else panic("the page has no {label}")
   tab.texts(css("dd, .count b"))[index].to_int() else panic("{label} isn't a number")
 }
 

@@ -35,10 +35,11 @@ pub fn Field.new(edit frame: Frame, world: World) -> Field {
       (above, below) = (cell_in(cells, x, y - 1), cell_in(cells, x, y + 1))
       nearby = max(max(left.surface(), right.surface()), max(above.surface(), below.surface()))
       depth = if here.is_flooded() { here.depth } else { (nearby - here.height).clamp(-25, -0.5) }
-      
+
       // The grid's rim is made level, since it's repeated over all the ground beyond.
       is_inside = 0 < x < grid.width - 1 and 0 < y < grid.height - 1
-      downhill = vec2(left.height - right.height, above.height - below.height) * (if is_inside { 0.5 } else { 0 })
+      downhill = vec2(left.height - right.height, above.height - below.height)
+        * (if is_inside { 0.5 } else { 0 })
       Output {
         color: rgba(depth, here.dampness, here.settled, here.afloat),
         second: rgba(downhill.x, downhill.y, here.clay, here.height),

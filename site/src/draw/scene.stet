@@ -26,11 +26,25 @@ pub type Scene { plants: gpu.Buffer<Plant> }
 pub fn Scene.new() -> Scene { Scene { plants: gpu.Buffer.of(garden.plants()) } }
 
 // What the layers of one frame have in common.
-type Shot { world: read World, field: Field, light: Light, splashes: List<Splash>, watched: Size?, lead: F32 }
+type Shot {
+  world: read World,
+  field: Field,
+  light: Light,
+  splashes: List<Splash>,
+  watched: Size?,
+  lead: F32,
+}
 
 // `lead` is the seconds that have passed since the world's last tick. Drawing things that far ahead
 // keeps them smooth on a screen that's quicker than the ticks.
-pub fn Scene.draw(self, canvas: HTMLCanvasElement, world: World, view: Camera2d, watched: Size?, lead: F32) {
+pub fn Scene.draw(
+  self,
+  canvas: HTMLCanvasElement,
+  world: World,
+  view: Camera2d,
+  watched: Size?,
+  lead: F32,
+) {
   var frame = Frame.new(canvas)
   time = F32(world.tick) * grid.tick_seconds + lead
   shot = Shot {
@@ -61,11 +75,18 @@ pub fn Scene.draw(self, canvas: HTMLCanvasElement, world: World, view: Camera2d,
 
 fn Shot.draw_below_surface(self, edit pass: RenderPass) {
   ground.draw(edit pass, @field, @light)
-  tracks.draw(edit pass, @world.brood.toadlets.prints, @watched, @world.weather.gathering(), @field, @light)
+  tracks.draw(
+    edit pass,
+    @world.brood.toadlets.prints,
+    @watched,
+    @world.weather.gathering(),
+    @field,
+    @light,
+  )
   rain.draw_spots(edit pass, @splashes, @field, @light)
   eggs.draw(edit pass, @world.brood, @light)
   shrimp.draw(edit pass, @world.brood.shoal, @lead, @light)
-  tadpoles.draw(edit pass, @world, @lead, @light)
+  tadpoles.draw(edit pass, @world, @watched, @lead, @light)
 }
 
 fn Shot.draw_above_surface(self, edit pass: RenderPass, garden_plants: gpu.Buffer<Plant>) {

@@ -1,7 +1,9 @@
 // Signs that point out a tadpole's big moments, which would otherwise be lost in the crowd.
 import gpu
 import graphics { RenderPass }
-import shading { Quad, Rgba, Vec2, abs, noise, saturate, sin, smoothstep, sqrt, srgb, transparent, vec2 }
+import shading {
+  Quad, Rgba, Vec2, abs, noise, saturate, sin, smoothstep, sqrt, srgb, transparent, vec2,
+}
 import ../pond/brood { Brood }
 import ../pond/splashes { Splash }
 import ../pond/tadpole { length_of }

@@ -19,6 +19,10 @@ const olive = srgb(0x97a23e)
 const iris = srgb(0xe0c070)
 const dried = srgb(0x6b5136)
 
+// The dead lie under the living, the large swim over the small, and the one that's being watched is
+// on top of them all.
+const top_layer = 255
+
 // `depth` is that of the water under it, in millimeters.
 data Sprite {
   at: Vec2,
@@ -30,19 +34,20 @@ data Sprite {
   jaws: F32,
   legs: F32,
   is_dead: Bool,
+  layer: u8,
 }
 
-pub fn draw(edit pass: RenderPass, world: World, lead: F32, light: Light) {
+pub fn draw(edit pass: RenderPass, world: World, watched: Size?, lead: F32, light: Light) {
   var list = List<Sprite>()
   for id, tadpole in world.brood.tadpoles {
     body = world.brood.web.bodies[id]
     if body.stage != :egg and body.fate is not :left | :eaten {
-      list.push(sprite_of(tadpole, body, world.basin.depth_at(tadpole.at), lead))
+      sprite = sprite_of(tadpole, body, world.basin.depth_at(tadpole.at), lead)
+      list.push(Sprite { ..sprite, layer: if id == watched { top_layer } else { sprite.layer } })
     }
   }
 
-  // The dead lie under the living, and the large swim over the small.
-  list.sort_by(sprite => if sprite.is_dead { 0 } else { (sprite.length * 8).to_int_clamped() })
+  list.sort_by(sprite => sprite.layer)
   (sprites, washed) = (gpu.Buffer.of(list), world.weather.gathering())
   pass.draw_quads(
     sprites,
@@ -77,6 +82,7 @@ fn sprite_of(tadpole: Tadpole, body: Body, depth: F32, lead: F32) -> Sprite {
     depth: if is_dead { 0 } else { depth },
     color: palette.of_family(tadpole.family),
     is_dead,
+    layer: if is_dead { 0 } else { u8(min(body.mass / 4 + 1, top_layer - 1)) },
   }
 }
 

@@ -14,12 +14,21 @@ const hollow = srgb(0x4f3220)
 data Sprite { from: Vec2, at: Vec2, heading: F32, length: F32, color: Rgb, weight: F32 }
 
 // `washed` rises from 0.0 to 1.0 as the next storm wipes them out.
-pub fn draw(edit pass: RenderPass, prints: [Print], watched: Size?, washed: F32, field: Field, light: Light) {
+pub fn draw(
+  edit pass: RenderPass,
+  prints: [Print],
+  watched: Size?,
+  washed: F32,
+  field: Field,
+  light: Light,
+) {
   var sprites = prints.map(sprite_of)
 
   // The track of the one that's being watched is drawn again, boldly and on top of the rest.
   for print in prints {
-    if print.id == watched { sprites.push(Sprite { ..sprite_of(print), color: hollow * 0.2, weight: 2 }) }
+    if print.id == watched {
+      sprites.push(Sprite { ..sprite_of(print), color: hollow * 0.2, weight: 2 })
+    }
   }
 
   pass.draw_quads(
@@ -40,7 +49,14 @@ pub fn draw(edit pass: RenderPass, prints: [Print], watched: Size?, washed: F32,
 
 fn sprite_of(print: Print) -> Sprite {
   color = hollow.mix(palette.of_family(print.family), 0.2)
-  Sprite { from: print.from, at: print.at, heading: print.heading, length: print.length, color, weight: 1 }
+  Sprite {
+    from: print.from,
+    at: print.at,
+    heading: print.heading,
+    length: print.length,
+    color,
+    weight: 1,
+  }
 }
 
 fn Sprite.coverage(self, at: Vec2, light: Light) -> F32 {

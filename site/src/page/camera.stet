@@ -9,7 +9,11 @@ pub const closest_zoom: F32 = 6
 const largest_view = vec2(156, 150)
 
 // `zoom` eases toward `wanted_zoom`.
-pub type Camera { pub readonly center: Vec2 = grid.size / 2, pub readonly zoom: F32 = 1, wanted_zoom: F32 = 1 }
+pub type Camera {
+  pub readonly center: Vec2 = grid.size / 2,
+  pub readonly zoom: F32 = 1,
+  wanted_zoom: F32 = 1,
+}
 
 pub fn Camera.new() -> Camera { Camera {} }
 

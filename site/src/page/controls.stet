@@ -1,6 +1,6 @@
 // What the viewer has chosen, and the gestures that are waiting for the world's next frame.
-import extra/gestures { Motion }
 import shading { Vec2, vec2 }
+import extra/gestures { Motion }
 import ../pond/hand { Gesture, Tool }
 import ./camera { Camera }
 import ./watching
@@ -88,7 +88,9 @@ fn move_camera(motion: Motion, event: PointerEvent) {
   @camera.drag(from / size, to / size, F32(motion.scale), size.x / size.y)
 }
 
-fn size_of(event: PointerEvent) -> Vec2 { vec2(F32(max(event.width, 1.0)), F32(max(event.height, 1.0))) }
+fn size_of(event: PointerEvent) -> Vec2 {
+  vec2(F32(max(event.width, 1.0)), F32(max(event.height, 1.0)))
+}
 
 fn place_of(event: PointerEvent) -> Vec2 {
   size = size_of(event)

@@ -20,10 +20,22 @@ pub view Notebook(entries: List<Entry>, on.close) {
 
 view Guide() {
   <ul class="guide">
-    <li><b>"Grazers"</b>" are black, and their tails show their family. A swirl of relatives stirs up far more algae than a tadpole can alone."</li>
-    <li><b>"Hunters"</b>" are bronze. A tadpole may become one after {shrimp_to_hunt} shrimp. A heart shows that one has tasted a relative and let it go, which it won’t do after {starving_seconds} seconds without food."</li>
-    <li><b>"Legs"</b>" need a mass of {min_leg_mass}, take {leg_seconds} seconds, and can’t be undone. Each tadpole feels the water fall, and makes its own guess at how long is left."</li>
-    <li><b>"Toadlets"</b>" are next season’s parents. Big ones are likelier to last the year, and they pass on their daring and their taste for meat."</li>
+    <li>
+      <b>"Grazers"</b>
+      " are black, and their tails show their family. A swirl of relatives stirs up far more algae than a tadpole can alone."
+    </li>
+    <li>
+      <b>"Hunters"</b>
+      " are bronze. A tadpole may become one after {shrimp_to_hunt} shrimp. A heart shows that one has tasted a relative and let it go, which it won’t do after {starving_seconds} seconds without food."
+    </li>
+    <li>
+      <b>"Legs"</b>
+      " need a mass of {min_leg_mass}, take {leg_seconds} seconds, and can’t be undone. Each tadpole feels the water fall, and makes its own guess at how long is left."
+    </li>
+    <li>
+      <b>"Toadlets"</b>
+      " are next season’s parents. Big ones are likelier to last the year, and they pass on their daring and their taste for meat."
+    </li>
   </ul>
 }
 

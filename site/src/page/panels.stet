@@ -28,7 +28,13 @@ pub view Counts(report: Report) {
 }
 
 view Finder(wanted: Wanted, label: Str, count: Int) {
-  <button class="count plain" data-tip="Follow one" data-tip-side="bottom" disabled={count == 0} on.click={watching.look_for(wanted)}>
+  <button
+    class="count plain"
+    data-tip="Follow one"
+    data-tip-side="bottom"
+    disabled={count == 0}
+    on.click={watching.look_for(wanted)}
+  >
     <b>"{count}"</b><small>{label}</small>
   </button>
 }

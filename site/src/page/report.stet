@@ -29,13 +29,22 @@ pub fn Report.new(world: World) -> Report {
 }
 
 fn story_of(world: World, counts: Census) -> Text {
-  if counts.total() == 0 { return "Thunder. Spadefoot toads dig their way up out of the sand." }
-  if counts.eggs > 0 { return "Six families lay their eggs in a pond that won’t last." }
+  if counts.total() == 0 {
+    return "Thunder. Spadefoot toads dig their way up out of the sand."
+  }
+
+  if counts.eggs > 0 {
+    return "Six families lay their eggs in a pond that won’t last."
+  }
+
   if counts.grazers + counts.hunters + counts.with_legs == 0 {
     return "{counts.toadlets} of {counts.total()} made it out. The mud keeps their tracks until the next storm."
   }
 
-  if counts.toadlets >= 40 { return "Toadlets are leaving. The bigger they are, the better they’ll last the dry year." }
+  if counts.toadlets >= 40 {
+    return "Toadlets are leaving. The bigger they are, the better they’ll last the dry year."
+  }
+
   if counts.with_legs + counts.toadlets >= 8 {
     return "The water is falling. Each must choose: make legs now, or dare to grow a little more."
   }

@@ -41,7 +41,9 @@ pub view Card() {
   <section class="portrait panel" aria-label="The one you’re watching">
     <header>
       <h2>{one.name}</h2>
-      <button class="ghost icon small" aria-label="Stop watching" on.click={stop()}><Icon name={icons.x}/></button>
+      <button class="ghost icon small" aria-label="Stop watching" on.click={stop()}>
+        <Icon name={icons.x}/>
+      </button>
     </header>
     <p>{one.doing}</p>
     if not one.plan.is_empty() { <p class="plan">{one.plan}</p> }

@@ -109,7 +109,7 @@ fn Brood.live(
 
   swimming.swim(edit @tadpoles[id], @web.bodies[id], @crowd, basin)
   if clock % ticks_per_second == 0 { @pass_second(id, basin) }
-  if @tadpoles[id].exposure > 0 { @meet_the_air(id, edit rng) }
+  if @tadpoles[id].exposure > 0 { @meet_the_air(id, basin, edit rng) }
 }
 
 fn Brood.hatch(edit self, id: Size, basin: Basin) {
@@ -125,10 +125,10 @@ fn Brood.pass_second(edit self, id: Size, basin: Basin) {
 }
 
 // Out of water, it hops away if its legs are ready, and otherwise hasn't long to live.
-fn Brood.meet_the_air(edit self, id: Size, edit rng: Rng) {
+fn Brood.meet_the_air(edit self, id: Size, basin: Basin, edit rng: Rng) {
   @web.leave(id)
   if @web.bodies[id].fate == :left {
-    @toadlets.add(id, @tadpoles[id], toadlet_length(@web.bodies[id]), edit rng)
+    @toadlets.add(id, @tadpoles[id], toadlet_length(@web.bodies[id]), basin, edit rng)
   } else if @tadpoles[id].exposure > seconds_to_strand {
     @web.strand(id)
   }

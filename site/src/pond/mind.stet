@@ -57,9 +57,9 @@ fn consider_jaws(edit brood: Brood, id: Size, edit splashes: Splashes) {
 
 // How far off it notices a shrimp, and its chance of catching one that's at its mouth.
 table Style | sight: F32 | skill: F64 {
-  careless  | 0.8        | 0.04
-  keen      | 7          | 0.2
-  hunter    | 3          | 0.6
+  careless  | 0.8        | 0.01
+  keen      | 7          | 0.05
+  hunter    | 3          | 0.1
 }
 
 // Any tadpole snaps at a shrimp that blunders into it. Returns whether this one is going after one.
@@ -70,6 +70,8 @@ fn chase_shrimp(edit brood: Brood, id: Size, edit rng: Rng) -> Bool {
   style = if is_hunter { Style.hunter } else if is_keen { :keen } else { :careless }
   index = brood.shoal.nearest(at, style.sight) else return false
 
+  // Practice makes perfect, so the shrimp go mostly to a few, and aren't spread too thin for any.
+  practice = F64(min(brood.web.bodies[id].shrimp_caught, 4)) * 0.08
   shrimp_at = brood.shoal.all[index].at
   if is_keen {
     brood.tadpoles[id].head_for(
@@ -78,7 +80,7 @@ fn chase_shrimp(edit brood: Brood, id: Size, edit rng: Rng) -> Bool {
     )
   }
 
-  if (shrimp_at - at).length() < 0.9 and rng.chance(style.skill) {
+  if (shrimp_at - at).length() < 0.9 and rng.chance(style.skill + practice) {
     brood.shoal.feed_to(index, id, edit brood.web)
   }
 

@@ -19,9 +19,16 @@ pub type Toadlets { pub readonly all: List<Toadlet> = [], pub readonly prints: L
 
 pub fn Toadlets.new() -> Toadlets { Toadlets {} }
 
-// It sets off the way that it was swimming, and marks the mud where it climbs out.
-pub fn Toadlets.add(edit self, id: Size, tadpole: Tadpole, length: F32, edit rng: Rng) {
-  way = direction(tadpole.heading + chance.between(edit rng, -0.3, 0.3))
+// It marks the mud where it climbs out.
+pub fn Toadlets.add(
+  edit self,
+  id: Size,
+  tadpole: Tadpole,
+  length: F32,
+  basin: Basin,
+  edit rng: Rng,
+) {
+  heading = tadpole.heading + chance.between(edit rng, -0.3, 0.3)
   toadlet = Toadlet {
     id,
     toad: Toad {
@@ -31,13 +38,28 @@ pub fn Toadlets.add(edit self, id: Size, tadpole: Tadpole, length: F32, edit rng
       heading: tadpole.heading,
       hop_seconds: chance.between(edit rng, 0.5, 0.75),
     },
-    burrow: toad.burrow_from(tadpole.at, way, chance.between(edit rng, 1, 7)),
+    burrow: choose_burrow(tadpole.at, heading, basin, edit rng),
     took_off: tadpole.at,
   }
 
   @prints.push(toadlet.print())
   @all.push(toadlet)
 }
+
+// It goes on the way that it was swimming, or turns as little as it must to miss the other pools.
+fn choose_burrow(from: Vec2, heading: F32, basin: Basin, edit rng: Rng) -> Vec2 {
+  beyond = chance.between(edit rng, 1, 7)
+  for turn in turns {
+    burrow = toad.burrow_from(from, direction(heading + turn), beyond)
+    if [3, 5, 7, 9].all(tenths => not basin.is_wet(from.mix(burrow, F32(tenths) / 10))) {
+      return burrow
+    }
+  }
+
+  toad.burrow_from(from, direction(heading), beyond)
+}
+
+const turns: [F32; _] = [0, 0.4, -0.4, 0.8, -0.8, 1.3, -1.3]
 
 fn Toadlet.print(self) -> Print {
   Print {
