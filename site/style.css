@@ -38,6 +38,22 @@ canvas.looking { cursor: grab; }
   padding: 5px;
 }
 
+.hint {
+  position: absolute;
+  inset: auto auto calc(100% + 8px) 50%;
+  translate: -50% 0;
+  width: max-content;
+  max-width: calc(100vw - 16px);
+  margin: 0;
+  padding: 3px 12px;
+  border-radius: 12px;
+  text-align: center;
+  font-size: 13px;
+  color: #2c1b14;
+  background: rgb(251 238 219 / 0.92);
+  pointer-events: none;
+}
+
 .toolbar button { color: var(--cream); }
 .toolbar button[aria-pressed="true"] { color: #2c1b14; background: var(--gold); }
 .toolbar .divider { width: 1px; height: 22px; margin: 0 5px; background: rgb(255 255 255 / 0.2); }
@@ -95,7 +111,11 @@ dialog.notebook { width: min(820px, 100vw - 16px); max-width: none; }
 .guide li { margin: 0; }
 .guide b { color: var(--gold); }
 
-@media (max-width: 760px), (max-height: 480px) {
+@media (max-width: 900px) {
+  .fates { bottom: 100px; }
+}
+
+@media (max-width: 720px), (max-height: 480px) {
   :root { --edge: 8px; }
   .fates { display: none; }
   .story h1 { font-size: 18px; }
@@ -105,4 +125,6 @@ dialog.notebook { width: min(820px, 100vw - 16px); max-width: none; }
 @media (max-width: 720px) {
   .corner { right: var(--edge); width: auto; }
   .counts { inset: auto var(--edge) 62px; justify-content: space-around; }
+  .count { min-width: 0; flex: 1; }
+  .hint { bottom: calc(100% + 72px); }
 }

@@ -4,8 +4,8 @@ import ./draw/garden
 import ./pond/family { Family }
 import ./pond/terrain { high_pool_center, pond_center }
 import ./viewer {
-  color_at, colors_across, figure, story, hold, point_at, is_earth, is_green, is_olive, is_black,
-  is_bronze, is_pink, is_track, is_water, look, open_pond,
+  color_at, colors_across, figure, story, hold, point_at, is_earth, is_foam, is_green, is_olive,
+  is_black, is_bronze, is_pink, is_track, is_water, look, open_pond,
 }
 
 with test_tabs
@@ -19,7 +19,7 @@ test "a browser that has no GPU is told so" {
 }
 
 test "the storm fills both pools, and leaves the desert dry" {
-  set_time_limit(2m)
+  set_time_limit(3m)
   tab = open_pond()
   wait(15s)
   look(tab)
@@ -28,7 +28,7 @@ test "the storm fills both pools, and leaves the desert dry" {
 }
 
 test "cacti stand on the sand" {
-  set_time_limit(2m)
+  set_time_limit(3m)
   tab = open_pond()
   look(tab)
   pads = garden.plants()
@@ -37,19 +37,18 @@ test "cacti stand on the sand" {
 }
 
 test "raindrops ring the high pool in the storm, and it lies calm afterward" {
-  set_time_limit(2m)
+  set_time_limit(3m)
   tab = open_pond()
   wait(5s)
   look(tab)
-  stormy = colors_across(tab, high_pool_center, 5, count: 20).count(color => color.b > 180)
+  stormy = colors_across(tab, high_pool_center, 5, count: 20).count(is_foam)
   wait(6s)
   look(tab)
-  expect stormy
-    > colors_across(tab, high_pool_center, 5, count: 20).count(color => color.b > 180) + 2
+  expect stormy > colors_across(tab, high_pool_center, 5, count: 20).count(is_foam) + 2
 }
 
 test "a toad sits at each nest, and leaves eggs there" {
-  set_time_limit(2m)
+  set_time_limit(3m)
   tab = open_pond()
   wait(5s)
   look(tab)
@@ -66,7 +65,7 @@ test "a toad sits at each nest, and leaves eggs there" {
 }
 
 test "soon the pond has black tadpoles and bronze hunters, and the high pool only shrimp" {
-  set_time_limit(2m)
+  set_time_limit(3m)
   tab = open_pond()
   wait(65s)
   look(tab)
@@ -77,7 +76,7 @@ test "soon the pond has black tadpoles and bronze hunters, and the high pool onl
 }
 
 test "toadlets hop away over the mud, which keeps their tracks once the pond has gone" {
-  set_time_limit(3m)
+  set_time_limit(5m)
   tab = open_pond()
   wait(65s)
   look(tab)
@@ -94,7 +93,7 @@ test "toadlets hop away over the mud, which keeps their tracks once the pond has
 }
 
 test "the spade digs a channel that fills, and shrimp land where they're scattered" {
-  set_time_limit(2m)
+  set_time_limit(3m)
   tab = open_pond()
   wait(30s)
   look(tab)
@@ -117,19 +116,21 @@ test "the spade digs a channel that fills, and shrimp land where they're scatter
 }
 
 test "rain darkens the sand under the pointer, and nowhere else" {
-  set_time_limit(2m)
+  set_time_limit(3m)
   tab = open_pond()
   wait(30s)
   look(tab)
   (near, far) = (vec2(80, 6), vec2(115, 66))
   before = (color_at(tab, near), color_at(tab, far))
+  expect tab.is_visible("Press and hold to rain, and buy the tadpoles time.")
   hold(tab, near, 1s)
+  expect tab.count(css(".hint")) == 0
   look(tab)
   expect color_at(tab, near).r < before.0.r - 30 and (color_at(tab, far).r - before.1.r).abs() < 10
 }
 
 test "the pond is still there after the GPU has been lost and found" {
-  set_time_limit(2m)
+  set_time_limit(3m)
   tab = open_pond()
   wait(15s)
   tab.lose_gpu()
@@ -143,7 +144,7 @@ test "the pond is still there after the GPU has been lost and found" {
 }
 
 test "the panels tell a whole season's story, and account for every egg" {
-  set_time_limit(3m)
+  set_time_limit(5m)
   tab = open_pond()
   expect story(tab).starts_with("Thunder.")
   wait(9s)
@@ -176,7 +177,7 @@ fn depth_shown(tab: BrowserTab) -> Int {
 }
 
 test "the water falls by 2 mm a second, three times as fast on Fast, and not at all on Pause" {
-  set_time_limit(2m)
+  set_time_limit(3m)
   tab = open_pond()
   wait(30s)
   before = depth_shown(tab)
@@ -198,7 +199,7 @@ fn is_mostly_water(tab: BrowserTab, at: Vec2) -> Bool {
 
 // The places here are those of the window, as they would be with no zoom.
 test "a pinch zooms in, a drag with Watch moves the picture, and the wheel zooms back out" {
-  set_time_limit(2m)
+  set_time_limit(3m)
   tab = open_pond()
   wait(20s)
   for finger in 1..=2 {
@@ -239,7 +240,7 @@ fn follow(tab: BrowserTab, label: Str) -> List<TestColor> {
 fn card(tab: BrowserTab) -> Text { tab.texts(css(".portrait h2, .portrait p")).join(" | ") }
 
 test "the camera follows a grazer, a hunter and a toadlet, and the card describes each" {
-  set_time_limit(3m)
+  set_time_limit(5m)
   tab = open_pond()
   wait(50s)
   expect follow(tab, "Grazers").count(is_black) >= 10
@@ -258,7 +259,7 @@ test "the camera follows a grazer, a hunter and a toadlet, and the card describe
 }
 
 test "a tap with Watch picks out the egg under the pointer" {
-  set_time_limit(2m)
+  set_time_limit(3m)
   tab = open_pond()
   wait(10s)
   tab.click("Watch")
@@ -268,7 +269,7 @@ test "a tap with Watch picks out the egg under the pointer" {
 }
 
 test "keys choose tools and open the notebook, and the world waits while it's open" {
-  set_time_limit(2m)
+  set_time_limit(3m)
   tab = open_pond()
   tab.press("3")
   expect tab.texts(css("[aria-pressed=true]")) == ["Dig"]

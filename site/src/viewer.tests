@@ -47,7 +47,9 @@ pub fn colors_across(
   })
 }
 
-pub fn is_olive(color: TestColor) -> Bool { color.g >= color.r and color.g > color.b + 20 and color.b < 85 }
+pub fn is_olive(color: TestColor) -> Bool {
+  color.g >= color.r and color.g > color.b + 20 and color.b < 85
+}
 
 pub fn is_black(color: TestColor) -> Bool { max(color.r, max(color.g, color.b)) < 70 }
 
@@ -80,3 +82,5 @@ pub fn figure(tab: BrowserTab, label: Str) -> Int {
 }
 
 pub fn story(tab: BrowserTab) -> Text { tab.texts(css(".story [role=status]")).join("") }
+
+pub fn is_foam(color: TestColor) -> Bool { color.r > 100 and color.b > 200 }

@@ -1,7 +1,7 @@
 // The grid's cells as two small textures, so that a shader can read smooth values between them.
 import gpu
 import graphics { Frame, Output, Texture }
-import shading { Rgba, Vec2, rgba, vec2 }
+import shading { Rgba, Vec2, rgba, smoothstep, vec2 }
 import ../pond/grid
 import ../pond/world { World }
 
@@ -37,9 +37,9 @@ pub fn Field.new(edit frame: Frame, world: World) -> Field {
       depth = if here.is_flooded() { here.depth } else { (nearby - here.height).clamp(-25, -0.5) }
 
       // The grid's rim is made level, since it's repeated over all the ground beyond.
-      is_inside = 0 < x < grid.width - 1 and 0 < y < grid.height - 1
+      from_rim = min(min(x, grid.width - 1 - x), min(y, grid.height - 1 - y))
       downhill = vec2(left.height - right.height, above.height - below.height)
-        * (if is_inside { 0.5 } else { 0 })
+        * (smoothstep(0, 7, F32(from_rim)) / 2)
       Output {
         color: rgba(depth, here.dampness, here.settled, here.afloat),
         second: rgba(downhill.x, downhill.y, here.clay, here.height),

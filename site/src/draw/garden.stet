@@ -93,6 +93,9 @@ fn add_prickly_pear(edit plants: List<Plant>, root: Vec2, edit rng: Rng) {
   }
 }
 
+// A toad hops over these, and under the rest.
+pub fn Plant.is_low(self) -> Bool { @kind is :stone | :poppy | :grass }
+
 test "nothing stands in the pond" {
   expect plants().size > 500 and plants().all(plant => terrain.clay_at(plant.at) < 0.9)
 }

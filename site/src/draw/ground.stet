@@ -1,6 +1,8 @@
 // The desert floor: rippled sand, clay that cracks as it dries, and the bottom of the pond.
 import graphics { RenderPass }
-import shading { Rgb, Vec2, cos, exp, mix, noise, rgb, saturate, sin, smoothstep, srgb, vec2 }
+import shading {
+  Rgb, Vec2, cos, exp, floor, fract, mix, noise, rgb, saturate, sin, smoothstep, srgb, vec2,
+}
 import ./field { Field, Spot }
 import ./light { Light }
 import ./shapes
@@ -12,7 +14,7 @@ const wet_clay = srgb(0xa67e59)
 const crack_color = srgb(0x6e4a32)
 const shallows = srgb(0xcdb478)
 const algae = srgb(0x3c9a5c)
-const plume = srgb(0xe4e08a)
+const plume = srgb(0xf0ea9a)
 const deeps = srgb(0x2aa3a6)
 
 pub fn draw(edit pass: RenderPass, field: Field, light: Light) {
@@ -70,8 +72,10 @@ fn under_water(bottom: Rgb, at: Vec2, spot: Spot, light: Light) -> Rgb {
 
 // Algae that have been stirred up hang in the water as a cloud of bright specks.
 fn stirred(at: Vec2, spot: Spot, time: F32) -> F32 {
-  specks = smoothstep(0.72, 0.9, noise(at * 4.5 + vec2(sin(time + at.y), cos(time + at.x)) * 1.5))
-  smoothstep(0, 2.4, spot.afloat) * (0.5 + specks * 0.5) * smoothstep(0, 14, spot.depth)
+  eddy = at * 2.2 + vec2(sin(time + at.y * 0.7), cos(time + at.x * 0.7)) * 0.6
+  from_speck = eddy.map(fract) - 0.2 - shapes.scatter(eddy.map(floor)) * 0.6
+  speck = smoothstep(0.2, 0.1, from_speck.length())
+  smoothstep(0, 2.4, spot.afloat) * (0.55 + speck * 0.6) * smoothstep(0, 14, spot.depth)
 }
 
 // The net of bright lines that ripples focus the sun into.

@@ -10,6 +10,7 @@ pub data Light {
   time: F32,
   tint: Rgb,
   sky: Rgb,
+  overcast: F32,
   shadow: Vec2,
   sunshine: F32,
   flash: F32,
@@ -19,8 +20,8 @@ pub data Light {
 }
 
 const dawn = rgb(0.95, 0.76, 0.7)
-const sunset = rgb(1, 0.6, 0.42)
-const storm = rgb(0.56, 0.66, 0.95)
+const sunset = rgb(1, 0.68, 0.56)
+const storm = rgb(0.62, 0.74, 1)
 
 pub fn Light.new(weather: Weather, hand: Hand, time: F32, pixel: F32) -> Light {
   (hour, overcast) = (weather.hour, weather.overcast)
@@ -29,7 +30,8 @@ pub fn Light.new(weather: Weather, hand: Hand, time: F32, pixel: F32) -> Light {
   Light {
     time,
     tint: white.mix(dawn, early).mix(sunset, late).mix(storm, overcast),
-    sky: sky.mix(rgb(0.4, 0.52, 0.66), overcast),
+    sky: sky.mix(rgb(0.3, 0.55, 0.8), overcast),
+    overcast,
     shadow: vec2(mix(-1, 1, hour) * (0.9 + early * 0.5 + late * 0.7), 0.55),
     sunshine: max(1 - overcast * 0.55, weather.flash()),
     flash: weather.flash(),
@@ -52,8 +54,8 @@ pub fn Light.facing(self, outward: Vec2) -> F32 { -outward.dot(@shadow.normalize
 pub fn Light.grade(self, at: Vec2, uv: Vec2) -> Rgb {
   cloud = smoothstep(0.6, 0.85, noise(at * 0.018 + vec2(@time * 0.03, 4)))
   rain_cloud = smoothstep(2, 0.6, (at - @shower_at).length() / shower_radius) * @shower
-  vignette = 1 - (uv - 0.5).length_squared() * 0.55
-  (@tint.mix(storm * 0.8, rain_cloud) * white.mix(rgb(0.8, 0.78, 0.86), cloud)).mix(
+  vignette = 1 - (uv - 0.5).length_squared() * 0.45
+  (@tint.mix(storm * 0.75, rain_cloud) * white.mix(rgb(0.8, 0.78, 0.86), cloud)).mix(
     rgb(0.95, 0.95, 1),
     @flash * 0.7,
   ) * vignette

@@ -139,7 +139,12 @@ fn creosote(plant: Plant, at: Vec2, bloom: F32, light: Light) -> Rgba {
   fullness = smoothstep(0.98, 0.45, at.length()) * (0.35 + spray * 0.9)
   leaf = shapes.plate_at(swayed * plant.radius * 2.3)
   lit = saturate(spray * 0.5 + leaf.shade * 0.35 + light.facing(at) * 0.4)
-  green = if leaf.shade < bloom * 0.06 { poppy_gold } else { dark_leaf.mix(light_leaf, lit) }
+  green = if leaf.shade < bloom * 0.06 - 0.001 {
+    poppy_gold
+  } else {
+    dark_leaf.mix(light_leaf, lit)
+  }
+
   (_, aside) = spoke(swayed, 13, plant.angle + spray * 0.3)
   twig = light.coverage(abs(aside) - 0.012, plant.radius) * smoothstep(0.85, 0.7, at.length())
   over(

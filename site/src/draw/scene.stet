@@ -3,7 +3,7 @@ import browser
 import gpu
 import graphics { Frame, RenderPass }
 import shading { Camera2d, black, transparent }
-import ../pond/grid
+
 import ../pond/splashes { Splash }
 import ../pond/world { World }
 import ./eggs
@@ -21,9 +21,15 @@ import ./toads
 import ./tracks
 
 // The parts of the picture that stay on the GPU from frame to frame.
-pub type Scene { plants: gpu.Buffer<Plant> }
+pub type Scene { low_plants: gpu.Buffer<Plant>, tall_plants: gpu.Buffer<Plant> }
 
-pub fn Scene.new() -> Scene { Scene { plants: gpu.Buffer.of(garden.plants()) } }
+pub fn Scene.new() -> Scene {
+  all = garden.plants()
+  Scene {
+    low_plants: gpu.Buffer.of(all.filter(plant => plant.is_low())),
+    tall_plants: gpu.Buffer.of(all.filter(plant => not plant.is_low())),
+  }
+}
 
 // What the layers of one frame have in common.
 type Shot {
@@ -46,11 +52,16 @@ pub fn Scene.draw(
   lead: F32,
 ) {
   var frame = Frame.new(canvas)
-  time = F32(world.tick) * grid.tick_seconds + lead
+
   shot = Shot {
     world,
     field: Field.new(edit frame, world),
-    light: Light.new(world.weather, world.hand, time, view.size.y / F32(frame.height)),
+    light: Light.new(
+      world.weather,
+      world.hand,
+      world.weather.age + lead,
+      view.size.y / F32(frame.height),
+    ),
     splashes: world.splashes.all.map(splash => Splash { ..splash, age: splash.age + lead }),
     watched,
     lead,
@@ -69,7 +80,7 @@ pub fn Scene.draw(
   frame.render_to_screen(black, (edit pass) => {
     pass.camera = view
     surface.draw(edit pass, Surface { below, rings, view }, shot.field, shot.light)
-    shot.draw_above_surface(edit pass, @plants)
+    shot.draw_above_surface(edit pass, self)
   })
 }
 
@@ -89,11 +100,12 @@ fn Shot.draw_below_surface(self, edit pass: RenderPass) {
   tadpoles.draw(edit pass, @world, @watched, @lead, @light)
 }
 
-fn Shot.draw_above_surface(self, edit pass: RenderPass, garden_plants: gpu.Buffer<Plant>) {
+fn Shot.draw_above_surface(self, edit pass: RenderPass, scene: Scene) {
   light = @light
   signs.draw(edit pass, @splashes, light)
+  plants.draw(edit pass, scene.low_plants, @world.weather.hour, light)
   toads.draw(edit pass, @world, @lead, light)
-  plants.draw(edit pass, garden_plants, @world.weather.hour, light)
+  plants.draw(edit pass, scene.tall_plants, @world.weather.hour, light)
   if @watched is some(id) { signs.draw_marker(edit pass, @world.brood, id, @lead, light) }
   rain.draw_streaks(edit pass, @splashes, light)
   pass.fill_with_alpha(:multiply, pixel => light.grade(pixel.position_2d(), pixel.uv).opaque())

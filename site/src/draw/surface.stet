@@ -1,6 +1,6 @@
 // The water's surface, which bends the view of what's under it, and mirrors the sky.
 import graphics { RenderPass, Texture }
-import shading { Camera2d, Rgb, Vec2, noise, saturate, smoothstep, vec2, white }
+import shading { Camera2d, Rgb, Vec2, noise, rgb, saturate, smoothstep, vec2, white }
 import ./field { Field }
 import ./light { Light }
 
@@ -20,12 +20,15 @@ fn Surface.color_at(self, at: Vec2, depth: F32, light: Light) -> Rgb {
   seen = @below.sample(@uv_of(at + tilt * 0.3)).rgb()
   cloud = smoothstep(0.5, 0.9, noise((at + tilt * 7) * vec2(0.035, 0.06) + light.time * 0.02))
   mirrored = light.sky.mix(white, cloud) * (0.006 + cloud * 0.04)
+
+  // Under storm clouds the water turns steel blue.
+  veiled = seen * white.mix(rgb(0.5, 1.05, 1.6), light.overcast * smoothstep(0, 16, depth))
   glint = (saturate(light.facing(tilt) - 0.2) * 0.5 + saturate(tilt.length() - 0.3) * 0.25)
     * saturate(depth / 3)
 
   // A thin bright line runs along the shore, where the water curves up to meet the mud.
   shore = smoothstep(0, 1.2, depth) * smoothstep(4.5, 1.2, depth) * 0.16
-  seen + mirrored * saturate(depth / 3) + light.sky.mix(white, 0.6) * (glint + shore)
+  veiled + mirrored * saturate(depth / 3) + light.sky.mix(white, 0.6) * (glint + shore)
 }
 
 fn Surface.uv_of(self, at: Vec2) -> Vec2 { (at - @view.top_left) / @view.size }

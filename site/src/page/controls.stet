@@ -7,6 +7,7 @@ import ./watching
 
 // With no tool, the viewer is only looking, and a drag moves the picture.
 pub var tool: Tool? = Tool.rain
+pub var tried: List<Tool?> = []
 pub var is_paused = false
 pub var is_fast = false
 pub var is_reading = false
@@ -45,6 +46,7 @@ pub fn glide(followed: Vec2?, seconds: F32) {
 // A second finger, or any mouse button but the main one, moves the picture whatever the tool is.
 pub fn press(event: PointerEvent) {
   @pointers.press(event)
+  if not @tried.has(@tool) { @tried.push(@tool) }
   put_down_tool()
   if @tool is some(tool) and event.button == 0 and @pointers.count() == 1 {
     @is_using_tool = true

@@ -3,69 +3,47 @@ import icons { Icon }
 import ../pond/hand { Tool }
 import ./controls
 
+table how_to_use(tool: Tool?) -> Str {
+  some(:rain)   => "Press and hold to rain, and buy the tadpoles time."
+  some(:shrimp) => "Press and hold on the water to scatter shrimp, and make hunters."
+  some(:spade)  => "Drag to dig a channel from one pool to another."
+  none          => "Tap a tadpole or a track to follow it. Scroll or pinch to zoom."
+}
+
 pub view Toolbar() {
   <nav class="toolbar panel" aria-label="Tools">
-    <ToolButton
-      tool={:rain}
-      label="Rain"
-      icon={icons.cloud_rain}
-      tip="Hold to rain, and buy them time"
-    />
-    <ToolButton
-      tool={:shrimp}
-      label="Shrimp"
-      icon={icons.shrimp}
-      tip="Hold to scatter shrimp, and make hunters"
-    />
-    <ToolButton
-      tool={:spade}
-      label="Dig"
-      icon={icons.shovel}
-      tip="Drag to dig a channel between pools"
-    />
-    <ToolButton
-      tool={none}
-      label="Watch"
-      icon={icons.eye}
-      tip="Tap a tadpole or a track to follow it. Drag, scroll or pinch to look around"
-    />
+    if not controls.tried.has(controls.tool) { <p class="hint">{how_to_use(controls.tool)}</p> }
+    <ToolButton tool={:rain} label="Rain" icon={icons.cloud_rain}/>
+    <ToolButton tool={:shrimp} label="Shrimp" icon={icons.shrimp}/>
+    <ToolButton tool={:spade} label="Dig" icon={icons.shovel}/>
+    <ToolButton tool={none} label="Watch" icon={icons.eye}/>
     <span class="divider"></span>
-    <button
-      class="ghost icon"
-      aria-label="Pause"
-      data-tip="Pause"
+    <IconButton
+      label="Pause"
+      icon={icons.pause}
       aria-pressed={controls.is_paused}
       on.click={controls.toggle_pause()}
-    >
-      <Icon name={icons.pause}/>
-    </button>
-    <button
-      class="ghost icon"
-      aria-label="Fast"
-      data-tip="Three times as fast"
+    />
+    <IconButton
+      label="Fast"
+      icon={icons.fast_forward}
       aria-pressed={controls.is_fast}
       on.click={controls.toggle_fast()}
-    >
-      <Icon name={icons.fast_forward}/>
-    </button>
-    <button
-      class="ghost icon"
-      aria-label="Field notebook"
-      data-tip="Field notebook"
+    />
+    <IconButton
+      label="Field notebook"
+      icon={icons.book_open}
       on.click={controls.set_reading(true)}
-    >
-      <Icon name={icons.book_open}/>
-    </button>
+    />
   </nav>
 }
 
-view ToolButton(tool: Tool?, label: Str, icon: icons.Drawing, tip: Str) {
-  <button
-    class="ghost tool"
-    data-tip={tip}
-    aria-pressed={controls.tool == tool}
-    on.click={controls.choose(tool)}
-  >
+view ToolButton(tool: Tool?, label: Str, icon: icons.Drawing) {
+  <button class="ghost tool" aria-pressed={controls.tool == tool} on.click={controls.choose(tool)}>
     <Icon name={icon}/><span>{label}</span>
   </button>
+}
+
+view IconButton(label: Str, icon: icons.Drawing, ...button) {
+  <button class="ghost icon" aria-label={label} data-tip={label} ...><Icon name={icon}/></button>
 }

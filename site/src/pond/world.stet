@@ -25,7 +25,7 @@ pub type World {
   pub readonly hand: Hand = Hand(),
   pub readonly season: Size = 1,
   past: List<Entry> = [],
-  pub readonly tick: Size = 0,
+  tick: Size = 0,
   clutches: List<Clutch>,
   rng: Rng,
 }
