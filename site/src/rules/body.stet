@@ -37,7 +37,11 @@ pub type Body {
   claim if @stage == :legs { @mass >= min_leg_mass } else { @leg_age == 0 }
   claim if @fate == :left { @stage == :legs and @leg_age >= leg_seconds }
 
-pub fn Body.new(family: Size, scent: Scent) -> Body { Body { family, scent } }
+pub fn Body.new(family: Size, scent: Scent) -> Body {
+  claim result.stage == :egg and result.mass == 0 and result.shrimp_caught == 0
+
+  Body { family, scent }
+}
 
 // Only a living tadpole that hasn't begun its legs can eat.
 pub fn Body.is_growing(self) -> Bool { @fate == :in_pond and @stage == :tadpole }

@@ -1,6 +1,6 @@
 // All the food in one season's pond, and all the bodies that it turns into. Other modules decide
 // who tries what, and these methods decide what's allowed, so the rules hold whatever they try.
-import ./body { Body, Scent, min_leg_mass, shrimp_mass, yolk_mass }
+import ./body { Body, Scent, shrimp_mass, yolk_mass }
 
 // Algae lie `settled` on the bottom, and have to be stirred `afloat` before they can be eaten.
 pub data Patch { settled: Size = 0, afloat: Size = 0 }
@@ -29,6 +29,23 @@ pub type FoodWeb {
       and every id in 0..(old @bodies.size) { can_become((old @bodies)[id], @bodies[id]) }
   }
 
+  // A body only begins as an egg, and only gains mass at a meal, whose method says exactly how
+  // much.
+  claim every method except [lay_egg] { @bodies.size == old @bodies.size }
+  claim every method except [hatch, graze, catch_shrimp, bite] {
+    every id in 0..(old @bodies.size) { @bodies[id].mass <= (old @bodies)[id].mass }
+  }
+
+  // Only a shrimp counts toward jaws, and only time makes a hunter hungrier.
+  claim every method except [catch_shrimp] {
+    every id in 0..(old @bodies.size) {
+      @bodies[id].shrimp_caught == (old @bodies)[id].shrimp_caught
+    }
+  }
+  claim every method except [pass_second] {
+    every id in 0..(old @bodies.size) { @bodies[id].hunger <= (old @bodies)[id].hunger }
+  }
+
   // A bite is the only way to be eaten.
   claim every method except [bite] {
     every id in 0..(old @bodies.size) {
@@ -45,13 +62,18 @@ spec fn held_by(body: Body) -> Int {
     + body.burned
 }
 
-// Legs and jaws are for life, growth stops when legs begin, and nothing returns to the pond.
+// Legs and jaws are for life, growth stops when legs begin, and nothing that has gone comes back.
 spec fn can_become(was: Body, now: Body) -> Bool {
   (if was.stage == :legs { now.stage == :legs and now.mass == was.mass })
     and (if was.is_hunter { now.is_hunter })
     and (if was.fate != :in_pond { now == was })
+    and now.burned >= was.burned
     and now.family == was.family
     and now.scent == was.scent
+}
+
+spec fn are_alike_but_for(id: Int, was: [Body], now: [Body]) -> Bool {
+  every other in 0..was.size { other == id or now[other] == was[other] }
 }
 
 pub fn FoodWeb.new(patch_count: Size) -> FoodWeb {
@@ -116,6 +138,7 @@ pub fn FoodWeb.graze(edit self, id: Size, patch: Size) {
     and not old @bodies[id].is_hunter
     and old @patches[patch].afloat > 0
   claim @bodies[id].mass == old @bodies[id].mass + (if can_graze { 1 } else { 0 })
+  claim are_alike_but_for(id, old @bodies, @bodies)
 
   if not @bodies[id].is_growing() or @bodies[id].is_hunter or @patches[patch].afloat == 0 { return }
   @patches[patch].afloat -= 1
@@ -126,6 +149,7 @@ pub fn FoodWeb.catch_shrimp(edit self, id: Size) -> Bool {
   claim result == (old @bodies[id].is_growing() and old @shrimp > 0)
   claim @bodies[id].mass == old @bodies[id].mass + (if result { shrimp_mass } else { 0 })
   claim @bodies[id].shrimp_caught == old @bodies[id].shrimp_caught + (if result { 1 } else { 0 })
+  claim are_alike_but_for(id, old @bodies, @bodies)
 
   if not @bodies[id].is_growing() or @shrimp == 0 { return false }
   @shrimp -= 1
@@ -137,6 +161,7 @@ pub fn FoodWeb.catch_shrimp(edit self, id: Size) -> Bool {
 pub fn FoodWeb.bite(edit self, hunter: Size, prey: Size) -> Bite {
   require hunter < @bodies.size and prey < @bodies.size
 
+  // The numbers are written out here, so that the claims don't lean on the code that they judge.
   spec biter = old @bodies[hunter]
   spec bitten = old @bodies[prey]
   spec is_known_kin = biter.family == bitten.family and -6 <= biter.scent - bitten.scent <= 6
@@ -149,11 +174,18 @@ pub fn FoodWeb.bite(edit self, hunter: Size, prey: Size) -> Bite {
   claim if result != :missed { (result == :spared) == (is_known_kin and biter.hunger < 12) }
   claim if result != :swallowed { identical(self, old self) }
   claim if result == :swallowed {
-    @bodies[prey].fate == :eaten and @bodies[hunter].mass == biter.mass + bitten.mass
+    @bodies[prey].fate == :eaten
+      and @bodies[hunter].mass == biter.mass + bitten.mass
+      and @bodies[hunter].hunger == 0
   }
 
-  // These are the harms: a bystander is hurt, or a hunter that has just fed eats its very double.
-  claim every id in 0..@bodies.size { id == prey or @bodies[id].fate == (old @bodies)[id].fate }
+  // These are the harms: a bystander or the hunter is hurt, or a hunter that has just fed eats its
+  // double.
+  claim every id in 0..@bodies.size {
+    id == prey or id == hunter or @bodies[id] == (old @bodies)[id]
+  }
+
+  claim @bodies[hunter].fate == biter.fate
   claim if biter.hunger == 0 and biter.family == bitten.family and biter.scent == bitten.scent {
     @bodies[prey] == bitten
   }
@@ -171,19 +203,37 @@ pub fn FoodWeb.bite(edit self, hunter: Size, prey: Size) -> Bite {
 
 // ## Growing up
 
-pub fn FoodWeb.hatch(edit self, id: Size) { @bodies[id].hatch() }
+pub fn FoodWeb.hatch(edit self, id: Size) {
+  spec can_hatch = old @bodies[id].stage == :egg and old @bodies[id].fate == :in_pond
+  claim @bodies[id].mass == (if can_hatch { yolk_mass } else { old @bodies[id].mass })
+  claim are_alike_but_for(id, old @bodies, @bodies)
 
-pub fn FoodWeb.grow_jaws(edit self, id: Size) { @bodies[id].grow_jaws() }
+  @bodies[id].hatch()
+}
+
+pub fn FoodWeb.grow_jaws(edit self, id: Size) {
+  claim if old @bodies[id].is_growing() {
+    @bodies[id].is_hunter == (old @bodies[id].shrimp_caught >= 5)
+  }
+
+  @bodies[id].grow_jaws()
+}
 
 pub fn FoodWeb.start_legs(edit self, id: Size) {
   claim if old @bodies[id].is_growing() {
-    (@bodies[id].stage == :legs) == (old @bodies[id].mass >= min_leg_mass)
+    (@bodies[id].stage == :legs) == (old @bodies[id].mass >= 30)
   }
 
   @bodies[id].start_legs()
 }
 
-pub fn FoodWeb.pass_second(edit self, id: Size) { @bodies[id].pass_second() }
+pub fn FoodWeb.pass_second(edit self, id: Size) {
+  claim @bodies[id].hunger
+    == old @bodies[id].hunger + (if old @bodies[id].is_growing() { 1 } else { 0 })
+  claim are_alike_but_for(id, old @bodies, @bodies)
+
+  @bodies[id].pass_second()
+}
 
 pub fn FoodWeb.leave(edit self, id: Size) { @bodies[id].leave() }
 
