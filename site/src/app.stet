@@ -2,7 +2,6 @@
 import browser
 import gpu
 import graphics
-
 import widgets/tooltips
 import ./draw/scene { Scene }
 import ./page/controls
@@ -21,6 +20,7 @@ const milliseconds_between_reports = 150.0
 
 var screen: HTMLCanvasElement? = none
 var has_gpu: Bool? = none
+var gpus_lost = 0
 var report: Report? = none
 
 // A browser may take its GPU away, as after a long sleep, and then have none for a while.
@@ -29,7 +29,7 @@ task find_gpu {
     @has_gpu = await gpu.start()
     if @has_gpu == true {
       await gpu.lost()
-      @has_gpu = none
+      (@has_gpu, @gpus_lost) = (none, @gpus_lost + 1)
     }
 
     await sleep(2s)
@@ -48,12 +48,13 @@ task play {
   }
 }
 
+// Returns when the GPU is lost, even if another has been found since the last frame.
 fn show(edit world: World, canvas: HTMLCanvasElement) {
-  scene = Scene.new()
+  (scene, lost_before) = (Scene.new(), @gpus_lost)
   var last_frame = await Window.next_frame(), lead: F32 = 0, last_report = 0.0
   loop {
     now = await Window.next_frame()
-    if @has_gpu != true { return }
+    if @gpus_lost != lost_before { return }
 
     // A hidden tab gets no frames, so the gap is limited.
     seconds = min(F32(now - last_frame) / 1000, 0.25)

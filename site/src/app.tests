@@ -143,6 +143,20 @@ test "the pond is still there after the GPU has been lost and found" {
   expect colors_across(tab, vec2(24, 47), 2, count: 5).count(is_olive) < 6
 }
 
+test "a GPU that's lost and found while the tab is hidden does no harm" {
+  set_time_limit(3m)
+  tab = open_pond()
+  wait(15s)
+  tab.hide()
+  tab.lose_gpu()
+  wait(10s)
+  tab.show()
+  wait(1s)
+  look(tab)
+  expect is_water(color_at(tab, high_pool_center + vec2(0, 3)))
+    and is_earth(color_at(tab, vec2(30, 8)))
+}
+
 test "the panels tell a whole season's story, and account for every egg" {
   set_time_limit(5m)
   tab = open_pond()
