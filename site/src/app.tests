@@ -18,6 +18,8 @@ test "a browser that has no GPU is told so" {
   expect tab.is_visible("This page needs WebGPU.")
 }
 
+// ## What the picture shows
+
 test "the storm fills both pools, and leaves the desert dry" {
   set_time_limit(3m)
   tab = open_pond()
@@ -92,6 +94,8 @@ test "toadlets hop away over the mud, which keeps their tracks once the pond has
   expect colors_across(tab, north_shore, 2, count: 8).count(is_track) > 10
 }
 
+// ## What the viewer can do
+
 test "the spade digs a channel that fills, and shrimp land where they're scattered" {
   set_time_limit(3m)
   tab = open_pond()
@@ -129,6 +133,8 @@ test "rain darkens the sand under the pointer, and nowhere else" {
   expect color_at(tab, near).r < before.0.r - 30 and (color_at(tab, far).r - before.1.r).abs() < 10
 }
 
+// ## Losing the GPU
+
 test "the pond is still there after the GPU has been lost and found" {
   set_time_limit(3m)
   tab = open_pond()
@@ -156,6 +162,8 @@ test "a GPU that's lost and found while the tab is hidden does no harm" {
   expect is_water(color_at(tab, high_pool_center + vec2(0, 3)))
     and is_earth(color_at(tab, vec2(30, 8)))
 }
+
+// ## The panels and the controls
 
 test "the panels tell a whole season's story, and account for every egg" {
   set_time_limit(5m)

@@ -3,7 +3,6 @@ import browser
 import gpu
 import graphics { Frame, RenderPass }
 import shading { Camera2d, black, transparent }
-
 import ../pond/splashes { Splash }
 import ../pond/world { World }
 import ./eggs
@@ -52,16 +51,11 @@ pub fn Scene.draw(
   lead: F32,
 ) {
   var frame = Frame.new(canvas)
-
+  time = world.weather.age + lead
   shot = Shot {
     world,
     field: Field.new(edit frame, world),
-    light: Light.new(
-      world.weather,
-      world.hand,
-      world.weather.age + lead,
-      view.size.y / F32(frame.height),
-    ),
+    light: Light.new(world.weather, world.hand, time, view.size.y / F32(frame.height)),
     splashes: world.splashes.all.map(splash => Splash { ..splash, age: splash.age + lead }),
     watched,
     lead,

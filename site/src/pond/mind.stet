@@ -19,10 +19,7 @@ const craving_to_hunt: F32 = 0.85
 
 pub fn think(edit brood: Brood, id: Size, basin: Basin, edit splashes: Splashes, edit rng: Rng) {
   consider_jaws(edit brood, id, edit splashes)
-  if brood.web.bodies[id].mass
-      >= legs.mass_to_settle_for(brood.tadpoles[id], brood.web.bodies[id]) {
-    brood.web.start_legs(id)
-  }
+  consider_legs(edit brood, id)
 
   // It's still busy with what it last decided.
   if brood.tadpoles[id].wait > 0 { return }
@@ -46,13 +43,16 @@ fn craving(tadpole: Tadpole, body: Body) -> F32 {
 }
 
 fn consider_jaws(edit brood: Brood, id: Size, edit splashes: Splashes) {
-  if brood.web.bodies[id].is_hunter
-      or craving(brood.tadpoles[id], brood.web.bodies[id]) < craving_to_hunt {
-    return
-  }
+  body = brood.web.bodies[id]
+  if body.is_hunter or craving(brood.tadpoles[id], body) < craving_to_hunt { return }
 
   brood.web.grow_jaws(id)
   if brood.web.bodies[id].is_hunter { splashes.add(:new_hunter, brood.tadpoles[id].at, 4.5) }
+}
+
+fn consider_legs(edit brood: Brood, id: Size) {
+  body = brood.web.bodies[id]
+  if body.mass >= legs.mass_to_settle_for(brood.tadpoles[id], body) { brood.web.start_legs(id) }
 }
 
 // How far off it notices a shrimp, and its chance of catching one that's at its mouth.
@@ -62,25 +62,25 @@ table Style | sight: F32 | skill: F64 {
   hunter    | 3          | 0.1
 }
 
+fn style_of(tadpole: Tadpole, body: Body) -> Style {
+  if body.is_hunter { return :hunter }
+  if craving(tadpole, body) >= craving_to_chase { :keen } else { :careless }
+}
+
 // Any tadpole snaps at a shrimp that blunders into it. Returns whether this one is going after one.
 fn chase_shrimp(edit brood: Brood, id: Size, edit rng: Rng) -> Bool {
-  is_hunter = brood.web.bodies[id].is_hunter
-  is_keen = is_hunter or craving(brood.tadpoles[id], brood.web.bodies[id]) >= craving_to_chase
-  at = brood.tadpoles[id].at
-  style = if is_hunter { Style.hunter } else if is_keen { :keen } else { :careless }
+  (at, style) = (brood.tadpoles[id].at, style_of(brood.tadpoles[id], brood.web.bodies[id]))
   index = brood.shoal.nearest(at, style.sight) else return false
 
   // Practice makes perfect, so the shrimp go mostly to a few, and aren't spread too thin for any.
   practice = F64(min(brood.web.bodies[id].shrimp_caught, 4)) * 0.08
-  shrimp_at = brood.shoal.all[index].at
+  shrimp = brood.shoal.all[index]
+  is_keen = style != :careless
   if is_keen {
-    brood.tadpoles[id].head_for(
-      :chasing_shrimp,
-      shrimp_at + brood.shoal.all[index].velocity() * 0.2,
-    )
+    brood.tadpoles[id].head_for(:chasing_shrimp, shrimp.at + shrimp.velocity() * 0.2)
   }
 
-  if (shrimp_at - at).length() < 0.9 and rng.chance(style.skill + practice) {
+  if (shrimp.at - at).length() < 0.9 and rng.chance(style.skill + practice) {
     brood.shoal.feed_to(index, id, edit brood.web)
   }
 

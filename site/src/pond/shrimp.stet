@@ -29,11 +29,17 @@ pub fn Shoal.add(edit self, at: Vec2, edit web: FoodWeb, basin: Basin, edit rng:
 
 // Most hatch soon after the storm, which broke `time` seconds ago.
 pub fn Shoal.hatch(edit self, time: F32, edit web: FoodWeb, basin: Basin, edit rng: Rng) {
-  eagerness = if time < 11 { 0.0 } else if time < 26 { 1.0 } else if time < 60 { 0.2 } else { 0.05 }
   for _ in 0..3 {
-    if not rng.chance(eagerness) { continue }
+    if not rng.chance(hatching_chance(time.to_int_clamped())) { continue }
     @add(grid.center_of(rng.below(grid.cell_count)), edit web, basin, edit rng)
   }
+}
+
+table hatching_chance(second: Int) -> F64 {
+  0..=10  => 0.0
+  11..=25 => 1.0
+  26..=59 => 0.2
+  else    => 0.05
 }
 
 pub fn Shoal.step(edit self, edit web: FoodWeb, basin: Basin, edit rng: Rng) {

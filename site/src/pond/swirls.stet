@@ -63,6 +63,7 @@ fn Swirl.can_merge_with(self, other: Swirl) -> Bool {
   @family == other.family and @members + other.members < most_members - 20
 }
 
+// When a swirl is removed, its members join the one beside it as soon as they next think.
 fn Swirls.merge_one(edit self) {
   for index in 0..@all.size {
     swirl = @all[index]
@@ -109,8 +110,9 @@ fn Swirls.jostling(self, swirl: Swirl) -> Vec2 {
     if swirl.can_merge_with(other) {
       if away.length() < 30 { push -= away.normalize_or_zero() * 0.6 }
     } else if overlap > 0 {
-      push += away.normalize_or_zero() * overlap * min(F32(other.members) / F32(swirl.members), 1)
-        * 0.6
+      // A small swirl gives way to a large one.
+      weight = min(F32(other.members) / F32(swirl.members), 1)
+      push += away.normalize_or_zero() * overlap * weight * 0.6
     }
   }
 
