@@ -1,5 +1,6 @@
 // All the food in one season's pond, and all the bodies that it turns into. Other modules decide
-// who tries what, and these methods decide what's allowed, so the rules hold whatever they try.
+// who tries what, and these methods decide what's allowed, so the rules hold whatever they try. The
+// methods' claims write out their own numbers, so that they don't lean on the code that they judge.
 import ./body { Body, Scent, shrimp_mass, yolk_mass }
 
 // Algae lie `settled` on the bottom, and have to be stirred `afloat` before they can be eaten.
@@ -72,6 +73,8 @@ spec fn can_become(was: Body, now: Body) -> Bool {
     and now.scent == was.scent
 }
 
+spec fn can_eat(body: Body) -> Bool { body.fate == :in_pond and body.stage == :tadpole }
+
 spec fn are_alike_but_for(id: Int, was: [Body], now: [Body]) -> Bool {
   every other in 0..was.size { other == id or now[other] == was[other] }
 }
@@ -134,9 +137,8 @@ pub fn FoodWeb.lose_shrimp(edit self) {
 
 // A hunter's jaws are no good for algae.
 pub fn FoodWeb.graze(edit self, id: Size, patch: Size) {
-  spec can_graze = old @bodies[id].is_growing()
-    and not old @bodies[id].is_hunter
-    and old @patches[patch].afloat > 0
+  spec can_graze =
+    can_eat(old @bodies[id]) and not old @bodies[id].is_hunter and old @patches[patch].afloat > 0
   claim @bodies[id].mass == old @bodies[id].mass + (if can_graze { 1 } else { 0 })
   claim are_alike_but_for(id, old @bodies, @bodies)
 
@@ -146,8 +148,8 @@ pub fn FoodWeb.graze(edit self, id: Size, patch: Size) {
 }
 
 pub fn FoodWeb.catch_shrimp(edit self, id: Size) -> Bool {
-  claim result == (old @bodies[id].is_growing() and old @shrimp > 0)
-  claim @bodies[id].mass == old @bodies[id].mass + (if result { shrimp_mass } else { 0 })
+  claim result == (can_eat(old @bodies[id]) and old @shrimp > 0)
+  claim @bodies[id].mass == old @bodies[id].mass + (if result { 2 } else { 0 })
   claim @bodies[id].shrimp_caught == old @bodies[id].shrimp_caught + (if result { 1 } else { 0 })
   claim are_alike_but_for(id, old @bodies, @bodies)
 
@@ -161,13 +163,13 @@ pub fn FoodWeb.catch_shrimp(edit self, id: Size) -> Bool {
 pub fn FoodWeb.bite(edit self, hunter: Size, prey: Size) -> Bite {
   require hunter < @bodies.size and prey < @bodies.size
 
-  // The numbers are written out here, so that the claims don't lean on the code that they judge.
   spec biter = old @bodies[hunter]
   spec bitten = old @bodies[prey]
   spec is_known_kin = biter.family == bitten.family and -6 <= biter.scent - bitten.scent <= 6
   spec fits = biter.is_hunter
-    and biter.is_growing()
-    and bitten.is_swimming()
+    and can_eat(biter)
+    and bitten.fate == :in_pond
+    and bitten.stage != :egg
     and bitten.mass * 3 <= biter.mass * 2
 
   claim (result == :missed) == (hunter == prey or not fits)
@@ -205,14 +207,14 @@ pub fn FoodWeb.bite(edit self, hunter: Size, prey: Size) -> Bite {
 
 pub fn FoodWeb.hatch(edit self, id: Size) {
   spec can_hatch = old @bodies[id].stage == :egg and old @bodies[id].fate == :in_pond
-  claim @bodies[id].mass == (if can_hatch { yolk_mass } else { old @bodies[id].mass })
+  claim @bodies[id].mass == (if can_hatch { 6 } else { old @bodies[id].mass })
   claim are_alike_but_for(id, old @bodies, @bodies)
 
   @bodies[id].hatch()
 }
 
 pub fn FoodWeb.grow_jaws(edit self, id: Size) {
-  claim if old @bodies[id].is_growing() {
+  claim if can_eat(old @bodies[id]) {
     @bodies[id].is_hunter == (old @bodies[id].shrimp_caught >= 5)
   }
 
@@ -220,16 +222,14 @@ pub fn FoodWeb.grow_jaws(edit self, id: Size) {
 }
 
 pub fn FoodWeb.start_legs(edit self, id: Size) {
-  claim if old @bodies[id].is_growing() {
-    (@bodies[id].stage == :legs) == (old @bodies[id].mass >= 30)
-  }
+  claim if can_eat(old @bodies[id]) { (@bodies[id].stage == :legs) == (old @bodies[id].mass >= 30) }
 
   @bodies[id].start_legs()
 }
 
 pub fn FoodWeb.pass_second(edit self, id: Size) {
   claim @bodies[id].hunger
-    == old @bodies[id].hunger + (if old @bodies[id].is_growing() { 1 } else { 0 })
+    == old @bodies[id].hunger + (if can_eat(old @bodies[id]) { 1 } else { 0 })
   claim are_alike_but_for(id, old @bodies, @bodies)
 
   @bodies[id].pass_second()
