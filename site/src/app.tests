@@ -5,7 +5,7 @@ import ./pond/family { Family }
 import ./pond/terrain { high_pool_center, pond_center }
 import ./viewer {
   color_at, colors_across, figure, story, hold, point_at, is_earth, is_foam, is_green, is_olive,
-  is_black, is_bronze, is_pink, is_track, is_water, look, open_pond,
+  is_black, is_bronze, is_pink, is_remains, is_track, is_water, look, open_pond,
 }
 
 with test_tabs
@@ -75,6 +75,9 @@ test "soon the pond has black tadpoles and bronze hunters, and the high pool onl
   expect pond.count(is_black) > 24 and pond.count(is_bronze) >= 2
   high_pool = colors_across(tab, high_pool_center, 5, count: 12)
   expect high_pool.count(is_black) == 0 and high_pool.count(is_pink) >= 2
+
+  // Nothing grazes there, so algae have turned its water from blue to green.
+  expect high_pool.count(color => color.g > color.b + 18) > 72
 }
 
 test "toadlets hop away over the mud, which keeps their tracks once the pond has gone" {
@@ -92,6 +95,9 @@ test "toadlets hop away over the mud, which keeps their tracks once the pond has
   look(tab)
   expect colors_across(tab, pond_center, 6, count: 4).all(color => not is_water(color))
   expect colors_across(tab, north_shore, 2, count: 8).count(is_track) > 10
+
+  // The stranded lie where the western pool gave out.
+  expect colors_across(tab, vec2(26.5, 45.5), 1.5, count: 5).count(is_remains) > 15
 }
 
 // ## What the viewer can do
@@ -278,6 +284,19 @@ test "the camera follows a grazer, a hunter and a toadlet, and the card describe
 
   tab.click("Stop watching")
   expect card(tab) == ""
+}
+
+test "a tadpole that has chosen legs is seen to grow them" {
+  set_time_limit(3m)
+  tab = open_pond()
+  wait(50s)
+  expect becomes_true(40s, () => figure(tab, "With legs") > 0)
+  _ = follow(tab, "With legs")
+  expect becomes_true(20s, () => card(tab).contains("Its legs need 4 s"))
+  tab.click("Pause")
+  wait(2s)
+  look(tab)
+  expect colors_across(tab, vec2(64, 40), 6, count: 14).count(is_olive) >= 5
 }
 
 test "a tap with Watch picks out the egg under the pointer" {

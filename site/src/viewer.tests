@@ -84,3 +84,6 @@ pub fn figure(tab: BrowserTab, label: Str) -> Int {
 pub fn story(tab: BrowserTab) -> Text { tab.texts(css(".story [role=status]")).join("") }
 
 pub fn is_foam(color: TestColor) -> Bool { color.r > 100 and color.b > 200 }
+
+// The dead lie so thickly that they're darker than any track.
+pub fn is_remains(color: TestColor) -> Bool { is_earth(color) and color.g < 125 }
