@@ -8,7 +8,7 @@ import ./keys
 
 pub view Notebook(entries: List<Entry>, on.close) {
   <dialog.Dialog class="notebook" aria-label="Field notebook" on.close={on.close()}>
-    <h2>"Field notebook"</h2>
+    <h2 tabindex="-1" autofocus>"Field notebook"</h2>
     <Guide/>
     <h3>"Seasons"</h3>
     <Seasons entries={entries}/>
@@ -46,15 +46,15 @@ view Seasons(entries: List<Entry>) {
     number_column("eggs", "Eggs"),
     number_column("hunters", "Hunters"),
     number_column("toadlets", "Toadlets"),
-    number_column("typical_mass", "Typical mass"),
+    number_column("typical_mass", "Typical mass", width: 128),
     number_column("daring", "Daring, %"),
-    number_column("appetite", "Taste for meat, %"),
+    number_column("appetite", "Taste for meat, %", width: 150),
   ]
   live table = data_table.table(entries, entry => "{entry.season}", @columns, is_paged: false)
 
   <data_table.Table table={@table} label="Seasons" cards={false} class="seasons"/>
 }
 
-fn number_column(field: Str, label: Str) -> data_table.Column {
-  data_table.column(field, label, numeric: true)
+fn number_column(field: Str, label: Str, width: data_table.Width = 104) -> data_table.Column {
+  data_table.column(field, label, width: width, numeric: true)
 }
