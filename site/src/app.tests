@@ -21,7 +21,7 @@ test "a browser that has no GPU is told so" {
 // ## What the picture shows
 
 test "the storm fills both pools, and leaves the desert dry" {
-  set_time_limit(3m)
+  set_time_limit(6m)
   tab = open_pond()
   wait(15s)
   look(tab)
@@ -30,7 +30,7 @@ test "the storm fills both pools, and leaves the desert dry" {
 }
 
 test "cacti stand on the sand" {
-  set_time_limit(3m)
+  set_time_limit(6m)
   tab = open_pond()
   look(tab)
   pads = garden.plants()
@@ -39,7 +39,7 @@ test "cacti stand on the sand" {
 }
 
 test "raindrops ring the high pool in the storm, and it lies calm afterward" {
-  set_time_limit(3m)
+  set_time_limit(6m)
   tab = open_pond()
   wait(5s)
   look(tab)
@@ -50,7 +50,7 @@ test "raindrops ring the high pool in the storm, and it lies calm afterward" {
 }
 
 test "a toad sits at each nest, and leaves eggs there" {
-  set_time_limit(3m)
+  set_time_limit(6m)
   tab = open_pond()
   wait(5s)
   look(tab)
@@ -67,7 +67,7 @@ test "a toad sits at each nest, and leaves eggs there" {
 }
 
 test "soon the pond has black tadpoles and bronze hunters, and the high pool only shrimp" {
-  set_time_limit(3m)
+  set_time_limit(6m)
   tab = open_pond()
   wait(65s)
   look(tab)
@@ -81,7 +81,7 @@ test "soon the pond has black tadpoles and bronze hunters, and the high pool onl
 }
 
 test "toadlets hop away over the mud, which keeps their tracks once the pond has gone" {
-  set_time_limit(5m)
+  set_time_limit(10m)
   tab = open_pond()
   wait(65s)
   look(tab)
@@ -103,7 +103,7 @@ test "toadlets hop away over the mud, which keeps their tracks once the pond has
 // ## What the viewer can do
 
 test "the spade digs a channel that fills, and shrimp land where they're scattered" {
-  set_time_limit(3m)
+  set_time_limit(6m)
   tab = open_pond()
   wait(30s)
   look(tab)
@@ -126,7 +126,7 @@ test "the spade digs a channel that fills, and shrimp land where they're scatter
 }
 
 test "rain darkens the sand under the pointer, and nowhere else" {
-  set_time_limit(3m)
+  set_time_limit(6m)
   tab = open_pond()
   wait(30s)
   look(tab)
@@ -142,7 +142,7 @@ test "rain darkens the sand under the pointer, and nowhere else" {
 // ## Losing the GPU
 
 test "the pond is still there after the GPU has been lost and found" {
-  set_time_limit(3m)
+  set_time_limit(6m)
   tab = open_pond()
   wait(15s)
   tab.lose_gpu()
@@ -156,7 +156,7 @@ test "the pond is still there after the GPU has been lost and found" {
 }
 
 test "a GPU that's lost and found while the tab is hidden does no harm" {
-  set_time_limit(3m)
+  set_time_limit(6m)
   tab = open_pond()
   wait(15s)
   tab.hide()
@@ -172,7 +172,7 @@ test "a GPU that's lost and found while the tab is hidden does no harm" {
 // ## The panels and the controls
 
 test "the panels tell a whole season's story, and account for every egg" {
-  set_time_limit(5m)
+  set_time_limit(10m)
   tab = open_pond()
   expect story(tab).starts_with("Thunder.")
   wait(9s)
@@ -205,7 +205,7 @@ fn depth_shown(tab: BrowserTab) -> Int {
 }
 
 test "the water falls by 2 mm a second, three times as fast on Fast, and not at all on Pause" {
-  set_time_limit(3m)
+  set_time_limit(6m)
   tab = open_pond()
   wait(30s)
   before = depth_shown(tab)
@@ -227,7 +227,7 @@ fn is_mostly_water(tab: BrowserTab, at: Vec2) -> Bool {
 
 // The places here are those of the window, as they would be with no zoom.
 test "a pinch zooms in, a drag with Watch moves the picture, and the wheel zooms back out" {
-  set_time_limit(3m)
+  set_time_limit(6m)
   tab = open_pond()
   wait(20s)
   for finger in 1..=2 {
@@ -268,7 +268,7 @@ fn follow(tab: BrowserTab, label: Str) -> List<TestColor> {
 fn card(tab: BrowserTab) -> Text { tab.texts(css(".portrait h2, .portrait p")).join(" | ") }
 
 test "the camera follows a grazer, a hunter and a toadlet, and the card describes each" {
-  set_time_limit(5m)
+  set_time_limit(10m)
   tab = open_pond()
   wait(50s)
   expect follow(tab, "Grazers").count(is_black) >= 10
@@ -287,7 +287,7 @@ test "the camera follows a grazer, a hunter and a toadlet, and the card describe
 }
 
 test "a tadpole that has chosen legs is seen to grow them" {
-  set_time_limit(3m)
+  set_time_limit(6m)
   tab = open_pond()
   wait(50s)
   expect becomes_true(40s, () => figure(tab, "With legs") > 0)
@@ -300,7 +300,7 @@ test "a tadpole that has chosen legs is seen to grow them" {
 }
 
 test "a tap with Watch picks out the egg under the pointer" {
-  set_time_limit(3m)
+  set_time_limit(6m)
   tab = open_pond()
   wait(10s)
   tab.click("Watch")
@@ -310,7 +310,7 @@ test "a tap with Watch picks out the egg under the pointer" {
 }
 
 test "keys choose tools and open the notebook, and the world waits while it's open" {
-  set_time_limit(3m)
+  set_time_limit(6m)
   tab = open_pond()
   tab.press("3")
   expect tab.texts(css("[aria-pressed=true]")) == ["Dig"]

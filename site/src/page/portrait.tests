@@ -12,6 +12,7 @@ test "nobody can be found before there are eggs" {
 }
 
 test "each kind can be found, and is described as what it is" {
+  set_time_limit(2m)
   brood = brood_after(100)
   portrait_of = [Wanted.grazer, :hunter, :with_legs, :toadlet].map(
     wanted => Portrait(find(wanted, brood) else panic("none found"), brood)
@@ -24,6 +25,7 @@ test "each kind can be found, and is described as what it is" {
 }
 
 test "a tap on a track finds the toadlet that made it, and a tap on bare sand finds nobody" {
+  set_time_limit(2m)
   brood = brood_after(100)
   print = brood.toadlets.prints.first_where(
     print => brood.tadpoles.all(tadpole => (tadpole.at - print.at).length() > 4)

@@ -19,6 +19,7 @@ fn count(world: World, is_counted: fn(Body) -> Bool) -> Int {
 }
 
 test "rain raises the pond, and tadpoles put off their legs, but none takes them back" {
+  set_time_limit(2m)
   var left_alone = after(95), rained_on = copy left_alone
   legs_before = count(left_alone, body => body.stage == :legs)
   left_alone.run_for(15)
@@ -30,6 +31,7 @@ test "rain raises the pond, and tadpoles put off their legs, but none takes them
 }
 
 test "shrimp make more hunters" {
+  set_time_limit(2m)
   var left_alone = after(20), fed = copy left_alone
   left_alone.run_for(30)
   hold(edit fed, :shrimp, pond_center, 30)
@@ -43,6 +45,7 @@ test "shrimp can't be put on dry land" {
 }
 
 test "a channel drains the high pool into the pond, and the next storms silt it up" {
+  set_time_limit(2m)
   var left_alone = after(70), dug = copy left_alone
   dug.follow(:press(:spade, high_pool_center))
   dug.follow(:move(vec2(80, 40)))
@@ -61,6 +64,7 @@ test "a channel drains the high pool into the pond, and the next storms silt it 
 }
 
 test "rain that floods the tracks wipes them out, and leaves the rest" {
+  set_time_limit(2m)
   var world = after(185)
   before = world.brood.toadlets.prints.size
   hold(edit world, :rain, pond_center, 4)

@@ -23,6 +23,7 @@ test "thunder brings the toads out, and they lay in the water and go back underg
 }
 
 test "tadpoles swirl with their own relatives, and grow on what they stir up" {
+  set_time_limit(2m)
   var world = World.new(1)
   world.run_for(45)
   brood = world.brood
@@ -42,6 +43,7 @@ test "tadpoles swirl with their own relatives, and grow on what they stir up" {
 }
 
 test "a few catch enough shrimp to become hunters, and outgrow the rest" {
+  set_time_limit(2m)
   var world = World.new(1)
   world.run_for(70)
   alive = world.brood.web.bodies.filter(body => body.fate == :in_pond)
@@ -53,6 +55,7 @@ test "a few catch enough shrimp to become hunters, and outgrow the rest" {
 }
 
 test "as the pond dries, toadlets of many sizes leave it, and the mud keeps the tracks of each" {
+  set_time_limit(2m)
   var world = World.new(1)
   run_to_evening(edit world)
   (bodies, toadlets) = (world.brood.web.bodies, world.brood.toadlets)
@@ -69,6 +72,7 @@ test "as the pond dries, toadlets of many sizes leave it, and the mud keeps the 
 }
 
 test "the next storm wakes a new generation" {
+  set_time_limit(2m)
   var world = World.new(2)
   run_to_evening(edit world)
   (before, toadlets) = (copy world.clutches, toadlet_masses(world).size)
@@ -83,6 +87,7 @@ test "the next storm wakes a new generation" {
 }
 
 test "a dry year sends out fewer and smaller toadlets than a wet one" {
+  set_time_limit(2m)
   var dry = World.new(3), wet = World.new(3)
   (dry.weather, wet.weather) = (Weather.new(least_rainfall), Weather.new(most_rainfall))
   run_to_evening(edit dry)
