@@ -7,7 +7,7 @@ import shading {
 }
 import ../pond/tadpole { Tadpole, length_of }
 import ../pond/world { World }
-import ../rules/body { Body, leg_seconds }
+import ../rules/body { Body, leg_ticks }
 import ./light { Light }
 import ./palette
 import ./shapes { blend, ellipse, limb, over }
@@ -77,7 +77,7 @@ fn sprite_of(tadpole: Tadpole, body: Body, depth: F32, lead: F32) -> Sprite {
     heading: tadpole.heading,
     length: length_of(body) * (1 + tadpole.jaws * 0.12),
     jaws: tadpole.jaws,
-    legs: F32(body.leg_age) / F32(leg_seconds),
+    legs: F32(body.leg_age) / F32(leg_ticks),
     stroke: tadpole.stroke + tadpole.stroke_speed() * ahead,
     depth: if is_dead { 0 } else { depth },
     color: palette.of_family(tadpole.family),

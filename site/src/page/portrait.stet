@@ -6,6 +6,7 @@ import ../pond/gauge { longest_forecast }
 import ../pond/legs
 import ../pond/tadpole { Intent, Tadpole }
 import ../rules/body { Body, leg_seconds }
+import ../rules/ticks { ticks_per_second }
 
 pub type Wanted = near(Vec2) | grazer | hunter | with_legs | toadlet
 
@@ -115,7 +116,7 @@ fn plan_of(tadpole: Tadpole, body: Body) -> Text {
   }
 
   if body.stage == :legs {
-    return "{forecast} Its legs need {leg_seconds - body.leg_age} s."
+    return "{forecast} Its legs need {leg_seconds - body.leg_age / ticks_per_second} s."
   }
 
   "{forecast} It would settle for a mass of {legs.mass_to_settle_for(tadpole, body)}."

@@ -1,5 +1,6 @@
 // The ground and the water on it, which runs downhill, soaks into sand and dries in the sun.
 import shading { Vec2, mix, smoothstep, vec2 }
+import ../rules/ticks { ticks_per_second }
 import ../rules/water { Water }
 import ./grid { Cell, cell_at, cell_count }
 import ./terrain
@@ -70,7 +71,7 @@ pub fn Basin.downhill(self, at: Vec2) -> Vec2 {
 pub fn Basin.current(self, at: Vec2) -> Vec2 {
   cell = cell_at(at)
   flow = vec2(millimeters(@ground[cell].flow_right), millimeters(@ground[cell].flow_down))
-  flow * (F32(grid.ticks_per_second) / max(@depth(cell), 40))
+  flow * (F32(ticks_per_second) / max(@depth(cell), 40))
 }
 
 pub fn Basin.rain_on(edit self, cell: Cell, millimeters: F32) {

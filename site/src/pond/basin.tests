@@ -1,5 +1,5 @@
 fn run_for(edit basin: Basin, seconds: Int) {
-  for _ in 0..seconds * grid.ticks_per_second { basin.step() }
+  for _ in 0..seconds * ticks_per_second { basin.step() }
 }
 
 fn after_rain(millimeters: F32) -> Basin {

@@ -2,6 +2,7 @@
 import random { Rng }
 import shading { Vec2, direction, sqrt }
 import ../rules/food_web { FoodWeb }
+import ../rules/ticks { ticks_per_second }
 import ./algae
 import ./basin { Basin }
 import ./chance
@@ -9,7 +10,7 @@ import ./crowd { Crowd }
 import ./family { Family }
 import ./gauge { Gauge }
 import ./genes { Genes }
-import ./grid { cell_at, tick_seconds, ticks_per_second }
+import ./grid { cell_at, tick_seconds }
 import ./hunting { KinTally }
 import ./mind
 import ./shrimp { Shoal }
@@ -68,6 +69,7 @@ pub fn Brood.step(
   edit splashes: Splashes,
   edit rng: Rng,
 ) {
+  @web.pass_tick()
   algae.step(edit @web, basin, edit rng)
   if tick % ticks_between_steps == 0 { @swirls.step(basin, @web) }
 
@@ -108,7 +110,7 @@ fn Brood.live(
   }
 
   swimming.swim(edit @tadpoles[id], @web.bodies[id], @crowd, basin)
-  if clock % ticks_per_second == 0 { @pass_second(id, basin) }
+  if clock % ticks_per_second == 0 { @feel_the_water(id, basin) }
   if @tadpoles[id].exposure > 0 { @meet_the_air(id, basin, edit rng) }
 }
 
@@ -118,9 +120,8 @@ fn Brood.hatch(edit self, id: Size, basin: Basin) {
   @tadpoles[id].gauge = Gauge.new(basin.height(cell), basin.depth(cell))
 }
 
-fn Brood.pass_second(edit self, id: Size, basin: Basin) {
+fn Brood.feel_the_water(edit self, id: Size, basin: Basin) {
   cell = cell_at(@tadpoles[id].at)
-  @web.pass_second(id)
   @tadpoles[id].gauge.feel(basin.height(cell), basin.depth(cell))
 }
 

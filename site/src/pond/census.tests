@@ -15,7 +15,7 @@ fn toadlet(mass: Size) -> Body {
   var body = tadpole(0)
   body.eat(mass - 6)
   body.start_legs()
-  for _ in 0..16 { body.pass_second() }
+  for _ in 0..16 * 30 { body.pass_tick() }
   body.leave()
   body
 }
@@ -28,7 +28,7 @@ test "each of the young is counted under what has become of it" {
     + List.filled(5, toadlet(30))
     + List.filled(6, changed(tadpole(5), (edit body) => body.be_eaten()))
     + List.filled(7, changed(tadpole(0), (edit body) => body.strand()))
-    + List.filled(8, changed(tadpole(0), (edit body) => for _ in 0..99 { body.pass_second() }))
+    + List.filled(8, changed(tadpole(0), (edit body) => for _ in 0..99 * 30 { body.pass_tick() }))
   expect Census(bodies) == Census {
     eggs: 1,
     grazers: 2,

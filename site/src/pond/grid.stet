@@ -1,14 +1,13 @@
 // The ground is a grid of square cells, seen from above. Places are measured in cells, with x
 // running right and y running down.
 import shading { Vec2, vec2 }
+import ../rules/ticks { ticks_per_second }
 
 pub const width = 128
 pub const height = 80
 pub const cell_count = width * height
 pub const size = vec2(F32(width), F32(height))
 
-// The world moves in ticks of a fixed length, so the same seed always gives the same story.
-pub const ticks_per_second = 30
 pub const tick_seconds: F32 = 1.0 / F32(ticks_per_second)
 
 pub type Cell = Int where 0 <= it < cell_count

@@ -14,7 +14,7 @@ fn add_toadlet(edit brood: Brood, family: Family, shrimp: Int, daring: F32) {
   }
 
   brood.web.start_legs(id)
-  for _ in 0..16 { brood.web.pass_second(id) }
+  for _ in 0..16 * 30 { brood.web.pass_tick() }
   brood.web.leave(id)
 }
 

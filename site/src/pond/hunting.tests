@@ -1,8 +1,8 @@
 import shading { vec2 }
+import ../rules/ticks { ticks_per_second }
 import ./family { Family }
 import ./world { World }
 import ./genes { Genes }
-import ./grid
 import ./terrain { pond_center }
 
 // A hunter and ten small tadpoles, which are together in the middle of a full pond.
@@ -37,7 +37,7 @@ fn Meeting.new(prey_family: Family) -> Meeting {
 
 // No shrimp hatch, since for them the storm has only just broken.
 fn Meeting.run_for(edit self, seconds: Int) {
-  for tick in 0..seconds * grid.ticks_per_second {
+  for tick in 0..seconds * ticks_per_second {
     @brood.step(tick, 0, @basin, edit @splashes, edit @rng)
   }
 }

@@ -3,6 +3,7 @@
 import random { Rng }
 import shading { direction }
 import ../rules/body { Body }
+import ../rules/ticks { ticks_per_second }
 import ./algae
 import ./basin { Basin }
 import ./brood { Brood }
@@ -39,7 +40,8 @@ pub fn think(edit brood: Brood, id: Size, basin: Basin, edit splashes: Splashes,
 
 // It's born with some taste for meat, which grows with each shrimp and with hunger.
 fn craving(tadpole: Tadpole, body: Body) -> F32 {
-  tadpole.genes.appetite + F32(body.shrimp_caught) * 0.04 + F32(min(body.hunger, 12)) * 0.008
+  hungry_seconds = min(body.hunger / ticks_per_second, 12)
+  tadpole.genes.appetite + F32(body.shrimp_caught) * 0.04 + F32(hungry_seconds) * 0.008
 }
 
 fn consider_jaws(edit brood: Brood, id: Size, edit splashes: Splashes) {

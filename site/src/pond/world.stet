@@ -1,5 +1,6 @@
 // The whole world, which moves on a tick at a time. It knows nothing of the page or the GPU.
 import random { Rng }
+import ../rules/ticks { ticks_per_second }
 import ./basin { Basin }
 import ./brood { Brood }
 import ./chance
@@ -59,7 +60,7 @@ pub fn World.follow(edit self, gesture: Gesture) {
 }
 
 pub fn World.run_for(edit self, seconds: Int) {
-  for _ in 0..seconds * grid.ticks_per_second { @step() }
+  for _ in 0..seconds * ticks_per_second { @step() }
 }
 
 // Everyone has died, or is safely underground.

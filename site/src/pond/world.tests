@@ -99,3 +99,27 @@ test "a dry year sends out fewer and smaller toadlets than a wet one" {
 fn toadlet_masses(world: World) -> List<Size> {
   world.brood.web.bodies.filter(body => body.fate == :left).map(body => body.mass).sorted()
 }
+
+test "legs take 16 seconds, and starving takes 12 from the last meal, to the tick" {
+  set_time_limit(2m)
+  var world = World.new(1), fed_at = List.filled(960, 0), legs_at = List.filled(960, 0)
+  var fasts = Set<Int>(), leg_times = Set<Int>()
+  for tick in 0..130 * 30 {
+    before = copy world.brood.web.bodies
+    world.step()
+    for id, was in before {
+      now = world.brood.web.bodies[id]
+
+      // A tadpole that has wasted away adds no mass to its hunter, but is still a meal.
+      if now.eaten > was.eaten or (was.is_hunter and now.hunger == 0) { fed_at[id] = tick }
+      if now.stage == :legs and was.stage != :legs { legs_at[id] = tick }
+      if now.is_starving() and not was.is_starving() { fasts.add(tick - fed_at[id]) }
+      if now.has_finished_legs() and not was.has_finished_legs() {
+        leg_times.add(tick - legs_at[id])
+      }
+    }
+  }
+
+  expect fasts == Set.of([12 * 30])
+  expect leg_times == Set.of([16 * 30])
+}

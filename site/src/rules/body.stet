@@ -1,11 +1,13 @@
 // One young spadefoot's body, from the egg until it leaves the pond or dies. Everything here is a
 // whole number, and other modules can only change a Body through these methods.
+import ./ticks { ticks_per_second }
 
 pub const yolk_mass = 6
 pub const shrimp_mass = 2
 pub const shrimp_to_hunt = 5
 pub const min_leg_mass = 30
 pub const leg_seconds = 16
+pub const leg_ticks = leg_seconds * ticks_per_second
 pub const starving_seconds = 12
 
 // A hunter knows a relative whose scent is within this much of its own.
@@ -17,7 +19,7 @@ pub type Scent = Int where 0 <= it <= 9
 pub type Stage = egg | tadpole | legs
 pub type Fate = in_pond | left | eaten | stranded | starved
 
-// `hunger` is the seconds since its last meal, and `leg_age` the seconds since its legs began.
+// `hunger` is the ticks since its last meal, and `leg_age` the ticks since its legs began.
 pub type Body {
   pub readonly family: Size,
   pub readonly scent: Scent,
@@ -35,7 +37,7 @@ pub type Body {
   claim if @stage == :egg { @eaten == 0 }
   claim if @is_hunter { @shrimp_caught >= shrimp_to_hunt }
   claim if @stage == :legs { @mass >= min_leg_mass } else { @leg_age == 0 }
-  claim if @fate == :left { @stage == :legs and @leg_age >= leg_seconds }
+  claim if @fate == :left { @stage == :legs and @leg_age >= leg_ticks }
 
 pub fn Body.new(family: Size, scent: Scent) -> Body {
   claim result.stage == :egg and result.mass == 0 and result.shrimp_caught == 0
@@ -48,9 +50,9 @@ pub fn Body.is_growing(self) -> Bool { @fate == :in_pond and @stage == :tadpole 
 
 pub fn Body.is_swimming(self) -> Bool { @fate == :in_pond and @stage != :egg }
 
-pub fn Body.is_starving(self) -> Bool { @hunger >= starving_seconds }
+pub fn Body.is_starving(self) -> Bool { @hunger >= starving_seconds * ticks_per_second }
 
-pub fn Body.has_finished_legs(self) -> Bool { @stage == :legs and @leg_age >= leg_seconds }
+pub fn Body.has_finished_legs(self) -> Bool { @stage == :legs and @leg_age >= leg_ticks }
 
 pub fn Body.recognizes(self, other: Body) -> Bool {
   @family == other.family and (@scent - other.scent).abs() <= scent_tolerance
@@ -93,15 +95,16 @@ pub fn Body.start_legs(edit self) {
 
 // A starving tadpole lives on its own body, and a hunter's big muscles use that up three times as
 // fast. One that's growing legs lives on its tail, which isn't counted.
-pub fn Body.pass_second(edit self) {
+pub fn Body.pass_tick(edit self) {
   if @fate != :in_pond or @stage == :egg { return }
   if @stage == :legs {
-    @leg_age = min(@leg_age + 1, leg_seconds)
+    @leg_age = min(@leg_age + 1, leg_ticks)
     return
   }
 
   @hunger += 1
-  if not @is_starving() or (not @is_hunter and @hunger % 3 != 0) { return }
+  ticks_per_unit = if @is_hunter { ticks_per_second } else { 3 * ticks_per_second }
+  if not @is_starving() or @hunger % ticks_per_unit != 0 { return }
   if @mass == 0 {
     @fate = :starved
     return

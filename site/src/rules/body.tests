@@ -6,7 +6,7 @@ fn tadpole_of(mass: Size, family: Size = 0, scent: Scent = 0) -> Body {
 }
 
 fn after(seconds: Int, take body: Body) -> Body {
-  for _ in 0..seconds { body.pass_second() }
+  for _ in 0..seconds * 30 { body.pass_tick() }
   body
 }
 

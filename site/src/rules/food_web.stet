@@ -1,6 +1,7 @@
 // All the food in one season's pond, and all the bodies that it turns into. Other modules decide
 // who tries what, and these methods decide what's allowed, so the rules hold whatever they try. The
 // methods' claims write out their own numbers, so that they don't lean on the code that they judge.
+// A second is 30 ticks.
 import ./body { Body, Scent, shrimp_mass, yolk_mass }
 
 // Algae lie `settled` on the bottom, and have to be stirred `afloat` before they can be eaten.
@@ -43,7 +44,7 @@ pub type FoodWeb {
       @bodies[id].shrimp_caught == (old @bodies)[id].shrimp_caught
     }
   }
-  claim every method except [pass_second] {
+  claim every method except [pass_tick] {
     every id in 0..(old @bodies.size) { @bodies[id].hunger <= (old @bodies)[id].hunger }
   }
 
@@ -173,7 +174,10 @@ pub fn FoodWeb.bite(edit self, hunter: Size, prey: Size) -> Bite {
     and bitten.mass * 3 <= biter.mass * 2
 
   claim (result == :missed) == (hunter == prey or not fits)
-  claim if result != :missed { (result == :spared) == (is_known_kin and biter.hunger < 12) }
+  claim if result != :missed {
+    (result == :spared) == (is_known_kin and biter.hunger < 12 * 30)
+  }
+
   claim if result != :swallowed { identical(self, old self) }
   claim if result == :swallowed {
     @bodies[prey].fate == :eaten
@@ -227,12 +231,13 @@ pub fn FoodWeb.start_legs(edit self, id: Size) {
   @bodies[id].start_legs()
 }
 
-pub fn FoodWeb.pass_second(edit self, id: Size) {
-  claim @bodies[id].hunger
-    == old @bodies[id].hunger + (if can_eat(old @bodies[id]) { 1 } else { 0 })
-  claim are_alike_but_for(id, old @bodies, @bodies)
+// Time passes for everyone at once, so that nobody can be skipped or counted twice.
+pub fn FoodWeb.pass_tick(edit self) {
+  claim every id, was in old @bodies {
+    @bodies[id].hunger == was.hunger + (if can_eat(was) { 1 } else { 0 })
+  }
 
-  @bodies[id].pass_second()
+  for edit body in @bodies { body.pass_tick() }
 }
 
 pub fn FoodWeb.leave(edit self, id: Size) { @bodies[id].leave() }

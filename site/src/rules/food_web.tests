@@ -37,9 +37,9 @@ test "a hunter spares its sister until it's starving" {
   var web = FoodWeb.new(1)
   hunter = add_tadpole(edit web, 0, 3, shrimp: 5)
   sister = add_tadpole(edit web, 0, 5)
-  for _ in 0..12 {
+  for _ in 0..12 * 30 {
     expect web.bite(hunter, sister) == :spared
-    web.pass_second(hunter)
+    web.pass_tick()
   }
 
   expect web.bite(hunter, sister) == :swallowed
