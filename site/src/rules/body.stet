@@ -34,13 +34,14 @@ pub type Body {
   pub readonly leg_age: Size = 0,
 }
   claim @mass == @eaten - @burned
-  claim if @stage == :egg { @eaten == 0 }
+  claim if @stage == :egg { @eaten == 0 and @hunger == 0 }
   claim if @is_hunter { @shrimp_caught >= shrimp_to_hunt }
   claim if @stage == :legs { @mass >= min_leg_mass } else { @leg_age == 0 }
   claim if @fate == :left { @stage == :legs and @leg_age >= leg_ticks }
 
 pub fn Body.new(family: Size, scent: Scent) -> Body {
   claim result.stage == :egg and result.mass == 0 and result.shrimp_caught == 0
+  claim result.family == family and result.scent == scent and result.fate == :in_pond
 
   Body { family, scent }
 }

@@ -38,14 +38,21 @@ pub type FoodWeb {
     every id in 0..(old @bodies.size) { @bodies[id].mass <= (old @bodies)[id].mass }
   }
 
-  // Only a shrimp counts toward jaws, and only time makes a hunter hungrier.
+  // Only a shrimp counts toward jaws.
   claim every method except [catch_shrimp] {
     every id in 0..(old @bodies.size) {
       @bodies[id].shrimp_caught == (old @bodies)[id].shrimp_caught
     }
   }
-  claim every method except [pass_tick] {
-    every id in 0..(old @bodies.size) { @bodies[id].hunger <= (old @bodies)[id].hunger }
+
+  // Every meal ends hunger, nothing else does, and only time brings it on.
+  claim every method {
+    every id, was in old @bodies {
+      if @bodies[id].mass > was.mass { @bodies[id].hunger == 0 }
+    }
+  }
+  claim every method except [pass_tick, graze, catch_shrimp, bite] {
+    every id, was in old @bodies { @bodies[id].hunger == was.hunger }
   }
 
   // A bite is the only way to be eaten.
@@ -141,6 +148,7 @@ pub fn FoodWeb.graze(edit self, id: Size, patch: Size) {
   spec can_graze =
     can_eat(old @bodies[id]) and not old @bodies[id].is_hunter and old @patches[patch].afloat > 0
   claim @bodies[id].mass == old @bodies[id].mass + (if can_graze { 1 } else { 0 })
+  claim if can_graze { @bodies[id].hunger == 0 } else { identical(self, old self) }
   claim are_alike_but_for(id, old @bodies, @bodies)
 
   if not @bodies[id].is_growing() or @bodies[id].is_hunter or @patches[patch].afloat == 0 { return }
@@ -152,6 +160,7 @@ pub fn FoodWeb.catch_shrimp(edit self, id: Size) -> Bool {
   claim result == (can_eat(old @bodies[id]) and old @shrimp > 0)
   claim @bodies[id].mass == old @bodies[id].mass + (if result { 2 } else { 0 })
   claim @bodies[id].shrimp_caught == old @bodies[id].shrimp_caught + (if result { 1 } else { 0 })
+  claim if result { @bodies[id].hunger == 0 } else { identical(self, old self) }
   claim are_alike_but_for(id, old @bodies, @bodies)
 
   if not @bodies[id].is_growing() or @shrimp == 0 { return false }

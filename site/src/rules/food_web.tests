@@ -45,6 +45,17 @@ test "a hunter spares its sister until it's starving" {
   expect web.bite(hunter, sister) == :swallowed
 }
 
+test "a shrimp ends a hunter's hunger, and it spares its sister again" {
+  var web = FoodWeb.new(1)
+  hunter = add_tadpole(edit web, 0, 3, shrimp: 5)
+  sister = add_tadpole(edit web, 0, 5)
+  for _ in 0..12 * 30 { web.pass_tick() }
+  expect web.bodies[hunter].is_starving()
+  web.add_shrimp()
+  expect web.catch_shrimp(hunter)
+  expect web.bite(hunter, sister) == :spared
+}
+
 test "a hunter eats a relative that it doesn't recognize" {
   var web = FoodWeb.new(1)
   hunter = add_tadpole(edit web, 0, 0, shrimp: 5)
