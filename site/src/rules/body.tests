@@ -54,6 +54,13 @@ test "a tadpole starves after 12 seconds without food, wastes away, and dies" {
   expect after(60, tadpole_of(10)).fate == :starved
 }
 
+test "a starving hunter burns a unit every second" {
+  var hunter = tadpole_of(10)
+  for _ in 0..5 { hunter.eat_shrimp() }
+  hunter.grow_jaws()
+  expect [11, 12, 18].map(seconds => after(seconds, hunter).mass) == [20, 19, 13]
+}
+
 test "a relative is recognized unless its scent is far off, and a stranger never is" {
   hunter = tadpole_of(50, family: 1, scent: 2)
   expect hunter.recognizes(tadpole_of(10, family: 1, scent: 8))

@@ -55,6 +55,13 @@ pub type FoodWeb {
     every id, was in old @bodies { @bodies[id].hunger == was.hunger }
   }
 
+  // Only time burns mass, or starves anyone.
+  claim every method except [pass_tick] {
+    every id, was in old @bodies {
+      @bodies[id].burned == was.burned and (@bodies[id].fate == :starved) == (was.fate == :starved)
+    }
+  }
+
   // A bite is the only way to be eaten.
   claim every method except [bite] {
     every id in 0..(old @bodies.size) {
@@ -82,6 +89,11 @@ spec fn can_become(was: Body, now: Body) -> Bool {
 }
 
 spec fn can_eat(body: Body) -> Bool { body.fate == :in_pond and body.stage == :tadpole }
+
+// From 12 seconds without a meal, a hunter needs a unit every second, and a grazer every third.
+spec fn must_burn(body: Body, hunger: Int) -> Bool {
+  can_eat(body) and hunger >= 12 * 30 and hunger % (if body.is_hunter { 30 } else { 90 }) == 0
+}
 
 spec fn are_alike_but_for(id: Int, was: [Body], now: [Body]) -> Bool {
   every other in 0..was.size { other == id or now[other] == was[other] }
@@ -244,6 +256,19 @@ pub fn FoodWeb.start_legs(edit self, id: Size) {
 pub fn FoodWeb.pass_tick(edit self) {
   claim every id, was in old @bodies {
     @bodies[id].hunger == was.hunger + (if can_eat(was) { 1 } else { 0 })
+  }
+
+  claim every id, was in old @bodies {
+    is_due = must_burn(was, was.hunger + 1)
+    @bodies[id].mass == was.mass - (if is_due and was.mass > 0 { 1 } else { 0 })
+      and @bodies[id].fate == (if is_due and was.mass == 0 { :starved } else { was.fate })
+  }
+
+  // This is the harm: time wastes or kills one that has eaten in the last 12 seconds.
+  claim every id, was in old @bodies {
+    if @bodies[id].hunger < 12 * 30 {
+      @bodies[id].mass == was.mass and @bodies[id].fate == was.fate
+    }
   }
 
   for edit body in @bodies { body.pass_tick() }
