@@ -35,9 +35,9 @@ pub type Body {
 }
   claim @mass == @eaten - @burned
   claim if @stage == :egg { @eaten == 0 and @hunger == 0 }
-  claim if @is_hunter { @shrimp_caught >= shrimp_to_hunt }
-  claim if @stage == :legs { @mass >= min_leg_mass } else { @leg_age == 0 }
-  claim if @fate == :left { @stage == :legs and @leg_age >= leg_ticks }
+  claim if @is_hunter { @shrimp_caught >= 5 }
+  claim if @stage == :legs { @mass >= 30 and @leg_age <= 16 * 30 } else { @leg_age == 0 }
+  claim if @fate == :left { @stage == :legs and @leg_age == 16 * 30 }
 
 pub fn Body.new(family: Size, scent: Scent) -> Body {
   claim result.stage == :egg and result.mass == 0 and result.shrimp_caught == 0

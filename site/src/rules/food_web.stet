@@ -31,6 +31,11 @@ pub type FoodWeb {
       and every id in 0..(old @bodies.size) { can_become((old @bodies)[id], @bodies[id]) }
   }
 
+  // Jaws only come when they're asked for.
+  claim every method except [grow_jaws] {
+    every id, was in old @bodies { @bodies[id].is_hunter == was.is_hunter }
+  }
+
   // A body only begins as an egg, and only gains mass at a meal, whose method says exactly how
   // much.
   claim every method except [lay_egg] { @bodies.size == old @bodies.size }
@@ -55,11 +60,22 @@ pub type FoodWeb {
     every id, was in old @bodies { @bodies[id].hunger == was.hunger }
   }
 
-  // Only time burns mass, or starves anyone.
+  // Only time burns mass.
   claim every method except [pass_tick] {
-    every id, was in old @bodies {
-      @bodies[id].burned == was.burned and (@bodies[id].fate == :starved) == (was.fate == :starved)
-    }
+    every id, was in old @bodies { @bodies[id].burned == was.burned }
+  }
+
+  // Legs only begin when they're asked for, and then only grow with time.
+  claim every method except [start_legs] {
+    every id, was in old @bodies { (@bodies[id].stage == :legs) == (was.stage == :legs) }
+  }
+  claim every method except [pass_tick] {
+    every id, was in old @bodies { @bodies[id].leg_age == was.leg_age }
+  }
+
+  // Each of these methods says whose life in the pond it ends.
+  claim every method except [bite, pass_tick, leave, strand] {
+    every id, was in old @bodies { @bodies[id].fate == was.fate }
   }
 
   // A bite is the only way to be eaten.
@@ -243,11 +259,14 @@ pub fn FoodWeb.grow_jaws(edit self, id: Size) {
     @bodies[id].is_hunter == (old @bodies[id].shrimp_caught >= 5)
   }
 
+  claim are_alike_but_for(id, old @bodies, @bodies)
+
   @bodies[id].grow_jaws()
 }
 
 pub fn FoodWeb.start_legs(edit self, id: Size) {
   claim if can_eat(old @bodies[id]) { (@bodies[id].stage == :legs) == (old @bodies[id].mass >= 30) }
+  claim are_alike_but_for(id, old @bodies, @bodies)
 
   @bodies[id].start_legs()
 }
@@ -264,6 +283,11 @@ pub fn FoodWeb.pass_tick(edit self) {
       and @bodies[id].fate == (if is_due and was.mass == 0 { :starved } else { was.fate })
   }
 
+  claim every id, was in old @bodies {
+    is_making_legs = was.fate == :in_pond and was.stage == :legs and was.leg_age < 16 * 30
+    @bodies[id].leg_age == was.leg_age + (if is_making_legs { 1 } else { 0 })
+  }
+
   // This is the harm: time wastes or kills one that has eaten in the last 12 seconds.
   claim every id, was in old @bodies {
     if @bodies[id].hunger < 12 * 30 {
@@ -274,6 +298,18 @@ pub fn FoodWeb.pass_tick(edit self) {
   for edit body in @bodies { body.pass_tick() }
 }
 
-pub fn FoodWeb.leave(edit self, id: Size) { @bodies[id].leave() }
+pub fn FoodWeb.leave(edit self, id: Size) {
+  spec was = old @bodies[id]
+  spec can_leave = was.fate == :in_pond and was.stage == :legs and was.leg_age == 16 * 30
+  claim @bodies[id].fate == (if can_leave { :left } else { was.fate })
+  claim are_alike_but_for(id, old @bodies, @bodies)
 
-pub fn FoodWeb.strand(edit self, id: Size) { @bodies[id].strand() }
+  @bodies[id].leave()
+}
+
+pub fn FoodWeb.strand(edit self, id: Size) {
+  claim if old @bodies[id].fate == :in_pond { @bodies[id].fate == :stranded }
+  claim are_alike_but_for(id, old @bodies, @bodies)
+
+  @bodies[id].strand()
+}
