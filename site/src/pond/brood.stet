@@ -2,6 +2,7 @@
 import random { Rng }
 import shading { Vec2, direction, sqrt }
 import ../rules/food_web { FoodWeb }
+import ../rules/history { is_next_tick, is_same_tick }
 import ../rules/ticks { ticks_per_second }
 import ./algae
 import ./basin { Basin }
@@ -69,6 +70,8 @@ pub fn Brood.step(
   edit splashes: Splashes,
   edit rng: Rng,
 ) {
+  claim is_next_tick(old @web.bodies, @web.bodies)
+
   @web.pass_tick()
   algae.step(edit @web, basin, edit rng)
   if tick % ticks_between_steps == 0 { @swirls.step(basin, @web) }
@@ -98,6 +101,8 @@ fn Brood.live(
   edit splashes: Splashes,
   edit rng: Rng,
 ) {
+  claim is_same_tick(old @web.bodies, @web.bodies)
+
   @tadpoles[id].wait = max(@tadpoles[id].wait - tick_seconds, 0)
   if @web.bodies[id].stage == :egg {
     if @tadpoles[id].wait == 0 { @hatch(id, basin) }

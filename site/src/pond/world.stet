@@ -1,5 +1,6 @@
 // The whole world, which moves on a tick at a time. It knows nothing of the page or the GPU.
 import random { Rng }
+import ../rules/history { has_only_new_eggs, is_later, is_next_tick }
 import ../rules/ticks { ticks_per_second }
 import ./basin { Basin }
 import ./brood { Brood }
@@ -30,6 +31,16 @@ pub type World {
   clutches: List<Clutch>,
   rng: Rng,
 }
+  // Whatever is done to the world, nothing that has happened to a body is undone in its season.
+  claim every pub method {
+    @season > old @season
+      or (@season == old @season and is_later(old @brood.web.bodies, @brood.web.bodies))
+  }
+
+  // Bodies only change as time passes, so the viewer's gestures touch none of them.
+  claim every pub method except [step, run_for] {
+    @season == old @season and @brood.web.bodies == old @brood.web.bodies
+  }
 
 pub fn World.new(seed: Int) -> World {
   var rng = random.new(seed)
@@ -40,12 +51,20 @@ pub fn World.new(seed: Int) -> World {
 }
 
 pub fn World.step(edit self) {
+  claim if @season == old @season {
+    is_next_tick(old @brood.web.bodies, @brood.web.bodies)
+  } else {
+    @season == old @season + 1 and @brood.web.bodies.is_empty()
+  }
+
   @tick += 1
   @weather.step(@is_season_over())
   @rain()
   @hand.step(edit @basin, edit @brood, edit @splashes, edit @rng)
   @basin.step()
   for edit parent in @parents {
+    invariant has_only_new_eggs(old @brood.web.bodies, @brood.web.bodies)
+
     parent.step(@weather.age, edit @brood, edit @splashes, edit @rng)
   }
 
