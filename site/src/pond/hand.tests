@@ -74,7 +74,7 @@ test "rain that floods the tracks wipes them out, and leaves the rest" {
 }
 
 // A place may be well outside the grid, as it is when a drag leaves the window.
-fn any_gesture(edit rng: Rng) -> Gesture {
+pub fn any_gesture(edit rng: Rng) -> Gesture {
   at = chance.near(edit rng, pond_center, if rng.chance(0.2) { 150 } else { 45 })
   match rng.below(4) {
     0 => :press(Tool.all[rng.below(3)], at)

@@ -1,0 +1,189 @@
+// Follows every body from tick to tick of the whole world, and holds it to the brief's three rules.
+// It keeps its own clocks and writes out its own numbers, so that it shares no mistake with rules/.
+import random
+import ../rules/body { Body }
+import ./hand { any_gesture }
+import ./world { World }
+
+const second = 30
+
+// The ticks at which it last ate, and began its legs.
+data Life { fed_at: Int = 0, legs_at: Int = 0 }
+
+// What has been seen to happen, in all seasons.
+data Seen {
+  mouthfuls: Int = 0,
+  shrimp: Int = 0,
+  burns: Int = 0,
+  strangers_eaten: Int = 0,
+  mistaken: Int = 0,
+  eaten_in_hunger: Int = 0,
+  toadlets: Int = 0,
+}
+
+// `before` has the bodies as they were a tick ago.
+type Follower {
+  world: World,
+  tick: Int = 0,
+  before: List<Body> = [],
+  lives: List<Life> = [],
+  seen: Seen = Seen {},
+}
+
+fn Follower.now(self, id: Size) -> Body { @world.brood.web.bodies[id] }
+
+fn Follower.step(edit self) {
+  season = @world.season
+  @world.step()
+  @tick += 1
+  if @world.season != season {
+    expect @before.all(body => body.fate != :in_pond)
+    (@before, @lives) = ([], [])
+  }
+
+  meals = @match_hunters()
+  for id in 0..@before.size { @follow(id, meals.get(id)) }
+  for id in @before.size..@world.brood.web.bodies.size {
+    egg = @now(id)
+    expect egg.stage == :egg and egg.mass == 0
+    expect egg.family == Int(@world.brood.tadpoles[id].family)
+    @lives.push(Life {})
+  }
+
+  @before = @world.brood.web.bodies
+}
+
+// `swallowed` is the mass of the tadpole that it has just eaten, if it has.
+fn Follower.follow(edit self, id: Size, swallowed: Int?) {
+  (was, now) = (copy @before[id], @now(id))
+  expect now.family == was.family and now.scent == was.scent
+  if was.fate != :in_pond {
+    expect now == was
+  } else if was.stage == :egg {
+    expect now.mass == (if now.stage == :egg { 0 } else { 6 })
+    @lives[id].fed_at = @tick
+  } else if was.stage == :tadpole {
+    @follow_growth(id, was, now, swallowed)
+  } else {
+    @follow_legs(id, was, now)
+  }
+}
+
+// ## Mass comes only from food
+
+fn Follower.follow_growth(edit self, id: Size, was: Body, now: Body, swallowed: Int?) {
+  expect (now.fate == :starved) == (@must_burn(id) and was.mass == 0)
+  if @must_burn(id) { @seen.burns += 1 }
+
+  shrimp = now.shrimp_caught - was.shrimp_caught
+  algae = @gain(id) - 2 * shrimp - (swallowed else 0)
+  expect 0 <= shrimp <= 1 and 0 <= algae <= (if was.is_hunter { 0 } else { 1 })
+  if algae > 0 or shrimp > 0 or swallowed is not none { @lives[id].fed_at = @tick }
+  @seen.mouthfuls += algae
+  @seen.shrimp += shrimp
+
+  expect now.is_starving() == @is_starving(id)
+  expect now.is_hunter == was.is_hunter or (now.is_hunter and was.shrimp_caught >= 5)
+  expect now.stage != :egg and now.fate != :left and not now.has_finished_legs()
+  if now.stage == :legs {
+    expect now.mass >= 30
+    @lives[id].legs_at = @tick
+  }
+}
+
+fn Follower.is_starving(self, id: Size) -> Bool { @tick - @lives[id].fed_at >= 12 * second }
+
+fn Follower.must_burn(self, id: Size) -> Bool {
+  interval = if @before[id].is_hunter { second } else { 3 * second }
+  @is_starving(id) and (@tick - @lives[id].fed_at) % interval == 0
+}
+
+// What it must have eaten in this tick, to have the mass that it does.
+fn Follower.gain(self, id: Size) -> Int {
+  @now(id).mass - max(@before[id].mass - (if @must_burn(id) { 1 } else { 0 }), 0)
+}
+
+// ## Legs can't be undone
+
+fn Follower.follow_legs(edit self, id: Size, was: Body, now: Body) {
+  expect now.stage == :legs and now.mass == was.mass and now.fate != :starved
+  is_ready = @tick - @lives[id].legs_at >= 16 * second
+  expect now.has_finished_legs() == is_ready
+  if now.fate == :stranded { expect not is_ready }
+  if now.fate == :left {
+    expect is_ready
+    @seen.toadlets += 1
+  }
+}
+
+// ## A hunter spares the relatives that it recognizes
+
+fn are_known_kin(one: Body, other: Body) -> Bool {
+  one.family == other.family and (one.scent - other.scent).abs() <= 6
+}
+
+// Finds who ate each one that has just been eaten, and returns the mass that each hunter swallowed.
+fn Follower.match_hunters(edit self) -> Map<Size, Int> {
+  var meals = Map<Size, Int>()
+  for id in 0..@before.size {
+    if @before[id].fate == :eaten or @now(id).fate != :eaten { continue }
+    hunter = @hunter_of(id, meals) else panic("no hunter ate {id} in tick {@tick}")
+    (biter, prey) = (@now(hunter), @now(id))
+    meals[hunter] = prey.mass
+    expect prey.mass * 3 <= (biter.mass - prey.mass) * 2
+    if are_known_kin(biter, prey) {
+      expect @is_starving(hunter)
+      @seen.eaten_in_hunger += 1
+    } else if biter.family == prey.family {
+      @seen.mistaken += 1
+    } else {
+      @seen.strangers_eaten += 1
+    }
+  }
+
+  meals
+}
+
+// The nearest hunter within reach that has just eaten something of this one's mass, and not a
+// shrimp.
+fn Follower.hunter_of(self, prey: Size, taken: Map<Size, Int>) -> Size? {
+  tadpoles = @world.brood.tadpoles
+  var found: Size? = none, least: F32 = 3
+  for id, was in @before {
+    now = @now(id)
+    has_bitten = now.is_hunter
+      and was.is_growing()
+      and now.hunger == 0
+      and now.shrimp_caught == was.shrimp_caught
+    distance = (tadpoles[id].at - tadpoles[prey].at).length()
+    if has_bitten and @gain(id) == @now(prey).mass and not taken.has(id) and distance < least {
+      (found, least) = (id, distance)
+    }
+  }
+
+  found
+}
+
+// The viewer uses the tools at random for the first two minutes, and then lets the pond dry.
+test "every body keeps the three rules in every tick, whatever the viewer does" {
+  set_time_limit(5m)
+  seed = each(1, 2, 3)
+  var follower = Follower { world: World.new(seed) }, rng = random.new(seed)
+  while follower.world.season == 1 {
+    if follower.tick < 120 * second and rng.chance(0.04) {
+      follower.world.follow(any_gesture(edit rng))
+    }
+
+    if follower.tick == 120 * second { follower.world.follow(:release) }
+    follower.step()
+    expect follower.tick < 400 * second
+  }
+
+  // A pond where nothing happened would keep the rules too.
+  seen = follower.seen
+  expect seen.mouthfuls > 0 and seen.shrimp > 0 and seen.burns > 0 and seen.toadlets > 0
+  expect seen.strangers_eaten > 0 and seen.mistaken > 0 and seen.eaten_in_hunger > 0
+
+  for _ in 0..30 * second { follower.step() }
+  expect follower.seen.mouthfuls > seen.mouthfuls
+}
