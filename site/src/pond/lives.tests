@@ -1,8 +1,12 @@
 // Follows every body from tick to tick of the whole world, and holds it to the brief's three rules.
 // It keeps its own clocks and writes out its own numbers, so that it shares no mistake with rules/.
 import random
+import shading { Vec2 }
 import ../rules/body { Body }
 import ./hand { any_gesture }
+import ./hunting { KinTally }
+import ./splashes { Kind }
+import ./toadlets { Print }
 import ./world { World }
 
 const second = 30
@@ -10,22 +14,22 @@ const second = 30
 // The ticks at which it last ate, and began its legs.
 data Life { fed_at: Int = 0, legs_at: Int = 0 }
 
-// What has been seen to happen, in all seasons.
+// What has been seen to happen in this season.
 data Seen {
   mouthfuls: Int = 0,
   shrimp: Int = 0,
   burns: Int = 0,
   strangers_eaten: Int = 0,
-  mistaken: Int = 0,
-  eaten_in_hunger: Int = 0,
+  kin: KinTally = KinTally {},
   toadlets: Int = 0,
 }
 
-// `before` has the bodies as they were a tick ago.
+// `before` has the bodies as they were a tick ago, and `prints` the tracks.
 type Follower {
   world: World,
   tick: Int = 0,
   before: List<Body> = [],
+  prints: List<Print> = [],
   lives: List<Life> = [],
   seen: Seen = Seen {},
 }
@@ -38,7 +42,7 @@ fn Follower.step(edit self) {
   @tick += 1
   if @world.season != season {
     expect @before.all(body => body.fate != :in_pond)
-    (@before, @lives) = ([], [])
+    (@before, @lives, @prints, @seen) = ([], [], [], Seen {})
   }
 
   meals = @match_hunters()
@@ -50,7 +54,9 @@ fn Follower.step(edit self) {
     @lives.push(Life {})
   }
 
-  @before = @world.brood.web.bodies
+  @check_signs()
+  @check_tracks()
+  (@before, @prints) = (@world.brood.web.bodies, @world.brood.toadlets.prints)
 }
 
 // `swallowed` is the mass of the tadpole that it has just eaten, if it has.
@@ -111,7 +117,7 @@ fn Follower.follow_legs(edit self, id: Size, was: Body, now: Body) {
   expect now.has_finished_legs() == is_ready
   if now.fate == :stranded { expect not is_ready }
   if now.fate == :left {
-    expect is_ready
+    expect is_ready and @world.brood.toadlets.prints.any(print => print.id == id)
     @seen.toadlets += 1
   }
 }
@@ -133,9 +139,9 @@ fn Follower.match_hunters(edit self) -> Map<Size, Int> {
     expect prey.mass * 3 <= (biter.mass - prey.mass) * 2
     if are_known_kin(biter, prey) {
       expect @is_starving(hunter)
-      @seen.eaten_in_hunger += 1
+      @seen.kin.eaten_in_hunger += 1
     } else if biter.family == prey.family {
-      @seen.mistaken += 1
+      @seen.kin.mistaken += 1
     } else {
       @seen.strangers_eaten += 1
     }
@@ -164,26 +170,80 @@ fn Follower.hunter_of(self, prey: Size, taken: Map<Size, Int>) -> Size? {
   found
 }
 
+// ## What the viewer is shown
+
+// The signs and the panel's counts tell of all that has just happened, and of nothing else.
+fn Follower.check_signs(edit self) {
+  (tadpoles, hearts) = (@world.brood.tadpoles, @new_signs(:spared))
+  var eaten = List<Size>(), new_hunters = List<Size>(), letting_go = List<Size>()
+  for id, was in @before {
+    if @now(id).fate == :eaten and was.fate != :eaten { eaten.push(id) }
+    if @now(id).is_hunter and not was.is_hunter { new_hunters.push(id) }
+    if was.is_growing() and tadpoles[id].intent == :letting_go and tadpoles[id].wait == 2 {
+      letting_go.push(id)
+    }
+  }
+
+  @expect_signs_at(eaten, :swallowed)
+  @expect_signs_at(new_hunters, :new_hunter)
+  expect hearts.size == letting_go.size
+  for k, id in letting_go {
+    expect not @is_starving(id) and @is_near(id, hearts[k], 3)
+    expect any other in 0..@before.size {
+      other != id and are_known_kin(@now(id), @now(other)) and @is_near(other, hearts[k], 0.5)
+    }
+  }
+
+  @seen.kin.spared += hearts.size
+  expect @world.brood.kin == @seen.kin
+}
+
+fn Follower.new_signs(self, kind: Kind) -> List<Vec2> {
+  @world.splashes.all.filter(sign => sign.kind == kind and sign.age < 0.05).map(sign => sign.at)
+}
+
+fn Follower.expect_signs_at(self, ids: [Size], kind: Kind) {
+  signs = @new_signs(kind)
+  expect signs.size == ids.size and ids.all(id => signs.any(at => @is_near(id, at, 0.5)))
+}
+
+fn Follower.is_near(self, id: Size, at: Vec2, radius: F32) -> Bool {
+  (@world.brood.tadpoles[id].at - at).length() < radius
+}
+
+// Prints keep their order, and one only goes when it's under 20 mm of water.
+fn Follower.check_tracks(self) {
+  var kept = 0
+  for print in @prints {
+    if @world.brood.toadlets.prints.get(kept) == print {
+      kept += 1
+    } else {
+      expect @world.basin.depth_at(print.at) >= 20
+    }
+  }
+}
+
 // The viewer uses the tools at random for the first two minutes, and then lets the pond dry.
 test "every body keeps the three rules in every tick, whatever the viewer does" {
   set_time_limit(5m)
   seed = each(1, 2, 3)
-  var follower = Follower { world: World.new(seed) }, rng = random.new(seed)
+  var follower = Follower { world: World.new(seed) }, rng = random.new(seed), seen = Seen {}
   while follower.world.season == 1 {
     if follower.tick < 120 * second and rng.chance(0.04) {
       follower.world.follow(any_gesture(edit rng))
     }
 
     if follower.tick == 120 * second { follower.world.follow(:release) }
+    seen = follower.seen
     follower.step()
     expect follower.tick < 400 * second
   }
 
   // A pond where nothing happened would keep the rules too.
-  seen = follower.seen
   expect seen.mouthfuls > 0 and seen.shrimp > 0 and seen.burns > 0 and seen.toadlets > 0
-  expect seen.strangers_eaten > 0 and seen.mistaken > 0 and seen.eaten_in_hunger > 0
+  expect seen.strangers_eaten > 0 and seen.kin.mistaken > 0
+  expect seen.kin.spared > 0 and seen.kin.eaten_in_hunger > 0
 
   for _ in 0..30 * second { follower.step() }
-  expect follower.seen.mouthfuls > seen.mouthfuls
+  expect follower.seen.mouthfuls > 0
 }
