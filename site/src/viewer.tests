@@ -87,3 +87,12 @@ pub fn is_foam(color: TestColor) -> Bool { color.r > 100 and color.b > 200 }
 
 // The dead lie so thickly that they're darker than any track.
 pub fn is_remains(color: TestColor) -> Bool { is_earth(color) and color.g < 125 }
+
+pub fn is_pale(color: TestColor) -> Bool { color.r > 235 and color.g > 205 and color.b > 205 }
+
+pub fn is_gold(color: TestColor) -> Bool { color.r > 235 and 145 < color.g < 190 and color.b < 40 }
+
+// It's darker than a shrimp, and has none of a hunter's yellow.
+pub fn is_blood(color: TestColor) -> Bool {
+  color.r < 190 and color.r > color.g + 40 and color.g < color.b + 25
+}
