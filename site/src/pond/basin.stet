@@ -29,6 +29,10 @@ pub data Ground {
 
 // `undug` is the ground as it was at first.
 pub type Basin { pub readonly ground: List<Ground>, pub readonly water: Water, undug: List<Ground> }
+  // Only rain brings water and only drying takes it, so flowing and digging can't change how much
+  // stands.
+  claim every method except [rain_on] { @water.fallen == old @water.fallen }
+  claim every method except [step, dry] { @water.dried == old @water.dried }
 
 pub fn Basin.new() -> Basin {
   ground = List.filled_by(cell_count, cell => {

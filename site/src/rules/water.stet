@@ -10,10 +10,15 @@ pub type Water {
   claim every method except [rain_on] { @fallen == old @fallen }
   claim every method except [dry] { @dried == old @dried }
 
+spec fn are_alike_but_for(cells: [Size], was: [Size], now: [Size]) -> Bool {
+  now.size == was.size and every cell in 0..was.size { cells.has(cell) or now[cell] == was[cell] }
+}
+
 pub fn Water.new(cell_count: Size) -> Water { Water { depths: List.filled(cell_count, 0) } }
 
 pub fn Water.rain_on(edit self, cell: Size, amount: Size) {
   claim @depths[cell] == old @depths[cell] + amount and @fallen == old @fallen + amount
+  claim are_alike_but_for([cell], old @depths, @depths)
 
   @depths[cell] += amount
   @fallen += amount
@@ -21,6 +26,7 @@ pub fn Water.rain_on(edit self, cell: Size, amount: Size) {
 
 pub fn Water.dry(edit self, cell: Size, amount: Size) {
   claim @depths[cell] == max(old @depths[cell] - amount, 0)
+  claim are_alike_but_for([cell], old @depths, @depths)
 
   taken = min(amount, @depths[cell])
   @depths[cell] -= taken
@@ -31,6 +37,7 @@ pub fn Water.dry(edit self, cell: Size, amount: Size) {
 pub fn Water.pour(edit self, from: Size, to: Size, amount: Size) -> Size {
   claim result == min(amount, old @depths[from])
   claim from == to or @depths[to] == old @depths[to] + result
+  claim are_alike_but_for([from, to], old @depths, @depths)
 
   moved = min(amount, @depths[from])
   @depths[from] -= moved
