@@ -15,7 +15,14 @@ pub type Census {
 
 pub fn Census.new(bodies: [Body]) -> Census {
   claim result.total() == bodies.size
+  claim result.eggs == bodies.count(body => body.fate == :in_pond and body.stage == :egg)
+  claim result.grazers == bodies.count(body => is_tadpole(body) and not body.is_hunter)
+  claim result.hunters == bodies.count(body => is_tadpole(body) and body.is_hunter)
+  claim result.with_legs == bodies.count(body => body.fate == :in_pond and body.stage == :legs)
   claim result.toadlets == bodies.count(body => body.fate == :left)
+  claim result.eaten == bodies.count(body => body.fate == :eaten)
+  claim result.stranded == bodies.count(body => body.fate == :stranded)
+  claim result.starved == bodies.count(body => body.fate == :starved)
 
   var census = Census {}
   for body in bodies {
@@ -33,6 +40,8 @@ pub fn Census.new(bodies: [Body]) -> Census {
 
   census
 }
+
+spec fn is_tadpole(body: Body) -> Bool { body.fate == :in_pond and body.stage == :tadpole }
 
 pub fn Census.total(self) -> Int {
   @eggs + @grazers + @hunters + @with_legs + @toadlets + @eaten + @stranded + @starved
