@@ -40,6 +40,9 @@ const golden_angle: F32 = 2.4
 
 // `number` counts the eggs of one clutch.
 pub fn Brood.lay_egg(edit self, family: Family, genes: Genes, number: Size, edit rng: Rng) {
+  // The family that the viewer sees is the one that a hunter tastes.
+  claim @tadpoles.last()?.family == family and @web.bodies.last()?.family == Int(family)
+
   place = family.nest() + direction(F32(number) * golden_angle) * sqrt(F32(number)) * 0.36
   @web.lay_egg(Int(family), rng.below(10))
   @tadpoles.push(Tadpole {
