@@ -21,30 +21,52 @@ minutes, and the next storm wakes the survivors, who pass on their daring and th
 ## The rules that it keeps
 
 These are **proved** of the whole numbers in site/src/rules, which other code can only change through
-their own methods.
+their own methods. A second is 30 of the world's ticks.
 
 - **Mass comes only from food.** An egg has no mass. A body gains 6 units from its yolk, 1 from a
   mouthful of algae, 2 from a shrimp, and a swallowed tadpole's whole mass, and gains in no other
   way. Every unit that enters a season's pond is still food, has spoiled, has been burned by a
   starving tadpole, or is in a body.
-- **Legs need a mass of 30, and can't be undone.** From then on the mass never changes. Nobody leaves
-  the pond until its legs are finished, and nobody that has left or died comes back.
+- **A tadpole is starving after 12 seconds without a meal.** Every meal ends its hunger, and nothing
+  else does. Only while it's starving does it burn mass: a unit each second for a hunter, and each
+  third second for a grazer. It starves to death when a unit is due and it has none.
+- **Legs need a mass of 30, take 16 seconds, and can't be undone.** From their start the mass never
+  changes. Nobody leaves the pond until its legs are finished, and nobody that has left or died
+  comes back.
 - **A hunter spares the relatives that it recognizes, unless it's starving.** It recognizes one of
-  its own family whose scent is close to its own, and is starving after 12 seconds without a meal.
-  It swallows any other tadpole that it bites, up to two thirds of its own mass. A bite is the only way to
-  be eaten, and hurts no bystander.
+  its own family whose scent is close to its own. It swallows any other tadpole that it bites, up
+  to two thirds of its own mass. A bite is the only way to be eaten, and hurts no bystander.
 - **Jaws take five shrimp,** and are for life.
-- **Water is neither made nor lost as it flows.** All that has fallen is standing, or has dried.
+- **Water is neither made nor lost as it flows,** or by digging. All that has fallen is standing, or
+  has dried.
 
-It's also proved that the census behind the page's counts adds up to the number of eggs laid.
+These are **proved** of the running world, so they hold whatever the animals and the tools do.
+rules/history.stet has their exact wording.
 
-The rest is **only tested:** who tries to eat, bite or grow legs and when, that the rules are told of
-each second that passes, how the water flows, how a tadpole senses it, heredity, and the tools. So
-is the rule that every toadlet leaves a track, which lasts until it's flooded or the next storm
-comes. Nothing is proved about the picture. site/src/app.tests opens the page on a software GPU,
-looks for the water, rain, cacti, toads, eggs, algae, grazers, hunters, shrimp, legs, toadlets,
-tracks, the stranded and channels, and reads the panels. It doesn't look for the lightning, or the
-rings and hearts that mark an event. The page hasn't been tried on a real GPU.
+- Within a season, nothing that has happened to a body is undone, and a viewer's gesture changes no
+  body. A new season starts with none.
+- Each step of the world moves hunger and growing legs on by exactly one tick, unless a meal ends the
+  hunger. It burns at most one unit of a body, and none unless that body is starving.
+- Whenever a tadpole is eaten, some hunter has eaten at least its mass in that tick, and either
+  didn't recognize it or was starving.
+
+It's also proved that each count in the census is right, and that they add up to the number of eggs
+laid.
+
+The proofs stop at `World` and the census. The rest is **only tested:**
+
+- **In every tick of three whole seasons,** with the tools used at random, pond/lives.tests follows
+  each body by its own clock, and holds it to the rules about mass, legs, kin and jaws. It also
+  checks that a hunter is beside what it eats, that a season only ends once the pond is empty, that
+  each heart, gold ring, red cloud and count of kin matches an event, and that every toadlet leaves
+  a track, which lasts until it's flooded or the next storm comes.
+- **By examples:** who tries to eat, bite or grow legs and when, how the water flows, how a tadpole
+  senses it, heredity, the tools, and that the page steps the world at the right speed.
+- **The picture,** about which nothing is proved. site/src/app.tests opens the page on a software
+  GPU, and looks for the water, rain, lightning, cacti, toads, eggs, algae, grazers, hunters, shrimp,
+  legs, toadlets, tracks, the stranded and channels, for the heart, the gold ring and the red cloud,
+  and for the dashes around the one that's followed. It also reads the panels. Of the ripples, it
+  only looks for the rain's. The page hasn't been tried on a real GPU.
 
     stet prove --thorough
     stet test --thorough --scripts
@@ -54,6 +76,7 @@ rings and hearts that mark an event. The page hasn't been tried on a real GPU.
 - A yolk counts as food, so a hatchling's first 6 units are eaten too.
 - Recognition can fail. About one relative in eight smells too different, and may be eaten by mistake.
 - A starving tadpole burns its own mass. One that's growing legs neither eats nor burns.
+- Swallowing a tadpole that has wasted away to no mass still counts as a meal.
 - No family dies out. If it has no toadlets, its old pair comes back with a smaller clutch.
 
 ## The code
@@ -62,7 +85,7 @@ It's all in site/src. Start with pond/world.stet, and then pond/mind.stet.
 
 | | |
 |-|-|
-| rules/ | bodies, food and water, in whole numbers, with their claims |
+| rules/ | bodies, food and water, in whole numbers, with their claims and the words for the world's |
 | pond/ | the weather, the ground and the animals, which run on the CPU at 30 ticks a second |
 | draw/ | the shaders. There are no images, and scene.stet lists the layers |
 | page/ | the tools, the camera, the panels and the notebook |
