@@ -78,3 +78,13 @@ test "a tadpole with legs has stopped eating" {
   expect not web.catch_shrimp(id)
   expect web.bodies[id].mass == 30 and web.shrimp == 1
 }
+
+test "a tadpole that has wasted away to nothing can't end a hunter's hunger" {
+  var web = FoodWeb.new(1)
+  hunter = add_tadpole(edit web, 0, 0, shrimp: 12)
+  wasted = add_tadpole(edit web, 1, 0)
+  for _ in 0..27 * 30 { web.pass_tick() }
+  expect web.bodies[wasted].mass == 0 and web.bodies[wasted].is_swimming()
+  _ = web.bite(hunter, wasted)
+  expect web.bodies[hunter].is_starving()
+}
