@@ -84,7 +84,7 @@ fn Follower.follow_growth(edit self, id: Size, was: Body, now: Body, swallowed: 
   shrimp = now.shrimp_caught - was.shrimp_caught
   algae = @gain(id) - 2 * shrimp - (swallowed else 0)
   expect 0 <= shrimp <= 1 and 0 <= algae <= (if was.is_hunter { 0 } else { 1 })
-  if algae > 0 or shrimp > 0 or swallowed is not none { @lives[id].fed_at = @tick }
+  if @gain(id) > 0 { @lives[id].fed_at = @tick }
   @seen.mouthfuls += algae
   @seen.shrimp += shrimp
 

@@ -109,9 +109,7 @@ test "legs take 16 seconds, and starving takes 12 from the last meal, to the tic
     world.step()
     for id, was in before {
       now = world.brood.web.bodies[id]
-
-      // A tadpole that has wasted away adds no mass to its hunter, but is still a meal.
-      if now.eaten > was.eaten or (was.is_hunter and now.hunger == 0) { fed_at[id] = tick }
+      if now.eaten > was.eaten { fed_at[id] = tick }
       if now.stage == :legs and was.stage != :legs { legs_at[id] = tick }
       if now.is_starving() and not was.is_starving() { fasts.add(tick - fed_at[id]) }
       if now.has_finished_legs() and not was.has_finished_legs() {

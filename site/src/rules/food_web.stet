@@ -56,6 +56,11 @@ pub type FoodWeb {
       if @bodies[id].mass > was.mass { @bodies[id].hunger == 0 }
     }
   }
+  claim every method {
+    every id, was in old @bodies {
+      if @bodies[id].hunger < was.hunger { @bodies[id].mass > was.mass }
+    }
+  }
   claim every method except [pass_tick, graze, catch_shrimp, bite] {
     every id, was in old @bodies { @bodies[id].hunger == was.hunger }
   }

@@ -41,15 +41,13 @@ spec fn undoes_nothing(was: Body, now: Body) -> Bool {
     and now.scent == was.scent
 }
 
-// Its legs and its hunger have moved on by exactly `ticks`, unless a meal has ended its hunger. A
-// hunter's meal may have wasted away to no mass at all.
+// Its legs and its hunger have moved on by exactly `ticks`, unless a meal has ended its hunger.
 spec fn has_aged(was: Body, now: Body, ticks: Int) -> Bool {
   is_making_legs = was.fate == :in_pond and was.stage == :legs and was.leg_age < 16 * 30
   hunger = hunger_after(was, ticks)
   undoes_nothing(was, now)
     and now.leg_age == was.leg_age + (if is_making_legs { ticks } else { 0 })
-    and (now.hunger == (if now.eaten > was.eaten { 0 } else { hunger })
-      or (now.is_hunter and now.hunger == 0))
+    and now.hunger == (if now.eaten > was.eaten { 0 } else { hunger })
     and now.burned <= was.burned + (if hunger >= 12 * 30 { ticks } else { 0 })
 }
 
