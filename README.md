@@ -27,15 +27,16 @@ their own methods. A second is 30 of the world's ticks.
   mouthful of algae, 2 from a shrimp, and a swallowed tadpole's whole mass, and gains in no other
   way. Every unit that enters a season's pond is still food, has spoiled, has been burned by a
   starving tadpole, or is in a body.
-- **A tadpole is starving after 12 seconds without a meal.** Every meal ends its hunger, and nothing
-  else does. Only while it's starving does it burn mass: a unit each second for a hunter, and each
-  third second for a grazer. It starves to death when a unit is due and it has none.
+- **A tadpole is starving after 12 seconds without a meal.** Its hunger ends when it gains mass, and
+  at no other time. Only while it's starving does it burn mass: a unit each second for a hunter, and
+  each third second for a grazer. It starves to death when a unit is due and it has none.
 - **Legs need a mass of 30, take 16 seconds, and can't be undone.** From their start the mass never
   changes. Nobody leaves the pond until its legs are finished, and nobody that has left or died
   comes back.
 - **A hunter spares the relatives that it recognizes, unless it's starving.** It recognizes one of
-  its own family whose scent is close to its own. It swallows any other tadpole that it bites, up
-  to two thirds of its own mass. A bite is the only way to be eaten, and hurts no bystander.
+  its own family whose scent is close to its own. It swallows any other tadpole that it bites, from
+  one unit up to two thirds of its own mass. A bite is the only way to be eaten, and hurts no
+  bystander.
 - **Jaws take five shrimp,** and are for life.
 - **Water is neither made nor lost as it flows,** or by digging. All that has fallen is standing, or
   has dried.
@@ -76,7 +77,7 @@ The proofs stop at `World` and the census. The rest is **only tested:**
 - A yolk counts as food, so a hatchling's first 6 units are eaten too.
 - Recognition can fail. About one relative in eight smells too different, and may be eaten by mistake.
 - A starving tadpole burns its own mass. One that's growing legs neither eats nor burns.
-- Swallowing a tadpole that has wasted away to no mass still counts as a meal.
+- A tadpole that has wasted away to no mass isn't food, and hunters leave it alone.
 - No family dies out. If it has no toadlets, its old pair comes back with a smaller clutch.
 
 ## The code

@@ -59,9 +59,10 @@ pub fn Body.recognizes(self, other: Body) -> Bool {
   @family == other.family and (@scent - other.scent).abs() <= scent_tolerance
 }
 
-// A hunter's jaws fit around anything up to two thirds of its own mass.
+// A hunter's jaws fit around anything up to two thirds of its own mass. One that has wasted away to
+// nothing isn't food.
 pub fn Body.can_swallow(self, prey: Body) -> Bool {
-  @is_hunter and @is_growing() and prey.is_swimming() and prey.mass * 3 <= @mass * 2
+  @is_hunter and @is_growing() and prey.is_swimming() and 0 < prey.mass * 3 <= @mass * 2
 }
 
 // A hatchling's first meal is its yolk.
@@ -72,7 +73,7 @@ pub fn Body.hatch(edit self) {
 }
 
 pub fn Body.eat(edit self, units: Size) {
-  require @is_growing()
+  require @is_growing() and units > 0
 
   @mass += units
   @eaten += units

@@ -213,7 +213,7 @@ pub fn FoodWeb.bite(edit self, hunter: Size, prey: Size) -> Bite {
     and can_eat(biter)
     and bitten.fate == :in_pond
     and bitten.stage != :egg
-    and bitten.mass * 3 <= biter.mass * 2
+    and 0 < bitten.mass * 3 <= biter.mass * 2
 
   claim (result == :missed) == (hunter == prey or not fits)
   claim if result != :missed {
