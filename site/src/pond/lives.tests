@@ -24,12 +24,14 @@ data Seen {
   toadlets: Int = 0,
 }
 
-// `before` has the bodies as they were a tick ago, and `prints` the tracks.
+// `before` has the bodies as they were a tick ago, `prints` the tracks, and `let_go` the hunters
+// that had just spared someone.
 type Follower {
   world: World,
   tick: Int = 0,
   before: List<Body> = [],
   prints: List<Print> = [],
+  let_go: List<Size> = [],
   lives: List<Life> = [],
   seen: Seen = Seen {},
 }
@@ -179,9 +181,10 @@ fn Follower.check_signs(edit self) {
   for id, was in @before {
     if @now(id).fate == :eaten and was.fate != :eaten { eaten.push(id) }
     if @now(id).is_hunter and not was.is_hunter { new_hunters.push(id) }
-    if was.is_growing() and tadpoles[id].intent == :letting_go and tadpoles[id].wait == 2 {
-      letting_go.push(id)
-    }
+
+    // The `wait` of one that dies in the next tick never runs down.
+    has_let_go = was.is_growing() and tadpoles[id].intent == :letting_go and tadpoles[id].wait == 2
+    if has_let_go and not @let_go.has(id) { letting_go.push(id) }
   }
 
   @expect_signs_at(eaten, :swallowed)
@@ -194,6 +197,7 @@ fn Follower.check_signs(edit self) {
     }
   }
 
+  @let_go = letting_go
   @seen.kin.spared += hearts.size
   expect @world.brood.kin == @seen.kin
 }
