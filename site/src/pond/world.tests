@@ -71,6 +71,14 @@ test "as the pond dries, toadlets of many sizes leave it, and the mud keeps the 
   }
 }
 
+test "every toadlet digs in where the camera can follow it" {
+  set_time_limit(2m)
+  var world = World.new(1)
+  run_to_evening(edit world)
+  places = world.brood.toadlets.all.map(toadlet => toadlet.toad.at)
+  expect places.count(at => not (0 < at.x < 128 and 0 < at.y < 80)) == 0
+}
+
 test "the next storm wakes a new generation" {
   set_time_limit(2m)
   var world = World.new(2)
