@@ -26,13 +26,16 @@ fn Meeting.new(prey_family: Family) -> Meeting {
     })
   }
 
-  for _ in 0..12 {
-    brood.web.add_shrimp()
-    _ = brood.web.catch_shrimp(0)
-  }
-
+  feed(edit brood, 0, shrimp: 12)
   brood.web.grow_jaws(0)
   Meeting { brood, basin: world.basin, rng }
+}
+
+fn feed(edit brood: Brood, id: Size, shrimp: Int = 1) {
+  for _ in 0..shrimp {
+    brood.web.add_shrimp()
+    expect brood.web.catch_shrimp(id)
+  }
 }
 
 // No shrimp hatch, since for them the storm has only just broken.
@@ -56,4 +59,14 @@ test "a hunter among its relatives lets them go, until it's starving" {
   expect meeting.eaten() == 0 and meeting.brood.kin.spared > 0
   meeting.run_for(9)
   expect meeting.eaten() == meeting.brood.kin.eaten_in_hunger == 1
+}
+
+test "a hunter that has swallowed a big tadpole gets to hunt again before it's starving" {
+  var meeting = Meeting.new(:amber)
+  feed(edit meeting.brood, 0, shrimp: 35)
+  feed(edit meeting.brood, 1, shrimp: 29)
+  bite(edit meeting.brood, 0, 1, edit meeting.splashes)
+  expect meeting.brood.web.bodies[0].mass == 100 + 64
+  meeting.run_for(11)
+  expect meeting.brood.tadpoles[0].intent != :digesting or meeting.eaten() > 1
 }
