@@ -69,12 +69,16 @@ fn bite(edit brood: Brood, id: Size, prey: Size, edit splashes: Splashes) {
     }
     :swallowed => {
       if is_known { brood.kin.eaten_in_hunger += 1 } else if is_kin { brood.kin.mistaken += 1 }
-      brood.tadpoles[id].head_for(
-        :digesting,
-        onward,
-        seconds: 3 + F32(brood.web.bodies[prey].mass) * 0.17,
-      )
+      rest = seconds_to_digest(brood.web.bodies[prey].mass)
+      brood.tadpoles[id].head_for(:digesting, onward, seconds: rest)
       splashes.add(:swallowed, prey_at, 3)
     }
   }
+}
+
+fn seconds_to_digest(mass: Size) -> F32 {
+  // No meal is so big that the hunter is starving, and ready to eat its kin, before it hunts again.
+  claim result < 11
+
+  3 + F32(mass) * 0.17
 }

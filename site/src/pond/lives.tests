@@ -91,6 +91,8 @@ fn Follower.follow_growth(edit self, id: Size, was: Body, now: Body, swallowed: 
   @seen.shrimp += shrimp
 
   expect now.is_starving() == @is_starving(id)
+  tadpole = @world.brood.tadpoles[id]
+  if tadpole.intent == :digesting and tadpole.wait > 0 { expect not @is_starving(id) }
   expect now.is_hunter == was.is_hunter or (now.is_hunter and was.shrimp_caught >= 5)
   expect now.stage != :egg and now.fate != :left and not now.has_finished_legs()
   if now.stage == :legs {
