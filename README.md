@@ -77,6 +77,8 @@ The proofs stop at `World` and the census. The rest is **only tested:**
 - A yolk counts as food, so a hatchling's first 6 units are eaten too.
 - Recognition can fail. About one relative in eight smells too different, and may be eaten by mistake.
 - A starving tadpole burns its own mass. One that's growing legs neither eats nor burns.
+- A hunter rests after it swallows a tadpole, for longer after a big one, but for 10 seconds at most.
+  So it's never starving while it digests.
 - A tadpole that has wasted away to no mass isn't food, and hunters leave it alone.
 - No family dies out. If it has no toadlets, its old pair comes back with a smaller clutch.
 

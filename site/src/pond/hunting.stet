@@ -1,5 +1,6 @@
 // What a hunter does. It can't tell a relative by sight, and only finds out when it bites.
 import random { Rng }
+import ../rules/body { starving_seconds }
 import ./basin { Basin }
 import ./brood { Brood }
 import ./splashes { Splashes }
@@ -80,5 +81,5 @@ fn seconds_to_digest(mass: Size) -> F32 {
   // No meal is so big that the hunter is starving, and ready to eat its kin, before it hunts again.
   claim result < 11
 
-  3 + F32(mass) * 0.17
+  min(3 + F32(mass) * 0.17, F32(starving_seconds - 2))
 }
