@@ -34,3 +34,20 @@ test "a tap on a track finds the toadlet that made it, and a tap on bare sand fi
   expect find(:near(print.at), brood) == print.id
   expect find(:near(vec2(-10, -10)), brood) is none
 }
+
+test "in the last small pools, nobody that's growing legs is said to be feeding" {
+  set_time_limit(2m)
+  var world = World.new(1), sayings = Set<Text>()
+  world.run_for(120)
+  for _ in 0..40 {
+    world.run_for(1)
+    for id, body in world.brood.web.bodies {
+      if body.is_swimming() and body.leg_age > 60 { sayings.add(Portrait(id, world.brood).doing) }
+    }
+  }
+
+  expect sayings.has("It has stopped eating.")
+  for saying in sayings {
+    expect saying.cut(' ').0 is not "Grazing" | "Swirling" | "Chasing" | "Hunting." | "Starving."
+  }
+}
