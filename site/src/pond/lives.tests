@@ -56,6 +56,7 @@ fn Follower.step(edit self) {
     @lives.push(Life {})
   }
 
+  @check_intents()
   @check_signs()
   @check_tracks()
   (@before, @prints) = (@world.brood.web.bodies, @world.brood.toadlets.prints)
@@ -91,8 +92,6 @@ fn Follower.follow_growth(edit self, id: Size, was: Body, now: Body, swallowed: 
   @seen.shrimp += shrimp
 
   expect now.is_starving() == @is_starving(id)
-  tadpole = @world.brood.tadpoles[id]
-  if tadpole.intent == :digesting and tadpole.wait > 0 { expect not @is_starving(id) }
   expect now.is_hunter == was.is_hunter or (now.is_hunter and was.shrimp_caught >= 5)
   expect now.stage != :egg and now.fate != :left and not now.has_finished_legs()
   if now.stage == :legs {
@@ -175,6 +174,28 @@ fn Follower.hunter_of(self, prey: Size, taken: Map<Size, Int>) -> Size? {
 }
 
 // ## What the viewer is shown
+
+// What each is doing, which its card tells, is something that its body could be doing. A roaming
+// hunter finishes its second of roaming before it gives in to its legs.
+fn Follower.check_intents(self) {
+  for id, tadpole in @world.brood.tadpoles {
+    body = @now(id)
+    if not body.is_swimming() { continue }
+    is_hunting = body.is_growing() and body.is_hunter
+    expect match tadpole.intent {
+      :grazing | :swirling => body.is_growing() and not body.is_hunter
+      :chasing_shrimp => body.is_growing()
+      :roaming => body.is_hunter and body.leg_age < 2 * second
+      :hunting => is_hunting
+      :desperate => is_hunting and @is_starving(id)
+      :digesting => body.is_hunter and not body.is_starving()
+      :letting_go => body.is_hunter
+      :fleeing => true
+      :growing_legs => body.stage == :legs
+      :leaving => body.has_finished_legs()
+    }
+  }
+}
 
 // The signs and the panel's counts tell of all that has just happened, and of nothing else.
 fn Follower.check_signs(edit self) {

@@ -47,6 +47,8 @@ pub fn Tadpole.head_for(edit self, intent: Intent, goal: Vec2, seconds: F32 = 0)
 }
 
 pub fn Tadpole.wander(edit self, intent: Intent, basin: Basin, edit rng: Rng) {
+  claim @intent == intent
+
   goal = chance.near(edit rng, @at + @velocity * 2, 9)
   if basin.is_wet(goal) { @head_for(intent, goal, seconds: 1) }
 }
