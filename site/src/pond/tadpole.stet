@@ -46,11 +46,12 @@ pub fn Tadpole.head_for(edit self, intent: Intent, goal: Vec2, seconds: F32 = 0)
   (@intent, @goal, @wait) = (intent, goal, seconds)
 }
 
+// If the place that it picks is dry, it holds its course, and picks again when it next thinks.
 pub fn Tadpole.wander(edit self, intent: Intent, basin: Basin, edit rng: Rng) {
   claim @intent == intent
 
   goal = chance.near(edit rng, @at + @velocity * 2, 9)
-  if basin.is_wet(goal) { @head_for(intent, goal, seconds: 1) }
+  if basin.is_wet(goal) { @head_for(intent, goal, seconds: 1) } else { @intent = intent }
 }
 
 // From its snout to the tip of its tail, in cells.
