@@ -73,6 +73,15 @@ test "rain that floods the tracks wipes them out, and leaves the rest" {
     and prints.all(print => (print.at - pond_center).length() > 5)
 }
 
+test "the high pool can overflow, but its water and its shrimp don't go on beyond the grid" {
+  set_time_limit(2m)
+  var world = after(15)
+  hold(edit world, :rain, high_pool_center, 25)
+  expect world.basin.is_wet(vec2(124.5, 33))
+  expect not world.basin.is_wet(vec2(140, 33))
+  expect world.brood.shoal.all.all(shrimp => shrimp.at.x < 128)
+}
+
 // A place may be well outside the grid, as it is when a drag leaves the window.
 pub fn any_gesture(edit rng: Rng) -> Gesture {
   at = chance.near(edit rng, pond_center, if rng.chance(0.2) { 150 } else { 45 })
