@@ -105,7 +105,16 @@ pub fn Basin.silt_up(edit self) {
   }
 }
 
+// The grid's rim stands for all the ground beyond it, so water there would have no end.
+pub spec fn is_dry_at_rim(depths: [Size]) -> Bool {
+  every cell, depth in depths {
+    if cell % 128 is 0 | 127 or cell / 128 is 0 | 79 { depth == 0 }
+  }
+}
+
 pub fn Basin.step(edit self) {
+  claim is_dry_at_rim(@water.depths)
+
   @press()
   @flow()
   @dry()

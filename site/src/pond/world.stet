@@ -2,7 +2,7 @@
 import random { Rng }
 import ../rules/history { has_only_new_eggs, is_later, is_next_tick }
 import ../rules/ticks { ticks_per_second }
-import ./basin { Basin }
+import ./basin { Basin, is_dry_at_rim }
 import ./brood { Brood }
 import ./chance
 import ./grid
@@ -56,6 +56,8 @@ pub fn World.step(edit self) {
   } else {
     @season == old @season + 1 and @brood.web.bodies.is_empty()
   }
+
+  claim is_dry_at_rim(@basin.water.depths)
 
   @tick += 1
   @weather.step(@is_season_over())
