@@ -80,6 +80,7 @@ The proofs stop at `World` and the census. The rest is **only tested:**
 - A hunter rests after it swallows a tadpole, for longer after a big one, but for 10 seconds at most.
   So it's never starving while it digests.
 - A tadpole that has wasted away to no mass isn't food, and hunters leave it alone.
+- Water that overflows to the edge of the map is lost to the desert, and counts as dried.
 - No family dies out. If it has no toadlets, its old pair comes back with a smaller clutch.
 
 ## The code

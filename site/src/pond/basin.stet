@@ -29,6 +29,8 @@ pub data Ground {
 
 // `undug` is the ground as it was at first.
 pub type Basin { pub readonly ground: List<Ground>, pub readonly water: Water, undug: List<Ground> }
+  claim @water.depths.size == cell_count
+
   // Only rain brings water and only drying takes it, so flowing and digging can't change how much
   // stands.
   claim every method except [rain_on] { @water.fallen == old @water.fallen }
@@ -152,8 +154,14 @@ fn Basin.move_water(edit self, from: Size, to: Size, amount: Int) {
   if amount < 0 { _ = @water.pour(to, from, -amount) }
 }
 
+// Whatever reaches the rim is lost to the desert at once.
 fn Basin.dry(edit self) {
+  claim is_dry_at_rim(@water.depths)
+
   for cell in 0..cell_count {
+    invariant is_dry_at_rim(@water.depths[..cell])
+
+    if grid.is_on_rim(cell) { @water.dry(cell, @water.depths[cell]) }
     edit ground = @ground[cell]
     if @water.depths[cell] > millimeter {
       ground.dampness = 1

@@ -19,6 +19,11 @@ pub fn cell_at(at: Vec2) -> Cell {
 
 pub fn center_of(cell: Cell) -> Vec2 { vec2(F32(cell % width) + 0.5, F32(cell / width) + 0.5) }
 
+pub fn is_on_rim(cell: Cell) -> Bool {
+  (column, row) = (cell % width, cell / width)
+  column == 0 or column == width - 1 or row == 0 or row == height - 1
+}
+
 // The cells whose centers are within `radius` of a place.
 pub fn cells_near(at: Vec2, radius: F32) -> List<Cell> {
   (first, last) = (cell_at(at - radius), cell_at(at + radius))

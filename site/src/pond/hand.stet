@@ -65,7 +65,7 @@ fn Hand.dig(edit self, to: Vec2, edit basin: Basin) {
   }
 }
 
-// Water can't leave the grid, so its edges are kept dry.
+// The tools keep clear of the grid's rim, which would drain a channel.
 fn is_within_reach(at: Vec2) -> Bool { 4 < at.x < grid.size.x - 4 and 4 < at.y < grid.size.y - 4 }
 
 fn Hand.scatter_shrimp(self, count: Int, basin: Basin, edit brood: Brood, edit rng: Rng) {
