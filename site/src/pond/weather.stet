@@ -38,6 +38,8 @@ pub fn Weather.gathering(self) -> F32 {
   smoothstep(evening_seconds - gathering_seconds, evening_seconds, @evening)
 }
 
+pub fn Weather.is_evening(self) -> Bool { @evening != 0 }
+
 pub fn Weather.is_next_storm_due(self) -> Bool { @evening >= evening_seconds }
 
 // How hard it seems to be raining, from 0.0 to 1.0.

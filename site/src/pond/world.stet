@@ -1,6 +1,6 @@
 // The whole world, which moves on a tick at a time. It knows nothing of the page or the GPU.
 import random { Rng }
-import ../rules/history { has_only_new_eggs, is_later, is_next_tick }
+import ../rules/history { has_only_new_eggs, have_all_gone, is_later, is_next_tick }
 import ../rules/ticks { ticks_per_second }
 import ./basin { Basin, is_dry_at_rim }
 import ./brood { Brood }
@@ -31,6 +31,9 @@ pub type World {
   clutches: List<Clutch>,
   rng: Rng,
 }
+  // The evening, which leads to the next storm, only comes to a pond that will stay empty.
+  claim if @weather.is_evening() { @parents.is_empty() and have_all_gone(@brood.web.bodies) }
+
   // Whatever is done to the world, nothing that has happened to a body is undone in its season.
   claim every pub method {
     @season > old @season
@@ -54,7 +57,9 @@ pub fn World.step(edit self) {
   claim if @season == old @season {
     is_next_tick(old @brood.web.bodies, @brood.web.bodies)
   } else {
-    @season == old @season + 1 and @brood.web.bodies.is_empty()
+    @season == old @season + 1
+      and have_all_gone(old @brood.web.bodies)
+      and @brood.web.bodies.is_empty()
   }
 
   claim is_dry_at_rim(@basin.water.depths)
@@ -116,5 +121,7 @@ fn World.begin_season(edit self) {
 }
 
 fn World.wake_parents(edit self) {
+  require not @weather.is_evening()
+
   for clutch in @clutches { @parents.append(parents.pair_of(clutch, edit @rng)) }
 }

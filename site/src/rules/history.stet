@@ -16,6 +16,10 @@ pub spec fn has_only_new_eggs(was: [Body], now: [Body]) -> Bool {
     and (every id in was.size..now.size { now[id].stage == :egg and now[id].fate == :in_pond })
 }
 
+pub spec fn have_all_gone(bodies: [Body]) -> Bool {
+  every body in bodies { body.fate != :in_pond }
+}
+
 // They may have eaten, changed, left or been killed, but no time has passed.
 pub spec fn is_same_tick(was: [Body], now: [Body]) -> Bool {
   now.size == was.size
