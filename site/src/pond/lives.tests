@@ -11,8 +11,9 @@ import ./world { World }
 
 const second = 30
 
-// The ticks at which it last ate, and began its legs.
-data Life { fed_at: Int = 0, legs_at: Int = 0 }
+// The ticks at which it last ate, began its legs, and was in the water, and where it was a tick
+// ago.
+data Life { fed_at: Int = 0, legs_at: Int = 0, wet_at: Int = 0, at: Vec2 = Vec2.zero() }
 
 // What has been seen to happen in this season.
 data Seen {
@@ -76,6 +77,20 @@ fn Follower.follow(edit self, id: Size, swallowed: Int?) {
   } else {
     @follow_legs(id, was, now)
   }
+
+  if was.fate == :in_pond { @follow_wetness(id, was, now) }
+}
+
+// The food web lets anyone be stranded, and anyone with legs leave, wherever they are.
+fn Follower.follow_wetness(edit self, id: Size, was: Body, now: Body) {
+  edit life = @lives[id]
+  if was.stage == :egg or @world.basin.depth_at(life.at) >= 6 { life.wet_at = @tick }
+  life.at = @world.brood.tadpoles[id].at
+
+  ticks_in_air = @tick - life.wet_at
+  if now.fate == :stranded { expect ticks_in_air >= 4 * second }
+  if now.fate == :left { expect ticks_in_air > 0 }
+  if now.fate == :in_pond { expect ticks_in_air <= 4 * second }
 }
 
 // ## Mass comes only from food
