@@ -206,6 +206,19 @@ test "the spade digs a channel that fills, and shrimp land where they're scatter
   expect colors_across(tab, high_pool_center, 2.5, count: 8).count(is_pink) > before + 8
 }
 
+test "a mouse that's nudged while a finger holds the spade digs nothing" {
+  set_time_limit(6m)
+  tab = open_pond()
+  wait(12s)
+  tab.click("Dig")
+  tab.finger_down(css("canvas"), 480.0, 320.0)
+  point_at(tab, vec2(60, 5))
+  tab.finger_up()
+  wait(4s)
+  look(tab)
+  expect colors_across(tab, vec2(60, 7), 0.6, count: 3).count(is_water) == 0
+}
+
 test "rain darkens the sand under the pointer, and nowhere else" {
   set_time_limit(6m)
   tab = open_pond()
