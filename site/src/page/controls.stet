@@ -1,8 +1,9 @@
-// What the viewer has chosen, and the gestures that are waiting for the world's next frame.
+// What the viewer has chosen, and what they're doing to the picture and the pond.
 import shading { Vec2, vec2 }
 import extra/gestures { Motion }
 import ../pond/hand { Gesture, Tool }
 import ./camera { Camera }
+import ./grip { Grip }
 import ./watching
 
 // With no tool, the viewer is only looking, and a drag moves the picture.
@@ -13,9 +14,8 @@ pub var is_fast = false
 pub var is_reading = false
 pub var camera = Camera()
 var pointers = gestures.Pointers.new()
-var is_using_tool = false
+var grip = Grip()
 var has_looked_away = false
-var waiting: List<Gesture> = []
 
 // How many of the world's seconds pass in one of the viewer's.
 pub live speed: F32 = if @is_paused or @is_reading { 0 } else if @is_fast { 3 } else { 1 }
@@ -29,7 +29,7 @@ pub fn toggle_fast() { (@is_fast, @is_paused) = (not @is_fast, false) }
 // The world waits while the notebook is open.
 pub fn set_reading(is_open: Bool) { @is_reading = is_open }
 
-pub fn take_gestures() -> List<Gesture> { replace(edit @waiting, []) }
+pub fn take_gestures() -> List<Gesture> { @grip.take_gestures() }
 
 pub fn zoom_to(zoom: F32) {
   @camera.zoom_to(zoom)
@@ -38,7 +38,7 @@ pub fn zoom_to(zoom: F32) {
 
 // The camera stops following once the viewer drags it away, and holds still under a tool.
 pub fn glide(followed: Vec2?, seconds: F32) {
-  @camera.glide(if @has_looked_away or @is_using_tool { none } else { followed }, seconds)
+  @camera.glide(if @has_looked_away or @grip.holder is not none { none } else { followed }, seconds)
 }
 
 // ## The pointer
@@ -47,17 +47,16 @@ pub fn glide(followed: Vec2?, seconds: F32) {
 pub fn press(event: PointerEvent) {
   @pointers.press(event)
   if not @tried.has(@tool) { @tried.push(@tool) }
-  put_down_tool()
+  @grip.release()
   if @tool is some(tool) and event.button == 0 and @pointers.count() == 1 {
-    @is_using_tool = true
-    @waiting.push(:press(tool, place_of(event)))
+    @grip.press(event.id, tool, place_of(event))
   }
 }
 
 pub fn move(event: PointerEvent) {
   motion = @pointers.move(event)
-  if @is_using_tool {
-    @waiting.push(:move(place_of(event)))
+  if @grip.holder is not none {
+    @grip.move(event.id, place_of(event))
   } else if motion is some(drag) {
     move_camera(drag, event)
     @has_looked_away = true
@@ -66,21 +65,17 @@ pub fn move(event: PointerEvent) {
 
 pub fn lift(event: PointerEvent) {
   if @pointers.lift(event) and @tool is none { watching.look_for(:near(place_of(event))) }
-  put_down_tool()
+  @grip.release()
 }
 
 pub fn cancel(event: PointerEvent) {
   @pointers.cancel(event)
-  put_down_tool()
+  @grip.release()
 }
 
 pub fn turn_wheel(event: PointerEvent) {
   event.prevent_default()
   move_camera(gestures.wheel(event, always_zooms: true), event)
-}
-
-fn put_down_tool() {
-  if replace(edit @is_using_tool, false) { @waiting.push(:release) }
 }
 
 fn move_camera(motion: Motion, event: PointerEvent) {
