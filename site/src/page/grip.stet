@@ -18,7 +18,7 @@ pub fn Grip.move(edit self, mover: Holder, to: Vec2) {
   // Only the one that's holding the tool can move it.
   claim @waiting.size == old @waiting.size + (if @holder == mover { 1 } else { 0 })
 
-  if @holder is not none { @waiting.push(:move(to)) }
+  if @holder == mover { @waiting.push(:move(to)) }
 }
 
 pub fn Grip.release(edit self) {
