@@ -414,3 +414,22 @@ test "keys choose tools and open the notebook, and the world waits while it's op
   tab.click("Back to the pond")
   expect story(tab).starts_with("Thunder.")
 }
+
+fn pressed(tab: BrowserTab) -> Text {
+  ["Rain", "Shrimp", "Dig", "Watch", "Pause", "Fast"]
+    .filter(name => tab.attribute(name, "aria-pressed") == "true")
+    .join(", ")
+}
+
+test "a key that's held down works its button just once" {
+  set_time_limit(6m)
+  tab = open_pond()
+  for key in ["2", "3", "4", "1", "f", "p"] {
+    before = pressed(tab)
+    tab.key_down(key)
+    once = pressed(tab)
+    tab.key_repeat(key)
+    expect pressed(tab) == once and once != before
+    tab.key_up(key)
+  }
+}
