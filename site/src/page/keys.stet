@@ -20,6 +20,8 @@ var listener = shortcuts.Listener()
 
 pub fn press(event: KeyEvent) {
   shortcut = @listener.press(event, commands) else return
+  if event.repeat { return }
+
   match shortcut {
     :rain => controls.choose(:rain)
     :shrimp => controls.choose(:shrimp)
