@@ -7,7 +7,7 @@ import ./pond/terrain { high_pool_center, pond_center }
 import ./viewer {
   color_at, colors_across, figure, story, hold, point_at, is_earth, is_foam, is_green, is_olive,
   is_black, is_bronze, is_pink, is_remains, is_track, is_water, look, open_pond, is_blood, is_gold,
-  is_pale,
+  is_pale, depth_shown,
 }
 
 with test_tabs
@@ -292,10 +292,6 @@ test "the panels tell a whole season's story, and account for every egg" {
   cells = tab.texts(css("tbody td"))
   expect cells.size == 16 and cells[..3] == ["1", "145", "960"] and cells[4] == "{toadlets}"
   expect 35 <= (cells[5].to_int() else 0) <= 60 and cells[8] == "2"
-}
-
-fn depth_shown(tab: BrowserTab) -> Int {
-  tab.texts(css(".gauge span"))[1].cut(' ').0.to_int() else panic("the gauge shows no number")
 }
 
 test "the water falls by 2 mm a second, three times as fast on Fast, and not at all on Pause" {

@@ -2,7 +2,9 @@
 import shading { vec2 }
 import test_tabs { BrowserTab, css, wait }
 import ./pond/terrain { high_pool_center }
-import ./viewer { color_at, colors_across, is_earth, is_pink, is_water, look, open_pond }
+import ./viewer {
+  color_at, colors_across, depth_shown, is_earth, is_pink, is_water, look, open_pond,
+}
 
 with test_tabs
 
@@ -33,4 +35,72 @@ test "the keys bring rain where they aim, until the key is let go" {
   wait(1s)
   look(tab)
   expect (color_at(tab, later).r - before.1.r).abs() < 10
+}
+
+test "the keys dig a channel, and scatter shrimp" {
+  set_time_limit(6m)
+  tab = open_pond()
+  wait(12s)
+  tab.press("3")
+  tab.key_down("e")
+  steer(tab, "up", 17)
+  tab.key_up("e")
+  wait(4s)
+  look(tab)
+  expect colors_across(tab, vec2(64, 8), 0.6, count: 3).count(is_water) >= 4
+
+  before = colors_across(tab, high_pool_center, 2.5, count: 8).count(is_pink)
+  tab.press("2")
+  steer(tab, "right", 24)
+  steer(tab, "down", 14)
+  tab.key_down("e")
+  wait(2s)
+  look(tab)
+  expect colors_across(tab, high_pool_center, 2.5, count: 8).count(is_pink) > before + 8
+}
+
+test "the keys pick out the egg that they aim at" {
+  set_time_limit(6m)
+  tab = open_pond()
+  wait(10s)
+  tab.press("4")
+  steer(tab, "left", 20)
+  steer(tab, "down", 3)
+  tab.press("e")
+  wait(400ms)
+  expect tab.texts(css(".portrait h2")) == ["Amber egg"]
+}
+
+// These places are the window's, as with no zoom.
+test "the keys zoom, and move the picture when the aim meets the window's edge" {
+  set_time_limit(6m)
+  tab = open_pond()
+  wait(12s)
+  steer(tab, "+", 8)
+  look(tab)
+  expect colors_across(tab, vec2(64, 8), 3, count: 3).count(is_water) >= 5
+
+  steer(tab, "up", 120)
+  look(tab)
+  expect colors_across(tab, vec2(64, 20), 3, count: 3).count(is_earth) >= 5
+
+  steer(tab, "-", 8)
+  look(tab)
+  expect colors_across(tab, high_pool_center, 3, count: 3).count(is_water) >= 5
+}
+
+test "rain doesn't stay on when its key is let go in the notebook" {
+  set_time_limit(6m)
+  tab = open_pond()
+  wait(15s)
+  dry = depth_shown(tab)
+  tab.key_down("e")
+  wait(4s)
+  tab.press("n")
+  tab.key_up("e")
+  tab.press("escape")
+  wait(3s)
+  wet = depth_shown(tab)
+  wait(4s)
+  expect dry < wet and depth_shown(tab) < wet
 }

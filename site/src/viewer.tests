@@ -81,6 +81,10 @@ pub fn figure(tab: BrowserTab, label: Str) -> Int {
   tab.texts(css("dd, .count b"))[index].to_int() else panic("{label} isn't a number")
 }
 
+pub fn depth_shown(tab: BrowserTab) -> Int {
+  tab.texts(css(".gauge span"))[1].cut(' ').0.to_int() else panic("the gauge shows no number")
+}
+
 pub fn story(tab: BrowserTab) -> Text { tab.texts(css(".story [role=status]")).join("") }
 
 pub fn is_foam(color: TestColor) -> Bool { color.r > 100 and color.b > 200 }
