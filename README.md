@@ -17,6 +17,8 @@ minutes, and the next storm wakes the survivors, who pass on their daring and th
 - **Watch:** tap a tadpole, a toadlet or a track to follow it and read what it's thinking. The counts
   of grazers, hunters and the rest each find one for you. Scroll or pinch to zoom.
 - Pause, run three times as fast, or open the field notebook to compare the seasons and see the keys.
+- **With the keyboard alone:** 1 to 4 choose a tool, the arrows aim it, and holding E uses it. The
+  picture moves when the aim meets the window's edge, and + and - zoom.
 
 ## The rules that it keeps
 

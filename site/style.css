@@ -26,6 +26,20 @@ canvas.looking { cursor: grab; }
 
 .notice { position: fixed; inset: 50% auto auto 50%; translate: -50% -50%; }
 
+.aim {
+  position: fixed;
+  width: 26px;
+  height: 26px;
+  translate: -50% -50%;
+  border: 2px solid var(--cream);
+  border-radius: 50%;
+  box-shadow: 0 0 0 2px #2c1b14, inset 0 0 0 2px #2c1b14;
+  pointer-events: none;
+}
+
+.aim > * { position: absolute; inset: 50% auto auto calc(100% + 8px); translate: 0 -50%; }
+.aim kbd { color: var(--cream); background: #2c1b14; border-radius: 6px; }
+
 /* The toolbar */
 
 .toolbar {

@@ -78,7 +78,7 @@ fn show(edit world: World, canvas: HTMLCanvasElement) {
 }
 
 view Page() {
-  <main class="dark" on.keydown={keys.press(event)}>
+  <main class="dark" on.keydown={keys.press(event)} on.keyup={keys.lift(event)}>
     <canvas
       role="img"
       aria-label="A desert pond, seen from above, where spadefoot tadpoles grow as the water dries"
@@ -98,6 +98,7 @@ view Page() {
       if report.census.total() > 0 { <Counts report={report}/> }
       if report.census.total() > 0 and report.census.eggs == 0 { <Fates report={report}/> }
       <Toolbar/>
+      <keys.Aim/>
       if controls.is_reading {
         <Notebook entries={report.journal} on.close={controls.set_reading(false)}/>
       }

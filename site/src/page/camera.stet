@@ -5,6 +5,9 @@ import ../pond/grid
 
 pub const closest_zoom: F32 = 6
 
+// An arrow key moves the aim by this share of the window's height.
+const aim_step: F32 = 0.025
+
 // The scenery ends a little beyond this.
 const largest_view = vec2(156, 150)
 
@@ -41,6 +44,15 @@ pub fn Camera.drag(edit self, from: Vec2, to: Vec2, scale: F32, aspect: F32) {
   @zoom = (@zoom * scale).clamp(1, closest_zoom)
   @wanted_zoom = @zoom
   @center = held - (to - 0.5) * widest(aspect) / @zoom
+}
+
+// Returns where a step takes the keyboard's aim, which is a uv. At the window's edge the aim stops,
+// and the picture moves instead.
+pub fn Camera.steer(edit self, aim: Vec2, way: Vec2, aspect: F32) -> Vec2 {
+  wanted = aim + way * vec2(aim_step / aspect, aim_step)
+  stopped = wanted.map(share => share.clamp(aim_step, 1 - aim_step))
+  if stopped != wanted { @drag(wanted, stopped, 1, aspect) }
+  stopped
 }
 
 pub fn Camera.zoom_to(edit self, zoom: F32) { @wanted_zoom = zoom.clamp(1, closest_zoom) }

@@ -27,3 +27,21 @@ test "no drag or window stretches the picture, or shows where the scenery ends" 
   expect view.top_left.x > -16 and view.top_left.x + view.size.x < 144
   expect view.top_left.y > -40 and view.top_left.y + view.size.y < 120
 }
+
+test "in any window and at any zoom, the arrows can aim at anywhere that the tools reach" (
+  spot: (u8, u8),
+  shape: u8,
+  zoom: u8,
+) {
+  (goal, aspect) =
+    (vec2(4, 4) + vec2(F32(spot.0) * 120, F32(spot.1) * 72) / 255, 0.4 + F32(shape) / 90)
+  var camera = Camera(), aim = vec2(0.5, 0.5)
+  camera.drag(aim, aim, 1 + F32(zoom) / 50, aspect)
+  for _ in 0..400 {
+    way = (goal - camera.place_at(aim, aspect)).map(gap => if gap < 0 { -1 } else { 1 })
+    aim = camera.steer(aim, way, aspect)
+  }
+
+  // It ends up stepping to and fro across the goal, by at most 3.75 cells each way.
+  expect (camera.place_at(aim, aspect) - goal).length() < 5.4
+}

@@ -13,6 +13,9 @@ pub var is_paused = false
 pub var is_fast = false
 pub var is_reading = false
 pub var camera = Camera()
+
+// Where the keyboard points, as a uv. It's none while the viewer is using a pointer.
+pub var aim: Vec2? = none
 var pointers = gestures.Pointers.new()
 var grip = Grip()
 var has_looked_away = false
@@ -27,7 +30,10 @@ pub fn toggle_pause() { @is_paused = not @is_paused }
 pub fn toggle_fast() { (@is_fast, @is_paused) = (not @is_fast, false) }
 
 // The world waits while the notebook is open.
-pub fn set_reading(is_open: Bool) { @is_reading = is_open }
+pub fn set_reading(is_open: Bool) {
+  @is_reading = is_open
+  lift_key()
+}
 
 pub fn take_gestures() -> List<Gesture> { @grip.take_gestures() }
 
@@ -41,22 +47,27 @@ pub fn glide(followed: Vec2?, seconds: F32) {
   @camera.glide(if @has_looked_away or @grip.holder is not none { none } else { followed }, seconds)
 }
 
+fn mark_tried() {
+  if not @tried.has(@tool) { @tried.push(@tool) }
+}
+
 // ## The pointer
 
 // A second finger, or any mouse button but the main one, moves the picture whatever the tool is.
 pub fn press(event: PointerEvent) {
   @pointers.press(event)
-  if not @tried.has(@tool) { @tried.push(@tool) }
+  @aim = none
+  mark_tried()
   @grip.release()
   if @tool is some(tool) and event.button == 0 and @pointers.count() == 1 {
-    @grip.press(event.id, tool, place_of(event))
+    @grip.press(:pointer(event.id), tool, place_of(event))
   }
 }
 
 pub fn move(event: PointerEvent) {
   motion = @pointers.move(event)
   if @grip.holder is not none {
-    @grip.move(event.id, place_of(event))
+    @grip.move(:pointer(event.id), place_of(event))
   } else if motion is some(drag) {
     move_camera(drag, event)
     @has_looked_away = true
@@ -92,4 +103,50 @@ fn size_of(event: PointerEvent) -> Vec2 {
 fn place_of(event: PointerEvent) -> Vec2 {
   size = size_of(event)
   @camera.place_at(vec2(F32(event.x), F32(event.y)) / size, size.x / size.y)
+}
+
+// ## The keyboard
+
+const middle = vec2(0.5, 0.5)
+
+pub fn steer(way: Vec2) {
+  (aspect, center) = (window_aspect(), @camera.center)
+  to = @camera.steer(@aim else middle, way, aspect)
+  @aim = to
+  if @camera.center != center { @has_looked_away = true }
+  @grip.move(:keyboard, @camera.place_at(to, aspect))
+}
+
+pub fn zoom_by(scale: F32) {
+  at = @aim else middle
+  @camera.drag(at, at, scale, window_aspect())
+}
+
+pub fn press_key() {
+  at = @aim else middle
+  @aim = at
+  mark_tried()
+  place = @camera.place_at(at, window_aspect())
+  match @tool {
+    some(chosen) => @grip.press(:keyboard, chosen, place)
+    none => watching.look_for(:near(place))
+  }
+}
+
+pub fn lift_key() {
+  if @grip.holder == :keyboard { @grip.release() }
+}
+
+// A key that's let go in another window is never reported.
+task lift_key_on_blur {
+  loop {
+    await Window.wait_for(["blur"])
+    lift_key()
+  }
+}
+
+// The canvas fills the window.
+fn window_aspect() -> F32 {
+  (width, height) = Window.size()
+  F32(max(width, 1)) / F32(max(height, 1))
 }

@@ -3,7 +3,7 @@ import shading { Vec2 }
 import ../pond/hand { Gesture, Tool }
 
 // A mouse, a pen and each finger have ids of their own.
-pub type Holder = Int
+pub type Holder = pointer(id: Int) | keyboard
 
 pub type Grip { pub readonly holder: Holder? = none, waiting: List<Gesture> = [] }
 
