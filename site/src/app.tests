@@ -51,6 +51,24 @@ test "raindrops ring the high pool in the storm, and it lies calm afterward" {
   expect stormy > colors_across(tab, high_pool_center, 5, count: 20).count(is_foam) + 2
 }
 
+// At dawn a ripple is paler than the water, and bluer than a shrimp's legs.
+fn count_ripples(tab: BrowserTab) -> Int {
+  colors_across(tab, high_pool_center, 4, count: 33)
+    .count(color => color.b > 150 and color.b > color.r + 20)
+}
+
+test "scattered shrimp ripple the calm water" {
+  set_time_limit(6m)
+  tab = open_pond()
+  wait(15s)
+  look(tab)
+  calm = count_ripples(tab)
+  tab.click("Shrimp")
+  hold(tab, high_pool_center, 1s)
+  look(tab)
+  expect calm == 0 and count_ripples(tab) >= 3
+}
+
 test "a toad sits at each nest, and leaves eggs there" {
   set_time_limit(6m)
   tab = open_pond()
