@@ -4,8 +4,22 @@ import widgets/shortcuts { Command }
 import ./controls
 import ./watching
 
-pub type Shortcut = rain | shrimp | dig | watch | use_tool | left | right | up | down
-  | zoom_in | zoom_out | pause | fast | step_back | notebook
+pub type Shortcut =
+  | rain
+  | shrimp
+  | dig
+  | watch
+  | use_tool
+  | left
+  | right
+  | up
+  | down
+  | zoom_in
+  | zoom_out
+  | pause
+  | fast
+  | step_back
+  | notebook
 
 const tool_key = "e"
 const zoom_step: F32 = 1.25

@@ -112,6 +112,8 @@ fn World.rain(edit self) {
 }
 
 fn World.begin_season(edit self) {
+  proved require have_all_gone(@brood.web.bodies)
+
   @past = @journal()
   for edit clutch in @clutches { clutch = heredity.next_clutch(clutch, @brood, edit @rng) }
   @season += 1
