@@ -8,6 +8,17 @@ minutes, and the next storm wakes the survivors, who pass on their daring and th
 
     stet run    # serves it at http://127.0.0.1:8080, for a browser that has WebGPU
 
+## Questions for the owner
+
+- **Should a flood wipe out tracks?** The brief says that the mud keeps every toadlet's. Here 20 mm
+  of water erases a print, so rain or a channel can take all of a short track. They could instead
+  show again when the water goes.
+- **Is 900 shrimp the right limit?** It's for the whole map. About 30 seconds of scattering in the
+  high pool, where nothing eats them, uses it up, and the tool then adds next to none anywhere, with
+  no word of why. New shrimp could instead replace the oldest.
+- **Should a pinch use the tool?** Its first finger does, so zooming with Dig leaves a small pit.
+  To prevent that, every touch would have to wait a moment for a second finger.
+
 ## What you can do
 
 - **Rain:** press and hold. The tadpoles feel the water rise, and put off their legs.
@@ -47,29 +58,34 @@ These are **proved** of the running world, so they hold whatever the animals and
 rules/history.stet has their exact wording.
 
 - Within a season, nothing that has happened to a body is undone, and a viewer's gesture changes no
-  body. A new season starts with none.
-- Each step of the world moves hunger and growing legs on by exactly one tick, unless a meal ends the
-  hunger. It burns at most one unit of a body, and none unless that body is starving.
+  body. A season only ends once everyone has died or left the pond, and the next starts with none.
+- Each step of the world moves hunger and growing legs on by exactly one tick, unless the body has
+  eaten at least a unit, which ends its hunger. It burns at most one unit of a body, and none unless
+  that body is starving.
 - Whenever a tadpole is eaten, some hunter has eaten at least its mass in that tick, and either
   didn't recognize it or was starving.
+- After each step, no water stands on the edge of the map.
 
 It's also proved that each count in the census is right, and that they add up to the number of eggs
-laid.
+laid. Nothing proves that a season does end.
 
-The proofs stop at `World` and the census. The rest is **only tested:**
+A few helpers have small claims of their own. Everything else is **only tested:**
 
 - **In every tick of three whole seasons,** with the tools used at random, pond/lives.tests follows
   each body by its own clock, and holds it to the rules about mass, legs, kin and jaws. It also
-  checks that a hunter is beside what it eats, that a season only ends once the pond is empty, that
-  each heart, gold ring, red cloud and count of kin matches an event, and that every toadlet leaves
-  a track, which lasts until it's flooded or the next storm comes.
+  checks that a hunter is beside what it eats and is never starving while it digests, that what each
+  is said to be doing fits its body, that only 4 seconds out of water strands one, that each heart,
+  gold ring, red cloud and count of kin matches an event, and that every toadlet leaves a track,
+  which lasts until it's flooded or the next storm comes.
 - **By examples:** who tries to eat, bite or grow legs and when, how the water flows, how a tadpole
-  senses it, heredity, the tools, and that the page steps the world at the right speed.
+  senses it, where toads burrow, heredity, the tools by pointer and by keyboard, and that the page
+  steps the world at the right speed.
 - **The picture,** about which nothing is proved. site/src/app.tests opens the page on a software
   GPU, and looks for the water, rain, lightning, cacti, toads, eggs, algae, grazers, hunters, shrimp,
   legs, toadlets, tracks, the stranded and channels, for the heart, the gold ring and the red cloud,
   and for the dashes around the one that's followed. It also reads the panels. Of the ripples, it
-  only looks for the rain's. The page hasn't been tried on a real GPU.
+  looks for the rain's and the scattered shrimp's, but not the toads'. The page hasn't been tried on
+  a real GPU.
 
     stet prove --thorough
     stet test --thorough --scripts
