@@ -2,8 +2,8 @@ import ../rules/body { Body }
 import ./terrain { high_pool_center, pond_center }
 import ./world { World }
 
-fn after(seconds: Int) -> World {
-  var world = World.new(1)
+fn after(seconds: Int, seed: Int = 1) -> World {
+  var world = World.new(seed)
   world.run_for(seconds)
   world
 }
@@ -63,14 +63,24 @@ test "a channel drains the high pool into the pond, and the next storms silt it 
   expect 0 < left_alone.basin.height(cut) - dug.basin.height(cut) < depth_of_cut * 0.6
 }
 
-test "rain that floods the tracks wipes them out, and leaves the rest" {
+test "tracks outlast a flood and a channel, and the next storm wipes them all" {
   set_time_limit(2m)
-  var world = after(185)
-  before = world.brood.toadlets.prints.size
-  hold(edit world, :rain, pond_center, 4)
-  prints = world.brood.toadlets.prints
-  expect before / 2 < prints.size < before
-    and prints.all(print => (print.at - pond_center).length() > 5)
+  var world = after(150, seed: 11)
+  before = copy world.brood.toadlets.prints
+  if each(false, true) {
+    world.follow(:press(:spade, pond_center))
+    world.follow(:move(vec2(60, 5)))
+  }
+
+  hold(edit world, :rain, pond_center, 15)
+  expect before.count(print => world.basin.depth_at(print.at) >= 20) > 1000
+
+  while not world.weather.is_evening() { world.run_for(1) }
+  kept = world.brood.toadlets.prints
+  expect before.count(print => not kept.has(print)) == 0
+
+  world.run_for(21)
+  expect world.season == 2 and world.brood.toadlets.prints.is_empty()
 }
 
 test "the high pool can overflow, but its water and its shrimp don't go on beyond the grid" {
