@@ -253,16 +253,12 @@ fn Follower.is_near(self, id: Size, at: Vec2, radius: F32) -> Bool {
   (@world.brood.tadpoles[id].at - at).length() < radius
 }
 
-// Prints keep their order, and one only goes when it's under 20 mm of water.
+// Every print stays as it was, and a toadlet that lands in water makes none.
 fn Follower.check_tracks(self) {
-  var kept = 0
-  for print in @prints {
-    if @world.brood.toadlets.prints.get(kept) == print {
-      kept += 1
-    } else {
-      expect @world.basin.depth_at(print.at) >= 20
-    }
-  }
+  prints = @world.brood.toadlets.prints
+  expect prints.size >= @prints.size and prints[..@prints.size] == @prints
+  landings = prints[@prints.size..].filter(print => @before[print.id].fate == :left)
+  expect landings.all(print => @world.basin.depth_at(print.at) < 6)
 }
 
 // The viewer uses the tools at random for the first two minutes, and then lets the pond dry.

@@ -16,6 +16,11 @@ pub data Print { id: Size, family: Family, from: Vec2, at: Vec2, heading: F32, l
 
 // A toadlet stays in `all` once it has burrowed.
 pub type Toadlets { pub readonly all: List<Toadlet> = [], pub readonly prints: List<Print> = [] }
+  claim every method { keeps_prints(old @prints, @prints) }
+
+pub spec fn keeps_prints(was: [Print], now: [Print]) -> Bool {
+  now.size >= was.size and every k in 0..was.size { identical(now[k], was[k]) }
+}
 
 pub fn Toadlets.new() -> Toadlets { Toadlets {} }
 

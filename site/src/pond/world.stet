@@ -11,6 +11,7 @@ import ./heredity
 import ./journal { Entry }
 import ./parents { Clutch, Parent }
 import ./splashes { Splashes }
+import ./toadlets { keeps_prints }
 import ./weather { Weather }
 
 // A storm brings this many millimeters. The first is middling.
@@ -38,6 +39,11 @@ pub type World {
   claim every pub method {
     @season > old @season
       or (@season == old @season and is_later(old @brood.web.bodies, @brood.web.bodies))
+  }
+
+  // The mud keeps every print, just as it was made, until the next storm.
+  claim every pub method {
+    @season > old @season or keeps_prints(old @brood.toadlets.prints, @brood.toadlets.prints)
   }
 
   // Bodies only change as time passes, so the viewer's gestures touch none of them.
