@@ -10,9 +10,6 @@ minutes, and the next storm wakes the survivors, who pass on their daring and th
 
 ## Questions for the owner
 
-- **Should a flood wipe out tracks?** The brief says that the mud keeps every toadlet's. Here 20 mm
-  of water erases a print, so rain or a channel can take all of a short track. They could instead
-  show again when the water goes.
 - **Is 900 shrimp the right limit?** It's for the whole map. About 30 seconds of scattering in the
   high pool, where nothing eats them, uses it up, and the tool then adds next to none anywhere, with
   no word of why. New shrimp could instead replace the oldest.
@@ -64,6 +61,7 @@ rules/history.stet has their exact wording.
   that body is starving.
 - Whenever a tadpole is eaten, some hunter has eaten at least its mass in that tick, and either
   didn't recognize it or was starving.
+- Every print that a toadlet makes stays in the mud, unchanged, until the next storm.
 - After each step, no water stands on the edge of the map.
 
 It's also proved that each count in the census is right, and that they add up to the number of eggs
@@ -76,7 +74,7 @@ A few helpers have small claims of their own. Everything else is **only tested:*
   checks that a hunter is beside what it eats and is never starving while it digests, that what each
   is said to be doing fits its body, that only 4 seconds out of water strands one, that each heart,
   gold ring, red cloud and count of kin matches an event, and that every toadlet leaves a track,
-  which lasts until it's flooded or the next storm comes.
+  with no print where it lands in water.
 - **By examples:** who tries to eat, bite or grow legs and when, how the water flows, how a tadpole
   senses it, where toads burrow, heredity, the tools by pointer and by keyboard, and that the page
   steps the world at the right speed.
@@ -99,6 +97,9 @@ A few helpers have small claims of their own. Everything else is **only tested:*
   So it's never starving while it digests.
 - A tadpole that has wasted away to no mass isn't food, and hunters leave it alone.
 - Water that overflows to the edge of the map is lost to the desert, and counts as dried.
+- A print is hidden while 20 mm of water or more stands where the toadlet landed, along with the
+  line that its tail drew on the way there. It isn't drawn, even in the bold track of the one that's
+  followed, and a tap doesn't find it. It shows again when the water is shallower.
 - No family dies out. If it has no toadlets, its old pair comes back with a smaller clutch.
 
 ## The code

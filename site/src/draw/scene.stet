@@ -82,7 +82,7 @@ fn Shot.draw_below_surface(self, edit pass: RenderPass) {
   ground.draw(edit pass, @field, @light)
   tracks.draw(
     edit pass,
-    @world.brood.toadlets.prints,
+    @world.brood.toadlets.prints_on_show(@world.basin),
     @watched,
     @world.weather.gathering(),
     @field,

@@ -1,7 +1,7 @@
 // Picks out one of the young, and puts into words what it's doing and thinking.
 import shading { Vec2 }
+import ../pond/basin { Basin }
 import ../pond/brood { Brood }
-
 import ../pond/gauge { longest_forecast }
 import ../pond/legs
 import ../pond/tadpole { Intent, Tadpole }
@@ -13,9 +13,9 @@ pub type Wanted = near(Vec2) | grazer | hunter | with_legs | toadlet
 // A tap finds whatever is within this many cells.
 const reach: F32 = 4
 
-pub fn find(wanted: Wanted, brood: Brood) -> Size? {
+pub fn find(wanted: Wanted, brood: Brood, basin: Basin) -> Size? {
   match wanted {
-    :near(at) => nearest(at, brood)
+    :near(at) => nearest(at, brood, basin)
     :grazer => biggest(brood, body => body.is_growing() and not body.is_hunter)
     :hunter => biggest(brood, body => body.is_growing() and body.is_hunter)
     :with_legs => biggest(brood, body => body.is_swimming() and body.stage == :legs)
@@ -32,8 +32,8 @@ fn biggest(brood: Brood, is_wanted: fn(Body) -> Bool) -> Size? {
   found
 }
 
-// If nobody is there, a track leads to the toadlet that made it.
-fn nearest(at: Vec2, brood: Brood) -> Size? {
+// If nobody is there, a track that shows leads to the toadlet that made it.
+fn nearest(at: Vec2, brood: Brood, basin: Basin) -> Size? {
   var found: Size? = none, least = reach
   for id, body in brood.web.bodies {
     distance = (brood.place_of(id) - at).length()
@@ -41,7 +41,7 @@ fn nearest(at: Vec2, brood: Brood) -> Size? {
   }
 
   if found is not none { return found }
-  print = try brood.toadlets.prints.min_by(print => (print.at - at).length().bits())
+  print = try brood.toadlets.prints_on_show(basin).min_by(print => (print.at - at).length().bits())
   if (print.at - at).length() < reach { print.id } else { none }
 }
 

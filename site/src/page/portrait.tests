@@ -1,4 +1,5 @@
 import shading { vec2 }
+import ../pond/grid
 import ../pond/world { World }
 
 fn brood_after(seconds: Int) -> Brood {
@@ -8,14 +9,15 @@ fn brood_after(seconds: Int) -> Brood {
 }
 
 test "nobody can be found before there are eggs" {
-  expect find(each(:near(vec2(60, 40)), :grazer, :hunter, :with_legs, :toadlet), Brood {}) is none
+  wanted = each(Wanted.near(vec2(60, 40)), :grazer, :hunter, :with_legs, :toadlet)
+  expect find(wanted, Brood {}, Basin()) is none
 }
 
 test "each kind can be found, and is described as what it is" {
   set_time_limit(2m)
   brood = brood_after(100)
   portrait_of = [Wanted.grazer, :hunter, :with_legs, :toadlet].map(
-    wanted => Portrait(find(wanted, brood) else panic("none found"), brood)
+    wanted => Portrait(find(wanted, brood, Basin()) else panic("none found"), brood)
   )
   expect portrait_of[0].name.ends_with(" grazer")
     and portrait_of[0].plan.contains("would settle for")
@@ -24,15 +26,22 @@ test "each kind can be found, and is described as what it is" {
   expect portrait_of[3].doing == "Hopping off to dig itself in." and portrait_of[3].plan == ""
 }
 
-test "a tap on a track finds the toadlet that made it, and a tap on bare sand finds nobody" {
+test "a tap on a track finds its toadlet, unless it's flooded, and one on bare sand finds nobody" {
   set_time_limit(2m)
   brood = brood_after(100)
   print = brood.toadlets.prints.first_where(
     print => brood.tadpoles.all(tadpole => (tadpole.at - print.at).length() > 4)
       and brood.toadlets.all.all(toadlet => (toadlet.toad.at - print.at).length() > 4)
   ) else panic("no lone track")
-  expect find(:near(print.at), brood) == print.id
-  expect find(:near(vec2(-10, -10)), brood) is none
+  expect find(:near(print.at), brood, flooded(each(0, 19.99))) == print.id
+  expect find(:near(print.at), brood, flooded(20)) is none
+  expect find(:near(vec2(-10, -10)), brood, Basin()) is none
+}
+
+fn flooded(millimeters: F32) -> Basin {
+  var basin = Basin()
+  for cell in 0..grid.cell_count { basin.rain_on(cell, millimeters) }
+  basin
 }
 
 test "in the last small pools, nobody that's growing legs is said to be feeding" {

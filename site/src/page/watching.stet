@@ -25,7 +25,7 @@ pub fn stop() {
 
 // `seconds` have passed since the last frame, and `lead` since the world's last tick.
 pub fn update(world: World, seconds: F32, lead: F32) {
-  if @wanted.take() is some(one) and portrait.find(one, world.brood) is some(found) {
+  if @wanted.take() is some(one) and portrait.find(one, world.brood, world.basin) is some(found) {
     @watched = Watched { id: found, season: world.season }
     controls.zoom_to(close_up)
   }

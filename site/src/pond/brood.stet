@@ -83,7 +83,6 @@ pub fn Brood.step(
   @shoal.step(edit @web, basin, edit rng)
 
   @toadlets.step(basin, edit splashes, edit rng)
-  if tick % 10 == 0 { @toadlets.wash_prints(basin) }
 
   @crowd.clear()
   for id, tadpole in @tadpoles {

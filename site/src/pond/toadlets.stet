@@ -8,6 +8,9 @@ import ./splashes { Splashes }
 import ./tadpole { Tadpole }
 import ./toad { Toad }
 
+// This many millimeters of water hide a print, for as long as they stand on it.
+const hiding_depth: F32 = 20
+
 // `id` is the one that it had as a tadpole.
 pub data Toadlet { id: Size, toad: Toad, burrow: Vec2, took_off: Vec2 }
 
@@ -97,7 +100,7 @@ pub fn Toadlets.step(edit self, basin: Basin, edit splashes: Splashes, edit rng:
   }
 }
 
-// Only water wipes out a track.
-pub fn Toadlets.wash_prints(edit self, basin: Basin) {
-  @prints.retain(print => basin.depth_at(print.at) < 20)
+// These are the prints that the viewer can see, and tap.
+pub fn Toadlets.prints_on_show(self, basin: Basin) -> List<Print> {
+  @prints.filter(print => basin.depth_at(print.at) < hiding_depth)
 }
