@@ -9,10 +9,13 @@ import ./page/keys
 import ./page/notebook { Notebook }
 import ./page/panels { Counts, Fates, Story }
 import ./page/report { Report }
+import ./page/seeds { RandomSeeds, Seeds }
 import ./page/toolbar { Toolbar }
 import ./page/watching
 import ./pond/grid { tick_seconds }
 import ./pond/world { World }
+
+with Seeds = RandomSeeds {}
 
 // The page opens this many seconds into the first storm, as the toads are coming out.
 const opening_seconds = 3
@@ -40,7 +43,7 @@ task find_gpu {
 task play {
   run while @screen is some(canvas)
 
-  var world = World.new(Random.below(1_000_000))
+  var world = World.new(Seeds.pick())
   world.run_for(opening_seconds)
   loop {
     _ = await Window.next_frame()

@@ -7,7 +7,7 @@ import ./pond/terrain { high_pool_center, pond_center }
 import ./viewer {
   color_at, colors_across, figure, story, hold, point_at, is_earth, is_foam, is_green, is_olive,
   is_black, is_bronze, is_pink, is_remains, is_track, is_water, look, open_pond, is_blood, is_gold,
-  is_pale, depth_shown,
+  is_pale, depth_shown, card,
 }
 
 with test_tabs
@@ -372,8 +372,6 @@ fn follow(tab: BrowserTab, label: Str) -> List<TestColor> {
   tab.click("Pause")
   colors_across(tab, vec2(64, 40), 0.6, count: 4)
 }
-
-fn card(tab: BrowserTab) -> Text { tab.texts(css(".portrait h2, .portrait p")).join(" | ") }
 
 test "the camera follows a grazer, a hunter and a toadlet, and the card describes each" {
   set_time_limit(10m)

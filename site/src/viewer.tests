@@ -87,6 +87,8 @@ pub fn depth_shown(tab: BrowserTab) -> Int {
 
 pub fn story(tab: BrowserTab) -> Text { tab.texts(css(".story [role=status]")).join("") }
 
+pub fn card(tab: BrowserTab) -> Text { tab.texts(css(".portrait h2, .portrait p")).join(" | ") }
+
 pub fn is_foam(color: TestColor) -> Bool { color.r > 100 and color.b > 200 }
 
 // The dead lie so thickly that they're darker than any track.
