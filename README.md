@@ -97,9 +97,8 @@ A few helpers have small claims of their own. Everything else is **only tested:*
   So it's never starving while it digests.
 - A tadpole that has wasted away to no mass isn't food, and hunters leave it alone.
 - Water that overflows to the edge of the map is lost to the desert, and counts as dried.
-- A print is hidden while 20 mm of water or more stands where the toadlet landed, along with the
-  line that its tail drew on the way there. It isn't drawn, even in the bold track of the one that's
-  followed, and a tap doesn't find it. It shows again when the water is shallower.
+- A print is hidden while 20 mm of water or more stands on it. It isn't drawn, even in the bold track
+  of the one that's followed, and a tap doesn't find it. It shows again when the water is shallower.
 - No family dies out. If it has no toadlets, its old pair comes back with a smaller clutch.
 
 ## The code

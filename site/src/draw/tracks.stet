@@ -2,8 +2,8 @@
 // draws a line from one landing to the next.
 import gpu
 import graphics { RenderPass }
-import shading { Quad, Rgb, Rgba, Vec2, abs, direction, mix, srgb, vec2 }
-import ../pond/toadlets { Print }
+import shading { Quad, Rgb, Rgba, Vec2, abs, direction, mix, srgb, transparent, vec2 }
+import ../pond/toadlets { Print, hiding_depth }
 import ./field { Field }
 import ./light { Light }
 import ./palette
@@ -40,8 +40,12 @@ pub fn draw(
       sprite.length * 0.3,
     ),
     (pixel, sprite) => {
+      // The line to a print on the shore may have come from under deep water.
+      spot = field.at(pixel.position_2d())
+      if spot.depth >= hiding_depth { return transparent }
+
       // Loose sand takes a fainter print than clay does.
-      strength = mix(0.25, 0.8, field.at(pixel.position_2d()).clay) * sprite.weight * (1 - washed)
+      strength = mix(0.25, 0.8, spot.clay) * sprite.weight * (1 - washed)
       sprite.color.with_alpha(sprite.coverage(pixel.position_2d(), light) * min(strength, 1))
     },
   )

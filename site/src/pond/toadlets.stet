@@ -9,7 +9,7 @@ import ./tadpole { Tadpole }
 import ./toad { Toad }
 
 // This many millimeters of water hide a print, for as long as they stand on it.
-const hiding_depth: F32 = 20
+pub const hiding_depth: F32 = 20
 
 // `id` is the one that it had as a tadpole.
 pub data Toadlet { id: Size, toad: Toad, burrow: Vec2, took_off: Vec2 }
