@@ -44,6 +44,24 @@ test "shrimp can't be put on dry land" {
   expect world.brood.web.shrimp == 0
 }
 
+// The pond's tadpoles eat none in the high pool, so the map is full after this.
+fn after_filling_high_pool() -> World {
+  var world = after(20, seed: 11)
+  hold(edit world, :shrimp, high_pool_center, 30)
+  expect world.brood.web.shrimp == 900
+  world
+}
+
+test "shrimp still arrive in the pond once the high pool has all that the map can hold" {
+  set_time_limit(2m)
+  var world = after_filling_high_pool()
+  hold(edit world, :shrimp, pond_center, 3)
+  arrived = world.brood.shoal.all.count(
+    shrimp => not shrimp.is_gone and shrimp.age < 3.01 and (shrimp.at - pond_center).length() < 9
+  )
+  expect arrived >= 60 and world.brood.web.shrimp <= 900
+}
+
 test "a channel drains the high pool into the pond, and the next storms silt it up" {
   set_time_limit(2m)
   var left_alone = after(70), dug = copy left_alone
