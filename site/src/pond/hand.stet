@@ -70,7 +70,7 @@ fn is_within_reach(at: Vec2) -> Bool { 4 < at.x < grid.size.x - 4 and 4 < at.y <
 
 fn Hand.scatter_shrimp(self, count: Int, basin: Basin, edit brood: Brood, edit rng: Rng) {
   for _ in 0..count {
-    brood.shoal.add(chance.near(edit rng, @at, 3.5), edit brood.web, basin, edit rng)
+    brood.shoal.scatter(chance.near(edit rng, @at, 3.5), edit brood.web, basin, edit rng)
   }
 }
 

@@ -2,13 +2,12 @@
 // them.
 import random { Rng }
 import shading { Vec2, direction }
-import ../rules/food_web { FoodWeb }
+import ../rules/food_web { FoodWeb, most_shrimp }
 import ./basin { Basin }
 import ./chance
 import ./crowd { Crowd }
 import ./grid { tick_seconds }
 
-pub const most_shrimp = 900
 const speed: F32 = 1.5
 
 // `turning` is in radians a second.
@@ -21,14 +20,32 @@ pub type Shoal { pub readonly all: List<Shrimp> = [], crowd: Crowd = Crowd() }
 pub fn Shoal.new() -> Shoal { Shoal {} }
 
 // This does nothing on dry land, or if the pond has all the shrimp that it can hold.
-pub fn Shoal.add(edit self, at: Vec2, edit web: FoodWeb, basin: Basin, edit rng: Rng) {
+fn Shoal.add(edit self, at: Vec2, edit web: FoodWeb, basin: Basin, edit rng: Rng) {
   if not basin.is_wet(at) or web.shrimp >= most_shrimp { return }
   web.add_shrimp()
   @all.push(Shrimp { at, heading: chance.angle(edit rng) })
 }
 
+// One that the viewer scatters on water always arrives, and spoils another if the map is full.
+pub fn Shoal.scatter(edit self, at: Vec2, edit web: FoodWeb, basin: Basin, edit rng: Rng) {
+  claim if basin.is_wet(at) {
+    @all.size == old @all.size + 1
+      and identical(@all[@all.size - 1].at, at)
+      and not @all[@all.size - 1].is_gone
+      and web.shrimp == min(old web.shrimp + 1, 900)
+      and web.spoiled == old web.spoiled + (if old web.shrimp == 900 { 2 } else { 0 })
+  } else {
+    identical(self, old self) and identical(web, old web)
+  }
+
+  @add(at, edit web, basin, edit rng)
+}
+
 // Most hatch soon after the storm, which broke `time` seconds ago.
 pub fn Shoal.hatch(edit self, time: F32, edit web: FoodWeb, basin: Basin, edit rng: Rng) {
+  // These replace none, so at the limit they don't hatch.
+  claim web.spoiled == old web.spoiled
+
   for _ in 0..3 {
     if not rng.chance(hatching_chance(time.to_int_clamped())) { continue }
     @add(grid.center_of(rng.below(grid.cell_count)), edit web, basin, edit rng)

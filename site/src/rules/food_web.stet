@@ -4,6 +4,8 @@
 // A second is 30 ticks.
 import ./body { Body, Scent, shrimp_mass, yolk_mass }
 
+pub const most_shrimp = 900
+
 // Algae lie `settled` on the bottom, and have to be stirred `afloat` before they can be eaten.
 pub data Patch { settled: Size = 0, afloat: Size = 0 }
 
@@ -21,6 +23,8 @@ pub type FoodWeb {
   // Every unit that was supplied is still food, has spoiled, or is accounted for by a body.
   claim @supplied
     == @patches.sum(algae_in) + @shrimp * shrimp_mass + @spoiled + @bodies.sum(held_by)
+
+  claim @shrimp <= 900
 
   // Only three methods bring in food, and none makes spoiled food good again.
   claim every method except [lay_egg, grow_algae, add_shrimp] { @supplied == old @supplied }
@@ -142,6 +146,7 @@ pub fn FoodWeb.grow_algae(edit self, patch: Size) {
 }
 
 pub fn FoodWeb.add_shrimp(edit self) {
+  proved require @shrimp < most_shrimp
   claim @bodies == old @bodies
 
   @shrimp += 1
