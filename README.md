@@ -10,16 +10,14 @@ minutes, and the next storm wakes the survivors, who pass on their daring and th
 
 ## Questions for the owner
 
-- **Is 900 shrimp the right limit?** It's for the whole map. About 30 seconds of scattering in the
-  high pool, where nothing eats them, uses it up, and the tool then adds next to none anywhere, with
-  no word of why. New shrimp could instead replace the oldest.
 - **Should a pinch use the tool?** Its first finger does, so zooming with Dig leaves a small pit.
   To prevent that, every touch would have to wait a moment for a second finger.
 
 ## What you can do
 
 - **Rain:** press and hold. The tadpoles feel the water rise, and put off their legs.
-- **Shrimp:** press and hold on the water, and more of them become hunters.
+- **Shrimp:** press and hold on the water, and more of them become hunters. The map holds 900 shrimp,
+  and beyond that each one that you scatter on water replaces the oldest, which spoils.
 - **Dig:** drag a channel. Join a shrinking pool to the deep one, or drain the high pool and its
   shrimp into the pond. Each storm silts a channel about halfway up.
 - **Watch:** tap a tadpole, a toadlet or a track to follow it and read what it's thinking. The counts
@@ -48,6 +46,7 @@ their own methods. A second is 30 of the world's ticks.
   one unit up to two thirds of its own mass. A bite is the only way to be eaten, and hurts no
   bystander.
 - **Jaws take five shrimp,** and are for life.
+- **There are never more than 900 shrimp** in the pond's books.
 - **Water is neither made nor lost as it flows,** or by digging. All that has fallen is standing, or
   has dried.
 
@@ -63,6 +62,10 @@ rules/history.stet has their exact wording.
   didn't recognize it or was starving.
 - Every print that a toadlet makes stays in the mud, unchanged, until the next storm.
 - After each step, no water stands on the edge of the map.
+
+It's proved that a shrimp that's scattered on water arrives, and spoils 2 units if there were 900
+already, that one on dry ground changes nothing, and that hatching spoils nothing. That it's the
+oldest that goes, and that the shrimp on the map are the ones in the books, is only tested.
 
 It's also proved that each count in the census is right, and that they add up to the number of eggs
 laid. Nothing proves that a season does end.

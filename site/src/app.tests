@@ -224,6 +224,23 @@ test "the spade digs a channel that fills, and shrimp land where they're scatter
   expect colors_across(tab, high_pool_center, 2.5, count: 8).count(is_pink) > before + 8
 }
 
+test "shrimp that are replaced leave the picture, even while the world is paused" {
+  set_time_limit(6m)
+  tab = open_pond()
+  wait(15s)
+  tab.click("Shrimp")
+  hold(tab, high_pool_center, 5s)
+  wait(2s)
+  tab.click("Pause")
+  look(tab)
+  expect colors_across(tab, high_pool_center, 5, count: 12).count(is_pink) > 10
+
+  // Each press scatters 12.
+  for _ in 0..900 / 12 { hold(tab, pond_center, 0s) }
+  look(tab)
+  expect colors_across(tab, high_pool_center, 5, count: 12).count(is_pink) == 0
+}
+
 test "a mouse that's nudged while a finger holds the spade digs nothing" {
   set_time_limit(6m)
   tab = open_pond()

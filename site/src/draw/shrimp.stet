@@ -13,7 +13,8 @@ const extent = vec2(1.6, 0.8)
 data Sprite { at: Vec2, heading: F32, size: F32, beat: F32 }
 
 pub fn draw(edit pass: RenderPass, shoal: Shoal, lead: F32, light: Light) {
-  sprites = shoal.all.map(shrimp => Sprite {
+  living = shoal.all.filter(shrimp => not shrimp.is_gone)
+  sprites = living.map(shrimp => Sprite {
     at: shrimp.at + shrimp.velocity() * lead,
     heading: shrimp.heading,
     size: 0.3 + smoothstep(0, 0.6, shrimp.age) * 0.7,

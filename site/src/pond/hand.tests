@@ -62,6 +62,17 @@ test "shrimp still arrive in the pond once the high pool has all that the map ca
   expect arrived >= 60 and world.brood.web.shrimp <= 900
 }
 
+test "on a full map, each shrimp that's replaced spoils 2 units, and dry sand replaces none" {
+  set_time_limit(2m)
+  var world = after_filling_high_pool()
+  before = copy world.brood
+  world.follow(:press(:shrimp, vec2(10, 10)))
+  expect world.brood.shoal.all == before.shoal.all and world.brood.web == before.web
+
+  world.follow(:press(:shrimp, pond_center))
+  expect world.brood.web.shrimp == 900 and world.brood.web.spoiled == before.web.spoiled + 12 * 2
+}
+
 test "a channel drains the high pool into the pond, and the next storms silt it up" {
   set_time_limit(2m)
   var left_alone = after(70), dug = copy left_alone

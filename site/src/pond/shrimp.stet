@@ -15,6 +15,8 @@ pub data Shrimp { at: Vec2, heading: F32, turning: F32 = 0, age: F32 = 0, is_gon
 
 pub fn Shrimp.velocity(self) -> Vec2 { direction(@heading) * speed }
 
+// `all` runs from the oldest to the youngest. One that's gone keeps its place until the next step,
+// since `crowd` knows them by their places.
 pub type Shoal { pub readonly all: List<Shrimp> = [], crowd: Crowd = Crowd() }
 
 pub fn Shoal.new() -> Shoal { Shoal {} }
@@ -26,7 +28,7 @@ fn Shoal.add(edit self, at: Vec2, edit web: FoodWeb, basin: Basin, edit rng: Rng
   @all.push(Shrimp { at, heading: chance.angle(edit rng) })
 }
 
-// One that the viewer scatters on water always arrives, and spoils another if the map is full.
+// One that the viewer scatters on water always arrives, and replaces the oldest if the map is full.
 pub fn Shoal.scatter(edit self, at: Vec2, edit web: FoodWeb, basin: Basin, edit rng: Rng) {
   claim if basin.is_wet(at) {
     @all.size == old @all.size + 1
@@ -38,7 +40,15 @@ pub fn Shoal.scatter(edit self, at: Vec2, edit web: FoodWeb, basin: Basin, edit 
     identical(self, old self) and identical(web, old web)
   }
 
+  if basin.is_wet(at) and web.shrimp == most_shrimp { @spoil_oldest(edit web) }
   @add(at, edit web, basin, edit rng)
+}
+
+fn Shoal.spoil_oldest(edit self, edit web: FoodWeb) {
+  oldest = @all.find_where(shrimp => not shrimp.is_gone)
+    else panic("the food web counts shrimp that the shoal doesn't have")
+  @all[oldest].is_gone = true
+  web.lose_shrimp()
 }
 
 // Most hatch soon after the storm, which broke `time` seconds ago.

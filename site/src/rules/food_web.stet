@@ -12,7 +12,7 @@ pub data Patch { settled: Size = 0, afloat: Size = 0 }
 pub type Bite = missed | spared | swallowed
 
 // A body keeps its place in `bodies` after it has died or left, so that place is its name.
-// `supplied` is all the food that has entered the pond, and `spoiled` is what dried up uneaten.
+// `supplied` is all the food that has entered the pond, and `spoiled` is what was lost uneaten.
 pub type FoodWeb {
   pub readonly bodies: List<Body> = [],
   pub readonly patches: List<Patch>,
