@@ -7,7 +7,7 @@ import ./pond/terrain { high_pool_center, pond_center }
 import ./viewer {
   color_at, colors_across, figure, story, hold, point_at, is_earth, is_foam, is_green, is_olive,
   is_black, is_bronze, is_pink, is_remains, is_track, is_water, look, open_pond, is_blood, is_gold,
-  is_pale, depth_shown, card,
+  is_pale, depth_shown, card, zoom_out,
 }
 
 with test_tabs
@@ -375,7 +375,7 @@ test "a pinch zooms in, a drag with Watch moves the picture, and the wheel zooms
   look(tab)
   expect is_mostly_water(tab, vec2(30, 33))
 
-  for _ in 0..20 { tab.scroll_by(css("canvas"), 0.0, 300.0) }
+  zoom_out(tab)
   look(tab)
   expect is_mostly_water(tab, high_pool_center) and is_earth(color_at(tab, vec2(96, 33)))
 }

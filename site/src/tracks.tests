@@ -1,13 +1,13 @@
 // What water does to a track, as the viewer sees it.
 import shading { Vec2 }
-import test_tabs { BrowserTab, css }
+import test_tabs { BrowserTab }
 import ./page/seeds { Seeds }
 import ./pond/grid
 import ./pond/terrain { high_pool_center }
 import ./pond/toadlets { Print }
 import ./pond/world { World }
 import ./twin { FixedSeed, Twins }
-import ./viewer { card, colors_across, figure, hold }
+import ./viewer { card, colors_across, figure, hold, zoom_out }
 
 with test_tabs, Seeds = FixedSeed { seed: 11 }
 
@@ -31,7 +31,7 @@ fn tap(edit twins: Twins, at: Vec2) {
   twins.tab.click("Watch")
   hold(twins.tab, at, 0s)
   twins.wait_for(1)
-  for _ in 0..20 { twins.tab.scroll_by(css("canvas"), 0.0, 300.0) }
+  zoom_out(twins.tab)
 }
 
 test "a flooded track can't be seen or tapped, and comes back when the ground dries" {

@@ -67,6 +67,20 @@ pub fn point_at(tab: BrowserTab, at: Vec2) {
   tab.point_at(css("canvas"), pixel.x, pixel.y)
 }
 
+pub fn finger_down(tab: BrowserTab, at: Vec2, finger: Int = 1) {
+  pixel = (at * F32(pixels_per_cell)).to_f64()
+  tab.finger_down(css("canvas"), pixel.x, pixel.y, finger: finger)
+}
+
+pub fn finger_move(tab: BrowserTab, to: Vec2, finger: Int = 1) {
+  pixel = (to * F32(pixels_per_cell)).to_f64()
+  tab.finger_move(css("canvas"), pixel.x, pixel.y, finger: finger)
+}
+
+pub fn zoom_out(tab: BrowserTab) {
+  for _ in 0..20 { tab.scroll_by(css("canvas"), 0.0, 300.0) }
+}
+
 pub fn hold(tab: BrowserTab, at: Vec2, time: Duration) {
   point_at(tab, at)
   tab.pointer_down()
