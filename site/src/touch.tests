@@ -1,8 +1,10 @@
 // What fingers do. The same seed and the same waits give the same picture, to the last pixel, so
 // anything that a tool does to the ground, the water or the animals shows as a difference.
+import random
 import shading { vec2 }
 import test_tabs { BrowserTab, TestColor, wait }
 import ./page/seeds { Seeds }
+import ./pond/chance
 import ./pond/terrain { pond_center }
 import ./twin { FixedSeed }
 import ./viewer { colors_across, finger_down, finger_move, is_black, look, open_pond, zoom_out }
@@ -47,4 +49,44 @@ test "a pinch with any tool only zooms, just as it does with Watch" {
 
   // Once it has zoomed in, the mud has taken the pond's place in the window.
   expect with_tools.map(colors => colors.any(is_black)) == [true, false, false, false, true]
+}
+
+// Each touch is joined by a second finger, or canceled, within 150 ms. It may slide first, and any
+// number of frames and ticks may pass meanwhile.
+fn after_brief_touches(tools: [Str]) -> List<TestColor> {
+  tab = open_pond()
+  var rng = random.new(1)
+  wait(15s)
+  for round in 0..36 {
+    tab.click(tools[round % tools.size])
+    tab.set_frame_rate([5, 20, 60][rng.below(3)])
+    if rng.chance(0.3) { tab.click("Fast") }
+    milliseconds = [0, rng.below(150), rng.below(150), 150][round % 4]
+    before_slide = rng.below(milliseconds + 1)
+    finger_down(tab, chance.near(edit rng, pond_center, 20))
+    wait(1ms * before_slide)
+    if rng.chance(0.5) { finger_move(tab, chance.near(edit rng, pond_center, 20)) }
+    wait(1ms * (milliseconds - before_slide))
+    if rng.chance(0.3) {
+      tab.cancel_touch()
+    } else {
+      finger_down(tab, chance.near(edit rng, pond_center, 20), finger: 2)
+      lifts_first = 1 + rng.below(2)
+      tab.finger_up(finger: lifts_first)
+      wait(200ms)
+      tab.finger_up(finger: 3 - lifts_first)
+    }
+  }
+
+  zoom_out(tab)
+  tab.set_frame_rate(5)
+  wait(3s)
+  colors = picture(tab)
+  tab.close()
+  colors
+}
+
+test "no touch that's joined or canceled within 150 ms changes anything in the pond" {
+  set_time_limit(10m)
+  expect after_brief_touches(["Rain", "Shrimp", "Dig"]) == after_brief_touches(["Watch"])
 }
