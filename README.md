@@ -8,11 +8,6 @@ minutes, and the next storm wakes the survivors, who pass on their daring and th
 
     stet run    # serves it at http://127.0.0.1:8080, for a browser that has WebGPU
 
-## Questions for the owner
-
-- **Should a pinch use the tool?** Its first finger does, so zooming with Dig leaves a small pit.
-  To prevent that, every touch would have to wait a moment for a second finger.
-
 ## What you can do
 
 - **Rain:** press and hold. The tadpoles feel the water rise, and put off their legs.
@@ -22,6 +17,10 @@ minutes, and the next storm wakes the survivors, who pass on their daring and th
   shrimp into the pond. Each storm silts a channel about halfway up.
 - **Watch:** tap a tadpole, a toadlet or a track to follow it and read what it's thinking. The counts
   of grazers, hunters and the rest each find one for you. Scroll or pinch to zoom.
+- **With a finger:** it waits 150 ms before it uses the tool, so that a pinch only zooms. If a second
+  finger lands in that time, or the touch is canceled, the pond is untouched. Otherwise the tool
+  catches up on the whole stroke, with the rain or shrimp that it would have dropped meanwhile. A
+  quicker tap still works, and a mouse, a pen and the keyboard don't wait.
 - Pause, run three times as fast, or open the field notebook to compare the seasons and see the keys.
 - **With the keyboard alone:** 1 to 4 choose a tool, the arrows aim it, and holding E uses it. The
   picture moves when the aim meets the window's edge, and + and - zoom.

@@ -62,10 +62,11 @@ fn show(edit world: World, canvas: HTMLCanvasElement) {
     // A hidden tab gets no frames, so the gap is limited.
     seconds = min(F32(now - last_frame) / 1000, 0.25)
     last_frame = now
-    for gesture in controls.take_gestures() { world.follow(gesture) }
+    for gesture in controls.take_gestures(now) { world.follow(gesture) }
     lead += min(seconds * controls.speed, 0.25)
     while lead >= tick_seconds {
       world.step()
+      controls.pass_tick()
       lead -= tick_seconds
     }
 

@@ -7,7 +7,10 @@ import ./page/seeds { Seeds }
 import ./pond/chance
 import ./pond/terrain { pond_center }
 import ./twin { FixedSeed }
-import ./viewer { colors_across, finger_down, finger_move, is_black, look, open_pond, zoom_out }
+import ./viewer {
+  color_at, colors_across, finger_down, finger_move, point_at, is_black, is_raining, is_water, look,
+  open_pond, zoom_out,
+}
 
 with test_tabs, Seeds = FixedSeed { seed: 11 }
 
@@ -47,8 +50,8 @@ test "a pinch with any tool only zooms, just as it does with Watch" {
   with_tools = pinch_at_100_seconds(["Rain", "Shrimp", "Dig"])
   for k, colors in with_tools { expect colors == watched[k] }
 
-  // Once it has zoomed in, the mud has taken the pond's place in the window.
-  expect with_tools.map(colors => colors.any(is_black)) == [true, false, false, false, true]
+  // Once it has zoomed in on the shore, the black swirls are no longer in the middle of the window.
+  expect with_tools.map(colors => colors.count(is_black) > 4) == [true, false, false, false, true]
 }
 
 // Each touch is joined by a second finger, or canceled, within 150 ms. It may slide first, and any
@@ -59,7 +62,7 @@ fn after_brief_touches(tools: [Str]) -> List<TestColor> {
   wait(15s)
   for round in 0..36 {
     tab.click(tools[round % tools.size])
-    tab.set_frame_rate([5, 20, 60][rng.below(3)])
+    tab.set_frame_rate([5, 20, 50][rng.below(3)])
     if rng.chance(0.3) { tab.click("Fast") }
     milliseconds = [0, rng.below(150), rng.below(150), 150][round % 4]
     before_slide = rng.below(milliseconds + 1)
@@ -76,6 +79,9 @@ fn after_brief_touches(tools: [Str]) -> List<TestColor> {
       wait(200ms)
       tab.finger_up(finger: 3 - lifts_first)
     }
+
+    // Each round ends on a frame, so that the next tab's frames fall as this one's did.
+    wait(1ms * (200 - milliseconds))
   }
 
   zoom_out(tab)
@@ -89,4 +95,70 @@ fn after_brief_touches(tools: [Str]) -> List<TestColor> {
 test "no touch that's joined or canceled within 150 ms changes anything in the pond" {
   set_time_limit(10m)
   expect after_brief_touches(["Rain", "Shrimp", "Dig"]) == after_brief_touches(["Watch"])
+}
+
+test "a finger that drags the spade at once digs the whole channel from where it landed" {
+  set_time_limit(6m)
+  tab = open_pond()
+  wait(12s)
+  tab.click("Dig")
+  finger_down(tab, vec2(60, 25))
+  finger_move(tab, vec2(60, 5))
+  wait(each(0s, 1s))
+  tab.finger_up()
+  wait(4s)
+  look(tab)
+  expect every y in 5..=25 by 2 {
+    colors_across(tab, vec2(60, F32(y)), 0.6, count: 3).any(is_water)
+  }
+}
+
+test "a finger's tap brings a shower, and its stroke wets the place where it landed" {
+  set_time_limit(6m)
+  tab = open_pond()
+  wait(30s)
+  look(tab)
+  (tapped, landed) = (vec2(80, 6), vec2(8, 72))
+  before = [tapped, landed].map(at => color_at(tab, at).r)
+  tab.set_frame_rate(30)
+  wait(200ms)
+  finger_down(tab, tapped)
+  wait(50ms)
+  tab.finger_up()
+  wait(1s)
+
+  // It has moved on before its wait is over.
+  finger_down(tab, landed)
+  wait(140ms)
+  finger_move(tab, pond_center)
+  wait(100ms)
+  tab.finger_up()
+  tab.set_frame_rate(5)
+  wait(200ms)
+  look(tab)
+  expect color_at(tab, tapped).r < before[0] - 15 and color_at(tab, landed).r < before[1] - 15
+}
+
+test "a mouse doesn't wait, so a finger that lands just after it can't take back its rain" {
+  set_time_limit(6m)
+  tab = open_pond()
+  wait(30s)
+  look(tab)
+  before = color_at(tab, vec2(80, 6)).r
+  point_at(tab, vec2(80, 6))
+  tab.pointer_down()
+  finger_down(tab, pond_center)
+  wait(1s)
+  look(tab)
+  expect color_at(tab, vec2(80, 6)).r < before - 20
+}
+
+test "a finger that's held still rains, until a second one lands" {
+  set_time_limit(6m)
+  tab = open_pond()
+  wait(15s)
+  finger_down(tab, pond_center)
+  expect is_raining(tab)
+  finger_down(tab, dry_clay, finger: 2)
+  expect not is_raining(tab)
 }

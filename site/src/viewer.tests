@@ -99,6 +99,14 @@ pub fn depth_shown(tab: BrowserTab) -> Int {
   tab.texts(css(".gauge span"))[1].cut(' ').0.to_int() else panic("the gauge shows no number")
 }
 
+// The water rises under rain, and otherwise falls. This first lets the last shower run off.
+pub fn is_raining(tab: BrowserTab) -> Bool {
+  wait(3s)
+  before = depth_shown(tab)
+  wait(3s)
+  depth_shown(tab) > before
+}
+
 pub fn story(tab: BrowserTab) -> Text { tab.texts(css(".story [role=status]")).join("") }
 
 pub fn card(tab: BrowserTab) -> Text { tab.texts(css(".portrait h2, .portrait p")).join(" | ") }

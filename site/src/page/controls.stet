@@ -35,7 +35,10 @@ pub fn set_reading(is_open: Bool) {
   lift_key()
 }
 
-pub fn take_gestures() -> List<Gesture> { @grip.take_gestures() }
+// `time` is the frame's, in milliseconds.
+pub fn take_gestures(time: F64) -> List<Gesture> { @grip.take_gestures(time) }
+
+pub fn pass_tick() { @grip.pass_tick() }
 
 pub fn zoom_to(zoom: F32) {
   @camera.zoom_to(zoom)
@@ -58,9 +61,13 @@ pub fn press(event: PointerEvent) {
   @pointers.press(event)
   @aim = none
   mark_tried()
-  @grip.release()
+  @grip.interrupt(event.time_stamp)
   if @tool is some(tool) and event.button == 0 and @pointers.count() == 1 {
-    @grip.press(:pointer(event.id), tool, place_of(event))
+    if event.touch {
+      @grip.land_finger(:pointer(event.id), tool, place_of(event), event.time_stamp)
+    } else {
+      @grip.press(:pointer(event.id), tool, place_of(event))
+    }
   }
 }
 
@@ -81,7 +88,7 @@ pub fn lift(event: PointerEvent) {
 
 pub fn cancel(event: PointerEvent) {
   @pointers.cancel(event)
-  @grip.release()
+  @grip.interrupt(event.time_stamp)
 }
 
 pub fn turn_wheel(event: PointerEvent) {

@@ -10,7 +10,8 @@ import ./terrain
 
 pub type Tool = rain | shrimp | spade
 
-pub type Gesture = press(Tool, Vec2) | move(Vec2) | release
+// `linger` does a tick's work with the tool at once, to make up for a tick that it missed.
+pub type Gesture = press(Tool, Vec2) | move(Vec2) | linger | release
 
 // A shower brings about three times what the sun takes from a full pond.
 pub const shower_radius: F32 = 8
@@ -36,6 +37,7 @@ pub fn Hand.follow(
   gesture: Gesture,
   edit basin: Basin,
   edit brood: Brood,
+  edit splashes: Splashes,
   edit rng: Rng,
 ) {
   match gesture {
@@ -45,6 +47,7 @@ pub fn Hand.follow(
       @move_to(at, edit basin)
     }
     :move(at) => @move_to(at, edit basin)
+    :linger => @step(edit basin, edit brood, edit splashes, edit rng)
     :release => @tool = none
   }
 }

@@ -124,9 +124,10 @@ test "the high pool can overflow, but its water and its shrimp don't go on beyon
 // A place may be well outside the grid, as it is when a drag leaves the window.
 pub fn any_gesture(edit rng: Rng) -> Gesture {
   at = chance.near(edit rng, pond_center, if rng.chance(0.2) { 150 } else { 45 })
-  match rng.below(4) {
+  match rng.below(5) {
     0 => :press(Tool.all[rng.below(3)], at)
     1 => :move(at)
+    2 => :linger
     else => :release
   }
 }

@@ -88,7 +88,7 @@ pub fn World.step(edit self) {
 }
 
 pub fn World.follow(edit self, gesture: Gesture) {
-  @hand.follow(gesture, edit @basin, edit @brood, edit @rng)
+  @hand.follow(gesture, edit @basin, edit @brood, edit @splashes, edit @rng)
 }
 
 pub fn World.run_for(edit self, seconds: Int) {
