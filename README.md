@@ -78,8 +78,11 @@ A few helpers have small claims of their own. Everything else is **only tested:*
   gold ring, red cloud and count of kin matches an event, and that every toadlet leaves a track,
   with no print where it lands in water.
 - **By examples:** who tries to eat, bite or grow legs and when, how the water flows, how a tadpole
-  senses it, where toads burrow, heredity, the tools by pointer and by keyboard, and that the page
-  steps the world at the right speed.
+  senses it, where toads burrow, heredity, the tools by mouse, finger and keyboard, that a key's
+  tool stops when the window loses the focus, and that the page steps the world at the right speed.
+  No test uses a pen.
+- **By drawn cases:** that a pinch or a canceled touch within 150 ms changes nothing in the pond, and
+  that any other touch does all that a mouse would have.
 - **The picture,** about which nothing is proved. site/src/app.tests opens the page on a software
   GPU, and looks for the water, rain, lightning, cacti, toads, eggs, algae, grazers, hunters, shrimp,
   legs, toadlets, tracks, the stranded and channels, for the heart, the gold ring and the red cloud,

@@ -3,7 +3,7 @@ import shading { vec2 }
 import test_tabs { BrowserTab, css, wait }
 import ./pond/terrain { high_pool_center }
 import ./viewer {
-  color_at, colors_across, depth_shown, is_earth, is_pink, is_water, look, open_pond,
+  color_at, colors_across, depth_shown, is_earth, is_pink, is_raining, is_water, look, open_pond,
 }
 
 with test_tabs
@@ -103,4 +103,16 @@ test "rain doesn't stay on when its key is let go in the notebook" {
   wet = depth_shown(tab)
   wait(4s)
   expect dry < wet and depth_shown(tab) < wet
+}
+
+// Hiding the tab takes the focus from its window. The key is never heard to be let go.
+test "rain stops when the window loses the focus while its key is held" {
+  set_time_limit(6m)
+  tab = open_pond()
+  wait(15s)
+  tab.key_down("e")
+  expect is_raining(tab)
+  tab.hide()
+  tab.show()
+  expect not is_raining(tab)
 }
