@@ -59,6 +59,7 @@ rules/history.stet has their exact wording.
   that body is starving.
 - Whenever a tadpole is eaten, some hunter has eaten at least its mass in that tick, and either
   didn't recognize it or was starving.
+- Nothing that a tadpole does in its turn adds to the food that has entered the pond.
 - Every print that a toadlet makes stays in the mud, unchanged, until the next storm.
 - After each step, no water stands on the edge of the map.
 

@@ -105,6 +105,9 @@ fn Brood.live(
 ) {
   claim is_same_tick(old @web.bodies, @web.bodies)
 
+  // Nothing that a tadpole does brings food into the pond.
+  claim @web.supplied == old @web.supplied
+
   @tadpoles[id].wait = max(@tadpoles[id].wait - tick_seconds, 0)
   if @web.bodies[id].stage == :egg {
     if @tadpoles[id].wait == 0 { @hatch(id, basin) }
