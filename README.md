@@ -84,12 +84,13 @@ A few helpers have small claims of their own. Everything else is **only tested:*
   No test uses a pen.
 - **By drawn cases:** that a pinch or a canceled touch within 150 ms changes nothing in the pond, and
   that any other touch does all that a mouse would have.
-- **The picture,** about which nothing is proved. site/src/app.tests opens the page on a software
-  GPU, and looks for the water, rain, lightning, cacti, toads, eggs, algae, grazers, hunters, shrimp,
-  legs, toadlets, tracks, the stranded and channels, for the heart, the gold ring and the red cloud,
-  and for the dashes around the one that's followed. It also reads the panels. Of the ripples, it
-  looks for the rain's and the scattered shrimp's, but not the toads'. The page hasn't been tried on
-  a real GPU.
+- **The picture,** about which nothing is proved. The tests at the top of site/src open the page on a
+  software GPU, and look for the water, rain, lightning, cacti, toads, eggs, algae, grazers, hunters,
+  shrimp, legs, toadlets, tracks, the stranded and channels, for the heart, the gold ring and the red
+  cloud, and for the dashes around the one that's followed. They see a track hidden by a flood and
+  then come back, and they read the panels. Of the ripples, they look for the rain's and the
+  scattered shrimp's, but not the toads'. Some run a twin of the page's world, from the same seed, to
+  know when and where to look. The page hasn't been tried on a real GPU or a real touch screen.
 
     stet prove --thorough
     stet test --thorough --scripts

@@ -1,13 +1,12 @@
-import math { tau }
-import shading { Vec2, direction, vec2 }
+import shading { Vec2, vec2 }
 import test_tabs { BrowserTab, TestColor, becomes_true, css, open_tab, wait }
 import ./draw/garden
 import ./pond/family { Family }
 import ./pond/terrain { high_pool_center, pond_center }
 import ./viewer {
   color_at, colors_across, figure, story, hold, point_at, is_earth, is_foam, is_green, is_olive,
-  is_black, is_bronze, is_pink, is_remains, is_track, is_water, look, open_pond, is_blood, is_gold,
-  is_pale, depth_shown, card, zoom_out,
+  is_black, is_bronze, is_pink, is_remains, is_track, is_water, look, open_pond, 
+  depth_shown, card, zoom_out,
 }
 
 with test_tabs
@@ -136,67 +135,6 @@ test "lightning brightens the sand for a moment" {
   for calm in [views[0], views[2]] {
     expect List.filled_by(16, k => views[1][k].r - calm[k].r).count(rise => rise >= 6) >= 13
   }
-}
-
-// ## The signs that mark an event
-
-// The camera keeps the one that it follows here. These places are the window's, as with no zoom.
-const middle = vec2(64, 40)
-
-fn follow_first_hunter() -> BrowserTab {
-  tab = open_pond()
-  wait(12s)
-  expect becomes_true(30s, () => figure(tab, "Hunters") > 0)
-  tab.click(css(".count small", text: "Hunters"))
-  tab
-}
-
-// Lets a sign spread for this long, and then stops the world while the camera catches up.
-fn look_after(tab: BrowserTab, time: Duration) {
-  wait(time)
-  tab.click("Pause")
-  wait(3s)
-  look(tab)
-}
-
-// A heart is the only pale thing that's wide enough to cover four neighboring places.
-fn has_heart(colors: [TestColor], across: Int) -> Bool {
-  any k in 0..colors.size - across - 1 {
-    k % across < across - 1 and [0, 1, across, across + 1].all(step => is_pale(colors[k + step]))
-  }
-}
-
-test "a gold ring surrounds a new hunter, and dashes mark the one that's followed" {
-  set_time_limit(6m)
-  tab = follow_first_hunter()
-  look_after(tab, 200ms)
-  expect not is_gold(color_at(tab, middle))
-
-  // The dashes are drawn over it, and may hide it in the two places where they cross.
-  ways = List.filled_by(8, eighth => direction(F32(eighth) * tau / 8))
-  expect ways.count(way => any step in 0..30 {
-    is_gold(color_at(tab, middle + way * F32(step) * 0.4))
-  }) >= 6
-
-  // It hasn't yet bitten anyone, so the other signs mustn't show.
-  around = colors_across(tab, middle, 8, count: 17)
-  expect around.count(is_pale) >= 3 and not has_heart(around, 17) and around.count(is_blood) <= 2
-}
-
-test "a heart rises where a hunter has let a relative go" {
-  set_time_limit(6m)
-  tab = follow_first_hunter()
-  expect becomes_true(60s, () => card(tab).contains("That was a relative. It let go."))
-  look_after(tab, 200ms)
-  expect has_heart(colors_across(tab, middle, 8, count: 17), 17)
-}
-
-test "a red cloud spreads where a hunter has swallowed a tadpole" {
-  set_time_limit(6m)
-  tab = follow_first_hunter()
-  expect becomes_true(60s, () => card(tab).contains("Digesting a tadpole."))
-  look_after(tab, 400ms)
-  expect colors_across(tab, middle, 6, count: 17).count(is_blood) >= 7
 }
 
 // ## What the viewer can do

@@ -120,7 +120,7 @@ pub fn is_pale(color: TestColor) -> Bool { color.r > 235 and color.g > 205 and c
 
 pub fn is_gold(color: TestColor) -> Bool { color.r > 235 and 145 < color.g < 190 and color.b < 40 }
 
-// It's darker than a shrimp, and has none of a hunter's yellow.
+// It's darker than a shrimp or a hunter, whether it lies over a hunter or over the water.
 pub fn is_blood(color: TestColor) -> Bool {
-  color.r < 190 and color.r > color.g + 40 and color.g < color.b + 25
+  120 < color.r < 180 and color.r > color.g + 30 and color.g < 115
 }
