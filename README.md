@@ -64,8 +64,9 @@ rules/history.stet has their exact wording.
 - After each step, no water stands on the edge of the map.
 
 It's proved that a shrimp that's scattered on water arrives, and spoils 2 units if there were 900
-already, that one on dry ground changes nothing, and that hatching spoils nothing. That it's the
-oldest that goes, and that the shrimp on the map are the ones in the books, is only tested.
+already, that one on dry ground changes nothing, and that hatching spoils nothing. It's only
+tested that the tool scatters them, that it's the oldest that goes, and that the shrimp on the map
+are the ones in the books.
 
 It's also proved that each count in the census is right, and that they add up to the number of eggs
 laid. Nothing proves that a season does end.

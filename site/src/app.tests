@@ -5,8 +5,8 @@ import ./pond/family { Family }
 import ./pond/terrain { high_pool_center, pond_center }
 import ./viewer {
   color_at, colors_across, figure, story, hold, point_at, is_earth, is_foam, is_green, is_olive,
-  is_black, is_bronze, is_pink, is_remains, is_track, is_water, look, open_pond, 
-  depth_shown, card, zoom_out,
+  is_black, is_bronze, is_pink, is_remains, is_track, is_water, look, open_pond, depth_shown, card,
+  zoom_out,
 }
 
 with test_tabs

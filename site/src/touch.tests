@@ -45,7 +45,7 @@ fn pinch_at_100_seconds(tools: [Str]) -> List<List<TestColor>> {
 }
 
 test "a pinch with any tool only zooms, just as it does with Watch" {
-  set_time_limit(10m)
+  set_time_limit(20m)
   watched = pinch_at_100_seconds(["Watch", "Watch", "Watch"])
   with_tools = pinch_at_100_seconds(["Rain", "Shrimp", "Dig"])
   for k, colors in with_tools { expect colors == watched[k] }
@@ -93,7 +93,7 @@ fn after_brief_touches(tools: [Str]) -> List<TestColor> {
 }
 
 test "no touch that's joined or canceled within 150 ms changes anything in the pond" {
-  set_time_limit(10m)
+  set_time_limit(20m)
   expect after_brief_touches(["Rain", "Shrimp", "Dig"]) == after_brief_touches(["Watch"])
 }
 

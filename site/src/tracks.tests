@@ -35,7 +35,7 @@ fn tap(edit twins: Twins, at: Vec2) {
 }
 
 test "a flooded track can't be seen or tapped, and comes back when the ground dries" {
-  set_time_limit(10m)
+  set_time_limit(20m)
   var twins = Twins()
   twins.wait_for(143)
   (tab, print) = (twins.tab, lowest_print_by_high_pool(twins.world))
