@@ -4,7 +4,8 @@ Thunder brings spadefoot toads out of the desert, and soon a pond is black with 
 graze in swirls of relatives. Those that catch enough shrimp may become big-jawed hunters. Each
 feels the water fall, makes its own guess at how long is left, and chooses when to stop growing and
 make legs. The mud keeps the track of every toadlet that gets out. A season takes about three
-minutes, and the next storm wakes the survivors, who pass on their daring and their taste for meat.
+minutes. Then the toadlets sleep through a dry year, and the next storm wakes the survivors, who pass
+on their daring and their taste for meat.
 
     stet run    # serves it at http://127.0.0.1:8080, for a browser that has WebGPU
 
@@ -25,6 +26,26 @@ minutes, and the next storm wakes the survivors, who pass on their daring and th
 - **With the keyboard alone:** 1 to 4 choose a tool, the arrows aim it, and holding E uses it. The
   picture moves when the aim meets the window's edge, and + and - zoom.
 
+## The dry year
+
+- **The year.** Once the last toadlet has dug in, the evening lasts 6 seconds. Months of 2 seconds
+  follow, and then the storm gathers for 4. The first year has 12 months, and each later one has 10
+  to 14, by chance. Nothing on the page tells how many until the year is over.
+- **The sleepers.** At each month's end, every living toadlet burns 2 units. If that leaves it under
+  20, it dies in its burrow, and burns no more. It still counts as having left the pond, its track
+  stays, and every figure but the card's "Mass now" uses its mass on leaving.
+- **Rain helps.** A burrow that's within 8 cells of the center of your shower for half a second of a
+  month, in all, is damp for that month, and its sleeper burns 1 unit. The shower counts while it
+  fades, and at the map's edge. Standing water, shrimp and the spade make no difference.
+- **The parents** are drawn from the survivors as the storm gathers, each with a chance in proportion
+  to the mass that it has left. First each family gets a mother from its own. Then each mother gets a
+  father from any family, who isn't a mother, and may father several clutches. If there's none, her
+  own daring and taste for meat pass on alone.
+- **A clutch** has 100 eggs, and one more for each of the family's survivors, up to 190. A family with
+  no survivors gets its old pair back, with 100 eggs.
+- A toadlet that dies never revives, and never becomes a parent. A sleeper never gains mass, and every
+  unit that it burns is accounted for.
+
 ## The rules that it keeps
 
 These are **proved** of the whole numbers in site/src/rules, which other code can only change through
@@ -35,11 +56,11 @@ their own methods. A second is 30 of the world's ticks.
   way. Every unit that enters a season's pond is still food, has spoiled, has been burned by a
   starving tadpole, or is in a body.
 - **A tadpole is starving after 12 seconds without a meal.** Its hunger ends when it gains mass, and
-  at no other time. Only while it's starving does it burn mass: a unit each second for a hunter, and
-  each third second for a grazer. It starves to death when a unit is due and it has none.
+  at no other time. In the pond it only burns mass while it's starving: a unit each second for a
+  hunter, and each third second for a grazer. It starves to death when a unit is due and it has none.
 - **Legs need a mass of 30, take 16 seconds, and can't be undone.** From their start the mass never
-  changes. Nobody leaves the pond until its legs are finished, and nobody that has left or died
-  comes back.
+  changes, until the dry year. Nobody leaves the pond until its legs are finished, and nobody that
+  has left or died comes back.
 - **A hunter spares the relatives that it recognizes, unless it's starving.** It recognizes one of
   its own family whose scent is close to its own. It swallows any other tadpole that it bites, from
   one unit up to two thirds of its own mass. A bite is the only way to be eaten, and hurts no
@@ -107,7 +128,6 @@ A few helpers have small claims of their own. Everything else is **only tested:*
 - Water that overflows to the edge of the map is lost to the desert, and counts as dried.
 - A print is hidden while 20 mm of water or more stands on it. It isn't drawn, even in the bold track
   of the one that's followed, and a tap doesn't find it. It shows again when the water is shallower.
-- No family dies out. If it has no toadlets, its old pair comes back with a smaller clutch.
 
 ## The code
 
