@@ -6,7 +6,7 @@ import ../pond/weather { Weather }
 // Draws the cells that are solidly covered, `progress` of the way through a sign's life.
 fn sketch(kind: Kind, progress: F32, top_left: Vec2, cell: F32) -> List<Text> {
   sign = Splash { kind, at: Vec2.zero(), radius: 3, seconds: 1, age: progress }
-  light = Light.new(Weather.new(100), Hand(), 0, 0.01)
+  light = Light.new(Weather.new(100, 12), Hand(), 0, 0.01)
   List.filled_by(9, row => {
     var line = ""
     for column in 0..9 {

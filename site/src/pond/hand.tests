@@ -104,11 +104,11 @@ test "tracks outlast a flood and a channel, and the next storm wipes them all" {
   hold(edit world, :rain, pond_center, 15)
   expect before.count(print => world.basin.depth_at(print.at) >= 20) > 1000
 
-  while not world.weather.is_evening() { world.run_for(1) }
+  while world.weather.phase() == :day { world.run_for(1) }
   kept = world.brood.toadlets.prints
   expect before.count(print => not kept.has(print)) == 0
 
-  world.run_for(21)
+  world.run_for(35)
   expect world.season == 2 and world.brood.toadlets.prints.is_empty()
 }
 

@@ -1,5 +1,6 @@
-// A season's weather: one storm, and then one long day that dries what it left.
+// A season's weather: one storm, one long day that dries what it left, and then a year of drought.
 import shading { mix, smoothstep }
+import ../rules/ticks { ticks_per_second }
 import ./grid { tick_seconds }
 
 pub const storm_seconds: F32 = 12
@@ -7,24 +8,31 @@ pub const storm_seconds: F32 = 12
 // The sun takes this long to get from dawn to late afternoon, and waits there for the season's end.
 const day_seconds: F32 = 170
 
-// The tracks are left in the sunset for this long, and the next storm gathers at the end of it.
-const evening_seconds: F32 = 20
-const gathering_seconds: F32 = 4
+// The day lasts until the season is over, and the rest go by the clock.
+pub type Phase = day | evening | dry_year | gathering
+
+const evening_ticks = 6 * ticks_per_second
+const month_ticks = 2 * ticks_per_second
+const gathering_ticks = 4 * ticks_per_second
+
+pub type Months = Int where 10 <= it <= 14
 
 // Lightning strikes at these seconds.
 const strikes: [F32; _] = [0, 0.25, 4.6, 8.1, 8.3]
 
 // `rainfall` is the millimeters that the storm brings. `hour` runs from 0.0 at dawn to 1.0 at
-// sunset, and `overcast` from 0.0 to 1.0.
+// sunset, and `overcast` from 0.0 to 1.0. `months` is the length of the dry year, and is private so
+// that the page can't give it away.
 pub type Weather {
   pub readonly rainfall: F32,
   pub readonly age: F32 = 0,
   pub readonly hour: F32 = 0,
   pub readonly overcast: F32 = 1,
-  evening: F32 = 0,
+  months: Months,
+  ticks_since_day: Size = 0,
 }
 
-pub fn Weather.new(rainfall: F32) -> Weather { Weather { rainfall } }
+pub fn Weather.new(rainfall: F32, months: Months) -> Weather { Weather { rainfall, months } }
 
 pub fn Weather.is_storming(self) -> Bool { @age < storm_seconds }
 
@@ -35,12 +43,25 @@ pub fn Weather.rain(self) -> F32 {
 
 // How far the next storm has come, from 0.0 to 1.0. Its first drops wash away the season's traces.
 pub fn Weather.gathering(self) -> F32 {
-  smoothstep(evening_seconds - gathering_seconds, evening_seconds, @evening)
+  smoothstep(0, F32(gathering_ticks), F32(@ticks_since_day - @end_of_year()))
 }
 
-pub fn Weather.is_evening(self) -> Bool { @evening != 0 }
+fn Weather.end_of_year(self) -> Int { evening_ticks + @months * month_ticks }
 
-pub fn Weather.is_next_storm_due(self) -> Bool { @evening >= evening_seconds }
+pub fn Weather.phase(self) -> Phase {
+  if @ticks_since_day == 0 { return :day }
+  if @ticks_since_day < evening_ticks { return :evening }
+  if @ticks_since_day < @end_of_year() { :dry_year } else { :gathering }
+}
+
+// How many of the dry year's months have ended.
+pub fn Weather.months_passed(self) -> Size {
+  ((@ticks_since_day - evening_ticks) / month_ticks).clamp(0, @months)
+}
+
+pub fn Weather.is_next_storm_due(self) -> Bool {
+  @ticks_since_day >= @end_of_year() + gathering_ticks
+}
 
 // How hard it seems to be raining, from 0.0 to 1.0.
 pub fn Weather.downpour(self) -> F32 {
@@ -62,7 +83,7 @@ pub fn Weather.flash(self) -> F32 {
 pub fn Weather.step(edit self, is_season_over: Bool) {
   @age += tick_seconds
   if is_season_over {
-    @evening += tick_seconds
+    @ticks_since_day += 1
     @hour = mix(@hour, 1, tick_seconds * 0.25)
   } else {
     @hour = min(@hour + 0.8 / day_seconds * tick_seconds, 0.8)
@@ -73,11 +94,32 @@ pub fn Weather.step(edit self, is_season_over: Bool) {
 }
 
 test "the storm brings its rainfall, and then the sky clears" {
-  var weather = Weather.new(120), fallen: F32 = 0
+  var weather = Weather.new(120, 12), fallen: F32 = 0
   for _ in 0..900 {
     fallen += weather.rain()
     weather.step(false)
   }
 
   expect fallen.is_near(120, 0.5) and weather.overcast < 0.01 and weather.flash() == 0
+}
+
+test "the evening lasts 6 seconds, each month 2, and the storm gathers for 4" {
+  months: Months = each(10, 12, 14)
+  var weather = Weather.new(120, months), ticks = List<(Phase, Int)>()
+  weather.step(false)
+  expect weather.phase() == :day
+  while not weather.is_next_storm_due() {
+    ticks.push((weather.phase(), weather.months_passed()))
+    expect weather.phase() == :gathering or weather.gathering() == 0
+    weather.step(true)
+  }
+
+  // The day gives way in the evening's first tick.
+  expect ticks.count(tick => tick.0 is :day | :evening) == 6 * 30
+  for month in 0..months {
+    expect ticks.count(tick => tick == (:dry_year, month)) == 2 * 30
+  }
+
+  expect ticks.count(tick => tick == (:gathering, months)) == 4 * 30
+  expect ticks.size == (6 + 2 * months + 4) * 30 and weather.gathering() == 1
 }

@@ -19,9 +19,11 @@ const least_rainfall: F32 = 115
 const first_rainfall: F32 = 145
 const most_rainfall: F32 = 175
 
+const first_months = 12
+
 pub type World {
   pub readonly basin: Basin = Basin(),
-  pub readonly weather: Weather = Weather.new(first_rainfall),
+  pub readonly weather: Weather = Weather.new(first_rainfall, first_months),
   pub readonly parents: List<Parent> = [],
   pub readonly brood: Brood = Brood {},
   pub readonly splashes: Splashes = Splashes(),
@@ -33,7 +35,7 @@ pub type World {
   rng: Rng,
 }
   // The evening, which leads to the next storm, only comes to a pond that will stay empty.
-  claim if @weather.is_evening() { @parents.is_empty() and have_all_gone(@brood.web.bodies) }
+  claim if @weather.phase() != :day { @parents.is_empty() and have_all_gone(@brood.web.bodies) }
 
   // Whatever is done to the world, nothing that has happened to a body is undone in its season.
   claim every pub method {
@@ -124,12 +126,13 @@ fn World.begin_season(edit self) {
   for edit clutch in @clutches { clutch = heredity.next_clutch(clutch, @brood, edit @rng) }
   @season += 1
   @brood = Brood {}
-  @weather = Weather.new(chance.between(edit @rng, least_rainfall, most_rainfall))
+  rainfall = chance.between(edit @rng, least_rainfall, most_rainfall)
+  @weather = Weather.new(rainfall, @rng.between(10, 14))
   @wake_parents()
 }
 
 fn World.wake_parents(edit self) {
-  require not @weather.is_evening()
+  require @weather.phase() == :day
 
   for clutch in @clutches { @parents.append(parents.pair_of(clutch, edit @rng)) }
 }

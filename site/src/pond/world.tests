@@ -84,7 +84,7 @@ test "the next storm wakes a new generation" {
   var world = World.new(2)
   run_to_evening(edit world)
   (before, toadlets) = (copy world.clutches, toadlet_masses(world).size)
-  world.run_for(15)
+  world.run_for(29)
   expect world.season == 1 and world.brood.toadlets.prints.size > 1000
 
   world.run_for(25)
@@ -94,10 +94,10 @@ test "the next storm wakes a new generation" {
   expect world.journal().map(entry => (entry.season, entry.toadlets)) == [(1, toadlets), (2, 0)]
 }
 
-test "a dry year sends out fewer and smaller toadlets than a wet one" {
+test "a light storm sends out fewer and smaller toadlets than a heavy one" {
   set_time_limit(2m)
   var dry = World.new(3), wet = World.new(3)
-  (dry.weather, wet.weather) = (Weather.new(least_rainfall), Weather.new(most_rainfall))
+  (dry.weather, wet.weather) = (Weather.new(least_rainfall, 12), Weather.new(most_rainfall, 12))
   run_to_evening(edit dry)
   run_to_evening(edit wet)
   (few, many) = (toadlet_masses(dry), toadlet_masses(wet))
@@ -128,4 +128,52 @@ test "legs take 16 seconds, and starving takes 12 from the last meal, to the tic
 
   expect fasts == Set.of([12 * 30])
   expect leg_times == Set.of([16 * 30])
+}
+
+// The world as it is when its last toadlet has just dug in.
+pub fn at_dusk(seed: Int) -> World {
+  var world = World.new(seed)
+  while not world.is_season_over() { world.step() }
+  world
+}
+
+// These figures were taken from the program as it was before it had a dry year.
+test "until its evening, seed 11's first season plays as it always has" {
+  set_time_limit(2m)
+  world = at_dusk(11)
+  web = world.brood.web
+  expect world.tick == 5569 and (web.supplied, web.spoiled) == (62_477, 26_068)
+  expect web.bodies.sum(body => body.mass) == 41_935 and world.brood.toadlets.prints.size == 11_924
+}
+
+test "season 2 begins 34 seconds after the evening did, and every print is there until then" {
+  set_time_limit(2m)
+  var world = at_dusk(11)
+  prints = copy world.brood.toadlets.prints
+  for _ in 0..34 * 30 {
+    expect world.season == 1 and world.brood.toadlets.prints == prints
+    world.step()
+  }
+
+  expect world.season == 2 and world.brood.toadlets.prints.is_empty()
+}
+
+// Nobody wakes, so the season is over before it has begun.
+fn skip_to_next_storm(edit world: World) -> Int {
+  world.parents = []
+  var season = world.season, ticks = 0
+  while world.season == season {
+    world.step()
+    ticks += 1
+  }
+
+  ticks
+}
+
+test "the first year has 12 months, and each later one has 10 to 14" {
+  set_time_limit(2m)
+  var world = World.new(1), seconds = Set<Int>()
+  expect skip_to_next_storm(edit world) == 34 * 30
+  for _ in 0..20 { seconds.add(skip_to_next_storm(edit world) / 30) }
+  expect seconds == Set.of([30, 32, 34, 36, 38])
 }
