@@ -3,6 +3,7 @@ import random { Rng }
 import shading { Vec2, direction, sqrt }
 import ../rules/food_web { FoodWeb }
 import ../rules/history { is_next_tick, is_same_tick }
+import ../rules/sleepers { Sleepers }
 import ../rules/ticks { ticks_per_second }
 import ./algae
 import ./basin { Basin }
@@ -30,6 +31,7 @@ pub data Brood {
   shoal: Shoal = Shoal(),
   kin: KinTally = KinTally {},
   toadlets: Toadlets = Toadlets(),
+  sleepers: Sleepers = Sleepers([]),
 }
 
 // A tadpole that's out of water for this long dies there.

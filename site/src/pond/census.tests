@@ -1,3 +1,5 @@
+import ../rules/sleepers { toadlet }
+
 fn tadpole(shrimp: Int) -> Body {
   var body = Body.new(0, 0)
   body.hatch()
@@ -8,15 +10,6 @@ fn tadpole(shrimp: Int) -> Body {
 
 fn changed(take body: Body, change: fn(edit Body)) -> Body {
   change(edit body)
-  body
-}
-
-fn toadlet(mass: Size) -> Body {
-  var body = tadpole(0)
-  body.eat(mass - 6)
-  body.start_legs()
-  for _ in 0..16 * 30 { body.pass_tick() }
-  body.leave()
   body
 }
 

@@ -1,6 +1,7 @@
 // The whole world, which moves on a tick at a time. It knows nothing of the page or the GPU.
 import random { Rng }
 import ../rules/history { has_only_new_eggs, have_all_gone, is_later, is_next_tick }
+import ../rules/sleepers { Sleepers, account_for, sleep_on }
 import ../rules/ticks { ticks_per_second }
 import ./basin { Basin, is_dry_at_rim }
 import ./brood { Brood }
@@ -36,6 +37,21 @@ pub type World {
 }
   // The evening, which leads to the next storm, only comes to a pond that will stay empty.
   claim if @weather.phase() != :day { @parents.is_empty() and have_all_gone(@brood.web.bodies) }
+
+  // From the start of the dry year, every unit that left the pond is in a sleeper or was burned.
+  claim if @weather.phase() is :day | :evening {
+    @brood.sleepers.all.is_empty()
+  } else {
+    account_for(@brood.sleepers.all, @brood.web.bodies)
+  }
+
+  // The sleepers burn once for each month of the weather's.
+  claim @brood.sleepers.months_passed == @weather.months_passed()
+
+  // No sleeper gains mass or revives.
+  claim every pub method {
+    @season > old @season or sleep_on(old @brood.sleepers.all, @brood.sleepers.all)
+  }
 
   // Whatever is done to the world, nothing that has happened to a body is undone in its season.
   claim every pub method {
@@ -73,6 +89,7 @@ pub fn World.step(edit self) {
   claim is_dry_at_rim(@basin.water.depths)
 
   @tick += 1
+  phase = @weather.phase()
   @weather.step(@is_season_over())
   @rain()
   @hand.step(edit @basin, edit @brood, edit @splashes, edit @rng)
@@ -86,6 +103,11 @@ pub fn World.step(edit self) {
   @parents.retain(parent => not parent.is_gone())
   @brood.step(@tick, @weather.age, @basin, edit @splashes, edit @rng)
   @splashes.step()
+  if phase == :evening and @weather.phase() == :dry_year {
+    @brood.sleepers = Sleepers(@brood.web.bodies)
+  }
+
+  if @weather.months_passed() > @brood.sleepers.months_passed { @brood.sleepers.end_month() }
   if @weather.is_next_storm_due() { @begin_season() }
 }
 
