@@ -1,5 +1,9 @@
 // The dry year, in the whole world.
+import random
+import shading { Vec2, vec2 }
 import ./census { Census }
+import ./hand { any_gesture }
+import ./toadlets { Toadlet }
 import ./world { World, at_dusk }
 
 // The world as seed 11's first month begins.
@@ -20,4 +24,173 @@ test "left alone, 368 of seed 11's 643 toadlets last the year" {
 
   expect living == [643, 643, 643, 643, 643, 625, 606, 578, 543, 488, 428, 368]
   expect world.brood.web.bodies == bodies and Census(bodies).toadlets == 643
+}
+
+// ## Rain
+
+fn run_ticks(edit world: World, ticks: Int) {
+  for _ in 0..ticks { world.step() }
+}
+
+fn tap(edit world: World, at: Vec2) {
+  world.follow(:press(:rain, at))
+  world.follow(:release)
+}
+
+fn burned(world: World, toadlet: Toadlet) -> Int {
+  world.brood.sleepers.all.get(toadlet.id)?.burned else panic("it isn't asleep")
+}
+
+fn burrow_near(world: World, at: Vec2) -> Toadlet {
+  world.brood.toadlets.all.min_by(toadlet => (toadlet.toad.at - at).length().bits())
+    else panic("nobody left the pond")
+}
+
+const north_shore = vec2(60, 6)
+const far_away = vec2(60, 40)
+
+test "a tap damps a burrow 7.5 cells away and not one 8.5 away, at the edge too, for one month" {
+  set_time_limit(2m)
+  start = at_new_year()
+  (inland, at_edge) = (burrow_near(start, north_shore), burrow_near(start, vec2(1, 65)))
+  expect at_edge.toad.at.x < 1.5
+  for toadlet in [inland, at_edge] {
+    for (away, units) in [
+      (vec2(0, 7.5), 1), (vec2(0, 8.5), 2), (vec2(-7.5, 0), 1), (vec2(0, 0), 1),
+    ] {
+      var world = copy start
+      world.step()
+      tap(edit world, toadlet.toad.at + away)
+      run_ticks(edit world, 59)
+      expect burned(world, toadlet) == units
+      run_ticks(edit world, 60)
+      expect burned(world, toadlet) == units + 2
+    }
+  }
+}
+
+// What it has burned after two months, if the shower is over it in these ticks of them.
+fn burned_with_rain(start: World, is_overhead: fn(Int) -> Bool) -> Int {
+  var world = copy start
+  toadlet = burrow_near(world, north_shore)
+  for tick in 0..120 {
+    world.follow(:press(:rain, if is_overhead(tick) { toadlet.toad.at } else { far_away }))
+    world.step()
+  }
+
+  burned(world, toadlet)
+}
+
+test "it takes 15 ticks of rain to damp a burrow, in all, and within one month" {
+  set_time_limit(2m)
+  start = at_new_year()
+  expect burned_with_rain(start, tick => tick < 14) == 4
+  expect burned_with_rain(start, tick => tick < 15) == 3
+  expect burned_with_rain(start, tick => tick < 8 or 40 <= tick < 47) == 3
+  expect burned_with_rain(start, tick => 45 <= tick < 60) == 3
+  expect burned_with_rain(start, tick => 46 <= tick < 74) == 4
+  expect burned_with_rain(start, tick => 45 <= tick < 75) == 2
+}
+
+test "the evening's rain damps no burrow for the first month" {
+  set_time_limit(2m)
+  var world = at_dusk(11)
+  toadlet = burrow_near(world, north_shore)
+  world.follow(:press(:rain, toadlet.toad.at))
+  run_ticks(edit world, 6 * 30 + 14)
+  world.follow(:move(far_away))
+  run_ticks(edit world, 46)
+  expect burned(world, toadlet) == 2
+}
+
+test "the rain that a finger catches up on counts, as a mouse's would have" {
+  set_time_limit(2m)
+  var world = at_new_year()
+  toadlet = burrow_near(world, north_shore)
+  run_ticks(edit world, 5)
+  world.follow(:press(:rain, toadlet.toad.at))
+  for _ in 0..5 { world.follow(:linger) }
+  run_ticks(edit world, 10)
+  world.follow(:move(far_away))
+  run_ticks(edit world, 45)
+  expect burned(world, toadlet) == 1
+}
+
+test "standing water, shrimp and the spade neither help nor harm a sleeper" {
+  set_time_limit(2m)
+  var left_alone = at_dusk(11), meddled = copy left_alone
+  at = burrow_near(meddled, north_shore).toad.at
+  meddled.follow(:press(:spade, at))
+  meddled.follow(:press(:rain, at))
+  meddled.run_for(4)
+  meddled.follow(:press(:shrimp, at))
+  meddled.run_for(6)
+  expect meddled.basin.is_wet(at) and meddled.brood.web.shrimp > 0
+  meddled.follow(:press(:spade, at))
+  meddled.follow(:move(far_away))
+  meddled.run_for(20)
+  left_alone.run_for(30)
+  expect meddled.brood.sleepers == left_alone.brood.sleepers
+}
+
+// ## A plain model
+
+// It keeps its own clock and writes out its own numbers, and only asks the world where the shower
+// is.
+data Burrow { id: Size, at: Vec2, mass: Int, rain_ticks: Int = 0, died_in: Int? = none }
+
+fn count_rain(edit burrows: List<Burrow>, world: World) {
+  for edit burrow in burrows {
+    if world.hand.shower > 0 and (burrow.at - world.hand.shower_at).length() <= 8 {
+      burrow.rain_ticks += 1
+    }
+  }
+}
+
+fn end_month(edit burrows: List<Burrow>, month: Int) {
+  for edit burrow in burrows {
+    if burrow.died_in is none {
+      burrow.mass -= if burrow.rain_ticks >= 15 { 1 } else { 2 }
+      if burrow.mass < 20 { burrow.died_in = month }
+    }
+
+    burrow.rain_ticks = 0
+  }
+}
+
+test "in every tick of the year, whatever the viewer does, the sleepers agree with a plain model" {
+  set_time_limit(5m)
+  seed = each(1, 2, 3)
+  var world = at_dusk(seed), rng = random.new(seed)
+  bodies = copy world.brood.web.bodies
+  var burrows = world.brood.toadlets.all.map(toadlet => Burrow {
+    id: toadlet.id,
+    at: toadlet.toad.at,
+    mass: bodies[toadlet.id].mass,
+  })
+
+  for tick in 1..34 * 30 {
+    is_in_year = 6 * 30 < tick <= 30 * 30
+    if rng.chance(0.15) {
+      gesture = any_gesture(edit rng)
+      world.follow(gesture)
+      if is_in_year and gesture == :linger { count_rain(edit burrows, world) }
+    }
+
+    world.step()
+    if is_in_year { count_rain(edit burrows, world) }
+    if is_in_year and tick % 60 == 0 { end_month(edit burrows, tick / 60 - 3) }
+    if tick < 6 * 30 { continue }
+
+    expect world.brood.sleepers.all.size == burrows.size
+    for burrow in burrows {
+      sleeper = world.brood.sleepers.all.get(burrow.id) else panic("it isn't asleep")
+      expect sleeper.mass == burrow.mass and sleeper.died_in == burrow.died_in
+      expect sleeper.is_damp() == (burrow.rain_ticks >= 15)
+    }
+  }
+
+  // A year with no deaths or no rain would agree too.
+  expect burrows.any(burrow => burrow.died_in is not none)
+  expect burrows.any(burrow => (bodies[burrow.id].mass - burrow.mass) % 2 == 1)
 }

@@ -100,3 +100,8 @@ pub fn Hand.step(
     splashes.add(:raindrop, chance.near(edit rng, @shower_at, shower_radius), 2.2)
   }
 }
+
+// The water stays clear of the grid's rim, but the shower doesn't.
+pub fn Hand.is_showering(self, at: Vec2) -> Bool {
+  @shower > 0 and (at - @shower_at).length() <= shower_radius
+}

@@ -93,6 +93,7 @@ pub fn World.step(edit self) {
   @weather.step(@is_season_over())
   @rain()
   @hand.step(edit @basin, edit @brood, edit @splashes, edit @rng)
+  if phase == :dry_year { @damp_burrows() }
   @basin.step()
   for edit parent in @parents {
     invariant has_only_new_eggs(old @brood.web.bodies, @brood.web.bodies)
@@ -113,6 +114,7 @@ pub fn World.step(edit self) {
 
 pub fn World.follow(edit self, gesture: Gesture) {
   @hand.follow(gesture, edit @basin, edit @brood, edit @splashes, edit @rng)
+  if gesture == :linger and @weather.phase() == :dry_year { @damp_burrows() }
 }
 
 pub fn World.run_for(edit self, seconds: Int) {
@@ -138,6 +140,12 @@ fn World.rain(edit self) {
 
   for _ in 0..(@weather.downpour() * 55).to_int_clamped() {
     @splashes.add(:raindrop, chance.near(edit @rng, grid.size / 2, 80), 2.2)
+  }
+}
+
+fn World.damp_burrows(edit self) {
+  for toadlet in @brood.toadlets.all {
+    if @hand.is_showering(toadlet.toad.at) { @brood.sleepers.rain_on(toadlet.id) }
   }
 }
 

@@ -1,26 +1,38 @@
 // The toadlets that are sleeping through a dry year, and living on their mass. As in the food web,
 // the claims write out their own numbers.
 import ./body { Body }
+import ./ticks { ticks_per_second }
 
 pub const least_mass = 20
 pub const dry_burn = 2
+pub const damp_burn = 1
+const ticks_to_damp = ticks_per_second / 2
 
 // `mass` is what it has left, and its body keeps the mass that it had on leaving. Months count
-// from 1.
+// from 1, and `rain_ticks` is how long its burrow has been rained on in this one.
 pub type Sleeper {
   pub readonly family: Size,
   pub readonly mass: Size,
   pub readonly burned: Size = 0,
   pub readonly died_in: Size? = none,
+  pub readonly rain_ticks: Size = 0,
 }
   claim (@died_in is none) == (@mass >= 20)
 
 pub fn Sleeper.is_alive(self) -> Bool { @died_in is none }
 
+pub fn Sleeper.is_damp(self) -> Bool { @rain_ticks >= ticks_to_damp }
+
+fn Sleeper.burn_due(self) -> Size {
+  if @is_damp() { damp_burn } else { dry_burn }
+}
+
 fn Sleeper.end_month(edit self, month: Size) {
+  units = @burn_due()
+  @rain_ticks = 0
   if not @is_alive() { return }
-  @mass -= dry_burn
-  @burned += dry_burn
+  @mass -= units
+  @burned += units
   if @mass < least_mass { @died_in = month }
 }
 
@@ -56,7 +68,7 @@ pub spec fn account_for(sleepers: Map<Size, Sleeper>, bodies: [Body]) -> Bool {
 
 pub fn Sleepers.new(bodies: [Body]) -> Sleepers {
   claim account_for(result.all, bodies) and result.months_passed == 0
-  claim every _, sleeper in result.all { sleeper.burned == 0 and sleeper.died_in is none }
+  claim every _, sleeper in result.all { sleeper.burned == 0 and sleeper.rain_ticks == 0 }
 
   var all = Map<Size, Sleeper>()
   for id, body in bodies {
@@ -66,12 +78,25 @@ pub fn Sleepers.new(bodies: [Body]) -> Sleepers {
   Sleepers { all }
 }
 
+// A tick's rain falls on one burrow.
+pub fn Sleepers.rain_on(edit self, id: Size) {
+  claim @months_passed == old @months_passed
+  claim every other, was in old @all {
+    @all.get(other)
+      == Sleeper { ..was, rain_ticks: was.rain_ticks + (if other == id { 1 } else { 0 }) }
+  }
+
+  edit sleeper = @all.get(id) else panic("only a toadlet has a burrow")
+  sleeper.rain_ticks += 1
+}
+
 pub fn Sleepers.end_month(edit self) {
   claim @months_passed == old @months_passed + 1
+  claim every _, sleeper in @all { sleeper.rain_ticks == 0 }
   claim every id, was in old @all {
     if was.died_in is none {
       @all.get(id) is some(now)
-        and now.mass == was.mass - 2
+        and now.mass == was.mass - (if was.rain_ticks >= 15 { 1 } else { 2 })
         and now.died_in == (if now.mass < 20 { some(@months_passed) } else { none })
     }
   }

@@ -9,18 +9,31 @@ pub fn toadlet(mass: Size, family: Size = 0) -> Body {
 }
 
 // Its mass after a year of 12 months, and the month that it died in.
-fn after_year(mass: Size) -> (Size, Size?) {
+fn after_year(mass: Size, damp_months: [Int] = []) -> (Size, Size?) {
   var sleepers = Sleepers([toadlet(mass)])
-  for _ in 1..=12 { sleepers.end_month() }
+  for month in 1..=12 {
+    for _ in 0..(if damp_months.has(month) { 15 } else { 14 }) { sleepers.rain_on(0) }
+    sleepers.end_month()
+  }
+
   sleeper = sleepers.all.get(0) else panic("it has gone")
   expect sleeper.mass + sleeper.burned == mass
   (sleeper.mass, sleeper.died_in)
 }
 
-test "with no rain, a toadlet needs 44 units to last 12 months" {
+test "in a dry burrow, a toadlet needs 44 units to last 12 months" {
   expect after_year(44) == (20, none)
   expect after_year(43) == (19, some(12))
   expect after_year(30) == (18, some(6))
+}
+
+test "each damp month saves a unit, but rain does nothing for the dead" {
+  expect after_year(43, damp_months: [each(1, 12)]) == (20, none)
+  expect after_year(30, damp_months: [7, 8, 9, 10, 11, 12]) == (18, some(6))
+
+  all_year = List.filled_by(12, k => k + 1)
+  expect after_year(32, damp_months: all_year) == (20, none)
+  expect after_year(31, damp_months: all_year) == (19, some(12))
 }
 
 test "only those that left the pond sleep" {
