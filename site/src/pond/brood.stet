@@ -13,6 +13,7 @@ import ./family { Family }
 import ./gauge { Gauge }
 import ./genes { Genes }
 import ./grid { cell_at, tick_seconds }
+import ./heredity { Pair }
 import ./hunting { KinTally }
 import ./mind
 import ./shrimp { Shoal }
@@ -22,7 +23,7 @@ import ./swirls { Swirls, ticks_between_steps }
 import ./tadpole { Tadpole, toadlet_length }
 import ./toadlets { Toadlets }
 
-// `crowd` has the ones that are swimming.
+// `crowd` has the ones that are swimming. `pairs` is empty until the next storm gathers.
 pub data Brood {
   web: FoodWeb = FoodWeb.new(grid.cell_count),
   tadpoles: List<Tadpole> = [],
@@ -32,6 +33,7 @@ pub data Brood {
   kin: KinTally = KinTally {},
   toadlets: Toadlets = Toadlets(),
   sleepers: Sleepers = Sleepers([]),
+  pairs: List<Pair> = [],
 }
 
 // A tadpole that's out of water for this long dies there.

@@ -2,6 +2,7 @@
 import random
 import shading { Vec2, vec2 }
 import ./census { Census }
+import ./family { Family }
 import ./hand { any_gesture }
 import ./toadlets { Toadlet }
 import ./world { World, at_dusk }
@@ -24,6 +25,51 @@ test "left alone, 368 of seed 11's 643 toadlets last the year" {
 
   expect living == [643, 643, 643, 643, 643, 625, 606, 578, 543, 488, 428, 368]
   expect world.brood.web.bodies == bodies and Census(bodies).toadlets == 643
+}
+
+// ## The next generation
+
+fn eggs_by_family(world: World) -> List<Int> {
+  Family.all.map(family => world.brood.tadpoles.count(egg => egg.family == family))
+}
+
+test "the parents are chosen once, as the storm gathers, and seed 11's survivors lay 961 eggs" {
+  set_time_limit(2m)
+  var world = at_new_year()
+  run_ticks(edit world, 24 * 30 - 1)
+  expect world.brood.pairs.is_empty()
+  world.step()
+  pairs = copy world.brood.pairs
+  expect pairs.map(pair => pair.family) == Family.all and pairs.all(pair => pair.father is not none)
+  expect Family.all.map(family => world.brood.sleepers.living_in(Int(family)))
+    == [18, 82, 97, 79, 54, 38]
+
+  run_ticks(edit world, 4 * 30 - 1)
+  expect world.brood.pairs == pairs
+  tadpoles = copy world.brood.tadpoles
+  world.step()
+  for pair in pairs {
+    (mother, father) = (tadpoles[pair.mother], tadpoles[pair.father else pair.mother])
+    expect world.parents[2 * Int(pair.family)].clutch.genes
+      == mother.genes.blended_with(father.genes)
+  }
+
+  world.run_for(14)
+  expect eggs_by_family(world) == [118, 182, 190, 179, 154, 138]
+  expect world.brood.sleepers.all.is_empty() and world.brood.pairs.is_empty()
+}
+
+test "half a minute of rain on seed 11's pond fills every one of the next clutches" {
+  set_time_limit(2m)
+  var world = World.new(11)
+  world.run_for(60)
+  world.follow(:press(:rain, vec2(60, 40)))
+  world.run_for(30)
+  world.follow(:release)
+  while world.weather.phase() != :gathering { world.step() }
+  expect Census(world.brood.web.bodies).toadlets == 658 and world.brood.sleepers.living() == 654
+  world.run_for(18)
+  expect eggs_by_family(world) == List.filled(6, 190)
 }
 
 // ## Rain
@@ -189,6 +235,11 @@ test "in every tick of the year, whatever the viewer does, the sleepers agree wi
       expect sleeper.is_damp() == (burrow.rain_ticks >= 15)
     }
   }
+
+  expect world.brood.pairs.size == 6
+  expect burrows.all(
+    burrow => burrow.died_in is none or not world.brood.pairs.any(pair => pair.has(burrow.id))
+  )
 
   // A year with no deaths or no rain would agree too.
   expect burrows.any(burrow => burrow.died_in is not none)

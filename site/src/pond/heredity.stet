@@ -1,9 +1,18 @@
-// How one season's toadlets become the next season's parents. This is where size pays off.
+// How the survivors of a dry year become the next season's parents. This is where size pays off.
 import random { Rng }
+import ../rules/sleepers { Sleepers }
 import ./brood { Brood }
 import ./family { Family }
 import ./genes
 import ./parents { Clutch }
+
+pub const base_eggs = 100
+pub const most_eggs = 190
+
+// The parents of a family's next clutch, by their ids.
+pub data Pair { family: Family, mother: Size, father: Size? = none }
+
+pub fn Pair.has(self, id: Size) -> Bool { @mother == id or @father == id }
 
 pub fn first_clutches(edit rng: Rng) -> List<Clutch> {
   var clutches = List<Clutch>()
@@ -14,24 +23,64 @@ pub fn first_clutches(edit rng: Rng) -> List<Clutch> {
   clutches
 }
 
-// The mother is one of the family's own toadlets, and the father is anyone's. Spadefoots live for
-// years, so if the family has no toadlets, the old pair come back with a smaller clutch.
-pub fn next_clutch(last: Clutch, brood: Brood, edit rng: Rng) -> Clutch {
-  mother = survivor(brood, last.family, edit rng) else return Clutch { ..last, eggs: 100 }
-  father = survivor(brood, none, edit rng) else mother
-  Clutch {
-    family: last.family,
-    genes: brood.tadpoles[mother].genes.blended_with(brood.tadpoles[father].genes),
-    eggs: min(110 + brood.web.bodies[mother].mass * 2 / 3, 190),
+// Every parent is alive, each mother is of her own family, and no mother is a father.
+pub spec fn can_breed(pairs: [Pair], sleepers: Sleepers) -> Bool {
+  every pair in pairs {
+    has_survived(pair.mother, sleepers)
+      and sleepers.all.get(pair.mother)?.family == Int(pair.family)
+      and (if pair.father is some(father) {
+        has_survived(father, sleepers) and every other in pairs { other.mother != father }
+      })
   }
 }
 
-// A toadlet's chance of being the one to last the dry year goes by its mass above 20 units.
-fn survivor(brood: Brood, family: Family?, edit rng: Rng) -> Size? {
-  chances = brood.web.bodies.map(body => {
-    is_eligible = body.fate == :left and (family is none or family == Family.all[body.family])
-    if is_eligible { F64(body.mass - 20) } else { 0.0 }
-  })
+spec fn has_survived(id: Size, sleepers: Sleepers) -> Bool {
+  sleepers.all.get(id) is some(sleeper) and sleeper.died_in is none
+}
 
-  try rng.weighted(chances)
+// A family that has no survivors has no pair.
+pub fn choose_pairs(sleepers: Sleepers, edit rng: Rng) -> List<Pair> {
+  claim can_breed(result, sleepers)
+
+  var pairs = List<Pair>()
+  for family in Family.all {
+    mother = draw_survivor(sleepers, family, [], edit rng) else continue
+    pairs.push(Pair { family, mother })
+  }
+
+  mothers = pairs.map(pair => pair.mother)
+  for edit pair in pairs {
+    pair.father = draw_survivor(sleepers, none, mothers, edit rng)
+  }
+
+  pairs
+}
+
+// Each one's chance is in proportion to the mass that it has left.
+fn draw_survivor(sleepers: Sleepers, family: Family?, taken: [Size], edit rng: Rng) -> Size? {
+  claim if result is some(id) { has_survived(id, sleepers) and not taken.has(id) }
+  claim if result is some(id) and family is some(own) { sleepers.all.get(id)?.family == Int(own) }
+
+  var ids = List<Size>(), chances = List<F64>()
+  for id, sleeper in sleepers.all {
+    is_of_family = family is none or family.map(own => Int(own)) == sleeper.family
+    if sleeper.is_alive() and is_of_family and not taken.has(id) {
+      ids.push(id)
+      chances.push(F64(sleeper.mass))
+    }
+  }
+
+  ids[try rng.weighted(chances)]
+}
+
+// Spadefoots live for years, so if the family has no survivors, the old pair come back.
+pub fn next_clutch(last: Clutch, brood: Brood) -> Clutch {
+  claim result.family == last.family
+  claim result.eggs == min(100 + brood.sleepers.living_in(Int(last.family)), 190)
+
+  eggs = min(base_eggs + brood.sleepers.living_in(Int(last.family)), most_eggs)
+  pair = brood.pairs.first_where(pair => pair.family == last.family)
+    else return Clutch { ..last, eggs }
+  (mother, father) = (brood.tadpoles[pair.mother], brood.tadpoles[pair.father else pair.mother])
+  Clutch { family: last.family, genes: mother.genes.blended_with(father.genes), eggs }
 }

@@ -8,7 +8,7 @@ import ./brood { Brood }
 import ./chance
 import ./grid
 import ./hand { Gesture, Hand }
-import ./heredity
+import ./heredity { can_breed }
 import ./journal { Entry }
 import ./parents { Clutch, Parent }
 import ./splashes { Splashes }
@@ -47,6 +47,10 @@ pub type World {
 
   // The sleepers burn once for each month of the weather's.
   claim @brood.sleepers.months_passed == @weather.months_passed()
+
+  // There are no parents until the year is over, and then only survivors.
+  claim @weather.phase() == :gathering or @brood.pairs.is_empty()
+  claim can_breed(@brood.pairs, @brood.sleepers)
 
   // No sleeper gains mass or revives.
   claim every pub method {
@@ -109,6 +113,7 @@ pub fn World.step(edit self) {
   }
 
   if @weather.months_passed() > @brood.sleepers.months_passed { @brood.sleepers.end_month() }
+  if phase == :dry_year and @weather.phase() == :gathering { @choose_parents() }
   if @weather.is_next_storm_due() { @begin_season() }
 }
 
@@ -149,11 +154,17 @@ fn World.damp_burrows(edit self) {
   }
 }
 
+fn World.choose_parents(edit self) {
+  proved require @weather.phase() == :gathering
+
+  @brood.pairs = heredity.choose_pairs(@brood.sleepers, edit @rng)
+  for edit clutch in @clutches { clutch = heredity.next_clutch(clutch, @brood) }
+}
+
 fn World.begin_season(edit self) {
   proved require have_all_gone(@brood.web.bodies)
 
   @past = @journal()
-  for edit clutch in @clutches { clutch = heredity.next_clutch(clutch, @brood, edit @rng) }
   @season += 1
   @brood = Brood {}
   rainfall = chance.between(edit @rng, least_rainfall, most_rainfall)

@@ -158,7 +158,7 @@ test "season 2 begins 34 seconds after the evening did, and every print is there
   expect world.season == 2 and world.brood.toadlets.prints.is_empty()
 }
 
-// Nobody wakes, so the season is over before it has begun.
+// Returns the ticks that it took. Parents that haven't laid yet never do.
 fn skip_to_next_storm(edit world: World) -> Int {
   world.parents = []
   var season = world.season, ticks = 0
@@ -176,4 +176,16 @@ test "the first year has 12 months, and each later one has 10 to 14" {
   expect skip_to_next_storm(edit world) == 34 * 30
   for _ in 0..20 { seconds.add(skip_to_next_storm(edit world) / 30) }
   expect seconds == Set.of([30, 32, 34, 36, 38])
+}
+
+test "if no toadlet leaves the pond, the year still runs, and the old pairs lay 600 eggs" {
+  set_time_limit(2m)
+  var world = World.new(1)
+  genes = world.clutches.map(clutch => clutch.genes)
+  world.weather = Weather.new(0, 12)
+  while not world.is_season_over() { world.step() }
+  expect world.brood.web.bodies.size == 960 and world.brood.toadlets.all.is_empty()
+  expect skip_to_next_storm(edit world) == 34 * 30
+  world.run_for(14)
+  expect world.brood.tadpoles.size == 600 and world.clutches.map(clutch => clutch.genes) == genes
 }

@@ -110,3 +110,9 @@ pub fn Sleepers.living(self) -> Size {
 
   @all.count((_, sleeper) => sleeper.is_alive())
 }
+
+pub fn Sleepers.living_in(self, family: Size) -> Size {
+  claim result == @all.count((_, sleeper) => sleeper.family == family and sleeper.mass >= 20)
+
+  @all.count((_, sleeper) => sleeper.family == family and sleeper.is_alive())
+}
