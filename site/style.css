@@ -8,6 +8,7 @@
   --cream: #fbeedb;
   --faint: #dcc5a8;
   --gold: #ffc15a;
+  --alive: #b5c24e;
   --edge: 14px;
 }
 
@@ -108,10 +109,12 @@ button.count:enabled:hover { background: rgb(255 255 255 / 0.12); }
 .fates dl div { display: flex; justify-content: space-between; line-height: 1.45; }
 
 .sizes { margin: 8px 0 0; text-align: center; }
-.sizes ol { display: flex; align-items: end; gap: 3px; height: 76px; margin: 0; padding: 0; list-style: none; }
+.sizes ol { display: flex; align-items: end; gap: 3px; min-height: 76px; margin: 0; padding: 0; list-style: none; }
 .sizes li { flex: 1; display: flex; flex-direction: column; margin: 0; min-width: 0; font-size: 10px; }
 .sizes b { font-weight: 400; }
-.sizes span { min-height: 1px; border-radius: 3px 3px 0 0; background: #b5c24e; }
+.sizes span { display: flex; align-items: end; overflow: hidden; min-height: 1px; border-radius: 3px 3px 0 0; background: #85736a; }
+.sizes i { flex: 1; background: var(--alive); }
+.sizes em { display: block; font-style: normal; color: var(--alive); }
 .sizes small { font-size: 9px; }
 .sizes figcaption { margin: 0; font-size: 11px; }
 

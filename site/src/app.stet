@@ -101,7 +101,7 @@ view Page() {
       <div class="corner"><Story report={report}/><watching.Card/></div>
       if report.census.total() > 0 { <Counts report={report}/> }
       if report.census.total() > 0 and report.census.eggs == 0 { <Fates report={report}/> }
-      <Toolbar/>
+      <Toolbar is_dry_year={report.phase == :dry_year}/>
       <keys.Aim/>
       if controls.is_reading {
         <Notebook entries={report.journal} on.close={controls.set_reading(false)}/>

@@ -59,17 +59,24 @@ pub view Fates(report: Report) {
 
 view Sizes(report: Report) {
   live tallest = max(report.sizes.map(bar => bar.count).max() else 0, 20)
+  live has_year_begun = report.phase is :dry_year | :gathering
 
   <figure class="sizes">
     <ol>
       for bar in report.sizes {
         <li>
           <b>"{bar.count}"</b>
-          <span style.height="{bar.count * 44 / @tallest}px"></span>
+          <span style.height="{bar.count * 44 / @tallest}px">
+            <i style.height="{bar.alive * 100 / max(bar.count, 1)}%"></i>
+          </span>
+          if @has_year_begun { <em>"{bar.alive}"</em> }
           <small>"{bar.from}+"</small>
         </li>
       }
     </ol>
-    <figcaption>"Toadlets, by mass on leaving"</figcaption>
+    <figcaption>
+      "Toadlets, by mass on leaving"
+      if @has_year_begun { <em>" and how many are still alive"</em> }
+    </figcaption>
   </figure>
 }

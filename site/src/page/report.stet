@@ -2,11 +2,13 @@
 import ../pond/census { Bar, Census }
 import ../pond/hunting { KinTally }
 import ../pond/journal { Entry }
+import ../pond/weather { Phase }
 import ../pond/world { World }
 
 // `deepest` is in millimeters.
 pub data Report {
   season: Size,
+  phase: Phase,
   story: Text,
   deepest: Int,
   census: Census,
@@ -19,16 +21,27 @@ pub fn Report.new(world: World) -> Report {
   counts = Census(world.brood.web.bodies)
   Report {
     season: world.season,
+    phase: world.weather.phase(),
     story: story_of(world, counts),
     deepest: world.basin.deepest().to_int_clamped(),
     census: counts,
     kin: world.brood.kin,
-    sizes: census.leaving_sizes(world.brood.web.bodies),
+    sizes: census.leaving_sizes(world.brood.web.bodies, world.brood.sleepers),
     journal: world.journal(),
   }
 }
 
 fn story_of(world: World, counts: Census) -> Text {
+  (months, living) = (world.brood.sleepers.months_passed, world.brood.sleepers.living())
+  if world.weather.phase() == :dry_year {
+    return "Month {months + 1} of the dry year. Under the sand: {living} alive, of {counts.toadlets.with_noun("toadlet", "toadlets")}."
+  }
+
+  if world.weather.phase() == :gathering {
+    parents = if living == 0 { "The old pairs will come back." } else { "The parents are ringed in gold." }
+    return "After {months} dry months, {living} of {counts.toadlets} survived. {parents}"
+  }
+
   if counts.total() == 0 {
     return "Thunder. Spadefoot toads dig their way up out of the sand."
   }

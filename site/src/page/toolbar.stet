@@ -10,9 +10,13 @@ table how_to_use(tool: Tool?) -> Str {
   none          => "Tap a tadpole or a track to follow it. Scroll or pinch to zoom."
 }
 
-pub view Toolbar() {
+pub view Toolbar(is_dry_year: Bool) {
   <nav class="toolbar panel" aria-label="Tools">
-    if not controls.tried.has(controls.tool) { <p class="hint">{how_to_use(controls.tool)}</p> }
+    if is_dry_year and controls.tool == :rain {
+      <p class="hint">"Rain on burrows to damp them for the month. A damp sleeper burns half as much."</p>
+    } else if not controls.tried.has(controls.tool) {
+      <p class="hint">{how_to_use(controls.tool)}</p>
+    }
     <ToolButton tool={:rain} label="Rain" icon={icons.cloud_rain}/>
     <ToolButton tool={:shrimp} label="Shrimp" icon={icons.shrimp}/>
     <ToolButton tool={:spade} label="Dig" icon={icons.shovel}/>

@@ -1,5 +1,6 @@
 // The figures that the page shows, counted from the food web's bodies.
 import ../rules/body { Body }
+import ../rules/sleepers { Sleepers }
 
 // Each of the young is counted under exactly one of these.
 pub type Census {
@@ -47,16 +48,17 @@ pub fn Census.total(self) -> Int {
   @eggs + @grazers + @hunters + @with_legs + @toadlets + @eaten + @stranded + @starved
 }
 
-// The toadlets whose mass is at least `from`, and less than the next bar's.
-pub data Bar { key from: Int, count: Size }
+// The toadlets whose mass on leaving is at least `from`, and less than the next bar's.
+pub data Bar { key from: Int, count: Size = 0, alive: Size = 0 }
 
 const bar_starts = [30, 40, 50, 60, 70, 100, 150]
 
-pub fn leaving_sizes(bodies: [Body]) -> List<Bar> {
-  var bars = bar_starts.map(from => Bar { from, count: 0 })
-  for body in bodies {
+pub fn leaving_sizes(bodies: [Body], sleepers: Sleepers) -> List<Bar> {
+  var bars = bar_starts.map(from => Bar { from })
+  for id, body in bodies {
     if body.fate == :left and bars.find_last_where(bar => bar.from <= body.mass) is some(index) {
       bars[index].count += 1
+      if sleepers.all.get(id)?.died_in is none { bars[index].alive += 1 }
     }
   }
 

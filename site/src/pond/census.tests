@@ -38,5 +38,13 @@ test "toadlets are sorted into bars by their mass, and tadpoles are left out" {
   bodies = [
     toadlet(30), toadlet(39), toadlet(40), toadlet(149), toadlet(150), toadlet(400), tadpole(20),
   ]
-  expect leaving_sizes(bodies).map(bar => bar.count) == [2, 1, 0, 0, 0, 1, 2]
+  expect leaving_sizes(bodies, Sleepers([])).map(bar => bar.count) == [2, 1, 0, 0, 0, 1, 2]
+}
+
+test "a sleeper stays in the bar of its mass on leaving, whether it lives or dies" {
+  bodies = [tadpole(20), toadlet(30), toadlet(43), toadlet(44), toadlet(50)]
+  var sleepers = Sleepers(bodies)
+  for _ in 1..=12 { sleepers.end_month() }
+  expect leaving_sizes(bodies, sleepers)[..3].map(bar => (bar.count, bar.alive))
+    == [(1, 0), (2, 1), (1, 1)]
 }

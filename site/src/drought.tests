@@ -1,0 +1,65 @@
+// The dry year, as the viewer sees it.
+import shading { vec2 }
+import test_tabs { BrowserTab, css, wait }
+import ./page/seeds { Seeds }
+import ./pond/world { World }
+import ./twin { FixedSeed, Twins }
+import ./viewer { figure, hold, story }
+
+with test_tabs, Seeds = FixedSeed { seed: 11 }
+
+fn wait_for_month(edit twins: Twins, month: Int) {
+  twins.wait_until(
+    world => world.weather.phase() == :dry_year and world.weather.months_passed() == month - 1
+  )
+}
+
+fn wait_for_gathering(edit twins: Twins) {
+  twins.wait_until(world => world.weather.phase() == :gathering)
+}
+
+fn hint(tab: BrowserTab) -> Text { tab.texts(css(".hint")).join("") }
+
+fn numbers(tab: BrowserTab, selector: Str) -> List<Int> {
+  tab.texts(css(selector)).map(text => text.to_int() else panic("{text} isn't a number"))
+}
+
+// ## The panels
+
+test "the story, the bars and Rain's hint follow the year, on a phone too, and it can be paused or hurried" {
+  set_time_limit(20m)
+  var twins = Twins()
+  tab = twins.tab
+  twins.wait_until(world => world.weather.phase() == :evening)
+
+  // This shower is far from any burrow.
+  twins.hold_until(:rain, vec2(60, 40), world => world.basin.deepest() > 0)
+  bars = numbers(tab, ".sizes b")
+  expect story(tab).starts_with("643 of 960 made it out") and hint(tab) == ""
+  expect tab.count(css(".sizes em")) == 0
+
+  wait_for_month(edit twins, 1)
+  expect story(tab) == "Month 1 of the dry year. Under the sand: 643 alive, of 643 toadlets."
+  expect hint(tab).contains("damp") and numbers(tab, ".sizes li em") == bars
+
+  // By now, those that left at under 40 have died, and no others.
+  wait_for_month(edit twins, 11)
+  expect numbers(tab, ".sizes b") == bars and bars[0] == 643 - 488
+  expect numbers(tab, ".sizes li em") == [0] + bars[1..] and figure(tab, "Toadlets") == 643
+
+  tab.click("Pause")
+  tab.resize(390, 800)
+  wait(5s)
+  expect tab.is_visible("Month 11 of the dry year. Under the sand: 488 alive, of 643 toadlets.")
+  box = tab.bounding_box(css(".story [role=status]"))
+  expect box.x >= 0 and box.y >= 0 and box.x + box.width <= 390
+
+  // Two months take a second and a third.
+  tab.set_frame_rate(20)
+  tab.click("Fast")
+  wait(1s)
+  expect story(tab).starts_with("Month 12 ")
+  wait(600ms)
+  expect story(tab) == "After 12 dry months, 368 of 643 survived. The parents are ringed in gold."
+  expect hint(tab) == ""
+}
