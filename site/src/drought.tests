@@ -2,9 +2,10 @@
 import shading { vec2 }
 import test_tabs { BrowserTab, css, wait }
 import ./page/seeds { Seeds }
+import ./pond/toadlets { Toadlet }
 import ./pond/world { World }
 import ./twin { FixedSeed, Twins }
-import ./viewer { figure, hold, story }
+import ./viewer { card, figure, hold, story, zoom_out }
 
 with test_tabs, Seeds = FixedSeed { seed: 11 }
 
@@ -62,4 +63,59 @@ test "the story, the bars and Rain's hint follow the year, on a phone too, and i
   wait(600ms)
   expect story(tab) == "After 12 dry months, 368 of 643 survived. The parents are ringed in gold."
   expect hint(tab) == ""
+}
+
+// The distance to its nearest neighbor.
+fn room_around(world: World, toadlet: Toadlet) -> F32 {
+  var least: F32 = 128
+  for other in world.brood.toadlets.all {
+    if other.id != toadlet.id {
+      least = min(least, (other.toad.at - toadlet.toad.at).length())
+    }
+  }
+
+  least
+}
+
+// It's chosen from the part of the window that no panel covers.
+fn loneliest(world: World, is_wanted: fn(Size) -> Bool) -> Toadlet {
+  in_view = world.brood.toadlets.all.filter(one => 24 < one.toad.at.y < 68 and one.toad.at.x < 100)
+  found = in_view.filter(one => is_wanted(one.id)).max_by(one => room_around(world, one).bits())
+  found else panic("there's no such toadlet")
+}
+
+fn left_at(world: World, mass: Int) -> Toadlet {
+  loneliest(world, id => world.brood.web.bodies[id].mass == mass)
+}
+
+fn watch(edit twins: Twins, toadlet: Toadlet) {
+  zoom_out(twins.tab)
+  twins.tab.click("Watch")
+  hold(twins.tab, toadlet.toad.at, 0s)
+  twins.wait_for(1)
+}
+
+test "a sleeper's card gives its masses, and how long it could last or when it died" {
+  set_time_limit(20m)
+  var twins = Twins()
+  tab = twins.tab
+  wait_for_month(edit twins, 3)
+  watch(edit twins, left_at(twins.world, 45))
+  expect figure(tab, "Left at") == 45 and figure(tab, "Mass now") == 41
+  expect card(tab).ends_with("It could last 10 more months without rain.")
+
+  wait_for_month(edit twins, 8)
+  watch(edit twins, left_at(twins.world, 30))
+  expect figure(tab, "Left at") == 30 and figure(tab, "Mass now") == 18
+  expect card(tab).ends_with("toadlet | It died in its burrow, in month 6.")
+
+  wait_for_gathering(edit twins)
+  tab.click(css(".count small", text: "Toadlets"))
+  twins.wait_for(1)
+  expect figure(tab, "Mass now") == figure(tab, "Left at") - 24 >= 20
+  watch(edit twins, loneliest(twins.world, id => twins.world.brood.pairs.any(pair => pair.has(id))))
+  expect card(tab).contains("It’s a parent")
+
+  twins.wait_for(3)
+  expect tab.is_visible("Season 2") and card(tab) == ""
 }

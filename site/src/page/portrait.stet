@@ -6,6 +6,7 @@ import ../pond/gauge { longest_forecast }
 import ../pond/legs
 import ../pond/tadpole { Intent, Tadpole }
 import ../rules/body { Body, leg_seconds }
+import ../rules/sleepers { Sleeper }
 import ../rules/ticks { ticks_per_second }
 
 pub type Wanted = near(Vec2) | grazer | hunter | with_legs | toadlet
@@ -19,8 +20,15 @@ pub fn find(wanted: Wanted, brood: Brood, basin: Basin) -> Size? {
     :grazer => biggest(brood, body => body.is_growing() and not body.is_hunter)
     :hunter => biggest(brood, body => body.is_growing() and body.is_hunter)
     :with_legs => biggest(brood, body => body.is_swimming() and body.stage == :legs)
-    :toadlet => brood.toadlets.all.last()?.id
+    :toadlet => latest_toadlet(brood)
   }
+}
+
+// It's only a dead one if they've all died.
+fn latest_toadlet(brood: Brood) -> Size? {
+  toadlets = brood.toadlets.all
+  living = toadlets.last_where(toadlet => brood.sleepers.all.get(toadlet.id)?.died_in is none)
+  (living else try toadlets.last()).id
 }
 
 fn biggest(brood: Brood, is_wanted: fn(Body) -> Bool) -> Size? {
@@ -45,12 +53,14 @@ fn nearest(at: Vec2, brood: Brood, basin: Basin) -> Size? {
   if (print.at - at).length() < reach { print.id } else { none }
 }
 
-// `plan` is empty once it has nothing left to decide.
+// `plan` is empty once it has nothing left to decide. Only a sleeper has a `mass_now`, and its
+// `mass` is then what it left the pond with.
 pub data Portrait {
   name: Text,
   doing: Text,
   plan: Text,
   mass: Size,
+  mass_now: Size?,
   shrimp_caught: Size,
   daring: F32,
   appetite: F32,
@@ -58,11 +68,13 @@ pub data Portrait {
 
 pub fn Portrait.new(id: Size, brood: Brood) -> Portrait {
   (tadpole, body) = (brood.tadpoles[id], brood.web.bodies[id])
+  sleeper = brood.sleepers.all.get(id)
   Portrait {
     name: "{tadpole.family.label} {kind_of(body)}",
     doing: doing(id, brood),
-    plan: plan_of(tadpole, body),
+    plan: if sleeper is some(asleep) { outlook_of(asleep) } else { plan_of(tadpole, body) },
     mass: body.mass,
+    mass_now: sleeper?.mass,
     shrimp_caught: body.shrimp_caught,
     daring: tadpole.genes.daring,
     appetite: tadpole.genes.appetite,
@@ -78,6 +90,11 @@ fn kind_of(body: Body) -> Text {
 fn doing(id: Size, brood: Brood) -> Text {
   (tadpole, body) = (brood.tadpoles[id], brood.web.bodies[id])
   match body.fate {
+    :left if brood.sleepers.all.get(id)?.died_in is some(month) =>
+      "It died in its burrow, in month {month}."
+    :left if brood.pairs.any(pair => pair.has(id)) => parenthood_of(id, brood)
+    :left if brood.sleepers.all.get(id)?.is_damp() == true =>
+      "Asleep in a burrow that’s damp this month."
     :eaten => "It was swallowed by a hunter."
     :stranded => "The water left before its legs were ready."
     :starved => "It starved."
@@ -90,6 +107,18 @@ fn doing(id: Size, brood: Brood) -> Text {
       "Swirling with {(tadpole.company - 1).with_noun("relative", "relatives")}."
     :in_pond => describe(tadpole.intent)
   }
+}
+
+fn parenthood_of(id: Size, brood: Brood) -> Text {
+  pairs = brood.pairs.filter(pair => pair.has(id))
+  role = if pairs[0].mother == id { "mother" } else { "father" }
+  "It’s a parent: the {role} of the next eggs for {pairs.map(pair => pair.family.label).join(" and ")}."
+}
+
+fn outlook_of(sleeper: Sleeper) -> Text {
+  if not sleeper.is_alive() { return "" }
+  months = sleeper.months_in_reserve().with_noun("more month", "more months")
+  "It could last {months} without rain."
 }
 
 table describe(intent: Intent) -> Str {

@@ -1,6 +1,6 @@
 import shading { vec2 }
 import ../pond/grid
-import ../pond/world { World }
+import ../pond/world { World, at_dusk }
 
 fn brood_after(seconds: Int) -> Brood {
   var world = World.new(1)
@@ -59,4 +59,36 @@ test "in the last small pools, nobody that's growing legs is said to be feeding"
   for saying in sayings {
     expect saying.cut(' ').0 is not "Grazing" | "Swirling" | "Chasing" | "Hunting." | "Starving."
   }
+}
+
+test "a tap finds any sleeper, and its card says if it's dead or a parent" {
+  set_time_limit(2m)
+  var world = at_dusk(11)
+  world.run_for(31)
+  brood = world.brood
+  for toadlet in brood.toadlets.all {
+    (card, mass) = (Portrait(toadlet.id, brood), brood.web.bodies[toadlet.id].mass)
+    expect card.mass == mass and card.doing.contains("died") == (mass < 44)
+    expect card.plan.contains("could last") == (mass >= 44)
+    expect card.doing.contains("the mother") == brood.pairs.any(pair => pair.mother == toadlet.id)
+    expect card.doing.contains("the father") == brood.pairs.any(pair => pair.father == toadlet.id)
+  }
+
+  for toadlet in brood.toadlets.all[..40] {
+    expect find(:near(toadlet.toad.at), brood, world.basin) == toadlet.id
+  }
+}
+
+test "the Toadlets count finds a living one for as long as there is one" {
+  set_time_limit(2m)
+  var world = at_dusk(11)
+  world.run_for(6)
+  var brood = copy world.brood
+  while brood.sleepers.living() > 0 {
+    found = find(:toadlet, brood, world.basin) else panic("none found")
+    expect brood.sleepers.all.get(found)?.is_alive() == true
+    brood.sleepers.end_month()
+  }
+
+  expect find(:toadlet, brood, world.basin) is not none
 }

@@ -48,7 +48,12 @@ pub view Card() {
     <p>{one.doing}</p>
     if not one.plan.is_empty() { <p class="plan">{one.plan}</p> }
     <dl>
-      <div><dt>"Mass"</dt><dd>"{one.mass}"</dd></div>
+      if one.mass_now is some(mass_now) {
+        <div><dt>"Left at"</dt><dd>"{one.mass}"</dd></div>
+        <div><dt>"Mass now"</dt><dd>"{mass_now}"</dd></div>
+      } else {
+        <div><dt>"Mass"</dt><dd>"{one.mass}"</dd></div>
+      }
       <div><dt>"Shrimp caught"</dt><dd>"{one.shrimp_caught}"</dd></div>
       <div><dt>"Daring"</dt><dd>"{(one.daring * 100).to_fixed(0)}%"</dd></div>
       <div><dt>"Taste for meat"</dt><dd>"{(one.appetite * 100).to_fixed(0)}%"</dd></div>

@@ -27,6 +27,12 @@ fn Sleeper.burn_due(self) -> Size {
   if @is_damp() { damp_burn } else { dry_burn }
 }
 
+// How many more months' ends it would live through with no more rain, counting this one's.
+pub fn Sleeper.months_in_reserve(self) -> Size {
+  spare = @mass - least_mass - @burn_due()
+  if spare < 0 { 0 } else { 1 + spare / dry_burn }
+}
+
 fn Sleeper.end_month(edit self, month: Size) {
   units = @burn_due()
   @rain_ticks = 0

@@ -41,3 +41,13 @@ test "only those that left the pond sleep" {
   stranded.strand()
   expect Sleepers([stranded, toadlet(30), Body.new(0, 0)]).all.keys() == [1]
 }
+
+test "a sleeper lasts just the months that it has in reserve, whether or not it's damp now" {
+  var sleepers = Sleepers([toadlet(each(30..34))])
+  for _ in 0..each(0..=5) { sleepers.end_month() }
+  for _ in 0..each(0, 15) { sleepers.rain_on(0) }
+  for _ in 0..(sleepers.all.get(0)?.months_in_reserve() else 0) { sleepers.end_month() }
+  expect sleepers.living() == 1
+  sleepers.end_month()
+  expect sleepers.living() == 0
+}
