@@ -120,10 +120,13 @@ button.count:enabled:hover { background: rgb(255 255 255 / 0.12); }
 
 /* The notebook */
 
-dialog.notebook { width: min(960px, 100vw - 16px); max-width: none; }
+dialog.notebook { width: min(1180px, 100vw - 16px); max-width: none; }
 .notebook h2 { color: var(--gold); outline: none; }
 .notebook dl.shortcuts { display: grid; grid-template-columns: repeat(auto-fit, minmax(190px, 1fr)); gap: 4px 24px; }
 .seasons { max-height: 260px; }
+.families { max-width: 340px; max-height: 360px; }
+.families :is(th, td) { padding-inline: 0; }
+.swatch { display: inline-block; width: 11px; height: 11px; margin-right: 8px; border-radius: 50%; }
 .guide { display: grid; grid-template-columns: repeat(auto-fit, minmax(min(320px, 100%), 1fr)); gap: 10px 24px; padding: 0; list-style: none; }
 .guide li { margin: 0; }
 .guide b { color: var(--gold); }

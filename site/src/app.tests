@@ -262,9 +262,9 @@ test "the panels tell a whole season's story, and account for every egg" {
   expect becomes_true(80s, () => tab.is_visible("Season 2"))
 
   tab.click("Field notebook")
-  cells = tab.texts(css("tbody td"))
-  expect cells.size == 16 and cells[..3] == ["1", "145", "960"] and cells[4] == "{toadlets}"
-  expect 35 <= (cells[5].to_int() else 0) <= 60 and cells[8] == "2"
+  cells = tab.texts(css(".seasons tbody td"))
+  expect cells.size == 20 and cells[..3] == ["1", "145", "960"] and cells[4] == "{toadlets}"
+  expect 35 <= (cells[5].to_int() else 0) <= 60 and cells[10] == "2"
 }
 
 test "the water falls by 2 mm a second, three times as fast on Fast, and not at all on Pause" {

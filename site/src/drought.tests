@@ -1,6 +1,6 @@
 // The dry year, as the viewer sees it.
 import shading { vec2 }
-import test_tabs { BrowserTab, css, wait }
+import test_tabs { BrowserTab, css, in_row, wait }
 import ./page/seeds { Seeds }
 import ./pond/toadlets { Toadlet }
 import ./pond/world { World }
@@ -118,4 +118,36 @@ test "a sleeper's card gives its masses, and how long it could last or when it d
 
   twins.wait_for(3)
   expect tab.is_visible("Season 2") and card(tab) == ""
+}
+
+test "the notebook gives the finished year, and each family's part in it" {
+  set_time_limit(20m)
+  var twins = Twins()
+  tab = twins.tab
+  wait_for_month(edit twins, 12)
+  tab.click("Field notebook")
+  expect tab.has_text(css(".guide"), "burn 2 units a month") and tab.count(css(".families")) == 0
+  expect tab.texts(css(".seasons tbody td"))[8..] == ["", ""]
+  tab.click("Back to the pond")
+
+  wait(20s)
+  tab.click("Field notebook")
+  seasons = tab.texts(css(".seasons tbody td"))
+  expect seasons[4] == "643" and seasons[8..10] == ["12", "368"]
+  expect seasons[10] == "2" and seasons[12] == "961" and seasons[18..] == ["", ""]
+  expect tab.is_visible("The dry year after season 1")
+  expect tab.texts(css(".families tbody td")).chunks(4).map(row => row.join(" ")) == [
+    "Amber 105 18 118",
+    "Rose 132 82 182",
+    "Violet 120 97 190",
+    "Cobalt 95 79 179",
+    "Ember 103 54 154",
+    "Pearl 88 38 138",
+  ]
+  swatch = in_row("Cobalt", css(".swatch"))
+  expect tab.attribute(swatch, "style") == "background-color: rgb(42, 108, 255);"
+  tab.resize(1280, 1000)
+  wait(400ms)
+  tab.resize(390, 1800)
+  wait(400ms)
 }

@@ -1,7 +1,7 @@
 // What the page says about the world. It's worked out a few times a second, and not on each frame.
 import ../pond/census { Bar, Census }
 import ../pond/hunting { KinTally }
-import ../pond/journal { Entry }
+import ../pond/journal { Entry, Outcome }
 import ../pond/weather { Phase }
 import ../pond/world { World }
 
@@ -15,6 +15,7 @@ pub data Report {
   kin: KinTally,
   sizes: List<Bar>,
   journal: List<Entry>,
+  last_year: List<Outcome>,
 }
 
 pub fn Report.new(world: World) -> Report {
@@ -28,6 +29,7 @@ pub fn Report.new(world: World) -> Report {
     kin: world.brood.kin,
     sizes: census.leaving_sizes(world.brood.web.bodies, world.brood.sleepers),
     journal: world.journal(),
+    last_year: world.last_year,
   }
 }
 

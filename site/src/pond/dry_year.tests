@@ -72,6 +72,30 @@ test "half a minute of rain on seed 11's pond fills every one of the next clutch
   expect eggs_by_family(world) == List.filled(6, 190)
 }
 
+test "the journal only gives a year once it's over, and keeps the last one's families until then" {
+  set_time_limit(2m)
+  var world = at_new_year()
+  run_ticks(edit world, 24 * 30 - 1)
+  expect years(world) == [(none, none)] and world.last_year.is_empty()
+  world.step()
+  first = copy world.last_year
+  expect years(world) == [(12, 368)] and first.size == 6
+
+  world.run_for(4)
+  while world.weather.phase() != :gathering {
+    expect years(world) == [(12, 368), (none, none)] and world.last_year == first
+    world.run_for(1)
+  }
+
+  expect world.last_year.all(outcome => outcome.season == 2)
+  expect years(world)[1]
+    == (world.weather.months_passed(), world.last_year.sum(outcome => outcome.survivors))
+}
+
+fn years(world: World) -> List<(Int?, Int?)> {
+  world.journal().map(entry => (entry.months, entry.survivors))
+}
+
 // ## Rain
 
 fn run_ticks(edit world: World, ticks: Int) {

@@ -9,7 +9,7 @@ import ./chance
 import ./grid
 import ./hand { Gesture, Hand }
 import ./heredity { can_breed }
-import ./journal { Entry }
+import ./journal { Entry, Outcome }
 import ./parents { Clutch, Parent }
 import ./splashes { Splashes }
 import ./toadlets { keeps_prints }
@@ -22,6 +22,7 @@ const most_rainfall: F32 = 175
 
 const first_months = 12
 
+// `last_year` is the latest dry year to have finished, so it's empty until the first has.
 pub type World {
   pub readonly basin: Basin = Basin(),
   pub readonly weather: Weather = Weather.new(first_rainfall, first_months),
@@ -30,6 +31,7 @@ pub type World {
   pub readonly splashes: Splashes = Splashes(),
   pub readonly hand: Hand = Hand(),
   pub readonly season: Size = 1,
+  pub readonly last_year: List<Outcome> = [],
   past: List<Entry> = [],
   tick: Size = 0,
   clutches: List<Clutch>,
@@ -134,7 +136,7 @@ pub fn World.is_season_over(self) -> Bool {
 }
 
 // The last entry is this season's, so far.
-pub fn World.journal(self) -> List<Entry> { @past + [Entry(@season, @weather.rainfall, @brood)] }
+pub fn World.journal(self) -> List<Entry> { @past + [Entry(@season, @weather, @brood)] }
 
 fn World.rain(edit self) {
   if @weather.is_storming() {
@@ -159,6 +161,7 @@ fn World.choose_parents(edit self) {
 
   @brood.pairs = heredity.choose_pairs(@brood.sleepers, edit @rng)
   for edit clutch in @clutches { clutch = heredity.next_clutch(clutch, @brood) }
+  @last_year = @clutches.map(clutch => Outcome(@season, @brood, clutch))
 }
 
 fn World.begin_season(edit self) {
