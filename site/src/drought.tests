@@ -1,11 +1,13 @@
 // The dry year, as the viewer sees it.
-import shading { vec2 }
-import test_tabs { BrowserTab, css, in_row, wait }
+import math { tau }
+import shading { direction, vec2 }
+import test_tabs { BrowserTab, TestColor, css, in_row, wait }
 import ./page/seeds { Seeds }
+import ./pond/family { Family }
 import ./pond/toadlets { Toadlet }
 import ./pond/world { World }
 import ./twin { FixedSeed, Twins }
-import ./viewer { card, figure, hold, story, zoom_out }
+import ./viewer { card, color_at, colors_across, figure, hold, story, zoom_out }
 
 with test_tabs, Seeds = FixedSeed { seed: 11 }
 
@@ -150,4 +152,88 @@ test "the notebook gives the finished year, and each family's part in it" {
   wait(400ms)
   tab.resize(390, 1800)
   wait(400ms)
+}
+
+// ## The picture
+
+fn difference(color: TestColor, family: Family) -> Int {
+  (r, g, b) = (Int(family.color >> 16), Int((family.color >> 8) & 255), Int(family.color & 255))
+  (color.r - r).abs() + (color.g - g).abs() + (color.b - b).abs()
+}
+
+// Bare sand is more than 130 from every family's color.
+fn has_color_of(color: TestColor, family: Family) -> Bool {
+  difference(color, family) < 130 and Family.all.min_by(other => difference(color, other)) == family
+}
+
+fn is_ash(color: TestColor) -> Bool { color.r < 100 and (color.r - color.b).abs() < 35 }
+
+fn is_aqua(color: TestColor) -> Bool {
+  color.g > color.r + 40 and color.b > color.r + 30 and color.g > color.b - 20
+}
+
+fn area_of(tab: BrowserTab, toadlet: Toadlet) -> Int {
+  colors_across(tab, toadlet.toad.at, 1, count: 15)
+    .count(color => has_color_of(color, toadlet.toad.family))
+}
+
+fn looks_damp(tab: BrowserTab, toadlet: Toadlet) -> Bool {
+  colors_across(tab, toadlet.toad.at, 1.4, count: 10).count(is_aqua) >= 10
+}
+
+// In how many of 8 directions there's a gold ring around it.
+fn gold_around(tab: BrowserTab, toadlet: Toadlet) -> Int {
+  List.filled_by(8, k => direction(F32(k) * tau / 8)).count(way => any step in 6..16 {
+    has_color_of(color_at(tab, toadlet.toad.at + way * F32(step) / 4), :amber)
+  })
+}
+
+test "the picture shows sleepers shrinking, the dead, damp burrows and the parents, until the storm" {
+  set_time_limit(30m)
+  var twins = Twins()
+  tab = twins.tab
+  wait_for_month(edit twins, 1)
+  twins.wait_for(1)
+  twins.look()
+  (lean, doomed) = (left_at(twins.world, 45), left_at(twins.world, 35))
+  at_first = area_of(tab, lean)
+  expect has_color_of(color_at(tab, doomed.toad.at), doomed.toad.family)
+
+  wait_for_month(edit twins, 11)
+  twins.look()
+  expect 0 < area_of(tab, lean) < at_first * 3 / 4 and not looks_damp(tab, lean)
+  apart = twins.world.brood.toadlets.all.filter(
+    one => room_around(twins.world, one) > 1.8 and one.toad.at.x < 127 and one.toad.at.y < 79
+  )
+  living = apart.filter(one => twins.world.brood.web.bodies[one.id].mass >= 40)
+  dead = apart.filter(one => not living.has(one))
+  expect dead.size > 5 and dead.all(one => is_ash(color_at(tab, one.toad.at)))
+  expect living.all(one => has_color_of(color_at(tab, one.toad.at), one.toad.family))
+  expect Family.all.all(family => living.any(one => one.toad.family == family))
+
+  twins.hold_until(
+    :rain,
+    lean.toad.at,
+    world => world.hand.shower > 0 and world.weather.month_age() > 0.5,
+  )
+  twins.wait_until(world => world.hand.shower == 0)
+  twins.look()
+  far = loneliest(twins.world, id => (twins.world.brood.place_of(id) - lean.toad.at).length() > 12)
+  expect twins.world.weather.months_passed() == 10
+    and looks_damp(tab, lean)
+    and not looks_damp(tab, far)
+
+  wait_for_gathering(edit twins)
+  twins.look()
+  pairs = copy twins.world.brood.pairs
+  parent = loneliest(twins.world, id => pairs.any(pair => pair.has(id)))
+  other = loneliest(twins.world, id => not pairs.any(pair => pair.has(id)))
+  expect gold_around(tab, parent) >= 7
+    and gold_around(tab, other) <= 2
+    and not looks_damp(tab, lean)
+
+  twins.wait_for(24)
+  twins.look()
+  expect dead.count(one => is_ash(color_at(tab, one.toad.at))) <= 1
+  expect living.count(one => has_color_of(color_at(tab, one.toad.at), one.toad.family)) == 0
 }

@@ -5,6 +5,7 @@ import graphics { Frame, RenderPass }
 import shading { Camera2d, black, transparent }
 import ../pond/splashes { Splash }
 import ../pond/world { World }
+import ./burrows
 import ./eggs
 import ./field { Field }
 import ./garden { Plant }
@@ -100,6 +101,7 @@ fn Shot.draw_above_surface(self, edit pass: RenderPass, scene: Scene) {
   plants.draw(edit pass, scene.low_plants, @world.weather.hour, light)
   toads.draw(edit pass, @world, @lead, light)
   plants.draw(edit pass, scene.tall_plants, @world.weather.hour, light)
+  burrows.draw(edit pass, @world, @watched, light)
   if @watched is some(id) { signs.draw_marker(edit pass, @world.brood, id, @lead, light) }
   rain.draw_streaks(edit pass, @splashes, light)
   pass.fill_with_alpha(:multiply, pixel => light.grade(pixel.position_2d(), pixel.uv).opaque())

@@ -8,6 +8,9 @@ pub const storm_seconds: F32 = 12
 // The sun takes this long to get from dawn to late afternoon, and waits there for the season's end.
 const day_seconds: F32 = 170
 
+// It stands at this hour all through the dry year.
+const noon: F32 = 0.5
+
 // The day lasts until the season is over, and the rest go by the clock.
 pub type Phase = day | evening | dry_year | gathering
 
@@ -59,6 +62,11 @@ pub fn Weather.months_passed(self) -> Size {
   ((@ticks_since_day - evening_ticks) / month_ticks).clamp(0, @months)
 }
 
+// The seconds since the last of those ended, or since the year began.
+pub fn Weather.month_age(self) -> F32 {
+  F32(@ticks_since_day - evening_ticks - @months_passed() * month_ticks) * tick_seconds
+}
+
 pub fn Weather.is_next_storm_due(self) -> Bool {
   @ticks_since_day >= @end_of_year() + gathering_ticks
 }
@@ -82,11 +90,11 @@ pub fn Weather.flash(self) -> F32 {
 
 pub fn Weather.step(edit self, is_season_over: Bool) {
   @age += tick_seconds
-  if is_season_over {
-    @ticks_since_day += 1
-    @hour = mix(@hour, 1, tick_seconds * 0.25)
-  } else {
-    @hour = min(@hour + 0.8 / day_seconds * tick_seconds, 0.8)
+  if is_season_over { @ticks_since_day += 1 }
+  @hour = match @phase() {
+    :day => min(@hour + 0.8 / day_seconds * tick_seconds, 0.8)
+    :evening => mix(@hour, 1, tick_seconds * 0.25)
+    :dry_year | :gathering => mix(@hour, noon, tick_seconds * 1.5)
   }
 
   @overcast = mix(@overcast, if @is_storming() { 1 } else { 0 }, tick_seconds * 0.45)
