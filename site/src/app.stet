@@ -104,7 +104,11 @@ view Page() {
       <Toolbar is_dry_year={report.phase == :dry_year}/>
       <keys.Aim/>
       if controls.is_reading {
-        <Notebook entries={report.journal} last_year={report.last_year} on.close={controls.set_reading(false)}/>
+        <Notebook
+          entries={report.journal}
+          last_year={report.last_year}
+          on.close={controls.set_reading(false)}
+        />
       }
     }
     <tooltips.Tooltips/>

@@ -2,6 +2,7 @@
 import math { tau }
 import shading { direction, vec2 }
 import test_tabs { BrowserTab, TestColor, css, in_row, wait }
+import ./draw/garden { Kind, Plant }
 import ./page/seeds { Seeds }
 import ./pond/family { Family }
 import ./pond/toadlets { Toadlet }
@@ -236,4 +237,50 @@ test "the picture shows sleepers shrinking, the dead, damp burrows and the paren
   twins.look()
   expect dead.count(one => is_ash(color_at(tab, one.toad.at))) <= 1
   expect living.count(one => has_color_of(color_at(tab, one.toad.at), one.toad.family)) == 0
+}
+
+fn plants_in_view(kind: Kind) -> List<Plant> {
+  garden.plants()
+    .filter(plant => plant.kind == kind and 2 < plant.at.x < 126 and 2 < plant.at.y < 78)
+}
+
+// How much of these plants is green, in percent.
+fn greenness(tab: BrowserTab, kind: Kind) -> Int {
+  colors = plants_in_view(kind)
+    .flat_map(plant => colors_across(tab, plant.at, plant.radius * 0.3, count: 3))
+  colors.count(color => color.g > color.r and color.g > color.b + 10) * 100 / colors.size
+}
+
+// A petal is a stronger gold or purple than any sand.
+fn count_flowers(tab: BrowserTab, poppies: [Plant]) -> Int {
+  poppies
+    .map(poppy => color_at(tab, poppy.at + direction(0.6 - poppy.angle) * poppy.radius * 0.35))
+    .count(color => color.r > color.b + 130 or color.b > color.g + 30)
+}
+
+test "the flowers fade and the bushes wither, until the storm revives them" {
+  set_time_limit(30m)
+  var twins = Twins()
+  tab = twins.tab
+  wait_for_month(edit twins, 2)
+  twins.look()
+  toadlets = copy twins.world.brood.toadlets.all
+  poppies = plants_in_view(:poppy)
+    .filter(poppy => toadlets.all(one => (one.toad.at - poppy.at).length() > 3))
+  expect count_flowers(tab, poppies) > poppies.size / 2 and greenness(tab, :creosote) > 25
+
+  wait_for_month(edit twins, 11)
+  twins.look()
+  expect count_flowers(tab, poppies) == 0
+  expect greenness(tab, :creosote) == 0 and greenness(tab, :cactus_pad) == 0
+
+  // The storm has just passed.
+  twins.wait_for(8 + 13)
+  twins.look()
+  expect tab.is_visible("Season 2")
+  expect greenness(tab, :creosote) > 70 and greenness(tab, :cactus_pad) > 70
+
+  twins.wait_for(50)
+  twins.look()
+  expect count_flowers(tab, poppies) > poppies.size / 2
 }

@@ -3,7 +3,8 @@
 import gpu
 import graphics { RenderPass }
 import shading {
-  Quad, Rgb, Rgba, Vec2, abs, direction, noise, saturate, sin, smoothstep, sqrt, srgb, transparent, vec2,
+  Quad, Rgb, Rgba, Vec2, abs, direction, noise, saturate, sin, smoothstep, sqrt, srgb, transparent,
+  vec2,
 }
 import ../pond/world { World }
 import ./light { Light }
@@ -35,7 +36,8 @@ data Sprite {
 pub fn draw(edit pass: RenderPass, world: World, watched: Size?, light: Light) {
   (sprites, weather) = (gpu.Buffer.of(sprites_of(world, watched)), world.weather)
 
-  // They come into view as the year begins, and all but the parents go with the storm's first drops.
+  // They come into view as the year begins, and all but the parents go with the storm's first
+  // drops.
   arrived = if weather.months_passed() == 0 { saturate(weather.month_age() / 0.4) } else { 1 }
   shown = arrived * smoothstep(1, 0.85, weather.gathering())
   pass.draw_quads(
@@ -113,16 +115,22 @@ fn Sprite.toad_at(self, from_center: Vec2, light: Light) -> Rgba {
   size = @size * (1 + sin(light.time * 2.5 + @heading * 9) * 0.03)
   local = from_center.rotate(direction(-@heading)) / size
   at = vec2(local.x, abs(local.y))
-  trunk = blend(ellipse(at, vec2(0.82, 0.68)), ellipse(at - vec2(0.5, 0), vec2(0.5, 0.46)), 0.15)
-  haunch = limb(at, vec2(-0.68, 0.42), vec2(-0.15, 0.74), 0.28, 0.2)
-  arm = limb(at, vec2(0.25, 0.55), vec2(0.5, 0.72), 0.13, 0.09)
-  eye = (at - vec2(0.68, 0.33)).length() - 0.21
-  body = min(min(trunk, eye), min(haunch, arm))
-  eyelid = limb(at, vec2(0.58, 0.4), vec2(0.79, 0.28), 0.035, 0.035)
-  back = light.coverage(min(trunk, eye), size)
-  lit = (0.6 + back * 0.4 + light.coverage(eye, size) * 0.2) * (1 + light.facing(from_center / size) * 0.25)
-  grains = smoothstep(0.55, 0.9, noise((from_center + @at) * 9)) * 0.25
-  skin = (@color * lit).mix(outline, light.coverage(eyelid, size) * 0.8).mix(sand, grains)
+  trunk = blend(
+    ellipse(at + vec2(0.1, 0), vec2(0.8, 0.6)),
+    ellipse(at - vec2(0.58, 0), vec2(0.5, 0.42)),
+    0.2,
+  )
+  haunch = limb(at, vec2(-0.75, 0.4), vec2(-0.1, 0.7), 0.27, 0.17)
+  eye = (at - vec2(0.66, 0.3)).length() - 0.19
+  body = min(min(trunk, eye), haunch)
+
+  // Lines mark off its haunches, and its eyelids.
+  lines = min(abs(min(trunk, eye)) - 0.02, limb(at, vec2(0.54, 0.36), vec2(0.78, 0.26), 0.04, 0.04))
+  lit = 1 + light.facing(from_center / size) * 0.25 - smoothstep(-0.3, 0.1, trunk) * 0.35
+  grains = smoothstep(0.55, 0.9, noise((from_center + @at) * 14)) * 0.12
+  skin = (@color * lit)
+    .mix(sand, max(grains, light.coverage(eye, size) * 0.6))
+    .mix(outline, light.coverage(lines, size) * 0.75)
   edge = if @is_damp { water } else { outline }
   over(
     skin.with_alpha(light.coverage(body, size)),

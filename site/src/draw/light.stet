@@ -5,7 +5,7 @@ import ../pond/weather { Weather }
 
 // `shadow` is where the top of something one cell high casts its shadow, and `sunshine` is how
 // strong shadows are, from 0.0 to 1.0. `pixel` is the width of one of the picture's pixels, in
-// cells.
+// cells. `glare` is how much of a drought's harsh light there is, from 0.0 to 1.0.
 pub data Light {
   time: F32,
   tint: Rgb,
@@ -14,6 +14,8 @@ pub data Light {
   shadow: Vec2,
   sunshine: F32,
   flash: F32,
+  glare: F32,
+  withering: F32,
   pixel: F32,
   shower_at: Vec2,
   shower: F32,
@@ -21,20 +23,24 @@ pub data Light {
 
 const dawn = rgb(0.95, 0.76, 0.7)
 const sunset = rgb(1, 0.68, 0.56)
+const heat = rgb(1, 0.95, 0.84)
 const storm = rgb(0.62, 0.74, 1)
 
 pub fn Light.new(weather: Weather, hand: Hand, time: F32, pixel: F32) -> Light {
   (hour, overcast) = (weather.hour, weather.overcast)
   (early, late) = (smoothstep(0.26, 0.04, hour), smoothstep(0.62, 1, hour))
   sky = rgb(0.35, 0.66, 0.9).mix(rgb(0.95, 0.62, 0.6), max(early * 0.6, late))
+  glare = smoothstep(0, 0.45, weather.withering) * smoothstep(0.9, 0, overcast)
   Light {
     time,
-    tint: white.mix(dawn, early).mix(sunset, late).mix(storm, overcast),
+    tint: white.mix(dawn, early).mix(sunset, late).mix(heat, glare).mix(storm, overcast),
     sky: sky.mix(rgb(0.3, 0.55, 0.8), overcast),
     overcast,
     shadow: vec2(mix(-1, 1, hour) * (0.9 + early * 0.5 + late * 0.7), 0.55),
     sunshine: max(1 - overcast * 0.55, weather.flash()),
     flash: weather.flash(),
+    glare,
+    withering: weather.withering,
     pixel,
     shower_at: hand.shower_at,
     shower: hand.shower,
@@ -52,7 +58,7 @@ pub fn Light.facing(self, outward: Vec2) -> F32 { -outward.dot(@shadow.normalize
 
 // What to multiply the finished picture by, at a place on the ground and in the window.
 pub fn Light.grade(self, at: Vec2, uv: Vec2) -> Rgb {
-  cloud = smoothstep(0.6, 0.85, noise(at * 0.018 + vec2(@time * 0.03, 4)))
+  cloud = smoothstep(0.6, 0.85, noise(at * 0.018 + vec2(@time * 0.03, 4))) * (1 - @glare)
   rain_cloud = smoothstep(2, 0.6, (at - @shower_at).length() / shower_radius) * @shower
   vignette = 1 - (uv - 0.5).length_squared() * 0.45
   (@tint.mix(storm * 0.75, rain_cloud) * white.mix(rgb(0.8, 0.78, 0.86), cloud)).mix(

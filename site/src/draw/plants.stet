@@ -18,13 +18,15 @@ const light_leaf = srgb(0x9cab48)
 const cactus_green = srgb(0x6f9a58)
 const agave_blue = srgb(0x7fae9f)
 const straw = srgb(0xf0dc9c)
+const tinder = srgb(0xc89a62)
 const poppy_gold = srgb(0xffc21f)
 const verbena = srgb(0xc65fc0)
 const fruit = srgb(0xc42a62)
 
 pub fn draw(edit pass: RenderPass, plants: gpu.Buffer<Plant>, hour: F32, light: Light) {
-  // The flowers open on the morning after the rain, and close at sunset.
+  // The flowers open on the morning after the rain, and close at sunset. In a drought they drop.
   bloom = smoothstep(0.05, 0.3, hour) * smoothstep(0.99, 0.9, hour)
+    * smoothstep(0.8, 0.3, light.withering)
   pass.draw_quads(
     plants,
     :alpha,
@@ -41,7 +43,7 @@ pub fn draw(edit pass: RenderPass, plants: gpu.Buffer<Plant>, hour: F32, light: 
 
 fn color_at(plant: Plant, uv: Vec2, bloom: F32, light: Light) -> Rgba {
   at = uv * 2 - 1
-  match plant.kind {
+  fresh = match plant.kind {
     :stone => stone(plant, at, light)
     :poppy => poppy(plant, at, bloom, light)
     :grass => grass(plant, at, bloom, light)
@@ -49,6 +51,19 @@ fn color_at(plant: Plant, uv: Vec2, bloom: F32, light: Light) -> Rgba {
     :barrel_cactus => barrel_cactus(plant, at, light)
     :agave => agave(plant, at, light)
     :creosote => creosote(plant, at, bloom, light)
+  }
+
+  brightness = sqrt(max(fresh.r * 0.3 + fresh.g * 0.7, 0))
+  fresh.rgb().mix(tinder * brightness * 1.1, dryness(plant, light.withering)).with_alpha(fresh.a)
+}
+
+// The flowers lose their color first, and then the bushes, one by one. Cacti keep some of theirs.
+fn dryness(plant: Plant, withering: F32) -> F32 {
+  match plant.kind {
+    :stone => 0
+    :poppy | :grass => smoothstep(0.05, 0.4 + plant.seed * 0.2, withering)
+    :creosote => smoothstep(plant.seed * 0.3, 0.6 + plant.seed * 0.3, withering)
+    :cactus_pad | :barrel_cactus | :agave => withering * 0.75
   }
 }
 
@@ -136,7 +151,8 @@ fn agave(plant: Plant, at: Vec2, light: Light) -> Rgba {
 fn creosote(plant: Plant, at: Vec2, bloom: F32, light: Light) -> Rgba {
   swayed = at + vec2(sin(light.time * 0.9 + plant.at.x * 0.2) * at.length_squared() * 0.015, 0)
   spray = noise(swayed * 3.4 + plant.seed * 50)
-  fullness = smoothstep(0.98, 0.45, at.length()) * (0.35 + spray * 0.9)
+  fullness =
+    smoothstep(0.98, 0.45, at.length()) * (0.35 + spray * 0.9) * (1 - light.withering * 0.55)
   leaf = shapes.plate_at(swayed * plant.radius * 2.3)
   lit = saturate(spray * 0.5 + leaf.shade * 0.35 + light.facing(at) * 0.4)
   green = if leaf.shade < bloom * 0.06 - 0.001 {
@@ -145,11 +161,15 @@ fn creosote(plant: Plant, at: Vec2, bloom: F32, light: Light) -> Rgba {
     dark_leaf.mix(light_leaf, lit)
   }
 
+  // Each leaf falls in its own time, and bares the twigs.
+  hanging = smoothstep(0, 0.05, leaf.shade + 0.3 - light.withering * 0.9)
   (_, aside) = spoke(swayed, 13, plant.angle + spray * 0.3)
-  twig = light.coverage(abs(aside) - 0.012, plant.radius) * smoothstep(0.85, 0.7, at.length())
+  twig = light.coverage(abs(aside) - 0.012 - light.withering * 0.008, plant.radius)
+    * smoothstep(0.85, 0.7, at.length())
   over(
     green.with_alpha(
       light.coverage(0.5 - fullness * 0.72 - leaf.to_edge, 0.43) * smoothstep(0.02, 0.15, fullness)
+        * hanging
     ),
     (red_stone * 0.25).with_alpha(twig),
   )

@@ -6,6 +6,7 @@ import shading { Camera2d, black, transparent }
 import ../pond/splashes { Splash }
 import ../pond/world { World }
 import ./burrows
+import ./dust
 import ./eggs
 import ./field { Field }
 import ./garden { Plant }
@@ -97,6 +98,7 @@ fn Shot.draw_below_surface(self, edit pass: RenderPass) {
 
 fn Shot.draw_above_surface(self, edit pass: RenderPass, scene: Scene) {
   light = @light
+  dust.draw(edit pass, @field, light)
   signs.draw(edit pass, @splashes, light)
   plants.draw(edit pass, scene.low_plants, @world.weather.hour, light)
   toads.draw(edit pass, @world, @lead, light)

@@ -40,7 +40,12 @@ fn story_of(world: World, counts: Census) -> Text {
   }
 
   if world.weather.phase() == :gathering {
-    parents = if living == 0 { "The old pairs will come back." } else { "The parents are ringed in gold." }
+    parents = if living == 0 {
+      "The old pairs will come back."
+    } else {
+      "The parents are ringed in gold."
+    }
+
     return "After {months} dry months, {living} of {counts.toadlets} survived. {parents}"
   }
 

@@ -13,7 +13,9 @@ table how_to_use(tool: Tool?) -> Str {
 pub view Toolbar(is_dry_year: Bool) {
   <nav class="toolbar panel" aria-label="Tools">
     if is_dry_year and controls.tool == :rain {
-      <p class="hint">"Rain makes burrows damp for the month, and their sleepers burn half as much."</p>
+      <p class="hint">
+        "Rain makes burrows damp for the month, and their sleepers burn half as much."
+      </p>
     } else if not controls.tried.has(controls.tool) {
       <p class="hint">{how_to_use(controls.tool)}</p>
     }

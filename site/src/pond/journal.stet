@@ -6,8 +6,8 @@ import ./parents { Clutch }
 import ./weather { Weather }
 
 // `rainfall` is in millimeters. `daring` and `appetite` are the whole brood's averages, in percent.
-// `typical_mass` is the median of the toadlets', and is 0 if there are none. There are no `months` or
-// `survivors` until the dry year is over.
+// `typical_mass` is the median of the toadlets', and is 0 if there are none. There are no `months`
+// or `survivors` until the dry year is over.
 pub data Entry {
   season: Int,
   rainfall: Int,

@@ -11,6 +11,10 @@ const day_seconds: F32 = 170
 // It stands at this hour all through the dry year.
 const noon: F32 = 0.5
 
+// The plants have withered before even the shortest year ends, so they don't give its length away.
+const withering_seconds: F32 = 18
+const reviving_seconds: F32 = 10
+
 // The day lasts until the season is over, and the rest go by the clock.
 pub type Phase = day | evening | dry_year | gathering
 
@@ -24,18 +28,21 @@ pub type Months = Int where 10 <= it <= 14
 const strikes: [F32; _] = [0, 0.25, 4.6, 8.1, 8.3]
 
 // `rainfall` is the millimeters that the storm brings. `hour` runs from 0.0 at dawn to 1.0 at
-// sunset, and `overcast` from 0.0 to 1.0. `months` is the length of the dry year, and is private so
-// that the page can't give it away.
+// sunset, and `overcast` and the plants' `withering` from 0.0 to 1.0. `months` is the length of the
+// dry year, and is private so that the page can't give it away.
 pub type Weather {
   pub readonly rainfall: F32,
   pub readonly age: F32 = 0,
   pub readonly hour: F32 = 0,
   pub readonly overcast: F32 = 1,
+  pub readonly withering: F32,
   months: Months,
   ticks_since_day: Size = 0,
 }
 
-pub fn Weather.new(rainfall: F32, months: Months) -> Weather { Weather { rainfall, months } }
+pub fn Weather.new(rainfall: F32, months: Months, withering: F32 = 0) -> Weather {
+  Weather { rainfall, withering, months }
+}
 
 pub fn Weather.is_storming(self) -> Bool { @age < storm_seconds }
 
@@ -97,6 +104,14 @@ pub fn Weather.step(edit self, is_season_over: Bool) {
     :dry_year | :gathering => mix(@hour, noon, tick_seconds * 1.5)
   }
 
+  if @phase() == :dry_year {
+    @withering = min(@withering + tick_seconds / withering_seconds, 1)
+  }
+
+  if @is_storming() {
+    @withering = max(@withering - tick_seconds / reviving_seconds, 0)
+  }
+
   @overcast = mix(@overcast, if @is_storming() { 1 } else { 0 }, tick_seconds * 0.45)
   @overcast = max(@overcast, @gathering())
 }
@@ -130,4 +145,17 @@ test "the evening lasts 6 seconds, each month 2, and the storm gathers for 4" {
 
   expect ticks.count(tick => tick == (:gathering, months)) == 4 * 30
   expect ticks.size == (6 + 2 * months + 4) * 30 and weather.gathering() == 1
+}
+
+test "until the shortest year ends, nothing tells it from the longest" {
+  var short = Weather.new(120, 10), long = Weather.new(120, 14)
+  for tick in 0..(20 + 6 + 20) * 30 {
+    expect Weather { ..short, months: 14 } == long
+    expect (short.phase(), short.gathering(), short.month_age())
+      == (long.phase(), long.gathering(), long.month_age())
+    short.step(tick >= 20 * 30)
+    long.step(tick >= 20 * 30)
+  }
+
+  expect short.phase() == :gathering and short.withering == 1
 }

@@ -171,7 +171,7 @@ fn World.begin_season(edit self) {
   @season += 1
   @brood = Brood {}
   rainfall = chance.between(edit @rng, least_rainfall, most_rainfall)
-  @weather = Weather.new(rainfall, @rng.between(10, 14))
+  @weather = Weather.new(rainfall, @rng.between(10, 14), withering: @weather.withering)
   @wake_parents()
 }
 
