@@ -3,6 +3,7 @@ import math { pi }
 import random { Rng }
 import shading { Vec2, direction, vec2 }
 
+import ../rules/history { has_only_new_eggs }
 import ./brood { Brood }
 import ./chance
 import ./family { Family }
@@ -65,6 +66,8 @@ pub fn Parent.step(
   edit splashes: Splashes,
   edit rng: Rng,
 ) {
+  claim has_only_new_eggs(old brood.web.bodies, brood.web.bodies)
+
   match @errand {
     :waking => {
       if time > @wakes_at { @toad.dig(-1.2) }

@@ -95,11 +95,7 @@ pub fn World.step(edit self) {
   claim is_dry_at_rim(@basin.water.depths)
 
   @tick += 1
-  phase = @weather.phase()
-  @weather.step(@is_season_over())
-  @rain()
-  @hand.step(edit @basin, edit @brood, edit @splashes, edit @rng)
-  if phase == :dry_year { @damp_burrows() }
+  @step_sky()
   @basin.step()
   for edit parent in @parents {
     invariant has_only_new_eggs(old @brood.web.bodies, @brood.web.bodies)
@@ -110,18 +106,12 @@ pub fn World.step(edit self) {
   @parents.retain(parent => not parent.is_gone())
   @brood.step(@tick, @weather.age, @basin, edit @splashes, edit @rng)
   @splashes.step()
-  if phase == :evening and @weather.phase() == :dry_year {
-    @brood.sleepers = Sleepers(@brood.web.bodies)
-  }
-
-  if @weather.months_passed() > @brood.sleepers.months_passed { @brood.sleepers.end_month() }
-  if phase == :dry_year and @weather.phase() == :gathering { @choose_parents() }
   if @weather.is_next_storm_due() { @begin_season() }
 }
 
 pub fn World.follow(edit self, gesture: Gesture) {
   @hand.follow(gesture, edit @basin, edit @brood, edit @splashes, edit @rng)
-  if gesture == :linger and @weather.phase() == :dry_year { @damp_burrows() }
+  if gesture == :linger and @weather.phase() == :dry_year { damp_burrows(edit @brood, @hand) }
 }
 
 pub fn World.run_for(edit self, seconds: Int) {
@@ -138,21 +128,39 @@ pub fn World.is_season_over(self) -> Bool {
 // The last entry is this season's, so far.
 pub fn World.journal(self) -> List<Entry> { @past + [Entry(@season, @weather, @brood)] }
 
-fn World.rain(edit self) {
-  if @weather.is_storming() {
-    millimeters = @weather.rain()
-    for cell in 0..grid.cell_count { @basin.rain_on(cell, millimeters) }
-    @basin.silt_up()
-  }
+// The weather and the viewer's shower move on by a tick, and the sleepers keep up with them.
+fn World.step_sky(edit self) {
+  claim @season == old @season and @brood.web.bodies == old @brood.web.bodies
+  claim sleep_on(old @brood.sleepers.all, @brood.sleepers.all)
 
-  for _ in 0..(@weather.downpour() * 55).to_int_clamped() {
-    @splashes.add(:raindrop, chance.near(edit @rng, grid.size / 2, 80), 2.2)
+  was = @weather.phase()
+  @weather.step(@is_season_over())
+  rain(@weather, edit @basin, edit @splashes, edit @rng)
+  @hand.step(edit @basin, edit @brood, edit @splashes, edit @rng)
+  if was == :evening and @weather.phase() == :dry_year {
+    @brood.sleepers = Sleepers(@brood.web.bodies)
+  } else if was == :dry_year {
+    damp_burrows(edit @brood, @hand)
+    if @weather.months_passed() > @brood.sleepers.months_passed { @brood.sleepers.end_month() }
+    if @weather.phase() == :gathering { @choose_parents() }
   }
 }
 
-fn World.damp_burrows(edit self) {
-  for toadlet in @brood.toadlets.all {
-    if @hand.is_showering(toadlet.toad.at) { @brood.sleepers.rain_on(toadlet.id) }
+fn rain(weather: Weather, edit basin: Basin, edit splashes: Splashes, edit rng: Rng) {
+  if weather.is_storming() {
+    millimeters = weather.rain()
+    for cell in 0..grid.cell_count { basin.rain_on(cell, millimeters) }
+    basin.silt_up()
+  }
+
+  for _ in 0..(weather.downpour() * 55).to_int_clamped() {
+    splashes.add(:raindrop, chance.near(edit rng, grid.size / 2, 80), 2.2)
+  }
+}
+
+fn damp_burrows(edit brood: Brood, hand: Hand) {
+  for toadlet in brood.toadlets.all {
+    if hand.is_showering(toadlet.toad.at) { brood.sleepers.rain_on(toadlet.id) }
   }
 }
 

@@ -49,6 +49,10 @@ pub type Sleepers {
 }
   claim every method { sleep_on(old @all, @all) }
 
+  // These are the harms: one burns faster than a drought allows, or lives through a month for free.
+  claim every _, sleeper in @all { sleeper.burned <= 2 * @months_passed }
+  claim every _, sleeper in @all { sleeper.mass < 20 or sleeper.burned >= @months_passed }
+
 // Nobody is lost or gains mass, what each loses has been burned, and the dead stay as they were.
 pub spec fn sleep_on(was: Map<Size, Sleeper>, now: Map<Size, Sleeper>) -> Bool {
   every id, before in was {
