@@ -11,13 +11,14 @@ on their daring and their taste for meat.
 
 ## What you can do
 
-- **Rain:** press and hold. The tadpoles feel the water rise, and put off their legs.
+- **Rain:** press and hold. The tadpoles feel the water rise, and put off their legs. In the dry
+  year it damps burrows.
 - **Shrimp:** press and hold on the water, and more of them become hunters. The map holds 900 shrimp,
   and beyond that each one that you scatter on water replaces the oldest, which spoils.
 - **Dig:** drag a channel. Join a shrinking pool to the deep one, or drain the high pool and its
   shrimp into the pond. Each storm silts a channel about halfway up.
-- **Watch:** tap a tadpole, a toadlet or a track to follow it and read what it's thinking. The counts
-  of grazers, hunters and the rest each find one for you. Scroll or pinch to zoom.
+- **Watch:** tap a tadpole, a toadlet, a burrow or a track to follow it and read what it's thinking.
+  The counts of grazers, hunters and the rest each find one for you. Scroll or pinch to zoom.
 - **With a finger:** it waits 150 ms before it uses the tool, so that a pinch only zooms. If a second
   finger lands in that time, or the touch is canceled, the pond is untouched. Otherwise the tool
   catches up on the whole stroke, with the rain or shrimp that it would have dropped meanwhile. A
@@ -33,7 +34,7 @@ on their daring and their taste for meat.
   to 14, by chance. Nothing on the page tells how many until the year is over.
 - **The sleepers.** At each month's end, every living toadlet burns 2 units. If that leaves it under
   20, it dies in its burrow, and burns no more. It still counts as having left the pond, its track
-  stays, and every figure but the card's "Mass now" uses its mass on leaving.
+  stays, and the bars and the typical mass still go by its mass on leaving.
 - **Rain helps.** A burrow that's within 8 cells of the center of your shower for half a second of a
   month, in all, is damp for that month, and its sleeper burns 1 unit. The shower counts while it
   fades, and at the map's edge. Standing water, shrimp and the spade make no difference.
@@ -43,8 +44,9 @@ on their daring and their taste for meat.
   own daring and taste for meat pass on alone.
 - **A clutch** has 100 eggs, and one more for each of the family's survivors, up to 190. A family with
   no survivors gets its old pair back, with 100 eggs.
-- A toadlet that dies never revives, and never becomes a parent. A sleeper never gains mass, and every
-  unit that it burns is accounted for.
+- **What you see.** Each sleeper shows through the sand in its family's color, and shrinks as it burns.
+  A cross marks the dead, a blue ring a damp burrow, and a gold ring a parent. Dust blows, and the
+  plants wither until the storm. The story, the bars, a sleeper's card and the notebook give the figures.
 
 ## The rules that it keeps
 
@@ -66,6 +68,9 @@ their own methods. A second is 30 of the world's ticks.
   one unit up to two thirds of its own mass. A bite is the only way to be eaten, and hurts no
   bystander.
 - **Jaws take five shrimp,** and are for life.
+- **At a month's end, a living sleeper burns 2 units, or 1 if its burrow has had 15 ticks of rain that
+  month,** and dies exactly when that leaves it under 20. The count of rain then starts again. Which
+  burrows the shower is over is only tested.
 - **There are never more than 900 shrimp** in the pond's books.
 - **Water is neither made nor lost as it flows,** or by digging. All that has fallen is standing, or
   has dried.
@@ -82,6 +87,12 @@ rules/history.stet has their exact wording.
   didn't recognize it or was starving.
 - Nothing that a tadpole does in its turn adds to the food that has entered the pond.
 - Every print that a toadlet makes stays in the mud, unchanged, until the next storm.
+- Once the dry year begins, every toadlet has a sleeper, and nobody else does. What a sleeper has, and
+  what it has burned, always add up to its mass on leaving. It never gains mass, and burns at most 2
+  units for each month that has ended. One that has died stays dead, with the mass that it died with.
+- No parents are named until the year is over. Each is then a survivor, each mother is of her own
+  family, and no mother is a father. It's only tested that they're found wherever there are survivors,
+  that their chances go by mass, and that it's their genes that the eggs get.
 - After each step, no water stands on the edge of the map.
 
 It's proved that a shrimp that's scattered on water arrives, and spoils 2 units if there were 900
@@ -90,7 +101,8 @@ tested that the tool scatters them, that it's the oldest that goes, and that the
 are the ones in the books.
 
 It's also proved that each count in the census is right, and that they add up to the number of eggs
-laid. Nothing proves that a season does end.
+laid. So are the counts of living sleepers, and the size that's worked out for each next clutch. It's
+only tested that so many eggs are then laid. Nothing proves that a season does end.
 
 A few helpers have small claims of their own. Everything else is **only tested:**
 
@@ -100,19 +112,24 @@ A few helpers have small claims of their own. Everything else is **only tested:*
   is said to be doing fits its body, that only 4 seconds out of water strands one, that each heart,
   gold ring, red cloud and count of kin matches an event, and that every toadlet leaves a track,
   with no print where it lands in water.
+- **In every tick of three dry years,** with the tools used at random, pond/dry_year.tests compares
+  each sleeper with a plain model that has its own clock.
 - **By examples:** who tries to eat, bite or grow legs and when, how the water flows, how a tadpole
   senses it, where toads burrow, heredity, the tools by mouse, finger and keyboard, that a key's
   tool stops when the window loses the focus, and that the page steps the world at the right speed.
-  No test uses a pen.
+  No test uses a pen. For the dry year: its timing and its length, the bars, the story, the hint, the
+  cards and the notebook, and that seed 11's first season plays as it did before there was one.
 - **By drawn cases:** that a pinch or a canceled touch within 150 ms changes nothing in the pond, and
   that any other touch does all that a mouse would have.
 - **The picture,** about which nothing is proved. The tests at the top of site/src open the page on a
   software GPU, and look for the water, rain, lightning, cacti, toads, eggs, algae, grazers, hunters,
   shrimp, legs, toadlets, tracks, the stranded and channels, for the heart, the gold ring and the red
   cloud, and for the dashes around the one that's followed. They see a track hidden by a flood and
-  then come back, and they read the panels. Of the ripples, they look for the rain's and the
-  scattered shrimp's, but not the toads'. Some run a twin of the page's world, from the same seed, to
-  know when and where to look. The page hasn't been tried on a real GPU or a real touch screen.
+  then come back, and they read the panels. In the dry year they see sleepers shrink, the dead, damp
+  burrows, the parents' rings, and plants that wither and revive, but don't look for the dust. Of the
+  ripples, they look for the rain's and the scattered shrimp's, but not the toads'.
+  Some run a twin of the page's world, from the same seed, to know when and where to look. The page
+  hasn't been tried on a real GPU or a real touch screen.
 
     stet prove --thorough
     stet test --thorough --scripts
@@ -128,6 +145,15 @@ A few helpers have small claims of their own. Everything else is **only tested:*
 - Water that overflows to the edge of the map is lost to the desert, and counts as dried.
 - A print is hidden while 20 mm of water or more stands on it. It isn't drawn, even in the bold track
   of the one that's followed, and a tap doesn't find it. It shows again when the water is shallower.
+- A burrow is where its toadlet dug in. Where burrows overlap, the living are drawn over the dead and
+  the small over the large, and a tap finds the one whose center is nearest.
+- A finger's rain counts toward a damp burrow when it falls. So what it catches up on after its 150 ms
+  counts for the month that it's then in.
+- The months that a card says a sleeper could last include the present one, and allow for a burrow
+  that's already damp.
+- If every sleeper has died, the Toadlets count finds a dead one.
+- The toads that a storm wakes stand for the parents. There are always two for each family, even for
+  a mother that had no mate, and they don't come out of the marked burrows.
 
 ## The code
 
@@ -135,7 +161,7 @@ It's all in site/src. Start with pond/world.stet, and then pond/mind.stet.
 
 | | |
 |-|-|
-| rules/ | bodies, food and water, in whole numbers, with their claims and the words for the world's |
+| rules/ | bodies, sleepers, food and water, in whole numbers, with their claims and the words for the world's |
 | pond/ | the weather, the ground and the animals, which run on the CPU at 30 ticks a second |
 | draw/ | the shaders. There are no images, and scene.stet lists the layers |
 | page/ | the tools, the camera, the panels and the notebook |
