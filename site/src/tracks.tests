@@ -62,8 +62,10 @@ test "a flooded track can't be seen or tapped, and comes back when the ground dr
   twins.wait_until(world => world.basin.depth_at(at) == 0)
   twins.look()
   expect contrast_at(tab, at) >= 16
+
+  // By now it's asleep in the dry year.
   tap(edit twins, at)
-  expect card(tab).starts_with("{print.family.label} toadlet") and figure(tab, "Mass") == mass
+  expect card(tab).starts_with("{print.family.label} toadlet") and figure(tab, "Left at") == mass
   twins.look()
   expect contrast_at(tab, at) > 60
 }
