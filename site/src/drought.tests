@@ -227,11 +227,14 @@ test "the picture shows sleepers shrinking, the dead, damp burrows and the paren
   wait_for_gathering(edit twins)
   twins.look()
   pairs = copy twins.world.brood.pairs
-  parent = loneliest(twins.world, id => pairs.any(pair => pair.has(id)))
-  other = loneliest(twins.world, id => not pairs.any(pair => pair.has(id)))
-  expect gold_around(tab, parent) >= 7
-    and gold_around(tab, other) <= 2
-    and not looks_damp(tab, lean)
+
+  // The whole of a ring has to be in the window.
+  inland =
+    twins.world.brood.toadlets.all.filter(one => 4 < one.toad.at.x < 124 and 4 < one.toad.at.y < 76)
+  parents = inland.filter(one => pairs.any(pair => pair.has(one.id)))
+  other = loneliest(twins.world, id => inland.any(one => one.id == id and not parents.has(one)))
+  expect parents.size >= 3 and parents.all(parent => gold_around(tab, parent) >= 7)
+  expect gold_around(tab, other) <= 2 and not looks_damp(tab, lean)
 
   twins.wait_for(24)
   twins.look()
