@@ -19,6 +19,7 @@ on their daring and their taste for meat.
   shrimp into the pond. Each storm silts a channel about halfway up.
 - **Watch:** tap a tadpole, a toadlet, a burrow or a track to follow it and read what it's thinking.
   The counts of grazers, hunters and the rest each find one for you. Scroll or pinch to zoom.
+- **Feed:** press the button on the card, or G, to give one shrimp to the tadpole that you're watching.
 - **With a finger:** it waits 150 ms before it uses the tool, so that a pinch only zooms. If a second
   finger lands in that time, or the touch is canceled, the pond is untouched. Otherwise the tool
   catches up on the whole stroke, with the rain or shrimp that it would have dropped meanwhile. A
@@ -26,6 +27,19 @@ on their daring and their taste for meat.
 - Pause, run three times as fast, or open the field notebook to compare the seasons and see the keys.
 - **With the keyboard alone:** 1 to 4 choose a tool, the arrows aim it, and holding E uses it. The
   picture moves when the aim meets the window's edge, and + and - zoom.
+
+## Feeding
+
+- **Each press offers one new shrimp** to the one that you're watching, and nobody else can take it.
+  A key that's held counts as one press. Your tool, the zoom and the following stay as they were.
+- **It's eaten in the pond's next tick,** whatever the tadpole is doing, and however many presses are
+  waiting. During Pause they wait, and each goes to the one that you were watching when you pressed.
+- **It's worth what any shrimp is:** 2 units, an end to hunger, and one more toward jaws. It never
+  swims, so it isn't one of the map's 900, and replaces none of them.
+- **Only a tadpole that's still growing can eat.** For an egg, one that has begun its legs, a toadlet
+  or the dead, the button is disabled, G does nothing, and no shrimp is kept for later. So feed it
+  early, or on Pause: it starts its legs as soon as it has the mass that it would settle for.
+- **A season without Feed** plays exactly as it did before there was one.
 
 ## The dry year
 
@@ -38,6 +52,9 @@ on their daring and their taste for meat.
 - **Rain helps.** A burrow that's within 8 cells of the center of your shower for half a second of a
   month, in all, is damp for that month, and its sleeper burns 1 unit. The shower counts while it
   fades, and at the map's edge. Standing water, shrimp and the spade make no difference.
+- **Rain's hint** about damp burrows shows each year, until you've rained in that year. Rain that's
+  still held as the year begins counts. The fading end of an earlier shower doesn't, and nor does
+  choosing the tool.
 - **The parents** are drawn from the survivors as the storm gathers, each with a chance in proportion
   to the mass that it has left. First each family gets a mother from its own. Then each mother gets a
   father from any family, who isn't a mother, and may father several clutches. If there's none, her
