@@ -26,8 +26,10 @@ pub type FoodWeb {
 
   claim @shrimp <= 900
 
-  // Only three methods bring in food, and none makes spoiled food good again.
-  claim every method except [lay_egg, grow_algae, add_shrimp] { @supplied == old @supplied }
+  // Only four methods bring in food, and none makes spoiled food good again.
+  claim every method except [lay_egg, grow_algae, add_shrimp, hand_feed] {
+    @supplied == old @supplied
+  }
   claim every method { @spoiled >= old @spoiled }
 
   claim every method {
@@ -43,12 +45,12 @@ pub type FoodWeb {
   // A body only begins as an egg, and only gains mass at a meal, whose method says exactly how
   // much.
   claim every method except [lay_egg] { @bodies.size == old @bodies.size }
-  claim every method except [hatch, graze, catch_shrimp, bite] {
+  claim every method except [hatch, graze, catch_shrimp, hand_feed, bite] {
     every id in 0..(old @bodies.size) { @bodies[id].mass <= (old @bodies)[id].mass }
   }
 
   // Only a shrimp counts toward jaws.
-  claim every method except [catch_shrimp] {
+  claim every method except [catch_shrimp, hand_feed] {
     every id in 0..(old @bodies.size) {
       @bodies[id].shrimp_caught == (old @bodies)[id].shrimp_caught
     }
@@ -65,7 +67,7 @@ pub type FoodWeb {
       if @bodies[id].hunger < was.hunger { @bodies[id].mass > was.mass }
     }
   }
-  claim every method except [pass_tick, graze, catch_shrimp, bite] {
+  claim every method except [pass_tick, graze, catch_shrimp, hand_feed, bite] {
     every id, was in old @bodies { @bodies[id].hunger == was.hunger }
   }
 
@@ -203,6 +205,22 @@ pub fn FoodWeb.catch_shrimp(edit self, id: Size) -> Bool {
 
   if not @bodies[id].is_growing() or @shrimp == 0 { return false }
   @shrimp -= 1
+  @bodies[id].eat_shrimp()
+  true
+}
+
+// This shrimp is a new one, and goes straight into the body, so it's never among those that swim.
+pub fn FoodWeb.hand_feed(edit self, id: Size) -> Bool {
+  claim result == can_eat(old @bodies[id])
+  claim @bodies[id].mass == old @bodies[id].mass + (if result { 2 } else { 0 })
+  claim @bodies[id].shrimp_caught == old @bodies[id].shrimp_caught + (if result { 1 } else { 0 })
+  claim if result { @bodies[id].hunger == 0 } else { identical(self, old self) }
+  claim are_alike_but_for(id, old @bodies, @bodies)
+  claim @supplied == old @supplied + (if result { 2 } else { 0 })
+  claim @shrimp == old @shrimp and @spoiled == old @spoiled
+
+  if not @bodies[id].is_growing() { return false }
+  @supplied += shrimp_mass
   @bodies[id].eat_shrimp()
   true
 }

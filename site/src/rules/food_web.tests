@@ -88,3 +88,25 @@ test "a tadpole that has wasted away to nothing can't end a hunter's hunger" {
   _ = web.bite(hunter, wasted)
   expect web.bodies[hunter].is_starving()
 }
+
+test "a shrimp that's fed by hand is worth what any is, and takes none that swim, even from 900" {
+  var web = FoodWeb.new(1)
+  id = add_tadpole(edit web, 0, 0)
+  for _ in 0..12 * 30 { web.pass_tick() }
+  swimming = each(0, 900)
+  for _ in 0..swimming { web.add_shrimp() }
+
+  var caught = FoodWeb { ..web, shrimp: 1, supplied: 6 + 2 }
+  expect caught.catch_shrimp(id) and web.hand_feed(id)
+  expect web.bodies == caught.bodies and not web.bodies[id].is_starving()
+  expect (web.shrimp, web.spoiled, web.supplied) == (swimming, 0, 6 + 2 * swimming + 2)
+}
+
+test "an egg, one with legs and the dead can't be fed by hand, and no food enters the pond" {
+  var web = FoodWeb.new(1)
+  web.lay_egg(0, 0)
+  web.start_legs(add_tadpole(edit web, 0, 0, shrimp: 12))
+  web.strand(add_tadpole(edit web, 0, 0))
+  before = copy web
+  expect not web.hand_feed(each(0..3)) and web == before
+}
