@@ -10,6 +10,7 @@ import ./basin { Basin }
 import ./chance
 import ./crowd { Crowd }
 import ./family { Family }
+import ./feeder { Feeder }
 import ./gauge { Gauge }
 import ./genes { Genes }
 import ./grid { cell_at, tick_seconds }
@@ -30,6 +31,7 @@ pub data Brood {
   swirls: Swirls = Swirls(),
   crowd: Crowd = Crowd(),
   shoal: Shoal = Shoal(),
+  feeder: Feeder = Feeder(),
   kin: KinTally = KinTally {},
   toadlets: Toadlets = Toadlets(),
   sleepers: Sleepers = Sleepers([]),
@@ -80,6 +82,7 @@ pub fn Brood.step(
   claim is_next_tick(old @web.bodies, @web.bodies)
 
   @web.pass_tick()
+  @feeder.serve(edit @web, edit @tadpoles)
   algae.step(edit @web, basin, edit rng)
   if tick % ticks_between_steps == 0 { @swirls.step(basin, @web) }
 

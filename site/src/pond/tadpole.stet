@@ -54,6 +54,11 @@ pub fn Tadpole.wander(edit self, intent: Intent, basin: Basin, edit rng: Rng) {
   if basin.is_wet(goal) { @head_for(intent, goal, seconds: 1) } else { @intent = intent }
 }
 
+// A meal ends its hunger at once, though it may not think again for a few ticks.
+pub fn Tadpole.calm_down(edit self) {
+  if @intent == :desperate { @intent = :hunting }
+}
+
 // From its snout to the tip of its tail, in cells.
 pub fn length_of(body: Body) -> F32 { 0.75 + sqrt(F32(body.mass)) * 0.28 }
 

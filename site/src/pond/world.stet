@@ -114,6 +114,11 @@ pub fn World.follow(edit self, gesture: Gesture) {
   if gesture == :linger and @weather.phase() == :dry_year { damp_burrows(edit @brood, @hand) }
 }
 
+// It eats the shrimp in the next tick. One that can't eat is offered nothing.
+pub fn World.feed(edit self, id: Size) {
+  if @brood.web.bodies.get(id)?.is_growing() == true { @brood.feeder.offer(id) }
+}
+
 pub fn World.run_for(edit self, seconds: Int) {
   for _ in 0..seconds * ticks_per_second { @step() }
 }

@@ -1,0 +1,168 @@
+import random { Rng }
+import shading { vec2 }
+import ../rules/body { Body }
+import ./basin { Basin }
+import ./brood { Brood }
+import ./family { Family }
+import ./genes { Genes }
+import ./splashes { Splashes }
+import ./tadpole { Intent }
+import ./terrain { high_pool_center, pond_center }
+import ./world { World }
+
+// A few relatives, in the middle of a full pond that has nothing else to eat.
+type Tank { brood: Brood = Brood {}, basin: Basin, rng: Rng = random.new(1), tick: Size = 0 }
+
+fn Tank.new() -> Tank {
+  var world = World.new(1)
+  world.run_for(12)
+  Tank { basin: world.basin }
+}
+
+// It's a hunter if it has had five shrimp. The rest of its mass is its yolk and algae.
+fn Tank.add(edit self, mass: Int, appetite: F32, shrimp: Int = 0) -> Size {
+  id = @brood.tadpoles.size
+  edit web = @brood.web
+  web.lay_egg(Int(Family.rose), 4)
+  web.hatch(id)
+  for _ in 0..shrimp {
+    web.add_shrimp()
+    expect web.catch_shrimp(id)
+  }
+
+  while web.bodies[id].mass < mass {
+    web.grow_algae(0)
+    web.stir(0)
+    web.graze(id, 0)
+  }
+
+  web.grow_jaws(id)
+  @brood.tadpoles.push(Tadpole {
+    family: :rose,
+    genes: Genes { appetite, daring: 1 },
+    quirk: 0.5,
+    at: pond_center + vec2(F32(id) * 0.3, 0),
+    heading: 0,
+    wait: 0,
+  })
+
+  id
+}
+
+// No shrimp hatch, since for them the storm has only just broken.
+fn Tank.run_ticks(edit self, count: Int) {
+  var splashes = Splashes()
+  for _ in 0..count {
+    @tick += 1
+    @brood.step(@tick, 0, @basin, edit splashes, edit @rng)
+  }
+}
+
+fn Tank.body(self, id: Size) -> Body { @brood.web.bodies[id] }
+
+// Its mass, and the shrimp that it has caught.
+fn Tank.figures(self, id: Size) -> (Int, Int) { (@body(id).mass, @body(id).shrimp_caught) }
+
+test "a grazer eats what it's fed, whatever it's doing, and a keen hunter beside it gains nothing" {
+  var tank = Tank()
+  (hunter, grazer) = (tank.add(24, 1, shrimp: 5), tank.add(12, 0.2))
+  swimming = each(5, 900)
+  for _ in 0..swimming {
+    tank.brood.shoal.scatter(high_pool_center, edit tank.brood.web, tank.basin, edit tank.rng)
+  }
+
+  tank.brood.tadpoles[grazer].head_for(each(Intent.swirling, :fleeing), pond_center, seconds: 1)
+  tank.brood.feeder.offer(grazer)
+  tank.run_ticks(15)
+  expect tank.figures(grazer) == (14, 1) and tank.figures(hunter) == (24, 5)
+  expect tank.brood.shoal.all.size == tank.brood.web.shrimp == swimming
+}
+
+test "five feeds make a hunter of a grazer that has a taste for meat, but not of one that hasn't" {
+  var tank = Tank()
+  (mild, keen) = (tank.add(12, 0.2), tank.add(12, 0.7))
+  for _ in 0..5 {
+    expect not tank.body(keen).is_hunter
+    for id in [mild, keen] { tank.brood.feeder.offer(id) }
+    tank.run_ticks(30)
+  }
+
+  expect tank.figures(mild) == (22, 5) and tank.figures(keen) == (22, 5)
+  expect not tank.body(mild).is_hunter and tank.body(keen).is_hunter
+}
+
+test "a starving hunter that's fed burns nothing, and lets its relatives go, for 12 seconds" {
+  var tank = Tank()
+  hunter = tank.add(26, 1, shrimp: 5)
+  tank.run_ticks(13 * 30)
+
+  // It has just burned a unit, and set off after some relatives.
+  for _ in 0..10 { _ = tank.add(12, 0) }
+  tank.brood.tadpoles[hunter].head_for(:desperate, pond_center)
+  expect tank.body(hunter).mass == 24 and tank.body(hunter).is_starving()
+
+  tank.brood.feeder.offer(hunter)
+  for _ in 0..12 * 30 {
+    tank.run_ticks(1)
+    expect tank.body(hunter).mass == 26 and tank.brood.tadpoles[hunter].intent != :desperate
+  }
+
+  expect tank.brood.kin.spared > 0 and tank.brood.web.bodies.all(body => body.fate == :in_pond)
+  tank.run_ticks(1)
+  expect tank.body(hunter).burned == 3
+}
+
+test "a hunter that's digesting eats what it's fed, and goes on digesting" {
+  var tank = Tank()
+  hunter = tank.add(24, 1, shrimp: 5)
+  tank.brood.tadpoles[hunter].head_for(:digesting, pond_center, seconds: 5)
+  tank.brood.feeder.offer(hunter)
+  tank.run_ticks(15)
+  expect tank.figures(hunter) == (26, 6) and tank.brood.tadpoles[hunter].intent == :digesting
+}
+
+test "presses that wait together all count, once each, for their own tadpoles" {
+  var tank = Tank()
+  (first, second, other) = (tank.add(12, 0.2), tank.add(12, 0.2), tank.add(12, 0.2))
+  for id in [first, first, first, second] { tank.brood.feeder.offer(id) }
+  tank.run_ticks(30)
+  expect [first, second, other].map(id => tank.figures(id)) == [(18, 3), (14, 1), (12, 0)]
+}
+
+// ## In the whole world
+
+test "feeding an egg, one with legs, a toadlet or the dead changes nothing, then or later" {
+  set_time_limit(2m)
+  var fed = World.new(11)
+  fed.run_for(each(12, 150))
+  var left_alone = copy fed, presses = 0
+  for id, body in left_alone.brood.web.bodies {
+    if body.stage != :tadpole or body.fate != :in_pond {
+      fed.feed(id)
+      presses += 1
+    }
+  }
+
+  fed.run_for(10)
+  left_alone.run_for(10)
+  expect presses > 800 and fed.brood.web == left_alone.brood.web
+}
+
+test "a grazer that's fed a thousand times at once eats them all, leaves the pond and lasts the year" {
+  set_time_limit(2m)
+  var world = World.new(11)
+  world.run_for(30)
+  id = each(0, 300, 700)
+  before = copy world.brood.web.bodies[id]
+  for _ in 0..1000 { world.feed(id) }
+  world.step()
+  expect world.brood.web.bodies[id].shrimp_caught == before.shrimp_caught + 1000
+
+  while world.weather.phase() != :gathering {
+    world.run_for(1)
+    at = world.brood.place_of(id)
+    expect 0 < at.x < 128 and 0 < at.y < 80 and world.weather.age < 300
+  }
+
+  expect world.brood.sleepers.all.get(id)?.is_alive() == true
+}
