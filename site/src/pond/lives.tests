@@ -1,6 +1,6 @@
 // Follows every body from tick to tick of the whole world, and holds it to the brief's three rules.
 // It keeps its own clocks and writes out its own numbers, so that it shares no mistake with rules/.
-import random
+import random { Rng }
 import shading { Vec2 }
 import ../rules/body { Body }
 import ./hand { any_gesture }
@@ -19,6 +19,8 @@ data Life { fed_at: Int = 0, legs_at: Int = 0, wet_at: Int = 0, at: Vec2 = Vec2.
 data Seen {
   mouthfuls: Int = 0,
   shrimp: Int = 0,
+  fed: Int = 0,
+  refused: Int = 0,
   burns: Int = 0,
   strangers_eaten: Int = 0,
   kin: KinTally = KinTally {},
@@ -26,18 +28,30 @@ data Seen {
 }
 
 // `before` has the bodies as they were a tick ago, `prints` the tracks, and `let_go` the hunters
-// that had just spared someone.
+// that had just spared someone. `presses` has whom the viewer has fed since the last tick.
 type Follower {
   world: World,
   tick: Int = 0,
   before: List<Body> = [],
   prints: List<Print> = [],
   let_go: List<Size> = [],
+  presses: List<Size> = [],
   lives: List<Life> = [],
   seen: Seen = Seen {},
 }
 
 fn Follower.now(self, id: Size) -> Body { @world.brood.web.bodies[id] }
+
+fn Follower.feed(edit self, id: Size) {
+  @world.feed(id)
+  @presses.push(id)
+  if @before[id].stage != :tadpole or @before[id].fate != :in_pond { @seen.refused += 1 }
+}
+
+// The shrimp that a growing tadpole must have had from the viewer in this tick.
+fn Follower.fed(self, id: Size) -> Int {
+  if @now(id).fate == :starved { 0 } else { @presses.count(other => other == id) }
+}
 
 fn Follower.step(edit self) {
   season = @world.season
@@ -60,7 +74,7 @@ fn Follower.step(edit self) {
   @check_intents()
   @check_signs()
   @check_tracks()
-  (@before, @prints) = (@world.brood.web.bodies, @world.brood.toadlets.prints)
+  (@before, @prints, @presses) = (@world.brood.web.bodies, @world.brood.toadlets.prints, [])
 }
 
 // `swallowed` is the mass of the tadpole that it has just eaten, if it has.
@@ -99,15 +113,16 @@ fn Follower.follow_growth(edit self, id: Size, was: Body, now: Body, swallowed: 
   expect (now.fate == :starved) == (@must_burn(id) and was.mass == 0)
   if @must_burn(id) { @seen.burns += 1 }
 
-  shrimp = now.shrimp_caught - was.shrimp_caught
-  algae = @gain(id) - 2 * shrimp - (swallowed else 0)
+  shrimp = now.shrimp_caught - was.shrimp_caught - @fed(id)
+  algae = @gain(id) - 2 * (shrimp + @fed(id)) - (swallowed else 0)
   expect 0 <= shrimp <= 1 and 0 <= algae <= (if was.is_hunter { 0 } else { 1 })
   if @gain(id) > 0 { @lives[id].fed_at = @tick }
   @seen.mouthfuls += algae
   @seen.shrimp += shrimp
+  @seen.fed += @fed(id)
 
   expect now.is_starving() == @is_starving(id)
-  expect now.is_hunter == was.is_hunter or (now.is_hunter and was.shrimp_caught >= 5)
+  expect now.is_hunter == was.is_hunter or (now.is_hunter and was.shrimp_caught + @fed(id) >= 5)
   expect now.stage != :egg and now.fate != :left and not now.has_finished_legs()
   if now.stage == :legs {
     expect now.mass >= 30
@@ -116,6 +131,9 @@ fn Follower.follow_growth(edit self, id: Size, was: Body, now: Body, swallowed: 
 }
 
 fn Follower.is_starving(self, id: Size) -> Bool { @tick - @lives[id].fed_at >= 12 * second }
+
+// A shrimp from the viewer comes before any bite in its tick.
+fn Follower.bites_in_hunger(self, id: Size) -> Bool { @is_starving(id) and @fed(id) == 0 }
 
 fn Follower.must_burn(self, id: Size) -> Bool {
   interval = if @before[id].is_hunter { second } else { 3 * second }
@@ -156,7 +174,7 @@ fn Follower.match_hunters(edit self) -> Map<Size, Int> {
     meals[hunter] = prey.mass
     expect prey.mass * 3 <= (biter.mass - prey.mass) * 2
     if are_known_kin(biter, prey) {
-      expect @is_starving(hunter)
+      expect @bites_in_hunger(hunter)
       @seen.kin.eaten_in_hunger += 1
     } else if biter.family == prey.family {
       @seen.kin.mistaken += 1
@@ -178,9 +196,10 @@ fn Follower.hunter_of(self, prey: Size, taken: Map<Size, Int>) -> Size? {
     has_bitten = now.is_hunter
       and was.is_growing()
       and now.hunger == 0
-      and now.shrimp_caught == was.shrimp_caught
+      and now.shrimp_caught == was.shrimp_caught + @fed(id)
     distance = (tadpoles[id].at - tadpoles[prey].at).length()
-    if has_bitten and @gain(id) == @now(prey).mass and not taken.has(id) and distance < least {
+    meal = @gain(id) - 2 * @fed(id)
+    if has_bitten and meal == @now(prey).mass and not taken.has(id) and distance < least {
       (found, least) = (id, distance)
     }
   }
@@ -261,17 +280,29 @@ fn Follower.check_tracks(self) {
   expect landings.all(print => @world.basin.depth_at(print.at) < 6)
 }
 
-// The viewer uses the tools at random for the first two minutes, and then lets the pond dry.
+// The viewer often picks a starving hunter, if there is one, and may press several times.
+fn Follower.feed_at_random(edit self, edit rng: Rng) {
+  if @before.is_empty() or not rng.chance(0.05) { return }
+  starving = @before.find_where(body => body.is_growing() and body.is_hunter and body.is_starving())
+  anyone = rng.below(@before.size)
+  id = if rng.chance(0.1) { starving else anyone } else { anyone }
+  for _ in 0..=rng.below(3) { @feed(id) }
+}
+
+// The viewer uses the tools at random for the first two minutes, and then lets the pond dry. They
+// go on pressing Feed to the end of the year.
 test "every body keeps the three rules in every tick, whatever the viewer does" {
   set_time_limit(5m)
   seed = each(1, 2, 3)
   var follower = Follower { world: World.new(seed) }, rng = random.new(seed), seen = Seen {}
+  var whims = random.new(seed + 100)
   while follower.world.season == 1 {
     if follower.tick < 120 * second and rng.chance(0.04) {
       follower.world.follow(any_gesture(edit rng))
     }
 
     if follower.tick == 120 * second { follower.world.follow(:release) }
+    follower.feed_at_random(edit whims)
     seen = follower.seen
     follower.step()
     expect follower.tick < 400 * second
@@ -281,6 +312,7 @@ test "every body keeps the three rules in every tick, whatever the viewer does" 
   expect seen.mouthfuls > 0 and seen.shrimp > 0 and seen.burns > 0 and seen.toadlets > 0
   expect seen.strangers_eaten > 0 and seen.kin.mistaken > 0
   expect seen.kin.spared > 0 and seen.kin.eaten_in_hunger > 0
+  expect seen.fed > 0 and seen.refused > 0
 
   for _ in 0..30 * second { follower.step() }
   expect follower.seen.mouthfuls > 0
