@@ -97,8 +97,9 @@ button.count:enabled:hover { background: rgb(255 255 255 / 0.12); }
 .count b { font: 600 21px/1.2 var(--font-heading); }
 .count small { font-size: 12px; }
 
-.portrait header { display: flex; align-items: center; justify-content: space-between; margin: -4px -8px 0 0; }
-.portrait h2 { margin: 0; font-size: 17px; color: var(--gold); }
+.portrait header { display: flex; align-items: center; gap: 12px; margin: -2px -8px 4px 0; }
+.portrait .feed { touch-action: manipulation; }
+.portrait h2 { flex: 1; margin: 0; font-size: 17px; color: var(--gold); }
 .portrait p { margin: 0; line-height: 1.35; }
 .portrait .plan { min-height: 2.7em; color: var(--faint); }
 .portrait dl { display: flex; justify-content: space-between; margin: 6px 0 0; }

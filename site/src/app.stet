@@ -63,6 +63,7 @@ fn show(edit world: World, canvas: HTMLCanvasElement) {
     seconds = min(F32(now - last_frame) / 1000, 0.25)
     last_frame = now
     for gesture in controls.take_gestures(now) { world.follow(gesture) }
+    for id in watching.take_feeds() { world.feed(id) }
     lead += min(seconds * controls.speed, 0.25)
     while lead >= tick_seconds {
       world.step()

@@ -6,10 +6,16 @@ import test_tabs { BrowserTab, TestColor, css, open_blank_tab, wait }
 const pixels_per_cell = 8
 
 // The GPU is drawn in software, so it only draws when a test is about to look.
-pub fn open_pond() -> BrowserTab {
+pub fn open_pond(is_phone: Bool = false) -> BrowserTab {
   tab = open_blank_tab()
   tab.add_gpu()
-  tab.resize(128 * pixels_per_cell, 80 * pixels_per_cell)
+  if is_phone {
+    tab.add_touch_screen()
+    tab.resize(390, 800)
+  } else {
+    tab.resize(128 * pixels_per_cell, 80 * pixels_per_cell)
+  }
+
   tab.set_frame_rate(5)
   tab.set_gpu_drawing(false)
   tab.visit("/")

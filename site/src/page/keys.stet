@@ -9,6 +9,7 @@ pub type Shortcut =
   | shrimp
   | dig
   | watch
+  | feed
   | use_tool
   | left
   | right
@@ -29,6 +30,7 @@ pub const commands: List<Command<Shortcut>> = [
   Command { id: :shrimp, label: "Shrimp", keys: "2" },
   Command { id: :dig, label: "Dig", keys: "3" },
   Command { id: :watch, label: "Watch", keys: "4" },
+  Command { id: :feed, label: "Feed", keys: "g" },
   Command { id: :left, label: "Aim left", keys: "left" },
   Command { id: :right, label: "Aim right", keys: "right" },
   Command { id: :up, label: "Aim up", keys: "up" },
@@ -53,6 +55,7 @@ pub fn press(event: KeyEvent) {
     :shrimp => controls.choose(:shrimp)
     :dig => controls.choose(:spade)
     :watch => controls.choose(none)
+    :feed => watching.feed()
     :left => controls.steer(vec2(-1, 0))
     :right => controls.steer(vec2(1, 0))
     :up => controls.steer(vec2(0, -1))

@@ -62,6 +62,7 @@ pub data Portrait {
   mass: Size,
   mass_now: Size?,
   shrimp_caught: Size,
+  can_eat: Bool,
   daring: F32,
   appetite: F32,
 }
@@ -76,6 +77,7 @@ pub fn Portrait.new(id: Size, brood: Brood) -> Portrait {
     mass: body.mass,
     mass_now: sleeper?.mass,
     shrimp_caught: body.shrimp_caught,
+    can_eat: body.is_growing(),
     daring: tadpole.genes.daring,
     appetite: tadpole.genes.appetite,
   }

@@ -13,10 +13,20 @@ var wanted: Wanted? = none
 var watched: Watched? = none
 var shown: Portrait? = none
 
+// Who was being watched at each press of Feed since the last frame.
+var to_feed: List<Size> = []
+
 pub live id: Size? = @watched?.id
 
 // The world isn't at hand until the next frame, so the search waits for that.
 pub fn look_for(one: Wanted) { @wanted = one }
+
+pub fn feed() {
+  if @id is some(id) { @to_feed.push(id) }
+}
+
+// Call this before the world's next step, which may begin a season with other ids.
+pub fn take_feeds() -> List<Size> { replace(edit @to_feed, []) }
 
 pub fn stop() {
   (@watched, @shown) = (none, none)
@@ -41,6 +51,14 @@ pub view Card() {
   <section class="portrait panel" aria-label="The one you’re watching">
     <header>
       <h2>{one.name}</h2>
+      <button
+        class="primary feed"
+        aria-keyshortcuts="G"
+        disabled={not one.can_eat}
+        on.click={feed()}
+      >
+        <Icon name={icons.shrimp}/>"Feed"
+      </button>
       <button class="ghost icon small" aria-label="Stop watching" on.click={stop()}>
         <Icon name={icons.x}/>
       </button>

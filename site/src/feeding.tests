@@ -1,0 +1,191 @@
+// Feed, as the viewer uses it. pond/feeder.tests has what a meal does to a tadpole.
+import shading { vec2 }
+import test_tabs { BrowserTab, TestColor, becomes_true, css, wait }
+import ./page/seeds { Seeds }
+import ./pond/family { Family }
+import ./pond/terrain { pond_center }
+import ./pond/world { World }
+import ./twin { FixedSeed, Twins }
+import ./viewer { card, colors_across, figure, hold, is_black, look, open_pond, story, zoom_out }
+
+with test_tabs, Seeds = FixedSeed { seed: 11 }
+
+// These have a mass of 12, have caught no shrimp, and are clear of the panels.
+fn small_grazers(world: World) -> List<Size> {
+  List.filled_by(world.brood.tadpoles.size, id => Size(id)).filter(id => {
+    (body, at) = (world.brood.web.bodies[id], world.brood.place_of(id))
+    body.is_growing() and body.mass == 12 and body.shrimp_caught == 0 and 40 < at.y < 68
+  })
+}
+
+// Whether they would eat nothing else, and not be eaten, in the seconds after these presses.
+fn eat_nothing_else(world: World, presses: [Size], seconds: Int) -> Bool {
+  var later = copy world
+  for id in presses { later.feed(id) }
+  later.run_for(seconds)
+  presses.all(id => {
+    body = later.brood.web.bodies[id]
+    body.is_growing() and body.mass <= 12 + 2 * presses.count(other => other == id)
+  })
+}
+
+// The world has to be paused.
+fn watch(twins: Twins, id: Size) {
+  zoom_out(twins.tab)
+  twins.tab.click("Watch")
+  hold(twins.tab, twins.world.brood.place_of(id), 0s)
+  wait(400ms)
+}
+
+fn paused_at_30_seconds() -> Twins {
+  var twins = Twins()
+  twins.wait_for(27)
+  twins.tab.click("Pause")
+  twins
+}
+
+fn figures(tab: BrowserTab) -> (Int, Int) { (figure(tab, "Mass"), figure(tab, "Shrimp caught")) }
+
+test "presses wait during Pause, and each goes to the one that was being watched" {
+  set_time_limit(6m)
+  var twins = paused_at_30_seconds()
+  tab = twins.tab
+  pair = small_grazers(twins.world)
+      .chunks(2)
+      .first_where(two => eat_nothing_else(twins.world, [two[0], two[0], two[0], two[1]], 1))
+    else panic("they all graze")
+  (first, second) = (pair[0], pair[1])
+
+  watch(twins, first)
+  for _ in 0..3 { tab.click("Feed") }
+  wait(1s)
+  expect figures(tab) == (12, 0)
+  watch(twins, second)
+  tab.click("Feed")
+  tab.click("Stop watching")
+
+  for id in [first, first, first, second] { twins.world.feed(id) }
+  tab.click("Pause")
+  twins.wait_for(1)
+  tab.click("Pause")
+  watch(twins, first)
+  expect figures(tab) == (18, 3)
+  watch(twins, second)
+  expect figures(tab) == (14, 1)
+}
+
+// Returns the picture of the whole pond, a while after Escape.
+fn after_holding_g(tool: Str, presses_after_escape: Int) -> List<TestColor> {
+  twins = paused_at_30_seconds()
+  tab = twins.tab
+  grazer = small_grazers(twins.world).first_where(id => eat_nothing_else(twins.world, [id], 2))
+  watch(twins, grazer else panic("they all graze"))
+  tab.click(tool)
+  tab.click("Pause")
+  tab.key_down("g")
+  for _ in 0..10 {
+    wait(200ms)
+    tab.key_repeat("g")
+    expect figures(tab) == (14, 1)
+  }
+
+  tab.key_up("g")
+  expect tab.texts(css("[aria-pressed=true]")) == [tool]
+
+  // Only close up does it fill the middle of the window.
+  tab.click("Pause")
+  wait(2s)
+  look(tab)
+  expect colors_across(tab, vec2(64, 40), 0.5, count: 4).count(is_black) >= 12
+  tab.click("Pause")
+
+  tab.press("escape")
+  for _ in 0..presses_after_escape { tab.press("g") }
+  wait(6s)
+  look(tab)
+  expect card(tab) == ""
+  colors = colors_across(tab, pond_center, 20, count: 14)
+  tab.close()
+  colors
+}
+
+test "a held G feeds once and digs nothing, the camera goes on following, and Escape ends it" {
+  set_time_limit(10m)
+  expect after_holding_g("Dig", 10) == after_holding_g("Watch", 0)
+}
+
+test "Enter that's held on the button feeds once, and the notebook lists G" {
+  set_time_limit(6m)
+  twins = paused_at_30_seconds()
+  tab = twins.tab
+  grazer = small_grazers(twins.world).first_where(id => eat_nothing_else(twins.world, [id], 1))
+  watch(twins, grazer else panic("they all graze"))
+  tab.focus("Feed")
+  tab.key_down("enter")
+  for _ in 0..3 { tab.key_repeat("enter") }
+  tab.key_up("enter")
+  tab.press("p")
+  wait(400ms)
+  expect figures(tab) == (14, 1)
+
+  tab.press("n")
+  expect tab.texts(css(".shortcuts :is(dt, dd)")).join(" ").contains(" Feed G ")
+}
+
+test "an egg can't be fed until it hatches, and nor can a tadpole once its legs have begun" {
+  set_time_limit(6m)
+  tab = open_pond()
+  wait(10s)
+  tab.click("Watch")
+  hold(tab, Family.violet.nest(), 0s)
+  wait(400ms)
+  expect card(tab).contains(" egg ") and tab.is_disabled("Feed")
+  tab.press("g")
+  expect becomes_true(10s, () => tab.is_enabled("Feed"))
+  wait(200ms)
+  expect figure(tab, "Shrimp caught") == 0
+
+  // That's more than any tadpole waits for. The keys still work once the button is disabled.
+  tab.click("Feed")
+  for _ in 1..100 { tab.press("g") }
+  expect becomes_true(1s, () => tab.is_disabled("Feed"))
+  full = figures(tab)
+  tab.press("g")
+  wait(1s)
+  expect figures(tab) == full and full.1 == 100
+  tab.press("escape")
+  expect card(tab) == ""
+}
+
+test "on a phone, Feed is wholly in the window, and a tap on it feeds and brings no rain" {
+  set_time_limit(6m)
+  tab = open_pond(is_phone: true)
+  wait(27s)
+  tab.tap(css(".count small", text: "Grazers"))
+  wait(1s)
+  box = tab.bounding_box("Feed")
+  expect box.x >= 0 and box.y >= 0 and box.x + box.width <= 390 and box.y + box.height <= 800
+
+  before = figure(tab, "Shrimp caught")
+  tab.tap("Feed")
+  wait(200ms)
+  expect figure(tab, "Shrimp caught") == before + 1
+
+  // This hint goes at the first touch on the pond.
+  expect tab.is_visible("Press and hold to rain, and buy the tadpoles time.")
+}
+
+test "seed 11 plays as it did before there was a Feed, while a tadpole is followed" {
+  set_time_limit(20m)
+  tab = open_pond()
+  wait(27s)
+  tab.press("g")
+  tab.click(css(".count small", text: "Grazers"))
+  wait(165s)
+  expect card(tab) != ""
+  expect ["Toadlets", "Eaten", "Stranded", "Starved"].map(label => figure(tab, label))
+    == [643, 255, 61, 1]
+  expect becomes_true(30s, () => story(tab).starts_with("After 12 dry months, 368 of 643"))
+  wait(16s)
+  expect tab.is_visible("Season 2") and figure(tab, "Eggs") == 961
+}
