@@ -97,7 +97,7 @@ button.count:enabled:hover { background: rgb(255 255 255 / 0.12); }
 .count b { font: 600 21px/1.2 var(--font-heading); }
 .count small { font-size: 12px; }
 
-.portrait header { display: flex; align-items: center; gap: 12px; margin: -2px -8px 4px 0; }
+.portrait header { display: flex; align-items: center; gap: 12px; margin: -4px -8px 0 0; }
 .portrait .feed { touch-action: manipulation; }
 .portrait h2 { flex: 1; margin: 0; font-size: 17px; color: var(--gold); }
 .portrait p { margin: 0; line-height: 1.35; }

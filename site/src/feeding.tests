@@ -1,12 +1,14 @@
 // Feed, as the viewer uses it. pond/feeder.tests has what a meal does to a tadpole.
-import shading { vec2 }
+import shading { Vec2, direction, vec2 }
 import test_tabs { BrowserTab, TestColor, becomes_true, css, wait }
 import ./page/seeds { Seeds }
 import ./pond/family { Family }
 import ./pond/terrain { pond_center }
 import ./pond/world { World }
 import ./twin { FixedSeed, Twins }
-import ./viewer { card, colors_across, figure, hold, is_black, look, open_pond, story, zoom_out }
+import ./viewer {
+  card, colors_across, figure, hold, is_black, is_coral, is_lime, look, open_pond, story, zoom_out,
+}
 
 with test_tabs, Seeds = FixedSeed { seed: 11 }
 
@@ -157,7 +159,38 @@ test "an egg can't be fed until it hatches, and nor can a tadpole once its legs 
   expect card(tab) == ""
 }
 
-test "on a phone, Feed is wholly in the window, and a tap on it feeds and brings no rain" {
+// The one that's followed is in the `middle` of the window.
+fn count_rays(tab: BrowserTab, middle: Vec2) -> Int {
+  colors_across(tab, middle, 7, count: 24).count(is_lime)
+}
+
+test "a shrimp waits at the mouth during Pause, and then goes in, amid green rays that fade" {
+  set_time_limit(6m)
+  twins = paused_at_30_seconds()
+  tab = twins.tab
+  id = small_grazers(twins.world)[0]
+  watch(twins, id)
+  wait(3s)
+  look(tab)
+  middle = vec2(64, 40)
+  ahead = middle + direction(twins.world.brood.tadpoles[id].heading) * 5.5
+  expect colors_across(tab, ahead, 0.3, count: 3).count(is_coral) == 0
+
+  tab.click("Feed")
+  look(tab)
+  expect colors_across(tab, ahead, 0.3, count: 3).count(is_coral) >= 6
+  expect count_rays(tab, middle) == 0
+
+  tab.click("Pause")
+  wait(200ms)
+  look(tab)
+  expect count_rays(tab, middle) >= 15
+  wait(800ms)
+  look(tab)
+  expect count_rays(tab, middle) == 0
+}
+
+test "on a phone, Feed is wholly in the window, and a tap on it shows a meal and brings no rain" {
   set_time_limit(6m)
   tab = open_pond(is_phone: true)
   wait(27s)
@@ -169,7 +202,17 @@ test "on a phone, Feed is wholly in the window, and a tap on it feeds and brings
   before = figure(tab, "Shrimp caught")
   tab.tap("Feed")
   wait(200ms)
+  look(tab)
   expect figure(tab, "Shrimp caught") == before + 1
+  expect count_rays(tab, vec2(195, 400) / 8) >= 6
+
+  // A finger may still be tapping when the legs begin.
+  for _ in 0..100 { tab.press("g") }
+  expect becomes_true(1s, () => tab.is_disabled("Feed"))
+  (button, panel) = (tab.bounding_box("Feed"), tab.bounding_box(css(".portrait")))
+  tab.finger_down(css(".portrait"), button.x - panel.x + 20.0, button.y - panel.y + 20.0)
+  tab.finger_up()
+  wait(400ms)
 
   // This hint goes at the first touch on the pond.
   expect tab.is_visible("Press and hold to rain, and buy the tadpoles time.")

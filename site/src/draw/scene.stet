@@ -12,6 +12,7 @@ import ./field { Field }
 import ./garden { Plant }
 import ./ground
 import ./light { Light }
+import ./meals
 import ./plants
 import ./rain
 import ./shrimp
@@ -105,6 +106,7 @@ fn Shot.draw_above_surface(self, edit pass: RenderPass, scene: Scene) {
   plants.draw(edit pass, scene.tall_plants, @world.weather.hour, light)
   burrows.draw(edit pass, @world, @watched, light)
   if @watched is some(id) { signs.draw_marker(edit pass, @world.brood, id, @lead, light) }
+  meals.draw(edit pass, @world.brood, @lead, light)
   rain.draw_streaks(edit pass, @splashes, light)
   pass.fill_with_alpha(:multiply, pixel => light.grade(pixel.position_2d(), pixel.uv).opaque())
 }

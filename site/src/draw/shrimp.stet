@@ -29,7 +29,8 @@ pub fn draw(edit pass: RenderPass, shoal: Shoal, lead: F32, light: Light) {
   )
 }
 
-fn color_at(local: Vec2, beat: F32, light: Light) -> Rgba {
+// It faces along x.
+pub fn color_at(local: Vec2, beat: F32, light: Light) -> Rgba {
   at = vec2(local.x, abs(local.y))
   trunk = limb(at, vec2(0.45, 0), vec2(-0.45, 0), 0.13, 0.05)
   fork = limb(at, vec2(-0.45, 0), vec2(-0.68, 0.11), 0.05, 0.03)
