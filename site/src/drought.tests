@@ -1,7 +1,7 @@
 // The dry year, as the viewer sees it.
 import math { tau }
 import shading { direction, vec2 }
-import test_tabs { BrowserTab, TestColor, css, in_row, wait }
+import test_tabs { BrowserTab, TestColor, becomes_true, css, in_row, wait }
 import ./draw/garden { Kind, Plant }
 import ./page/seeds { Seeds }
 import ./pond/family { Family }
@@ -66,6 +66,28 @@ test "the story, the bars and Rain's hint follow the year, on a phone too, and i
   wait(600ms)
   expect story(tab) == "After 12 dry months, 368 of 643 survived. The parents are ringed in gold."
   expect hint(tab) == ""
+}
+
+test "Rain's hint goes once it has rained in that dry year, and is back in the next" {
+  set_time_limit(20m)
+  var twins = Twins()
+  tab = twins.tab
+  twins.wait_for(27)
+  twins.hold_until(:rain, vec2(60, 40), world => world.weather.age > 31)
+  wait_for_month(edit twins, 1)
+  tab.click("Rain")
+  twins.wait_for(1)
+  expect story(tab).starts_with("Month 1 ") and hint(tab).contains("damp")
+
+  hold(tab, vec2(60, 40), 0s)
+  while not tab.is_visible("Season 2") {
+    wait(1s)
+    expect hint(tab) == ""
+  }
+
+  wait(120s)
+  expect becomes_true(150s, () => story(tab).starts_with("Month 1 "))
+  expect hint(tab).contains("damp")
 }
 
 // The distance to its nearest neighbor.

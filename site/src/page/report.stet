@@ -9,6 +9,7 @@ import ../pond/world { World }
 pub data Report {
   season: Size,
   phase: Phase,
+  has_rained_this_year: Bool,
   story: Text,
   deepest: Int,
   census: Census,
@@ -23,6 +24,7 @@ pub fn Report.new(world: World) -> Report {
   Report {
     season: world.season,
     phase: world.weather.phase(),
+    has_rained_this_year: world.has_rained_this_year,
     story: story_of(world, counts),
     deepest: world.basin.deepest().to_int_clamped(),
     census: counts,

@@ -10,9 +10,9 @@ table how_to_use(tool: Tool?) -> Str {
   none          => "Tap a tadpole or a track to follow it. Scroll or pinch to zoom."
 }
 
-pub view Toolbar(is_dry_year: Bool) {
+pub view Toolbar(explains_damp: Bool) {
   <nav class="toolbar panel" aria-label="Tools">
-    if is_dry_year and controls.tool == :rain {
+    if explains_damp and controls.tool == :rain {
       <p class="hint">
         "Rain makes burrows damp for the month, and their sleepers burn half as much."
       </p>

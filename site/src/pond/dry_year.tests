@@ -3,7 +3,7 @@ import random
 import shading { Vec2, vec2 }
 import ./census { Census }
 import ./family { Family }
-import ./hand { any_gesture }
+import ./hand { Tool, any_gesture }
 import ./toadlets { Toadlet }
 import ./world { World, at_dusk }
 
@@ -25,6 +25,24 @@ test "left alone, 368 of seed 11's 643 toadlets last the year" {
 
   expect living == [643, 643, 643, 643, 643, 625, 606, 578, 543, 488, 428, 368]
   expect world.brood.web.bodies == bodies and Census(bodies).toadlets == 643
+}
+
+test "rain that's held into the year is rain in that year, but a shower that fades into it isn't" {
+  set_time_limit(2m)
+  var world = at_dusk(11)
+  world.follow(:press(:rain, vec2(60, 40)))
+  run_ticks(edit world, 6 * 30 - 1)
+  expect not world.has_rained_this_year
+
+  is_held = each(true, false)
+  if not is_held { world.follow(:release) }
+  run_ticks(edit world, 10)
+  expect world.weather.phase() == :dry_year and world.hand.shower > 0
+  expect world.has_rained_this_year == is_held
+
+  for tool in [Tool.shrimp, :spade] { world.follow(:press(tool, vec2(60, 40))) }
+  world.run_for(20)
+  expect world.has_rained_this_year == is_held
 }
 
 // ## The next generation

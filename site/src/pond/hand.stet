@@ -101,6 +101,9 @@ pub fn Hand.step(
   }
 }
 
+// A shower that has been let go, and is only fading, doesn't count.
+pub fn Hand.is_holding_rain(self) -> Bool { @tool == :rain }
+
 // The water stays clear of the grid's rim, but the shower doesn't.
 pub fn Hand.is_showering(self, at: Vec2) -> Bool {
   @shower > 0 and (at - @shower_at).length() <= shower_radius

@@ -23,6 +23,7 @@ const most_rainfall: F32 = 175
 const first_months = 12
 
 // `last_year` is the latest dry year to have finished, so it's empty until the first has.
+// `has_rained_this_year` is whether the viewer has used Rain in this season's dry year.
 pub type World {
   pub readonly basin: Basin = Basin(),
   pub readonly weather: Weather = Weather.new(first_rainfall, first_months),
@@ -32,6 +33,7 @@ pub type World {
   pub readonly hand: Hand = Hand(),
   pub readonly season: Size = 1,
   pub readonly last_year: List<Outcome> = [],
+  pub readonly has_rained_this_year: Bool = false,
   past: List<Entry> = [],
   tick: Size = 0,
   clutches: List<Clutch>,
@@ -96,6 +98,7 @@ pub fn World.step(edit self) {
 
   @tick += 1
   @step_sky()
+  @notice_rain()
   @basin.step()
   for edit parent in @parents {
     invariant has_only_new_eggs(old @brood.web.bodies, @brood.web.bodies)
@@ -112,6 +115,7 @@ pub fn World.step(edit self) {
 pub fn World.follow(edit self, gesture: Gesture) {
   @hand.follow(gesture, edit @basin, edit @brood, edit @splashes, edit @rng)
   if gesture == :linger and @weather.phase() == :dry_year { damp_burrows(edit @brood, @hand) }
+  @notice_rain()
 }
 
 // It eats the shrimp in the next tick. One that can't eat is offered nothing.
@@ -163,6 +167,10 @@ fn rain(weather: Weather, edit basin: Basin, edit splashes: Splashes, edit rng: 
   }
 }
 
+fn World.notice_rain(edit self) {
+  if @weather.phase() == :dry_year and @hand.is_holding_rain() { @has_rained_this_year = true }
+}
+
 fn damp_burrows(edit brood: Brood, hand: Hand) {
   for toadlet in brood.toadlets.all {
     if hand.is_showering(toadlet.toad.at) { brood.sleepers.rain_on(toadlet.id) }
@@ -183,6 +191,7 @@ fn World.begin_season(edit self) {
   @past = @journal()
   @season += 1
   @brood = Brood {}
+  @has_rained_this_year = false
   rainfall = chance.between(edit @rng, least_rainfall, most_rainfall)
   @weather = Weather.new(rainfall, @rng.between(10, 14), withering: @weather.withering)
   @wake_parents()
