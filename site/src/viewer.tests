@@ -131,7 +131,11 @@ pub fn is_blood(color: TestColor) -> Bool {
   120 < color.r < 180 and color.r > color.g + 30 and color.g < 115
 }
 
-pub fn is_lime(color: TestColor) -> Bool { color.g > 205 and color.g > color.r + 25 and color.b < 70 }
+pub fn is_lime(color: TestColor) -> Bool {
+  color.g > 205 and color.g > color.r + 25 and color.b < 70
+}
 
 // A shrimp has this color when no water lies over it.
-pub fn is_coral(color: TestColor) -> Bool { color.r > 235 and 100 < color.g < 135 and color.b < 100 }
+pub fn is_coral(color: TestColor) -> Bool {
+  color.r > 235 and 100 < color.g < 135 and color.b < 100
+}

@@ -2,7 +2,7 @@
 import random { Rng }
 import shading { Vec2, direction, sqrt }
 import ../rules/food_web { FoodWeb }
-import ../rules/history { is_next_tick, is_same_tick }
+import ../rules/history { has_had_offers, has_had_turns, is_next_tick, is_same_tick }
 import ../rules/sleepers { Sleepers }
 import ../rules/ticks { ticks_per_second }
 import ./algae
@@ -80,6 +80,8 @@ pub fn Brood.step(
   edit rng: Rng,
 ) {
   claim is_next_tick(old @web.bodies, @web.bodies)
+  claim has_had_offers(old @web.bodies, @web.bodies, old @feeder.offers)
+  claim @feeder.offers.is_empty()
 
   @web.pass_tick()
   @feeder.serve(edit @web, edit @tadpoles)
@@ -96,7 +98,10 @@ pub fn Brood.step(
     if @web.bodies[id].is_swimming() { @crowd.add(id, tadpole.at) }
   }
 
+  spec before_turns = @web.bodies
   for id in 0..@tadpoles.size {
+    invariant has_had_turns(before_turns, @web.bodies, 0, id)
+
     if @web.bodies[id].fate == :in_pond { @live(id, tick + id, basin, edit splashes, edit rng) }
   }
 }
@@ -111,6 +116,7 @@ fn Brood.live(
   edit rng: Rng,
 ) {
   claim is_same_tick(old @web.bodies, @web.bodies)
+  claim has_had_turns(old @web.bodies, @web.bodies, id, id + 1)
 
   // Nothing that a tadpole does brings food into the pond.
   claim @web.supplied == old @web.supplied

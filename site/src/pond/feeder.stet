@@ -1,6 +1,7 @@
 // The shrimp that the viewer feeds to one tadpole at a time. They never swim, so nobody else can
 // take them, and they need no luck, so they leave the world's random numbers alone.
 import ../rules/food_web { FoodWeb }
+import ../rules/history { has_only_been_fed, is_same_tick }
 import ./grid { tick_seconds }
 import ./tadpole { Tadpole }
 
@@ -19,6 +20,15 @@ pub fn Feeder.offer(edit self, id: Size) { @offers.push(id) }
 
 // They're all eaten at once, so that none is lost to legs that begin after the first.
 pub fn Feeder.serve(edit self, edit web: FoodWeb, edit tadpoles: [Tadpole]) {
+  claim has_only_been_fed(old web.bodies, web.bodies, old @offers) and @offers.is_empty()
+  claim is_same_tick(old web.bodies, web.bodies)
+
+  // These are the harms: a shrimp that was swimming is lost, or a pond that nobody feeds changes.
+  claim web.shrimp == old web.shrimp and web.spoiled == old web.spoiled
+  claim if old @offers.is_empty() {
+    identical(web, old web) and identical(tadpoles, old tadpoles)
+  }
+
   for edit meal in @meals { meal.age += tick_seconds }
   @meals.retain(meal => meal.age < meal_seconds)
 

@@ -3,7 +3,7 @@
 import random { Rng }
 import shading { direction }
 import ../rules/body { Body }
-import ../rules/history { is_same_tick }
+import ../rules/history { has_had_turns, is_same_tick }
 import ../rules/ticks { ticks_per_second }
 import ./algae
 import ./basin { Basin }
@@ -21,6 +21,7 @@ const craving_to_hunt: F32 = 0.85
 
 pub fn think(edit brood: Brood, id: Size, basin: Basin, edit splashes: Splashes, edit rng: Rng) {
   claim is_same_tick(old brood.web.bodies, brood.web.bodies)
+  claim has_had_turns(old brood.web.bodies, brood.web.bodies, id, id + 1)
 
   consider_jaws(edit brood, id, edit splashes)
   consider_legs(edit brood, id)

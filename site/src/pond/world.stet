@@ -1,6 +1,6 @@
 // The whole world, which moves on a tick at a time. It knows nothing of the page or the GPU.
 import random { Rng }
-import ../rules/history { has_only_new_eggs, have_all_gone, is_later, is_next_tick }
+import ../rules/history { has_had_offers, has_only_new_eggs, have_all_gone, is_later, is_next_tick }
 import ../rules/sleepers { Sleepers, account_for, sleep_on }
 import ../rules/ticks { ticks_per_second }
 import ./basin { Basin, is_dry_at_rim }
@@ -77,6 +77,11 @@ pub type World {
     @season == old @season and @brood.web.bodies == old @brood.web.bodies
   }
 
+  // Only Feed makes an offer of a shrimp, and only time takes one away.
+  claim every pub method except [feed, step, run_for] {
+    @brood.feeder.offers == old @brood.feeder.offers
+  }
+
 pub fn World.new(seed: Int) -> World {
   var rng = random.new(seed)
   clutches = heredity.first_clutches(edit rng)
@@ -94,6 +99,11 @@ pub fn World.step(edit self) {
       and @brood.web.bodies.is_empty()
   }
 
+  claim if @season == old @season {
+    has_had_offers(old @brood.web.bodies, @brood.web.bodies, old @brood.feeder.offers)
+  }
+
+  claim @brood.feeder.offers.is_empty()
   claim is_dry_at_rim(@basin.water.depths)
 
   @tick += 1
@@ -120,6 +130,13 @@ pub fn World.follow(edit self, gesture: Gesture) {
 
 // It eats the shrimp in the next tick. One that can't eat is offered nothing.
 pub fn World.feed(edit self, id: Size) {
+  spec body = (old @brood).web.bodies.get(id)
+  claim if body?.fate == :in_pond and body?.stage == :tadpole {
+    @brood.feeder.offers == old @brood.feeder.offers + [id]
+  } else {
+    identical(self, old self)
+  }
+
   if @brood.web.bodies.get(id)?.is_growing() == true { @brood.feeder.offer(id) }
 }
 

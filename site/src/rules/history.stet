@@ -33,6 +33,46 @@ pub spec fn is_next_tick(was: [Body], now: [Body]) -> Bool {
     and are_kin_spared(was, now, 1)
 }
 
+// How many of these offers of a shrimp the one with this id can eat.
+pub spec fn shrimp_for(id: Int, body: Body, offers: [Size]) -> Int {
+  if body.fate == :in_pond and body.stage == :tadpole {
+    offers.count(offered => offered == id)
+  } else {
+    0
+  }
+}
+
+// Each has had 2 units and a shrimp for each offer that it could eat, and nothing else has changed.
+pub spec fn has_only_been_fed(was: [Body], now: [Body], offers: [Size]) -> Bool {
+  now.size == was.size and every id in 0..was.size {
+    fed = shrimp_for(id, was[id], offers)
+    now[id].mass == was[id].mass + 2 * fed
+      and now[id].shrimp_caught == was[id].shrimp_caught + fed
+      and now[id].stage == was[id].stage
+      and now[id].fate == was[id].fate
+      and (if fed == 0 { now[id] == was[id] } else { now[id].hunger == 0 })
+  }
+}
+
+// Over a whole tick, each has had the shrimp that it was offered, unless it starved first. The one
+// more that it may have had is one that it caught for itself.
+pub spec fn has_had_offers(was: [Body], now: [Body], offers: [Size]) -> Bool {
+  now.size >= was.size and every id in 0..was.size {
+    caught = now[id].shrimp_caught - was[id].shrimp_caught
+    fed = if now[id].fate == :starved { 0 } else { shrimp_for(id, was[id], offers) }
+    fed <= caught <= fed + 1
+  }
+}
+
+// Those whose ids are in `from..to` have had a turn, and caught a shrimp at most. Nobody has
+// starved.
+pub spec fn has_had_turns(was: [Body], now: [Body], from: Int, to: Int) -> Bool {
+  now.size == was.size and every id in 0..was.size {
+    0 <= now[id].shrimp_caught - was[id].shrimp_caught <= (if from <= id < to { 1 } else { 0 })
+      and (now[id].fate == :starved) == (was[id].fate == :starved)
+  }
+}
+
 spec fn undoes_nothing(was: Body, now: Body) -> Bool {
   (if was.fate != :in_pond { now == was })
     and (if was.stage != :egg { now.stage != :egg })
