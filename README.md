@@ -39,6 +39,8 @@ on their daring and their taste for meat.
 - **Only a tadpole that's still growing can eat.** For an egg, one that has begun its legs, a toadlet
   or the dead, the button is disabled, G does nothing, and no shrimp is kept for later. So feed it
   early, or on Pause: it starts its legs as soon as it has the mass that it would settle for.
+- **What you see.** The shrimp goes into its mouth, and green rays burst from there. During Pause it
+  hangs in front of the mouth. Presses that are eaten together show as one shrimp.
 - **A season without Feed** plays exactly as it did before there was one.
 
 ## The dry year
@@ -103,6 +105,9 @@ rules/history.stet has their exact wording.
 - Whenever a tadpole is eaten, some hunter has eaten at least its mass in that tick, and either
   didn't recognize it or was starving.
 - Nothing that a tadpole does in its turn adds to the food that has entered the pond.
+- Feed makes one offer to the tadpole that it's given, if that's still growing, and otherwise changes
+  nothing. In the next tick, each tadpole has a shrimp for each of its own offers, unless it starves
+  in that tick, and at most one more, which it may catch for itself. No offer outlasts that tick.
 - Every print that a toadlet makes stays in the mud, unchanged, until the next storm.
 - Once the dry year begins, every toadlet has a sleeper, and nobody else does. What a sleeper has, and
   what it has burned, always add up to its mass on leaving. It never gains mass, and burns at most 2
@@ -117,36 +122,42 @@ already, that one on dry ground changes nothing, and that hatching spoils nothin
 tested that the tool scatters them, that it's the oldest that goes, and that the shrimp on the map
 are the ones in the books.
 
+It's proved that serving Feed's offers gives exactly 2 units and one shrimp for each, and ends that
+tadpole's hunger. It changes no other body, takes and spoils no shrimp that swims, and with no offers
+leaves the food and the tadpoles as they were. It's only tested that a press makes one offer, to the one
+that was being watched, and that a whole season without Feed plays as before, on seed 11.
+
 It's also proved that each count in the census is right, and that they add up to the number of eggs
 laid. So are the counts of living sleepers, and the size that's worked out for each next clutch. It's
 only tested that so many eggs are then laid. Nothing proves that a season does end.
 
 A few helpers have small claims of their own. Everything else is **only tested:**
 
-- **In every tick of three whole seasons,** with the tools used at random, pond/lives.tests follows
-  each body by its own clock, and holds it to the rules about mass, legs, kin and jaws. It also
-  checks that a hunter is beside what it eats and is never starving while it digests, that what each
-  is said to be doing fits its body, that only 4 seconds out of water strands one, that each heart,
-  gold ring, red cloud and count of kin matches an event, and that every toadlet leaves a track,
-  with no print where it lands in water.
+- **In every tick of three whole seasons,** with the tools and Feed used at random, pond/lives.tests
+  follows each body by its own clock, and holds it to the rules about mass, legs, kin and jaws. It
+  also checks that a hunter is beside what it eats and is never starving while it digests, that what
+  each is said to be doing fits its body, that only 4 seconds out of water strands one, that each
+  heart, gold ring, red cloud and count of kin matches an event, and that every toadlet leaves a
+  track, with no print where it lands in water.
 - **In every tick of three dry years,** with the tools used at random, pond/dry_year.tests compares
   each sleeper with a plain model that has its own clock.
 - **By examples:** who tries to eat, bite or grow legs and when, how the water flows, how a tadpole
-  senses it, where toads burrow, heredity, the tools by mouse, finger and keyboard, that a key's
-  tool stops when the window loses the focus, and that the page steps the world at the right speed.
-  No test uses a pen. For the dry year: its timing and its length, the bars, the story, the hint, the
-  cards and the notebook, and that seed 11's first season plays as it did before there was one.
+  senses it, where toads burrow, heredity, the tools by mouse, finger and keyboard, that a key's tool
+  stops when the window loses the focus, and that the page steps the world at the right speed. For
+  Feed: the button and G, on Pause and on a phone, and a thousand presses at once. No test uses a pen.
+  For the dry year: its timing and its length, the bars, the story, the hint, the cards and the
+  notebook, and that seed 11's first season plays as it did before there was one.
 - **By drawn cases:** that a pinch or a canceled touch within 150 ms changes nothing in the pond, and
   that any other touch does all that a mouse would have.
 - **The picture,** about which nothing is proved. The tests at the top of site/src open the page on a
   software GPU, and look for the water, rain, lightning, cacti, toads, eggs, algae, grazers, hunters,
   shrimp, legs, toadlets, tracks, the stranded and channels, for the heart, the gold ring and the red
-  cloud, and for the dashes around the one that's followed. They see a track hidden by a flood and
-  then come back, and they read the panels. In the dry year they see sleepers shrink, the dead, damp
-  burrows, the parents' rings, and plants that wither and revive, but don't look for the dust. Of the
-  ripples, they look for the rain's and the scattered shrimp's, but not the toads'.
-  Some run a twin of the page's world, from the same seed, to know when and where to look. The page
-  hasn't been tried on a real GPU or a real touch screen.
+  cloud, for a fed shrimp and its rays, and for the dashes around the one that's followed. They see a
+  track hidden by a flood and then come back, and they read the panels. In the dry year they see
+  sleepers shrink, the dead, damp burrows, the parents' rings, and plants that wither and revive, but
+  don't look for the dust. Of the ripples, they look for the rain's and the scattered shrimp's, but
+  not the toads'. Some run a twin of the page's world, from the same seed, to know when and where to
+  look. The page hasn't been tried on a real GPU or a real touch screen.
 
     stet prove --thorough
     stet test --thorough --scripts
@@ -159,6 +170,8 @@ A few helpers have small claims of their own. Everything else is **only tested:*
 - A hunter rests after it swallows a tadpole, for longer after a big one, but for 10 seconds at most.
   So it's never starving while it digests.
 - A tadpole that has wasted away to no mass isn't food, and hunters leave it alone.
+- In a tick, time passes before Feed's shrimp are eaten. So a unit that's due in that very tick is
+  burned first, and a tadpole that has none to burn starves.
 - Water that overflows to the edge of the map is lost to the desert, and counts as dried.
 - A print is hidden while 20 mm of water or more stands on it. It isn't drawn, even in the bold track
   of the one that's followed, and a tap doesn't find it. It shows again when the water is shallower.
