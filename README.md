@@ -69,8 +69,11 @@ on their daring and their taste for meat.
 
 ## The rules that it keeps
 
-These are **proved** of the whole numbers in site/src/rules, which other code can only change through
-their own methods. A second is 30 of the world's ticks.
+The proofs say what may happen to a tadpole, but not what it chooses or where it is. So they don't
+cover when it tries to eat, bite, or grow jaws or legs, that its food is within reach, or that it's
+out of water when it leaves or is stranded. A second is 30 of the world's ticks.
+
+These are **proved** of the pond's books, which count bodies, food and water in whole numbers.
 
 - **Mass comes only from food.** An egg has no mass. A body gains 6 units from its yolk, 1 from a
   mouthful of algae, 2 from a shrimp, and a swallowed tadpole's whole mass, and gains in no other
@@ -86,50 +89,48 @@ their own methods. A second is 30 of the world's ticks.
   its own family whose scent is close to its own. It swallows any other tadpole that it bites, from
   one unit up to two thirds of its own mass. A bite is the only way to be eaten, and hurts no
   bystander.
-- **Jaws take five shrimp,** and are for life.
-- **At a month's end, a living sleeper burns 2 units, or 1 if its burrow has had 15 ticks of rain that
-  month,** and dies exactly when that leaves it under 20. The count of rain then starts again. Which
-  burrows the shower is over is only tested.
-- **There are never more than 900 shrimp** in the pond's books.
+- **Jaws need at least five shrimp,** and are for life.
+- **At a month's end, a living sleeper burns 2 units, or 1 if its burrow is damp,** and dies exactly
+  when that leaves it under 20. A burrow is damp after half a second of rain in that month. It's only
+  tested which burrows your shower rains on, and for how long.
+- **There are never more than 900 shrimp.** One that's scattered on water arrives, and spoils 2 units
+  if there were 900 already. One on dry ground changes nothing, and hatching spoils nothing. It's only
+  tested that the tool scatters them, which ground counts as water, that it's the oldest that goes,
+  and that the shrimp on the map are the ones in the books.
 - **Water is neither made nor lost as it flows,** or by digging. All that has fallen is standing, or
-  has dried.
+  has dried, which includes soaking away and running off the map.
 
 These are **proved** of the running world, so they hold whatever the animals and the tools do.
 rules/history.stet has their exact wording.
 
-- Within a season, nothing that has happened to a body is undone, and a viewer's gesture changes no
-  body. A season only ends once everyone has died or left the pond, and the next starts with none.
-- Each step of the world moves hunger and growing legs on by exactly one tick, unless the body has
-  eaten at least a unit, which ends its hunger. It burns at most one unit of a body, and none unless
-  that body is starving.
-- Whenever a tadpole is eaten, some hunter has eaten at least its mass in that tick, and either
+- **Within a season, nothing that has happened to a body is undone.** Bodies only change as time
+  passes, and never directly by a tool. A season only ends once everyone has died or left the pond,
+  and the next starts with none. Nothing proves that a season does end.
+- **Hunger and growing legs keep exact time,** unless a meal ends the hunger. In a tick, a body burns
+  one unit at most, and none unless it's starving.
+- **Whenever a tadpole is eaten,** some hunter has eaten at least its mass in that tick, and either
   didn't recognize it or was starving.
-- Nothing that a tadpole does in its turn adds to the food that has entered the pond.
-- Feed makes one offer to the tadpole that it's given, if that's still growing, and otherwise changes
-  nothing. In the next tick, each tadpole has a shrimp for each of its own offers, unless it starves
-  in that tick, and at most one more, which it may catch for itself. No offer outlasts that tick.
-- Every print that a toadlet makes stays in the mud, unchanged, until the next storm.
-- Once the dry year begins, every toadlet has a sleeper, and nobody else does. What a sleeper has, and
-  what it has burned, always add up to its mass on leaving. It never gains mass, and burns at most 2
-  units for each month that has ended. One that has died stays dead, with the mass that it died with.
-- No parents are named until the year is over. Each is then a survivor, each mother is of her own
-  family, and no mother is a father. It's only tested that they're found wherever there are survivors,
-  that their chances go by mass, and that it's their genes that the eggs get.
-- After each step, no water stands on the edge of the map.
+- **A tadpole can't make food.** Nothing that it does adds to the food that has entered the pond.
+- **Feed gives a growing tadpole one shrimp, in the next tick,** unless it starves in that very tick.
+  The shrimp adds 2 units and ends its hunger. It changes no other body, and takes none of the
+  shrimp that swim. One that isn't growing gets nothing, then or later. It's only tested that each
+  press feeds the one that you were watching, once, and that seed 11 without Feed plays as before.
+- **A print stays in the mud, unchanged, until the next storm.** It's only tested that toadlets make
+  them, and when they show.
+- **In the dry year, every toadlet has a sleeper, and nobody else does.** What a sleeper has, and what
+  it has burned, always add up to its mass on leaving. It never gains mass, and burns at most 2 units
+  for each month that has ended. One that has died stays dead, with the mass that it died with.
+- **Only survivors become parents,** and not until the year is over. Each mother is of her own family,
+  and no mother is a father. It's only tested that they're found wherever there are survivors, that
+  their chances go by mass, and that it's their genes that the eggs get.
+- **No water stands on the edge of the map** at the end of any tick.
 
-It's proved that a shrimp that's scattered on water arrives, and spoils 2 units if there were 900
-already, that one on dry ground changes nothing, and that hatching spoils nothing. It's only
-tested that the tool scatters them, that it's the oldest that goes, and that the shrimp on the map
-are the ones in the books.
-
-It's proved that serving Feed's offers gives exactly 2 units and one shrimp for each, and ends that
-tadpole's hunger. It changes no other body, takes and spoils no shrimp that swims, and with no offers
-leaves the food and the tadpoles as they were. It's only tested that a press makes one offer, to the one
-that was being watched, and that a whole season without Feed plays as before, on seed 11.
-
-It's also proved that each count in the census is right, and that they add up to the number of eggs
-laid. So are the counts of living sleepers, and the size that's worked out for each next clutch. It's
-only tested that so many eggs are then laid. Nothing proves that a season does end.
+**Some of the figures are proved** right. These are the counts of eggs, grazers,
+hunters, those with legs, toadlets, the eaten, the stranded and the starved, which add up to the eggs
+laid; the survivors, in all and in each family; and the size of each next clutch. The rest are only
+tested, including the three counts of kin, the bars and how many in each are alive, and the months
+that a sleeper could last. It's also only tested that the page shows each figure in its right place,
+and that a clutch is then laid in full.
 
 A few helpers have small claims of their own. Everything else is **only tested:**
 
