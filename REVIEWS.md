@@ -56,3 +56,53 @@ These may be deliberate, but each could let a viewer down.
   and in the notebook; G and Escape in the notebook; 300 feeds on Pause with the GPU lost meanwhile,
   and that giant followed through the year; and 60 random steps. Only the above went wrong.
 - **Not tried:** a real GPU, a real touch screen, or a pen.
+
+## 2027-01-09, a second look, of commit c4d6351
+
+There's one more bug, in tapping a track. I found none in the pond's rules or figures. The code hasn't
+changed since the review above, so its two bugs stand. The cases use seed 11, and places are in cells.
+
+### Bug
+
+**A tap on a track often follows another toadlet, even one that can't be seen.**
+- Input: a window of 1024 by 640. Leave the pond alone, pause at 180 s, and choose Watch. Zoom all the
+  way in on the print at (29.4, 65.5), which is pixel (235, 524), and click it. No animal shows there,
+  and no other toadlet's print is within 0.7 cells.
+- Right: the card of the Violet toadlet of 40 that made the print, and its track in bold. README.md and
+  the hint both say to tap a track to follow it.
+- Seen: the card of a Rose toadlet of 51, and a bold track that doesn't touch the place. That toadlet
+  is under the sand 3.3 cells away, where nothing is drawn until the dry year. It's the same unzoomed.
+- Another: the print of a Pearl toadlet of 181, at (13.8, 29.2), gives a Rose toadlet of 42.
+- How often: at 180 s, a tap on the very center of a print finds someone other than its maker for
+  3,509 of the 11,916 prints. For 2,650 of them, it finds a toadlet that's out of sight underground.
+
+### For the owner to decide
+
+These may be deliberate, but each could let a viewer down.
+
+- **Should a channel that's dug in two strokes drain as one does?** At 40 s, one stroke from (112, 33)
+  to (84, 39) empties the high pool within 30 seconds. If you lift at (98, 36) and go on from there, the
+  channel looks whole, but the pool keeps 107 mm at (112, 37) and 53 shrimp, and the pond gains nothing.
+  Digging that second stroke twice more changes nothing. Digging it from the pond's end works.
+- **Should shrimp outlast the turn of the season?** From the start of the first dry year, I held Rain on
+  (60, 40) for 20 seconds, and then Shrimp for 6. All 211 shrimp vanished in the tick that the storm
+  broke, in 179 mm of water. README.md says that the storm wipes the prints, but not the shrimp.
+- **Should a tool stop when the left button is let go, if the right is down?** Hold the left, press the
+  right, let go of the left, and drag. Dig cuts a channel all the way, where a right drag otherwise
+  moves the picture. Rain, too, goes on until the right is let go.
+- **Should a phone show what became of the dead?** At 390 by 800, the counts of the eaten, the stranded,
+  the starved and kin are hidden, as are the bars, and the notebook has none of them.
+- **Should the keys work on a keyboard that isn't Latin?** With a Russian layout, holding the E key
+  brings no rain, so the tools can't be used by the keyboard alone.
+
+### What I tried
+
+- **The world, without the page.** A tap on every print, at six times in a season; the high pool dug in
+  six ways; every swimmer's card, twice a second for a season; and two seeds left alone for 100 minutes
+  each, which is some 27 seasons. Nothing panicked.
+- **The built page, in Chromium with a software GPU and the browser's own input events.** The keys after
+  the focused button is disabled or removed; a press on the disabled Feed; Enter held on Feed; Caps
+  Lock; two mouse buttons; a finger lifted in the notebook; two fingers on one spot, and three fingers;
+  the panels at 14 window sizes; and the notebook over three seasons, sorted and on a phone. Only the
+  above went wrong.
+- **Not tried:** a real GPU, a real touch screen, a pen, or any other browser.
