@@ -38,6 +38,24 @@ test "a tap on a track finds its toadlet, unless it's flooded, and one on bare s
   expect find(:near(vec2(-10, -10)), brood, Basin()) is none
 }
 
+// The name and the mass of the one that a tap finds.
+fn tapped(world: World, at: Vec2) -> (Text, Int)? {
+  card = Portrait(try find(:near(at), world.brood, world.basin), world.brood)
+  (card.name, card.mass)
+}
+
+test "a tap on a print finds its maker, and not a toadlet that's underground nearby" {
+  set_time_limit(2m)
+  var world = World.new(11)
+  world.run_for(180)
+  expect tapped(world, vec2(29.4, 65.5)) == ("Violet toadlet", 40)
+  expect tapped(world, vec2(13.8, 29.2)) == ("Pearl toadlet", 181)
+
+  while world.weather.months_passed() < 4 { world.step() }
+  expect tapped(world, vec2(29.4, 65.5)) == ("Violet toadlet", 40)
+  expect tapped(world, vec2(30.7, 68.5)) == ("Rose toadlet", 51)
+}
+
 fn flooded(millimeters: F32) -> Basin {
   var basin = Basin()
   for cell in 0..grid.cell_count { basin.rain_on(cell, millimeters) }
