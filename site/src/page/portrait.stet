@@ -15,12 +15,23 @@ pub type Wanted = near(Vec2) | grazer | hunter | with_legs | toadlet
 const reach: F32 = 4
 
 pub fn find(wanted: Wanted, brood: Brood, basin: Basin) -> Size? {
+  claim if wanted is :near(at) and result is some(id) { shows_near(at, id, brood, basin) }
+
   match wanted {
     :near(at) => nearest(at, brood, basin)
     :grazer => biggest(brood, body => body.is_growing() and not body.is_hunter)
     :hunter => biggest(brood, body => body.is_growing() and body.is_hunter)
     :with_legs => biggest(brood, body => body.is_swimming() and body.stage == :legs)
     :toadlet => latest_toadlet(brood)
+  }
+}
+
+// Whether it, its burrow or one of its prints can be seen within 4 cells of a place.
+spec fn shows_near(at: Vec2, id: Size, brood: Brood, basin: Basin) -> Bool {
+  is_buried = brood.toadlets.find(id)?.toad.buried == 1 and not brood.sleepers.all.has(id)
+  is_in_sight = id < brood.web.bodies.size and brood.web.bodies[id].fate != :eaten and not is_buried
+  (is_in_sight and (brood.place_of(id) - at).length() <= 4) or any print in brood.toadlets.prints {
+    print.id == id and basin.depth_at(print.at) < 20 and (print.at - at).length() <= 4
   }
 }
 
