@@ -28,6 +28,13 @@ on their daring and their taste for meat.
 - **With the keyboard alone:** 1 to 4 choose a tool, the arrows aim it, and holding E uses it. The
   picture moves when the aim meets the window's edge, and + and - zoom.
 
+## Watching
+
+- **A tap** within 1.5 cells of the center of an animal or a burrow that shows finds the nearest of
+  them. Any other tap finds whichever is nearest within 4 cells, of those and the prints that show.
+  So a toadlet that's underground is found only through its own prints, until the dry year shows its
+  burrow. What's fading in or out still shows. The grown toads and the shrimp can't be followed.
+
 ## Feeding
 
 - **Each press offers one new shrimp** to the one that you're watching, and nobody else can take it.
@@ -125,6 +132,10 @@ rules/history.stet has their exact wording.
   their chances go by mass, and that it's their genes that the eggs get.
 - **No water stands on the edge of the map** at the end of any tick.
 
+It's also **proved** that **a tap never finds anyone unless it, its burrow or one of its prints shows
+within 4 cells.** There, the eaten, a toadlet that's underground before the dry year, and a flooded
+print don't show. It's only tested that the picture agrees, and that a tap finds the nearest.
+
 **Some of the figures are proved** right. These are the counts of eggs, grazers,
 hunters, those with legs, toadlets, the eaten, the stranded and the starved, which add up to the eggs
 laid; the survivors, in all and in each family; and the size of each next clutch. The rest are only
@@ -149,7 +160,7 @@ A few helpers have small claims of their own. Everything else is **only tested:*
   For the dry year: its timing and its length, the bars, the story, the hint, the cards and the
   notebook, and that seed 11's first season plays as it did before there was one.
 - **By drawn cases:** that a pinch or a canceled touch within 150 ms changes nothing in the pond, and
-  that any other touch does all that a mouse would have.
+  that any other touch does all that a mouse would have. Whom a tap finds, all through a season.
 - **The picture,** about which nothing is proved. The tests at the top of site/src open the page on a
   software GPU, and look for the water, rain, lightning, cacti, toads, eggs, algae, grazers, hunters,
   shrimp, legs, toadlets, tracks, the stranded and channels, for the heart, the gold ring and the red

@@ -1,5 +1,5 @@
-// What water does to a track, as the viewer sees it.
-import shading { Vec2 }
+// Tapping a track, and what water does to one, as the viewer sees it.
+import shading { Vec2, vec2 }
 import test_tabs { BrowserTab }
 import ./page/seeds { Seeds }
 import ./pond/grid
@@ -68,4 +68,20 @@ test "a flooded track can't be seen or tapped, and comes back when the ground dr
   expect card(tab).starts_with("{print.family.label} toadlet") and figure(tab, "Left at") == mass
   twins.look()
   expect contrast_at(tab, at) > 60
+}
+
+test "a tap on a print follows its maker, whose bold track passes through that place" {
+  set_time_limit(20m)
+  var twins = Twins()
+  tab = twins.tab
+  twins.wait_until(world => world.weather.age >= 180)
+  tab.click("Pause")
+  for (at, name, mass) in [(vec2(29.4, 65.5), "Violet", 40), (vec2(13.8, 29.2), "Pearl", 181)] {
+    twins.look()
+    plain = contrast_at(tab, at)
+    tap(edit twins, at)
+    expect card(tab).starts_with("{name} toadlet") and figure(tab, "Mass") == mass
+    twins.look()
+    expect contrast_at(tab, at) > plain + 20
+  }
 }

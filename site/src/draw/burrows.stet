@@ -6,6 +6,7 @@ import shading {
   Quad, Rgb, Rgba, Vec2, abs, direction, noise, saturate, sin, smoothstep, sqrt, srgb, transparent,
   vec2,
 }
+import ../pond/grid { tick_seconds }
 import ../pond/world { World }
 import ./light { Light }
 import ./palette
@@ -36,9 +37,10 @@ data Sprite {
 pub fn draw(edit pass: RenderPass, world: World, watched: Size?, light: Light) {
   (sprites, weather) = (gpu.Buffer.of(sprites_of(world, watched)), world.weather)
 
-  // They come into view as the year begins, and all but the parents go with the storm's first
-  // drops.
-  arrived = if weather.months_passed() == 0 { saturate(weather.month_age() / 0.4) } else { 1 }
+  // They come into view from the year's very first tick, when a tap can already find them. All but
+  // the parents go with the storm's first drops.
+  age = max(weather.month_age(), tick_seconds)
+  arrived = if weather.months_passed() == 0 { saturate(age / 0.4) } else { 1 }
   shown = arrived * smoothstep(1, 0.85, weather.gathering())
   pass.draw_quads(
     sprites,

@@ -11,8 +11,11 @@ import ../rules/ticks { ticks_per_second }
 
 pub type Wanted = near(Vec2) | grazer | hunter | with_legs | toadlet
 
-// A tap finds whatever is within this many cells.
+// A tap finds the nearest thing that shows within this many cells.
 const reach: F32 = 4
+
+// An animal or a burrow that's within this many comes before any print.
+const direct_hit: F32 = 1.5
 
 pub fn find(wanted: Wanted, brood: Brood, basin: Basin) -> Size? {
   claim if wanted is :near(at) and result is some(id) { shows_near(at, id, brood, basin) }
@@ -51,17 +54,31 @@ fn biggest(brood: Brood, is_wanted: fn(Body) -> Bool) -> Size? {
   found
 }
 
-// If nobody is there, a track that shows leads to the toadlet that made it.
+// A print that shows leads to the toadlet that made it.
 fn nearest(at: Vec2, brood: Brood, basin: Basin) -> Size? {
   var found: Size? = none, least = reach
-  for id, body in brood.web.bodies {
+  for id in 0..brood.web.bodies.size {
+    invariant least <= 4 and (if found is some(one) { shows_near(at, one, brood, basin) })
+
     distance = (brood.place_of(id) - at).length()
-    if body.fate != :eaten and distance < least { (found, least) = (id, distance) }
+    if distance <= least and is_on_show(id, brood) { (found, least) = (id, distance) }
   }
 
-  if found is not none { return found }
-  print = try brood.toadlets.prints_on_show(basin).min_by(print => (print.at - at).length().bits())
-  if (print.at - at).length() < reach { print.id } else { none }
+  if least <= direct_hit { return found }
+  for print in brood.toadlets.prints_on_show(basin) {
+    invariant least <= 4 and (if found is some(one) { shows_near(at, one, brood, basin) })
+
+    distance = (print.at - at).length()
+    if distance <= least { (found, least) = (print.id, distance) }
+  }
+
+  found
+}
+
+// A toadlet that has dug in is out of sight until the dry year shows its burrow.
+fn is_on_show(id: Size, brood: Brood) -> Bool {
+  brood.web.bodies[id].fate != :eaten
+    and (brood.toadlets.find(id)?.is_underground() != true or brood.sleepers.all.has(id))
 }
 
 // `plan` is empty once it has nothing left to decide. Only a sleeper has a `mass_now`, and its
