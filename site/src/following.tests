@@ -1,9 +1,11 @@
 // The one that's followed, and the panels around it.
 import math { tau }
-import random
+import random { Rng }
 import shading { Vec2, direction, vec2 }
 import test_tabs { BoundingBox, BrowserTab, TestColor, css, wait }
+import ./page/camera { Camera }
 import ./page/seeds { Seeds }
+import ./pond/grid
 import ./pond/tadpole { length_of }
 import ./twin { FixedSeed, Twins }
 import ./viewer { card, hold, is_earth, is_lime, is_pale, look, open_pond }
@@ -105,4 +107,70 @@ test "a sleeper at the southern edge settles clear of the toolbar, with desert b
   expect dashes.count(is_pale) >= 16
   expect_in_clear_view(tab, BoundingBox { x: 412, y: 220, width: 200, height: 200 })
   expect List.filled_by(32, k => pixel(tab, vec2(F32(k) * 33, 639))).count(is_earth) >= 24
+}
+
+// ## Any window
+
+// Both phones, each side of every size at which the style sheet changes, and some others by chance.
+fn windows(edit rng: Rng) -> List<(Int, Int)> {
+  var sizes = List<(Int, Int)>()
+  for width in [375, 667, 720, 721, 900, 901, 1000, 1001, 1400] {
+    for height in [375, 480, 481, 553, 560, 561, 720, 721] { sizes.push((width, height)) }
+  }
+
+  for _ in 0..20 { sizes.push((rng.between(375, 1400), rng.between(375, 1000))) }
+  sizes.filter(size => size.0 >= 667 or size.1 >= 553)
+}
+
+// How many cells are in clear view around one that has been followed at this place for 3 seconds.
+fn clear_cells(at: Vec2, zoom: F32, window: Vec2, boxes: [BoundingBox]) -> F32 {
+  var camera = Camera()
+  camera.zoom_to(zoom)
+  for _ in 0..15 { camera.glide(at, 0.2) }
+  view = camera.view(window.x / window.y)
+  seen = (at - view.top_left) / view.size * window
+  var least = min(min(seen.x, window.x - seen.x), min(seen.y, window.y - seen.y))
+  for box in boxes {
+    (low, size) = (vec2(F32(box.x), F32(box.y)), vec2(F32(box.width), F32(box.height)))
+    least = min(least, (seen - seen.max(low).min(low + size)).length())
+  }
+
+  least * view.size.y / window.y
+}
+
+// A meal's rays reach a little over 3 cells from the one that's fed.
+fn try_every_window(tab: BrowserTab, edit rng: Rng) {
+  tab.press("p")
+  for (width, height) in windows(edit rng) {
+    tab.resize(width, height)
+    expect_tidy(tab)
+    if card(tab) == "" { continue }
+    (window, boxes) = (vec2(F32(width), F32(height)), panels(tab))
+    for k in 0..9 {
+      at = vec2(F32(k % 3), F32(k / 3)) * grid.size / 2
+      expect (window, at, clear_cells(at, 3.5, window, boxes) > 4) == (window, at, true)
+      expect (window, at, clear_cells(at, 6, window, boxes) > 2) == (window, at, true)
+    }
+  }
+
+  tab.resize(1024, 640)
+  tab.press("p")
+}
+
+// The counts are widest while there are eggs, and the story, the hint, the bars and the card are at
+// their largest in the dry year.
+test "in any window, no panel covers another, or one that's followed anywhere on the map" {
+  set_time_limit(30m)
+  var twins = Twins(is_phone: each(true, false)), rng = random.new(1)
+  tab = twins.tab
+  tab.resize(1024, 640)
+  for (second, count) in [(16, "Grazers"), (95, "Grazers"), (205, "Toadlets")] {
+    twins.wait_until(world => world.weather.age >= F32(second))
+    try_every_window(tab, edit rng)
+    tab.click(css(".count small", text: count))
+    twins.wait_for(1)
+    expect card(tab) != ""
+    try_every_window(tab, edit rng)
+    tab.press("escape")
+  }
 }

@@ -17,8 +17,8 @@ pub FixedSeed is Seeds {
 pub data Twins { tab: BrowserTab, world: World }
 
 // The page opens 3 seconds into the storm, and open_pond waits for two frames.
-pub fn Twins.new() -> Twins {
-  var twins = Twins { tab: open_pond(), world: World.new(Seeds.pick()) }
+pub fn Twins.new(is_phone: Bool = false) -> Twins {
+  var twins = Twins { tab: open_pond(is_phone: is_phone), world: World.new(Seeds.pick()) }
   twins.world.run_for(3)
   for _ in 0..2 { twins.step_frame() }
   twins
