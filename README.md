@@ -34,6 +34,11 @@ on their daring and their taste for meat.
   them. Any other tap finds whichever is nearest within 4 cells, of those and the prints that show.
   So a toadlet that's underground is found only through its own prints, until the dry year shows its
   burrow. What's fading in or out still shows. The grown toads and the shrimp can't be followed.
+- **The one that you follow settles in clear view,** anywhere on the map, unless you zoom out or look
+  away. It's in the middle of the window, or as near to that as the panels allow, and the camera goes
+  past the map's edge if it must. You can't drag the picture any further past it.
+- **No panel or hint covers another,** in a window of at least 667 by 375, or 375 by 553. In a small
+  one, the story and the hint give way while the card is open. The card keeps all that it says.
 
 ## Feeding
 
@@ -161,6 +166,9 @@ A few helpers have small claims of their own. Everything else is **only tested:*
   notebook, and that seed 11's first season plays as it did before there was one.
 - **By drawn cases:** that a pinch or a canceled touch within 150 ms changes nothing in the pond, and
   that any other touch does all that a mouse would have. Whom a tap finds, all through a season.
+- **In some 90 windows,** with a touch screen and without, following.tests measures the panels at three
+  times in a season, and works out where the camera would put one at the middle, edges and corners of
+  the map. It only looks at the picture itself on three phones and at the southern edge.
 - **The picture,** about which nothing is proved. The tests at the top of site/src open the page on a
   software GPU, and look for the water, rain, lightning, cacti, toads, eggs, algae, grazers, hunters,
   shrimp, legs, toadlets, tracks, the stranded and channels, for the heart, the gold ring and the red

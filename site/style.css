@@ -132,8 +132,14 @@ dialog.notebook { width: min(1180px, 100vw - 16px); max-width: none; }
 .guide li { margin: 0; }
 .guide b { color: var(--gold); }
 
-@media (max-width: 900px) {
-  .fates { bottom: 100px; }
+/* Smaller windows. following.tests tries both sides of each of these sizes. */
+
+@media (max-width: 1000px) {
+  .fates { bottom: 108px; }
+}
+
+@media (max-width: 900px) and (max-height: 720px), (max-height: 560px) {
+  main:has(.portrait) :is(.story, .hint) { display: none; }
 }
 
 @media (max-width: 720px), (max-height: 480px) {
@@ -145,7 +151,12 @@ dialog.notebook { width: min(1180px, 100vw - 16px); max-width: none; }
 
 @media (max-width: 720px) {
   .corner { right: var(--edge); width: auto; }
-  .counts { inset: auto var(--edge) 62px; justify-content: space-around; }
+  .counts { inset: auto var(--edge) 66px; justify-content: space-around; }
   .count { min-width: 0; flex: 1; }
-  .hint { bottom: calc(100% + 72px); }
+  .hint { bottom: calc(100% + 76px); }
+}
+
+/* On a phone that's held sideways, the card leaves the right half clear. */
+@media (min-width: 667px) and (max-height: 560px) {
+  .portrait { max-width: 330px; }
 }

@@ -1,9 +1,10 @@
 // The one that's followed, and the panels around it.
 import math { tau }
+import page { Rect }
 import random { Rng }
 import shading { Vec2, direction, vec2 }
 import test_tabs { BoundingBox, BrowserTab, TestColor, css, wait }
-import ./page/camera { Camera }
+import ./page/camera { Camera, Subject }
 import ./page/seeds { Seeds }
 import ./pond/grid
 import ./pond/tadpole { length_of }
@@ -114,7 +115,7 @@ test "a sleeper at the southern edge settles clear of the toolbar, with desert b
 // Both phones, each side of every size at which the style sheet changes, and some others by chance.
 fn windows(edit rng: Rng) -> List<(Int, Int)> {
   var sizes = List<(Int, Int)>()
-  for width in [375, 667, 720, 721, 900, 901, 1000, 1001, 1400] {
+  for width in [375, 666, 667, 720, 721, 900, 901, 1000, 1001, 1400] {
     for height in [375, 480, 481, 553, 560, 561, 720, 721] { sizes.push((width, height)) }
   }
 
@@ -126,7 +127,12 @@ fn windows(edit rng: Rng) -> List<(Int, Int)> {
 fn clear_cells(at: Vec2, zoom: F32, window: Vec2, boxes: [BoundingBox]) -> F32 {
   var camera = Camera()
   camera.zoom_to(zoom)
-  for _ in 0..15 { camera.glide(at, 0.2) }
+  rects = boxes.map(box => Rect { x: box.x, y: box.y, width: box.width, height: box.height })
+  for _ in 0..15 {
+    camera.glide(0.2)
+    camera.follow(Subject { at, radius: 4.5 }, window, rects, 0.2)
+  }
+
   view = camera.view(window.x / window.y)
   seen = (at - view.top_left) / view.size * window
   var least = min(min(seen.x, window.x - seen.x), min(seen.y, window.y - seen.y))

@@ -2,6 +2,7 @@
 import math { tau }
 import random { Rng }
 import shading { Vec2, direction, mix, noise, vec2 }
+import ../pond/grid
 import ../pond/terrain
 
 pub type Kind = stone | poppy | grass | cactus_pad | barrel_cactus | agave | creosote
@@ -9,29 +10,41 @@ pub type Kind = stone | poppy | grass | cactus_pad | barrel_cactus | agave | cre
 // `seed` runs from 0.0 to 1.0, and makes each one a little different.
 pub data Plant { kind: Kind, at: Vec2, radius: F32, angle: F32, seed: F32 }
 
-// A tall window sees beyond the grid, so the garden is larger.
-const top_left = vec2(-16, -40)
-const size = vec2(160, 160)
+// The camera sees beyond the grid, so the garden is larger. They have the same center.
+pub const size = vec2(208, 160)
+
+// It's sown in plots, which lie side by side. Only a close-up of the map's edge shows the last two.
+data Plot { left: F32, width: Int }
+
+const plots = [
+  Plot { left: -16, width: 160 },
+  Plot { left: -40, width: 24 },
+  Plot { left: 144, width: 24 },
+]
 
 // They're in order from the lowest to the tallest, which is the order to draw them in.
 pub fn plants() -> List<Plant> {
-  var rng = random.new(5), plants = List<Plant>()
-  for _ in 0..2600 { scatter_small(edit plants, edit rng) }
-  var taken = List<Vec2>()
-  for _ in 0..420 {
-    at = anywhere(edit rng)
-    if is_open_sand(at, margin: 3.5) and taken.all(other => (other - at).length() > 8.5) {
-      taken.push(at)
-      add_large(edit plants, at, edit rng)
+  var rng = random.new(5), plants = List<Plant>(), taken = List<Vec2>()
+  for plot in plots {
+    for _ in 0..2600 * plot.width / 160 {
+      scatter_small(edit plants, plot.anywhere(edit rng), edit rng)
+    }
+
+    for _ in 0..420 * plot.width / 160 {
+      at = plot.anywhere(edit rng)
+      if is_open_sand(at, margin: 3.5) and taken.all(other => (other - at).length() > 8.5) {
+        taken.push(at)
+        add_large(edit plants, at, edit rng)
+      }
     }
   }
 
   plants.sorted_by(plant => Int(plant.kind))
 }
 
-fn anywhere(edit rng: Rng) -> Vec2 {
+fn Plot.anywhere(self, edit rng: Rng) -> Vec2 {
   (x, y) = rng.float32_pair()
-  top_left + size * vec2(x, y)
+  vec2(@left, (grid.size.y - size.y) / 2) + vec2(F32(@width), size.y) * vec2(x, y)
 }
 
 fn is_open_sand(at: Vec2, margin: F32) -> Bool {
@@ -46,8 +59,7 @@ fn plant(kind: Kind, at: Vec2, least: F32, most: F32, edit rng: Rng) -> Plant {
 }
 
 // Poppies and gravel each come in drifts.
-fn scatter_small(edit plants: List<Plant>, edit rng: Rng) {
-  at = anywhere(edit rng)
+fn scatter_small(edit plants: List<Plant>, at: Vec2, edit rng: Rng) {
   if not is_open_sand(at, margin: 0.5) { return }
 
   drift = noise(at * 0.11 + 3)

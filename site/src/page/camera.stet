@@ -1,22 +1,30 @@
 // Which part of the world the window shows. `aspect` is the window's width over its height, and a
 // `uv` runs from (0, 0) to (1, 1) across it.
-import shading { Camera2d, Vec2, exp, mix, vec2 }
+import page { Rect }
+import shading { Camera2d, Vec2, exp, mix, saturate, vec2 }
+import ../draw/garden
 import ../pond/grid
+import ./clearing
 
 pub const closest_zoom: F32 = 6
 
 // An arrow key moves the aim by this share of the window's height.
 const aim_step: F32 = 0.025
 
-// The scenery ends a little beyond this.
+// No window shows more than this, which is well within the garden.
 const largest_view = vec2(156, 150)
 
-// `zoom` eases toward `wanted_zoom`.
+// `zoom` eases toward `wanted_zoom`. `range` is the size of the desert that a close view may roam
+// over. It's only more than the grid's after following someone, who may be at the very edge.
 pub type Camera {
   pub readonly center: Vec2 = grid.size / 2,
   pub readonly zoom: F32 = 1,
   wanted_zoom: F32 = 1,
+  range: Vec2 = grid.size,
 }
+
+// The one that's followed, and how many cells around it should be in clear view.
+pub data Subject { at: Vec2, radius: F32 }
 
 pub fn Camera.new() -> Camera { Camera {} }
 
@@ -28,7 +36,8 @@ fn widest(aspect: F32) -> Vec2 {
 
 pub fn Camera.view(self, aspect: F32) -> Camera2d {
   size = widest(aspect) / @zoom
-  slack = (widest(aspect).max(grid.size) - size) / 2
+  range = @range.min(grid.size.mix(garden.size, saturate(@zoom - 1)))
+  slack = (widest(aspect).max(grid.size).max(range) - size) / 2
   center = @center.max(grid.size / 2 - slack).min(grid.size / 2 + slack)
   Camera2d { top_left: center - size / 2, size }
 }
@@ -41,6 +50,11 @@ pub fn Camera.place_at(self, uv: Vec2, aspect: F32) -> Vec2 {
 // Zooms by `scale`, and brings what was under `from` to `to`.
 pub fn Camera.drag(edit self, from: Vec2, to: Vec2, scale: F32, aspect: F32) {
   held = @place_at(from, aspect)
+
+  // A view that's past the map's edge can stay there, but can't be dragged further out.
+  view = @view(aspect)
+  extent = (view.top_left * 2 + view.size - grid.size).abs() + view.size
+  @range = @range.min(extent.max(grid.size))
   @zoom = (@zoom * scale).clamp(1, closest_zoom)
   @wanted_zoom = @zoom
   @center = held - (to - 0.5) * widest(aspect) / @zoom
@@ -57,8 +71,14 @@ pub fn Camera.steer(edit self, aim: Vec2, way: Vec2, aspect: F32) -> Vec2 {
 
 pub fn Camera.zoom_to(edit self, zoom: F32) { @wanted_zoom = zoom.clamp(1, closest_zoom) }
 
-// Eases toward the wanted zoom, and toward a place if there's one to follow.
-pub fn Camera.glide(edit self, followed: Vec2?, seconds: F32) {
-  @zoom = mix(@wanted_zoom, @zoom, exp(seconds * -3))
-  if followed is some(at) { @center = at.mix(@center, exp(seconds * -4)) }
+// Eases toward the wanted zoom.
+pub fn Camera.glide(edit self, seconds: F32) { @zoom = mix(@wanted_zoom, @zoom, exp(seconds * -3)) }
+
+// Eases the subject toward the middle of the window, or as near to it as the panels allow. The
+// window and the panels are measured in pixels.
+pub fn Camera.follow(edit self, subject: Subject, window: Vec2, panels: [Rect], seconds: F32) {
+  size = widest(window.x / window.y) / @zoom
+  spot = clearing.find(subject.radius * window.y / size.y, window, panels)
+  @center = (subject.at - (spot - 0.5) * size).mix(@center, exp(seconds * -4))
+  @range = garden.size
 }

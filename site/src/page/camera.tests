@@ -28,6 +28,51 @@ test "no drag or window stretches the picture, or shows where the scenery ends" 
   expect view.top_left.y > -40 and view.top_left.y + view.size.y < 120
 }
 
+// A card covers the window's left half.
+fn following(at: Vec2, window: Vec2) -> Camera {
+  card = Rect { x: 0, y: 0, width: F64(window.x) / 2, height: F64(window.y) }
+  var camera = Camera()
+  camera.zoom_to(3.5)
+  for _ in 0..30 {
+    camera.glide(0.2)
+    camera.follow(Subject { at, radius: 5 }, window, [card], 0.2)
+  }
+
+  camera
+}
+
+test "past the map's edge, no drag jumps or leaves the garden, and zooming out shows the map again" (
+  corner: (Bool, Bool),
+  drags: List<(i8, i8, u8)>,
+  shape: u8,
+) {
+  (aspect, middle) = (0.2 + F32(shape) / 50, vec2(0.5, 0.5))
+  at = vec2(if corner.0 { 128 } else { 0 }, if corner.1 { 80 } else { 0 })
+  var camera = following(at, vec2(aspect, 1) * 600)
+  settled = camera.place_at(middle, aspect)
+  camera.drag(middle, middle, 1, aspect)
+  expect is_near(camera.place_at(middle, aspect), settled)
+
+  for (x, y, scale) in drags {
+    camera.drag(middle, vec2(F32(x), F32(y)) / 50, F32(scale) / 100, aspect)
+    view = camera.view(aspect)
+    expect view.top_left.x > -40.01 and view.top_left.x + view.size.x < 168.01
+    expect view.top_left.y > -40.01 and view.top_left.y + view.size.y < 120.01
+  }
+
+  camera.drag(middle, middle, 0.1, aspect)
+  var fresh = Camera()
+  fresh.center = camera.center
+  expect camera.view(aspect) == fresh.view(aspect)
+}
+
+test "once it has been dragged back over the map, the view stops at the edge as usual" {
+  var camera = following(vec2(64, 80), vec2(1024, 640))
+  expect camera.place_at(vec2(0.5, 1), 1.6).y > 90
+  for y in [2.0, -2.0] { camera.drag(vec2(0.5, 0.5), vec2(0.5, F32(y)), 1, 1.6) }
+  expect camera.place_at(vec2(0.5, 1), 1.6).y.is_near(80, 0.01)
+}
+
 test "in any window and at any zoom, the arrows can aim at anywhere that the tools reach" (
   spot: (u8, u8),
   shape: u8,

@@ -1,10 +1,14 @@
 // What the viewer has chosen, and what they're doing to the picture and the pond.
+import page
 import shading { Vec2, vec2 }
 import extra/gestures { Motion }
 import ../pond/hand { Gesture, Tool }
-import ./camera { Camera }
+import ./camera { Camera, Subject }
 import ./grip { Grip }
 import ./watching
+
+// These are all that can lie over the picture.
+const panels: List<Text> = [".story", ".portrait", ".counts", ".fates", ".toolbar", ".hint"]
 
 // With no tool, the viewer is only looking, and a drag moves the picture.
 pub var tool: Tool? = Tool.rain
@@ -46,8 +50,13 @@ pub fn zoom_to(zoom: F32) {
 }
 
 // The camera stops following once the viewer drags it away, and holds still under a tool.
-pub fn glide(followed: Vec2?, seconds: F32) {
-  @camera.glide(if @has_looked_away or @grip.holder is not none { none } else { followed }, seconds)
+pub fn glide(followed: Subject?, seconds: F32) {
+  @camera.glide(seconds)
+  if followed is some(subject) and not @has_looked_away and @grip.holder is none {
+    // It follows faster on Fast, or a swimmer would get ahead of it and under a panel.
+    boxes = panels.filter_map(panel => page.rect(panel))
+    @camera.follow(subject, window_size(), boxes, seconds * max(@speed, 1))
+  }
 }
 
 fn mark_tried() {
@@ -153,7 +162,9 @@ task lift_key_on_blur {
 }
 
 // The canvas fills the window.
-fn window_aspect() -> F32 {
+fn window_size() -> Vec2 {
   (width, height) = Window.size()
-  F32(max(width, 1)) / F32(max(height, 1))
+  vec2(F32(max(width, 1)), F32(max(height, 1)))
 }
+
+fn window_aspect() -> F32 { window_size().x / window_size().y }

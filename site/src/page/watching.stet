@@ -1,6 +1,8 @@
 // The one of the young that the viewer is following, and the card that describes it.
 import icons { Icon }
+import ../pond/tadpole { length_of }
 import ../pond/world { World }
+import ./camera { Subject }
 import ./controls
 import ./portrait { Portrait, Wanted }
 
@@ -42,7 +44,13 @@ pub fn update(world: World, seconds: F32, lead: F32) {
 
   if @watched is some(one) and one.season != world.season { stop() }
   @shown = @id.map(id => Portrait(id, world.brood))
-  controls.glide(@id.map(id => world.brood.place_of(id, lead: lead)), seconds)
+  controls.glide(@id.map(id => subject_of(id, world, lead)), seconds)
+}
+
+// There's room for its body, for the rays of a meal, and for the camera to lag as it swims.
+fn subject_of(id: Size, world: World, lead: F32) -> Subject {
+  radius = 3 + length_of(world.brood.web.bodies[id]) * 0.75
+  Subject { at: world.brood.place_of(id, lead: lead), radius }
 }
 
 pub view Card() {
