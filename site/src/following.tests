@@ -6,10 +6,11 @@ import shading { Vec2, direction, vec2 }
 import test_tabs { BoundingBox, BrowserTab, TestColor, css, wait }
 import ./page/camera { Camera, Subject }
 import ./page/seeds { Seeds }
+import ./pond/census { Census }
 import ./pond/grid
 import ./pond/tadpole { length_of }
 import ./twin { FixedSeed, Twins }
-import ./viewer { card, hold, is_earth, is_lime, is_pale, look, open_pond }
+import ./viewer { card, figure, hold, is_earth, is_lime, is_pale, look, open_pond }
 
 with test_tabs, Seeds = FixedSeed { seed: 11 }
 
@@ -108,6 +109,40 @@ test "a sleeper at the southern edge settles clear of the toolbar, with desert b
   expect dashes.count(is_pale) >= 16
   expect_in_clear_view(tab, BoundingBox { x: 412, y: 220, width: 200, height: 200 })
   expect List.filled_by(32, k => pixel(tab, vec2(F32(k) * 33, 639))).count(is_earth) >= 24
+}
+
+// ## Pinching
+
+test "a pinch brings a hunter closer, and the camera goes on following it" {
+  set_time_limit(10m)
+  var twins = Twins(is_phone: true)
+  tab = twins.tab
+  twins.wait_for(27)
+  tab.tap(css(".count small", text: "Hunters"))
+  twins.wait_for(3)
+  tab.finger_down(css("canvas"), 150.0, 400.0)
+  tab.finger_down(css("canvas"), 240.0, 400.0, finger: 2)
+  tab.finger_move(css("canvas"), 110.0, 400.0)
+  tab.finger_move(css("canvas"), 264.0, 400.0, finger: 2)
+  tab.finger_up()
+  tab.finger_move(css("canvas"), 274.0, 400.0, finger: 2)
+  tab.finger_up(finger: 2)
+  twins.wait_for(10)
+
+  // Any rain would have changed everyone's luck.
+  census = Census(twins.world.brood.web.bodies)
+  expect (figure(tab, "Grazers"), figure(tab, "Hunters")) == (census.grazers, census.hunters)
+
+  // Its rays show where it is. Before the pinch, they would have been about 85 pixels across.
+  tab.tap("Feed")
+  wait(200ms)
+  look(tab)
+  rays = box_around(tab, 160, is_lime)
+  expect_in_clear_view(tab, rays)
+  expect card(tab).contains(" hunter | ") and rays.width > 100 and rays.height > 100
+
+  // The clear part of this window is as wide as the window, and the camera lags by a cell or so.
+  expect (rays.x + rays.width / 2).is_near(195, 45)
 }
 
 // ## Any window
