@@ -145,6 +145,105 @@ test "a pinch brings a hunter closer, and the camera goes on following it" {
   expect (rays.x + rays.width / 2).is_near(195, 45)
 }
 
+// The world is paused, so the picture only changes if the camera moves or a tool is used.
+fn paused_on_a_grazer() -> BrowserTab {
+  tab = open_pond(is_phone: true)
+  wait(20s)
+  tab.tap("Pause")
+
+  // Each tool's hint goes at its first touch, which could move the camera. These are canceled.
+  for tool in ["Rain", "Shrimp", "Dig", "Watch"] {
+    tab.tap(tool)
+    tab.finger_down(css("canvas"), 195.0, 400.0)
+    tab.cancel_touch()
+  }
+
+  tab.tap(css(".count small", text: "Grazers"))
+  wait(5s)
+  tab
+}
+
+fn picture(tab: BrowserTab) -> List<TestColor> {
+  look(tab)
+  List.filled_by(60, k => pixel(tab, vec2(F32(k % 6) * 60 + 45, F32(k / 6) * 80 + 40)))
+}
+
+fn is_alike(one: [TestColor], other: [TestColor]) -> Bool {
+  every k, color in one {
+    (color.r - other[k].r).abs() + (color.g - other[k].g).abs() < 8
+  }
+}
+
+fn picture_at_closest(tab: BrowserTab) -> List<TestColor> {
+  for _ in 0..20 { tab.scroll_by(css("canvas"), 0.0, -300.0) }
+  wait(4s)
+  picture(tab)
+}
+
+// Fingers land, wander and lift at random, and at least one is down until the end.
+fn fumble(tab: BrowserTab, edit rng: Rng) {
+  var down = List<Int>()
+  for step in 0..12 {
+    finger = if step < 2 { step + 1 } else { rng.between(1, 3) }
+    (x, y) = (F64(rng.between(20, 370)), F64(rng.between(340, 620)))
+    if not down.has(finger) {
+      tab.finger_down(css("canvas"), x, y, finger: finger)
+      down.push(finger)
+    } else if down.size > 1 and rng.chance(0.4) {
+      tab.finger_up(finger: finger)
+      down.retain(other => other != finger)
+    } else {
+      tab.finger_move(css("canvas"), x, y, finger: finger)
+    }
+
+    if step > 0 and rng.chance(0.3) { wait(200ms) }
+  }
+
+  for finger in down { tab.finger_up(finger: finger) }
+}
+
+test "whatever several fingers do, with any tool, the camera goes on following" {
+  set_time_limit(10m)
+  tab = paused_on_a_grazer()
+  followed = picture_at_closest(tab)
+  var rng = random.new(1)
+  for round in 0..12 {
+    tab.tap(["Rain", "Shrimp", "Dig", "Watch"][round % 4])
+    fumble(tab, edit rng)
+    expect (round, is_alike(picture_at_closest(tab), followed)) == (round, true)
+  }
+}
+
+// They go down the window side by side.
+fn slide(tab: BrowserTab, fingers: Int) {
+  for finger in 1..=fingers {
+    tab.finger_down(css("canvas"), 130.0 * F64(finger), 400.0, finger: finger)
+  }
+
+  for finger in 1..=fingers {
+    tab.finger_move(css("canvas"), 130.0 * F64(finger), 500.0, finger: finger)
+  }
+
+  for finger in 1..=fingers { tab.finger_up(finger: finger) }
+}
+
+test "two fingers don't move the picture while it follows, but do once one has looked away" {
+  set_time_limit(10m)
+  tab = paused_on_a_grazer()
+  followed = picture(tab)
+  slide(tab, 2)
+  expect is_alike(picture(tab), followed)
+
+  slide(tab, 1)
+  wait(3s)
+  away = picture(tab)
+  slide(tab, 2)
+  wait(3s)
+  further = picture(tab)
+  expect not is_alike(away, followed) and not is_alike(further, away)
+  expect not is_alike(further, followed)
+}
+
 // ## Any window
 
 // Both phones, each side of every size at which the style sheet changes, and some others by chance.
