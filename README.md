@@ -37,6 +37,9 @@ on their daring and their taste for meat.
 - **The one that you follow settles in clear view,** anywhere on the map, unless you zoom out or look
   away. It's in the middle of the window, or as near to that as the panels allow, and the camera goes
   past the map's edge if it must. You can't drag the picture any further past it.
+- **While the camera is following, two fingers only zoom,** however they drift, until both have
+  lifted. Otherwise they move the picture too. A one-finger drag with Watch looks away, even if a
+  second finger then joins it.
 - **No panel or hint covers another,** in a window of at least 667 by 375, or 375 by 553. In a small
   one, the story and the hint give way while the card is open. The card keeps all that it says.
 
@@ -166,6 +169,7 @@ A few helpers have small claims of their own. Everything else is **only tested:*
   notebook, and that seed 11's first season plays as it did before there was one.
 - **By drawn cases:** that a pinch or a canceled touch within 150 ms changes nothing in the pond, and
   that any other touch does all that a mouse would have. Whom a tap finds, all through a season.
+  That nothing several fingers do stops the following.
 - **In some 90 windows,** with a touch screen and without, following.tests measures the panels at three
   times in a season, and works out where the camera would put one at the middle, edges and corners of
   the map. It only looks at the picture itself on three phones and at the southern edge.

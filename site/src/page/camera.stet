@@ -16,9 +16,11 @@ const largest_view = vec2(156, 150)
 
 // `zoom` eases toward `wanted_zoom`. `range` is the size of the desert that a close view may roam
 // over. It's only more than the grid's after following someone, who may be at the very edge.
+// `spot` is the uv at which it last kept someone.
 pub type Camera {
   pub readonly center: Vec2 = grid.size / 2,
   pub readonly zoom: F32 = 1,
+  pub readonly spot: Vec2 = vec2(0.5, 0.5),
   wanted_zoom: F32 = 1,
   range: Vec2 = grid.size,
 }
@@ -78,7 +80,7 @@ pub fn Camera.glide(edit self, seconds: F32) { @zoom = mix(@wanted_zoom, @zoom, 
 // window and the panels are measured in pixels.
 pub fn Camera.follow(edit self, subject: Subject, window: Vec2, panels: [Rect], seconds: F32) {
   size = widest(window.x / window.y) / @zoom
-  spot = clearing.find(subject.radius * window.y / size.y, window, panels)
-  @center = (subject.at - (spot - 0.5) * size).mix(@center, exp(seconds * -4))
+  @spot = clearing.find(subject.radius * window.y / size.y, window, panels)
+  @center = (subject.at - (@spot - 0.5) * size).mix(@center, exp(seconds * -4))
   @range = garden.size
 }

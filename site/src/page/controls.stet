@@ -24,6 +24,11 @@ var pointers = gestures.Pointers.new()
 var grip = Grip()
 var has_looked_away = false
 
+// A pinch lasts from when a second finger lands until they've all lifted.
+var is_pinching = false
+
+live is_following = watching.id is not none and not @has_looked_away
+
 // How many of the world's seconds pass in one of the viewer's.
 pub live speed: F32 = if @is_paused or @is_reading { 0 } else if @is_fast { 3 } else { 1 }
 
@@ -52,7 +57,7 @@ pub fn zoom_to(zoom: F32) {
 // The camera stops following once the viewer drags it away, and holds still under a tool.
 pub fn glide(followed: Subject?, seconds: F32) {
   @camera.glide(seconds)
-  if followed is some(subject) and not @has_looked_away and @grip.holder is none {
+  if followed is some(subject) and @is_following and @grip.holder is none {
     // It follows faster on Fast, or a swimmer would get ahead of it and under a panel.
     boxes = panels.filter_map(panel => page.rect(panel))
     @camera.follow(subject, window_size(), boxes, seconds * max(@speed, 1))
@@ -66,8 +71,10 @@ fn mark_tried() {
 // ## The pointer
 
 // A second finger, or any mouse button but the main one, moves the picture whatever the tool is.
+// But while the camera is following, a pinch only zooms.
 pub fn press(event: PointerEvent) {
   @pointers.press(event)
+  @is_pinching = @pointers.count() > 1
   @aim = none
   mark_tried()
   @grip.interrupt(event.time_stamp)
@@ -84,6 +91,9 @@ pub fn move(event: PointerEvent) {
   motion = @pointers.move(event)
   if @grip.holder is not none {
     @grip.move(:pointer(event.id), place_of(event))
+  } else if motion is some(pinch) and @is_pinching and @is_following {
+    spot = @camera.spot
+    @camera.drag(spot, spot, F32(pinch.scale), window_aspect())
   } else if motion is some(drag) {
     move_camera(drag, event)
     @has_looked_away = true
