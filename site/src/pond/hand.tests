@@ -1,3 +1,4 @@
+import shading { vec2 }
 import ../rules/body { Body }
 import ./terrain { high_pool_center, pond_center }
 import ./world { World }
@@ -90,6 +91,34 @@ test "a channel drains the high pool into the pond, and the next storms silt it 
   depth_of_cut = left_alone.basin.height(cut) - dug.basin.height(cut)
   dug.run_for(140)
   expect 0 < left_alone.basin.height(cut) - dug.basin.height(cut) < depth_of_cut * 0.6
+}
+
+fn stroke(edit world: World, places: [Vec2]) {
+  world.follow(:press(:spade, places[0]))
+  for at in places[1..] { world.follow(:move(at)) }
+  world.follow(:release)
+}
+
+test "a channel drains the high pool however many strokes it's dug in, from either end" {
+  set_time_limit(2m)
+  var world = after(40, seed: 11)
+  (high, low) = (vec2(112, 33), vec2(84, 39))
+  (from, to, strokes) = each((high, low, 1), (high, low, 2), (high, low, 4), (low, high, 2))
+  for k in 0..strokes {
+    stroke(edit world, [k, k + 1].map(end => from.mix(to, F32(end) / F32(strokes))))
+  }
+
+  world.run_for(30)
+  expect world.basin.depth_at(vec2(112, 37)) == 0 and world.basin.depth_at(pond_center) > 172
+}
+
+test "twenty taps of the spade dig no deeper than one" {
+  at = each(vec2(56, 6), vec2(98, 36))
+  var once = World.new(11)
+  stroke(edit once, [at])
+  var often = copy once
+  for _ in 1..20 { stroke(edit often, [at]) }
+  expect often.basin.ground == once.basin.ground and once.basin.ground != Basin().ground
 }
 
 test "tracks outlast a flood and a channel, and the next storm wipes them all" {
