@@ -121,6 +121,58 @@ test "twenty taps of the spade dig no deeper than one" {
   expect often.basin.ground == once.basin.ground and once.basin.ground != Basin().ground
 }
 
+// This is anywhere that the spade reaches.
+fn place(spot: (u8, u8)) -> Vec2 { vec2(5, 5) + vec2(F32(spot.0) * 118, F32(spot.1) * 70) / 255 }
+
+test "wherever the spade is lifted and put back, it digs just what one stroke would have" (
+  start: (u8, u8),
+  path: List<((u8, u8), Bool)>,
+) {
+  var whole = World.new(1), broken = copy whole
+  stroke(edit whole, [place(start)] + path.map(step => place(step.0)))
+  broken.follow(:press(:spade, place(start)))
+  for (to, is_lifted) in path {
+    broken.follow(:move(place(to)))
+    if is_lifted {
+      broken.follow(:release)
+      broken.follow(:press(:spade, place(to)))
+    }
+  }
+
+  expect broken.basin.ground == whole.basin.ground
+}
+
+fn height_at(world: World, at: Vec2) -> F32 { world.basin.height(grid.cell_at(at)) }
+
+// The first channel climbs out of the high pool, and so is level, and far deeper than a fresh cut.
+test "a stroke from anywhere in a channel has its depth, and one from beside it starts afresh" (
+  along: u8,
+  aside: i8,
+) {
+  var world = World.new(1)
+  stroke(edit world, [high_pool_center, vec2(112, 12)])
+  (bed, away) = (height_at(world, vec2(112, 14)), F32(aside) / 20)
+  at = grid.center_of(grid.cell_at(vec2(112 + away, 13 + F32(along) / 50)))
+  fresh = terrain.height_at(at) - 70
+  expect bed < fresh - 100
+
+  is_in_channel = height_at(world, at) < Basin().height(grid.cell_at(at))
+  stroke(edit world, [at])
+  expect is_in_channel == ((at.x - 112).abs() < 3)
+  expect height_at(world, at).is_near(if is_in_channel { bed } else { fresh }, 0.01)
+}
+
+test "a stroke from a channel that a storm has silted up goes on at the depth that's left" {
+  var world = World.new(1)
+  (end, beyond) = (vec2(112.5, 14.5), vec2(106.5, 14.5))
+  stroke(edit world, [high_pool_center, end])
+  dug = height_at(world, end)
+  world.run_for(13)
+  silted = height_at(world, end)
+  stroke(edit world, [end, beyond])
+  expect silted > dug + 100 and height_at(world, beyond).is_near(silted, 1)
+}
+
 test "tracks outlast a flood and a channel, and the next storm wipes them all" {
   set_time_limit(2m)
   var world = after(150, seed: 11)
