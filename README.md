@@ -43,6 +43,12 @@ on their daring and their taste for meat.
 - **No panel or hint covers another,** in a window of at least 667 by 375, or 375 by 553. In a small
   one, the story and the hint give way while the card is open. The card keeps all that it says.
 
+## Digging and raining
+
+- **A stroke that begins in a channel goes on at that channel's depth,** as if you'd never lifted. Its
+  sloping banks count as part of it, and after a storm its depth is what the silt has left. One that
+  begins on undug ground cuts 70 mm below the lowest ground that it has crossed.
+
 ## Feeding
 
 - **Each press offers one new shrimp** to the one that you're watching, and nobody else can take it.
@@ -169,7 +175,7 @@ A few helpers have small claims of their own. Everything else is **only tested:*
   notebook, and that seed 11's first season plays as it did before there was one.
 - **By drawn cases:** that a pinch or a canceled touch within 150 ms changes nothing in the pond, and
   that any other touch does all that a mouse would have. Whom a tap finds, all through a season.
-  That nothing several fingers do stops the following.
+  That nothing several fingers do stops the following, and that lifting the spade makes no difference.
 - **In some 90 windows,** with a touch screen and without, following.tests measures the panels at three
   times in a season, and works out where the camera would put one at the middle, edges and corners of
   the map. It only looks at the picture itself on three phones and at the southern edge.

@@ -27,8 +27,14 @@ pub data Ground {
   flow_down: Int = 0,
 }
 
-// `undug` is the ground as it was at first.
-pub type Basin { pub readonly ground: List<Ground>, pub readonly water: Water, undug: List<Ground> }
+// `undug` is the ground as it was at first. For each cell of a channel or its banks, `beds` has the
+// height of that channel's bed, in millimeters.
+pub type Basin {
+  pub readonly ground: List<Ground>,
+  pub readonly water: Water,
+  undug: List<Ground>,
+  beds: Map<Cell, F32> = Map(),
+}
   claim @water.depths.size == cell_count
 
   // Only rain brings water and only drying takes it, so flowing and digging can't change how much
@@ -90,13 +96,16 @@ pub fn Basin.rain_on(edit self, cell: Cell, millimeters: F32) {
 pub fn Basin.dig(edit self, at: Vec2, bed: F32) {
   for cell in grid.cells_near(at, 3) {
     bank = smoothstep(1, 3, (grid.center_of(cell) - at).length())
+    cut = micrometers(mix(bed, millimeters(@undug[cell].height), bank))
     edit ground = @ground[cell]
-    ground.height =
-      min(ground.height, micrometers(mix(bed, millimeters(@undug[cell].height), bank)))
+    if cut <= ground.height { (ground.height, @beds[cell]) = (cut, bed) }
     ground.clay = max(ground.clay, smoothstep(1, 0.7, bank))
     ground.dampness = max(ground.dampness, 1 - bank)
   }
 }
+
+// The height of the bed of the channel that a place is in. It's none on undug ground.
+pub fn Basin.bed_at(self, at: Vec2) -> F32? { @beds.get(cell_at(at)) }
 
 // A storm calls this in each of its ticks, and so fills in about half of whatever has been dug.
 pub fn Basin.silt_up(edit self) {
@@ -105,6 +114,8 @@ pub fn Basin.silt_up(edit self) {
     ground.height += (undug.height - ground.height) / 500
     ground.clay = mix(ground.clay, undug.clay, 0.002)
   }
+
+  for cell, edit bed in @beds { bed = mix(bed, millimeters(@undug[cell].height), 0.002) }
 }
 
 // The grid's rim stands for all the ground beyond it, so water there would have no end.

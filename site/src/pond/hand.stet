@@ -42,7 +42,7 @@ pub fn Hand.follow(
 ) {
   match gesture {
     :press(tool, at) => {
-      (@tool, @at, @bed) = (tool, at, terrain.height_at(at))
+      (@tool, @at, @bed) = (tool, at, basin.bed_at(at) else terrain.height_at(at))
       if tool == :shrimp { @scatter_shrimp(12, basin, edit brood, edit rng) }
       @move_to(at, edit basin)
     }
@@ -58,7 +58,8 @@ fn Hand.move_to(edit self, to: Vec2, edit basin: Basin) {
   @at = to
 }
 
-// The bed never rises along a stroke, so water can run the whole length of it.
+// The bed never rises along a stroke, so water can run the whole length of it. A stroke that
+// begins in a channel starts from that one's bed.
 fn Hand.dig(edit self, to: Vec2, edit basin: Basin) {
   cuts = ((to - @at).length() * 2).to_int_clamped(1, 1000)
   for cut in 1..=cuts {

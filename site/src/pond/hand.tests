@@ -124,22 +124,39 @@ test "twenty taps of the spade dig no deeper than one" {
 // This is anywhere that the spade reaches.
 fn place(spot: (u8, u8)) -> Vec2 { vec2(5, 5) + vec2(F32(spot.0) * 118, F32(spot.1) * 70) / 255 }
 
-test "wherever the spade is lifted and put back, it digs just what one stroke would have" (
-  start: (u8, u8),
-  path: List<((u8, u8), Bool)>,
-) {
+// The spade is lifted and put back at each place of the path that says true.
+fn expect_one_channel(start: (u8, u8), path: [((u8, u8), Bool)]) {
   var whole = World.new(1), broken = copy whole
-  stroke(edit whole, [place(start)] + path.map(step => place(step.0)))
+  whole.follow(:press(:spade, place(start)))
   broken.follow(:press(:spade, place(start)))
   for (to, is_lifted) in path {
+    whole.follow(:move(place(to)))
     broken.follow(:move(place(to)))
+
+    // A move's last cut can miss its end by a rounding error, so the whole stroke rests there too.
     if is_lifted {
+      whole.follow(:move(place(to)))
       broken.follow(:release)
       broken.follow(:press(:spade, place(to)))
     }
   }
 
   expect broken.basin.ground == whole.basin.ground
+}
+
+test "wherever the spade is lifted and put back, it digs just what one stroke would have" (
+  start: (u8, u8),
+  path: List<((u8, u8), Bool)>,
+) {
+  expect_one_channel(start, path)
+}
+
+// Its last pass lowers the bed by less than the micrometer that the ground is measured in.
+test "a stroke that has doubled back goes on from the lowest of its passes" {
+  there_and_back: List<((u8, u8), Bool)> = [
+    ((183, 245), false), ((78, 74), false), ((183, 245), false),
+  ]
+  expect_one_channel((0, 0), there_and_back + [((76, 73), true), ((0, 0), false)])
 }
 
 fn height_at(world: World, at: Vec2) -> F32 { world.basin.height(grid.cell_at(at)) }
