@@ -157,6 +157,26 @@ test "a tap damps a burrow 7.5 cells away and not one 8.5 away, at the edge too,
   }
 }
 
+test "three quick taps damp the 88 burrows under all three, and no others" {
+  set_time_limit(2m)
+  var world = at_new_year()
+  world.run_for(4)
+  (places, ticks_between) = ([vec2(64, 6), vec2(3, 48), vec2(25, 72)], each(0, 10))
+  for at in places {
+    tap(edit world, at)
+    run_ticks(edit world, ticks_between)
+  }
+
+  run_ticks(edit world, 30 - ticks_between)
+  toadlets = copy world.brood.toadlets.all
+  under = toadlets.filter(one => places.any(at => (one.toad.at - at).length() <= 8))
+  damp = toadlets.filter(one => world.brood.sleepers.all.get(one.id)?.is_damp() == true)
+  expect damp.size == 88 and damp == under
+
+  run_ticks(edit world, 30 - 2 * ticks_between)
+  expect toadlets.all(one => burned(world, one) == 4 + (if under.has(one) { 1 } else { 2 }))
+}
+
 // What it has burned after two months, if the shower is over it in these ticks of them.
 fn burned_with_rain(start: World, is_overhead: fn(Int) -> Bool) -> Int {
   var world = copy start

@@ -31,6 +31,17 @@ test "rain raises the pond, and tadpoles put off their legs, but none takes them
   expect 0 <= new_legs < (count(left_alone, body => body.stage == :legs) - legs_before) / 2
 }
 
+test "twenty taps of Rain in one place, on Pause, bring just as much water as one" {
+  set_time_limit(2m)
+  var once = after(40, seed: 11), often = copy once
+  before = once.basin.water.fallen
+  hold(edit once, :rain, pond_center, 0)
+  for _ in 0..20 { hold(edit often, :rain, pond_center, 0) }
+  once.run_for(2)
+  often.run_for(2)
+  expect often.basin.water == once.basin.water and once.basin.water.fallen > before
+}
+
 test "shrimp make more hunters" {
   set_time_limit(2m)
   var left_alone = after(20), fed = copy left_alone
