@@ -48,6 +48,9 @@ on their daring and their taste for meat.
 - **A stroke that begins in a channel goes on at that channel's depth,** as if you'd never lifted. Its
   sloping banks count as part of it, and after a storm its depth is what the silt has left. One that
   begins on undug ground cuts 70 mm below the lowest ground that it has crossed.
+- **Each shower fades for its full second where you let it go,** even if you've begun another. Where
+  showers overlap, the ground gets only the heaviest one's water, and a burrow's time in the rain
+  counts once. That goes for the rain that a finger catches up on, too.
 
 ## Feeding
 
@@ -176,6 +179,7 @@ A few helpers have small claims of their own. Everything else is **only tested:*
 - **By drawn cases:** that a pinch or a canceled touch within 150 ms changes nothing in the pond, and
   that any other touch does all that a mouse would have. Whom a tap finds, all through a season.
   That nothing several fingers do stops the following, and that lifting the spade makes no difference.
+  How much water overlapping showers bring, and how long each burrow is in them, by mouse and finger.
 - **In some 90 windows,** with a touch screen and without, following.tests measures the panels at three
   times in a season, and works out where the camera would put one at the middle, edges and corners of
   the map. It only looks at the picture itself on three phones and at the southern edge.

@@ -206,6 +206,24 @@ test "rain darkens the sand under the pointer, and nowhere else" {
   expect color_at(tab, near).r < before.0.r - 30 and (color_at(tab, far).r - before.1.r).abs() < 10
 }
 
+test "each tap of Rain on Pause has a cloud of its own, and twenty are no darker than one" {
+  set_time_limit(6m)
+  tab = open_pond()
+  wait(20s)
+  tab.click("Pause")
+  look(tab)
+  places = [vec2(64, 6), vec2(3, 48), vec2(25, 72)]
+  clear = places.map(at => color_at(tab, at))
+  for at in places { hold(tab, at, 0s) }
+  look(tab)
+  cloudy = places.map(at => color_at(tab, at))
+  expect every k in 0..3 { cloudy[k].r < clear[k].r - 30 }
+
+  for k in 1..20 { hold(tab, places[0] + vec2(F32(k) / 8, 0), 0s) }
+  look(tab)
+  expect places.map(at => color_at(tab, at)) == cloudy
+}
+
 // ## Losing the GPU
 
 test "the pond is still there after the GPU has been lost and found" {

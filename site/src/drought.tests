@@ -204,6 +204,8 @@ fn looks_damp(tab: BrowserTab, toadlet: Toadlet) -> Bool {
   colors_across(tab, toadlet.toad.at, 1.4, count: 10).count(is_aqua) >= 10
 }
 
+fn is_showering(world: World) -> Bool { not world.hand.showers.rain().falling.is_empty() }
+
 // In how many of 8 directions there's a gold ring around it.
 fn gold_around(tab: BrowserTab, toadlet: Toadlet) -> Int {
   List.filled_by(8, k => direction(F32(k) * tau / 8)).count(way => any step in 6..16 {
@@ -237,9 +239,9 @@ test "the picture shows sleepers shrinking, the dead, damp burrows and the paren
   twins.hold_until(
     :rain,
     lean.toad.at,
-    world => world.hand.shower > 0 and world.weather.month_age() > 0.5,
+    world => is_showering(world) and world.weather.month_age() > 0.5,
   )
-  twins.wait_until(world => world.hand.shower == 0)
+  twins.wait_until(world => not is_showering(world))
   twins.look()
   far = loneliest(twins.world, id => (twins.world.brood.place_of(id) - lean.toad.at).length() > 12)
   expect twins.world.weather.months_passed() == 10

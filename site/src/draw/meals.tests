@@ -1,10 +1,9 @@
 // A meal's shader, run on the CPU. feeding.tests looks for a meal in the real picture.
-import ../pond/hand { Hand }
 import ../pond/weather { Weather }
 
 // The places that the shrimp covers, along a line that runs through the mouth.
 fn covered(age: F32) -> List<F32> {
-  light = Light.new(Weather.new(100, 12), Hand(), 0, 0.01)
+  light = Light.new(Weather.new(100, 12), 0, 0.01)
   List
     .filled_by(57, step => F32(step) / 10 - reach)
     .filter(x => shrimp_at(vec2(x, 0), age, light).a > 0.5)

@@ -2,6 +2,7 @@
 import gpu
 import graphics { RenderPass }
 import shading { Quad, Rgba, Vec2, abs, exp, rgb, rgba, saturate, sin, smoothstep, step, vec2 }
+import ../pond/showers { Shower, shower_radius }
 import ../pond/splashes { Splash }
 import ./field { Field }
 import ./light { Light }
@@ -27,6 +28,17 @@ fn streak_quad(drop: Splash, light: Light) -> Quad {
   height = saturate(1 - drop.age / falling_seconds)
   tip = drop.at + upwind * height
   Quad.stroke(tip + upwind * 0.22, tip, if height > 0 { light.pixel * 1.2 } else { 0 })
+}
+
+// How much a place is shaded by the darkest of the showers' clouds, from 0.0 to 1.0.
+pub fn cloud_at(at: Vec2, showers: gpu.Buffer<Shower>) -> F32 {
+  var darkest: F32 = 0
+  for shower in showers.items() {
+    cloud = smoothstep(2, 0.6, (at - shower.at).length() / shower_radius) * shower.strength
+    darkest = max(darkest, cloud)
+  }
+
+  darkest
 }
 
 // On land, a drop leaves a dark spot that soaks away.

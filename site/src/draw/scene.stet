@@ -58,7 +58,7 @@ pub fn Scene.draw(
   shot = Shot {
     world,
     field: Field.new(edit frame, world),
-    light: Light.new(world.weather, world.hand, time, view.size.y / F32(frame.height)),
+    light: Light.new(world.weather, time, view.size.y / F32(frame.height)),
     splashes: world.splashes.all.map(splash => Splash { ..splash, age: splash.age + lead }),
     watched,
     lead,
@@ -108,5 +108,9 @@ fn Shot.draw_above_surface(self, edit pass: RenderPass, scene: Scene) {
   if @watched is some(id) { signs.draw_marker(edit pass, @world.brood, id, @lead, light) }
   meals.draw(edit pass, @world.brood, @lead, light)
   rain.draw_streaks(edit pass, @splashes, light)
-  pass.fill_with_alpha(:multiply, pixel => light.grade(pixel.position_2d(), pixel.uv).opaque())
+  showers = gpu.Buffer.of(@world.hand.showers.rain().falling)
+  pass.fill_with_alpha(:multiply, pixel => {
+    at = pixel.position_2d()
+    light.grade(at, pixel.uv, rain.cloud_at(at, showers)).opaque()
+  })
 }

@@ -1,12 +1,11 @@
 // The signs' shader, run on the CPU. app.tests looks for each sign in the real picture.
-import ../pond/hand { Hand }
 import ../pond/splashes { Kind }
 import ../pond/weather { Weather }
 
 // Draws the cells that are solidly covered, `progress` of the way through a sign's life.
 fn sketch(kind: Kind, progress: F32, top_left: Vec2, cell: F32) -> List<Text> {
   sign = Splash { kind, at: Vec2.zero(), radius: 3, seconds: 1, age: progress }
-  light = Light.new(Weather.new(100, 12), Hand(), 0, 0.01)
+  light = Light.new(Weather.new(100, 12), 0, 0.01)
   List.filled_by(9, row => {
     var line = ""
     for column in 0..9 {

@@ -43,7 +43,13 @@ spec fn gesture_count(grip: Grip) -> Int { grip.waiting.size + (grip.touch?.stro
 
 // Rain and shrimp fall by the tick, so a finger is owed the ticks that pass while it waits.
 pub fn Grip.pass_tick(edit self) {
-  if edit @touch is some(touch) { touch.stroke.push(:linger) }
+  if edit @touch is some(touch) {
+    for edit gesture in touch.stroke {
+      if gesture is :linger(ticks_ago) { gesture = :linger(ticks_ago + 1) }
+    }
+
+    touch.stroke.push(:linger(0))
+  }
 }
 
 // A finger that lifts while it's waiting has made a tap.

@@ -16,7 +16,7 @@ fn Pond.run_frame(edit self, edit grip: Grip, time: Int, ticks: Int) {
     @deeds.push(match gesture {
       :press(tool, at) => :press(tool, at)
       :move(to) => :move(to)
-      :linger => :work
+      :linger(_) => :work
       :release => :release
     })
   }

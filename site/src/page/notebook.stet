@@ -4,9 +4,9 @@ import extra/data_table
 import widgets/dialog
 import widgets/shortcuts
 import ../pond/family { Family }
-import ../pond/hand { shower_radius }
 import ../pond/heredity { base_eggs, most_eggs }
 import ../pond/journal { Entry, Outcome }
+import ../pond/showers { shower_radius }
 import ../rules/body { leg_seconds, min_leg_mass, shrimp_to_hunt, starving_seconds }
 import ../rules/sleepers { damp_burn, dry_burn, least_mass }
 import ./keys

@@ -4,6 +4,7 @@ import shading { Vec2, vec2 }
 import ./census { Census }
 import ./family { Family }
 import ./hand { Tool, any_gesture }
+import ./showers { Sky }
 import ./toadlets { Toadlet }
 import ./world { World, at_dusk }
 
@@ -37,7 +38,7 @@ test "rain that's held into the year is rain in that year, but a shower that fad
   is_held = each(true, false)
   if not is_held { world.follow(:release) }
   run_ticks(edit world, 10)
-  expect world.weather.phase() == :dry_year and world.hand.shower > 0
+  expect world.weather.phase() == :dry_year and world.hand.showers.rain().falling.size == 1
   expect world.has_rained_this_year == is_held
 
   for tool in [Tool.shrimp, :spade] { world.follow(:press(tool, vec2(60, 40))) }
@@ -181,8 +182,9 @@ test "three quick taps damp the 88 burrows under all three, and no others" {
 fn burned_with_rain(start: World, is_overhead: fn(Int) -> Bool) -> Int {
   var world = copy start
   toadlet = burrow_near(world, north_shore)
+  world.follow(:press(:rain, far_away))
   for tick in 0..120 {
-    world.follow(:press(:rain, if is_overhead(tick) { toadlet.toad.at } else { far_away }))
+    world.follow(:move(if is_overhead(tick) { toadlet.toad.at } else { far_away }))
     world.step()
   }
 
@@ -217,7 +219,7 @@ test "the rain that a finger catches up on counts, as a mouse's would have" {
   toadlet = burrow_near(world, north_shore)
   run_ticks(edit world, 5)
   world.follow(:press(:rain, toadlet.toad.at))
-  for _ in 0..5 { world.follow(:linger) }
+  for ticks_ago in reverse 0..5 { world.follow(:linger(ticks_ago)) }
   run_ticks(edit world, 10)
   world.follow(:move(far_away))
   run_ticks(edit world, 45)
@@ -243,15 +245,12 @@ test "standing water, shrimp and the spade neither help nor harm a sleeper" {
 
 // ## A plain model
 
-// It keeps its own clock and writes out its own numbers, and only asks the world where the shower
-// is.
+// It keeps its own clock and writes out its own numbers, and has a sky of its own.
 data Burrow { id: Size, at: Vec2, mass: Int, rain_ticks: Int = 0, died_in: Int? = none }
 
-fn count_rain(edit burrows: List<Burrow>, world: World) {
+fn count_rain(edit burrows: List<Burrow>, sky: Sky, counted: Sky = Sky {}) {
   for edit burrow in burrows {
-    if world.hand.shower > 0 and (burrow.at - world.hand.shower_at).length() <= 8 {
-      burrow.rain_ticks += 1
-    }
+    if sky.weight_at(burrow.at) > 0 and counted.weight_at(burrow.at) == 0 { burrow.rain_ticks += 1 }
   }
 }
 
@@ -269,7 +268,7 @@ fn end_month(edit burrows: List<Burrow>, month: Int) {
 test "in every tick of the year, whatever the viewer does, the sleepers agree with a plain model" {
   set_time_limit(5m)
   seed = each(1, 2, 3)
-  var world = at_dusk(seed), rng = random.new(seed)
+  var world = at_dusk(seed), rng = random.new(seed), sky = Sky {}
   bodies = copy world.brood.web.bodies
   var burrows = world.brood.toadlets.all.map(toadlet => Burrow {
     id: toadlet.id,
@@ -282,11 +281,15 @@ test "in every tick of the year, whatever the viewer does, the sleepers agree wi
     if rng.chance(0.15) {
       gesture = any_gesture(edit rng)
       world.follow(gesture)
-      if is_in_year and gesture == :linger { count_rain(edit burrows, world) }
+      sky.follow(gesture)
+      if is_in_year and gesture is :linger(_) {
+        count_rain(edit burrows, sky, counted: Sky { ..sky, held: none })
+      }
     }
 
     world.step()
-    if is_in_year { count_rain(edit burrows, world) }
+    sky.tick += 1
+    if is_in_year { count_rain(edit burrows, sky) }
     if is_in_year and tick % 60 == 0 { end_month(edit burrows, tick / 60 - 3) }
     if tick < 6 * 30 { continue }
 

@@ -236,7 +236,7 @@ pub fn any_gesture(edit rng: Rng) -> Gesture {
   match rng.below(5) {
     0 => :press(Tool.all[rng.below(3)], at)
     1 => :move(at)
-    2 => :linger
+    2 => :linger(0)
     else => :release
   }
 }

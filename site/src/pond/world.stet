@@ -11,6 +11,7 @@ import ./hand { Gesture, Hand }
 import ./heredity { can_breed }
 import ./journal { Entry, Outcome }
 import ./parents { Clutch, Parent }
+import ./showers { Rain }
 import ./splashes { Splashes }
 import ./toadlets { keeps_prints }
 import ./weather { Weather }
@@ -124,7 +125,10 @@ pub fn World.step(edit self) {
 
 pub fn World.follow(edit self, gesture: Gesture) {
   @hand.follow(gesture, edit @basin, edit @brood, edit @splashes, edit @rng)
-  if gesture == :linger and @weather.phase() == :dry_year { damp_burrows(edit @brood, @hand) }
+  if gesture is :linger(ticks_ago) and @weather.phase() == :dry_year {
+    damp_burrows(edit @brood, @hand.showers.missed_rain(ticks_ago))
+  }
+
   @notice_rain()
 }
 
@@ -154,7 +158,7 @@ pub fn World.is_season_over(self) -> Bool {
 // The last entry is this season's, so far.
 pub fn World.journal(self) -> List<Entry> { @past + [Entry(@season, @weather, @brood)] }
 
-// The weather and the viewer's shower move on by a tick, and the sleepers keep up with them.
+// The weather and the viewer's showers move on by a tick, and the sleepers keep up with them.
 fn World.step_sky(edit self) {
   claim @season == old @season and @brood.web.bodies == old @brood.web.bodies
   claim sleep_on(old @brood.sleepers.all, @brood.sleepers.all)
@@ -166,7 +170,7 @@ fn World.step_sky(edit self) {
   if was == :evening and @weather.phase() == :dry_year {
     @brood.sleepers = Sleepers(@brood.web.bodies)
   } else if was == :dry_year {
-    damp_burrows(edit @brood, @hand)
+    damp_burrows(edit @brood, @hand.showers.rain())
     if @weather.months_passed() > @brood.sleepers.months_passed { @brood.sleepers.end_month() }
     if @weather.phase() == :gathering { @choose_parents() }
   }
@@ -188,9 +192,9 @@ fn World.notice_rain(edit self) {
   if @weather.phase() == :dry_year and @hand.is_holding_rain() { @has_rained_this_year = true }
 }
 
-fn damp_burrows(edit brood: Brood, hand: Hand) {
+fn damp_burrows(edit brood: Brood, showers: Rain) {
   for toadlet in brood.toadlets.all {
-    if hand.is_showering(toadlet.toad.at) { brood.sleepers.rain_on(toadlet.id) }
+    if showers.counts_at(toadlet.toad.at) { brood.sleepers.rain_on(toadlet.id) }
   }
 }
 
