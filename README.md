@@ -26,7 +26,8 @@ on their daring and their taste for meat.
   quicker tap still works, and a mouse, a pen and the keyboard don't wait.
 - Pause, run three times as fast, or open the field notebook to compare the seasons and see the keys.
 - **With the keyboard alone:** 1 to 4 choose a tool, the arrows aim it, and holding E uses it. The
-  picture moves when the aim meets the window's edge, and + and - zoom.
+  picture moves when the aim meets the window's edge, and + and - zoom. The letter keys need a Latin
+  layout.
 
 ## Watching
 
@@ -61,8 +62,9 @@ on their daring and their taste for meat.
 - **It's worth what any shrimp is:** 2 units, an end to hunger, and one more toward jaws. It never
   swims, so it isn't one of the map's 900, and replaces none of them.
 - **Only a tadpole that's still growing can eat.** For an egg, one that has begun its legs, a toadlet
-  or the dead, the button is disabled, G does nothing, and no shrimp is kept for later. So feed it
-  early, or on Pause: it starts its legs as soon as it has the mass that it would settle for.
+  or the dead, the button is disabled, G does nothing, and no shrimp is kept for later. Feed doesn't
+  hold off legs, so feed it early, or on Pause: it starts its legs as soon as it has the mass that it
+  would settle for.
 - **What you see.** The shrimp goes into its mouth, and green rays burst from there. During Pause it
   hangs in front of the mouth. Presses that are eaten together show as one shrimp.
 - **A season without Feed** plays exactly as it did before there was one.
@@ -205,12 +207,14 @@ A few helpers have small claims of their own. Everything else is **only tested:*
   So it's never starving while it digests.
 - A tadpole that has wasted away to no mass isn't food, and hunters leave it alone.
 - In a tick, time passes before Feed's shrimp are eaten. So a unit that's due in that very tick is
-  burned first, and a tadpole that has none to burn starves.
+  burned first, and a tadpole that has none to burn starves. Feed doesn't save it.
+- A new storm clears away any shrimp that are left.
+- A small window, of up to 720 pixels across or 480 down, leaves out the fates and the bars.
 - Water that overflows to the edge of the map is lost to the desert, and counts as dried.
 - A print is hidden while 20 mm of water or more stands on it. It isn't drawn, even in the bold track
   of the one that's followed, and a tap doesn't find it. It shows again when the water is shallower.
 - A burrow is where its toadlet dug in. Where burrows overlap, the living are drawn over the dead and
-  the small over the large, and a tap finds the one whose center is nearest.
+  the small over the large, but a tap goes by whose center is nearest.
 - A finger's rain counts toward a damp burrow when it falls. So what it catches up on after its 150 ms
   counts for the month that it's then in.
 - The months that a card says a sleeper could last include the present one, and allow for a burrow
