@@ -153,7 +153,8 @@ rules/history.stet has their exact wording.
 
 It's also **proved** that **a tap never finds anyone unless it, its burrow or one of its prints shows
 within 4 cells.** There, the eaten, a toadlet that's underground before the dry year, and a flooded
-print don't show. It's only tested that the picture agrees, and that a tap finds the nearest.
+print don't show. It's only tested that the picture shows the rest, and in those places, and that a
+tap does find the nearest of them.
 
 **Some of the figures are proved** right. These are the counts of eggs, grazers,
 hunters, those with legs, toadlets, the eaten, the stranded and the starved, which add up to the eggs

@@ -56,6 +56,8 @@ fn biggest(brood: Brood, is_wanted: fn(Body) -> Bool) -> Size? {
 
 // A print that shows leads to the toadlet that made it.
 fn nearest(at: Vec2, brood: Brood, basin: Basin) -> Size? {
+  claim if result is some(id) { shows_near(at, id, brood, basin) }
+
   var found: Size? = none, least = reach
   for id in 0..brood.web.bodies.size {
     invariant least <= 4 and (if found is some(one) { shows_near(at, one, brood, basin) })
