@@ -2,13 +2,8 @@ import random
 import shading { vec2 }
 import ../pond/chance
 import ../pond/grid
-import ../pond/world { World, at_dusk }
-
-fn brood_after(seconds: Int) -> Brood {
-  var world = World.new(1)
-  world.run_for(seconds)
-  world.brood
-}
+import ../pond/helpers { after, at_new_year }
+import ../pond/world { World }
 
 test "nobody can be found before there are eggs" {
   wanted = each(Wanted.near(vec2(60, 40)), :grazer, :hunter, :with_legs, :toadlet)
@@ -17,7 +12,7 @@ test "nobody can be found before there are eggs" {
 
 test "each kind can be found, and is described as what it is" {
   set_time_limit(2m)
-  brood = brood_after(100)
+  brood = after(100).brood
   portrait_of = [Wanted.grazer, :hunter, :with_legs, :toadlet].map(
     wanted => Portrait(find(wanted, brood, Basin()) else panic("none found"), brood)
   )
@@ -30,7 +25,7 @@ test "each kind can be found, and is described as what it is" {
 
 test "a tap on a track finds its toadlet, unless it's flooded, and one on bare sand finds nobody" {
   set_time_limit(2m)
-  brood = brood_after(100)
+  brood = after(100).brood
   print = brood.toadlets.prints.first_where(
     print => brood.tadpoles.all(tadpole => (tadpole.at - print.at).length() > 4)
       and brood.toadlets.all.all(toadlet => (toadlet.toad.at - print.at).length() > 4)
@@ -48,8 +43,7 @@ fn tapped(world: World, at: Vec2) -> (Text, Int)? {
 
 test "a tap on a print finds its maker, and not a toadlet that's underground nearby" {
   set_time_limit(2m)
-  var world = World.new(11)
-  world.run_for(180)
+  var world = after(180, seed: 11)
   expect tapped(world, vec2(29.4, 65.5)) == ("Violet toadlet", 40)
   expect tapped(world, vec2(13.8, 29.2)) == ("Pearl toadlet", 181)
 
@@ -118,8 +112,7 @@ fn flooded(millimeters: F32) -> Basin {
 
 test "in the last small pools, nobody that's growing legs is said to be feeding" {
   set_time_limit(2m)
-  var world = World.new(1), sayings = Set<Text>()
-  world.run_for(120)
+  var world = after(120), sayings = Set<Text>()
   for _ in 0..40 {
     world.run_for(1)
     for id, body in world.brood.web.bodies {
@@ -135,8 +128,8 @@ test "in the last small pools, nobody that's growing legs is said to be feeding"
 
 test "a tap finds any sleeper, and its card says if it's dead or a parent" {
   set_time_limit(2m)
-  var world = at_dusk(11)
-  world.run_for(31)
+  var world = at_new_year(11)
+  world.run_for(25)
   brood = world.brood
   for toadlet in brood.toadlets.all {
     (card, mass) = (Portrait(toadlet.id, brood), brood.web.bodies[toadlet.id].mass)
@@ -153,8 +146,7 @@ test "a tap finds any sleeper, and its card says if it's dead or a parent" {
 
 test "the Toadlets count finds a living one for as long as there is one" {
   set_time_limit(2m)
-  var world = at_dusk(11)
-  world.run_for(6)
+  world = at_new_year(11)
   var brood = copy world.brood
   while brood.sleepers.living() > 0 {
     found = find(:toadlet, brood, world.basin) else panic("none found")

@@ -3,21 +3,15 @@ import random
 import shading { Vec2, vec2 }
 import ./census { Census }
 import ./family { Family }
-import ./hand { Tool, any_gesture }
+import ./hand { Tool }
+import ./helpers { after, any_gesture, at_dusk, at_new_year, run_ticks, use_tool }
 import ./showers { Sky }
 import ./toadlets { Toadlet }
-import ./world { World, at_dusk }
-
-// The world as seed 11's first month begins.
-fn at_new_year() -> World {
-  var world = at_dusk(11)
-  world.run_for(6)
-  world
-}
+import ./world { World }
 
 test "left alone, 368 of seed 11's 643 toadlets last the year" {
   set_time_limit(2m)
-  var world = at_new_year(), living = List<Int>()
+  var world = at_new_year(11), living = List<Int>()
   bodies = copy world.brood.web.bodies
   for _ in 1..=12 {
     world.run_for(2)
@@ -54,7 +48,7 @@ fn eggs_by_family(world: World) -> List<Int> {
 
 test "the parents are chosen once, as the storm gathers, and seed 11's survivors lay 961 eggs" {
   set_time_limit(2m)
-  var world = at_new_year()
+  var world = at_new_year(11)
   run_ticks(edit world, 24 * 30 - 1)
   expect world.brood.pairs.is_empty()
   world.step()
@@ -80,11 +74,8 @@ test "the parents are chosen once, as the storm gathers, and seed 11's survivors
 
 test "half a minute of rain on seed 11's pond fills every one of the next clutches" {
   set_time_limit(2m)
-  var world = World.new(11)
-  world.run_for(60)
-  world.follow(:press(:rain, vec2(60, 40)))
-  world.run_for(30)
-  world.follow(:release)
+  var world = after(60, seed: 11)
+  use_tool(edit world, :rain, [vec2(60, 40)], seconds: 30)
   while world.weather.phase() != :gathering { world.step() }
   expect Census(world.brood.web.bodies).toadlets == 658 and world.brood.sleepers.living() == 654
   world.run_for(18)
@@ -93,7 +84,7 @@ test "half a minute of rain on seed 11's pond fills every one of the next clutch
 
 test "the journal only gives a year once it's over, and keeps the last one's families until then" {
   set_time_limit(2m)
-  var world = at_new_year()
+  var world = at_new_year(11)
   run_ticks(edit world, 24 * 30 - 1)
   expect years(world) == [(none, none)] and world.last_year.is_empty()
   world.step()
@@ -117,15 +108,6 @@ fn years(world: World) -> List<(Int?, Int?)> {
 
 // ## Rain
 
-fn run_ticks(edit world: World, ticks: Int) {
-  for _ in 0..ticks { world.step() }
-}
-
-fn tap(edit world: World, at: Vec2) {
-  world.follow(:press(:rain, at))
-  world.follow(:release)
-}
-
 fn burned(world: World, toadlet: Toadlet) -> Int {
   world.brood.sleepers.all.get(toadlet.id)?.burned else panic("it isn't asleep")
 }
@@ -140,7 +122,7 @@ const far_away = vec2(60, 40)
 
 test "a tap damps a burrow 7.5 cells away and not one 8.5 away, at the edge too, for one month" {
   set_time_limit(2m)
-  start = at_new_year()
+  start = at_new_year(11)
   (inland, at_edge) = (burrow_near(start, north_shore), burrow_near(start, vec2(1, 65)))
   expect at_edge.toad.at.x < 1.5
   for toadlet in [inland, at_edge] {
@@ -149,7 +131,7 @@ test "a tap damps a burrow 7.5 cells away and not one 8.5 away, at the edge too,
     ] {
       var world = copy start
       world.step()
-      tap(edit world, toadlet.toad.at + away)
+      use_tool(edit world, :rain, [toadlet.toad.at + away])
       run_ticks(edit world, 59)
       expect burned(world, toadlet) == units
       run_ticks(edit world, 60)
@@ -160,11 +142,11 @@ test "a tap damps a burrow 7.5 cells away and not one 8.5 away, at the edge too,
 
 test "three quick taps damp the 88 burrows under all three, and no others" {
   set_time_limit(2m)
-  var world = at_new_year()
+  var world = at_new_year(11)
   world.run_for(4)
   (places, ticks_between) = ([vec2(64, 6), vec2(3, 48), vec2(25, 72)], each(0, 10))
   for at in places {
-    tap(edit world, at)
+    use_tool(edit world, :rain, [at])
     run_ticks(edit world, ticks_between)
   }
 
@@ -193,7 +175,7 @@ fn burned_with_rain(start: World, is_overhead: fn(Int) -> Bool) -> Int {
 
 test "it takes 15 ticks of rain to damp a burrow, in all, and within one month" {
   set_time_limit(2m)
-  start = at_new_year()
+  start = at_new_year(11)
   expect burned_with_rain(start, tick => tick < 14) == 4
   expect burned_with_rain(start, tick => tick < 15) == 3
   expect burned_with_rain(start, tick => tick < 8 or 40 <= tick < 47) == 3
@@ -215,7 +197,7 @@ test "the evening's rain damps no burrow for the first month" {
 
 test "the rain that a finger catches up on counts, as a mouse's would have" {
   set_time_limit(2m)
-  var world = at_new_year()
+  var world = at_new_year(11)
   toadlet = burrow_near(world, north_shore)
   run_ticks(edit world, 5)
   world.follow(:press(:rain, toadlet.toad.at))

@@ -5,6 +5,7 @@ import ./basin { Basin }
 import ./brood { Brood }
 import ./family { Family }
 import ./genes { Genes }
+import ./helpers { after }
 import ./splashes { Splashes }
 import ./tadpole { Intent }
 import ./terrain { high_pool_center, pond_center }
@@ -133,8 +134,7 @@ test "presses that wait together all count, once each, for their own tadpoles" {
 
 test "feeding an egg, one with legs, a toadlet or the dead changes nothing, then or later" {
   set_time_limit(2m)
-  var fed = World.new(11)
-  fed.run_for(each(12, 150))
+  var fed = after(each(12, 150), seed: 11)
   var left_alone = copy fed, presses = 0
   for id, body in left_alone.brood.web.bodies {
     if body.stage != :tadpole or body.fate != :in_pond {
@@ -150,8 +150,7 @@ test "feeding an egg, one with legs, a toadlet or the dead changes nothing, then
 
 test "a grazer that's fed a thousand times at once eats them all, leaves the pond and lasts the year" {
   set_time_limit(2m)
-  var world = World.new(11)
-  world.run_for(30)
+  var world = after(30, seed: 11)
   id = each(0, 300, 700)
   before = copy world.brood.web.bodies[id]
   for _ in 0..1000 { world.feed(id) }

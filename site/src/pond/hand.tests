@@ -1,19 +1,8 @@
 import shading { vec2 }
 import ../rules/body { Body }
+import ./helpers { after, any_gesture, use_tool }
 import ./terrain { high_pool_center, pond_center }
 import ./world { World }
-
-fn after(seconds: Int, seed: Int = 1) -> World {
-  var world = World.new(seed)
-  world.run_for(seconds)
-  world
-}
-
-fn hold(edit world: World, tool: Tool, at: Vec2, seconds: Int) {
-  world.follow(:press(tool, at))
-  world.run_for(seconds)
-  world.follow(:release)
-}
 
 fn count(world: World, is_counted: fn(Body) -> Bool) -> Int {
   world.brood.web.bodies.count(is_counted)
@@ -24,7 +13,7 @@ test "rain raises the pond, and tadpoles put off their legs, but none takes them
   var left_alone = after(95), rained_on = copy left_alone
   legs_before = count(left_alone, body => body.stage == :legs)
   left_alone.run_for(15)
-  hold(edit rained_on, :rain, pond_center, 15)
+  use_tool(edit rained_on, :rain, [pond_center], seconds: 15)
   expect rained_on.basin.depth_at(pond_center) > left_alone.basin.depth_at(pond_center) + 60
   new_legs = count(rained_on, body => body.stage == :legs) - legs_before
   expect legs_before > 0
@@ -35,8 +24,8 @@ test "twenty taps of Rain in one place, on Pause, bring just as much water as on
   set_time_limit(2m)
   var once = after(40, seed: 11), often = copy once
   before = once.basin.water.fallen
-  hold(edit once, :rain, pond_center, 0)
-  for _ in 0..20 { hold(edit often, :rain, pond_center, 0) }
+  use_tool(edit once, :rain, [pond_center])
+  for _ in 0..20 { use_tool(edit often, :rain, [pond_center]) }
   once.run_for(2)
   often.run_for(2)
   expect often.basin.water == once.basin.water and once.basin.water.fallen > before
@@ -46,20 +35,20 @@ test "shrimp make more hunters" {
   set_time_limit(2m)
   var left_alone = after(20), fed = copy left_alone
   left_alone.run_for(30)
-  hold(edit fed, :shrimp, pond_center, 30)
+  use_tool(edit fed, :shrimp, [pond_center], seconds: 30)
   expect count(fed, body => body.is_hunter) > count(left_alone, body => body.is_hunter) * 3 / 2
 }
 
 test "shrimp can't be put on dry land" {
   var world = World.new(1)
-  hold(edit world, :shrimp, vec2(10, 10), 1)
+  use_tool(edit world, :shrimp, [vec2(10, 10)], seconds: 1)
   expect world.brood.web.shrimp == 0
 }
 
 // The pond's tadpoles eat none in the high pool, so the map is full after this.
 fn after_filling_high_pool() -> World {
   var world = after(20, seed: 11)
-  hold(edit world, :shrimp, high_pool_center, 30)
+  use_tool(edit world, :shrimp, [high_pool_center], seconds: 30)
   expect world.brood.web.shrimp == 900
   world
 }
@@ -67,7 +56,7 @@ fn after_filling_high_pool() -> World {
 test "shrimp still arrive in the pond once the high pool has all that the map can hold" {
   set_time_limit(2m)
   var world = after_filling_high_pool()
-  hold(edit world, :shrimp, pond_center, 3)
+  use_tool(edit world, :shrimp, [pond_center], seconds: 3)
   arrived = world.brood.shoal.all.count(
     shrimp => not shrimp.is_gone and shrimp.age < 3.01 and (shrimp.at - pond_center).length() < 9
   )
@@ -88,9 +77,7 @@ test "on a full map, each shrimp that's replaced spoils 2 units, and dry sand re
 test "a channel drains the high pool into the pond, and the next storms silt it up" {
   set_time_limit(2m)
   var left_alone = after(70), dug = copy left_alone
-  dug.follow(:press(:spade, high_pool_center))
-  dug.follow(:move(vec2(80, 40)))
-  dug.follow(:release)
+  use_tool(edit dug, :spade, [high_pool_center, vec2(80, 40)])
   left_alone.run_for(25)
   dug.run_for(25)
   expect dug.basin.depth_at(high_pool_center + vec2(0, 5))
@@ -104,19 +91,13 @@ test "a channel drains the high pool into the pond, and the next storms silt it 
   expect 0 < left_alone.basin.height(cut) - dug.basin.height(cut) < depth_of_cut * 0.6
 }
 
-fn stroke(edit world: World, places: [Vec2]) {
-  world.follow(:press(:spade, places[0]))
-  for at in places[1..] { world.follow(:move(at)) }
-  world.follow(:release)
-}
-
 test "a channel drains the high pool however many strokes it's dug in, from either end" {
   set_time_limit(2m)
   var world = after(40, seed: 11)
   (high, low) = (vec2(112, 33), vec2(84, 39))
   (from, to, strokes) = each((high, low, 1), (high, low, 2), (high, low, 4), (low, high, 2))
   for k in 0..strokes {
-    stroke(edit world, [k, k + 1].map(end => from.mix(to, F32(end) / F32(strokes))))
+    use_tool(edit world, :spade, [k, k + 1].map(end => from.mix(to, F32(end) / F32(strokes))))
   }
 
   world.run_for(30)
@@ -126,9 +107,9 @@ test "a channel drains the high pool however many strokes it's dug in, from eith
 test "twenty taps of the spade dig no deeper than one" {
   at = each(vec2(56, 6), vec2(98, 36))
   var once = World.new(11)
-  stroke(edit once, [at])
+  use_tool(edit once, :spade, [at])
   var often = copy once
-  for _ in 1..20 { stroke(edit often, [at]) }
+  for _ in 1..20 { use_tool(edit often, :spade, [at]) }
   expect often.basin.ground == once.basin.ground and once.basin.ground != Basin().ground
 }
 
@@ -178,14 +159,14 @@ test "a stroke from anywhere in a channel has its depth, and one from beside it 
   aside: i8,
 ) {
   var world = World.new(1)
-  stroke(edit world, [high_pool_center, vec2(112, 12)])
+  use_tool(edit world, :spade, [high_pool_center, vec2(112, 12)])
   (bed, away) = (height_at(world, vec2(112, 14)), F32(aside) / 20)
   at = grid.center_of(grid.cell_at(vec2(112 + away, 13 + F32(along) / 50)))
   fresh = terrain.height_at(at) - 70
   expect bed < fresh - 100
 
   is_in_channel = height_at(world, at) < Basin().height(grid.cell_at(at))
-  stroke(edit world, [at])
+  use_tool(edit world, :spade, [at])
   expect is_in_channel == ((at.x - 112).abs() < 3)
   expect height_at(world, at).is_near(if is_in_channel { bed } else { fresh }, 0.01)
 }
@@ -193,11 +174,11 @@ test "a stroke from anywhere in a channel has its depth, and one from beside it 
 test "a stroke from a channel that a storm has silted up goes on at the depth that's left" {
   var world = World.new(1)
   (end, beyond) = (vec2(112.5, 14.5), vec2(106.5, 14.5))
-  stroke(edit world, [high_pool_center, end])
+  use_tool(edit world, :spade, [high_pool_center, end])
   dug = height_at(world, end)
   world.run_for(13)
   silted = height_at(world, end)
-  stroke(edit world, [end, beyond])
+  use_tool(edit world, :spade, [end, beyond])
   expect silted > dug + 100 and height_at(world, beyond).is_near(silted, 1)
 }
 
@@ -210,7 +191,7 @@ test "tracks outlast a flood and a channel, and the next storm wipes them all" {
     world.follow(:move(vec2(60, 5)))
   }
 
-  hold(edit world, :rain, pond_center, 15)
+  use_tool(edit world, :rain, [pond_center], seconds: 15)
   expect before.count(print => world.basin.depth_at(print.at) >= 20) > 1000
 
   while world.weather.phase() == :day { world.run_for(1) }
@@ -224,21 +205,10 @@ test "tracks outlast a flood and a channel, and the next storm wipes them all" {
 test "the high pool can overflow, but its water and its shrimp don't go on beyond the grid" {
   set_time_limit(2m)
   var world = after(15)
-  hold(edit world, :rain, high_pool_center, 25)
+  use_tool(edit world, :rain, [high_pool_center], seconds: 25)
   expect world.basin.is_wet(vec2(124.5, 33))
   expect not world.basin.is_wet(vec2(140, 33))
   expect world.brood.shoal.all.all(shrimp => shrimp.at.x < 128)
-}
-
-// A place may be well outside the grid, as it is when a drag leaves the window.
-pub fn any_gesture(edit rng: Rng) -> Gesture {
-  at = chance.near(edit rng, pond_center, if rng.chance(0.2) { 150 } else { 45 })
-  match rng.below(5) {
-    0 => :press(Tool.all[rng.below(3)], at)
-    1 => :move(at)
-    2 => :linger(0)
-    else => :release
-  }
 }
 
 test "whatever the viewer does, the animals on show are the ones that the rules count" {

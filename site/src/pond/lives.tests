@@ -3,7 +3,7 @@
 import random { Rng }
 import shading { Vec2 }
 import ../rules/body { Body }
-import ./hand { any_gesture }
+import ./helpers { any_gesture }
 import ./hunting { KinTally }
 import ./splashes { Kind }
 import ./toadlets { Print }

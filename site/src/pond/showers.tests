@@ -5,7 +5,8 @@ import ../page/grip { Grip }
 import ./chance
 import ./grid
 import ./hand { Gesture, Tool }
-import ./world { World, at_dusk }
+import ./helpers { at_new_year }
+import ./world { World }
 
 // The model has its own clock and numbers, and forgets nothing. `let_go` has the place where each
 // shower was let go, and the tick.
@@ -86,7 +87,7 @@ fn expect_rain_as_modeled(take world: World, is_finger: Bool, edit rng: Rng) {
 
 test "by mouse or finger, each shower fades where it's let go, and only the heaviest counts" {
   set_time_limit(5m)
-  var start = at_dusk(11), rng = random.new(1)
-  start.run_for(6)
+  start = at_new_year(11)
+  var rng = random.new(1)
   for round in 0..40 { expect_rain_as_modeled(start, round % 2 == 1, edit rng) }
 }

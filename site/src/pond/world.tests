@@ -1,11 +1,5 @@
+import ./helpers { after, at_dusk, run_to_dusk }
 import ./tadpole { Tadpole }
-
-fn run_to_evening(edit world: World) {
-  while not world.is_season_over() {
-    world.run_for(1)
-    expect world.weather.age < 240
-  }
-}
 
 test "thunder brings the toads out, and they lay in the water and go back underground" {
   var world = World.new(1)
@@ -24,8 +18,7 @@ test "thunder brings the toads out, and they lay in the water and go back underg
 
 test "tadpoles swirl with their own relatives, and grow on what they stir up" {
   set_time_limit(2m)
-  var world = World.new(1)
-  world.run_for(45)
+  world = after(45)
   brood = world.brood
   var living = List<Tadpole>()
   for id, tadpole in brood.tadpoles {
@@ -44,8 +37,7 @@ test "tadpoles swirl with their own relatives, and grow on what they stir up" {
 
 test "a few catch enough shrimp to become hunters, and outgrow the rest" {
   set_time_limit(2m)
-  var world = World.new(1)
-  world.run_for(70)
+  world = after(70)
   alive = world.brood.web.bodies.filter(body => body.fate == :in_pond)
   (hunters, grazers) =
     (alive.filter(body => body.is_hunter), alive.filter(body => not body.is_hunter))
@@ -56,8 +48,7 @@ test "a few catch enough shrimp to become hunters, and outgrow the rest" {
 
 test "as the pond dries, toadlets of many sizes leave it, and the mud keeps the tracks of each" {
   set_time_limit(2m)
-  var world = World.new(1)
-  run_to_evening(edit world)
+  world = at_dusk(1)
   (bodies, toadlets) = (world.brood.web.bodies, world.brood.toadlets)
   expect bodies.all(body => body.fate != :in_pond)
   expect bodies.count(body => body.fate == :stranded) > 10
@@ -73,16 +64,14 @@ test "as the pond dries, toadlets of many sizes leave it, and the mud keeps the 
 
 test "every toadlet digs in where the camera can follow it" {
   set_time_limit(2m)
-  var world = World.new(1)
-  run_to_evening(edit world)
+  world = at_dusk(1)
   places = world.brood.toadlets.all.map(toadlet => toadlet.toad.at)
   expect places.count(at => not (0 < at.x < 128 and 0 < at.y < 80)) == 0
 }
 
 test "the next storm wakes a new generation" {
   set_time_limit(2m)
-  var world = World.new(2)
-  run_to_evening(edit world)
+  var world = at_dusk(2)
   (before, toadlets) = (copy world.clutches, toadlet_masses(world).size)
   world.run_for(29)
   expect world.season == 1 and world.brood.toadlets.prints.size > 1000
@@ -98,8 +87,8 @@ test "a light storm sends out fewer and smaller toadlets than a heavy one" {
   set_time_limit(2m)
   var dry = World.new(3), wet = World.new(3)
   (dry.weather, wet.weather) = (Weather.new(least_rainfall, 12), Weather.new(most_rainfall, 12))
-  run_to_evening(edit dry)
-  run_to_evening(edit wet)
+  run_to_dusk(edit dry)
+  run_to_dusk(edit wet)
   (few, many) = (toadlet_masses(dry), toadlet_masses(wet))
   expect 100 < few.size < many.size and few[few.size / 2] < many[many.size / 2]
 }
@@ -128,13 +117,6 @@ test "legs take 16 seconds, and starving takes 12 from the last meal, to the tic
 
   expect fasts == Set.of([12 * 30])
   expect leg_times == Set.of([16 * 30])
-}
-
-// The world as it is when its last toadlet has just dug in.
-pub fn at_dusk(seed: Int) -> World {
-  var world = World.new(seed)
-  while not world.is_season_over() { world.step() }
-  world
 }
 
 // These figures were taken from the program as it was before it had a dry year.
@@ -183,7 +165,7 @@ test "if no toadlet leaves the pond, the year still runs, and the old pairs lay 
   var world = World.new(1)
   genes = world.clutches.map(clutch => clutch.genes)
   world.weather = Weather.new(0, 12)
-  while not world.is_season_over() { world.step() }
+  run_to_dusk(edit world)
   expect world.brood.web.bodies.size == 960 and world.brood.toadlets.all.is_empty()
   expect skip_to_next_storm(edit world) == 34 * 30
   world.run_for(14)
