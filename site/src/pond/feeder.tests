@@ -1,68 +1,7 @@
-import random { Rng }
-import shading { vec2 }
-import ../rules/body { Body }
-import ./basin { Basin }
-import ./brood { Brood }
-import ./family { Family }
-import ./genes { Genes }
 import ./helpers { after }
-import ./splashes { Splashes }
 import ./tadpole { Intent }
+import ./tank { Tank }
 import ./terrain { high_pool_center, pond_center }
-import ./world { World }
-
-// A few relatives, in the middle of a full pond that has nothing else to eat.
-type Tank { brood: Brood = Brood {}, basin: Basin, rng: Rng = random.new(1), tick: Size = 0 }
-
-fn Tank.new() -> Tank {
-  var world = World.new(1)
-  world.run_for(12)
-  Tank { basin: world.basin }
-}
-
-// It's a hunter if it has had five shrimp. The rest of its mass is its yolk and algae.
-fn Tank.add(edit self, mass: Int, appetite: F32, shrimp: Int = 0) -> Size {
-  id = @brood.tadpoles.size
-  edit web = @brood.web
-  web.lay_egg(Int(Family.rose), 4)
-  web.hatch(id)
-  for _ in 0..shrimp {
-    web.add_shrimp()
-    expect web.catch_shrimp(id)
-  }
-
-  while web.bodies[id].mass < mass {
-    web.grow_algae(0)
-    web.stir(0)
-    web.graze(id, 0)
-  }
-
-  web.grow_jaws(id)
-  @brood.tadpoles.push(Tadpole {
-    family: :rose,
-    genes: Genes { appetite, daring: 1 },
-    quirk: 0.5,
-    at: pond_center + vec2(F32(id) * 0.3, 0),
-    heading: 0,
-    wait: 0,
-  })
-
-  id
-}
-
-// No shrimp hatch, since for them the storm has only just broken.
-fn Tank.run_ticks(edit self, count: Int) {
-  var splashes = Splashes()
-  for _ in 0..count {
-    @tick += 1
-    @brood.step(@tick, 0, @basin, edit splashes, edit @rng)
-  }
-}
-
-fn Tank.body(self, id: Size) -> Body { @brood.web.bodies[id] }
-
-// Its mass, and the shrimp that it has caught.
-fn Tank.figures(self, id: Size) -> (Int, Int) { (@body(id).mass, @body(id).shrimp_caught) }
 
 test "a grazer eats what it's fed, whatever it's doing, and a keen hunter beside it gains nothing" {
   var tank = Tank()

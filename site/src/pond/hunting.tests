@@ -1,72 +1,34 @@
-import shading { vec2 }
-import ../rules/ticks { ticks_per_second }
 import ./family { Family }
-import ./world { World }
-import ./genes { Genes }
-import ./terrain { pond_center }
+import ./tank { Tank }
 
-// A hunter and ten small tadpoles, which are together in the middle of a full pond.
-type Meeting { brood: Brood, basin: Basin, splashes: Splashes = Splashes(), rng: Rng }
-
-fn Meeting.new(prey_family: Family) -> Meeting {
-  var world = World.new(1), brood = Brood {}, rng = random.new(1)
-  world.run_for(12)
-  for id in 0..11 {
-    family = if id == 0 { Family.rose } else { prey_family }
-    brood.web.lay_egg(Int(family), 4)
-    brood.web.hatch(id)
-    at = pond_center + vec2(F32(id) * 0.3, 0)
-    brood.tadpoles.push(tadpole.Tadpole {
-      family,
-      genes: Genes { appetite: 0, daring: 1 },
-      quirk: 0.5,
-      at,
-      heading: 0,
-      wait: 0,
-    })
-  }
-
-  feed(edit brood, 0, shrimp: 12)
-  brood.web.grow_jaws(0)
-  Meeting { brood, basin: world.basin, rng }
+// The hunter is a Rose, and has the id 0. The other ten have only just hatched.
+fn hunter_among(family: Family) -> Tank {
+  var tank = Tank()
+  _ = tank.add(30, 0, shrimp: 12)
+  for _ in 0..10 { _ = tank.add(6, 0, family: family) }
+  tank
 }
-
-fn feed(edit brood: Brood, id: Size, shrimp: Int = 1) {
-  for _ in 0..shrimp {
-    brood.web.add_shrimp()
-    expect brood.web.catch_shrimp(id)
-  }
-}
-
-// No shrimp hatch, since for them the storm has only just broken.
-fn Meeting.run_for(edit self, seconds: Int) {
-  for tick in 0..seconds * ticks_per_second {
-    @brood.step(tick, 0, @basin, edit @splashes, edit @rng)
-  }
-}
-
-fn Meeting.eaten(self) -> Int { @brood.web.bodies.count(body => body.fate == :eaten) }
 
 test "a hunter soon eats a stranger" {
-  var meeting = Meeting.new(:amber)
-  meeting.run_for(10)
-  expect meeting.eaten() >= 1 and meeting.brood.kin == KinTally {}
+  var tank = hunter_among(:amber)
+  tank.run_ticks(10 * 30)
+  expect tank.eaten() >= 1 and tank.brood.kin == KinTally {}
 }
 
 test "a hunter among its relatives lets them go, until it's starving" {
-  var meeting = Meeting.new(:rose)
-  meeting.run_for(11)
-  expect meeting.eaten() == 0 and meeting.brood.kin.spared > 0
-  meeting.run_for(9)
-  expect meeting.eaten() == meeting.brood.kin.eaten_in_hunger == 1
+  var tank = hunter_among(:rose)
+  tank.run_ticks(11 * 30)
+  expect tank.eaten() == 0 and tank.brood.kin.spared > 0
+  tank.run_ticks(9 * 30)
+  expect tank.eaten() == tank.brood.kin.eaten_in_hunger == 1
 }
 
 test "a hunter that has swallowed a big tadpole gets to hunt again before it's starving" {
-  var meeting = Meeting.new(:amber)
-  feed(edit meeting.brood, 0, shrimp: 35)
-  feed(edit meeting.brood, 1, shrimp: 29)
-  bite(edit meeting.brood, 0, 1, edit meeting.splashes)
-  expect meeting.brood.web.bodies[0].mass == 100 + 64
-  meeting.run_for(11)
-  expect meeting.brood.tadpoles[0].intent != :digesting or meeting.eaten() > 1
+  var tank = hunter_among(:amber)
+  tank.give_shrimp(0, 35)
+  tank.give_shrimp(1, 29)
+  bite(edit tank.brood, 0, 1, edit tank.splashes)
+  expect tank.body(0).mass == 100 + 64
+  tank.run_ticks(11 * 30)
+  expect tank.brood.tadpoles[0].intent != :digesting or tank.eaten() > 1
 }
