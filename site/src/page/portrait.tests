@@ -1,6 +1,7 @@
 import random
 import shading { vec2 }
 import ../pond/chance
+import ../pond/feeder { after_feeding_602 }
 import ../pond/grid
 import ../pond/helpers { after, at_new_year }
 import ../pond/world { World }
@@ -155,4 +156,10 @@ test "the Toadlets count finds a living one for as long as there is one" {
   }
 
   expect find(:toadlet, brood, world.basin) is not none
+}
+
+test "the card of one that was fed too late says that it starved" {
+  set_time_limit(2m)
+  card = Portrait(602, after_feeding_602(1515).brood)
+  expect (card.name, card.doing, card.mass) == ("Rose grazer", "It starved.", 0)
 }

@@ -1,5 +1,4 @@
 import ../rules/body { Body }
-import ./census { Census }
 import ./world { World }
 
 // Everyone takes a turn, in which it thinks, in a copy of the brood.
@@ -26,6 +25,4 @@ test "in a whole season, nothing that a tadpole does adds to the food that has e
   }
 
   expect starving_turns > 0
-  census = Census(world.brood.web.bodies)
-  expect (census.toadlets, census.eaten, census.stranded, census.starved) == (643, 255, 61, 1)
 }

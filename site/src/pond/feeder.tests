@@ -1,7 +1,8 @@
-import ./helpers { after }
+import ./helpers { after, run_ticks }
 import ./tadpole { Intent }
 import ./tank { Tank }
 import ./terrain { high_pool_center, pond_center }
+import ./world { World }
 
 test "a grazer eats what it's fed, whatever it's doing, and a keen hunter beside it gains nothing" {
   var tank = Tank()
@@ -103,4 +104,23 @@ test "a grazer that's fed a thousand times at once eats them all, leaves the pon
   }
 
   expect world.brood.sleepers.all.get(id)?.is_alive() == true
+}
+
+// Tadpole 602 has no mass left after 1,514 ticks, and its next unit is due in the 1,516th.
+pub fn after_feeding_602(ticks: Int) -> World {
+  var world = World.new(11)
+  run_ticks(edit world, ticks)
+  body = copy world.brood.web.bodies[602]
+  expect body.is_growing() and not body.is_hunter and body.mass == 0
+  for _ in 0..5 { world.feed(602) }
+  world.run_for(1)
+  world
+}
+
+test "Feed saves a tadpole that has no mass, unless a unit is due in the very next tick" {
+  set_time_limit(2m)
+  saved = after_feeding_602(1514).brood.web.bodies[602]
+  expect saved.fate == :in_pond and saved.is_hunter and saved.mass == 12
+  lost = after_feeding_602(1515).brood.web.bodies[602]
+  expect lost.fate == :starved and lost.mass == 0
 }

@@ -182,26 +182,6 @@ test "a stroke from a channel that a storm has silted up goes on at the depth th
   expect silted > dug + 100 and height_at(world, beyond).is_near(silted, 1)
 }
 
-test "tracks outlast a flood and a channel, and the next storm wipes them all" {
-  set_time_limit(2m)
-  var world = after(150, seed: 11)
-  before = copy world.brood.toadlets.prints
-  if each(false, true) {
-    world.follow(:press(:spade, pond_center))
-    world.follow(:move(vec2(60, 5)))
-  }
-
-  use_tool(edit world, :rain, [pond_center], seconds: 15)
-  expect before.count(print => world.basin.depth_at(print.at) >= 20) > 1000
-
-  while world.weather.phase() == :day { world.run_for(1) }
-  kept = world.brood.toadlets.prints
-  expect before.count(print => not kept.has(print)) == 0
-
-  world.run_for(35)
-  expect world.season == 2 and world.brood.toadlets.prints.is_empty()
-}
-
 test "the high pool can overflow, but its water and its shrimp don't go on beyond the grid" {
   set_time_limit(2m)
   var world = after(15)

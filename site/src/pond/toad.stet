@@ -57,7 +57,7 @@ pub fn Toad.hop_toward(edit self, goal: Vec2, edit rng: Rng) -> Bool {
 pub fn Toad.dig(edit self, speed: F32) { @buried = saturate(@buried + speed * tick_seconds) }
 
 // A toad can only burrow in sand. This is the first that it finds, `beyond` cells past the clay, or
-// else just inside the grid's edge, where the camera stops.
+// else just inside the grid's edge, so that every burrow is on the map.
 pub fn burrow_from(start: Vec2, way: Vec2, beyond: F32) -> Vec2 {
   var at = start
   while not is_amid_sand(at) or terrain.clay_at(at - way * beyond) > 0.1 { at += way }

@@ -35,8 +35,8 @@ pub type World {
   pub readonly season: Size = 1,
   pub readonly last_year: List<Outcome> = [],
   pub readonly has_rained_this_year: Bool = false,
+  pub readonly tick: Size = 0,
   past: List<Entry> = [],
-  tick: Size = 0,
   clutches: List<Clutch>,
   rng: Rng,
 }

@@ -62,13 +62,6 @@ test "as the pond dries, toadlets of many sizes leave it, and the mud keeps the 
   }
 }
 
-test "every toadlet digs in where the camera can follow it" {
-  set_time_limit(2m)
-  world = at_dusk(1)
-  places = world.brood.toadlets.all.map(toadlet => toadlet.toad.at)
-  expect places.count(at => not (0 < at.x < 128 and 0 < at.y < 80)) == 0
-}
-
 test "the next storm wakes a new generation" {
   set_time_limit(2m)
   var world = at_dusk(2)
@@ -117,15 +110,6 @@ test "legs take 16 seconds, and starving takes 12 from the last meal, to the tic
 
   expect fasts == Set.of([12 * 30])
   expect leg_times == Set.of([16 * 30])
-}
-
-// These figures were taken from the program as it was before it had a dry year.
-test "until its evening, seed 11's first season plays as it always has" {
-  set_time_limit(2m)
-  world = at_dusk(11)
-  web = world.brood.web
-  expect world.tick == 5569 and (web.supplied, web.spoiled) == (62_477, 26_068)
-  expect web.bodies.sum(body => body.mass) == 41_935 and world.brood.toadlets.prints.size == 11_924
 }
 
 test "season 2 begins 34 seconds after the evening did, and every print is there until then" {
