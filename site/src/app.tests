@@ -3,11 +3,11 @@ import test_tabs { BrowserTab, TestColor, becomes_true, css, open_tab, wait }
 import ./draw/garden
 import ./pond/family { Family }
 import ./pond/terrain { high_pool_center, pond_center }
-import ./viewer {
-  color_at, colors_across, figure, story, hold, point_at, is_earth, is_foam, is_green, is_olive,
-  is_black, is_bronze, is_pink, is_remains, is_track, is_water, look, open_pond, depth_shown, card,
-  zoom_out,
+import ./sight {
+  color_at, colors_across, is_black, is_bronze, is_earth, is_foam, is_green, is_olive, is_pink,
+  is_remains, is_track, is_water, look,
 }
+import ./viewer { card, depth_shown, figure, hold, open_pond, point_at, story, zoom_out }
 
 with test_tabs
 

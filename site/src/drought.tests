@@ -1,14 +1,14 @@
 // The dry year, as the viewer sees it.
-import math { tau }
 import shading { direction, vec2 }
-import test_tabs { BrowserTab, TestColor, becomes_true, css, in_row, wait }
+import test_tabs { BrowserTab, becomes_true, css, in_row, wait }
 import ./draw/garden { Kind, Plant }
 import ./page/seeds { Seeds }
 import ./pond/family { Family }
 import ./pond/toadlets { Toadlet }
 import ./pond/world { World }
+import ./sight { color_at, colors_across, count_around, has_color_of, is_aqua, is_ash }
 import ./twin { FixedSeed, Twins }
-import ./viewer { card, color_at, colors_across, figure, hold, story, zoom_out }
+import ./viewer { card, figure, hold, story, zoom_out }
 
 with test_tabs, Seeds = FixedSeed { seed: 11 }
 
@@ -179,22 +179,6 @@ test "the notebook gives the finished year, and each family's part in it" {
 
 // ## The picture
 
-fn difference(color: TestColor, family: Family) -> Int {
-  (r, g, b) = (Int(family.color >> 16), Int((family.color >> 8) & 255), Int(family.color & 255))
-  (color.r - r).abs() + (color.g - g).abs() + (color.b - b).abs()
-}
-
-// Bare sand is more than 130 from every family's color.
-fn has_color_of(color: TestColor, family: Family) -> Bool {
-  difference(color, family) < 130 and Family.all.min_by(other => difference(color, other)) == family
-}
-
-fn is_ash(color: TestColor) -> Bool { color.r < 100 and (color.r - color.b).abs() < 35 }
-
-fn is_aqua(color: TestColor) -> Bool {
-  color.g > color.r + 40 and color.b > color.r + 30 and color.g > color.b - 20
-}
-
 fn area_of(tab: BrowserTab, toadlet: Toadlet) -> Int {
   colors_across(tab, toadlet.toad.at, 1, count: 15)
     .count(color => has_color_of(color, toadlet.toad.family))
@@ -208,9 +192,8 @@ fn is_showering(world: World) -> Bool { not world.hand.showers.rain().falling.is
 
 // In how many of 8 directions there's a gold ring around it.
 fn gold_around(tab: BrowserTab, toadlet: Toadlet) -> Int {
-  List.filled_by(8, k => direction(F32(k) * tau / 8)).count(way => any step in 6..16 {
-    has_color_of(color_at(tab, toadlet.toad.at + way * F32(step) / 4), :amber)
-  })
+  distances = List.filled_by(10, step => 1.5 + F32(step) / 4)
+  count_around(tab, toadlet.toad.at, 8, distances, color => has_color_of(color, :amber))
 }
 
 test "the picture shows sleepers shrinking, the dead, damp burrows and the parents, until the storm" {

@@ -1,14 +1,13 @@
 // Feed, as the viewer uses it. pond/feeder.tests has what a meal does to a tadpole.
-import shading { Vec2, direction, vec2 }
+import shading { direction, vec2 }
 import test_tabs { BrowserTab, TestColor, becomes_true, css, wait }
 import ./page/seeds { Seeds }
 import ./pond/family { Family }
 import ./pond/terrain { pond_center }
 import ./pond/world { World }
+import ./sight { colors_across, colors_across_pixels, is_black, is_coral, is_lime, look }
 import ./twin { FixedSeed, Twins }
-import ./viewer {
-  card, colors_across, figure, hold, is_black, is_coral, is_lime, look, open_pond, story, zoom_out,
-}
+import ./viewer { card, figure, hold, open_pond, story, zoom_out }
 
 with test_tabs, Seeds = FixedSeed { seed: 11 }
 
@@ -159,9 +158,11 @@ test "an egg can't be fed until it hatches, and nor can a tadpole once its legs 
   expect card(tab) == ""
 }
 
-// The one that's followed is in the `middle` of the window.
-fn count_rays(tab: BrowserTab, middle: Vec2) -> Int {
-  colors_across(tab, middle, 7, count: 24).count(is_lime)
+// The one that's followed is in the middle of the window, whatever its size.
+fn count_rays(tab: BrowserTab) -> Int {
+  window = tab.bounding_box(css("canvas"))
+  middle = vec2(F32(window.width), F32(window.height)) / 2
+  colors_across_pixels(tab, middle, 56, count: 24).count(is_lime)
 }
 
 test "a shrimp waits at the mouth during Pause, and then goes in, amid green rays that fade" {
@@ -172,22 +173,21 @@ test "a shrimp waits at the mouth during Pause, and then goes in, amid green ray
   watch(twins, id)
   wait(3s)
   look(tab)
-  middle = vec2(64, 40)
-  ahead = middle + direction(twins.world.brood.tadpoles[id].heading) * 5.5
+  ahead = vec2(64, 40) + direction(twins.world.brood.tadpoles[id].heading) * 5.5
   expect colors_across(tab, ahead, 0.3, count: 3).count(is_coral) == 0
 
   tab.click("Feed")
   look(tab)
   expect colors_across(tab, ahead, 0.3, count: 3).count(is_coral) >= 6
-  expect count_rays(tab, middle) == 0
+  expect count_rays(tab) == 0
 
   tab.click("Pause")
   wait(200ms)
   look(tab)
-  expect count_rays(tab, middle) >= 15
+  expect count_rays(tab) >= 15
   wait(800ms)
   look(tab)
-  expect count_rays(tab, middle) == 0
+  expect count_rays(tab) == 0
 }
 
 test "on a phone, Feed is wholly in the window, and a tap on it shows a meal and brings no rain" {
@@ -204,7 +204,7 @@ test "on a phone, Feed is wholly in the window, and a tap on it shows a meal and
   wait(200ms)
   look(tab)
   expect figure(tab, "Shrimp caught") == before + 1
-  expect count_rays(tab, vec2(195, 400) / 8) >= 6
+  expect count_rays(tab) >= 6
 
   // A finger may still be tapping when the legs begin.
   for _ in 0..100 { tab.press("g") }

@@ -1,16 +1,16 @@
 // The one that's followed, and the panels around it.
-import math { tau }
 import page { Rect }
 import random { Rng }
-import shading { Vec2, direction, vec2 }
+import shading { Vec2, vec2 }
 import test_tabs { BoundingBox, BrowserTab, TestColor, css, wait }
 import ./page/camera { Camera, Subject }
 import ./page/seeds { Seeds }
 import ./pond/census { Census }
 import ./pond/grid
 import ./pond/tadpole { length_of }
+import ./sight { box_around, color_at_pixel, count_around, is_earth, is_lime, is_pale, look }
 import ./twin { FixedSeed, Twins }
-import ./viewer { card, figure, hold, is_earth, is_lime, is_pale, look, open_pond }
+import ./viewer { card, figure, hold, open_pond }
 
 with test_tabs, Seeds = FixedSeed { seed: 11 }
 
@@ -40,33 +40,6 @@ fn expect_tidy(tab: BrowserTab) {
     expect boxes_of(tab, ".portrait dd").size >= 4
     expect boxes_of(tab, ".portrait :is(h2, p, dt, dd, button)").all(box => is_inside(box, frame))
   }
-}
-
-// The box around the only thing that has this color in the picture, which goes on under the panels.
-// It's at most `across` pixels wide. Reading a pixel is slow, so this looks here and there for it.
-fn box_around(tab: BrowserTab, across: F32, is_wanted: fn(TestColor) -> Bool) -> BoundingBox {
-  window = tab.bounding_box(css("canvas"))
-  last = vec2(F32(window.width), F32(window.height)) - 1
-  var rng = random.new(1), first = Vec2.zero()
-  for tries in 0..=10_000 {
-    expect tries < 10_000
-    (x, y) = rng.float32_pair()
-    first = vec2(x, y) * last
-    if is_wanted(pixel(tab, first)) { break }
-  }
-
-  var low = first, high = first
-  for k in 0..36 * 36 {
-    at = (first + (vec2(F32(k % 36), F32(k / 36)) / 17.5 - 1) * across).max(Vec2.zero()).min(last)
-    if is_wanted(pixel(tab, at)) { (low, high) = (low.min(at), high.max(at)) }
-  }
-
-  (corner, size) = (low.to_f64(), (high - low).to_f64())
-  BoundingBox { x: corner.x, y: corner.y, width: size.x, height: size.y }
-}
-
-fn pixel(tab: BrowserTab, at: Vec2) -> TestColor {
-  tab.color_at(css("canvas"), F64(at.x), F64(at.y))
 }
 
 fn expect_in_clear_view(tab: BrowserTab, seen: BoundingBox) {
@@ -104,11 +77,10 @@ test "a sleeper at the southern edge settles clear of the toolbar, with desert b
   expect card(tab).contains(" toadlet | Asleep")
 
   // The middle is clear in this window, so that's where its ring of dashes should be.
-  ring = (0.5 + length_of(twins.world.brood.web.bodies[sleeper.id]) * 0.75) * 8 * 3.5
-  dashes = List.filled_by(40, k => pixel(tab, vec2(512, 320) + direction(F32(k) * tau / 40) * ring))
-  expect dashes.count(is_pale) >= 16
+  ring = (0.5 + length_of(twins.world.brood.web.bodies[sleeper.id]) * 0.75) * 3.5
+  expect count_around(tab, vec2(64, 40), 40, [ring], is_pale) >= 16
   expect_in_clear_view(tab, BoundingBox { x: 412, y: 220, width: 200, height: 200 })
-  expect List.filled_by(32, k => pixel(tab, vec2(F32(k) * 33, 639))).count(is_earth) >= 24
+  expect List.filled_by(32, k => color_at_pixel(tab, vec2(F32(k) * 33, 639))).count(is_earth) >= 24
 }
 
 // ## Pinching
@@ -165,7 +137,7 @@ fn paused_on_a_grazer() -> BrowserTab {
 
 fn picture(tab: BrowserTab) -> List<TestColor> {
   look(tab)
-  List.filled_by(60, k => pixel(tab, vec2(F32(k % 6) * 60 + 45, F32(k / 6) * 80 + 40)))
+  List.filled_by(60, k => color_at_pixel(tab, vec2(F32(k % 6) * 60 + 45, F32(k / 6) * 80 + 40)))
 }
 
 fn is_alike(one: [TestColor], other: [TestColor]) -> Bool {

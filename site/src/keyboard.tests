@@ -2,9 +2,8 @@
 import shading { vec2 }
 import test_tabs { BrowserTab, css, wait }
 import ./pond/terrain { high_pool_center }
-import ./viewer {
-  color_at, colors_across, depth_shown, is_earth, is_pink, is_raining, is_water, look, open_pond,
-}
+import ./sight { color_at, colors_across, is_earth, is_pink, is_water, look }
+import ./viewer { depth_shown, is_raining, open_pond }
 
 with test_tabs
 

@@ -1,13 +1,13 @@
 // The signs that mark an event, in the page's picture. The twin says where any of the hunters has
 // just made one, so no test waits on what one of them happens to do.
-import math { tau }
-import shading { Vec2, direction, vec2 }
+import shading { Vec2, vec2 }
 import test_tabs { BrowserTab, TestColor, css, wait }
 import ./page/seeds { Seeds }
 import ./pond/splashes { Kind }
 import ./pond/world { World }
+import ./sight { color_at, colors_across, count_around, is_blood, is_gold, is_pale, look }
 import ./twin { FixedSeed, Twins }
-import ./viewer { color_at, colors_across, is_blood, is_gold, is_pale, look, open_pond }
+import ./viewer { open_pond }
 
 with test_tabs, Seeds = FixedSeed { seed: 11 }
 
@@ -37,22 +37,9 @@ fn look_at_sign(kind: Kind) -> (BrowserTab, Vec2) {
   (twins.tab, clear_sign(twins.world, kind) else panic("the sign has gone"))
 }
 
-// Looks outward from `at` in `ways` directions, and counts those that meet the color.
-fn count_ways(
-  tab: BrowserTab,
-  at: Vec2,
-  ways: Int,
-  distances: [F32],
-  is_wanted: fn(TestColor) -> Bool,
-) -> Int {
-  List
-    .filled_by(ways, way => direction(F32(way) * tau / F32(ways)))
-    .count(way => distances.any(distance => is_wanted(color_at(tab, at + way * distance))))
-}
-
 fn has_ring(tab: BrowserTab, at: Vec2) -> Bool {
   distances = List.filled_by(25, step => 1.5 + F32(step) * 0.05)
-  not is_gold(color_at(tab, at)) and count_ways(tab, at, 8, distances, is_gold) >= 6
+  not is_gold(color_at(tab, at)) and count_around(tab, at, 8, distances, is_gold) >= 6
 }
 
 // A heart is the only pale thing that's wide enough to cover four neighboring places.
@@ -98,5 +85,5 @@ test "dashes mark the one that's followed" {
   wait(3s)
   look(tab)
   distances = List.filled_by(25, step => 4 + F32(step) * 0.15)
-  expect 6 <= count_ways(tab, vec2(64, 40), 13, distances, is_pale) <= 11
+  expect 6 <= count_around(tab, vec2(64, 40), 13, distances, is_pale) <= 11
 }

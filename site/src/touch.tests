@@ -6,11 +6,9 @@ import test_tabs { BrowserTab, TestColor, wait }
 import ./page/seeds { Seeds }
 import ./pond/chance
 import ./pond/terrain { pond_center }
+import ./sight { color_at, colors_across, is_black, is_water, look }
 import ./twin { FixedSeed }
-import ./viewer {
-  color_at, colors_across, finger_down, finger_move, point_at, is_black, is_raining, is_water, look,
-  open_pond, zoom_out,
-}
+import ./viewer { finger_down, finger_move, is_raining, open_pond, point_at, zoom_out }
 
 with test_tabs, Seeds = FixedSeed { seed: 11 }
 

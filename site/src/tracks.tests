@@ -6,8 +6,9 @@ import ./pond/grid
 import ./pond/terrain { high_pool_center }
 import ./pond/toadlets { Print }
 import ./pond/world { World }
+import ./sight { colors_across }
 import ./twin { FixedSeed, Twins }
-import ./viewer { card, colors_across, figure, hold, zoom_out }
+import ./viewer { card, figure, hold, zoom_out }
 
 with test_tabs, Seeds = FixedSeed { seed: 11 }
 

@@ -5,7 +5,8 @@ import test_tabs { BrowserTab, wait }
 import ./page/seeds { Seeds }
 import ./pond/hand { Tool }
 import ./pond/world { World }
-import ./viewer { look, open_pond, point_at }
+import ./sight { look }
+import ./viewer { open_pond, point_at }
 
 // With this, every tab shows the world that `World.new(seed)` makes.
 pub data FixedSeed { seed: Int }

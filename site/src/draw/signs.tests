@@ -1,4 +1,4 @@
-// The signs' shader, run on the CPU. app.tests looks for each sign in the real picture.
+// The signs' shader, run on the CPU. ../signs.tests looks for each sign in the real picture.
 import ../pond/splashes { Kind }
 import ../pond/weather { Weather }
 
