@@ -7,7 +7,9 @@ import ./sight {
   color_at, colors_across, is_black, is_bronze, is_earth, is_foam, is_green, is_olive, is_pink,
   is_remains, is_track, is_water, look,
 }
-import ./viewer { card, depth_shown, figure, hold, open_pond, point_at, story, zoom_out }
+import ./viewer {
+  card, count_button, depth_shown, figure, hold, open_pond, point_at, story, watch, zoom_out,
+}
 
 with test_tabs
 
@@ -339,7 +341,7 @@ test "a pinch zooms in, a drag with Watch moves the picture, and the wheel zooms
 // The camera closes in on it, and the world then stops so that it's exactly in the middle.
 fn follow(tab: BrowserTab, label: Str) -> List<TestColor> {
   tab.click("Pause")
-  tab.click(css(".count small", text: label))
+  tab.click(count_button(label))
   wait(3s)
   look(tab)
   tab.click("Pause")
@@ -382,9 +384,7 @@ test "a tap with Watch picks out the egg under the pointer" {
   set_time_limit(6m)
   tab = open_pond()
   wait(10s)
-  tab.click("Watch")
-  hold(tab, Family.violet.nest(), 0s)
-  wait(400ms)
+  watch(tab, Family.violet.nest())
   expect card(tab) == "Violet egg | About to hatch." and figure(tab, "Mass") == 0
 }
 

@@ -8,7 +8,7 @@ import ./pond/toadlets { Toadlet }
 import ./pond/world { World }
 import ./sight { color_at, colors_across, count_around, has_color_of, is_aqua, is_ash }
 import ./twin { FixedSeed, Twins }
-import ./viewer { card, figure, hold, story, zoom_out }
+import ./viewer { card, count_button, figure, hold, story }
 
 with test_tabs, Seeds = FixedSeed { seed: 11 }
 
@@ -113,32 +113,26 @@ fn left_at(world: World, mass: Int) -> Toadlet {
   loneliest(world, id => world.brood.web.bodies[id].mass == mass)
 }
 
-fn watch(edit twins: Twins, toadlet: Toadlet) {
-  zoom_out(twins.tab)
-  twins.tab.click("Watch")
-  hold(twins.tab, toadlet.toad.at, 0s)
-  twins.wait_for(1)
-}
-
 test "a sleeper's card gives its masses, and how long it could last or when it died" {
   set_time_limit(20m)
   var twins = Twins()
   tab = twins.tab
   wait_for_month(edit twins, 3)
-  watch(edit twins, left_at(twins.world, 45))
+  twins.watch(left_at(twins.world, 45).toad.at)
   expect figure(tab, "Left at") == 45 and figure(tab, "Mass now") == 41
   expect card(tab).ends_with("It could last 10 more months without rain.")
 
   wait_for_month(edit twins, 8)
-  watch(edit twins, left_at(twins.world, 30))
+  twins.watch(left_at(twins.world, 30).toad.at)
   expect figure(tab, "Left at") == 30 and figure(tab, "Mass now") == 18
   expect card(tab).ends_with("toadlet | It died in its burrow, in month 6.")
 
   wait_for_gathering(edit twins)
-  tab.click(css(".count small", text: "Toadlets"))
+  tab.click(count_button("Toadlets"))
   twins.wait_for(1)
   expect figure(tab, "Mass now") == figure(tab, "Left at") - 24 >= 20
-  watch(edit twins, loneliest(twins.world, id => twins.world.brood.pairs.any(pair => pair.has(id))))
+  parent = loneliest(twins.world, id => twins.world.brood.pairs.any(pair => pair.has(id)))
+  twins.watch(parent.toad.at)
   expect card(tab).contains("It’s a parent")
 
   twins.wait_for(3)

@@ -7,7 +7,7 @@ import ./pond/terrain { pond_center }
 import ./pond/world { World }
 import ./sight { colors_across, colors_across_pixels, is_black, is_coral, is_lime, look }
 import ./twin { FixedSeed, Twins }
-import ./viewer { card, figure, hold, open_pond, story, zoom_out }
+import ./viewer { card, count_button, figure, open_pond, story, watch }
 
 with test_tabs, Seeds = FixedSeed { seed: 11 }
 
@@ -30,14 +30,6 @@ fn eat_nothing_else(world: World, presses: [Size], seconds: Int) -> Bool {
   })
 }
 
-// The world has to be paused.
-fn watch(twins: Twins, id: Size) {
-  zoom_out(twins.tab)
-  twins.tab.click("Watch")
-  hold(twins.tab, twins.world.brood.place_of(id), 0s)
-  wait(400ms)
-}
-
 fn paused_at_30_seconds() -> Twins {
   var twins = Twins()
   twins.wait_for(27)
@@ -57,11 +49,11 @@ test "presses wait during Pause, and each goes to the one that was being watched
     else panic("they all graze")
   (first, second) = (pair[0], pair[1])
 
-  watch(twins, first)
+  watch(tab, twins.world.brood.place_of(first))
   for _ in 0..3 { tab.click("Feed") }
   wait(1s)
   expect figures(tab) == (12, 0)
-  watch(twins, second)
+  watch(tab, twins.world.brood.place_of(second))
   tab.click("Feed")
   tab.click("Stop watching")
 
@@ -69,9 +61,9 @@ test "presses wait during Pause, and each goes to the one that was being watched
   tab.click("Pause")
   twins.wait_for(1)
   tab.click("Pause")
-  watch(twins, first)
+  watch(tab, twins.world.brood.place_of(first))
   expect figures(tab) == (18, 3)
-  watch(twins, second)
+  watch(tab, twins.world.brood.place_of(second))
   expect figures(tab) == (14, 1)
 }
 
@@ -80,7 +72,7 @@ fn after_holding_g(tool: Str, presses_after_escape: Int) -> List<TestColor> {
   twins = paused_at_30_seconds()
   tab = twins.tab
   grazer = small_grazers(twins.world).first_where(id => eat_nothing_else(twins.world, [id], 2))
-  watch(twins, grazer else panic("they all graze"))
+  watch(tab, twins.world.brood.place_of(grazer else panic("they all graze")))
   tab.click(tool)
   tab.click("Pause")
   tab.key_down("g")
@@ -120,7 +112,7 @@ test "Enter that's held on the button feeds once, and the notebook lists G" {
   twins = paused_at_30_seconds()
   tab = twins.tab
   grazer = small_grazers(twins.world).first_where(id => eat_nothing_else(twins.world, [id], 1))
-  watch(twins, grazer else panic("they all graze"))
+  watch(tab, twins.world.brood.place_of(grazer else panic("they all graze")))
   tab.focus("Feed")
   tab.key_down("enter")
   for _ in 0..3 { tab.key_repeat("enter") }
@@ -137,9 +129,7 @@ test "an egg can't be fed until it hatches, and nor can a tadpole once its legs 
   set_time_limit(6m)
   tab = open_pond()
   wait(10s)
-  tab.click("Watch")
-  hold(tab, Family.violet.nest(), 0s)
-  wait(400ms)
+  watch(tab, Family.violet.nest())
   expect card(tab).contains(" egg ") and tab.is_disabled("Feed")
   tab.press("g")
   expect becomes_true(10s, () => tab.is_enabled("Feed"))
@@ -170,7 +160,7 @@ test "a shrimp waits at the mouth during Pause, and then goes in, amid green ray
   twins = paused_at_30_seconds()
   tab = twins.tab
   id = small_grazers(twins.world)[0]
-  watch(twins, id)
+  watch(tab, twins.world.brood.place_of(id))
   wait(3s)
   look(tab)
   ahead = vec2(64, 40) + direction(twins.world.brood.tadpoles[id].heading) * 5.5
@@ -194,7 +184,7 @@ test "on a phone, Feed is wholly in the window, and a tap on it shows a meal and
   set_time_limit(6m)
   tab = open_pond(is_phone: true)
   wait(27s)
-  tab.tap(css(".count small", text: "Grazers"))
+  tab.tap(count_button("Grazers"))
   wait(1s)
   box = tab.bounding_box("Feed")
   expect box.x >= 0 and box.y >= 0 and box.x + box.width <= 390 and box.y + box.height <= 800
@@ -223,7 +213,7 @@ test "seed 11 plays as it did before there was a Feed, while a tadpole is follow
   tab = open_pond()
   wait(27s)
   tab.press("g")
-  tab.click(css(".count small", text: "Grazers"))
+  tab.click(count_button("Grazers"))
   wait(165s)
   expect card(tab) != ""
   expect ["Toadlets", "Eaten", "Stranded", "Starved"].map(label => figure(tab, label))

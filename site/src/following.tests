@@ -10,7 +10,7 @@ import ./pond/grid
 import ./pond/tadpole { length_of }
 import ./sight { box_around, color_at_pixel, count_around, is_earth, is_lime, is_pale, look }
 import ./twin { FixedSeed, Twins }
-import ./viewer { card, figure, hold, open_pond }
+import ./viewer { card, count_button, figure, open_pond, watch }
 
 with test_tabs, Seeds = FixedSeed { seed: 11 }
 
@@ -53,7 +53,7 @@ test "on a small phone, the one that's fed shows amid its rays, and no panel cov
   (width, height) = each((667, 375), (375, 553))
   tab.resize(width, height)
   wait(27s)
-  tab.tap(css(".count small", text: "Grazers"))
+  tab.tap(count_button("Grazers"))
   wait(3s)
   tab.tap("Feed")
   wait(200ms)
@@ -70,9 +70,8 @@ test "a sleeper at the southern edge settles clear of the toolbar, with desert b
   at = vec2(95.3, 78.7)
   sleeper = twins.world.brood.toadlets.all.min_by(one => (one.toad.at - at).length().bits())
     else panic("nobody left the pond")
-  tab.click("Watch")
-  hold(tab, at, 0s)
-  wait(3s)
+  watch(tab, at)
+  wait(2600ms)
   look(tab)
   expect card(tab).contains(" toadlet | Asleep")
 
@@ -90,7 +89,7 @@ test "a pinch brings a hunter closer, and the camera goes on following it" {
   var twins = Twins(is_phone: true)
   tab = twins.tab
   twins.wait_for(27)
-  tab.tap(css(".count small", text: "Hunters"))
+  tab.tap(count_button("Hunters"))
   twins.wait_for(3)
   tab.finger_down(css("canvas"), 150.0, 400.0)
   tab.finger_down(css("canvas"), 240.0, 400.0, finger: 2)
@@ -130,7 +129,7 @@ fn paused_on_a_grazer() -> BrowserTab {
     tab.cancel_touch()
   }
 
-  tab.tap(css(".count small", text: "Grazers"))
+  tab.tap(count_button("Grazers"))
   wait(5s)
   tab
 }
@@ -279,7 +278,7 @@ test "in any window, no panel covers another, or one that's followed anywhere on
   for (second, count) in [(16, "Grazers"), (95, "Grazers"), (205, "Toadlets")] {
     twins.wait_until(world => world.weather.age >= F32(second))
     try_every_window(tab, edit rng)
-    tab.click(css(".count small", text: count))
+    tab.click(count_button(count))
     twins.wait_for(1)
     expect card(tab) != ""
     try_every_window(tab, edit rng)

@@ -7,7 +7,7 @@ import ./pond/splashes { Kind }
 import ./pond/world { World }
 import ./sight { color_at, colors_across, count_around, is_blood, is_gold, is_pale, look }
 import ./twin { FixedSeed, Twins }
-import ./viewer { open_pond }
+import ./viewer { count_button, open_pond }
 
 with test_tabs, Seeds = FixedSeed { seed: 11 }
 
@@ -81,7 +81,7 @@ test "dashes mark the one that's followed" {
   tab = open_pond()
   wait(15s)
   tab.click("Pause")
-  tab.click(css(".count small", text: "Grazers"))
+  tab.click(count_button("Grazers"))
   wait(3s)
   look(tab)
   distances = List.filled_by(25, step => 4 + F32(step) * 0.15)

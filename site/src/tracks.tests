@@ -8,7 +8,7 @@ import ./pond/toadlets { Print }
 import ./pond/world { World }
 import ./sight { colors_across }
 import ./twin { FixedSeed, Twins }
-import ./viewer { card, figure, hold, zoom_out }
+import ./viewer { card, figure, zoom_out }
 
 with test_tabs, Seeds = FixedSeed { seed: 11 }
 
@@ -27,22 +27,15 @@ fn contrast_at(tab: BrowserTab, at: Vec2) -> Int {
   reds[reds.size * 3 / 4] - reds[0]
 }
 
-// If the tap finds anyone, this goes on following it, and zooms back out to the whole pond.
-fn tap(edit twins: Twins, at: Vec2) {
-  twins.tab.click("Watch")
-  hold(twins.tab, at, 0s)
-  twins.wait_for(1)
-  zoom_out(twins.tab)
-}
-
 test "a flooded track can't be seen or tapped, and comes back when the ground dries" {
   set_time_limit(20m)
   var twins = Twins()
   twins.wait_for(143)
   (tab, print) = (twins.tab, lowest_print_by_high_pool(twins.world))
   (at, mass) = (print.at, twins.world.brood.web.bodies[print.id].mass)
-  tap(edit twins, at)
+  twins.watch(at)
   expect card(tab).starts_with("{print.family.label} toadlet") and figure(tab, "Mass") == mass
+  zoom_out(tab)
   twins.look()
   expect contrast_at(tab, at) > 60
 
@@ -57,7 +50,7 @@ test "a flooded track can't be seen or tapped, and comes back when the ground dr
   )
   expect flooded.has(print) and flooded.all(other => contrast_at(tab, other.at) < 24)
   tab.click("Stop watching")
-  tap(edit twins, at)
+  twins.watch(at)
   expect card(tab) == ""
 
   twins.wait_until(world => world.basin.depth_at(at) == 0)
@@ -65,8 +58,9 @@ test "a flooded track can't be seen or tapped, and comes back when the ground dr
   expect contrast_at(tab, at) >= 16
 
   // By now it's asleep in the dry year.
-  tap(edit twins, at)
+  twins.watch(at)
   expect card(tab).starts_with("{print.family.label} toadlet") and figure(tab, "Left at") == mass
+  zoom_out(tab)
   twins.look()
   expect contrast_at(tab, at) > 60
 }
@@ -80,8 +74,9 @@ test "a tap on a print follows its maker, whose bold track passes through that p
   for (at, name, mass) in [(vec2(29.4, 65.5), "Violet", 40), (vec2(13.8, 29.2), "Pearl", 181)] {
     twins.look()
     plain = contrast_at(tab, at)
-    tap(edit twins, at)
+    twins.watch(at)
     expect card(tab).starts_with("{name} toadlet") and figure(tab, "Mass") == mass
+    zoom_out(tab)
     twins.look()
     expect contrast_at(tab, at) > plain + 20
   }

@@ -6,7 +6,7 @@ import ./page/seeds { Seeds }
 import ./pond/hand { Tool }
 import ./pond/world { World }
 import ./sight { look }
-import ./viewer { open_pond, point_at }
+import ./viewer { open_pond, point_at, watch }
 
 // With this, every tab shows the world that `World.new(seed)` makes.
 pub data FixedSeed { seed: Int }
@@ -49,6 +49,13 @@ pub fn Twins.wait_for(edit self, seconds: Int) {
 pub fn Twins.look(edit self) {
   @step_frame()
   look(@tab)
+}
+
+// This takes a second, of which `watch` waits 400 ms.
+pub fn Twins.watch(edit self, at: Vec2) {
+  watch(@tab, at)
+  wait(600ms)
+  @world.run_for(1)
 }
 
 // The tool has to have been chosen on the page, which mustn't be zoomed.

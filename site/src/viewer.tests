@@ -52,6 +52,17 @@ pub fn hold(tab: BrowserTab, at: Vec2, time: Duration) {
   tab.pointer_up()
 }
 
+// Taps a place with Watch, once the whole pond is in view, and waits two frames for the card.
+pub fn watch(tab: BrowserTab, at: Vec2) {
+  zoom_out(tab)
+  tab.click("Watch")
+  hold(tab, at, 0s)
+  wait(400ms)
+}
+
+// The count that has this label, for a test to click or tap.
+pub fn count_button(label: Str) -> Text { css(".count small", text: label) }
+
 // ## Reading the panels
 
 // The number that the panels show under this label.
