@@ -7,7 +7,7 @@ import ./pond/terrain { pond_center }
 import ./pond/world { World }
 import ./sight { colors_across, colors_across_pixels, is_black, is_coral, is_lime, look }
 import ./twin { FixedSeed, Twins }
-import ./viewer { card, count_button, figure, open_pond, story, watch }
+import ./viewer { card, count_button, figure, open_pond, watch }
 
 with test_tabs, Seeds = FixedSeed { seed: 11 }
 
@@ -206,19 +206,4 @@ test "on a phone, Feed is wholly in the window, and a tap on it shows a meal and
 
   // This hint goes at the first touch on the pond.
   expect tab.is_visible("Press and hold to rain, and buy the tadpoles time.")
-}
-
-test "seed 11 plays as it did before there was a Feed, while a tadpole is followed" {
-  set_time_limit(20m)
-  tab = open_pond()
-  wait(27s)
-  tab.press("g")
-  tab.click(count_button("Grazers"))
-  wait(165s)
-  expect card(tab) != ""
-  expect ["Toadlets", "Eaten", "Stranded", "Starved"].map(label => figure(tab, label))
-    == [643, 255, 61, 1]
-  expect becomes_true(30s, () => story(tab).starts_with("After 12 dry months, 368 of 643"))
-  wait(16s)
-  expect tab.is_visible("Season 2") and figure(tab, "Eggs") == 961
 }

@@ -3,7 +3,7 @@ import shading { vec2 }
 import test_tabs { BrowserTab, css, wait }
 import ./pond/terrain { high_pool_center }
 import ./sight { color_at, colors_across, is_earth, is_pink, is_water, look }
-import ./viewer { depth_shown, is_raining, open_pond }
+import ./viewer { depth_shown, is_raining, open_pond, story }
 
 with test_tabs
 
@@ -114,4 +114,35 @@ test "rain stops when the window loses the focus while its key is held" {
   tab.hide()
   tab.show()
   expect not is_raining(tab)
+}
+
+test "keys choose tools and open the notebook, and the world waits while it's open" {
+  set_time_limit(6m)
+  tab = open_pond()
+  tab.press("3")
+  expect tab.texts(css("[aria-pressed=true]")) == ["Dig"]
+  tab.press("n")
+  expect tab.has_text(css(".guide"), "Legs need a mass of 30, take 16 seconds")
+  wait(20s)
+  tab.click("Back to the pond")
+  expect story(tab).starts_with("Thunder.")
+}
+
+fn pressed(tab: BrowserTab) -> Text {
+  ["Rain", "Shrimp", "Dig", "Watch", "Pause", "Fast"]
+    .filter(name => tab.attribute(name, "aria-pressed") == "true")
+    .join(", ")
+}
+
+test "a key that's held down works its button just once" {
+  set_time_limit(6m)
+  tab = open_pond()
+  for key in ["2", "3", "4", "1", "f", "p"] {
+    before = pressed(tab)
+    tab.key_down(key)
+    once = pressed(tab)
+    tab.key_repeat(key)
+    expect pressed(tab) == once and once != before
+    tab.key_up(key)
+  }
 }

@@ -2,7 +2,7 @@
 // anything that a tool does to the ground, the water or the animals shows as a difference.
 import random
 import shading { vec2 }
-import test_tabs { BrowserTab, TestColor, wait }
+import test_tabs { BrowserTab, TestColor, css, wait }
 import ./page/seeds { Seeds }
 import ./pond/chance
 import ./pond/terrain { pond_center }
@@ -159,4 +159,17 @@ test "a finger that's held still rains, until a second one lands" {
   expect is_raining(tab)
   finger_down(tab, dry_clay, finger: 2)
   expect not is_raining(tab)
+}
+
+test "a mouse that's nudged while a finger holds the spade digs nothing" {
+  set_time_limit(6m)
+  tab = open_pond()
+  wait(12s)
+  tab.click("Dig")
+  tab.finger_down(css("canvas"), 480.0, 320.0)
+  point_at(tab, vec2(60, 5))
+  tab.finger_up()
+  wait(4s)
+  look(tab)
+  expect colors_across(tab, vec2(60, 7), 0.6, count: 3).count(is_water) == 0
 }
