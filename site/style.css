@@ -132,7 +132,7 @@ dialog.notebook { width: min(1180px, 100vw - 16px); max-width: none; }
 .guide li { margin: 0; }
 .guide b { color: var(--gold); }
 
-/* Smaller windows. following.tests tries both sides of each of these sizes. */
+/* Smaller windows. layout.tests tries both sides of each of these sizes. */
 
 @media (max-width: 1000px) {
   .fates { bottom: 108px; }

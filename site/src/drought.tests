@@ -2,6 +2,7 @@
 import shading { direction, vec2 }
 import test_tabs { BrowserTab, becomes_true, css, in_row, wait }
 import ./draw/garden { Kind, Plant }
+import ./layout { is_inside }
 import ./page/seeds { Seeds }
 import ./pond/family { Family }
 import ./pond/toadlets { Toadlet }
@@ -165,10 +166,16 @@ test "the notebook gives the finished year, and each family's part in it" {
   ]
   swatch = in_row("Cobalt", css(".swatch"))
   expect tab.attribute(swatch, "style") == "background-color: rgb(42, 108, 255);"
-  tab.resize(1280, 1000)
-  wait(400ms)
-  tab.resize(390, 1800)
-  wait(400ms)
+
+  // The families' table needs no scrolling sideways, even on a phone.
+  for (width, height) in [(1280, 1000), (390, 1800)] {
+    tab.resize(width, height)
+    wait(400ms)
+    frame = tab.bounding_box(css(".families"))
+    cells = tab.bounding_boxes(css(".families tbody td"))
+    expect frame.x >= 0 and frame.x + frame.width <= F64(width)
+    expect cells.size == 24 and cells.all(cell => is_inside(cell, frame))
+  }
 }
 
 // ## The picture

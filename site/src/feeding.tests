@@ -6,10 +6,13 @@ import ./pond/family { Family }
 import ./pond/terrain { pond_center }
 import ./pond/world { World }
 import ./sight { colors_across, colors_across_pixels, is_black, is_coral, is_lime, look }
-import ./twin { FixedSeed, Twins }
+import ./twin { FixedSeed, paused_at }
 import ./viewer { card, count_button, figure, open_pond, watch }
 
 with test_tabs, Seeds = FixedSeed { seed: 11 }
+
+// The pond has plenty of small grazers this long after the storm broke.
+const small_grazer_time = 30400ms
 
 // These have a mass of 12, have caught no shrimp, and are clear of the panels.
 fn small_grazers(world: World) -> List<Size> {
@@ -30,18 +33,11 @@ fn eat_nothing_else(world: World, presses: [Size], seconds: Int) -> Bool {
   })
 }
 
-fn paused_at_30_seconds() -> Twins {
-  var twins = Twins()
-  twins.wait_for(27)
-  twins.tab.click("Pause")
-  twins
-}
-
 fn figures(tab: BrowserTab) -> (Int, Int) { (figure(tab, "Mass"), figure(tab, "Shrimp caught")) }
 
 test "presses wait during Pause, and each goes to the one that was being watched" {
   set_time_limit(6m)
-  var twins = paused_at_30_seconds()
+  var twins = paused_at(small_grazer_time)
   tab = twins.tab
   pair = small_grazers(twins.world)
       .chunks(2)
@@ -69,7 +65,7 @@ test "presses wait during Pause, and each goes to the one that was being watched
 
 // Returns the picture of the whole pond, a while after Escape.
 fn after_holding_g(tool: Str, presses_after_escape: Int) -> List<TestColor> {
-  twins = paused_at_30_seconds()
+  twins = paused_at(small_grazer_time)
   tab = twins.tab
   grazer = small_grazers(twins.world).first_where(id => eat_nothing_else(twins.world, [id], 2))
   watch(tab, twins.world.brood.place_of(grazer else panic("they all graze")))
@@ -109,7 +105,7 @@ test "a held G feeds once and digs nothing, the camera goes on following, and Es
 
 test "Enter that's held on the button feeds once, and the notebook lists G" {
   set_time_limit(6m)
-  twins = paused_at_30_seconds()
+  twins = paused_at(small_grazer_time)
   tab = twins.tab
   grazer = small_grazers(twins.world).first_where(id => eat_nothing_else(twins.world, [id], 1))
   watch(tab, twins.world.brood.place_of(grazer else panic("they all graze")))
@@ -157,7 +153,7 @@ fn count_rays(tab: BrowserTab) -> Int {
 
 test "a shrimp waits at the mouth during Pause, and then goes in, amid green rays that fade" {
   set_time_limit(6m)
-  twins = paused_at_30_seconds()
+  twins = paused_at(small_grazer_time)
   tab = twins.tab
   id = small_grazers(twins.world)[0]
   watch(tab, twins.world.brood.place_of(id))

@@ -1,46 +1,16 @@
-// The one that's followed, and the panels around it.
-import page { Rect }
+// How the camera keeps the one that's followed in view, and what stops it.
 import random { Rng }
-import shading { Vec2, vec2 }
+import shading { vec2 }
 import test_tabs { BoundingBox, BrowserTab, TestColor, css, wait }
-import ./page/camera { Camera, Subject }
+import ./layout { expect_tidy, panels }
 import ./page/seeds { Seeds }
 import ./pond/census { Census }
-import ./pond/grid
 import ./pond/tadpole { length_of }
 import ./sight { box_around, color_at_pixel, count_around, is_earth, is_lime, is_pale, look }
 import ./twin { FixedSeed, Twins }
 import ./viewer { card, count_button, figure, open_pond, watch }
 
 with test_tabs, Seeds = FixedSeed { seed: 11 }
-
-fn boxes_of(tab: BrowserTab, selector: Str) -> List<BoundingBox> {
-  if tab.count(css(selector)) == 0 { [] } else { tab.bounding_boxes(css(selector)) }
-}
-
-fn panels(tab: BrowserTab) -> List<BoundingBox> { boxes_of(tab, ".panel, .hint") }
-
-fn is_inside(box: BoundingBox, frame: BoundingBox) -> Bool {
-  frame.x <= box.x
-    and box.x + box.width <= frame.x + frame.width
-    and frame.y <= box.y
-    and box.y + box.height <= frame.y + frame.height
-}
-
-// Every panel is wholly in the window and clear of the rest, and the card has all of its words.
-fn expect_tidy(tab: BrowserTab) {
-  (window, boxes) = (tab.bounding_box(css("canvas")), panels(tab))
-  for k, box in boxes {
-    expect is_inside(box, window)
-    expect (window, box, boxes[..k].filter(other => other.overlaps(box))) == (window, box, [])
-  }
-
-  expect boxes_of(tab, ".counts, .toolbar").size == 2
-  for frame in boxes_of(tab, ".portrait") {
-    expect boxes_of(tab, ".portrait dd").size >= 4
-    expect boxes_of(tab, ".portrait :is(h2, p, dt, dd, button)").all(box => is_inside(box, frame))
-  }
-}
 
 fn expect_in_clear_view(tab: BrowserTab, seen: BoundingBox) {
   expect seen.width > 20 and seen.height > 20
@@ -213,75 +183,4 @@ test "two fingers don't move the picture while it follows, but do once one has l
   further = picture(tab)
   expect not is_alike(away, followed) and not is_alike(further, away)
   expect not is_alike(further, followed)
-}
-
-// ## Any window
-
-// Both phones, each side of every size at which the style sheet changes, and some others by chance.
-fn windows(edit rng: Rng) -> List<(Int, Int)> {
-  var sizes = List<(Int, Int)>()
-  for width in [375, 666, 667, 720, 721, 900, 901, 1000, 1001, 1400] {
-    for height in [375, 480, 481, 553, 560, 561, 720, 721] { sizes.push((width, height)) }
-  }
-
-  for _ in 0..20 { sizes.push((rng.between(375, 1400), rng.between(375, 1000))) }
-  sizes.filter(size => size.0 >= 667 or size.1 >= 553)
-}
-
-// How many cells are in clear view around one that has been followed at this place for 3 seconds.
-fn clear_cells(at: Vec2, zoom: F32, window: Vec2, boxes: [BoundingBox]) -> F32 {
-  var camera = Camera()
-  camera.zoom_to(zoom)
-  rects = boxes.map(box => Rect { x: box.x, y: box.y, width: box.width, height: box.height })
-  for _ in 0..15 {
-    camera.glide(0.2)
-    camera.follow(Subject { at, radius: 4.5 }, window, rects, 0.2)
-  }
-
-  view = camera.view(window.x / window.y)
-  seen = (at - view.top_left) / view.size * window
-  var least = min(min(seen.x, window.x - seen.x), min(seen.y, window.y - seen.y))
-  for box in boxes {
-    (low, size) = (vec2(F32(box.x), F32(box.y)), vec2(F32(box.width), F32(box.height)))
-    least = min(least, (seen - seen.max(low).min(low + size)).length())
-  }
-
-  least * view.size.y / window.y
-}
-
-// A meal's rays reach a little over 3 cells from the one that's fed.
-fn try_every_window(tab: BrowserTab, edit rng: Rng) {
-  tab.press("p")
-  for (width, height) in windows(edit rng) {
-    tab.resize(width, height)
-    expect_tidy(tab)
-    if card(tab) == "" { continue }
-    (window, boxes) = (vec2(F32(width), F32(height)), panels(tab))
-    for k in 0..9 {
-      at = vec2(F32(k % 3), F32(k / 3)) * grid.size / 2
-      expect (window, at, clear_cells(at, 3.5, window, boxes) > 4) == (window, at, true)
-      expect (window, at, clear_cells(at, 6, window, boxes) > 2) == (window, at, true)
-    }
-  }
-
-  tab.resize(1024, 640)
-  tab.press("p")
-}
-
-// The counts are widest while there are eggs, and the story, the hint, the bars and the card are at
-// their largest in the dry year.
-test "in any window, no panel covers another, or one that's followed anywhere on the map" {
-  set_time_limit(30m)
-  var twins = Twins(is_phone: each(true, false)), rng = random.new(1)
-  tab = twins.tab
-  tab.resize(1024, 640)
-  for (second, count) in [(16, "Grazers"), (95, "Grazers"), (205, "Toadlets")] {
-    twins.wait_until(world => world.weather.age >= F32(second))
-    try_every_window(tab, edit rng)
-    tab.click(count_button(count))
-    twins.wait_for(1)
-    expect card(tab) != ""
-    try_every_window(tab, edit rng)
-    tab.press("escape")
-  }
 }

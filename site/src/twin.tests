@@ -67,3 +67,11 @@ pub fn Twins.hold_until(edit self, tool: Tool, at: Vec2, is_done: fn(World) -> B
   @tab.pointer_up()
   @world.follow(:release)
 }
+
+// Both have run for this long since the storm broke, and the page is on Pause.
+pub fn paused_at(time: Duration) -> Twins {
+  var twins = Twins()
+  twins.wait_until(world => world.tick >= time.ms() * 30 / 1000)
+  twins.tab.click("Pause")
+  twins
+}

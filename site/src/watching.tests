@@ -6,7 +6,7 @@ import ./page/seeds { Seeds }
 import ./pond/family { Family }
 import ./pond/terrain { high_pool_center }
 import ./sight { color_at, colors_across, is_black, is_bronze, is_earth, is_olive, is_water, look }
-import ./twin { FixedSeed }
+import ./twin { FixedSeed, paused_at }
 import ./viewer { card, count_button, figure, open_pond, point_at, story, watch, zoom_out }
 
 with test_tabs
@@ -17,6 +17,27 @@ test "a tap with Watch picks out the egg under the pointer" {
   wait(10s)
   watch(tab, Family.violet.nest())
   expect card(tab) == "Violet egg | About to hatch." and figure(tab, "Mass") == 0
+}
+
+test "the card of one that's eaten stays open, and says so" with Seeds = FixedSeed { seed: 11 } {
+  set_time_limit(6m)
+  tab = paused_at(50s).tab
+  watch(tab, vec2(85.8, 51.4))
+  expect card(tab).starts_with("Ember grazer | ") and figure(tab, "Mass") == 16
+  expect tab.is_enabled("Feed")
+
+  tab.click("Pause")
+  wait(3s)
+  expect card(tab) == "Ember grazer | It was swallowed by a hunter." and figure(tab, "Mass") == 16
+  expect tab.is_disabled("Feed")
+}
+
+test "a tap finds one that was stranded, which can't be fed" with Seeds = FixedSeed { seed: 11 } {
+  set_time_limit(20m)
+  tab = paused_at(180s).tab
+  watch(tab, vec2(75.8, 60))
+  expect card(tab) == "Pearl grazer | The water left before its legs were ready."
+  expect figure(tab, "Mass") == 21 and tab.is_disabled("Feed")
 }
 
 // The camera closes in on it, and the world then stops so that it's exactly in the middle.
