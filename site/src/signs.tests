@@ -24,7 +24,7 @@ fn is_uncrowded(world: World, at: Vec2) -> Bool {
   var swimmers = 0
   world.brood.crowd.each_near(at, 3, (_, _) => swimmers += 1)
   swimmers <= 3
-    and world.parents.is_empty()
+    and world.adults.is_empty()
     and world.splashes.all.count(splash => (splash.at - at).length() < 7) == 1
 }
 

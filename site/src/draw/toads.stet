@@ -5,7 +5,7 @@ import math { pi }
 import shading {
   Quad, Rgb, Rgba, Vec2, abs, direction, mix, noise, saturate, sin, smoothstep, srgb, vec2,
 }
-import ../pond/parents { Parent }
+import ../pond/adults { Adult }
 import ../pond/toad { Toad, airborne_share }
 import ../pond/world { World }
 import ./light { Light }
@@ -23,13 +23,13 @@ const pupil = srgb(0x100c08)
 data Sprite { at: Vec2, heading: F32, length: F32, leap: F32, throat: F32, buried: F32, color: Rgb }
 
 pub fn draw(edit pass: RenderPass, world: World, lead: F32, light: Light) {
-  parents = world.parents.map(parent => Sprite {
-    ..sprite_of(parent.toad, lead),
-    throat: throat_of(parent, light.time),
+  adults = world.adults.map(adult => Sprite {
+    ..sprite_of(adult.toad, lead),
+    throat: throat_of(adult, light.time),
   })
 
   toadlets = world.brood.toadlets.all.filter(toadlet => not toadlet.is_underground())
-  sprites = gpu.Buffer.of(parents + toadlets.map(toadlet => sprite_of(toadlet.toad, lead)))
+  sprites = gpu.Buffer.of(adults + toadlets.map(toadlet => sprite_of(toadlet.toad, lead)))
   pass.draw_quads(
     sprites,
     :alpha,
@@ -44,8 +44,8 @@ pub fn draw(edit pass: RenderPass, world: World, lead: F32, light: Light) {
   )
 }
 
-fn throat_of(parent: Parent, time: F32) -> F32 {
-  if parent.is_calling() { saturate(sin(time * 6 + parent.burrow.x) + 0.6) } else { 0 }
+fn throat_of(adult: Adult, time: F32) -> F32 {
+  if adult.is_calling() { saturate(sin(time * 6 + adult.burrow.x) + 0.6) } else { 0 }
 }
 
 fn sprite_of(toad: Toad, lead: F32) -> Sprite {

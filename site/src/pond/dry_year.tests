@@ -63,7 +63,7 @@ test "the parents are chosen once, as the storm gathers, and seed 11's survivors
   world.step()
   for pair in pairs {
     (mother, father) = (tadpoles[pair.mother], tadpoles[pair.father else pair.mother])
-    expect world.parents[2 * Int(pair.family)].clutch.genes
+    expect world.adults[2 * Int(pair.family)].clutch.genes
       == mother.genes.blended_with(father.genes)
   }
 

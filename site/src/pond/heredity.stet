@@ -3,11 +3,12 @@ import random { Rng }
 import ../rules/sleepers { Sleepers }
 import ./brood { Brood }
 import ./family { Family }
-import ./genes
-import ./parents { Clutch }
+import ./genes { Genes }
 
 pub const base_eggs = 100
 pub const most_eggs = 190
+
+pub data Clutch { family: Family, genes: Genes, eggs: Size }
 
 // The parents of a family's next clutch, by their ids.
 pub data Pair { family: Family, mother: Size, father: Size? = none }

@@ -1,6 +1,5 @@
 import shading { Vec2 }
 import ../rules/sleepers { toadlet }
-import ./genes { Genes }
 import ./tadpole { Tadpole }
 
 const old_genes = Genes { appetite: 0.1, daring: 0.1 }

@@ -2,7 +2,7 @@
 import fields { Fields }
 import ./brood { Brood }
 import ./family { Family }
-import ./parents { Clutch }
+import ./heredity { Clutch }
 import ./weather { Weather }
 
 // `rainfall` is in millimeters. `daring` and `appetite` are the whole brood's averages, in percent.

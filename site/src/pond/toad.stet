@@ -1,4 +1,4 @@
-// How a toad gets about, whether it's a parent or a toadlet.
+// How a toad gets about, whether it's an adult or a toadlet.
 import math { tau }
 import random { Rng }
 import shading { Vec2, direction, saturate, vec2 }

@@ -3,14 +3,14 @@ import random { Rng }
 import ../rules/history { has_had_offers, has_only_new_eggs, have_all_gone, is_later, is_next_tick }
 import ../rules/sleepers { Sleepers, account_for, sleep_on }
 import ../rules/ticks { ticks_per_second }
+import ./adults { Adult }
 import ./basin { Basin, is_dry_at_rim }
 import ./brood { Brood }
 import ./chance
 import ./grid
 import ./hand { Gesture, Hand }
-import ./heredity { can_breed }
+import ./heredity { Clutch, can_breed }
 import ./journal { Entry, Outcome }
-import ./parents { Clutch, Parent }
 import ./showers { Rain }
 import ./splashes { Splashes }
 import ./toadlets { keeps_prints }
@@ -28,7 +28,7 @@ const first_months = 12
 pub type World {
   pub readonly basin: Basin = Basin(),
   pub readonly weather: Weather = Weather.new(first_rainfall, first_months),
-  pub readonly parents: List<Parent> = [],
+  pub readonly adults: List<Adult> = [],
   pub readonly brood: Brood = Brood {},
   pub readonly splashes: Splashes = Splashes(),
   pub readonly hand: Hand = Hand(),
@@ -41,7 +41,7 @@ pub type World {
   rng: Rng,
 }
   // The evening, which leads to the next storm, only comes to a pond that will stay empty.
-  claim if @weather.phase() != :day { @parents.is_empty() and have_all_gone(@brood.web.bodies) }
+  claim if @weather.phase() != :day { @adults.is_empty() and have_all_gone(@brood.web.bodies) }
 
   // From the start of the dry year, every unit that left the pond is in a sleeper or was burned.
   claim if @weather.phase() is :day | :evening {
@@ -87,7 +87,7 @@ pub fn World.new(seed: Int) -> World {
   var rng = random.new(seed)
   clutches = heredity.first_clutches(edit rng)
   var world = World { clutches, rng }
-  world.wake_parents()
+  world.wake_adults()
   world
 }
 
@@ -111,13 +111,13 @@ pub fn World.step(edit self) {
   @step_sky()
   @notice_rain()
   @basin.step()
-  for edit parent in @parents {
+  for edit adult in @adults {
     invariant has_only_new_eggs(old @brood.web.bodies, @brood.web.bodies)
 
-    parent.step(@weather.age, edit @brood, edit @splashes, edit @rng)
+    adult.step(@weather.age, edit @brood, edit @splashes, edit @rng)
   }
 
-  @parents.retain(parent => not parent.is_gone())
+  @adults.retain(adult => not adult.is_gone())
   @brood.step(@tick, @weather.age, @basin, edit @splashes, edit @rng)
   @splashes.step()
   if @weather.is_next_storm_due() { @begin_season() }
@@ -150,7 +150,7 @@ pub fn World.run_for(edit self, seconds: Int) {
 
 // Everyone has died, or is safely underground.
 pub fn World.is_season_over(self) -> Bool {
-  @parents.is_empty()
+  @adults.is_empty()
     and @brood.web.bodies.all(body => body.fate != :in_pond)
     and @brood.toadlets.all.all(toadlet => toadlet.is_underground())
 }
@@ -215,11 +215,11 @@ fn World.begin_season(edit self) {
   @has_rained_this_year = false
   rainfall = chance.between(edit @rng, least_rainfall, most_rainfall)
   @weather = Weather.new(rainfall, @rng.between(10, 14), withering: @weather.withering)
-  @wake_parents()
+  @wake_adults()
 }
 
-fn World.wake_parents(edit self) {
+fn World.wake_adults(edit self) {
   require @weather.phase() == :day
 
-  for clutch in @clutches { @parents.append(parents.pair_of(clutch, edit @rng)) }
+  for clutch in @clutches { @adults.append(adults.pair_of(clutch, edit @rng)) }
 }

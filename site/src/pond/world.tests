@@ -3,17 +3,17 @@ import ./tadpole { Tadpole }
 
 test "thunder brings the toads out, and they lay in the water and go back underground" {
   var world = World.new(1)
-  expect world.parents.size == 12 and world.parents.all(parent => parent.toad.buried == 1)
+  expect world.adults.size == 12 and world.adults.all(adult => adult.toad.buried == 1)
 
   world.run_for(4)
-  expect world.parents.all(parent => parent.toad.buried == 0)
+  expect world.adults.all(adult => adult.toad.buried == 0)
 
   world.run_for(8)
   expect world.brood.tadpoles.size == 6 * 160
   expect world.brood.tadpoles.all(egg => world.basin.is_wet(egg.at))
 
   world.run_for(12)
-  expect world.parents.is_empty()
+  expect world.adults.is_empty()
 }
 
 test "tadpoles swirl with their own relatives, and grow on what they stir up" {
@@ -124,9 +124,9 @@ test "season 2 begins 34 seconds after the evening did, and every print is there
   expect world.season == 2 and world.brood.toadlets.prints.is_empty()
 }
 
-// Returns the ticks that it took. Parents that haven't laid yet never do.
+// Returns the ticks that it took. Adults that haven't laid yet never do.
 fn skip_to_next_storm(edit world: World) -> Int {
-  world.parents = []
+  world.adults = []
   var season = world.season, ticks = 0
   while world.season == season {
     world.step()

@@ -1,4 +1,5 @@
 // The grown toads. Thunder wakes them, and they breed and are back underground within the minute.
+// They only act out the laying of a clutch, whose parents were chosen in heredity.stet.
 import math { pi }
 import random { Rng }
 import shading { Vec2, direction, vec2 }
@@ -6,8 +7,7 @@ import shading { Vec2, direction, vec2 }
 import ../rules/history { has_only_new_eggs }
 import ./brood { Brood }
 import ./chance
-import ./family { Family }
-import ./genes { Genes }
+import ./heredity { Clutch }
 import ./splashes { Splashes }
 import ./terrain
 import ./toad { Toad }
@@ -18,10 +18,8 @@ const eggs_a_tick = 2
 
 pub type Errand = waking | going_to_water | breeding | going_home | burrowing
 
-pub data Clutch { family: Family, genes: Genes, eggs: Size }
-
 // A father has no eggs, and calls until his mate has laid hers.
-pub data Parent {
+pub data Adult {
   toad: Toad,
   is_mother: Bool,
   burrow: Vec2,
@@ -31,11 +29,11 @@ pub data Parent {
   errand: Errand = :waking,
 }
 
-pub fn pair_of(clutch: Clutch, edit rng: Rng) -> List<Parent> {
-  [Parent.new(clutch, true, edit rng), Parent.new(clutch, false, edit rng)]
+pub fn pair_of(clutch: Clutch, edit rng: Rng) -> List<Adult> {
+  [Adult.new(clutch, true, edit rng), Adult.new(clutch, false, edit rng)]
 }
 
-fn Parent.new(clutch: Clutch, is_mother: Bool, edit rng: Rng) -> Parent {
+fn Adult.new(clutch: Clutch, is_mother: Bool, edit rng: Rng) -> Adult {
   family = clutch.family
 
   // The two of a pair sleep apart, on the shore that's nearer to their nest.
@@ -51,21 +49,15 @@ fn Parent.new(clutch: Clutch, is_mother: Bool, edit rng: Rng) -> Parent {
     buried: 1,
   }
 
-  Parent { toad: sleeper, is_mother, burrow, wakes_at: chance.between(edit rng, 0.6, 2.2), clutch }
+  Adult { toad: sleeper, is_mother, burrow, wakes_at: chance.between(edit rng, 0.6, 2.2), clutch }
 }
 
-pub fn Parent.is_calling(self) -> Bool { not @is_mother and @errand == :breeding }
+pub fn Adult.is_calling(self) -> Bool { not @is_mother and @errand == :breeding }
 
-pub fn Parent.is_gone(self) -> Bool { @errand == :burrowing and @toad.buried == 1 }
+pub fn Adult.is_gone(self) -> Bool { @errand == :burrowing and @toad.buried == 1 }
 
 // `time` is the seconds since the storm broke.
-pub fn Parent.step(
-  edit self,
-  time: F32,
-  edit brood: Brood,
-  edit splashes: Splashes,
-  edit rng: Rng,
-) {
+pub fn Adult.step(edit self, time: F32, edit brood: Brood, edit splashes: Splashes, edit rng: Rng) {
   claim has_only_new_eggs(old brood.web.bodies, brood.web.bodies)
 
   match @errand {
@@ -83,12 +75,12 @@ pub fn Parent.step(
   }
 }
 
-fn Parent.travel(edit self, take goal: Vec2, edit splashes: Splashes, edit rng: Rng) -> Bool {
+fn Adult.travel(edit self, take goal: Vec2, edit splashes: Splashes, edit rng: Rng) -> Bool {
   if @toad.hop_toward(goal, edit rng) { splashes.add(:ripple, @toad.at, 4.5) }
   @toad.has_reached(goal)
 }
 
-fn Parent.breed(edit self, time: F32, edit brood: Brood, edit splashes: Splashes, edit rng: Rng) {
+fn Adult.breed(edit self, time: F32, edit brood: Brood, edit splashes: Splashes, edit rng: Rng) {
   if @is_calling() and rng.chance(0.06) { splashes.add(:ripple, @toad.at, 7) }
   if time < laying_time { return }
 
