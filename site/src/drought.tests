@@ -146,6 +146,7 @@ test "the notebook gives the finished year, and each family's part in it" {
   tab = twins.tab
   wait_for_month(edit twins, 12)
   tab.click("Field notebook")
+  expect tab.has_text(css(".guide"), "lasts 10 to 14 months")
   expect tab.has_text(css(".guide"), "burn 2 units a month") and tab.count(css(".families")) == 0
   expect tab.texts(css(".seasons tbody td"))[8..] == ["", ""]
   tab.click("Back to the pond")

@@ -7,6 +7,7 @@ import ../pond/family { Family }
 import ../pond/heredity { base_eggs, most_eggs }
 import ../pond/journal { Entry, Outcome }
 import ../pond/showers { shower_radius }
+import ../pond/weather { fewest_months, most_months }
 import ../rules/body { leg_seconds, min_leg_mass, shrimp_to_hunt, starving_seconds }
 import ../rules/sleepers { damp_burn, dry_burn, least_mass }
 import ./keys
@@ -43,7 +44,7 @@ view Guide() {
     </li>
     <li>
       <b>"The dry year"</b>
-      " lasts 10 to 14 months. Toadlets sleep through it in their burrows, and burn {dry_burn} units a month. One that’s left with less than {least_mass} dies, and a cross marks the place."
+      " lasts {fewest_months} to {most_months} months. Toadlets sleep through it in their burrows, and burn {dry_burn} units a month. One that’s left with less than {least_mass} dies, and a cross marks the place."
     </li>
     <li>
       <b>"Damp burrows"</b>

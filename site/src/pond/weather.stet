@@ -1,9 +1,18 @@
 // A season's weather: one storm, one long day that dries what it left, and then a year of drought.
+import random { Rng }
 import shading { mix, smoothstep }
 import ../rules/ticks { ticks_per_second }
+import ./basin { Basin }
+import ./chance
 import ./grid { tick_seconds }
+import ./splashes { Splashes }
 
 pub const storm_seconds: F32 = 12
+
+// A storm brings this many millimeters. The first is middling.
+pub const least_rainfall: F32 = 115
+const first_rainfall: F32 = 145
+pub const most_rainfall: F32 = 175
 
 // The sun takes this long to get from dawn to late afternoon, and waits there for the season's end.
 const day_seconds: F32 = 170
@@ -22,7 +31,12 @@ const evening_ticks = 6 * ticks_per_second
 const month_ticks = 2 * ticks_per_second
 const gathering_ticks = 4 * ticks_per_second
 
-pub type Months = Int where 10 <= it <= 14
+// A dry year lasts this many months. The first is middling.
+pub const fewest_months = 10
+const first_months = 12
+pub const most_months = 14
+
+pub type Months = Int where fewest_months <= it <= most_months
 
 // Lightning strikes at these seconds.
 const strikes: [F32; _] = [0, 0.25, 4.6, 8.1, 8.3]
@@ -44,10 +58,18 @@ pub fn Weather.new(rainfall: F32, months: Months, withering: F32 = 0) -> Weather
   Weather { rainfall, withering, months }
 }
 
+pub fn Weather.first() -> Weather { Weather.new(first_rainfall, first_months) }
+
+// The next season's. Its plants are still withered as its storm breaks.
+pub fn Weather.next(self, edit rng: Rng) -> Weather {
+  rainfall = chance.between(edit rng, least_rainfall, most_rainfall)
+  Weather.new(rainfall, rng.between(fewest_months, most_months), withering: @withering)
+}
+
 pub fn Weather.is_storming(self) -> Bool { @age < storm_seconds }
 
-// The millimeters that fall on every cell in this tick.
-pub fn Weather.rain(self) -> F32 {
+// The millimeters that the storm drops on every cell in this tick.
+fn Weather.storm_rain(self) -> F32 {
   if @is_storming() { @rainfall / storm_seconds * tick_seconds } else { 0 }
 }
 
@@ -116,10 +138,24 @@ pub fn Weather.step(edit self, is_season_over: Bool) {
   @overcast = max(@overcast, @gathering())
 }
 
+// One tick of the storm's rain, which also silts up the channels. A storm that's only gathering
+// brings drops to look at, and no water.
+pub fn Weather.pour_storm(self, edit basin: Basin, edit splashes: Splashes, edit rng: Rng) {
+  if @is_storming() {
+    millimeters = @storm_rain()
+    for cell in 0..grid.cell_count { basin.rain_on(cell, millimeters) }
+    basin.silt_up()
+  }
+
+  for _ in 0..(@downpour() * 55).to_int_clamped() {
+    splashes.add(:raindrop, chance.near(edit rng, grid.size / 2, 80), 2.2)
+  }
+}
+
 test "the storm brings its rainfall, and then the sky clears" {
   var weather = Weather.new(120, 12), fallen: F32 = 0
   for _ in 0..900 {
-    fallen += weather.rain()
+    fallen += weather.storm_rain()
     weather.step(false)
   }
 

@@ -6,8 +6,6 @@ import ../rules/ticks { ticks_per_second }
 import ./adults { Adult }
 import ./basin { Basin, is_dry_at_rim }
 import ./brood { Brood }
-import ./chance
-import ./grid
 import ./hand { Gesture, Hand }
 import ./heredity { Clutch, can_breed }
 import ./journal { Entry, Outcome }
@@ -16,18 +14,11 @@ import ./splashes { Splashes }
 import ./toadlets { keeps_prints }
 import ./weather { Weather }
 
-// A storm brings this many millimeters. The first is middling.
-const least_rainfall: F32 = 115
-const first_rainfall: F32 = 145
-const most_rainfall: F32 = 175
-
-const first_months = 12
-
 // `last_year` is the latest dry year to have finished, so it's empty until the first has.
 // `has_rained_this_year` is whether the viewer has used Rain in this season's dry year.
 pub type World {
   pub readonly basin: Basin = Basin(),
-  pub readonly weather: Weather = Weather.new(first_rainfall, first_months),
+  pub readonly weather: Weather = Weather.first(),
   pub readonly adults: List<Adult> = [],
   pub readonly brood: Brood = Brood {},
   pub readonly splashes: Splashes = Splashes(),
@@ -165,7 +156,7 @@ fn World.step_sky(edit self) {
 
   was = @weather.phase()
   @weather.step(@is_season_over())
-  rain(@weather, edit @basin, edit @splashes, edit @rng)
+  @weather.pour_storm(edit @basin, edit @splashes, edit @rng)
   @hand.step(edit @basin, edit @brood, edit @splashes, edit @rng)
   if was == :evening and @weather.phase() == :dry_year {
     @brood.sleepers = Sleepers(@brood.web.bodies)
@@ -173,18 +164,6 @@ fn World.step_sky(edit self) {
     damp_burrows(edit @brood, @hand.showers.rain())
     if @weather.months_passed() > @brood.sleepers.months_passed { @brood.sleepers.end_month() }
     if @weather.phase() == :gathering { @choose_parents() }
-  }
-}
-
-fn rain(weather: Weather, edit basin: Basin, edit splashes: Splashes, edit rng: Rng) {
-  if weather.is_storming() {
-    millimeters = weather.rain()
-    for cell in 0..grid.cell_count { basin.rain_on(cell, millimeters) }
-    basin.silt_up()
-  }
-
-  for _ in 0..(weather.downpour() * 55).to_int_clamped() {
-    splashes.add(:raindrop, chance.near(edit rng, grid.size / 2, 80), 2.2)
   }
 }
 
@@ -213,8 +192,7 @@ fn World.begin_season(edit self) {
   @season += 1
   @brood = Brood {}
   @has_rained_this_year = false
-  rainfall = chance.between(edit @rng, least_rainfall, most_rainfall)
-  @weather = Weather.new(rainfall, @rng.between(10, 14), withering: @weather.withering)
+  @weather = @weather.next(edit @rng)
   @wake_adults()
 }
 

@@ -1,5 +1,7 @@
 import ./helpers { after, at_dusk, run_to_dusk }
 import ./tadpole { Tadpole }
+import ./weather { least_rainfall, most_rainfall }
+import ./grid
 
 test "thunder brings the toads out, and they lay in the water and go back underground" {
   var world = World.new(1)
