@@ -102,7 +102,7 @@ view Page() {
       <div class="corner"><Story report={report}/><watching.Card/></div>
       if report.census.total() > 0 { <Counts report={report}/> }
       if report.census.total() > 0 and report.census.eggs == 0 { <Fates report={report}/> }
-      <Toolbar explains_damp={report.phase == :dry_year and not report.has_rained_this_year}/>
+      <Toolbar explains_damp={report.phase == :dry_year and not report.has_year_had_shower}/>
       <keys.Aim/>
       if controls.is_reading {
         <Notebook

@@ -190,7 +190,7 @@ fn looks_damp(tab: BrowserTab, toadlet: Toadlet) -> Bool {
   colors_across(tab, toadlet.toad.at, 1.4, count: 10).count(is_aqua) >= 10
 }
 
-fn is_showering(world: World) -> Bool { not world.hand.showers.rain().falling.is_empty() }
+fn is_showering(world: World) -> Bool { not world.hand.showers.this_tick().falling.is_empty() }
 
 // In how many of 8 directions there's a gold ring around it.
 fn gold_around(tab: BrowserTab, toadlet: Toadlet) -> Int {

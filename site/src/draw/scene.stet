@@ -108,7 +108,7 @@ fn Shot.draw_above_surface(self, edit pass: RenderPass, scene: Scene) {
   if @watched is some(id) { signs.draw_marker(edit pass, @world.brood, id, @lead, light) }
   meals.draw(edit pass, @world.brood, @lead, light)
   rain.draw_streaks(edit pass, @splashes, light)
-  showers = gpu.Buffer.of(@world.hand.showers.rain().falling)
+  showers = gpu.Buffer.of(@world.hand.showers.this_tick().falling)
   pass.fill_with_alpha(:multiply, pixel => {
     at = pixel.position_2d()
     light.grade(at, pixel.uv, rain.cloud_at(at, showers)).opaque()

@@ -1,5 +1,6 @@
 // What the page says about the world. It's worked out a few times a second, and not on each frame.
 import ../pond/census { Bar, Census }
+import ../pond/dry_year
 import ../pond/hunting { KinTally }
 import ../pond/journal { Entry, Outcome }
 import ../pond/weather { Phase }
@@ -9,7 +10,7 @@ import ../pond/world { World }
 pub data Report {
   season: Size,
   phase: Phase,
-  has_rained_this_year: Bool,
+  has_year_had_shower: Bool,
   story: Text,
   deepest: Int,
   census: Census,
@@ -24,7 +25,7 @@ pub fn Report.new(world: World) -> Report {
   Report {
     season: world.season,
     phase: world.weather.phase(),
-    has_rained_this_year: world.has_rained_this_year,
+    has_year_had_shower: dry_year.has_had_shower(world.weather, world.hand.showers),
     story: story_of(world, counts),
     deepest: world.basin.deepest().to_int_clamped(),
     census: counts,

@@ -27,17 +27,34 @@ test "rain that's held into the year is rain in that year, but a shower that fad
   var world = at_dusk(11)
   world.follow(:press(:rain, vec2(60, 40)))
   run_ticks(edit world, 6 * 30 - 1)
-  expect not world.has_rained_this_year
+  expect not has_had_shower(world.weather, world.hand.showers)
 
   is_held = each(true, false)
   if not is_held { world.follow(:release) }
   run_ticks(edit world, 10)
-  expect world.weather.phase() == :dry_year and world.hand.showers.rain().falling.size == 1
-  expect world.has_rained_this_year == is_held
+  expect world.weather.phase() == :dry_year and world.hand.showers.this_tick().falling.size == 1
+  expect has_had_shower(world.weather, world.hand.showers) == is_held
 
   for tool in [Tool.shrimp, :spade] { world.follow(:press(tool, vec2(60, 40))) }
   world.run_for(20)
-  expect world.has_rained_this_year == is_held
+  expect has_had_shower(world.weather, world.hand.showers) == is_held
+}
+
+test "a shower is the year's if it's still held as the year begins, however soon it's let go" {
+  set_time_limit(2m)
+  var start = at_dusk(11)
+  start.follow(:press(:rain, vec2(60, 40)))
+  run_ticks(edit start, 6 * 30 - 1)
+  for ticks_held in [0, 1] {
+    var world = copy start
+    run_ticks(edit world, ticks_held)
+    world.follow(:release)
+    run_ticks(edit world, 1 - ticks_held)
+    while world.weather.phase() == :dry_year {
+      expect has_had_shower(world.weather, world.hand.showers) == (ticks_held == 1)
+      world.step()
+    }
+  }
 }
 
 // ## The next generation

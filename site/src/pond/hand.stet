@@ -5,7 +5,7 @@ import ./basin { Basin }
 import ./brood { Brood }
 import ./chance
 import ./grid
-import ./showers { Rain, Showers, shower_radius }
+import ./showers { ShowerRain, Showers, shower_radius }
 import ./splashes { Splashes }
 import ./terrain
 
@@ -31,6 +31,7 @@ pub type Hand {
 
 pub fn Hand.new() -> Hand { Hand {} }
 
+// Returns the rain that the gesture brought, which is none unless it made up for a tick.
 pub fn Hand.follow(
   edit self,
   gesture: Gesture,
@@ -38,7 +39,7 @@ pub fn Hand.follow(
   edit brood: Brood,
   edit splashes: Splashes,
   edit rng: Rng,
-) {
+) -> ShowerRain {
   match gesture {
     :press(tool, at) => {
       @showers.let_go()
@@ -47,13 +48,18 @@ pub fn Hand.follow(
       @move_to(at, edit basin)
     }
     :move(at) => @move_to(at, edit basin)
-    :linger(ticks_ago) =>
-      @work(@showers.missed_rain(ticks_ago), edit basin, edit brood, edit splashes, edit rng)
+    :linger(ticks_ago) => {
+      rain = @showers.missed_tick(ticks_ago)
+      @work(rain, edit basin, edit brood, edit splashes, edit rng)
+      return rain
+    }
     :release => {
       @showers.let_go()
       @tool = none
     }
   }
+
+  ShowerRain {}
 }
 
 fn Hand.move_to(edit self, to: Vec2, edit basin: Basin) {
@@ -82,20 +88,23 @@ fn Hand.scatter_shrimp(self, count: Int, basin: Basin, edit brood: Brood, edit r
   }
 }
 
+// Returns the rain that fell.
 pub fn Hand.step(
   edit self,
   edit basin: Basin,
   edit brood: Brood,
   edit splashes: Splashes,
   edit rng: Rng,
-) {
+) -> ShowerRain {
   @showers.step()
-  @work(@showers.rain(), edit basin, edit brood, edit splashes, edit rng)
+  rain = @showers.this_tick()
+  @work(rain, edit basin, edit brood, edit splashes, edit rng)
+  rain
 }
 
 fn Hand.work(
   self,
-  rain: Rain,
+  rain: ShowerRain,
   edit basin: Basin,
   edit brood: Brood,
   edit splashes: Splashes,
@@ -117,6 +126,3 @@ fn Hand.work(
     }
   }
 }
-
-// A shower that has been let go, and is only fading, doesn't count.
-pub fn Hand.is_holding_rain(self) -> Bool { @tool == :rain }

@@ -21,6 +21,7 @@ pub fn Showers.new() -> Showers { Showers {} }
 pub fn Showers.hold(edit self, at: Vec2) { @held = at }
 
 // Those that have faded away are kept until now, since a finger may catch up on their last ticks.
+// So the latest is always there for `was_held_within`.
 pub fn Showers.let_go(edit self) {
   at = @held.take() else return
   @fading.retain(one => one.age < fading_ticks and one.at != at)
@@ -31,12 +32,19 @@ pub fn Showers.step(edit self) {
   for edit one in @fading { one.age += 1 }
 }
 
+// Whether one is held, or was let go no more than this many ticks ago.
+pub fn Showers.was_held_within(self, ticks: Int) -> Bool {
+  @held is not none or (@fading.last() is some(latest) and latest.age <= ticks)
+}
+
 // What falls in this tick.
-pub fn Showers.rain(self) -> Rain { Rain { falling: @held_shower() + @fading_showers(0) } }
+pub fn Showers.this_tick(self) -> ShowerRain {
+  ShowerRain { falling: @held_shower() + @fading_showers(0) }
+}
 
 // What the held shower would have added to an earlier tick's rain.
-pub fn Showers.missed_rain(self, ticks_ago: Size) -> Rain {
-  Rain { falling: @held_shower(), fallen: @fading_showers(ticks_ago) }
+pub fn Showers.missed_tick(self, ticks_ago: Size) -> ShowerRain {
+  ShowerRain { falling: @held_shower(), fallen: @fading_showers(ticks_ago) }
 }
 
 fn Showers.held_shower(self) -> List<Shower> {
@@ -55,12 +63,12 @@ fn strength_after(ticks: Int) -> F32 {
   strength
 }
 
-// One tick's rain. A place gets the heaviest of the showers over it, less any that it has had from
-// those that have already `fallen` in that tick.
-pub data Rain { falling: List<Shower>, fallen: List<Shower> = [] }
+// One tick's rain from the viewer's showers. A place gets the heaviest of those over it, less any
+// that it has had from those that have already `fallen` in that tick.
+pub data ShowerRain { falling: List<Shower> = [], fallen: List<Shower> = [] }
 
 // How much each cell under it still gets, from 0.0 to 1.0.
-pub fn Rain.shares(self) -> Map<Cell, F32> {
+pub fn ShowerRain.shares(self) -> Map<Cell, F32> {
   var shares = heaviest(@falling)
   had = heaviest(@fallen)
   for cell, edit share in shares { share -= had.get(cell) else 0 }
@@ -79,7 +87,7 @@ fn heaviest(showers: [Shower]) -> Map<Cell, F32> {
 }
 
 // Whether it adds a tick to this place's time in the rain.
-pub fn Rain.counts_at(self, at: Vec2) -> Bool {
+pub fn ShowerRain.counts_at(self, at: Vec2) -> Bool {
   is_under(at, @falling) and not is_under(at, @fallen)
 }
 

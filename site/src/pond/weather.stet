@@ -86,15 +86,19 @@ pub fn Weather.phase(self) -> Phase {
   if @ticks_since_day < @end_of_year() { :dry_year } else { :gathering }
 }
 
+// It's 0 as the dry year begins, and negative until then.
+pub fn Weather.ticks_into_year(self) -> Int { @ticks_since_day - evening_ticks }
+
 // How many of the dry year's months have ended.
-pub fn Weather.months_passed(self) -> Size {
-  ((@ticks_since_day - evening_ticks) / month_ticks).clamp(0, @months)
-}
+pub fn Weather.months_passed(self) -> Size { (@ticks_into_year() / month_ticks).clamp(0, @months) }
 
 // The seconds since the last of those ended, or since the year began.
 pub fn Weather.month_age(self) -> F32 {
-  F32(@ticks_since_day - evening_ticks - @months_passed() * month_ticks) * tick_seconds
+  F32(@ticks_into_year() - @months_passed() * month_ticks) * tick_seconds
 }
+
+// This is the first tick of the gathering storm.
+pub fn Weather.has_year_just_ended(self) -> Bool { @ticks_since_day == @end_of_year() }
 
 pub fn Weather.is_next_storm_due(self) -> Bool {
   @ticks_since_day >= @end_of_year() + gathering_ticks

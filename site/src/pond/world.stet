@@ -1,21 +1,20 @@
 // The whole world, which moves on a tick at a time. It knows nothing of the page or the GPU.
 import random { Rng }
 import ../rules/history { has_had_offers, has_only_new_eggs, have_all_gone, is_later, is_next_tick }
-import ../rules/sleepers { Sleepers, account_for, sleep_on }
+import ../rules/sleepers { account_for, sleep_on }
 import ../rules/ticks { ticks_per_second }
 import ./adults { Adult }
 import ./basin { Basin, is_dry_at_rim }
 import ./brood { Brood }
+import ./dry_year
 import ./hand { Gesture, Hand }
 import ./heredity { Clutch, can_breed }
 import ./journal { Entry, Outcome }
-import ./showers { Rain }
 import ./splashes { Splashes }
 import ./toadlets { keeps_prints }
 import ./weather { Weather }
 
 // `last_year` is the latest dry year to have finished, so it's empty until the first has.
-// `has_rained_this_year` is whether the viewer has used Rain in this season's dry year.
 pub type World {
   pub readonly basin: Basin = Basin(),
   pub readonly weather: Weather = Weather.first(),
@@ -25,7 +24,6 @@ pub type World {
   pub readonly hand: Hand = Hand(),
   pub readonly season: Size = 1,
   pub readonly last_year: List<Outcome> = [],
-  pub readonly has_rained_this_year: Bool = false,
   pub readonly tick: Size = 0,
   past: List<Entry> = [],
   clutches: List<Clutch>,
@@ -99,8 +97,8 @@ pub fn World.step(edit self) {
   claim is_dry_at_rim(@basin.water.depths)
 
   @tick += 1
-  @step_sky()
-  @notice_rain()
+  @step_surroundings()
+  if @weather.has_year_just_ended() { @choose_parents() }
   @basin.step()
   for edit adult in @adults {
     invariant has_only_new_eggs(old @brood.web.bodies, @brood.web.bodies)
@@ -115,12 +113,8 @@ pub fn World.step(edit self) {
 }
 
 pub fn World.follow(edit self, gesture: Gesture) {
-  @hand.follow(gesture, edit @basin, edit @brood, edit @splashes, edit @rng)
-  if gesture is :linger(ticks_ago) and @weather.phase() == :dry_year {
-    damp_burrows(edit @brood, @hand.showers.missed_rain(ticks_ago))
-  }
-
-  @notice_rain()
+  shower_rain = @hand.follow(gesture, edit @basin, edit @brood, edit @splashes, edit @rng)
+  dry_year.damp_burrows(@weather.phase(), shower_rain, edit @brood)
 }
 
 // It eats the shrimp in the next tick. One that can't eat is offered nothing.
@@ -149,32 +143,17 @@ pub fn World.is_season_over(self) -> Bool {
 // The last entry is this season's, so far.
 pub fn World.journal(self) -> List<Entry> { @past + [Entry(@season, @weather, @brood)] }
 
-// The weather and the viewer's showers move on by a tick, and the sleepers keep up with them.
-fn World.step_sky(edit self) {
+// The weather and the viewer's tool act on the pond, and the sleepers feel them both. None of it
+// touches a body.
+fn World.step_surroundings(edit self) {
   claim @season == old @season and @brood.web.bodies == old @brood.web.bodies
   claim sleep_on(old @brood.sleepers.all, @brood.sleepers.all)
 
   was = @weather.phase()
   @weather.step(@is_season_over())
   @weather.pour_storm(edit @basin, edit @splashes, edit @rng)
-  @hand.step(edit @basin, edit @brood, edit @splashes, edit @rng)
-  if was == :evening and @weather.phase() == :dry_year {
-    @brood.sleepers = Sleepers(@brood.web.bodies)
-  } else if was == :dry_year {
-    damp_burrows(edit @brood, @hand.showers.rain())
-    if @weather.months_passed() > @brood.sleepers.months_passed { @brood.sleepers.end_month() }
-    if @weather.phase() == :gathering { @choose_parents() }
-  }
-}
-
-fn World.notice_rain(edit self) {
-  if @weather.phase() == :dry_year and @hand.is_holding_rain() { @has_rained_this_year = true }
-}
-
-fn damp_burrows(edit brood: Brood, showers: Rain) {
-  for toadlet in brood.toadlets.all {
-    if showers.counts_at(toadlet.toad.at) { brood.sleepers.rain_on(toadlet.id) }
-  }
+  shower_rain = @hand.step(edit @basin, edit @brood, edit @splashes, edit @rng)
+  dry_year.step(was, @weather, shower_rain, edit @brood)
 }
 
 fn World.choose_parents(edit self) {
@@ -191,7 +170,6 @@ fn World.begin_season(edit self) {
   @past = @journal()
   @season += 1
   @brood = Brood {}
-  @has_rained_this_year = false
   @weather = @weather.next(edit @rng)
   @wake_adults()
 }
