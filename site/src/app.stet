@@ -4,13 +4,16 @@ import gpu
 import graphics
 import widgets/tooltips
 import ./draw/scene { Scene }
-import ./page/controls
+import ./page/following
 import ./page/keys
 import ./page/notebook { Notebook }
+import ./page/pace
 import ./page/panels { Counts, Fates, Story }
+import ./page/pointer
 import ./page/report { Report }
 import ./page/seeds { RandomSeeds, Seeds }
 import ./page/toolbar { Toolbar }
+import ./page/tools
 import ./page/watching
 import ./pond/grid { tick_seconds }
 import ./pond/world { World }
@@ -62,12 +65,12 @@ fn show(edit world: World, canvas: HTMLCanvasElement) {
     // A hidden tab gets no frames, so the gap is limited.
     seconds = min(F32(now - last_frame) / 1000, 0.25)
     last_frame = now
-    for gesture in controls.take_gestures(now) { world.follow(gesture) }
+    for gesture in tools.take_gestures(now) { world.follow(gesture) }
     for id in watching.take_feeds() { world.feed(id) }
-    lead += min(seconds * controls.speed, 0.25)
+    lead += min(seconds * pace.speed, 0.25)
     while lead >= tick_seconds {
       world.step()
-      controls.pass_tick()
+      tools.pass_tick()
       lead -= tick_seconds
     }
 
@@ -78,7 +81,7 @@ fn show(edit world: World, canvas: HTMLCanvasElement) {
     watching.update(world, seconds, lead)
     graphics.resize_to_display(canvas, most_pixels: 2_600_000)
     aspect = F32(max(canvas.width, 1)) / F32(max(canvas.height, 1))
-    scene.draw(canvas, world, controls.camera.view(aspect), watching.id, lead)
+    scene.draw(canvas, world, following.camera.view(aspect), following.watched_id, lead)
   }
 }
 
@@ -88,13 +91,13 @@ view Page() {
       role="img"
       aria-label="A desert pond, seen from above, where spadefoot tadpoles grow as the water dries"
       on.mount={@screen = element}
-      on.pointerdown={controls.press(event)}
-      on.pointermove={controls.move(event)}
-      on.pointerup={controls.lift(event)}
-      on.pointercancel={controls.cancel(event)}
-      on.wheel={controls.turn_wheel(event)}
+      on.pointerdown={pointer.press(event)}
+      on.pointermove={pointer.move(event)}
+      on.pointerup={pointer.lift(event)}
+      on.pointercancel={pointer.cancel(event)}
+      on.wheel={pointer.turn_wheel(event)}
       on.contextmenu={event.prevent_default()}
-      class.looking={controls.tool is none}
+      class.looking={tools.chosen is none}
     ></canvas>
     if @has_gpu == false {
       <p class="notice panel">"This page needs WebGPU."</p>
@@ -104,11 +107,11 @@ view Page() {
       if report.census.total() > 0 and report.census.eggs == 0 { <Fates report={report}/> }
       <Toolbar explains_damp={report.phase == :dry_year and not report.has_year_had_shower}/>
       <keys.Aim/>
-      if controls.is_reading {
+      if pace.is_reading {
         <Notebook
           entries={report.journal}
           last_year={report.last_year}
-          on.close={controls.set_reading(false)}
+          on.close={pace.set_reading(false)}
         />
       }
     }

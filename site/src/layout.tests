@@ -90,7 +90,7 @@ fn clear_cells(at: Vec2, zoom: F32, window: Vec2, boxes: [BoundingBox]) -> F32 {
   rects = boxes.map(box => Rect { x: box.x, y: box.y, width: box.width, height: box.height })
   for _ in 0..15 {
     camera.glide(0.2)
-    camera.follow(Subject { at, radius: 4.5 }, window, rects, 0.2)
+    _ = camera.follow(Subject { at, radius: 4.5 }, window, rects, 0.2)
   }
 
   view = camera.view(window.x / window.y)

@@ -6,6 +6,7 @@ import ../draw/garden
 import ../pond/grid
 import ./clearing
 
+pub const middle = vec2(0.5, 0.5)
 pub const closest_zoom: F32 = 6
 
 // An arrow key moves the aim by this share of the window's height.
@@ -16,11 +17,9 @@ const largest_view = vec2(156, 150)
 
 // `zoom` eases toward `wanted_zoom`. `range` is the size of the desert that a close view may roam
 // over. It's only more than the grid's after following someone, who may be at the very edge.
-// `spot` is the uv at which it last kept someone.
 pub type Camera {
   pub readonly center: Vec2 = grid.size / 2,
   pub readonly zoom: F32 = 1,
-  pub readonly spot: Vec2 = vec2(0.5, 0.5),
   wanted_zoom: F32 = 1,
   range: Vec2 = grid.size,
 }
@@ -76,11 +75,18 @@ pub fn Camera.zoom_to(edit self, zoom: F32) { @wanted_zoom = zoom.clamp(1, close
 // Eases toward the wanted zoom.
 pub fn Camera.glide(edit self, seconds: F32) { @zoom = mix(@wanted_zoom, @zoom, exp(seconds * -3)) }
 
-// Eases the subject toward the middle of the window, or as near to it as the panels allow. The
-// window and the panels are measured in pixels.
-pub fn Camera.follow(edit self, subject: Subject, window: Vec2, panels: [Rect], seconds: F32) {
+// Eases the subject toward the middle of the window, or as near to it as the panels allow, and
+// returns that uv. The window and the panels are measured in pixels.
+pub fn Camera.follow(
+  edit self,
+  subject: Subject,
+  window: Vec2,
+  panels: [Rect],
+  seconds: F32,
+) -> Vec2 {
   size = widest(window.x / window.y) / @zoom
-  @spot = clearing.find(subject.radius * window.y / size.y, window, panels)
-  @center = (subject.at - (@spot - 0.5) * size).mix(@center, exp(seconds * -4))
+  spot = clearing.find(subject.radius * window.y / size.y, window, panels)
+  @center = (subject.at - (spot - 0.5) * size).mix(@center, exp(seconds * -4))
   @range = garden.size
+  spot
 }

@@ -35,7 +35,7 @@ fn following(at: Vec2, window: Vec2) -> Camera {
   camera.zoom_to(3.5)
   for _ in 0..30 {
     camera.glide(0.2)
-    camera.follow(Subject { at, radius: 5 }, window, [card], 0.2)
+    _ = camera.follow(Subject { at, radius: 5 }, window, [card], 0.2)
   }
 
   camera
@@ -46,7 +46,7 @@ test "past the map's edge, no drag jumps or leaves the garden, and zooming out s
   drags: List<(i8, i8, u8)>,
   shape: u8,
 ) {
-  (aspect, middle) = (0.2 + F32(shape) / 50, vec2(0.5, 0.5))
+  aspect = 0.2 + F32(shape) / 50
   at = vec2(if corner.0 { 128 } else { 0 }, if corner.1 { 80 } else { 0 })
   var camera = following(at, vec2(aspect, 1) * 600)
   settled = camera.place_at(middle, aspect)

@@ -1,7 +1,9 @@
 // The keyboard's shortcuts.
 import shading { vec2 }
 import widgets/shortcuts { Command }
-import ./controls
+import ./aim
+import ./pace
+import ./tools
 import ./watching
 
 pub type Shortcut =
@@ -51,32 +53,40 @@ pub fn press(event: KeyEvent) {
   if event.repeat and shortcut is not :left | :right | :up | :down | :zoom_in | :zoom_out { return }
 
   match shortcut {
-    :rain => controls.choose(:rain)
-    :shrimp => controls.choose(:shrimp)
-    :dig => controls.choose(:spade)
-    :watch => controls.choose(none)
+    :rain => tools.choose(:rain)
+    :shrimp => tools.choose(:shrimp)
+    :dig => tools.choose(:spade)
+    :watch => tools.choose(none)
     :feed => watching.feed()
-    :left => controls.steer(vec2(-1, 0))
-    :right => controls.steer(vec2(1, 0))
-    :up => controls.steer(vec2(0, -1))
-    :down => controls.steer(vec2(0, 1))
-    :use_tool => controls.press_key()
-    :zoom_in => controls.zoom_by(zoom_step)
-    :zoom_out => controls.zoom_by(1 / zoom_step)
-    :pause => controls.toggle_pause()
-    :fast => controls.toggle_fast()
+    :left => aim.steer(vec2(-1, 0))
+    :right => aim.steer(vec2(1, 0))
+    :up => aim.steer(vec2(0, -1))
+    :down => aim.steer(vec2(0, 1))
+    :use_tool => aim.press()
+    :zoom_in => aim.zoom_by(zoom_step)
+    :zoom_out => aim.zoom_by(1 / zoom_step)
+    :pause => pace.toggle_pause()
+    :fast => pace.toggle_fast()
     :step_back => watching.stop()
-    :notebook => controls.set_reading(true)
+    :notebook => pace.set_reading(true)
   }
 }
 
 pub fn lift(event: KeyEvent) {
-  if event.key.equals_no_case_ascii(tool_key) { controls.lift_key() }
+  if event.key.equals_no_case_ascii(tool_key) { tools.release_key() }
+}
+
+// A key that's let go in another window is never reported.
+task lift_on_blur {
+  loop {
+    await Window.wait_for(["blur"])
+    tools.release_key()
+  }
 }
 
 // A ring shows where the keyboard points, and names the key that uses the tool there.
 pub view Aim() {
-  at = controls.aim else return
+  at = aim.uv else return
 
   <div class="aim" style.left="{at.x * 100}%" style.top="{at.y * 100}%">
     <shortcuts.KeyCaps keys={tool_key}/>

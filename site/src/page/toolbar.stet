@@ -1,7 +1,8 @@
 // The bar of tools along the bottom of the window.
 import icons { Icon }
 import ../pond/hand { Tool }
-import ./controls
+import ./pace
+import ./tools
 
 table how_to_use(tool: Tool?) -> Str {
   some(:rain)   => "Press and hold to rain, and buy the tadpoles time."
@@ -12,12 +13,12 @@ table how_to_use(tool: Tool?) -> Str {
 
 pub view Toolbar(explains_damp: Bool) {
   <nav class="toolbar panel" aria-label="Tools">
-    if explains_damp and controls.tool == :rain {
+    if explains_damp and tools.chosen == :rain {
       <p class="hint">
         "Rain makes burrows damp for the month, and their sleepers burn half as much."
       </p>
-    } else if not controls.tried.has(controls.tool) {
-      <p class="hint">{how_to_use(controls.tool)}</p>
+    } else if not tools.tried.has(tools.chosen) {
+      <p class="hint">{how_to_use(tools.chosen)}</p>
     }
     <ToolButton tool={:rain} label="Rain" icon={icons.cloud_rain}/>
     <ToolButton tool={:shrimp} label="Shrimp" icon={icons.shrimp}/>
@@ -27,25 +28,21 @@ pub view Toolbar(explains_damp: Bool) {
     <IconButton
       label="Pause"
       icon={icons.pause}
-      aria-pressed={controls.is_paused}
-      on.click={controls.toggle_pause()}
+      aria-pressed={pace.is_paused}
+      on.click={pace.toggle_pause()}
     />
     <IconButton
       label="Fast"
       icon={icons.fast_forward}
-      aria-pressed={controls.is_fast}
-      on.click={controls.toggle_fast()}
+      aria-pressed={pace.is_fast}
+      on.click={pace.toggle_fast()}
     />
-    <IconButton
-      label="Field notebook"
-      icon={icons.book_open}
-      on.click={controls.set_reading(true)}
-    />
+    <IconButton label="Field notebook" icon={icons.book_open} on.click={pace.set_reading(true)}/>
   </nav>
 }
 
 view ToolButton(tool: Tool?, label: Str, icon: icons.Drawing) {
-  <button class="ghost tool" aria-pressed={controls.tool == tool} on.click={controls.choose(tool)}>
+  <button class="ghost tool" aria-pressed={tools.chosen == tool} on.click={tools.choose(tool)}>
     <Icon name={icon}/><span>{label}</span>
   </button>
 }

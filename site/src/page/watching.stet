@@ -1,56 +1,38 @@
-// The one of the young that the viewer is following, and the card that describes it.
+// What the viewer asks of the young: to find one, to read its card, and to feed it.
 import icons { Icon }
-import ../pond/tadpole { length_of }
 import ../pond/world { World }
-import ./camera { Subject }
-import ./controls
+import ./following
 import ./portrait { Portrait, Wanted }
 
-const close_up: F32 = 3.5
-
-// An id only means anything in its own season.
-data Watched { id: Size, season: Size }
-
 var wanted: Wanted? = none
-var watched: Watched? = none
 var shown: Portrait? = none
 
 // Who was being watched at each press of Feed since the last frame.
 var to_feed: List<Size> = []
 
-pub live id: Size? = @watched?.id
-
 // The world isn't at hand until the next frame, so the search waits for that.
 pub fn look_for(one: Wanted) { @wanted = one }
 
 pub fn feed() {
-  if @id is some(id) { @to_feed.push(id) }
+  if following.watched_id is some(id) { @to_feed.push(id) }
 }
 
 // Call this before the world's next step, which may begin a season with other ids.
 pub fn take_feeds() -> List<Size> { replace(edit @to_feed, []) }
 
 pub fn stop() {
-  (@watched, @shown) = (none, none)
-  controls.zoom_to(1)
+  @shown = none
+  following.stop()
 }
 
 // `seconds` have passed since the last frame, and `lead` since the world's last tick.
 pub fn update(world: World, seconds: F32, lead: F32) {
   if @wanted.take() is some(one) and portrait.find(one, world.brood, world.basin) is some(found) {
-    @watched = Watched { id: found, season: world.season }
-    controls.zoom_to(close_up)
+    following.start(found, world.season)
   }
 
-  if @watched is some(one) and one.season != world.season { stop() }
-  @shown = @id.map(id => Portrait(id, world.brood))
-  controls.glide(@id.map(id => subject_of(id, world, lead)), seconds)
-}
-
-// There's room for its body, for the rays of a meal, and for the camera to lag as it swims.
-fn subject_of(id: Size, world: World, lead: F32) -> Subject {
-  radius = 3 + length_of(world.brood.web.bodies[id]) * 0.75
-  Subject { at: world.brood.place_of(id, lead: lead), radius }
+  following.update(world, seconds, lead)
+  @shown = following.watched_id.map(id => Portrait(id, world.brood))
 }
 
 pub view Card() {
