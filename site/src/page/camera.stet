@@ -16,7 +16,8 @@ const aim_step: F32 = 0.025
 const largest_view = vec2(156, 150)
 
 // `zoom` eases toward `wanted_zoom`. `range` is the size of the desert that a close view may roam
-// over. It's only more than the grid's after following someone, who may be at the very edge.
+// over, around the grid's center. It's only more than the grid's after following someone, who may
+// be at the very edge.
 pub type Camera {
   pub readonly center: Vec2 = grid.size / 2,
   pub readonly zoom: F32 = 1,
@@ -37,10 +38,24 @@ fn widest(aspect: F32) -> Vec2 {
 
 pub fn Camera.view(self, aspect: F32) -> Camera2d {
   size = widest(aspect) / @zoom
-  range = @range.min(grid.size.mix(garden.size, saturate(@zoom - 1)))
-  slack = (widest(aspect).max(grid.size).max(range) - size) / 2
+  slack = (@bounds(aspect) - size) / 2
   center = @center.max(grid.size / 2 - slack).min(grid.size / 2 + slack)
   Camera2d { top_left: center - size / 2, size }
+}
+
+// The size of the desert that the view has to stay in. It always takes in the grid, and all that
+// the window shows with no zoom.
+fn Camera.bounds(self, aspect: F32) -> Vec2 {
+  // The range shrinks to the grid as the zoom goes from 2.0 to 1.0, so zooming out slides the
+  // picture back over the map.
+  most_at_this_zoom = grid.size.mix(garden.size, saturate(@zoom - 1))
+  widest(aspect).max(grid.size).max(@range.min(most_at_this_zoom))
+}
+
+// The least range that has all of this view in it.
+fn range_around(view: Camera2d) -> Vec2 {
+  off_center = (view.top_left + view.size / 2 - grid.size / 2).abs()
+  grid.size.max(view.size + off_center * 2)
 }
 
 pub fn Camera.place_at(self, uv: Vec2, aspect: F32) -> Vec2 {
@@ -53,9 +68,7 @@ pub fn Camera.drag(edit self, from: Vec2, to: Vec2, scale: F32, aspect: F32) {
   held = @place_at(from, aspect)
 
   // A view that's past the map's edge can stay there, but can't be dragged further out.
-  view = @view(aspect)
-  extent = (view.top_left * 2 + view.size - grid.size).abs() + view.size
-  @range = @range.min(extent.max(grid.size))
+  @range = @range.min(range_around(@view(aspect)))
   @zoom = (@zoom * scale).clamp(1, closest_zoom)
   @wanted_zoom = @zoom
   @center = held - (to - 0.5) * widest(aspect) / @zoom
