@@ -97,13 +97,13 @@ button.count:enabled:hover { background: rgb(255 255 255 / 0.12); }
 .count b { font: 600 21px/1.2 var(--font-heading); }
 .count small { font-size: 12px; }
 
-.portrait header { display: flex; align-items: center; gap: 12px; margin: -4px -8px 0 0; }
-.portrait .feed { touch-action: manipulation; }
-.portrait h2 { flex: 1; margin: 0; font-size: 17px; color: var(--gold); }
-.portrait p { margin: 0; line-height: 1.35; }
-.portrait .plan { min-height: 2.7em; color: var(--faint); }
-.portrait dl { display: flex; justify-content: space-between; margin: 6px 0 0; }
-.portrait dt { font-size: 11px; }
+.card-panel header { display: flex; align-items: center; gap: 12px; margin: -4px -8px 0 0; }
+.card-panel .feed { touch-action: manipulation; }
+.card-panel h2 { flex: 1; margin: 0; font-size: 17px; color: var(--gold); }
+.card-panel p { margin: 0; line-height: 1.35; }
+.card-panel .plan { min-height: 2.7em; color: var(--faint); }
+.card-panel dl { display: flex; justify-content: space-between; margin: 6px 0 0; }
+.card-panel dt { font-size: 11px; }
 
 .fates { inset: auto var(--edge) var(--edge) auto; width: 204px; font-size: 12px; }
 .fates dl { display: block; margin: 0; }
@@ -139,7 +139,7 @@ dialog.notebook { width: min(1180px, 100vw - 16px); max-width: none; }
 }
 
 @media (max-width: 900px) and (max-height: 720px), (max-height: 560px) {
-  main:has(.portrait) :is(.story, .hint) { display: none; }
+  main:has(.card-panel) :is(.story, .hint) { display: none; }
 }
 
 @media (max-width: 720px), (max-height: 480px) {
@@ -158,5 +158,5 @@ dialog.notebook { width: min(1180px, 100vw - 16px); max-width: none; }
 
 /* On a phone that's held sideways, the card leaves the right half clear. */
 @media (min-width: 667px) and (max-height: 560px) {
-  .portrait { max-width: 330px; }
+  .card-panel { max-width: 330px; }
 }

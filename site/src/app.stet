@@ -8,7 +8,7 @@ import ./page/following
 import ./page/keys
 import ./page/notebook { Notebook }
 import ./page/pace
-import ./page/panels { Counts, Fates, Story }
+import ./page/panels { CardPanel, Counts, Fates, Story }
 import ./page/pointer
 import ./page/report { Report }
 import ./page/seeds { RandomSeeds, Seeds }
@@ -102,7 +102,10 @@ view Page() {
     if @has_gpu == false {
       <p class="notice panel">"This page needs WebGPU."</p>
     } else if @report is some(report) {
-      <div class="corner"><Story report={report}/><watching.Card/></div>
+      <div class="corner">
+        <Story report={report}/>
+        if watching.shown is some(card) { <CardPanel card={card}/> }
+      </div>
       if report.census.total() > 0 { <Counts report={report}/> }
       if report.census.total() > 0 and report.census.eggs == 0 { <Fates report={report}/> }
       <Toolbar explains_damp={report.phase == :dry_year and not report.has_year_had_shower}/>

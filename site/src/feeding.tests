@@ -195,8 +195,8 @@ test "on a phone, Feed is wholly in the window, and a tap on it shows a meal and
   // A finger may still be tapping when the legs begin.
   for _ in 0..100 { tab.press("g") }
   expect becomes_true(1s, () => tab.is_disabled("Feed"))
-  (button, panel) = (tab.bounding_box("Feed"), tab.bounding_box(css(".portrait")))
-  tab.finger_down(css(".portrait"), button.x - panel.x + 20.0, button.y - panel.y + 20.0)
+  (button, panel) = (tab.bounding_box("Feed"), tab.bounding_box(css(".card-panel")))
+  tab.finger_down(css(".card-panel"), button.x - panel.x + 20.0, button.y - panel.y + 20.0)
   tab.finger_up()
   wait(400ms)
 

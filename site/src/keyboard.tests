@@ -67,7 +67,7 @@ test "the keys pick out the egg that they aim at" {
   steer(tab, "down", 3)
   tab.press("e")
   wait(400ms)
-  expect tab.texts(css(".portrait h2")) == ["Amber egg"]
+  expect tab.texts(css(".card-panel h2")) == ["Amber egg"]
 }
 
 // These places are the window's, as with no zoom.

@@ -33,9 +33,9 @@ pub fn expect_tidy(tab: BrowserTab) {
   }
 
   expect boxes_of(tab, ".counts, .toolbar").size == 2
-  for frame in boxes_of(tab, ".portrait") {
-    expect boxes_of(tab, ".portrait dd").size >= 4
-    expect boxes_of(tab, ".portrait :is(h2, p, dt, dd, button)").all(box => is_inside(box, frame))
+  for frame in boxes_of(tab, ".card-panel") {
+    expect boxes_of(tab, ".card-panel dd").size >= 4
+    expect boxes_of(tab, ".card-panel :is(h2, p, dt, dd, button)").all(box => is_inside(box, frame))
   }
 }
 

@@ -86,4 +86,4 @@ pub fn is_raining(tab: BrowserTab) -> Bool {
 
 pub fn story(tab: BrowserTab) -> Text { tab.texts(css(".story [role=status]")).join("") }
 
-pub fn card(tab: BrowserTab) -> Text { tab.texts(css(".portrait h2, .portrait p")).join(" | ") }
+pub fn card(tab: BrowserTab) -> Text { tab.texts(css(".card-panel h2, .card-panel p")).join(" | ") }

@@ -3,7 +3,7 @@ import page { Rect }
 import shading { Vec2, vec2 }
 
 // These are all that can lie over the picture.
-const panels: List<Text> = [".story", ".portrait", ".counts", ".fates", ".toolbar", ".hint"]
+const panels: List<Text> = [".story", ".card-panel", ".counts", ".fates", ".toolbar", ".hint"]
 
 pub fn panel_boxes() -> List<Rect> { panels.filter_map(panel => page.rect(panel)) }
 

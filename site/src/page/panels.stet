@@ -1,5 +1,8 @@
-// The panels in the window's corners, which tell the season's story and count its young.
-import ./portrait { Wanted }
+// The panels in the window's corners, which tell the season's story, describe the one that's
+// watched, and count the young.
+import icons { Icon }
+import ./card { Card }
+import ./finding { Kind }
 import ./report { Report }
 import ./watching
 
@@ -15,46 +18,78 @@ pub view Story(report: Report) {
   </header>
 }
 
+pub view CardPanel(card: Card) {
+  <section class="card-panel panel" aria-label="The one you’re watching">
+    <header>
+      <h2>{card.name}</h2>
+      <button
+        class="primary feed"
+        aria-keyshortcuts="G"
+        disabled={not card.can_eat}
+        on.click={watching.feed()}
+      >
+        <Icon name={icons.shrimp}/>"Feed"
+      </button>
+      <button class="ghost icon small" aria-label="Stop watching" on.click={watching.stop()}>
+        <Icon name={icons.x}/>
+      </button>
+    </header>
+    <p>{card.doing}</p>
+    if not card.plan.is_empty() { <p class="plan">{card.plan}</p> }
+    <dl>
+      if card.mass_now is some(mass_now) {
+        <div><dt>"Left at"</dt><dd>"{card.mass}"</dd></div>
+        <div><dt>"Mass now"</dt><dd>"{mass_now}"</dd></div>
+      } else {
+        <div><dt>"Mass"</dt><dd>"{card.mass}"</dd></div>
+      }
+      <div><dt>"Shrimp caught"</dt><dd>"{card.shrimp_caught}"</dd></div>
+      <div><dt>"Daring"</dt><dd>"{(card.daring * 100).to_fixed(0)}%"</dd></div>
+      <div><dt>"Taste for meat"</dt><dd>"{(card.appetite * 100).to_fixed(0)}%"</dd></div>
+    </dl>
+  </section>
+}
+
 pub view Counts(report: Report) {
   <div class="counts panel">
     if report.census.eggs > 0 {
       <div class="count"><b>"{report.census.eggs}"</b><small>"Eggs"</small></div>
     }
-    <Finder wanted={:grazer} label="Grazers" count={report.census.grazers}/>
-    <Finder wanted={:hunter} label="Hunters" count={report.census.hunters}/>
-    <Finder wanted={:with_legs} label="With legs" count={report.census.with_legs}/>
-    <Finder wanted={:toadlet} label="Toadlets" count={report.census.toadlets}/>
+    <Finder kind={:grazer} label="Grazers" count={report.census.grazers}/>
+    <Finder kind={:hunter} label="Hunters" count={report.census.hunters}/>
+    <Finder kind={:with_legs} label="With legs" count={report.census.with_legs}/>
+    <Finder kind={:toadlet} label="Toadlets" count={report.census.toadlets}/>
   </div>
 }
 
-view Finder(wanted: Wanted, label: Str, count: Int) {
+view Finder(kind: Kind, label: Str, count: Int) {
   <button
     class="count plain"
     data-tip="Follow one"
     data-tip-side="bottom"
     disabled={count == 0}
-    on.click={watching.look_for(wanted)}
+    on.click={watching.look_for(:one_of(kind))}
   >
     <b>"{count}"</b><small>{label}</small>
   </button>
 }
 
-view Count(label: Str, count: Int) {
-  <div><dt>{label}</dt><dd>"{count}"</dd></div>
-}
-
 pub view Fates(report: Report) {
   <aside class="fates panel" aria-label="Fates">
     <dl>
-      <Count label="Eaten" count={report.census.eaten}/>
-      <Count label="… kin, unrecognized" count={report.kin.mistaken}/>
-      <Count label="… kin, in hunger" count={report.kin.eaten_in_hunger}/>
-      <Count label="Kin let go" count={report.kin.spared}/>
-      <Count label="Stranded" count={report.census.stranded}/>
-      <Count label="Starved" count={report.census.starved}/>
+      <FateRow label="Eaten" count={report.census.eaten}/>
+      <FateRow label="… kin, unrecognized" count={report.kin.mistaken}/>
+      <FateRow label="… kin, in hunger" count={report.kin.eaten_in_hunger}/>
+      <FateRow label="Kin let go" count={report.kin.spared}/>
+      <FateRow label="Stranded" count={report.census.stranded}/>
+      <FateRow label="Starved" count={report.census.starved}/>
     </dl>
     if report.census.toadlets > 0 { <Sizes report={report}/> }
   </aside>
+}
+
+view FateRow(label: Str, count: Int) {
+  <div><dt>{label}</dt><dd>"{count}"</dd></div>
 }
 
 view Sizes(report: Report) {

@@ -1,11 +1,11 @@
 // What the viewer asks of the young: to find one, to read its card, and to feed it.
-import icons { Icon }
 import ../pond/world { World }
+import ./card { Card }
+import ./finding { Wanted }
 import ./following
-import ./portrait { Portrait, Wanted }
 
 var wanted: Wanted? = none
-var shown: Portrait? = none
+pub var shown: Card? = none
 
 // Who was being watched at each press of Feed since the last frame.
 var to_feed: List<Size> = []
@@ -27,44 +27,10 @@ pub fn stop() {
 
 // `seconds` have passed since the last frame, and `lead` since the world's last tick.
 pub fn update(world: World, seconds: F32, lead: F32) {
-  if @wanted.take() is some(one) and portrait.find(one, world.brood, world.basin) is some(found) {
+  if @wanted.take() is some(one) and finding.find(one, world.brood, world.basin) is some(found) {
     following.start(found, world.season)
   }
 
   following.update(world, seconds, lead)
-  @shown = following.watched_id.map(id => Portrait(id, world.brood))
-}
-
-pub view Card() {
-  one = @shown else return
-
-  <section class="portrait panel" aria-label="The one you’re watching">
-    <header>
-      <h2>{one.name}</h2>
-      <button
-        class="primary feed"
-        aria-keyshortcuts="G"
-        disabled={not one.can_eat}
-        on.click={feed()}
-      >
-        <Icon name={icons.shrimp}/>"Feed"
-      </button>
-      <button class="ghost icon small" aria-label="Stop watching" on.click={stop()}>
-        <Icon name={icons.x}/>
-      </button>
-    </header>
-    <p>{one.doing}</p>
-    if not one.plan.is_empty() { <p class="plan">{one.plan}</p> }
-    <dl>
-      if one.mass_now is some(mass_now) {
-        <div><dt>"Left at"</dt><dd>"{one.mass}"</dd></div>
-        <div><dt>"Mass now"</dt><dd>"{mass_now}"</dd></div>
-      } else {
-        <div><dt>"Mass"</dt><dd>"{one.mass}"</dd></div>
-      }
-      <div><dt>"Shrimp caught"</dt><dd>"{one.shrimp_caught}"</dd></div>
-      <div><dt>"Daring"</dt><dd>"{(one.daring * 100).to_fixed(0)}%"</dd></div>
-      <div><dt>"Taste for meat"</dt><dd>"{(one.appetite * 100).to_fixed(0)}%"</dd></div>
-    </dl>
-  </section>
+  @shown = following.watched_id.map(id => Card(id, world.brood))
 }

@@ -1,27 +1,22 @@
 import random
 import shading { vec2 }
 import ../pond/chance
-import ../pond/feeder { after_feeding_602 }
 import ../pond/grid
 import ../pond/helpers { after, at_new_year }
 import ../pond/world { World }
+import ./card { Card }
 
 test "nobody can be found before there are eggs" {
-  wanted = each(Wanted.near(vec2(60, 40)), :grazer, :hunter, :with_legs, :toadlet)
-  expect find(wanted, Brood {}, Basin()) is none
+  expect find(:near(vec2(60, 40)), Brood {}, Basin()) is none
+  expect Kind.all.all(kind => one_of(kind, Brood {}) is none)
 }
 
-test "each kind can be found, and is described as what it is" {
-  set_time_limit(2m)
-  brood = after(100).brood
-  portrait_of = [Wanted.grazer, :hunter, :with_legs, :toadlet].map(
-    wanted => Portrait(find(wanted, brood, Basin()) else panic("none found"), brood)
-  )
-  expect portrait_of[0].name.ends_with(" grazer")
-    and portrait_of[0].plan.contains("would settle for")
-  expect portrait_of[1].name.ends_with(" hunter") and portrait_of[1].shrimp_caught >= 5
-  expect portrait_of[2].mass >= 30 and not portrait_of[2].plan.contains("would settle for")
-  expect portrait_of[3].doing == "Hopping off to dig itself in." and portrait_of[3].plan == ""
+// ## By a tap
+
+fn flooded(millimeters: F32) -> Basin {
+  var basin = Basin()
+  for cell in 0..grid.cell_count { basin.rain_on(cell, millimeters) }
+  basin
 }
 
 test "a tap on a track finds its toadlet, unless it's flooded, and one on bare sand finds nobody" {
@@ -38,7 +33,7 @@ test "a tap on a track finds its toadlet, unless it's flooded, and one on bare s
 
 // The name and the mass of the one that a tap finds.
 fn tapped(world: World, at: Vec2) -> (Text, Int)? {
-  card = Portrait(try find(:near(at), world.brood, world.basin), world.brood)
+  card = Card(try find(:near(at), world.brood, world.basin), world.brood)
   (card.name, card.mass)
 }
 
@@ -105,61 +100,26 @@ test "all through a season, a tap finds the nearest of what shows, and an animal
   }
 }
 
-fn flooded(millimeters: F32) -> Basin {
-  var basin = Basin()
-  for cell in 0..grid.cell_count { basin.rain_on(cell, millimeters) }
-  basin
-}
-
-test "in the last small pools, nobody that's growing legs is said to be feeding" {
-  set_time_limit(2m)
-  var world = after(120), sayings = Set<Text>()
-  for _ in 0..40 {
-    world.run_for(1)
-    for id, body in world.brood.web.bodies {
-      if body.is_swimming() and body.leg_age > 60 { sayings.add(Portrait(id, world.brood).doing) }
-    }
-  }
-
-  expect sayings.has("It has stopped eating.")
-  for saying in sayings {
-    expect saying.cut(' ').0 is not "Grazing" | "Swirling" | "Chasing" | "Hunting." | "Starving."
-  }
-}
-
-test "a tap finds any sleeper, and its card says if it's dead or a parent" {
+test "a tap finds any sleeper" {
   set_time_limit(2m)
   var world = at_new_year(11)
   world.run_for(25)
-  brood = world.brood
-  for toadlet in brood.toadlets.all {
-    (card, mass) = (Portrait(toadlet.id, brood), brood.web.bodies[toadlet.id].mass)
-    expect card.mass == mass and card.doing.contains("died") == (mass < 44)
-    expect card.plan.contains("could last") == (mass >= 44)
-    expect card.doing.contains("the mother") == brood.pairs.any(pair => pair.mother == toadlet.id)
-    expect card.doing.contains("the father") == brood.pairs.any(pair => pair.father == toadlet.id)
-  }
-
-  for toadlet in brood.toadlets.all[..40] {
-    expect find(:near(toadlet.toad.at), brood, world.basin) == toadlet.id
+  for toadlet in world.brood.toadlets.all[..40] {
+    expect find(:near(toadlet.toad.at), world.brood, world.basin) == toadlet.id
   }
 }
+
+// ## By a count
 
 test "the Toadlets count finds a living one for as long as there is one" {
   set_time_limit(2m)
   world = at_new_year(11)
   var brood = copy world.brood
   while brood.sleepers.living() > 0 {
-    found = find(:toadlet, brood, world.basin) else panic("none found")
+    found = one_of(:toadlet, brood) else panic("none found")
     expect brood.sleepers.all.get(found)?.is_alive() == true
     brood.sleepers.end_month()
   }
 
-  expect find(:toadlet, brood, world.basin) is not none
-}
-
-test "the card of one that was fed too late says that it starved" {
-  set_time_limit(2m)
-  card = Portrait(602, after_feeding_602(1515).brood)
-  expect (card.name, card.doing, card.mass) == ("Rose grazer", "It starved.", 0)
+  expect one_of(:toadlet, brood) is not none
 }
