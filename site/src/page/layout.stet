@@ -2,10 +2,18 @@
 import page { Rect }
 import shading { Vec2, vec2 }
 
-// These are all that can lie over the picture.
-const panels: List<Text> = [".story", ".card-panel", ".counts", ".fates", ".toolbar", ".hint"]
+// These are all that can lie over the picture. A view takes its class from here, which is how the
+// camera finds it. Stet's look has a `card` of its own.
+pub table Panel | class: Literal {
+  story         | "story"
+  card          | "card-panel"
+  counts        | "counts"
+  fates         | "fates"
+  toolbar       | "toolbar"
+  hint          | "hint"
+}
 
-pub fn panel_boxes() -> List<Rect> { panels.filter_map(panel => page.rect(panel)) }
+pub fn panel_boxes() -> List<Rect> { Panel.all.filter_map(panel => page.rect(".{panel.class}")) }
 
 // The canvas fills the window.
 pub fn window_size() -> Vec2 {

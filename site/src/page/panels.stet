@@ -3,11 +3,12 @@
 import icons { Icon }
 import ./card { Card }
 import ./finding { Kind }
+import ./layout { Panel }
 import ./report { Report }
 import ./watching
 
 pub view Story(report: Report) {
-  <header class="story panel">
+  <header class="{Panel.story.class} panel">
     <h1>"Before the Puddle Dries"</h1>
     <p role="status">{report.story}</p>
     <p class="gauge">
@@ -19,7 +20,7 @@ pub view Story(report: Report) {
 }
 
 pub view CardPanel(card: Card) {
-  <section class="card-panel panel" aria-label="The one you’re watching">
+  <section class="{Panel.card.class} panel" aria-label="The one you’re watching">
     <header>
       <h2>{card.name}</h2>
       <button
@@ -51,7 +52,7 @@ pub view CardPanel(card: Card) {
 }
 
 pub view Counts(report: Report) {
-  <div class="counts panel">
+  <div class="{Panel.counts.class} panel">
     if report.census.eggs > 0 {
       <div class="count"><b>"{report.census.eggs}"</b><small>"Eggs"</small></div>
     }
@@ -75,7 +76,7 @@ view Finder(kind: Kind, label: Str, count: Int) {
 }
 
 pub view Fates(report: Report) {
-  <aside class="fates panel" aria-label="Fates">
+  <aside class="{Panel.fates.class} panel" aria-label="Fates">
     <dl>
       <FateRow label="Eaten" count={report.census.eaten}/>
       <FateRow label="… kin, unrecognized" count={report.kin.mistaken}/>

@@ -1,6 +1,7 @@
 // The bar of tools along the bottom of the window.
 import icons { Icon }
 import ../pond/hand { Tool }
+import ./layout { Panel }
 import ./pace
 import ./tools
 
@@ -12,13 +13,13 @@ table how_to_use(tool: Tool?) -> Str {
 }
 
 pub view Toolbar(explains_damp: Bool) {
-  <nav class="toolbar panel" aria-label="Tools">
+  <nav class="{Panel.toolbar.class} panel" aria-label="Tools">
     if explains_damp and tools.chosen == :rain {
-      <p class="hint">
+      <p class={Panel.hint.class}>
         "Rain makes burrows damp for the month, and their sleepers burn half as much."
       </p>
     } else if not tools.tried.has(tools.chosen) {
-      <p class="hint">{how_to_use(tools.chosen)}</p>
+      <p class={Panel.hint.class}>{how_to_use(tools.chosen)}</p>
     }
     <ToolButton tool={:rain} label="Rain" icon={icons.cloud_rain}/>
     <ToolButton tool={:shrimp} label="Shrimp" icon={icons.shrimp}/>
