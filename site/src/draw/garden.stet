@@ -12,25 +12,36 @@ pub data Plant { kind: Kind, at: Vec2, radius: F32, angle: F32, seed: F32 }
 
 // The camera sees beyond the grid, so the garden is larger. They have the same center.
 pub const size = vec2(208, 160)
+const top_left = (grid.size - size) / 2
 
-// It's sown in plots, which lie side by side. Only a close-up of the map's edge shows the last two.
-data Plot { left: F32, width: Int }
+// It's sown in plots, which lie side by side and are as tall as it is.
+data Plot { left: F32, width: F32 }
 
+// The middle plot is all that a window shows, but for a close-up of the map's edge.
+const middle_width: F32 = 160
+const side_width = (size.x - middle_width) / 2
+
+// The plots draw on one stream of random numbers, and a large plant keeps clear of earlier ones. So
+// their order decides where every plant stands, and today's picture depends on it.
 const plots = [
-  Plot { left: -16, width: 160 },
-  Plot { left: -40, width: 24 },
-  Plot { left: 144, width: 24 },
+  Plot { left: top_left.x + side_width, width: middle_width },
+  Plot { left: top_left.x, width: side_width },
+  Plot { left: top_left.x + side_width + middle_width, width: side_width },
 ]
+
+// It tries this many places for each cell of a plot's width. Not all of them get a plant.
+const small_tries: F32 = 16.25
+const large_tries: F32 = 2.625
 
 // They're in order from the lowest to the tallest, which is the order to draw them in.
 pub fn plants() -> List<Plant> {
   var rng = random.new(5), plants = List<Plant>(), taken = List<Vec2>()
   for plot in plots {
-    for _ in 0..2600 * plot.width / 160 {
+    for _ in 0..(small_tries * plot.width).to_int_clamped() {
       scatter_small(edit plants, plot.anywhere(edit rng), edit rng)
     }
 
-    for _ in 0..420 * plot.width / 160 {
+    for _ in 0..(large_tries * plot.width).to_int_clamped() {
       at = plot.anywhere(edit rng)
       if is_open_sand(at, margin: 3.5) and taken.all(other => (other - at).length() > 8.5) {
         taken.push(at)
@@ -44,7 +55,7 @@ pub fn plants() -> List<Plant> {
 
 fn Plot.anywhere(self, edit rng: Rng) -> Vec2 {
   (x, y) = rng.float32_pair()
-  vec2(@left, (grid.size.y - size.y) / 2) + vec2(F32(@width), size.y) * vec2(x, y)
+  vec2(@left, top_left.y) + vec2(@width, size.y) * vec2(x, y)
 }
 
 fn is_open_sand(at: Vec2, margin: F32) -> Bool {

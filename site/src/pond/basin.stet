@@ -5,7 +5,8 @@ import ../rules/water { Water }
 import ./grid { Cell, cell_at, cell_count }
 import ./terrain
 
-// Heights and depths are kept in micrometers, and given out in millimeters.
+// The ground's heights and the water's depths are kept in whole micrometers, and given out in
+// millimeters.
 const millimeter = 1000
 
 // What the sun and open sand each take from a cell in a tick.
@@ -17,6 +18,9 @@ pub const swimming_depth: F32 = 6
 
 const seconds_for_mud_to_dry: F32 = 34
 
+// In each of a storm's ticks, silt fills one part in this many of what's left of a channel.
+const silting_parts = 500
+
 // `clay` and `dampness` run from 0.0 to 1.0. `flow_right` and `flow_down` are how much water went
 // to the next cell in the last tick, and are negative if it came from there.
 pub data Ground {
@@ -27,13 +31,15 @@ pub data Ground {
   flow_down: Int = 0,
 }
 
-// `undug` is the ground as it was at first. For each cell of a channel or its banks, `beds` has the
-// height of that channel's bed, in millimeters.
+// `undug` is the ground as it was at first. For each cell of a channel or its banks,
+// `bed_millimeters` has the height of that channel's bed. It's the spade's own number, and isn't
+// rounded to micrometers, so that a stroke that goes on from it digs exactly what an unbroken one
+// would have.
 pub type Basin {
   pub readonly ground: List<Ground>,
   pub readonly water: Water,
   undug: List<Ground>,
-  beds: Map<Cell, F32> = Map(),
+  bed_millimeters: Map<Cell, F32> = Map(),
 }
   claim @water.depths.size == cell_count
 
@@ -98,24 +104,26 @@ pub fn Basin.dig(edit self, at: Vec2, bed: F32) {
     bank = smoothstep(1, 3, (grid.center_of(cell) - at).length())
     cut = micrometers(mix(bed, millimeters(@undug[cell].height), bank))
     edit ground = @ground[cell]
-    if cut <= ground.height { (ground.height, @beds[cell]) = (cut, bed) }
+    if cut <= ground.height { (ground.height, @bed_millimeters[cell]) = (cut, bed) }
     ground.clay = max(ground.clay, smoothstep(1, 0.7, bank))
     ground.dampness = max(ground.dampness, 1 - bank)
   }
 }
 
 // The height of the bed of the channel that a place is in. It's none on undug ground.
-pub fn Basin.bed_at(self, at: Vec2) -> F32? { @beds.get(cell_at(at)) }
+pub fn Basin.bed_at(self, at: Vec2) -> F32? { @bed_millimeters.get(cell_at(at)) }
 
 // A storm calls this in each of its ticks, and so fills in about half of whatever has been dug.
+// A height is divided as a whole number, and today's seasons depend on how that rounds.
 pub fn Basin.silt_up(edit self) {
+  share = 1 / F32(silting_parts)
   for cell, undug in @undug {
     edit ground = @ground[cell]
-    ground.height += (undug.height - ground.height) / 500
-    ground.clay = mix(ground.clay, undug.clay, 0.002)
+    ground.height += (undug.height - ground.height) / silting_parts
+    ground.clay = mix(ground.clay, undug.clay, share)
   }
 
-  for cell, edit bed in @beds { bed = mix(bed, millimeters(@undug[cell].height), 0.002) }
+  for cell, edit bed in @bed_millimeters { bed = mix(bed, millimeters(@undug[cell].height), share) }
 }
 
 // The grid's rim stands for all the ground beyond it, so water there would have no end.

@@ -24,6 +24,10 @@ pub fn Showers.hold(edit self, at: Vec2) { @held = at }
 // So the latest is always there for `was_held_within`.
 pub fn Showers.let_go(edit self) {
   at = @held.take() else return
+
+  // An earlier one at the same place is lighter, so it would add only raindrops to look at.
+  // Dropping it keeps those from piling up under many taps. They use random numbers, so today's
+  // seasons depend on this.
   @fading.retain(one => one.age < fading_ticks and one.at != at)
   @fading.push(Fading { at })
 }
@@ -57,6 +61,9 @@ fn Showers.fading_showers(self, ticks_ago: Size) -> List<Shower> {
     .map(one => Shower { at: one.at, strength: strength_after(one.age - ticks_ago) })
 }
 
+// This is about `1 - ticks * tick_seconds`, but rounds differently. That's worth a micrometer of
+// rain in some ticks, and today's seasons depend on it. It's also never more than 1.0, though a
+// finger may ask about a tick from before the shower was let go.
 fn strength_after(ticks: Int) -> F32 {
   var strength: F32 = 1
   for _ in 0..ticks { strength -= tick_seconds }
